@@ -1,0 +1,46 @@
+// The command. No other module reads or prints anything.
+import cli
+import io
+import scan
+import ./report
+import ./source { Problem }
+
+const exit_bad_input: u8 = 2
+const exit_output_lost: u8 = 3
+
+// Translates the recursive equations in FILE, or in standard input, into folds.
+data Options { file: cli.File? }
+
+Options is cli.Cli { file as "FILE" }
+
+fn main() -> u8 {
+  options = cli.read<Options>("folds") catch e { return cli.report(e) }
+  bytes = io.reader_or_stdin(options.file?.path()).read_all() catch e {
+    return io.report(exit_bad_input, "folds: {e}")
+  }
+
+  text = bytes.utf8() else return io.report(exit_bad_input, "folds: the input isn't UTF-8")
+  name = if options.file is some(file) { "{file.text()}" } else { "<stdin>" }
+  run(name, text.trim_prefix("\u{feff}"))
+}
+
+fn run(name: Str, text: Str) -> u8 {
+  found = report.of(text) catch mistake {
+    print_problems(name, text, [mistake])
+    return exit_bad_input
+  }
+
+  io.with_stdout(add => add(found.output())) catch e {
+    return io.report(exit_output_lost, "folds: the output is incomplete: {e}")
+  }
+
+  0
+}
+
+fn print_problems(name: Str, text: Str, problems: [Problem]) {
+  lines = scan.LineIndex(text)
+  for problem in problems {
+    position = lines.position(problem.at)
+    io.print_error("{name}:{position.line}:{position.column}: {problem.message}")
+  }
+}

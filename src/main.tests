@@ -1,0 +1,32 @@
+// These tests run the real main on a simulated machine.
+import server/scenarios { CommandResult, run_command, write_file }
+
+fn with_tool(scene: fn()) { scenarios.run(main, autostart: false, scene) }
+
+test "a mistake is reported with its file, line and column" with scenarios {
+  with_tool(() => {
+    input = "-- é\nf (x = y\n"
+    message = "2:6: expected `)`, but found `=`\n"
+    write_file("in", input)
+    expect run_command("in") == CommandResult { exit_code: 2, stderr: "in:{message}" }
+    expect run_command("", input: input)
+      == CommandResult { exit_code: 2, stderr: "<stdin>:{message}" }
+  })
+}
+
+test "input that can't be read is reported" with scenarios {
+  with_tool(() => {
+    expect run_command("x")
+      == CommandResult { exit_code: 2, stderr: "folds: \"x\": no such file or folder\n" }
+    write_file("binary", [u8(255)])
+    expect run_command("binary")
+      == CommandResult { exit_code: 2, stderr: "folds: the input isn't UTF-8\n" }
+  })
+}
+
+test "an empty input has nothing to translate, with or without a byte-order mark" with scenarios {
+  with_tool(() => {
+    expect run_command("", input: "") == CommandResult {}
+    expect run_command("", input: "\u{feff}") == CommandResult {}
+  })
+}

@@ -1,0 +1,143 @@
+// Parses the input into declarations. Names mean nothing yet.
+import ./source { Offset, Problem, problem }
+import ./tokens { Kind, Token }
+
+pub data Name { text: Text, at: Offset }
+
+// A pattern or an expression. Both are written as a head, followed by its arguments.
+pub data Phrase { head: Head, arguments: List<Phrase> = [], at: Offset }
+pub type Head = name(Text) | constructor(Text) | number(Int) | wildcard
+
+pub data DataDeclaration { name: Name, alternatives: List<Alternative> }
+pub data Alternative { name: Name, fields: List<Name> }
+pub data Signature { name: Name, parameters: List<Name>, result: Name }
+pub data Equation { name: Name, patterns: List<Phrase>, body: Phrase }
+
+pub data File {
+  types: List<DataDeclaration> = [],
+  signatures: List<Signature> = [],
+  equations: List<Equation> = [],
+  examples: List<Phrase> = [],
+}
+
+pub fn parse(text: Str) -> File {
+  var parser = Parser { tokens: tokens.split(text) }, file = File {}
+  while parser.position < parser.tokens.size { parser.declaration(edit file) }
+  file
+}
+
+// Only `declaration` moves past an `end`, so inside a declaration there's always a next token.
+type Parser { tokens: List<Token>, position: Size = 0 }
+
+fn Parser.declaration(edit self, edit file: File) {
+  if @eat("data") {
+    file.types.push(@data_declaration())
+  } else if @eat("example") {
+    file.examples.push(@phrase())
+  } else {
+    name = @name(:lower_name, "`data`, `example` or a function's name")
+    if @eat(":") {
+      file.signatures.push(@signature(name))
+    } else {
+      file.equations.push(@equation(name))
+    }
+  }
+
+  if @next().kind != :end { fail @unexpected("the end of the declaration") }
+  @position += 1
+}
+
+fn Parser.data_declaration(edit self) -> DataDeclaration {
+  name = @type_name()
+  @expect_symbol("=")
+  var alternatives: List<Alternative> = [@alternative()]
+  while @eat("|") { alternatives.push(@alternative()) }
+  DataDeclaration { name, alternatives }
+}
+
+fn Parser.alternative(edit self) -> Alternative {
+  name = @name(:upper_name, "a constructor's capitalized name")
+  var fields = List<Name>()
+  while @next().kind == :upper_name { fields.push(@type_name()) }
+  Alternative { name, fields }
+}
+
+fn Parser.signature(edit self, name: Name) -> Signature {
+  var parameters = List<Name>(), last = @type_name()
+  while @eat("->") {
+    parameters.push(last)
+    last = @type_name()
+  }
+
+  Signature { name, parameters, result: last }
+}
+
+fn Parser.equation(edit self, name: Name) -> Equation {
+  patterns = @arguments()
+  @expect_symbol("=")
+  Equation { name, patterns, body: @phrase() }
+}
+
+fn Parser.phrase(edit self) -> Phrase {
+  if @next().kind is not :lower_name | :upper_name { return @atom() }
+  var phrase = @atom()
+  phrase.arguments = @arguments()
+  phrase
+}
+
+fn Parser.arguments(edit self) -> List<Phrase> {
+  var arguments = List<Phrase>()
+  while starts_atom(@next()) { arguments.push(@atom()) }
+  arguments
+}
+
+fn starts_atom(token: Token) -> Bool {
+  token.kind is :lower_name | :upper_name | :number or token.text is "(" | "_"
+}
+
+fn Parser.atom(edit self) -> Phrase {
+  if @eat("(") {
+    inner = @phrase()
+    @expect_symbol(")")
+    return inner
+  }
+
+  Token { kind, text, at } = @next()
+  head: Head = match kind {
+    :lower_name => :name(text)
+    :upper_name => :constructor(text)
+    :number => :number(text.to_int() else fail problem(at, "this number is too large"))
+    :symbol if text == "_" => :wildcard
+    :symbol | :end => fail @unexpected("a name, a number or `(`")
+  }
+
+  @position += 1
+  Phrase { head, at }
+}
+
+fn Parser.type_name(edit self) -> Name { @name(:upper_name, "a type's capitalized name") }
+
+fn Parser.name(edit self, kind: Kind, wanted: Str) -> Name {
+  if @next().kind != kind { fail @unexpected(wanted) }
+  name = Name { text: @next().text, at: @next().at }
+  @position += 1
+  name
+}
+
+fn Parser.next(self) -> read Token { @tokens[@position] }
+
+fn Parser.eat(edit self, symbol: Str) -> Bool {
+  if @next().text != symbol { return false }
+  @position += 1
+  true
+}
+
+fn Parser.expect_symbol(edit self, symbol: Str) {
+  if not @eat(symbol) { fail @unexpected("`{symbol}`") }
+}
+
+fn Parser.unexpected(self, wanted: Str) -> Problem {
+  token = @next()
+  found = if token.kind == :end { "the end of the declaration" } else { "`{token.text}`" }
+  problem(token.at, "expected {wanted}, but found {found}")
+}
