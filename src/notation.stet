@@ -1,0 +1,29 @@
+// Pieces of the output's notation that several printers share.
+
+pub fn fold_name(type_name: Str) -> Text { "{type_name}.fold" }
+
+pub fn handler_name(constructor_name: Str) -> Text { "on_{constructor_name}" }
+
+// Writes `head a b`. The arguments have their parentheses already.
+pub fn applied(head: Str, arguments: [Text]) -> Text {
+  if arguments.is_empty() { head } else { "{head} {arguments.join(" ")}" }
+}
+
+// Adds the parentheses that anything longer than one word needs, in order to be an argument.
+pub fn as_argument(text: Str) -> Text {
+  if text.has(' ') { "({text})" } else { text }
+}
+
+pub fn indented(text: Str) -> Text { "  " + text.replace("\n", "\n  ") }
+
+// Adds primes to a name until it's free.
+pub fn fresh(wanted: Str, is_taken: fn(Str) -> Bool) -> Text {
+  var name = "{wanted}"
+  while is_taken(name) { name.push('\'') }
+  name
+}
+
+expect applied("f", []) == "f"
+expect applied("f", [as_argument("x"), as_argument("g y")]) == "f x (g y)"
+expect indented("a\n  b") == "  a\n    b"
+expect fresh("n", name => name is "n" | "n'") == "n''"

@@ -1,0 +1,56 @@
+import ./syntax
+
+// The sections for the input's last family.
+fn written(text: Str) -> List<Text> {
+  schema = Schema(syntax.parse(text).types)
+  sections(schema, schema.families[schema.families.size - 1])
+}
+
+test "a tree's fold and principle recur on its children, and not on its labels" {
+  expect written("data Nat = Z | S Nat\ndata Tree = Leaf | Fork Tree Nat Tree").join("\n") == """
+    data Tree = Leaf | Fork Tree Nat Tree
+    Tree.fold :
+      forall (R : Type),
+      (on_Leaf : R) ->
+      (on_Fork : Tree -> Nat -> Tree -> R -> R -> R) ->
+      Tree -> R
+    Tree.fold on_Leaf on_Fork Leaf = on_Leaf
+    Tree.fold on_Leaf on_Fork (Fork x1 x2 x3) = on_Fork x1 x2 x3 (Tree.fold on_Leaf on_Fork x1) (Tree.fold on_Leaf on_Fork x3)
+    Tree.induction :
+      forall (P : Tree -> Prop),
+      P Leaf ->
+      (forall (x1 : Tree) (x2 : Nat) (x3 : Tree), P x1 -> P x3 -> P (Fork x1 x2 x3)) ->
+      forall (x : Tree), P x
+    """
+}
+
+test "mutually defined types share their handlers and their cases" {
+  [declared, _, forest_fold, tree_induction, forest_induction] =
+    written("data Tree = Node Forest\ndata Forest = Nil | Cons Tree Forest") else panic("five")
+  expect declared == "data Tree = Node Forest\ndata Forest = Nil | Cons Tree Forest"
+  expect forest_fold == """
+    Forest.fold :
+      forall (R1 : Type) (R2 : Type),
+      (on_Node : Forest -> R2 -> R1) ->
+      (on_Nil : R2) ->
+      (on_Cons : Tree -> Forest -> R1 -> R2 -> R2) ->
+      Forest -> R2
+    Forest.fold on_Node on_Nil on_Cons Nil = on_Nil
+    Forest.fold on_Node on_Nil on_Cons (Cons x1 x2) = on_Cons x1 x2 (Tree.fold on_Node on_Nil on_Cons x1) (Forest.fold on_Node on_Nil on_Cons x2)
+    """
+
+  premises = indented("""
+    forall (P1 : Tree -> Prop) (P2 : Forest -> Prop),
+    (forall (x1 : Forest), P2 x1 -> P1 (Node x1)) ->
+    P2 Nil ->
+    (forall (x1 : Tree) (x2 : Forest), P1 x1 -> P2 x2 -> P2 (Cons x1 x2)) ->
+    """)
+  expect tree_induction == "Tree.induction :\n{premises}\n  forall (x : Tree), P1 x"
+  expect forest_induction == "Forest.induction :\n{premises}\n  forall (x : Forest), P2 x"
+}
+
+test "generated names don't hide the user's" {
+  text = written("data R = P | P' R").join("\n")
+  expect text.contains("(on_P' : R -> R' -> R')")
+  expect text.contains("(forall (x1 : R), P'' x1 -> P'' (P' x1))")
+}

@@ -1,0 +1,18 @@
+fn families(text: Str) -> Text {
+  schema = Schema(syntax.parse(text).types) catch e { return e.message }
+  schema.families.map(family => family.types.map(id => schema.types[id].name).join("+")).join(" ")
+}
+
+test families {
+  "data A = A A"             => "A"
+  "data A = A B\ndata B = B" => "B A"
+  "data A = A C\ndata B = B A D\ndata C = C B\ndata D = D" => "D A+B+C"
+  "data A = X\ndata A = Y"   => "there's already a type `A`"
+  "data A = X\ndata B = X"   => "there's already a constructor `X`"
+  "data A = X B"             => "there's no type `B`"
+}
+
+test "a node's children are the fields of its own family" {
+  schema = Schema(syntax.parse("data A = A C A B C A\ndata B = B A\ndata C = C C").types)
+  expect schema.children(ConstructorId(0)) == [1, 2, 4]
+}
