@@ -1,13 +1,13 @@
 // Works out all that the command has to say about an input.
 import ./principles
-import ./schema { Schema }
+import ./resolve
 import ./syntax
 
 pub data Report { sections: List<Text> = [] }
 
 // Fails with the first mistake, if the input isn't a well-formed program.
 pub fn of(text: Str) -> Report {
-  schema = Schema(syntax.parse(text).types)
+  schema = resolve.file(syntax.parse(text)).schema
   Report { sections: schema.families.flat_map(family => principles.sections(schema, family)) }
 }
 

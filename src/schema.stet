@@ -69,8 +69,12 @@ pub fn Schema.has_name(self, name: Str) -> Bool {
   @type_ids.has(name) or @constructor_ids.has(name)
 }
 
+pub fn Schema.find_constructor(self, name: Str) -> ConstructorId? { @constructor_ids.get(name) }
+
+pub fn Schema.find_type(self, name: Str) -> TypeId? { @type_ids.get(name) }
+
 pub fn Schema.type_named(self, name: Name) -> TypeId {
-  @type_ids.get(name.text) else fail problem(name.at, "there's no type `{name.text}`")
+  @find_type(name.text) else fail problem(name.at, "there's no type `{name.text}`")
 }
 
 pub fn Schema.family_of(self, id: TypeId) -> read Family {

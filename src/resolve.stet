@@ -1,0 +1,153 @@
+// Resolves the names in a parsed file, and checks its types.
+import ./numerals { Numeral, naturals_of }
+import ./program {
+  Call, Equation, Example, Expression, Function, FunctionId, Pattern, Program, Variable,
+}
+import ./schema { ConstructorId, Schema, TypeId }
+import ./source { Offset, problem }
+import ./syntax { Phrase }
+
+pub fn file(parsed: syntax.File) -> Program {
+  var resolver = Resolver { program: Program { schema: Schema(parsed.types) } }
+  for signature in parsed.signatures { resolver.add_function(signature) }
+  for equation in parsed.equations { resolver.add_equation(equation) }
+  for example in parsed.examples { resolver.add_example(example) }
+  resolver.program
+}
+
+type Resolver { program: Program, function_ids: Map<Text, FunctionId> = Map() }
+
+// The variables of one equation, with their types.
+type Scope = Map<Text, (Variable, TypeId)>
+
+fn Resolver.add_function(edit self, signature: syntax.Signature) {
+  name = signature.name
+  if @function_ids.has(name.text) {
+    fail problem(name.at, "`{name.text}` already has a signature")
+  }
+
+  parameters = signature.parameters.map(parameter => @program.schema.type_named(parameter))
+  result_type = @program.schema.type_named(signature.result)
+  @function_ids[name.text] = FunctionId(@program.functions.size)
+  @program.functions.push(Function {
+    name: name.text,
+    parameters,
+    result: result_type,
+    at: name.at,
+  })
+}
+
+fn Resolver.add_equation(edit self, equation: syntax.Equation) {
+  name = equation.name
+  id = @function_ids.get(name.text) else fail problem(name.at, "`{name.text}` has no signature")
+  check_arity(name.text, name.at, id.parameters.size, equation.patterns.size)
+  var scope: Scope = Map()
+  patterns = @patterns(equation.patterns, id.parameters, edit scope)
+  body = @expression(equation.body, id.result, scope)
+  @program.functions[id].equations.push(Equation { patterns, body, at: name.at })
+}
+
+fn Resolver.add_example(edit self, phrase: Phrase) {
+  @program.examples.push(Example { expression: @expression(phrase, none, Map()), at: phrase.at })
+}
+
+fn Resolver.patterns(self, phrases: [Phrase], types: [TypeId], edit scope: Scope) -> List<Pattern> {
+  var patterns = List<Pattern>()
+  for at, phrase in phrases { patterns.push(@pattern(phrase, types[at], edit scope)) }
+  patterns
+}
+
+fn Resolver.pattern(self, phrase: Phrase, wanted: TypeId, edit scope: Scope) -> Pattern {
+  match phrase.head {
+    :wildcard => :wildcard
+    :number(count) => numeral_pattern(@numeral(count, phrase.at, wanted))
+    :constructor(name) => {
+      id = @constructor(name, phrase, wanted)
+      :node(id, @patterns(phrase.arguments, id.fields, edit scope))
+    }
+    :name(name) => {
+      check_arity(name, phrase.at, 0, phrase.arguments.size)
+      if scope.has(name) {
+        fail problem(phrase.at, "`{name}` is in these patterns twice")
+      }
+
+      variable = Variable { name, position: scope.size }
+      scope[name] = (variable, wanted)
+      :variable(variable)
+    }
+  }
+}
+
+fn numeral_pattern(numeral: Numeral) -> Pattern {
+  smaller = numeral.predecessor() else return :node(numeral.constructor(), [])
+  :node(numeral.constructor(), [numeral_pattern(smaller)])
+}
+
+// `wanted` is none where any type will do.
+fn Resolver.expression(self, phrase: Phrase, wanted: TypeId?, scope: Scope) -> Expression {
+  match phrase.head {
+    :wildcard => fail problem(phrase.at, "`_` can only be a pattern")
+    :number(count) => :numeral(@numeral(count, phrase.at, wanted))
+    :constructor(name) => {
+      id = @constructor(name, phrase, wanted)
+      :node(id, @expressions(phrase.arguments, id.fields, scope))
+    }
+    :name(name) => {
+      (variable, found) = scope.get(name) else return :call(@call(name, phrase, wanted, scope))
+      check_arity(name, phrase.at, 0, phrase.arguments.size)
+      @check_type(phrase.at, wanted, found)
+      :variable(variable)
+    }
+  }
+}
+
+fn Resolver.expressions(
+  self,
+  phrases: [Phrase],
+  types: [TypeId],
+  scope: Scope,
+) -> List<Expression> {
+  List.filled_by(phrases.size, at => @expression(phrases[at], types[at], scope))
+}
+
+fn Resolver.call(self, name: Str, phrase: Phrase, wanted: TypeId?, scope: Scope) -> Call {
+  callee =
+    @function_ids.get(name) else fail problem(phrase.at, "there's no variable or function `{name}`")
+
+  check_arity(name, phrase.at, callee.parameters.size, phrase.arguments.size)
+  @check_type(phrase.at, wanted, callee.result)
+  Call {
+    callee,
+    arguments: @expressions(phrase.arguments, callee.parameters, scope),
+    at: phrase.at,
+  }
+}
+
+fn Resolver.constructor(self, name: Str, phrase: Phrase, wanted: TypeId?) -> ConstructorId {
+  id = @program.schema.find_constructor(name)
+    else fail problem(phrase.at, "there's no constructor `{name}`")
+
+  check_arity(name, phrase.at, id.fields.size, phrase.arguments.size)
+  @check_type(phrase.at, wanted, id.owner)
+  id
+}
+
+fn Resolver.numeral(self, count: Int, at: Offset, wanted: TypeId?) -> Numeral {
+  naturals = naturals_of(@program.schema)
+    else fail problem(at, "a number needs a type like `data Nat = Zero | Succ Nat`")
+
+  @check_type(at, wanted, naturals.zero.owner)
+  Numeral { count, naturals }
+}
+
+fn Resolver.check_type(self, at: Offset, wanted: TypeId?, found: TypeId) {
+  if wanted is some(expected) and expected != found {
+    fail problem(at, "expected the type `{expected.name}`, but this has the type `{found.name}`")
+  }
+}
+
+fn check_arity(name: Str, at: Offset, wanted: Size, given: Size) {
+  if wanted != given {
+    fail problem(at, "`{name}` takes {wanted.with_noun("argument", "arguments")}, but has {given}")
+  }
+}

@@ -1,0 +1,46 @@
+import ./samples { program_of }
+
+fn mistake(declarations: Str) -> Text {
+  _ = program_of(declarations) catch e { return e.message }
+  "none"
+}
+
+test mistake {
+  "example f 1; f x = g; g : Nat; f : Nat -> Nat" => "none"
+  "f : Nat -> Nat; f f = f"                       => "none"
+  "f : Nat; f : Nat"                              => "`f` already has a signature"
+  "f : Int"                                       => "there's no type `Int`"
+  "f = Z"                                         => "`f` has no signature"
+  "f : Nat -> Nat; f = Z"                         => "`f` takes 1 argument, but has 0"
+  "f : Nat -> Nat; f x = f"                       => "`f` takes 1 argument, but has 0"
+  "f : Nat -> Nat; f x = x x"                     => "`x` takes 0 arguments, but has 1"
+  "f : Nat -> Nat; f (x y) = y"                   => "`x` takes 0 arguments, but has 1"
+  "f : List -> Nat; f (Cons x) = x"               => "`Cons` takes 2 arguments, but has 1"
+  "f : Nat -> Nat -> Nat; f x (S x) = x"          => "`x` is in these patterns twice"
+  "f : Nat -> Nat; f x = y"                       => "there's no variable or function `y`"
+  "f : Nat -> Nat; f _ = _"                       => "`_` can only be a pattern"
+  "example Maybe"                                 => "there's no constructor `Maybe`"
+}
+
+test "a type is checked wherever one is wanted" {
+  declarations = each(
+    "f : Bool -> Nat; f Z = Z",
+    "f : Bool -> Nat; f 0 = Z",
+    "f : Nat -> Bool; f x = x",
+    "f : Bool; f = 1",
+    "f : Bool; f = Z",
+    "f : Bool -> Nat; f x = f (f x)",
+  )
+  expect mistake(declarations) == "expected the type `Bool`, but this has the type `Nat`"
+}
+
+test "a number in a pattern is its tree" {
+  equations = program_of("f : Nat -> Nat; f 2 = 0; f (S (S Z)) = 0").functions[0].equations
+  expect equations[0].patterns == equations[1].patterns
+}
+
+test "numbers need a Nat of the right shape" {
+  declared = each("data N = Z | S N", "data Nat = Z | S Nat | W", "data Nat = Z | S Nat Nat")
+  expect file(syntax.parse("example 1\n{declared}")) fails source.Problem { at: 8, .. }
+  expect file(syntax.parse("example 1\ndata Nat = Next Nat | None")).examples.size == 1
+}
