@@ -5,6 +5,7 @@ import scan
 import ./report
 import ./source { Problem }
 
+const exit_refused: u8 = 1
 const exit_bad_input: u8 = 2
 const exit_output_lost: u8 = 3
 
@@ -34,7 +35,8 @@ fn run(name: Str, text: Str) -> u8 {
     return io.report(exit_output_lost, "folds: the output is incomplete: {e}")
   }
 
-  0
+  print_problems(name, text, found.problems)
+  if found.problems.is_empty() { 0 } else { exit_refused }
 }
 
 fn print_problems(name: Str, text: Str, problems: [Problem]) {

@@ -30,3 +30,12 @@ test "an empty input has nothing to translate, with or without a byte-order mark
     expect run_command("", input: "\u{feff}") == CommandResult {}
   })
 }
+
+test "a refusal exits with 1, and the rest is still printed" with scenarios {
+  with_tool(() => {
+    ran = run_command("", input: "data T = A | B\nf : T -> T\nf A = A\n")
+    expect ran.exit_code == 1
+    expect ran.stderr == "<stdin>:2:1: `f` is refused: no equation covers `f B`\n"
+    expect ran.stdout.contains("T.induction")
+  })
+}

@@ -1,14 +1,26 @@
 // Works out all that the command has to say about an input.
+import ./acceptance
 import ./principles
+import ./program { FunctionId }
 import ./resolve
+import ./source { Problem }
 import ./syntax
 
-pub data Report { sections: List<Text> = [] }
+pub data Report { sections: List<Text> = [], problems: List<Problem> = [] }
 
 // Fails with the first mistake, if the input isn't a well-formed program.
 pub fn of(text: Str) -> Report {
-  schema = resolve.file(syntax.parse(text)).schema
-  Report { sections: schema.families.flat_map(family => principles.sections(schema, family)) }
+  program = resolve.file(syntax.parse(text))
+  var report = Report {}
+  for family in program.schema.families {
+    report.sections.append(principles.sections(program.schema, family))
+  }
+
+  for id: FunctionId, _ in program.functions {
+    if acceptance.coverage_problem(program, id) is some(problem) { report.problems.push(problem) }
+  }
+
+  report
 }
 
 pub fn Report.output(self) -> Text { @sections.map(section => "{section}\n").join("\n") }
