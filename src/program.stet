@@ -29,3 +29,15 @@ pub data Function {
 }
 
 pub data Program { schema: Schema, functions: List<Function> = [], examples: List<Example> = [] }
+
+// Visits every call, including those in the arguments of others, in the order that they're written.
+pub fn Expression.each_call(self, visit: fn(Call)) {
+  match self {
+    :variable(_) | :numeral(_) => {}
+    :node(_, fields) => for field in fields { field.each_call(visit) }
+    :call(call) => {
+      visit(call)
+      for argument in call.arguments { argument.each_call(visit) }
+    }
+  }
+}
