@@ -1,8 +1,9 @@
-import ./samples { program_of }
+import scan
+import ./samples { program_of, source_of }
 
 fn coverage(declarations: Str) -> Text {
-  found = coverage_problem(program_of(declarations), FunctionId(0)) else return "covered"
-  found.message.trim_prefix("`f` is refused: ")
+  found = judge(program_of(declarations)).refusals.first() else return "covered"
+  found.message.trim_prefix("refused `f`: ")
 }
 
 test coverage {
@@ -18,3 +19,54 @@ test "an equation that can never apply is refused, since it may be false" {
   expect coverage("f : Bool -> Nat; f True = 0; f False = 0; f _ = 1")
     == "earlier equations cover all that this one does"
 }
+
+fn refusals(declarations: Str) -> Text {
+  lines = judge(program_of(declarations)).refusals.map(refusal => {
+    position = scan.position(source_of(declarations), refusal.at)
+    "{position.line}:{position.column}: {refusal.message}"
+  })
+
+  lines.join("\n")
+}
+
+test "each candidate argument has its own offending call" {
+  ackermann = """
+    ack : Nat -> Nat -> Nat
+    ack Z n = S n
+    ack (S m) Z = ack m 1
+    ack (S m) (S n) = ack m (ack (S m) n)
+    """
+  expect refusals(ackermann) == """
+    1:1: refused `ack`: no argument shrinks in every recursive call
+    4:26:   argument 1 of `ack`: `ack (S m) n` passes `S m`, which isn't a direct part of `S m`
+    3:15:   argument 2 of `ack`: `ack m 1` passes `1`, which isn't a direct part of `Z`
+    """
+}
+
+test "in a mutual group, every argument of every function has an offending call" {
+  sizes = """
+    size : Nat -> Tree -> Nat
+    size n (Node _ f) = sizes f (S n)
+    sizes : Forest -> Nat -> Nat
+    sizes Empty n = n
+    sizes (More t f) n = size n (Node 0 f)
+    """
+  expect refusals(sizes) == """
+    1:1: refused `size`, `sizes`: no argument shrinks in every recursive call
+    5:22:   argument 1 of `size`: `size n (Node 0 f)` passes `n`, which isn't a direct part of any argument of `sizes`
+    5:22:   argument 2 of `size`: `size n (Node 0 f)` passes `Node 0 f`, which isn't a direct part of any argument of `sizes`
+    5:22:   argument 1 of `sizes`: `size n (Node 0 f)` passes `Node 0 f`, which isn't a direct part of `More t f`
+    2:21:   argument 2 of `sizes`: `sizes f (S n)` passes `S n`, which isn't a direct part of any argument of `size`
+    """
+}
+
+test "a recursive constant is refused, and so is all that leads to it" {
+  expect refusals("a : Nat; a = S a; b : Nat; b = a; c : Nat; c = b; d : Nat; d = 0") == """
+    1:1: refused `a`: no argument shrinks in every recursive call
+    2:7:   `a` has no argument that could shrink
+    4:5: refused `b`: this calls `a`, which was refused
+    6:5: refused `c`: this calls `b`, which was refused
+    """
+}
+
+expect coverage("f : Nat -> Nat; f (S n) = f n") == "no equation covers `f Z`"

@@ -57,7 +57,7 @@ fn attempt(
 
   for matched in 0..call.patterns.size {
     if not call.shrinks(matched, passed) { continue }
-    match attempt(calls, partial, call.caller, matched) {
+    match attempt(calls, copy partial, call.caller, matched) {
       :chosen(arguments) => return :chosen(arguments)
       :blocked(later) => objection = later
     }

@@ -35,7 +35,7 @@ test "a refusal exits with 1, and the rest is still printed" with scenarios {
   with_tool(() => {
     ran = run_command("", input: "data T = A | B\nf : T -> T\nf A = A\n")
     expect ran.exit_code == 1
-    expect ran.stderr == "<stdin>:2:1: `f` is refused: no equation covers `f B`\n"
+    expect ran.stderr == "<stdin>:2:1: refused `f`: no equation covers `f B`\n"
     expect ran.stdout.contains("T.induction")
   })
 }

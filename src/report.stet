@@ -1,7 +1,6 @@
 // Works out all that the command has to say about an input.
 import ./acceptance
 import ./principles
-import ./program { FunctionId }
 import ./resolve
 import ./source { Problem }
 import ./syntax
@@ -11,13 +10,10 @@ pub data Report { sections: List<Text> = [], problems: List<Problem> = [] }
 // Fails with the first mistake, if the input isn't a well-formed program.
 pub fn of(text: Str) -> Report {
   program = resolve.file(syntax.parse(text))
-  var report = Report {}
+  verdicts = acceptance.judge(program)
+  var report = Report { problems: verdicts.refusals }
   for family in program.schema.families {
     report.sections.append(principles.sections(program.schema, family))
-  }
-
-  for id: FunctionId, _ in program.functions {
-    if acceptance.coverage_problem(program, id) is some(problem) { report.problems.push(problem) }
   }
 
   report
