@@ -1,0 +1,85 @@
+// Stands in for the trusted core: it admits a definition only if that is well typed and calls only
+// earlier ones. Such a definition always finishes, however it was made.
+import ./core { Definition, EntryType, Fold, Parameter, Term, Type }
+import ./schema { Schema, TypeId }
+
+pub type Rejection = redefined | unknown_function | unknown_variable | wrong_type | wrong_handlers
+
+pub type Library { pub readonly definitions: Map<Text, Definition> }
+
+pub fn Library.new() -> Library { Library { definitions: Map() } }
+
+pub fn Library.admit(edit self, schema: Schema, take definition: Definition) {
+  if @definitions.has(definition.name) { fail Rejection.redefined }
+  found = @type_of(schema, definition.body, types_of(definition.parameters))
+  if found != :tree(definition.result) { fail Rejection.wrong_type }
+  @definitions.put(copy definition.name, definition)
+}
+
+fn Library.type_of(self, schema: Schema, term: Term, scope: [Type]) -> Type {
+  match term {
+    :variable(level) => scope.get(level) else fail Rejection.unknown_variable
+    :numeral(numeral) => :tree(numeral.naturals.zero.owner)
+    :node(constructor, fields) => {
+      @check_arguments(schema, fields, constructor.fields, scope)
+      :tree(constructor.owner)
+    }
+    :call(name, arguments) => {
+      callee = @definitions.get(name) else fail Rejection.unknown_function
+      @check_arguments(schema, arguments, callee.parameters.map(each => each.held), scope)
+      :tree(callee.result)
+    }
+    :lambda(parameters, body) => {
+      :tree(returned) =
+        @type_of(schema, body, scope + types_of(parameters)) else fail Rejection.wrong_type
+
+      :function(parameters.map(each => each.held), returned)
+    }
+    :apply(function, arguments) => {
+      :function(wanted, returned) = @type_of(schema, function, scope) else fail Rejection.wrong_type
+      @check_arguments(schema, arguments, wanted, scope)
+      :tree(returned)
+    }
+    :record(entries) => :record(entries.map(entry => {
+      EntryType { label: entry.label, held: @type_of(schema, entry.term, scope) }
+    }))
+    :select(record, label) => {
+      :record(entries) = @type_of(schema, record, scope) else fail Rejection.wrong_type
+      entry = entries.first_where(each => each.label == label) else fail Rejection.wrong_type
+      entry.held
+    }
+    :fold(fold, subject) => {
+      @check_handlers(schema, fold, scope)
+      if @type_of(schema, subject, scope) != :tree(fold.over) { fail Rejection.wrong_type }
+      fold.results[schema.position_in_family(fold.over)]
+    }
+  }
+}
+
+fn Library.check_arguments(self, schema: Schema, terms: [Term], wanted: [TypeId], scope: [Type]) {
+  if terms.size != wanted.size { fail Rejection.wrong_type }
+  for at, term in terms {
+    if @type_of(schema, term, scope) != :tree(wanted[at]) { fail Rejection.wrong_type }
+  }
+}
+
+fn Library.check_handlers(self, schema: Schema, fold: Fold, scope: [Type]) {
+  family = schema.family_of(fold.over)
+  if fold.results.size != family.types.size or fold.handlers.size != family.constructors.size {
+    fail Rejection.wrong_handlers
+  }
+
+  for at, handler in fold.handlers {
+    constructor = family.constructors[at]
+    var bound = constructor.fields.map(field => Type.tree(field))
+    for child in schema.children(constructor) {
+      bound.push(fold.results[schema.position_in_family(constructor.fields[child])])
+    }
+
+    if handler.names.size != bound.size { fail Rejection.wrong_handlers }
+    wanted = fold.results[schema.position_in_family(constructor.owner)]
+    if @type_of(schema, handler.body, scope + bound) != wanted { fail Rejection.wrong_type }
+  }
+}
+
+fn types_of(parameters: [Parameter]) -> List<Type> { parameters.map(each => Type.tree(each.held)) }

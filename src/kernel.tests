@@ -1,0 +1,62 @@
+import ./core { Handler }
+import ./schema { ConstructorId }
+import ./syntax
+
+const nat = TypeId(0)
+
+fn zero() -> Term { :node(ConstructorId(0), []) }
+fn unit() -> Term { :node(ConstructorId(2), []) }
+
+// Offers each name and body in turn, as a function from Nat to Nat.
+fn offer(definitions: [(Str, Term)]) -> Size {
+  schema = Schema(syntax.parse("data Nat = Z | S Nat\ndata Unit = Unit").types) catch _ {
+    panic("these types are well formed")
+  }
+
+  var library = Library()
+  for (name, body) in definitions {
+    parameters: List<Parameter> = [Parameter { name: "n", held: nat }]
+    library.admit(schema, Definition { name, parameters, result: nat, body })
+  }
+
+  library.definitions.size
+}
+
+fn fold_with(handlers: [Handler], subject: Term = Term.variable(0)) -> Term {
+  :fold(Fold { over: nat, results: [:tree(nat)], handlers }, subject)
+}
+
+fn on_zero(body: Term) -> Handler { Handler { names: [], body } }
+fn on_successor(body: Term) -> Handler { Handler { names: ["m", "rec_m"], body } }
+
+test "a definition may call earlier ones, but not itself, even from inside a handler" {
+  calls_f = fold_with([on_zero(zero()), on_successor(:call("f", [:variable(2)]))])
+  expect offer([("f", zero()), ("g", calls_f)]) == 2
+  expect offer([("f", calls_f)]) fails :unknown_function
+  expect offer([("g", calls_f), ("f", zero())]) fails :unknown_function
+  expect offer([("f", zero()), ("f", calls_f)]) fails :redefined
+}
+
+test "a fold needs a handler of the right shape for each constructor" {
+  expect offer([("f", fold_with([on_zero(zero())]))]) fails :wrong_handlers
+  expect offer([("f", fold_with([on_zero(zero()), on_zero(zero())]))]) fails :wrong_handlers
+  expect offer([
+    ("f", fold_with([on_zero(:variable(1)), on_successor(zero())])),
+  ]) fails :unknown_variable
+}
+
+test "an ill-typed term is rejected" {
+  bodies: List<Term> = [
+    unit(),
+    :node(ConstructorId(1), []),
+    :node(ConstructorId(1), [unit()]),
+    :apply(:variable(0), [:variable(0)]),
+    :apply(:lambda([Parameter { name: "m", held: nat }], zero()), [unit()]),
+    :select(:record([]), "f"),
+    :select(zero(), "f"),
+    fold_with([on_zero(zero()), on_successor(unit())]),
+    fold_with([on_zero(zero()), on_successor(zero())], unit()),
+  ]
+
+  for body in bodies { expect offer([("f", body)]) fails :wrong_type }
+}
