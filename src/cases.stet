@@ -31,6 +31,12 @@ pub fn argument_names(function: Function) -> List<Text> {
   slot_names(rows_of(function), 0, function.parameters.size)
 }
 
+pub fn Split.branch(self, constructor: ConstructorId) -> read Branch {
+  @branches.first_where(branch => branch.constructor == constructor) else {
+    panic("a split has a branch for each constructor of its type")
+  }
+}
+
 // The equations that some values lead to.
 pub fn Decision.equations(self) -> List<Size> {
   match self {
