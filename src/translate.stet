@@ -1,31 +1,125 @@
 // Translates accepted functions into core definitions.
-import ./acceptance { Plan }
+//
+// A recursive group becomes one fold over its shrinking arguments. The fold's result for a node is
+// a function of the other arguments, which are said to be carried, so a recursive call becomes the
+// result for a child, applied to whatever the call passes for those. If several members recur on
+// one type, its result is a record, with an entry for each.
+import ./acceptance { Member, Plan }
 import ./cases { Branch, Decision, Slot, Split }
-import ./core { Definition, Fold, Handler, Level, Parameter, Term, Type }
-import ./program { Expression, FunctionId, Pattern, Program }
-import ./schema { ConstructorId }
+import ./core { Definition, Entry, EntryType, Fold, Handler, Level, Parameter, Term, Type }
+import ./descent { find_direct_part }
+import ./program { Call, Expression, FunctionId, Pattern, Program }
+import ./schema { ConstructorId, TypeId }
 
 pub fn definitions(program: Program, plan: Plan) -> List<Definition> {
   match plan {
-    :plain(id, decision) => [Translator { program }.plain_definition(id, decision)]
-    :recursive(_) => []
+    :plain(id, decision) => [Translator { program, group: [] }.plain_definition(id, decision)]
+    :recursive(group) =>
+      group.map(member => Translator { program, group }.recursive_definition(member))
   }
 }
 
-type Translator { program: read Program }
+// `group` is empty for a function that doesn't recur.
+type Translator { program: read Program, group: [Member] }
 
 // What's in hand at one point of a function's decision tree.
 type Scope {
   function: FunctionId,
   depth: Level,  // the number of core variables
   slots: List<Term>,
-  first_fields: Map<Slot, Slot> = Map(),  // for each slot that has been split
+  first_fields: Map<Slot, Slot> = Map(),    // for each slot that has been split
+  child_results: Map<Size, Level> = Map(),  // by their fields' positions in the shrinking argument
 }
+
+// What the right side of an equation can refer to.
+type Bindings { patterns: [Pattern], variables: List<Term>, scope: read Scope }
 
 fn Translator.plain_definition(self, id: FunctionId, decision: Decision) -> Definition {
   arity = id.parameters.size
   body = @decision(decision, Scope { function: id, depth: arity, slots: variables(0, arity) })
   Definition { name: id.name, parameters: @parameters(id), result: id.result, body }
+}
+
+fn Translator.recursive_definition(self, member: Member) -> Definition {
+  id = member.id
+  arity = id.parameters.size
+  fold = Term.fold(@group_fold(member.split.subject, arity), :variable(member.split.slot))
+  body = @use_result(fold, member, carried(member, variables(0, arity)))
+  parameters =
+    List.filled_by(arity, at => Parameter { name: "arg{at + 1}", held: id.parameters[at] })
+  Definition { name: id.name, parameters, result: id.result, body }
+}
+
+// Each call leads from a type to one of its fields, and the calls form cycles. So the types that a
+// group recurs on are all in one family, and one list of handlers serves for all of its members.
+fn Translator.group_fold(self, over: TypeId, depth: Level) -> Fold {
+  family = @program.schema.family_of(over)
+  var handlers = List<Handler>()
+  for constructor in family.constructors { handlers.push(@group_handler(constructor, depth)) }
+  Fold { over, results: family.types.map(id => @result_type(id)), handlers }
+}
+
+fn Translator.members_on(self, subject: TypeId) -> List<Size> {
+  var positions = List<Size>()
+  for at, member in @group {
+    if member.split.subject == subject { positions.push(at) }
+  }
+
+  positions
+}
+
+fn Translator.result_type(self, subject: TypeId) -> Type {
+  entries = @members_on(subject).map(at => {
+    id = @group[at].id
+    others = carried(@group[at], id.parameters)
+    held = if others.is_empty() { Type.tree(id.result) } else { Type.function(others, id.result) }
+    EntryType { label: id.name, held }
+  })
+
+  if entries is [only] { only.held } else { :record(entries) }
+}
+
+fn Translator.group_handler(self, constructor: ConstructorId, depth: Level) -> Handler {
+  members = @members_on(constructor.owner)
+  first = members.first() else return @unused_handler(constructor)
+  fields = @group[first].split.branch(constructor).field_names
+  results = @program.schema.children(constructor).map(child => "rec_{fields[child]}")
+
+  var entries = List<Entry>()
+  for at in members {
+    entries.push(Entry { label: @group[at].id.name, term: @result(@group[at], constructor, depth) })
+  }
+
+  Handler {
+    names: fields + results,
+    body: if entries is [only] { only.term } else { :record(entries) },
+  }
+}
+
+// One member's result for one kind of node. `depth` is that outside the handler.
+fn Translator.result(self, member: Member, constructor: ConstructorId, depth: Level) -> Term {
+  field_count = constructor.fields.size
+  children = @program.schema.children(constructor)
+  others = carried(member, @parameters(member.id))
+
+  // The handler isn't given the node itself, so an equation that names it gets it rebuilt.
+  var arguments = variables(depth + field_count + children.size, others.size)
+  arguments.insert(member.split.slot, :node(constructor, variables(depth, field_count)))
+
+  outside = Scope { function: member.id, depth, slots: arguments }
+  var scope = outside.inside(member.split.slot, field_count, children.size)
+  for offset, child in children { scope.child_results[child] = depth + field_count + offset }
+  scope.depth += others.size
+
+  body = @decision(member.split.branch(constructor).decision, scope)
+  if others.is_empty() { body } else { :lambda(others, body) }
+}
+
+// Gets a member's value from the fold's result for its shrinking argument.
+fn Translator.use_result(self, take folded: Term, member: Member, take others: List<Term>) -> Term {
+  is_shared = @members_on(member.split.subject).size > 1
+  own = if is_shared { Term.select(folded, member.id.name) } else { folded }
+  if others.is_empty() { own } else { :apply(own, others) }
 }
 
 fn Translator.parameters(self, id: FunctionId) -> List<Parameter> {
@@ -40,7 +134,7 @@ fn Translator.decision(self, decision: Decision, scope: Scope) -> Term {
       equation = scope.function.equations[number]
       var bound = List<Term>()
       scope.bind(equation.patterns, 0, edit bound)
-      @expression(equation.body, bound)
+      @expression(equation.body, Bindings { patterns: equation.patterns, variables: bound, scope })
     }
   }
 }
@@ -63,29 +157,52 @@ fn Translator.case_handler(
   constructor: ConstructorId,
   scope: Scope,
 ) -> Handler {
+  if constructor.owner != split.subject { return @unused_handler(constructor) }
   children = @program.schema.children(constructor).size
-  if constructor.owner != split.subject {
-    return Handler { names: ignored(constructor.fields.size + children), body: :record([]) }
-  }
-
   branch = split.branch(constructor)
   body = @decision(branch.decision, scope.inside(split.slot, constructor.fields.size, children))
   Handler { names: branch.field_names + ignored(children), body }
 }
 
-fn Translator.expression(self, expression: Expression, bound: [Term]) -> Term {
+// A fold needs handlers even for the types of its family that nothing is asked of.
+fn Translator.unused_handler(self, constructor: ConstructorId) -> Handler {
+  count = constructor.fields.size + @program.schema.children(constructor).size
+  Handler { names: ignored(count), body: :record([]) }
+}
+
+fn Translator.expression(self, expression: Expression, bindings: Bindings) -> Term {
   match expression {
-    :variable(variable) => bound[variable.position]
+    :variable(variable) => bindings.variables[variable.position]
     :numeral(numeral) => :numeral(numeral)
-    :node(constructor, fields) => :node(constructor, @expressions(fields, bound))
-    :call(call) => :call(call.callee.name, @expressions(call.arguments, bound))
+    :node(constructor, fields) => :node(constructor, @expressions(fields, bindings))
+    :call(call) => @call(call, bindings)
   }
 }
 
-fn Translator.expressions(self, expressions: [Expression], bound: [Term]) -> List<Term> {
+fn Translator.expressions(self, expressions: [Expression], bindings: Bindings) -> List<Term> {
   var terms = List<Term>()
-  for expression in expressions { terms.push(@expression(expression, bound)) }
+  for expression in expressions { terms.push(@expression(expression, bindings)) }
   terms
+}
+
+fn Translator.call(self, call: Call, bindings: Bindings) -> Term {
+  name = call.callee.name
+  arguments = @expressions(call.arguments, bindings)
+  callee = @member_named(name) else return :call(name, arguments)
+  @use_result(:variable(@child_result(call, callee, bindings)), callee, carried(callee, arguments))
+}
+
+// The variable with the result for the child that a recursive call is on.
+fn Translator.child_result(self, call: Call, callee: Member, bindings: Bindings) -> Level {
+  caller = @member_named(bindings.scope.function.name) else panic("only a member calls a member")
+  whole = bindings.patterns[caller.split.slot]
+  part = call.arguments[callee.split.slot]
+  field = find_direct_part(whole, part) else panic("an accepted call is on a direct part")
+  bindings.scope.child_results.get(field) else panic("a group recurs within one family")
+}
+
+fn Translator.member_named(self, name: Str) -> read Member? {
+  @group.first_where(member => member.id.name == name)
 }
 
 // The scope in a handler for the node that's in `slot`.
@@ -109,6 +226,11 @@ fn Scope.bind(self, patterns: [Pattern], first: Slot, edit bound: List<Term>) {
       }
     }
   }
+}
+
+// Given something for each of a member's arguments, leaves out that for the one that shrinks.
+fn carried<T: Copy + Owned>(member: Member, items: [T]) -> List<T> {
+  items[..member.split.slot] + items[member.split.slot + 1..]
 }
 
 fn variables(first: Level, count: Size) -> List<Term> {

@@ -40,3 +40,49 @@ test "a printed variable hides neither another variable nor a function" {
   expect translated("x1 : List; x1 = Nil; f : Nat -> Nat -> Nat -> List; f _ x3 _ = Cons x3 x1")
     == "f : Nat -> Nat -> Nat -> List\nf = fun x1' x3 x3' => Cons x3 x1"
 }
+
+test "the arguments on both sides of the one that shrinks are carried" {
+  equations = "f a Nil _ = a; f a (Cons x xs) b = f x xs (S b)"
+  expect translated("f : Nat -> List -> Nat -> Nat; {equations}") == """
+    f : Nat -> List -> Nat -> Nat
+    f = fun arg1 arg2 arg3 =>
+      List.fold
+        (on_Nil := fun a b => a)
+        (on_Cons := fun x xs rec_xs => fun a b => rec_xs x (S b))
+        arg2 arg1 arg3
+    """
+}
+
+test "a variable for the shrinking argument means the current node, and not the outermost" {
+  expect translated("f : Nat -> Nat; f (S m) = f m; f n = S n").contains("(on_Z := S Z)")
+}
+
+test "mutual functions on one type share a record" {
+  even = "even : Nat -> Bool; even Z = True; even (S n) = odd n"
+  expect translated("{even}; odd : Nat -> Bool; odd Z = False; odd (S n) = even n") == """
+    odd : Nat -> Bool
+    odd = fun arg1 =>
+      (Nat.fold
+        (on_Z := \{
+          even := True,
+          odd := False })
+        (on_S := fun n rec_n => \{
+          even := rec_n.odd,
+          odd := rec_n.even })
+        arg1).odd
+    """
+}
+
+test "mutual functions on mutual types each fill in their own type's handlers" {
+  size = "size : Tree -> Nat -> Nat; size (Node _ f) n = sizes (S n) f"
+  sizes = "sizes : Nat -> Forest -> Nat; sizes n Empty = n; sizes n (More t f) = size t (sizes n f)"
+  expect translated("{size}; {sizes}") == """
+    sizes : Nat -> Forest -> Nat
+    sizes = fun arg1 arg2 =>
+      Forest.fold
+        (on_Node := fun x3 f rec_f => fun n => rec_f (S n))
+        (on_Empty := fun n => n)
+        (on_More := fun t f rec_t rec_f => fun n => rec_t (rec_f n))
+        arg2 arg1
+    """
+}
