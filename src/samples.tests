@@ -11,6 +11,21 @@ pub const common_types = """
   data Forest = Empty | More Tree Forest
   """
 
+pub const arithmetic = """
+  add : Nat -> Nat -> Nat
+  add Z n = n
+  add (S m) n = S (add m n)
+  mul : Nat -> Nat -> Nat
+  mul m (S n) = add m (mul m n)
+  mul _ _ = 0
+  fact : Nat -> Nat
+  fact 0 = 1
+  fact (S n) = mul (fact n) (S n)
+  down : Nat -> List
+  down Z = Nil
+  down (S n) = Cons n (down n)
+  """
+
 // The text of a program that can use the common types. `;` separates its declarations.
 pub fn source_of(declarations: Str) -> Text { "{declarations.replace("; ", "\n")}\n{common_types}" }
 
