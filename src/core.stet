@@ -9,16 +9,17 @@ pub data EntryType { label: Text, held: Type }
 // The names at binders are only for printing.
 pub type Level = Size
 
+// A term's parts are shared, so that an evaluator can hold on to one without copying it.
 pub type Term =
   | variable(Level)
   | numeral(Numeral)
-  | node(ConstructorId, List<Term>)
-  | call(Text, List<Term>)
-  | lambda(List<Parameter>, Term)
-  | apply(Term, List<Term>)
-  | record(List<Entry>)
-  | select(Term, Text)
-  | fold(Fold, subject: Term)
+  | node(ConstructorId, Frozen<List<Term>>)
+  | call(Text, Frozen<List<Term>>)
+  | lambda(List<Parameter>, Frozen<Term>)
+  | apply(Frozen<Term>, Frozen<List<Term>>)
+  | record(Frozen<List<Entry>>)
+  | select(Frozen<Term>, Text)
+  | fold(Frozen<Fold>, subject: Frozen<Term>)
 
 pub data Parameter { name: Text, held: TypeId }
 pub data Entry { label: Text, term: Term }
@@ -30,3 +31,7 @@ pub data Fold { over: TypeId, results: List<Type>, handlers: List<Handler> }
 pub data Handler { names: List<Text>, body: Term }
 
 pub data Definition { name: Text, parameters: List<Parameter>, result: TypeId, body: Term }
+
+pub fn Fold.applied_to(take self, take subject: Term) -> Term {
+  :fold(Frozen.of(self), Frozen.of(subject))
+}

@@ -4,8 +4,13 @@ import ./syntax
 
 const nat = TypeId(0)
 
-fn zero() -> Term { :node(ConstructorId(0), []) }
-fn unit() -> Term { :node(ConstructorId(2), []) }
+fn node(id: Size, take fields: List<Term>) -> Term { :node(ConstructorId(id), Frozen.of(fields)) }
+fn zero() -> Term { node(0, []) }
+fn unit() -> Term { node(2, []) }
+
+fn apply(function: Term, argument: Term) -> Term {
+  :apply(Frozen.of(function), Frozen.of([argument]))
+}
 
 // Offers each name and body in turn, as a function from Nat to Nat.
 fn offer(definitions: [(Str, Term)]) -> Size {
@@ -23,14 +28,14 @@ fn offer(definitions: [(Str, Term)]) -> Size {
 }
 
 fn fold_with(handlers: [Handler], subject: Term = Term.variable(0)) -> Term {
-  :fold(Fold { over: nat, results: [:tree(nat)], handlers }, subject)
+  Fold { over: nat, results: [:tree(nat)], handlers }.applied_to(subject)
 }
 
 fn on_zero(body: Term) -> Handler { Handler { names: [], body } }
 fn on_successor(body: Term) -> Handler { Handler { names: ["m", "rec_m"], body } }
 
 test "a definition may call earlier ones, but not itself, even from inside a handler" {
-  calls_f = fold_with([on_zero(zero()), on_successor(:call("f", [:variable(2)]))])
+  calls_f = fold_with([on_zero(zero()), on_successor(:call("f", Frozen.of([:variable(2)])))])
   expect offer([("f", zero()), ("g", calls_f)]) == 2
   expect offer([("f", calls_f)]) fails :unknown_function
   expect offer([("g", calls_f), ("f", zero())]) fails :unknown_function
@@ -48,12 +53,12 @@ test "a fold needs a handler of the right shape for each constructor" {
 test "an ill-typed term is rejected" {
   bodies: List<Term> = [
     unit(),
-    :node(ConstructorId(1), []),
-    :node(ConstructorId(1), [unit()]),
-    :apply(:variable(0), [:variable(0)]),
-    :apply(:lambda([Parameter { name: "m", held: nat }], zero()), [unit()]),
-    :select(:record([]), "f"),
-    :select(zero(), "f"),
+    node(1, []),
+    node(1, [unit()]),
+    apply(:variable(0), :variable(0)),
+    apply(:lambda([Parameter { name: "m", held: nat }], Frozen.of(zero())), unit()),
+    :select(Frozen.of(:record(Frozen.of([]))), "f"),
+    :select(Frozen.of(zero()), "f"),
     fold_with([on_zero(zero()), on_successor(unit())]),
     fold_with([on_zero(zero()), on_successor(zero())], unit()),
   ]

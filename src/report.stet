@@ -1,9 +1,7 @@
 // Works out all that the command has to say about an input.
-import ./acceptance { Plan }
+import ./acceptance
 import ./core_text
-import ./kernel { Library }
 import ./principles
-import ./program { Program }
 import ./resolve
 import ./source { Problem }
 import ./syntax
@@ -15,7 +13,7 @@ pub data Report { sections: List<Text> = [], problems: List<Problem> = [] }
 pub fn of(text: Str) -> Report {
   program = resolve.file(syntax.parse(text))
   verdicts = acceptance.judge(program)
-  library = checked_library(program, verdicts.plans)
+  library = translate.library(program, verdicts.plans)
   var report = Report { problems: verdicts.refusals }
   for family in program.schema.families {
     report.sections.append(principles.sections(program.schema, family))
@@ -29,14 +27,3 @@ pub fn of(text: Str) -> Report {
 }
 
 pub fn Report.output(self) -> Text { @sections.map(section => "{section}\n").join("\n") }
-
-fn checked_library(program: Program, plans: [Plan]) -> Library {
-  var library = Library()
-  for plan in plans {
-    for definition in translate.definitions(program, plan) {
-      library.admit(program.schema, definition) catch _ { panic("the core rejected a translation") }
-    }
-  }
-
-  library
-}

@@ -8,14 +8,41 @@ import ./acceptance { Member, Plan }
 import ./cases { Branch, Decision, Slot, Split }
 import ./core { Definition, Entry, EntryType, Fold, Handler, Level, Parameter, Term, Type }
 import ./descent { find_direct_part }
+import ./kernel { Library }
 import ./program { Call, Expression, FunctionId, Pattern, Program }
 import ./schema { ConstructorId, TypeId }
 
-pub fn definitions(program: Program, plan: Plan) -> List<Definition> {
+// Translates every plan, and has the kernel check each definition.
+pub fn library(program: Program, plans: [Plan]) -> Library {
+  var checked = Library()
+  for plan in plans {
+    for definition in definitions(program, plan) {
+      checked.admit(program.schema, definition) catch _ {
+        panic("the kernel rejected a translation")
+      }
+    }
+  }
+
+  checked
+}
+
+fn definitions(program: Program, plan: Plan) -> List<Definition> {
   match plan {
     :plain(id, decision) => [Translator { program, group: [] }.plain_definition(id, decision)]
     :recursive(group) =>
       group.map(member => Translator { program, group }.recursive_definition(member))
+  }
+}
+
+// An example has no variables, and its calls are never recursive.
+pub fn example(program: Program, expression: Expression) -> Term {
+  match expression {
+    :variable(_) => panic("an example has no variables")
+    :numeral(numeral) => :numeral(numeral)
+    :node(id, fields) => :node(id, Frozen.of(fields.map(field => example(program, field))))
+    :call(call) => {
+      :call(call.callee.name, Frozen.of(call.arguments.map(each => example(program, each))))
+    }
   }
 }
 
@@ -43,7 +70,7 @@ fn Translator.plain_definition(self, id: FunctionId, decision: Decision) -> Defi
 fn Translator.recursive_definition(self, member: Member) -> Definition {
   id = member.id
   arity = id.parameters.size
-  fold = Term.fold(@group_fold(member.split.subject, arity), :variable(member.split.slot))
+  fold = @group_fold(member.split.subject, arity).applied_to(:variable(member.split.slot))
   body = @use_result(fold, member, carried(member, variables(0, arity)))
   parameters =
     List.filled_by(arity, at => Parameter { name: "arg{at + 1}", held: id.parameters[at] })
@@ -92,7 +119,7 @@ fn Translator.group_handler(self, constructor: ConstructorId, depth: Level) -> H
 
   Handler {
     names: fields + results,
-    body: if entries is [only] { only.term } else { :record(entries) },
+    body: if entries is [only] { only.term } else { :record(Frozen.of(entries)) },
   }
 }
 
@@ -104,7 +131,7 @@ fn Translator.result(self, member: Member, constructor: ConstructorId, depth: Le
 
   // The handler isn't given the node itself, so an equation that names it gets it rebuilt.
   var arguments = variables(depth + field_count + children.size, others.size)
-  arguments.insert(member.split.slot, :node(constructor, variables(depth, field_count)))
+  arguments.insert(member.split.slot, :node(constructor, Frozen.of(variables(depth, field_count))))
 
   outside = Scope { function: member.id, depth, slots: arguments }
   var scope = outside.inside(member.split.slot, field_count, children.size)
@@ -112,14 +139,14 @@ fn Translator.result(self, member: Member, constructor: ConstructorId, depth: Le
   scope.depth += others.size
 
   body = @decision(member.split.branch(constructor).decision, scope)
-  if others.is_empty() { body } else { :lambda(others, body) }
+  if others.is_empty() { body } else { :lambda(others, Frozen.of(body)) }
 }
 
 // Gets a member's value from the fold's result for its shrinking argument.
 fn Translator.use_result(self, take folded: Term, member: Member, take others: List<Term>) -> Term {
   is_shared = @members_on(member.split.subject).size > 1
-  own = if is_shared { Term.select(folded, member.id.name) } else { folded }
-  if others.is_empty() { own } else { :apply(own, others) }
+  own = if is_shared { Term.select(Frozen.of(folded), member.id.name) } else { folded }
+  if others.is_empty() { own } else { :apply(Frozen.of(own), Frozen.of(others)) }
 }
 
 fn Translator.parameters(self, id: FunctionId) -> List<Parameter> {
@@ -148,7 +175,7 @@ fn Translator.case_fold(self, split: Split, scope: Scope) -> Term {
 
   var handlers = List<Handler>()
   for constructor in family.constructors { handlers.push(@case_handler(split, constructor, scope)) }
-  :fold(Fold { over: split.subject, results, handlers }, scope.slots[split.slot])
+  Fold { over: split.subject, results, handlers }.applied_to(scope.slots[split.slot])
 }
 
 fn Translator.case_handler(
@@ -167,14 +194,14 @@ fn Translator.case_handler(
 // A fold needs handlers even for the types of its family that nothing is asked of.
 fn Translator.unused_handler(self, constructor: ConstructorId) -> Handler {
   count = constructor.fields.size + @program.schema.children(constructor).size
-  Handler { names: ignored(count), body: :record([]) }
+  Handler { names: ignored(count), body: :record(Frozen.of([])) }
 }
 
 fn Translator.expression(self, expression: Expression, bindings: Bindings) -> Term {
   match expression {
     :variable(variable) => bindings.variables[variable.position]
     :numeral(numeral) => :numeral(numeral)
-    :node(constructor, fields) => :node(constructor, @expressions(fields, bindings))
+    :node(constructor, fields) => :node(constructor, Frozen.of(@expressions(fields, bindings)))
     :call(call) => @call(call, bindings)
   }
 }
@@ -188,7 +215,7 @@ fn Translator.expressions(self, expressions: [Expression], bindings: Bindings) -
 fn Translator.call(self, call: Call, bindings: Bindings) -> Term {
   name = call.callee.name
   arguments = @expressions(call.arguments, bindings)
-  callee = @member_named(name) else return :call(name, arguments)
+  callee = @member_named(name) else return :call(name, Frozen.of(arguments))
   @use_result(:variable(@child_result(call, callee, bindings)), callee, carried(callee, arguments))
 }
 

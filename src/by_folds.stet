@@ -1,0 +1,114 @@
+// Evaluates a core term. Like by_equations, it keeps a stack of its own.
+//
+// The result for a child, and an entry of a record, are worked out only where they're used. That
+// can't change a value, since every term finishes, and it keeps the work in proportion to the
+// equations'. Otherwise a fold that only stands for a `case` would visit its whole tree.
+import ./core { Fold, Term }
+import ./kernel { Library }
+import ./schema { ConstructorId, Schema }
+import ./values { Value }
+
+type Scope = Frozen<List<Operand>>
+
+type Operand =
+  | tree(Value)
+  | closure(Term, Scope)  // a lambda or a record
+  | child_result(Frozen<Fold>, Scope, child: Value)
+
+// All but `evaluate` take their operands from the top of the stack.
+type Step =
+  | evaluate(Term, Scope)
+  | build(ConstructorId)
+  | call(Text)
+  | apply(argument_count: Size)
+  | select(Text)
+  | fold(Frozen<Fold>, Scope)
+
+type Machine {
+  schema: read Schema,
+  library: read Library,
+  steps: List<Step>,
+  stack: List<Operand> = [],
+}
+
+// The term has to be well typed, with no free variables, and its type has to be a data type.
+pub fn evaluate(schema: Schema, library: Library, term: Term) -> Value {
+  var machine = Machine { schema, library, steps: [:evaluate(term, Frozen.of([]))] }
+  while machine.steps.pop() is some(step) { machine.run(step) }
+  machine.pop_trees(1)[0]
+}
+
+fn Machine.run(edit self, step: Step) {
+  match step {
+    :evaluate(term, scope) => @begin(term, scope)
+    :build(constructor) => {
+      fields = @pop_trees(@schema.constructors[constructor].fields.size)
+      @stack.push(:tree(:node(constructor, Frozen.of(fields))))
+    }
+    :call(name) => {
+      callee = @library.definitions.get(name) else panic("only defined functions are called")
+      @steps.push(:evaluate(callee.body, Frozen.of(pop(edit @stack, callee.parameters.size))))
+    }
+    :apply(argument_count) => {
+      arguments = pop(edit @stack, argument_count)
+      some(:closure(:lambda(_, body), scope)) = @stack.pop() else panic("only a lambda is applied")
+      @steps.push(:evaluate(body.value, Frozen.of(scope.value + arguments)))
+    }
+    :select(label) => {
+      some(:closure(:record(entries), scope)) = @stack.pop() else panic("only a record has entries")
+      entry = entries.first_where(each => each.label == label) else panic("the entry exists")
+      @steps.push(:evaluate(entry.term, scope))
+    }
+    :fold(fold, scope) => @handle(fold, scope, @pop_trees(1)[0])
+  }
+}
+
+fn Machine.begin(edit self, term: Term, scope: Scope) {
+  match term {
+    :variable(level) => match scope[level] {
+      :child_result(fold, outer, child) => @handle(fold, outer, child)
+      :tree(_) | :closure(_, _) => @stack.push(scope[level])
+    }
+    :numeral(numeral) => @stack.push(:tree(:numeral(numeral)))
+    :lambda(_, _) | :record(_) => @stack.push(:closure(term, scope))
+    :node(constructor, fields) => @schedule(fields.value, scope, :build(constructor))
+    :call(name, arguments) => @schedule(arguments.value, scope, :call(name))
+    :apply(function, arguments) => {
+      @schedule(arguments.value, scope, :apply(arguments.size))
+      @steps.push(:evaluate(function.value, scope))
+    }
+    :select(record, label) => @schedule([record.value], scope, :select(label))
+    :fold(fold, subject) => @schedule([subject.value], scope, :fold(fold, scope))
+  }
+}
+
+// Arranges to evaluate some operands from left to right, and then to take a step with them.
+fn Machine.schedule(edit self, operands: [Term], scope: Scope, take step: Step) {
+  @steps.push(step)
+  for operand in reverse operands { @steps.push(:evaluate(operand, scope)) }
+}
+
+// The fold's one rule: give a node's fields, and the results for its children, to its handler.
+fn Machine.handle(edit self, fold: Frozen<Fold>, scope: Scope, node: Value) {
+  fields = node.fields()
+  var bound = copy scope.value
+  for field in fields { bound.push(:tree(field)) }
+  for child in @schema.children(node.constructor()) {
+    bound.push(:child_result(fold, scope, fields[child]))
+  }
+
+  constructors = @schema.family_of(fold.over).constructors
+  position = constructors.find(node.constructor()) else panic("a fold stays in its family")
+  @steps.push(:evaluate(fold.handlers[position].body, Frozen.of(bound)))
+}
+
+fn Machine.pop_trees(edit self, count: Size) -> List<Value> {
+  pop(edit @stack, count).map(operand => {
+    :tree(value) = operand else panic("a term of a data type evaluates to a tree")
+    value
+  })
+}
+
+fn pop(edit stack: List<Operand>, count: Size) -> List<Operand> {
+  stack.split_off(stack.size - count)
+}
