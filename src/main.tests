@@ -39,3 +39,22 @@ test "a refusal exits with 1, and the rest is still printed" with scenarios {
     expect ran.stdout.contains("T.induction")
   })
 }
+
+const trees: [u8] = embed "../examples/trees.eq"
+const trees_output: [u8] = embed "../examples/trees.out"
+
+test "the sample is translated, and its examples are evaluated both ways" with scenarios {
+  with_tool(() => {
+    write_file("trees.eq", trees)
+    expect run_command("trees.eq") == CommandResult { stdout: trees_output.utf8_lossy() }
+  })
+}
+
+test "an example that might never finish is skipped, and the others are evaluated" with scenarios {
+  with_tool(() => {
+    ran = run_command("", input: "data T = A\nf : T -> T\nf x = f x\nexample f A\nexample A")
+    expect ran.exit_code == 1
+    expect ran.stderr.lines().last() == "<stdin>:4:9: skipped this example: `f` was refused"
+    expect ran.stdout.ends_with("P x\n\nexample A\n  by equations: A\n  by folds:     A\n")
+  })
+}

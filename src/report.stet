@@ -1,9 +1,14 @@
 // Works out all that the command has to say about an input.
 import ./acceptance
+import ./by_equations
+import ./by_folds
 import ./core_text
+import ./kernel { Library }
 import ./principles
+import ./program { Example, Program }
+import ./quote
 import ./resolve
-import ./source { Problem }
+import ./source { Problem, problem }
 import ./syntax
 import ./translate
 
@@ -23,7 +28,31 @@ pub fn of(text: Str) -> Report {
     report.sections.push(core_text.of(program.schema, library, definition))
   }
 
+  for example in program.examples { report.add_example(program, library, example) }
   report
 }
 
 pub fn Report.output(self) -> Text { @sections.map(section => "{section}\n").join("\n") }
+
+fn Report.add_example(edit self, program: Program, library: Library, example: Example) {
+  // A refused function has no fold, and its equations may never finish.
+  if first_refused(program, library, example) is some(name) {
+    return @problems.push(problem(example.at, "skipped this example: `{name}` was refused"))
+  }
+
+  schema = program.schema
+  direct = by_equations.evaluate(program, example.expression).written(schema)
+  term = translate.example(program, example.expression)
+  folded = by_folds.evaluate(schema, library, term).written(schema)
+  heading = "example {quote.expression(program, example.expression)}"
+  @sections.push("{heading}\n  by equations: {direct}\n  by folds:     {folded}")
+  if direct != folded {
+    @problems.push(problem(example.at, "the two values differ, which is a bug in this translator"))
+  }
+}
+
+fn first_refused(program: Program, library: Library, example: Example) -> Text? {
+  var called = List<Text>()
+  example.expression.each_call(call => called.push(call.callee.name))
+  called.first_where(name => not library.definitions.has(name))
+}
