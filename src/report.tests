@@ -1,3 +1,4 @@
+import ./reference { Reference }
 import ./samples { program_of }
 
 test "an example whose two values differ is reported" {
@@ -23,3 +24,13 @@ test "a damaged program gets a report or a mistake, and never a panic" (position
 }
 
 const sample: [u8] = embed "../examples/trees.eq"
+
+test "the sample's printed folds give its values to an independent reader" {
+  text = sample.utf8_lossy().replace("Succ", "S").replace("Zero", "Z")
+  var reader = Reference(if each(true, false) { of(text).output() } else { text })
+  expect reader.value_of("add 2 3", 9999) == "5"
+  expect reader.value_of("odd 7", 9999) == "True"
+  expect reader.value_of("last 0 (reverse_onto Nil (Cons 1 (Cons 2 Nil)))", 9999) == "1"
+  expect reader.value_of("labels (Node 1 (More (Node 2 Empty) Empty)) Nil", 9999)
+    == "Cons 1 (Cons 2 Nil)"
+}
