@@ -1,3 +1,4 @@
+import ./generator
 import ./reference { Reference }
 import ./samples { program_of }
 
@@ -33,4 +34,41 @@ test "the sample's printed folds give its values to an independent reader" {
   expect reader.value_of("last 0 (reverse_onto Nil (Cons 1 (Cons 2 Nil)))", 9999) == "1"
   expect reader.value_of("labels (Node 1 (More (Node 2 Empty) Empty)) Nil", 9999)
     == "Cons 1 (Cons 2 Nil)"
+}
+
+// Checks that a random program is accepted, and that four ways of evaluating each example agree:
+// the program's two, and the reference's on the equations and on the printed folds. Returns the
+// output, and the share of the examples that were small enough to try.
+fn check_random_program(seed: Int) -> (Text, F64) {
+  made = generator.program(seed)
+  var equations = Reference(made.definitions), expected = List<(Text, Text)>()
+  for example in made.examples {
+    // Nested recursion can make a value that's too large to write out.
+    value = equations.value_of(example, 5_000) catch _ { continue }
+    expected.push((example, value))
+  }
+
+  report = of(made.definitions + expected.map(((example, _)) => "example {example}\n").join(""))
+  expect report.problems == []
+  var printed = Reference(report.output())
+  for at, section in report.sections.last_items(expected.size) {
+    (example, value) = expected[at]
+    expect section.ends_with("\n  by equations: {value}\n  by folds:     {value}")
+    expect printed.value_of(example, 5_000_000) == value
+  }
+
+  (report.output(), F64(expected.size) / F64(made.examples.size))
+}
+
+test "a random program's folds give the values of its equations" (seed: Int) {
+  _ = check_random_program(seed)
+}
+
+test "random programs reach the hard cases, and few of their examples are too large" {
+  set_time_limit(120s)
+  runs = List.filled_by(1000, seed => check_random_program(seed))
+  expect runs.sum(run => run.1) > 980.0
+  expect runs.count(run => run.0.contains("(rec_")) > 333
+  expect runs.count(run => run.0.contains(").f")) > 100
+  expect runs.count(run => run.0.contains("R2")) > 100
 }
