@@ -70,3 +70,29 @@ test "a recursive constant is refused, and so is all that leads to it" {
 }
 
 expect coverage("f : Nat -> Nat; f (S n) = f n") == "no equation covers `f Z`"
+
+// A pattern for a number, with those of 0, 1 and 2 that it matches. No larger number differs
+// from 2.
+const small_patterns: List<(Text, List<Int>)> = [
+  ("_", [0, 1, 2]),
+  ("Z", [0]),
+  ("1", [1]),
+  ("(S _)", [1, 2]),
+]
+
+test "three equations are accepted just when they cover every pair and each adds one" {
+  set_time_limit(120s)
+  for choices in 0..4096 {
+    var text = "f : Nat -> Nat -> Nat", covered = Set<(Int, Int)>(), all_add = true
+    for row in 0..3 {
+      (left, lefts) = small_patterns[(choices >> (4 * row)) & 3]
+      (right, rights) = small_patterns[(choices >> (4 * row + 2)) & 3]
+      text.add("; f {left} {right} = 0")
+      before = covered.size
+      for a in lefts { covered.extend(rights.map(b => (a, b))) }
+      all_add = all_add and covered.size > before
+    }
+
+    expect (coverage(text) == "covered") == (all_add and covered.size == 9)
+  }
+}

@@ -54,3 +54,21 @@ test "generated names don't hide the user's" {
   expect text.contains("(on_P' : R -> R' -> R')")
   expect text.contains("(forall (x1 : R), P'' x1 -> P'' (P' x1))")
 }
+
+test "however three types contain each other, a field has a hypothesis just if it leads back" {
+  for links in 0..512 {
+    fields = List.filled_by(3, from => [0, 1, 2].filter(to => (links >> (3 * from + to)) & 1 == 1))
+    declared =
+      [0, 1, 2].map(at => "data T{at} = L{at} | C{at}" + fields[at].map(to => " T{to}").join(""))
+    schema = Schema(syntax.parse(declared.join("\n")).types)
+    for at in 0..3 {
+      lines = induction(schema, TypeId(at)).lines()
+      expect lines.count(line => line.ends_with(" L{at} ->")) == 1
+      [case] = lines.filter(line => line.contains("C{at}")) else panic("each node has one case")
+      for position, to in fields[at] {
+        leads_back = to == at or fields[to].any(via => via == at or fields[via].has(at))
+        expect case.contains(" x{position + 1} ->") == leads_back
+      }
+    }
+  }
+}
