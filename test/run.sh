@@ -18,6 +18,44 @@ expect_text() {
   grep -qF -- "$2" "$1" || { echo "expected '$2' in $1, but got: $(cat "$1")"; exit 1; }
 }
 
+cat > arithmetic <<'END'
+data Nat = Zero | Succ Nat
+add : Nat -> Nat -> Nat
+add Zero n = n
+add (Succ m) n = Succ (add m n)
+END
+
+# Evaluating and printing go far deeper than the call stack could.
+cat arithmetic - > in <<'END'
+data Stack = Bottom | Push Stack Nat
+pile : Nat -> Stack
+pile Zero = Bottom
+pile (Succ n) = Push (pile n) n
+example add 1000000 1
+example pile 1000000
+END
+expect_exit 0 "$PROGRAM" in
+expect_text out 'by equations: 1000001'
+expect_text out 'by folds:     1000001'
+expect_text out ' 999998) 999999'
+
+# A long chain of definitions, each written before the one that it calls.
+cp arithmetic in
+awk 'BEGIN {
+  for (i = 0; i <= 50000; i++) {
+    print "f" i " : Nat -> Nat"
+    print "f" i " Zero = " (i < 50000 ? "add 1 (f" (i + 1) " 2)" : "0")
+    print "f" i " (Succ n) = f" i " n"
+  }
+  print "example f0 3"
+}' >> in
+expect_exit 0 "$PROGRAM" in
+expect_text out 'by folds:     50000'
+
+printf 'spin : Nat -> Nat\nspin n = spin n\n' | cat - arithmetic > in
+expect_exit 1 "$PROGRAM" < in
+expect_text err '<stdin>:2:10:   argument 1 of `spin`: `spin n` passes `n`'
+
 echo 'f (x = y' > in
 expect_exit 2 "$PROGRAM" in
 expect_text err 'in:1:6: expected'
