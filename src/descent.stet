@@ -1,6 +1,7 @@
 // Chooses an argument of each function in a group, so that every recursive call passes a direct
 // part of its caller's chosen argument as its callee's.
-import ./program { Call, Expression, Pattern }
+import ./parts { find_direct_part, is_direct_part }
+import ./program { Call, Pattern }
 
 // `caller` and `callee` are positions in the group. `patterns` are those of the call's equation.
 pub data RecursiveCall { caller: Size, callee: Size, patterns: List<Pattern>, call: Call }
@@ -15,13 +16,88 @@ pub type Outcome =
 
 type Attempt = chosen(List<Size>) | blocked(Objection)
 
+spec fn passes_part(call: RecursiveCall, matched: Int, passed: Int) -> Bool {
+  0 <= matched < call.patterns.size
+    and 0 <= passed < call.call.arguments.size
+    and is_direct_part(call.patterns[matched], call.call.arguments[passed])
+}
+
+// The rule for acceptance. `choice` has an argument for each function.
+spec fn works(calls: [RecursiveCall], choice: [Size]) -> Bool {
+  every call in calls {
+    call.caller < choice.size
+      and call.callee < choice.size
+      and passes_part(call, choice[call.caller], choice[call.callee])
+  }
+}
+
+spec fn is_true(calls: [RecursiveCall], objection: Objection) -> Bool {
+  call = calls.get(objection.call) else return false
+  match objection.matched {
+    some(matched) => not passes_part(call, matched, objection.passed)
+    none => every matched in 0..call.patterns.size {
+      not passes_part(call, matched, objection.passed)
+    }
+  }
+}
+
+spec fn is_about(objection: Objection, argument: Int) -> Bool {
+  objection.passed == argument and objection.matched is some(matched) and matched == argument
+}
+
+// Whether there's a true objection to each argument of one function.
+spec fn rules_out(arities: [Size], calls: [RecursiveCall], objections: [Objection]) -> Bool {
+  every argument, objection in objections {
+    is_true(calls, objection) and (arities.size > 1 or is_about(objection, argument))
+  }
+}
+
+spec fn completes(choice: [Size], partial: [Size?]) -> Bool {
+  choice.size == partial.size and every at in 0..partial.size {
+    if partial[at] is some(argument) { choice[at] == argument }
+  }
+}
+
 // `arities` has each function's number of arguments. The calls have to lead from every function to
 // every other.
 pub fn choose(arities: [Size], calls: [RecursiveCall]) -> Outcome {
+  require arities.size > 0
+  require every call in calls { call.caller < arities.size and call.callee < arities.size }
+
+  claim if result is :chosen(choice) { choice.size == arities.size and works(calls, choice) }
+
+  // A group is refused only if no choice of its arguments works.
+  claim if result is :refused(_) {
+    every choice: [Size] {
+      if choice.size == arities.size and choice[0] < arities[0] { not works(calls, choice) }
+    }
+  }
+
+  claim if result is :refused(lists) {
+    lists.size == arities.size
+      and every at, list in lists { list.size == arities[at] and rules_out(arities, calls, list) }
+  }
+
   var refusal = List<List<Objection>>()
   for function, arity in arities {
+    invariant refusal.size == function
+    invariant every at, list in refusal {
+      list.size == arities[at] and rules_out(arities, calls, list)
+    }
+
+    invariant every choice: [Size] {
+      if function > 0 and choice.size == arities.size and choice[0] < arities[0] {
+        not works(calls, choice)
+      }
+    }
+
     var objections = List<Objection>()
     for argument in 0..arity {
+      invariant objections.size == argument and rules_out(arities, calls, objections)
+      invariant every choice: [Size] {
+        if choice.size == arities.size and choice[function] < argument { not works(calls, choice) }
+      }
+
       match attempt(calls, List<Size?>.filled(arities.size, none), function, argument) {
         :chosen(arguments) => return :chosen(arguments)
         :blocked(objection) => objections.push(objection)
@@ -45,6 +121,20 @@ fn attempt(
   function: Size,
   argument: Size,
 ) -> Attempt {
+  proved require every call in calls { call.caller < partial.size and call.callee < partial.size }
+  claim if result is :chosen(choice) { choice.size == (old partial).size and works(calls, choice) }
+  claim if result is :blocked(objection) {
+    is_true(calls, objection) and ((old partial).size > 1 or is_about(objection, argument))
+  }
+
+  claim if result is :blocked(_) {
+    every choice: [Size] {
+      if completes(choice, old partial) and choice[function] == argument {
+        not works(calls, choice)
+      }
+    }
+  }
+
   partial[function] = argument
   open = calls.find_where(call => call.is_open(partial)) else return :chosen(
     partial.map(each => each else panic("a group's functions all call each other"))
@@ -56,6 +146,13 @@ fn attempt(
   if objection.matched is not none { return :blocked(objection) }
 
   for matched in 0..call.patterns.size {
+    invariant is_true(calls, objection)
+      or (objection == Objection { call: open, passed, matched: none }
+        and every at in 0..matched { not passes_part(call, at, passed) })
+    invariant every choice: [Size] {
+      if completes(choice, partial) and choice[call.caller] < matched { not works(calls, choice) }
+    }
+
     if not call.shrinks(matched, passed) { continue }
     match attempt(calls, copy partial, call.caller, matched) {
       :chosen(arguments) => return :chosen(arguments)
@@ -74,33 +171,7 @@ fn RecursiveCall.is_open(self, partial: [Size?]) -> Bool {
 }
 
 fn RecursiveCall.shrinks(self, matched: Size, passed: Size) -> Bool {
+  claim result == passes_part(self, matched, passed)
+
   find_direct_part(@patterns[matched], @call.arguments[passed]) is not none
-}
-
-// Which field of the pattern's top node the expression is, if it's one of them.
-pub fn find_direct_part(whole: Pattern, part: Expression) -> Size? {
-  :node(_, fields) = whole else return none
-  fields.find_where(field => spells(part, field))
-}
-
-// Whether an expression repeats a pattern, and so has the value that the pattern matched.
-fn spells(expression: Expression, pattern: Pattern) -> Bool {
-  match pattern {
-    :wildcard => false
-    :variable(bound) => expression is :variable(used) and used == bound
-    :node(constructor, fields) => match expression {
-      :node(built, parts) => built == constructor and spells_all(parts, fields)
-      :numeral(numeral) => {
-        if numeral.constructor() != constructor { return false }
-        smaller = numeral.predecessor() else return fields.is_empty()
-        fields is [field] and spells(:numeral(smaller), field)
-      }
-      :variable(_) | :call(_) => false
-    }
-  }
-}
-
-fn spells_all(expressions: [Expression], patterns: [Pattern]) -> Bool {
-  expressions.size == patterns.size
-    and every at in 0..patterns.size { spells(expressions[at], patterns[at]) }
 }

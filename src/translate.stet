@@ -7,8 +7,8 @@
 import ./acceptance { Member, Plan }
 import ./cases { Branch, Decision, Slot, Split }
 import ./core { Definition, Entry, EntryType, Fold, Handler, Level, Parameter, Term, Type }
-import ./descent { find_direct_part }
 import ./kernel { Library }
+import ./parts { find_direct_part }
 import ./program { Call, Expression, FunctionId, Pattern, Program }
 import ./schema { ConstructorId, TypeId }
 

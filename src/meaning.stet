@@ -1,0 +1,32 @@
+// What patterns and expressions mean. Only claims use this module.
+import ./program { Expression, Pattern }
+import ./schema { ConstructorId }
+
+pub spec data Tree { constructor: ConstructorId, fields: List<Tree> }
+
+// Whether a tree matches a pattern, and gives its variables these values.
+pub spec fn binds(pattern: Pattern, tree: Tree, variables: [Tree]) -> Bool {
+  match pattern {
+    :wildcard => true
+    :variable(variable) => variables.get(variable.position) == tree
+    :node(constructor, fields) => tree.constructor == constructor
+      and tree.fields.size == fields.size
+      and every at in 0..fields.size { binds(fields[at], tree.fields[at], variables) }
+  }
+}
+
+// Whether an expression has this value without calling anything.
+pub spec fn evaluates_to(expression: Expression, tree: Tree, variables: [Tree]) -> Bool {
+  match expression {
+    :call(_) => false
+    :variable(variable) => variables.get(variable.position) == tree
+    :node(constructor, fields) => tree.constructor == constructor
+      and tree.fields.size == fields.size
+      and every at in 0..fields.size { evaluates_to(fields[at], tree.fields[at], variables) }
+    :numeral(numeral) => {
+      if tree.constructor != numeral.constructor() { return false }
+      smaller = numeral.predecessor() else return tree.fields.size == 0
+      tree.fields.size == 1 and evaluates_to(:numeral(smaller), tree.fields[0], variables)
+    }
+  }
+}
