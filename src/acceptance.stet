@@ -10,7 +10,7 @@ import ./source { Offset, Problem, problem }
 pub type Plan = plain(FunctionId, Decision) | recursive(List<Member>)
 
 // A recursive function, whose cases begin with a split of the argument that shrinks.
-pub data Member { id: FunctionId, split: Split }
+pub data Member { id: FunctionId, name: Text, split: Split }
 
 // Each plan comes after those of the functions that it calls.
 pub data Verdicts {
@@ -62,7 +62,7 @@ fn recursive_plan(program: Program, group: Group) -> Plan {
       panic("equations cover the same values, whichever argument is split first")
     }
 
-    members.push(Member { id, split })
+    members.push(Member { id, name: id.name, split })
   }
 
   :recursive(members)

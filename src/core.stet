@@ -35,3 +35,19 @@ pub data Definition { name: Text, parameters: List<Parameter>, result: TypeId, b
 pub fn Fold.applied_to(take self, take subject: Term) -> Term {
   :fold(Frozen.of(self), Frozen.of(subject))
 }
+
+// Whether no part of a term calls the function with this name.
+pub spec fn avoids(term: Term, name: Str) -> Bool {
+  match term {
+    :variable(_) | :numeral(_) => true
+    :node(_, fields) => every field in fields.value { avoids(field, name) }
+    :call(callee, arguments) => callee != name
+      and every each in arguments.value { avoids(each, name) }
+    :lambda(_, inner) | :select(inner, _) => avoids(inner, name)
+    :apply(function, arguments) => avoids(function, name)
+      and every each in arguments.value { avoids(each, name) }
+    :record(entries) => every entry in entries.value { avoids(entry.term, name) }
+    :fold(fold, subject) => avoids(subject, name)
+      and every handler in fold.handlers { avoids(handler.body, name) }
+  }
+}

@@ -1,13 +1,23 @@
 // Stands in for the trusted core: it admits a definition only if that is well typed and calls only
 // earlier ones. Such a definition always finishes, however it was made.
-import ./core { Definition, EntryType, Fold, Parameter, Term, Type }
+import ./core { Definition, EntryType, Fold, Parameter, Term, Type, avoids }
 import ./schema { Schema, TypeId }
 
 pub type Rejection = redefined | unknown_function | unknown_variable | wrong_type | wrong_handlers
 
 pub type Library { pub readonly definitions: Map<Text, Definition> }
+  // A definition calls only those before it, so no chain of calls comes back to where it began.
+  claim every at in 0..@definitions.size {
+    every name: Text {
+      @definitions.keys()[..at].has(name) or avoids(@definitions.values()[at].body, name)
+    }
+  }
 
 pub fn Library.new() -> Library { Library { definitions: Map() } }
+
+spec fn Library.defines_all_in(self, term: Term) -> Bool {
+  every name: Text { @definitions.has(name) or avoids(term, name) }
+}
 
 pub fn Library.admit(edit self, schema: Schema, take definition: Definition) {
   if @definitions.has(definition.name) { fail Rejection.redefined }
@@ -17,6 +27,8 @@ pub fn Library.admit(edit self, schema: Schema, take definition: Definition) {
 }
 
 fn Library.type_of(self, schema: Schema, term: Term, scope: [Type]) -> Type {
+  claim if succeeds { @defines_all_in(term) }
+
   match term {
     :variable(level) => scope.get(level) else fail Rejection.unknown_variable
     :numeral(numeral) => :tree(numeral.naturals.zero.owner)
@@ -57,6 +69,10 @@ fn Library.type_of(self, schema: Schema, term: Term, scope: [Type]) -> Type {
 }
 
 fn Library.check_arguments(self, schema: Schema, terms: [Term], wanted: [TypeId], scope: [Type]) {
+  claim if succeeds {
+    every term in terms { @defines_all_in(term) }
+  }
+
   if terms.size != wanted.size { fail Rejection.wrong_type }
   for at, term in terms {
     if @type_of(schema, term, scope) != :tree(wanted[at]) { fail Rejection.wrong_type }
@@ -64,6 +80,10 @@ fn Library.check_arguments(self, schema: Schema, terms: [Term], wanted: [TypeId]
 }
 
 fn Library.check_handlers(self, schema: Schema, fold: Fold, scope: [Type]) {
+  claim if succeeds {
+    every handler in fold.handlers { @defines_all_in(handler.body) }
+  }
+
   family = schema.family_of(fold.over)
   if fold.results.size != family.types.size or fold.handlers.size != family.constructors.size {
     fail Rejection.wrong_handlers

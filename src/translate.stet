@@ -6,7 +6,7 @@
 // one type, its result is a record, with an entry for each.
 import ./acceptance { Member, Plan }
 import ./cases { Branch, Decision, Slot, Split }
-import ./core { Definition, Entry, EntryType, Fold, Handler, Level, Parameter, Term, Type }
+import ./core { Definition, Entry, EntryType, Fold, Handler, Level, Parameter, Term, Type, avoids }
 import ./kernel { Library }
 import ./parts { find_direct_part }
 import ./program { Call, Expression, FunctionId, Pattern, Program }
@@ -27,6 +27,13 @@ pub fn library(program: Program, plans: [Plan]) -> Library {
 }
 
 fn definitions(program: Program, plan: Plan) -> List<Definition> {
+  // No definition that's made from a recursive group calls itself, or another of them.
+  claim if plan is :recursive(group) {
+    result.size == group.size and every caller in result {
+      every callee in result { avoids(caller.body, callee.name) }
+    }
+  }
+
   match plan {
     :plain(id, decision) => [Translator { program, group: [] }.plain_definition(id, decision)]
     :recursive(group) =>
@@ -61,6 +68,15 @@ type Scope {
 // What the right side of an equation can refer to.
 type Bindings { patterns: [Pattern], variables: List<Term>, scope: read Scope }
 
+// Whether a term calls no member of the group.
+spec fn Translator.is_free(self, term: Term) -> Bool {
+  every member in @group { avoids(term, member.name) }
+}
+
+spec fn Translator.are_free(self, terms: [Term]) -> Bool {
+  every term in terms { @is_free(term) }
+}
+
 fn Translator.plain_definition(self, id: FunctionId, decision: Decision) -> Definition {
   arity = id.parameters.size
   body = @decision(decision, Scope { function: id, depth: arity, slots: variables(0, arity) })
@@ -68,18 +84,22 @@ fn Translator.plain_definition(self, id: FunctionId, decision: Decision) -> Defi
 }
 
 fn Translator.recursive_definition(self, member: Member) -> Definition {
+  claim result.name == member.name and @is_free(result.body)
+
   id = member.id
   arity = id.parameters.size
   fold = @group_fold(member.split.subject, arity).applied_to(:variable(member.split.slot))
   body = @use_result(fold, member, carried(member, variables(0, arity)))
   parameters =
     List.filled_by(arity, at => Parameter { name: "arg{at + 1}", held: id.parameters[at] })
-  Definition { name: id.name, parameters, result: id.result, body }
+  Definition { name: member.name, parameters, result: id.result, body }
 }
 
 // Each call leads from a type to one of its fields, and the calls form cycles. So the types that a
 // group recurs on are all in one family, and one list of handlers serves for all of its members.
 fn Translator.group_fold(self, over: TypeId, depth: Level) -> Fold {
+  claim every handler in result.handlers { @is_free(handler.body) }
+
   family = @program.schema.family_of(over)
   var handlers = List<Handler>()
   for constructor in family.constructors { handlers.push(@group_handler(constructor, depth)) }
@@ -107,6 +127,8 @@ fn Translator.result_type(self, subject: TypeId) -> Type {
 }
 
 fn Translator.group_handler(self, constructor: ConstructorId, depth: Level) -> Handler {
+  claim @is_free(result.body)
+
   members = @members_on(constructor.owner)
   first = members.first() else return @unused_handler(constructor)
   fields = @group[first].split.branch(constructor).field_names
@@ -114,7 +136,10 @@ fn Translator.group_handler(self, constructor: ConstructorId, depth: Level) -> H
 
   var entries = List<Entry>()
   for at in members {
-    entries.push(Entry { label: @group[at].id.name, term: @result(@group[at], constructor, depth) })
+    entries.push(Entry {
+      label: @group[at].name,
+      term: @member_result(@group[at], constructor, depth),
+    })
   }
 
   Handler {
@@ -124,7 +149,14 @@ fn Translator.group_handler(self, constructor: ConstructorId, depth: Level) -> H
 }
 
 // One member's result for one kind of node. `depth` is that outside the handler.
-fn Translator.result(self, member: Member, constructor: ConstructorId, depth: Level) -> Term {
+fn Translator.member_result(
+  self,
+  member: Member,
+  constructor: ConstructorId,
+  depth: Level,
+) -> Term {
+  claim @is_free(result)
+
   field_count = constructor.fields.size
   children = @program.schema.children(constructor)
   others = carried(member, @parameters(member.id))
@@ -144,8 +176,10 @@ fn Translator.result(self, member: Member, constructor: ConstructorId, depth: Le
 
 // Gets a member's value from the fold's result for its shrinking argument.
 fn Translator.use_result(self, take folded: Term, member: Member, take others: List<Term>) -> Term {
+  claim if @is_free(old folded) and @are_free(old others) { @is_free(result) }
+
   is_shared = @members_on(member.split.subject).size > 1
-  own = if is_shared { Term.select(Frozen.of(folded), member.id.name) } else { folded }
+  own = if is_shared { Term.select(Frozen.of(folded), member.name) } else { folded }
   if others.is_empty() { own } else { :apply(Frozen.of(own), Frozen.of(others)) }
 }
 
@@ -155,6 +189,8 @@ fn Translator.parameters(self, id: FunctionId) -> List<Parameter> {
 }
 
 fn Translator.decision(self, decision: Decision, scope: Scope) -> Term {
+  claim if @are_free(scope.slots) { @is_free(result) }
+
   match decision {
     :split(split) => @case_fold(split, scope)
     :equation(number) => {
@@ -168,6 +204,8 @@ fn Translator.decision(self, decision: Decision, scope: Scope) -> Term {
 
 // The core has no `case`, so a split is a fold that ignores the results for the children.
 fn Translator.case_fold(self, split: Split, scope: Scope) -> Term {
+  claim if @are_free(scope.slots) { @is_free(result) }
+
   family = @program.schema.family_of(split.subject)
   results = family.types.map(id => {
     if id == split.subject { Type.tree(scope.function.result) } else { Type.record([]) }
@@ -184,6 +222,8 @@ fn Translator.case_handler(
   constructor: ConstructorId,
   scope: Scope,
 ) -> Handler {
+  claim if @are_free(scope.slots) { @is_free(result.body) }
+
   if constructor.owner != split.subject { return @unused_handler(constructor) }
   children = @program.schema.children(constructor).size
   branch = split.branch(constructor)
@@ -198,6 +238,8 @@ fn Translator.unused_handler(self, constructor: ConstructorId) -> Handler {
 }
 
 fn Translator.expression(self, expression: Expression, bindings: Bindings) -> Term {
+  claim if @are_free(bindings.variables) { @is_free(result) }
+
   match expression {
     :variable(variable) => bindings.variables[variable.position]
     :numeral(numeral) => :numeral(numeral)
@@ -207,12 +249,16 @@ fn Translator.expression(self, expression: Expression, bindings: Bindings) -> Te
 }
 
 fn Translator.expressions(self, expressions: [Expression], bindings: Bindings) -> List<Term> {
+  claim if @are_free(bindings.variables) { @are_free(result) }
+
   var terms = List<Term>()
   for expression in expressions { terms.push(@expression(expression, bindings)) }
   terms
 }
 
 fn Translator.call(self, call: Call, bindings: Bindings) -> Term {
+  claim if @are_free(bindings.variables) { @is_free(result) }
+
   name = call.callee.name
   arguments = @expressions(call.arguments, bindings)
   callee = @member_named(name) else return :call(name, Frozen.of(arguments))
@@ -229,7 +275,7 @@ fn Translator.child_result(self, call: Call, callee: Member, bindings: Bindings)
 }
 
 fn Translator.member_named(self, name: Str) -> read Member? {
-  @group.first_where(member => member.id.name == name)
+  @group.first_where(member => member.name == name)
 }
 
 // The scope in a handler for the node that's in `slot`.
@@ -243,6 +289,8 @@ fn Scope.inside(self, slot: Slot, fields: Size, children: Size) -> Scope {
 
 // Adds the term for each variable of some patterns, which match the slots from `first` on.
 fn Scope.bind(self, patterns: [Pattern], first: Slot, edit bound: List<Term>) {
+  claim every term in bound { (old bound).has(term) or @slots.has(term) }
+
   for offset, pattern in patterns {
     match pattern {
       :wildcard => {}
