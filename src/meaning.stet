@@ -4,6 +4,17 @@ import ./schema { ConstructorId }
 
 pub spec data Tree { constructor: ConstructorId, fields: List<Tree> }
 
+pub spec fn matches(pattern: Pattern, tree: Tree) -> Bool {
+  :node(constructor, fields) = pattern else return true
+  tree.constructor == constructor
+    and tree.fields.size == fields.size
+    and every at in 0..fields.size { matches(fields[at], tree.fields[at]) }
+}
+
+pub spec fn all_match(patterns: [Pattern], trees: [Tree]) -> Bool {
+  patterns.size == trees.size and every at in 0..trees.size { matches(patterns[at], trees[at]) }
+}
+
 // Whether a tree matches a pattern, and gives its variables these values.
 pub spec fn binds(pattern: Pattern, tree: Tree, variables: [Tree]) -> Bool {
   match pattern {
