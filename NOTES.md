@@ -18,3 +18,18 @@
 5. When none does, the refusal names an offending call for each argument.
 6. An induction principle has a case for each kind of node, and assumes the property only of that
    node's children.
+
+## Other rules
+- If several arguments shrink, the leftmost is chosen. In a mutual group, that's the leftmost of the
+  function whose signature comes first.
+- A call between mutual functions is a recursive call, so it has to shrink too, even if the cycle as
+  a whole would. A candidate's offending call may be in another function of its group.
+- A definition is also refused if some value matches none of its equations, if one of them can never
+  apply, or if it calls a refused definition. A mutual group is refused as a whole.
+- An example that calls a refused definition is reported, and isn't evaluated either way.
+- The first mistake of syntax, names or types ends the run, with nothing on standard output.
+- Types are printed first, then definitions, each after those that it uses, and then the examples.
+- Names are ASCII letters, digits, `_` and `'`. `data`, `example`, `fun` and `forall` are reserved.
+  A variable may hide a function in the input. In the output, primes are added so that none does.
+- Numbers need a type named `Nat` with two constructors, under any names: one with no fields, and
+  one with a `Nat`. Its values are printed as numbers. A written number has to be below 2^63.
