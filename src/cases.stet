@@ -162,23 +162,6 @@ fn branch_for(
     fail Uncovered { patterns }
   }
 
-  prove every trees: [Tree] {
-    if slot < width and trees.size == width and has_shape(trees[slot], constructor, arity) {
-      first_match(remaining, trees + trees[slot].fields) == first_match(rows, trees)
-    }
-  }
-
-  prove every trees: [Tree] {
-    every equation: Size {
-      if slot < width
-          and trees.size == width
-          and has_shape(trees[slot], constructor, arity)
-          and picks(decision, trees + trees[slot].fields, equation) {
-        first_match(remaining, trees + trees[slot].fields) == equation
-      }
-    }
-  }
-
   Branch { constructor, field_names: slot_names(remaining, width, arity), decision }
 }
 

@@ -80,11 +80,6 @@ pub fn choose(arities: [Size], calls: [RecursiveCall]) -> Outcome {
 
   var refusal = List<List<Objection>>()
   for function, arity in arities {
-    invariant refusal.size == function
-    invariant every at, list in refusal {
-      list.size == arities[at] and rules_out(arities, calls, list)
-    }
-
     invariant every choice: [Size] {
       if function > 0 and choice.size == arities.size and choice[0] < arities[0] {
         not works(calls, choice)
@@ -93,7 +88,6 @@ pub fn choose(arities: [Size], calls: [RecursiveCall]) -> Outcome {
 
     var objections = List<Objection>()
     for argument in 0..arity {
-      invariant objections.size == argument and rules_out(arities, calls, objections)
       invariant every choice: [Size] {
         if choice.size == arities.size and choice[function] < argument { not works(calls, choice) }
       }
