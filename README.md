@@ -59,9 +59,9 @@ can't be read or has a mistake of syntax or types, and 3 if the output can't be 
 - The translation of a recursive function calls neither itself nor those defined mutually with it.
 - An argument is chosen only if each recursive call that was found passes a direct part of it, and a
   direct part's value is always a field of the node that was matched.
-- "No argument shrinks" is the verdict only if no choice of arguments works. Each argument then gets
-  a call that doesn't pass a direct part where the verdict says so. For a lone function that's the
-  argument itself. That it follows from the argument in a mutual group is only tested.
+- "No argument shrinks" is the verdict only if no choice of arguments works. For a lone function,
+  the verdict then names, for each argument, a call that doesn't shrink it. In a mutual group each
+  argument gets a true objection to some call, but that this rules the argument out is only tested.
 - Whenever the case analysis picks an equation, it's the first that matches.
 
 ## What's checked on every run
@@ -82,3 +82,6 @@ An example may recur millions of levels deep. Input that nests too deeply for th
 levels fit) stops the command with code 101. Some translations are large by nature: the number n in
 a *pattern* becomes n nested folds, which takes time and memory in proportion to n² (100 MB at
 1,000), and each of k mutual functions repeats the handlers of all k.
+
+Two cases can take exponential time: many overlapping equations that each look at different
+arguments, and a long mutual cycle whose calls pass constants that are parts of several arguments.
