@@ -7,8 +7,10 @@ import ./program { Call, Pattern }
 pub data RecursiveCall { caller: Size, callee: Size, patterns: List<Pattern>, call: Call }
 
 // Says that a call's argument `passed` isn't a direct part of its caller's argument `matched`, or
-// of any of its caller's arguments if that's none.
-pub data Objection { call: Size, passed: Size, matched: Size? }
+// of any of its caller's arguments if that's none. `trail` has the choices that led to that call.
+pub data Objection { call: Size, passed: Size, matched: Size?, trail: ProofOnly<List<Argument>> }
+
+pub data Argument { function: Size, position: Size }
 
 pub type Outcome =
   | chosen(List<Size>)              // an argument of each function
@@ -45,11 +47,60 @@ spec fn is_about(objection: Objection, argument: Int) -> Bool {
   objection.passed == argument and objection.matched is some(matched) and matched == argument
 }
 
-// Whether there's a true objection to each argument of one function.
-spec fn rules_out(arities: [Size], calls: [RecursiveCall], objections: [Objection]) -> Bool {
-  every argument, objection in objections {
-    is_true(calls, objection) and (arities.size > 1 or is_about(objection, argument))
+// Whether some call passes a direct part of its caller's `whole` as its callee's `part`.
+spec fn feeds(calls: [RecursiveCall], whole: Argument, part: Argument) -> Bool {
+  any call in calls {
+    call.caller == whole.function
+      and call.callee == part.function
+      and passes_part(call, whole.position, part.position)
   }
+}
+
+// A trail has at most one argument of each function. Each but the first is chosen because an
+// earlier one was, which is given a direct part of it.
+spec fn is_trail(calls: [RecursiveCall], trail: [Argument]) -> Bool {
+  trail.size > 0 and every at in 1..trail.size {
+    (any earlier in 0..at { feeds(calls, trail[at], trail[earlier]) })
+      and every earlier in 0..at { trail[earlier].function != trail[at].function }
+  }
+}
+
+// Whether the arguments that an objection names are those that come of choosing this one.
+spec fn bears_on(calls: [RecursiveCall], objection: Objection, start: Argument) -> Bool {
+  call = calls.get(objection.call) else return false
+  trail = objection.trail
+  is_trail(calls, trail)
+    and trail[0] == start
+    and trail.has(Argument { function: call.callee, position: objection.passed })
+    and if objection.matched is some(position) {
+      trail.has(Argument { function: call.caller, position })
+    } else {
+      true
+    }
+}
+
+// Whether each argument of one function has a true objection that bears on it.
+spec fn rules_out(
+  arities: [Size],
+  calls: [RecursiveCall],
+  function: Size,
+  objections: [Objection],
+) -> Bool {
+  every argument, objection in objections {
+    is_true(calls, objection)
+      and bears_on(calls, objection, Argument { function, position: argument })
+      and (arities.size > 1 or is_about(objection, argument))
+  }
+}
+
+// Whether a partial choice has just the arguments of a trail.
+spec fn holds(partial: [Size?], trail: [Argument]) -> Bool {
+  (every each in trail {
+    each.function < partial.size and partial[each.function] == each.position
+  })
+    and every function, chosen in partial {
+      if chosen is some(position) { trail.has(Argument { function, position }) }
+    }
 }
 
 spec fn completes(choice: [Size], partial: [Size?]) -> Bool {
@@ -74,8 +125,9 @@ pub fn choose(arities: [Size], calls: [RecursiveCall]) -> Outcome {
   }
 
   claim if result is :refused(lists) {
-    lists.size == arities.size
-      and every at, list in lists { list.size == arities[at] and rules_out(arities, calls, list) }
+    lists.size == arities.size and every at, list in lists {
+      list.size == arities[at] and rules_out(arities, calls, at, list)
+    }
   }
 
   var refusal = List<List<Objection>>()
@@ -92,7 +144,8 @@ pub fn choose(arities: [Size], calls: [RecursiveCall]) -> Outcome {
         if choice.size == arities.size and choice[function] < argument { not works(calls, choice) }
       }
 
-      match attempt(calls, List<Size?>.filled(arities.size, none), function, argument) {
+      partial = List<Size?>.filled(arities.size, none)
+      match attempt(calls, partial, function, argument, proof_only([])) {
         :chosen(arguments) => return :chosen(arguments)
         :blocked(objection) => objections.push(objection)
       }
@@ -114,12 +167,18 @@ fn attempt(
   take partial: List<Size?>,
   function: Size,
   argument: Size,
+  earlier: ProofOnly<List<Argument>>,
 ) -> Attempt {
+  spec trail = earlier + [Argument { function, position: argument }]
+  proved require function < partial.size and partial[function] is none
+  proved require holds(partial, earlier) and is_trail(calls, trail)
   proved require every call in calls { call.caller < partial.size and call.callee < partial.size }
   claim if result is :chosen(choice) { choice.size == (old partial).size and works(calls, choice) }
   claim if result is :blocked(objection) {
     is_true(calls, objection) and ((old partial).size > 1 or is_about(objection, argument))
   }
+
+  claim if result is :blocked(objection) { bears_on(calls, objection, trail[0]) }
 
   claim if result is :blocked(_) {
     every choice: [Size] {
@@ -136,19 +195,26 @@ fn attempt(
 
   call = calls[open]
   passed = partial[call.callee] else panic("an open call's callee has an argument")
-  var objection = Objection { call: open, passed, matched: partial[call.caller] }
+  var objection = Objection {
+    call: open,
+    passed,
+    matched: partial[call.caller],
+    trail: proof_only(trail),
+  }
+
   if objection.matched is not none { return :blocked(objection) }
 
   for matched in 0..call.patterns.size {
     invariant is_true(calls, objection)
-      or (objection == Objection { call: open, passed, matched: none }
+      or (objection == Objection { call: open, passed, matched: none, trail: proof_only(trail) }
         and every at in 0..matched { not passes_part(call, at, passed) })
+    invariant bears_on(calls, objection, trail[0])
     invariant every choice: [Size] {
       if completes(choice, partial) and choice[call.caller] < matched { not works(calls, choice) }
     }
 
     if not call.shrinks(matched, passed) { continue }
-    match attempt(calls, copy partial, call.caller, matched) {
+    match attempt(calls, copy partial, call.caller, matched, proof_only(trail)) {
       :chosen(arguments) => return :chosen(arguments)
       :blocked(later) => objection = later
     }
