@@ -1,8 +1,22 @@
 // What patterns and expressions mean. Only claims use this module.
 import ./program { Expression, Pattern }
-import ./schema { ConstructorId }
+import ./schema { ConstructorId, Schema, TypeId }
 
 pub spec data Tree { constructor: ConstructorId, fields: List<Tree> }
+
+pub spec fn has_type(schema: Schema, tree: Tree, wanted: TypeId) -> Bool {
+  constructor = schema.constructors.get(Int(tree.constructor)) else return false
+  constructor.owner == wanted
+    and tree.fields.size == constructor.fields.size
+    and every at in 0..tree.fields.size {
+      has_type(schema, tree.fields[at], constructor.fields[at])
+    }
+}
+
+pub spec fn have_types(schema: Schema, trees: [Tree], wanted: [TypeId]) -> Bool {
+  trees.size == wanted.size
+    and every at in 0..trees.size { has_type(schema, trees[at], wanted[at]) }
+}
 
 pub spec fn matches(pattern: Pattern, tree: Tree) -> Bool {
   :node(constructor, fields) = pattern else return true

@@ -1,11 +1,12 @@
 // Writes out a family of data types, with the fold and the induction principle of each.
+import ./induction { Case }
 import ./notation { applied, as_argument, fold_name, fresh, handler_name, indented }
 import ./schema { ConstructorId, Family, Schema, TypeId }
 
 pub fn sections(schema: Schema, family: Family) -> List<Text> {
   declarations: List<Text> = [family.types.map(id => declaration(schema, id)).join("\n")]
   folds = family.types.map(id => fold(schema, id))
-  declarations + folds + family.types.map(id => induction(schema, id))
+  declarations + folds + family.types.map(id => principle(schema, id))
 }
 
 fn declaration(schema: Schema, id: TypeId) -> Text {
@@ -54,25 +55,25 @@ fn fold_call(schema: Schema, id: TypeId, subject: Str) -> Text {
   "{applied(fold_name(id.name), handlers)} {as_argument(subject)}"
 }
 
-fn induction(schema: Schema, id: TypeId) -> Text {
+fn principle(schema: Schema, id: TypeId) -> Text {
   family = schema.family_of(id)
   statement(
     "{id.name}.induction",
     family.types.map(member => "({property(schema, member)} : {member.name} -> Prop)"),
-    family.constructors.map(constructor => induction_case(schema, constructor)),
+    induction.cases(schema, id).map(case => induction_case(schema, case)),
     "forall (x : {id.name}), {property(schema, id)} x",
   )
 }
 
-fn induction_case(schema: Schema, constructor: ConstructorId) -> Text {
+fn induction_case(schema: Schema, case: Case) -> Text {
+  constructor = case.constructor
   fields = field_names(schema, constructor)
   goal = "{property(schema, constructor.owner)} {as_argument(applied(constructor.name, fields))}"
   if fields.is_empty() { return goal }
 
   binders = List.filled_by(fields.size, at => "({fields[at]} : {constructor.fields[at].name})")
-  hypotheses = schema.children(constructor).map(child => {
-    "{property(schema, constructor.fields[child])} {fields[child]} -> "
-  })
+  hypotheses =
+    case.hypotheses.map(each => "{property(schema, each.property)} {fields[each.field]} -> ")
 
   "(forall {binders.join(" ")}, {hypotheses.join("")}{goal})"
 }

@@ -55,6 +55,12 @@ test "generated names don't hide the user's" {
   expect text.contains("(forall (x1 : R), P'' x1 -> P'' (P' x1))")
 }
 
+// The name that a principle's first line gives to a type's property.
+fn property_of(binders: Str, type_name: Str) -> Text {
+  (before, some(_)) = binders.cut_text(" : {type_name} -> Prop)") else panic("it has a property")
+  before.cut_last('(').1 else panic("a binder is in parentheses")
+}
+
 test "however three types contain each other, a field has a hypothesis just if it leads back" {
   for links in 0..512 {
     fields = List.filled_by(3, from => [0, 1, 2].filter(to => (links >> (3 * from + to)) & 1 == 1))
@@ -62,12 +68,17 @@ test "however three types contain each other, a field has a hypothesis just if i
       [0, 1, 2].map(at => "data T{at} = L{at} | C{at}" + fields[at].map(to => " T{to}").join(""))
     schema = Schema(syntax.parse(declared.join("\n")).types)
     for at in 0..3 {
-      lines = induction(schema, TypeId(at)).lines()
+      lines = principle(schema, TypeId(at)).lines()
       expect lines.count(line => line.ends_with(" L{at} ->")) == 1
       [case] = lines.filter(line => line.contains("C{at}")) else panic("each node has one case")
+      expect case.contains(" {property_of(lines[1], "T{at}")} (C{at} ") or fields[at].is_empty()
+      expect lines.last() == "  forall (x : T{at}), {property_of(lines[1], "T{at}")} x"
       for position, to in fields[at] {
         leads_back = to == at or fields[to].any(via => via == at or fields[via].has(at))
         expect case.contains(" x{position + 1} ->") == leads_back
+        if leads_back {
+          expect case.contains(" {property_of(lines[1], "T{to}")} x{position + 1} ->")
+        }
       }
     }
   }
