@@ -75,11 +75,9 @@ fn complete_cases(program: Program, id: FunctionId) -> Decision {
     fail Refusal { at: id.at, reason: "no equation covers `{missing}`" }
   }
 
-  used = Set.of(decision.equations())
-  for number, equation in id.equations {
-    if not used.has(number) {
-      fail Refusal { at: equation.at, reason: "earlier equations cover all that this one does" }
-    }
+  if cases.first_unreachable(program.schema, program.functions[id], decision) is some(number) {
+    at = id.equations[number].at
+    fail Refusal { at, reason: "earlier equations cover all that this one does" }
   }
 
   decision

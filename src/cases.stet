@@ -1,8 +1,9 @@
 // Turns a function's equations, whose patterns may nest and overlap, into a decision tree that
 // looks at one node at a time, as a fold does. The first equation that matches wins.
-import ./meaning { Tree, all_match, matches }
+import ./meaning { Tree, all_match, first_equation, has_type, have_types }
 import ./program { Function, Pattern }
-import ./schema { ConstructorId, Schema, TypeId }
+import ./schema { ConstructorId, Schema, TypeId, a_type_lists_its_constructors }
+import ./typing { patterns_fit }
 
 // Numbers the values in hand: first the arguments, and then the fields of each node that has been
 // split on the way here.
@@ -40,7 +41,7 @@ spec fn picks_first_match(decision: Decision, function: Function) -> Bool {
   every trees: [Tree] {
     every equation: Size {
       if trees.size == function.parameters.size and picks(decision, trees, equation) {
-        function.equations.find_where(each => all_match(each.patterns, trees)) == equation
+        first_equation(function, trees) == equation
       }
     }
   }
@@ -74,10 +75,110 @@ spec fn branch_follows(branch: Branch, rows: [Row], width: Int, slot: Slot) -> B
   }
 }
 
-pub fn decide(schema: Schema, function: Function) -> Decision {
-  claim if succeeds { picks_first_match(result, function) }
+// The equation that a decision arrives at, by taking the branch for each node that it looks at.
+pub spec fn picked(schema: Schema, decision: Decision, trees: [Tree]) -> Size? {
+  match decision {
+    :equation(number) => number
+    :split(split) => {
+      tree = try trees.get(split.slot)
+      if not has_type(schema, tree, split.subject) { return none }
+      at = try split.branches.find_where(branch => branch.constructor == tree.constructor)
+      picked(schema, split.branches[at].decision, trees + tree.fields)
+    }
+  }
+}
 
-  decide_rows(schema, rows_of(function), function.parameters.size)
+// Whether all arguments of the right types match some equation, and the decision picks the first.
+pub spec fn decides(schema: Schema, decision: Decision, function: Function) -> Bool {
+  opaque
+  every trees: [Tree] {
+    if have_types(schema, trees, function.parameters) {
+      picked(schema, decision, trees) is some(number) and first_equation(function, trees) == number
+    }
+  }
+}
+
+// Whether these patterns are well typed, and nothing that matches them matches an equation.
+pub spec fn is_uncovered(schema: Schema, function: Function, patterns: [Pattern]) -> Bool {
+  patterns_fit(schema, patterns, function.parameters, []) and every trees: [Tree] {
+    if all_match(patterns, trees) { first_equation(function, trees) is none }
+  }
+}
+
+// Whether each split has a branch for every constructor of its slot's type.
+spec fn is_complete(schema: Schema, decision: Decision, types: [TypeId]) -> Bool {
+  :split(split) = decision else return true
+  subject = schema.types.get(Int(split.subject)) else return false
+  types.get(split.slot) == split.subject
+    and split.branches.size == subject.constructors.size
+    and every at, branch in split.branches {
+      branch.constructor == subject.constructors[at]
+        and schema.constructors.get(Int(branch.constructor)) is some(constructor)
+        and branch.field_names.size == constructor.fields.size
+        and is_complete(schema, branch.decision, types + constructor.fields)
+    }
+}
+
+proof fn a_complete_decision_picks(
+  schema: Schema,
+  decision: Decision,
+  types: [TypeId],
+  trees: [Tree],
+) {
+  require is_complete(schema, decision, types), have_types(schema, trees, types)
+  claim picked(schema, decision, trees) is some(number) and picks(decision, trees, number)
+
+  :split(split) = decision else return
+  tree = trees[split.slot]
+  a_type_lists_its_constructors(schema, split.subject, tree.constructor)
+  at = split.branches.find_where(branch => branch.constructor == tree.constructor) else return
+  fields = schema.constructors[tree.constructor].fields
+  a_complete_decision_picks(
+    schema,
+    split.branches[at].decision,
+    types + fields,
+    trees + tree.fields,
+  )
+}
+
+proof fn a_complete_decision_decides(schema: Schema, decision: Decision, function: Function) {
+  require is_complete(schema, decision, function.parameters), picks_first_match(decision, function)
+  claim decides(schema, decision, function)
+
+  prove every trees: [Tree] {
+    if have_types(schema, trees, function.parameters) {
+      picked(schema, decision, trees) is some(number) and first_equation(function, trees) == number
+    }
+  } by {
+    a_complete_decision_picks(schema, decision, function.parameters, trees)
+  }
+}
+
+spec fn escapes(patterns: [Pattern], rows: [Row]) -> Bool {
+  every trees: [Tree] {
+    if all_match(patterns, trees) { first_match(rows, trees) is none }
+  }
+}
+
+// Whether the patterns leave open each slot that no row looks at, apart from the one that's split.
+spec fn asks_no_more(patterns: [Pattern], rows: [Row], split: Int) -> Bool {
+  every slot, pattern in patterns {
+    pattern is :wildcard
+      or slot == split
+      or any row in rows { row.patterns.get(slot) is some(:node(_, _)) }
+  }
+}
+
+pub fn decide(schema: Schema, function: Function) -> Decision {
+  claim if succeeds {
+    picks_first_match(result, function) and decides(schema, result, function)
+  }
+
+  claim if fails missing { is_uncovered(schema, function, missing.patterns) }
+
+  decision = decide_rows(schema, rows_of(function), function.parameters)
+  proof a_complete_decision_decides(schema, decision, function)
+  decision
 }
 
 // Like `decide`, but begins with the given argument, whether or not the patterns look at it.
@@ -86,8 +187,14 @@ pub fn split_argument(schema: Schema, function: Function, argument: Size) -> Spl
     result.slot == argument and picks_first_match(:split(result), function)
   }
 
-  subject = function.parameters[argument]
-  split_rows(schema, rows_of(function), function.parameters.size, argument, subject)
+  claim if succeeds {
+    function.parameters.get(argument) == result.subject
+      and decides(schema, :split(result), function)
+  }
+
+  split = split_rows(schema, rows_of(function), function.parameters, argument)
+  proof a_complete_decision_decides(schema, :split(split), function)
+  split
 }
 
 pub fn argument_names(function: Function) -> List<Text> {
@@ -101,11 +208,57 @@ pub fn Split.branch(self, constructor: ConstructorId) -> read Branch {
 }
 
 // The equations that some values lead to.
-pub fn Decision.equations(self) -> List<Size> {
+fn Decision.equations(self) -> List<Size> {
+  claim every number: Size { result.has(number) == leads_to(self, number) }
+
   match self {
     :equation(number) => [number]
     :split(split) => split.branches.flat_map(branch => branch.decision.equations())
   }
+}
+
+spec fn leads_to(decision: Decision, equation: Int) -> Bool {
+  match decision {
+    :equation(number) => number == equation
+    :split(split) => any branch in split.branches { leads_to(branch.decision, equation) }
+  }
+}
+
+// Whether no arguments of the right types have this equation as their first match.
+pub spec fn is_unreachable(schema: Schema, function: Function, number: Int) -> Bool {
+  every trees: [Tree] {
+    if have_types(schema, trees, function.parameters) { first_equation(function, trees) != number }
+  }
+}
+
+// The first of a function's equations that its decision never picks.
+pub fn first_unreachable(_schema: Schema, function: Function, decision: Decision) -> Size? {
+  proved require decides(_schema, decision, function)
+  claim if result is some(number) {
+    number < function.equations.size and is_unreachable(_schema, function, number)
+  }
+
+  used = Set.of(decision.equations())
+  prove every trees: [Tree] {
+    if picked(_schema, decision, trees) is some(number) { leads_to(decision, number) }
+  } by {
+    what_is_picked_is_a_leaf(_schema, decision, trees)
+  }
+
+  for number in 0..function.equations.size {
+    if not used.has(number) { return number }
+  }
+
+  none
+}
+
+proof fn what_is_picked_is_a_leaf(schema: Schema, decision: Decision, trees: [Tree]) {
+  claim if picked(schema, decision, trees) is some(number) { leads_to(decision, number) }
+
+  :split(split) = decision else return
+  tree = trees.get(split.slot) else return
+  at = split.branches.find_where(branch => branch.constructor == tree.constructor) else return
+  what_is_picked_is_a_leaf(schema, split.branches[at].decision, trees + tree.fields)
 }
 
 fn rows_of(function: Function) -> List<Row> {
@@ -114,30 +267,45 @@ fn rows_of(function: Function) -> List<Row> {
   })
 }
 
-fn decide_rows(schema: Schema, rows: [Row], width: Size) -> Decision {
-  require every row in rows { row.patterns.size == width }
-  claim if succeeds { follows(result, rows, width) }
+// `types` has the type of each slot.
+fn decide_rows(schema: Schema, rows: [Row], types: [TypeId]) -> Decision {
+  require every row in rows { row.patterns.size == types.size }
+  claim if succeeds {
+    follows(result, rows, types.size) and is_complete(schema, result, types)
+  }
 
-  // `follows` covers only lists that fit in memory, so a caller needs to know that the slots do.
-  claim if succeeds { width <= Size.max_items() }
+  claim if fails missing {
+    patterns_fit(schema, missing.patterns, types, [])
+      and escapes(missing.patterns, rows)
+      and asks_no_more(missing.patterns, rows, -1)
+  }
 
-  first = rows.first() else fail Uncovered { patterns: wildcards(width) }
+  first = rows.first() else fail Uncovered { patterns: wildcards(types.size) }
   for slot, pattern in first.patterns {
-    if pattern is :node(constructor, _) {
-      return :split(split_rows(schema, rows, width, slot, constructor.owner))
-    }
+    if pattern is :node(_, _) { return :split(split_rows(schema, rows, types, slot)) }
   }
 
   :equation(first.equation)
 }
 
-fn split_rows(schema: Schema, rows: [Row], width: Size, slot: Slot, subject: TypeId) -> Split {
-  require every row in rows { row.patterns.size == width }
-  claim if succeeds { result.slot == slot and follows(:split(result), rows, width) }
+fn split_rows(schema: Schema, rows: [Row], types: [TypeId], slot: Slot) -> Split {
+  require every row in rows { row.patterns.size == types.size }
+  claim if succeeds {
+    result.slot == slot and follows(:split(result), rows, types.size)
+  }
 
+  claim if succeeds { is_complete(schema, :split(result), types) }
+  claim if fails missing {
+    patterns_fit(schema, missing.patterns, types, [])
+      and escapes(missing.patterns, rows)
+      and asks_no_more(missing.patterns, rows, slot)
+  }
+
+  subject = types[slot]
   var branches = List<Branch>()
   for constructor in subject.constructors {
-    branches.push(branch_for(schema, rows, width, slot, constructor))
+    proof a_type_lists_its_constructors(schema, subject, constructor)
+    branches.push(branch_for(schema, rows, types, slot, constructor))
   }
 
   Split { slot, subject, branches }
@@ -146,23 +314,42 @@ fn split_rows(schema: Schema, rows: [Row], width: Size, slot: Slot, subject: Typ
 fn branch_for(
   schema: Schema,
   rows: [Row],
-  width: Size,
+  types: [TypeId],
   slot: Slot,
   constructor: ConstructorId,
 ) -> Branch {
-  require every row in rows { row.patterns.size == width }
-  claim if succeeds { branch_follows(result, rows, width, slot) }
+  require every row in rows { row.patterns.size == types.size }
+  proved require schema.constructors.get(Int(constructor)) is some(each)
+    and types.get(slot) == each.owner
+  spec field_types = schema.constructors[constructor].fields
+  claim if succeeds { branch_follows(result, rows, types.size, slot) }
+  claim if succeeds {
+    result.constructor == constructor
+      and result.field_names.size == field_types.size
+      and is_complete(schema, result.decision, types + field_types)
+  }
+
+  claim if fails missing {
+    patterns_fit(schema, missing.patterns, types, [])
+      and escapes(missing.patterns, rows)
+      and asks_no_more(missing.patterns, rows, slot)
+  }
 
   arity = constructor.fields.size
   remaining = narrowed_rows(rows, slot, constructor, arity)
-  decision = decide_rows(schema, remaining, width + arity) catch Uncovered(inner) {
+  decision = decide_rows(schema, remaining, types + constructor.fields) catch Uncovered(inner) {
     var patterns = copy inner.patterns
-    fields = patterns.split_off(width)
+    fields = patterns.split_off(types.size)
     patterns[slot] = :node(constructor, fields)
+    prove inner.patterns[slot] is :wildcard
+    prove every trees: [Tree] {
+      if all_match(patterns, trees) { all_match(inner.patterns, trees + trees[slot].fields) }
+    }
+
     fail Uncovered { patterns }
   }
 
-  Branch { constructor, field_names: slot_names(remaining, width, arity), decision }
+  Branch { constructor, field_names: slot_names(remaining, types.size, arity), decision }
 }
 
 fn narrowed_rows(rows: [Row], slot: Slot, constructor: ConstructorId, arity: Size) -> List<Row> {
@@ -174,12 +361,25 @@ fn narrowed_rows(rows: [Row], slot: Slot, constructor: ConstructorId, arity: Siz
     }
   }
 
+  claim every row in result {
+    any before in rows { asks_less(row, before, slot) }
+  }
+
   rows.filter_map(row => row.narrowed(slot, constructor, arity))
+}
+
+// Whether a narrowed row leaves open the slot that was split, and those that were open before.
+spec fn asks_less(row: Row, before: Row, split: Slot) -> Bool {
+  every slot, pattern in before.patterns {
+    if slot == split or pattern is not :node(_, _) {
+      row.patterns.get(slot) is not some(:node(_, _))
+    }
+  }
 }
 
 // What's left to ask once a slot's constructor is known, or none if the row asks for another.
 fn Row.narrowed(self, slot: Slot, constructor: ConstructorId, arity: Size) -> Row? {
-  claim if result is some(row) { row.equation == @equation }
+  claim if result is some(row) { row.equation == @equation and asks_less(row, self, slot) }
   claim every trees: [Tree] {
     if trees.size == @patterns.size and has_shape(trees[slot], constructor, arity) {
       all_match(@patterns, trees)

@@ -1,5 +1,5 @@
 // What patterns and expressions mean. Only claims use this module.
-import ./program { Expression, Pattern }
+import ./program { Expression, Function, Pattern }
 import ./schema { ConstructorId, Schema, TypeId }
 
 pub spec data Tree { constructor: ConstructorId, fields: List<Tree> }
@@ -27,6 +27,11 @@ pub spec fn matches(pattern: Pattern, tree: Tree) -> Bool {
 
 pub spec fn all_match(patterns: [Pattern], trees: [Tree]) -> Bool {
   patterns.size == trees.size and every at in 0..trees.size { matches(patterns[at], trees[at]) }
+}
+
+// The equation that applies to these arguments.
+pub spec fn first_equation(function: Function, arguments: [Tree]) -> Int? {
+  function.equations.find_where(each => all_match(each.patterns, arguments))
 }
 
 // Whether a tree matches a pattern, and gives its variables these values.

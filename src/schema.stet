@@ -139,6 +139,11 @@ fn Schema.family_with(self, members: [Size]) -> Family {
   family
 }
 
+pub proof fn a_type_lists_its_constructors(schema: Schema, owner: TypeId, id: ConstructorId) {
+  claim (schema.types.get(Int(owner)) is some(listed) and listed.constructors.has(id))
+    == (schema.constructors.get(Int(id)) is some(constructor) and constructor.owner == owner)
+}
+
 pub fn Schema.has_name(self, name: Str) -> Bool {
   @type_ids.has(name) or @constructor_ids.has(name)
 }
