@@ -30,14 +30,37 @@ pub data Function {
 
 pub data Program { schema: Schema, functions: List<Function> = [], examples: List<Example> = [] }
 
-// Visits every call, including those in the arguments of others, in the order that they're written.
-pub fn Expression.each_call(self, visit: fn(Call)) {
+// Whether a call is written anywhere in an expression, even among the arguments of another.
+pub spec fn Expression.has_call(self, wanted: Call) -> Bool {
+  match self {
+    :variable(_) | :numeral(_) => false
+    :node(_, fields) => any field in fields { field.has_call(wanted) }
+    :call(call) => call == wanted or any argument in call.arguments { argument.has_call(wanted) }
+  }
+}
+
+// Lists the calls in the order that they're written.
+pub fn Expression.calls(self) -> List<read Call> {
+  claim every call: Call { result.has(call) == @has_call(call) }
+
+  var found = List<read Call>()
+  @add_calls(edit found)
+  found
+}
+
+fn Expression.add_calls(self, edit found: List<read Call>) {
+  from self
+
+  claim every call: Call {
+    found.has(call) == ((old found).has(call) or @has_call(call))
+  }
+
   match self {
     :variable(_) | :numeral(_) => {}
-    :node(_, fields) => for field in fields { field.each_call(visit) }
+    :node(_, fields) => for field in fields { field.add_calls(edit found) }
     :call(call) => {
-      visit(call)
-      for argument in call.arguments { argument.each_call(visit) }
+      found.push(call)
+      for argument in call.arguments { argument.add_calls(edit found) }
     }
   }
 }

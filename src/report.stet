@@ -52,7 +52,6 @@ fn Report.add_example(edit self, program: Program, library: Library, example: Ex
 }
 
 fn first_refused(program: Program, library: Library, example: Example) -> Text? {
-  var called = List<Text>()
-  example.expression.each_call(call => called.push(call.callee.name))
+  called: List<Text> = example.expression.calls().map(call => call.callee.name)
   called.first_where(name => not library.definitions.has(name))
 }
