@@ -1,8 +1,15 @@
 import scan
+import ./refusals as wording
 import ./samples { program_of, source_of }
+import ./source { Problem }
+
+fn problems(declarations: Str) -> List<Problem> {
+  program = program_of(declarations)
+  judge(program).refusals.flat_map(refusal => wording.lines(program, refusal))
+}
 
 fn coverage(declarations: Str) -> Text {
-  found = judge(program_of(declarations)).refusals.first() else return "covered"
+  found = problems(declarations).first() else return "covered"
   found.message.trim_prefix("refused `f`: ")
 }
 
@@ -21,7 +28,7 @@ test "an equation that can never apply is refused, since it may be false" {
 }
 
 fn refusals(declarations: Str) -> Text {
-  lines = judge(program_of(declarations)).refusals.map(refusal => {
+  lines = problems(declarations).map(refusal => {
     position = scan.position(source_of(declarations), refusal.at)
     "{position.line}:{position.column}: {refusal.message}"
   })

@@ -7,6 +7,7 @@ import ./kernel { Library }
 import ./principles
 import ./program { Example, Program }
 import ./quote
+import ./refusals
 import ./resolve
 import ./source { Problem, problem }
 import ./syntax
@@ -19,7 +20,10 @@ pub fn of(text: Str) -> Report {
   program = resolve.file(syntax.parse(text))
   verdicts = acceptance.judge(program)
   library = translate.library(program, verdicts.plans)
-  var report = Report { problems: verdicts.refusals }
+  var report = Report {
+    problems: verdicts.refusals.flat_map(each => refusals.lines(program, each)),
+  }
+
   for family in program.schema.families {
     report.sections.append(principles.sections(program.schema, family))
   }
