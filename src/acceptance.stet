@@ -1,8 +1,9 @@
 // Decides which definitions can be translated, and finds the fault in each of the others.
 import ./cases { Decision, Split }
 import ./descent { Objection }
-import ./groups { Group, Use }
-import ./program { FunctionId, Pattern, Program }
+import ./groups { Group, Use, calls }
+import ./parts { is_direct_part }
+import ./program { Call, FunctionId, Pattern, Program }
 
 // All that the translation needs to know about an accepted group.
 pub type Plan = plain(FunctionId, Decision) | recursive(List<Member>)
@@ -25,9 +26,151 @@ pub data Verdicts {
   refusals: List<Refusal> = [],
 }
 
+pub spec fn Plan.has(self, id: FunctionId) -> Bool {
+  match self {
+    :plain(only, _) => only == id
+    :recursive(members) => any member in members { member.id == id }
+  }
+}
+
+// The rule for acceptance, on the equations themselves: each call of `callee` in those of `caller`
+// passes, as its argument `passed`, a direct part of the equation's pattern `matched`.
+pub spec fn shrinks(
+  program: Program,
+  caller: FunctionId,
+  matched: Size,
+  callee: FunctionId,
+  passed: Size,
+) -> Bool {
+  function = program.functions.get(Int(caller)) else return false
+  every equation in function.equations {
+    every call: Call {
+      if equation.body.has_call(call) and call.callee == callee {
+        equation.patterns.get(matched) is some(whole)
+          and call.arguments.get(passed) is some(part)
+          and is_direct_part(whole, part)
+      }
+    }
+  }
+}
+
+spec fn all_shrink(program: Program, members: [FunctionId], choice: [Size]) -> Bool {
+  choice.size == members.size and every i, caller in members {
+    every j, callee in members { shrinks(program, caller, choice[i], callee, choice[j]) }
+  }
+}
+
+pub spec fn Member.is_sound(self, program: Program) -> Bool {
+  program.functions.get(Int(@id)) is some(function)
+    and @name == function.name
+    and function.parameters.get(@split.slot) == @split.subject
+    and cases.decides(program.schema, :split(@split), function)
+}
+
+// Whether a plan's cases are those of its equations, and all of its recursive calls shrink.
+pub spec fn Plan.is_sound(self, program: Program) -> Bool {
+  match self {
+    :plain(id, decision) => program.functions.get(Int(id)) is some(function)
+      and cases.decides(program.schema, decision, function)
+      and not calls(program, id, id)
+    :recursive(members) => every i, caller in members {
+      caller.is_sound(program) and every j, callee in members {
+        (i == j or caller.id != callee.id)
+          and shrinks(program, caller.id, caller.split.slot, callee.id, callee.split.slot)
+      }
+    }
+  }
+}
+
+// Whether each plan is sound, and calls only its own functions and those of earlier plans. So no
+// cycle of calls escapes the rule, however the groups were found.
+pub spec fn are_sound(program: Program, plans: [Plan]) -> Bool {
+  every at, plan in plans {
+    plan.is_sound(program) and every caller: FunctionId {
+      every callee: FunctionId {
+        if plan.has(caller) and calls(program, caller, callee) {
+          any earlier in 0..at + 1 { plans[earlier].has(callee) }
+        }
+      }
+    }
+  }
+}
+
+// Whether some functions really have this fault, if `accepted` has all those that were accepted.
+spec fn is_real(program: Program, group: Group, fault: Fault, accepted: Set<FunctionId>) -> Bool {
+  match fault {
+    :uncovered(id, patterns) => group.members.has(id)
+      and program.functions.get(Int(id)) is some(function)
+      and cases.is_uncovered(program.schema, function, patterns)
+    :unreachable(id, number) => group.members.has(id)
+      and program.functions.get(Int(id)) is some(function)
+      and number < function.equations.size
+      and cases.is_unreachable(program.schema, function, number)
+    :no_descent(lists) =>
+      cannot_shrink(program, group.members) and objects_to_all(program, group, lists)
+    :calls_refused(use) => not accepted.has(use.callee)
+      and not group.members.has(use.callee)
+      and any id in group.members { calls(program, id, use.callee) }
+  }
+}
+
+spec fn cannot_shrink(program: Program, members: [FunctionId]) -> Bool {
+  every choice: [Size] {
+    if are_arguments(program, members, choice) { not all_shrink(program, members, choice) }
+  }
+}
+
+spec fn are_arguments(program: Program, members: [FunctionId], choice: [Size]) -> Bool {
+  choice.size == members.size and every at, id in members {
+    program.functions.get(Int(id)) is some(function) and choice[at] < function.parameters.size
+  }
+}
+
+// Whether each argument of each member has an objection, to a call that's in the equations.
+pub spec fn objects_to_all(program: Program, group: Group, lists: [List<Objection>]) -> Bool {
+  group.has_real_calls(program)
+    and lists.size == group.members.size
+    and every at, id in group.members {
+      program.functions.get(Int(id)) is some(function)
+        and lists[at].size == function.parameters.size
+        and descent.rules_out(lists.size, group.recursive_calls, at, lists[at])
+    }
+}
+
+// Whether each function so far has just one verdict.
+spec fn Verdicts.covers(self, judged: [Group]) -> Bool {
+  every id: FunctionId {
+    is_refused = any refusal in @refusals { refusal.group.members.has(id) }
+    @accepted.has(id) == (any plan in @plans { plan.has(id) })
+      and (@accepted.has(id) or is_refused) == (any group in judged { group.members.has(id) })
+      and not (@accepted.has(id) and is_refused)
+  }
+}
+
 pub fn judge(program: Program) -> Verdicts {
+  claim are_sound(program, result.plans)
+  claim every refusal in result.refusals {
+    is_real(program, refusal.group, refusal.fault, result.accepted)
+  }
+
+  // Each function is either accepted, with a plan, or refused.
+  claim every id: FunctionId {
+    result.accepted.has(id) == (any plan in result.plans { plan.has(id) })
+      and (any refusal in result.refusals { refusal.group.members.has(id) })
+        == (Int(id) < program.functions.size and not result.accepted.has(id))
+  }
+
+  all = groups.in_order(program)
   var verdicts = Verdicts {}
-  for group in groups.in_order(program) {
+  for at, group in all {
+    invariant verdicts.covers(all[..at]) and are_sound(program, verdicts.plans)
+    invariant every refusal in verdicts.refusals {
+      is_real(program, refusal.group, refusal.fault, verdicts.accepted)
+        and (refusal.fault is not :calls_refused(_)
+          or (refusal.fault is :calls_refused(use)
+            and any earlier in 0..at { all[earlier].members.has(use.callee) }))
+    }
+
     plan = plan_for(program, group, verdicts.accepted) catch fault {
       verdicts.refusals.push(Refusal { group, fault })
       continue
@@ -42,6 +185,23 @@ pub fn judge(program: Program) -> Verdicts {
 
 // A group's own faults are looked for first, so that one run reports as many as it can.
 fn plan_for(program: Program, group: Group, accepted: Set<FunctionId>) -> Plan {
+  proved require group.is_whole(program)
+  claim if succeeds { result.is_sound(program) }
+  claim if succeeds {
+    every id: FunctionId { result.has(id) == group.members.has(id) }
+  }
+
+  claim if succeeds {
+    every caller in group.members {
+      every callee: FunctionId {
+        if calls(program, caller, callee) { group.members.has(callee) or accepted.has(callee) }
+      }
+    }
+  }
+
+  claim if fails fault { is_real(program, group, fault, accepted) }
+  claim if fails :calls_refused(use) { group.outside_calls.has(use) }
+
   plan = if group.recursive_calls.is_empty() {
     [id] = group.members else panic("functions share a group only if they call each other")
     Plan.plain(id, complete_cases(program, id))
@@ -57,9 +217,24 @@ fn plan_for(program: Program, group: Group, accepted: Set<FunctionId>) -> Plan {
 }
 
 fn recursive_members(program: Program, group: Group) -> List<Member> {
+  proved require group.is_whole(program)
+  claim if succeeds {
+    result.map(member => member.id) == group.members and Plan.recursive(result).is_sound(program)
+  }
+
+  claim if fails fault {
+    fault is not :calls_refused(_) and is_real(program, group, fault, Set())
+  }
+
   arguments = shrinking_arguments(program, group)
   var members = List<Member>()
   for at, id in group.members {
+    invariant members.size == at and every done, member in members {
+      member.id == group.members[done]
+        and member.split.slot == arguments[done]
+        and member.is_sound(program)
+    }
+
     _ = complete_cases(program, id)
     split = cases.split_argument(program.schema, program.functions[id], arguments[at]) catch _ {
       panic("equations cover the same values, whichever argument is split first")
@@ -85,9 +260,30 @@ fn complete_cases(program: Program, id: FunctionId) -> Decision {
 }
 
 fn shrinking_arguments(program: Program, group: Group) -> List<Size> {
+  proved require group.is_whole(program)
+  claim if succeeds { all_shrink(program, group.members, result) }
+  claim if fails fault {
+    fault is :no_descent(lists)
+      and cannot_shrink(program, group.members)
+      and objects_to_all(program, group, lists)
+  }
+
+  prove every choice: [Size] {
+    if choice.size == group.members.size {
+      descent.works(group.recursive_calls, choice) == all_shrink(program, group.members, choice)
+    }
+  } by {
+    the_listed_calls_settle_it(program, group, choice)
+  }
+
   arities: List<Size> = group.members.map(id => id.parameters.size)
   match descent.choose(arities, group.recursive_calls) {
     :chosen(arguments) => arguments
     :refused(objections) => fail Fault.no_descent(objections)
   }
+}
+
+proof fn the_listed_calls_settle_it(program: Program, group: Group, choice: [Size]) {
+  require group.is_whole(program), choice.size == group.members.size
+  claim descent.works(group.recursive_calls, choice) == all_shrink(program, group.members, choice)
 }

@@ -25,7 +25,7 @@ spec fn passes_part(call: RecursiveCall, matched: Int, passed: Int) -> Bool {
 }
 
 // The rule for acceptance. `choice` has an argument for each function.
-spec fn works(calls: [RecursiveCall], choice: [Size]) -> Bool {
+pub spec fn works(calls: [RecursiveCall], choice: [Size]) -> Bool {
   every call in calls {
     call.caller < choice.size
       and call.callee < choice.size
@@ -80,8 +80,8 @@ spec fn bears_on(calls: [RecursiveCall], objection: Objection, start: Argument) 
 }
 
 // Whether each argument of one function has a true objection that bears on it.
-spec fn rules_out(
-  arities: [Size],
+pub spec fn rules_out(
+  group_size: Int,
   calls: [RecursiveCall],
   function: Size,
   objections: [Objection],
@@ -89,7 +89,7 @@ spec fn rules_out(
   every argument, objection in objections {
     is_true(calls, objection)
       and bears_on(calls, objection, Argument { function, position: argument })
-      and (arities.size > 1 or is_about(objection, argument))
+      and (group_size > 1 or is_about(objection, argument))
   }
 }
 
@@ -126,7 +126,7 @@ pub fn choose(arities: [Size], calls: [RecursiveCall]) -> Outcome {
 
   claim if result is :refused(lists) {
     lists.size == arities.size and every at, list in lists {
-      list.size == arities[at] and rules_out(arities, calls, at, list)
+      list.size == arities[at] and rules_out(arities.size, calls, at, list)
     }
   }
 

@@ -65,26 +65,28 @@ pub spec fn calls(program: Program, caller: FunctionId, callee: FunctionId) -> B
   }
 }
 
-// Whether each function is in just one of the groups, and just once.
+// Whether a group lists just the calls of its members, and has no member twice.
+pub spec fn Group.is_whole(self, program: Program) -> Bool {
+  @has_every_call(program) and @has_real_calls(program) and every j in 0..@members.size {
+    every i in 0..j { @members[i] != @members[j] }
+  }
+}
+
+// Whether each function is in just one of the groups.
 pub spec fn is_partition(program: Program, all: [Group]) -> Bool {
   (every id: FunctionId {
     (Int(id) < program.functions.size) == any group in all { group.members.has(id) }
   })
     and every at, group in all {
-      (every j in 0..group.members.size {
-        every i in 0..j { group.members[i] != group.members[j] }
-      })
-        and every earlier in 0..at {
-          every id in group.members { not all[earlier].members.has(id) }
-        }
+      every earlier in 0..at {
+        every id in group.members { not all[earlier].members.has(id) }
+      }
     }
 }
 
 pub fn in_order(program: Program) -> List<Group> {
   claim is_partition(program, result)
-  claim every group in result {
-    group.has_every_call(program) and group.has_real_calls(program)
-  }
+  claim every group in result { group.is_whole(program) }
 
   // Each group comes after those that it calls.
   claim every at, group in result {
