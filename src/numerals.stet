@@ -1,5 +1,6 @@
 // A number is short for a tree of the user's type `Nat`, as 2 is for `Succ (Succ Zero)`.
-import ./schema { ConstructorId, Schema }
+import ./schema { ConstructorId, Schema, a_type_lists_its_constructors }
+import ./typing { are_naturals }
 
 pub type Count = Int where it >= 0
 pub data Naturals { zero: ConstructorId, successor: ConstructorId }
@@ -9,10 +10,17 @@ pub data Numeral { count: Count, naturals: Naturals }
 
 // Finds the constructors of `Nat`, if there's such a type and it has the shape of the naturals.
 pub fn naturals_of(schema: Schema) -> Naturals? {
+  claim if result is some(naturals) {
+    schema.constructors.get(Int(naturals.zero)) is some(zero)
+      and are_naturals(schema, naturals, zero.owner)
+  }
+
   nat = try schema.find_type("Nat")
   if nat.constructors.size != 2 { return none }
   zero = try nat.constructors.first_where(id => id.fields.is_empty())
   successor = try nat.constructors.first_where(id => id.fields == [nat])
+  proof a_type_lists_its_constructors(schema, nat, zero)
+  proof a_type_lists_its_constructors(schema, nat, successor)
   Naturals { zero, successor }
 }
 

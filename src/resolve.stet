@@ -6,8 +6,14 @@ import ./program {
 import ./schema { ConstructorId, Schema, TypeId }
 import ./source { Offset, problem }
 import ./syntax { Phrase }
+import ./typing {
+  are_naturals, are_numbered, equation_fits, expression_fits, is_numbered, is_well_typed,
+  pattern_fits, patterns_fit, signatures_of, total_variables, variable_count,
+}
 
 pub fn file(parsed: syntax.File) -> Program {
+  claim if succeeds { is_well_typed(result) }
+
   var resolver = Resolver { program: Program { schema: Schema(parsed.types) } }
   for signature in parsed.signatures { resolver.add_function(signature) }
   for equation in parsed.equations { resolver.add_equation(equation) }
@@ -16,11 +22,29 @@ pub fn file(parsed: syntax.File) -> Program {
 }
 
 type Resolver { program: Program, function_ids: Map<Text, FunctionId> = Map() }
+  claim every function in @program.functions { @function_ids.has(function.name) }
+  claim is_well_typed(@program)
 
 // The variables of one equation, with their types.
 type Scope = Map<Text, (Variable, TypeId)>
 
+// Whether `variables` has the type of each variable in a scope, at its position.
+spec fn has_types_of(variables: [TypeId], scope: Scope) -> Bool {
+  every _, entry in scope { variables.get(entry.0.position) == entry.1 }
+}
+
+spec fn is_in_order(scope: Scope) -> Bool {
+  every at, entry in scope.entry_list() { entry.value.0.position == at }
+}
+
+spec fn Resolver.fits(self, expression: Expression, wanted: TypeId, variables: [TypeId]) -> Bool {
+  expression_fits(@program.schema, signatures_of(@program.functions), expression, wanted, variables)
+}
+
 fn Resolver.add_function(edit self, signature: syntax.Signature) {
+  proved require every function in @program.functions { function.equations.is_empty() }
+  claim every function in @program.functions { function.equations.is_empty() }
+
   name = signature.name
   if @function_ids.has(name.text) {
     fail problem(name.at, "`{name.text}` already has a signature")
@@ -44,7 +68,12 @@ fn Resolver.add_equation(edit self, equation: syntax.Equation) {
   var scope: Scope = Map()
   patterns = @patterns(equation.patterns, id.parameters, edit scope)
   body = @expression(equation.body, id.result, scope)
-  @program.functions[id].equations.push(Equation { patterns, body, at: name.at })
+  resolved = Equation { patterns, body, at: name.at }
+  spec signatures = signatures_of(@program.functions)
+  prove has_types_of(scope.entry_list().map(entry => entry.value.1), scope)
+  prove equation_fits(@program.schema, signatures, resolved, signatures[Int(id)])
+  @program.functions[id].equations.push(resolved)
+  prove signatures_of(@program.functions) == signatures
 }
 
 fn Resolver.add_example(edit self, phrase: Phrase) {
@@ -52,15 +81,54 @@ fn Resolver.add_example(edit self, phrase: Phrase) {
 }
 
 fn Resolver.patterns(self, phrases: [Phrase], types: [TypeId], edit scope: Scope) -> List<Pattern> {
+  proved require is_in_order(scope) and phrases.size == types.size
+  claim if succeeds {
+    is_in_order(scope)
+      and scope.size == old scope.size + total_variables(result)
+      and are_numbered(result, old scope.size)
+      and every variables: [TypeId] {
+        if has_types_of(variables, scope) {
+          has_types_of(variables, old scope)
+            and patterns_fit(@program.schema, result, types, variables)
+        }
+      }
+  }
+
   var patterns = List<Pattern>()
-  for at, phrase in phrases { patterns.push(@pattern(phrase, types[at], edit scope)) }
+  for at, phrase in phrases {
+    invariant is_in_order(scope) and patterns.size == at
+    invariant scope.size == old scope.size + total_variables(patterns)
+    invariant are_numbered(patterns, old scope.size)
+    invariant every variables: [TypeId] {
+      if has_types_of(variables, scope) {
+        has_types_of(variables, old scope)
+          and patterns_fit(@program.schema, patterns, types[..at], variables)
+      }
+    }
+
+    patterns.push(@pattern(phrase, types[at], edit scope))
+  }
+
   patterns
 }
 
 fn Resolver.pattern(self, phrase: Phrase, wanted: TypeId, edit scope: Scope) -> Pattern {
+  proved require is_in_order(scope)
+  claim if succeeds {
+    is_in_order(scope)
+      and scope.size == old scope.size + variable_count(result)
+      and is_numbered(result, old scope.size)
+      and every variables: [TypeId] {
+        if has_types_of(variables, scope) {
+          has_types_of(variables, old scope)
+            and pattern_fits(@program.schema, result, wanted, variables)
+        }
+      }
+  }
+
   match phrase.head {
     :wildcard => :wildcard
-    :number(count) => numeral_pattern(@numeral(count, phrase.at, wanted))
+    :number(count) => @numeral_pattern(@numeral(count, phrase.at, wanted))
     :constructor(name) => {
       id = @constructor(name, phrase, wanted)
       :node(id, @patterns(phrase.arguments, id.fields, edit scope))
@@ -78,13 +146,28 @@ fn Resolver.pattern(self, phrase: Phrase, wanted: TypeId, edit scope: Scope) -> 
   }
 }
 
-fn numeral_pattern(numeral: Numeral) -> Pattern {
+fn Resolver.numeral_pattern(self, numeral: Numeral) -> Pattern {
+  claim variable_count(result) == 0 and every first: Size { is_numbered(result, first) }
+  claim every nat: TypeId {
+    every variables: [TypeId] {
+      if are_naturals(@program.schema, numeral.naturals, nat) {
+        pattern_fits(@program.schema, result, nat, variables)
+      }
+    }
+  }
+
   smaller = numeral.predecessor() else return :node(numeral.constructor(), [])
-  :node(numeral.constructor(), [numeral_pattern(smaller)])
+  :node(numeral.constructor(), [@numeral_pattern(smaller)])
 }
 
 // `wanted` is none where any type will do.
 fn Resolver.expression(self, phrase: Phrase, wanted: TypeId?, scope: Scope) -> Expression {
+  claim every variables: [TypeId] {
+    if succeeds and wanted is some(expected) and has_types_of(variables, scope) {
+      @fits(result, expected, variables)
+    }
+  }
+
   match phrase.head {
     :wildcard => fail problem(phrase.at, "`_` can only be a pattern")
     :number(count) => :numeral(@numeral(count, phrase.at, wanted))
@@ -107,10 +190,23 @@ fn Resolver.expressions(
   types: [TypeId],
   scope: Scope,
 ) -> List<Expression> {
+  claim if succeeds { result.size == phrases.size }
+  claim every variables: [TypeId] {
+    if succeeds and has_types_of(variables, scope) {
+      every at, each in result { at < types.size and @fits(each, types[at], variables) }
+    }
+  }
+
   List.filled_by(phrases.size, at => @expression(phrases[at], types[at], scope))
 }
 
 fn Resolver.call(self, name: Str, phrase: Phrase, wanted: TypeId?, scope: Scope) -> Call {
+  claim every variables: [TypeId] {
+    if succeeds and wanted is some(expected) and has_types_of(variables, scope) {
+      @fits(:call(result), expected, variables)
+    }
+  }
+
   callee =
     @function_ids.get(name) else fail problem(phrase.at, "there's no variable or function `{name}`")
 

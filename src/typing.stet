@@ -1,5 +1,6 @@
-// What it means for a pattern to be well typed. Only claims use this module.
-import ./program { Pattern }
+// What it means for a program to be well typed. Only claims use this module.
+import ./numerals { Naturals }
+import ./program { Equation, Expression, Function, Pattern, Program }
 import ./schema { Schema, TypeId }
 
 // `variables` has the type of the variable at each position.
@@ -31,4 +32,98 @@ pub spec fn patterns_fit(
 ) -> Bool {
   patterns.size == wanted.size
     and every at in 0..patterns.size { pattern_fits(schema, patterns[at], wanted[at], variables) }
+}
+
+pub spec fn variable_count(pattern: Pattern) -> Int {
+  claim result >= 0
+
+  match pattern {
+    :wildcard => 0
+    :variable(_) => 1
+    :node(_, fields) => fields.sum(field => variable_count(field))
+  }
+}
+
+pub spec fn total_variables(patterns: [Pattern]) -> Int {
+  patterns.sum(each => variable_count(each))
+}
+
+// Whether a pattern's variables have the positions from `first` on, from left to right.
+pub spec fn is_numbered(pattern: Pattern, first: Int) -> Bool {
+  match pattern {
+    :wildcard => true
+    :variable(variable) => variable.position == first
+    :node(_, fields) => every at in 0..fields.size {
+      is_numbered(fields[at], first + total_variables(fields[..at]))
+    }
+  }
+}
+
+pub spec fn are_numbered(patterns: [Pattern], first: Int) -> Bool {
+  every at in 0..patterns.size {
+    is_numbered(patterns[at], first + total_variables(patterns[..at]))
+  }
+}
+
+pub spec data Signature { parameters: List<TypeId>, result: TypeId }
+
+pub spec fn signatures_of(functions: [Function]) -> [Signature] {
+  functions.map(each => Signature { parameters: each.parameters, result: each.result })
+}
+
+pub spec fn are_naturals(schema: Schema, naturals: Naturals, nat: TypeId) -> Bool {
+  zero = schema.constructors.get(Int(naturals.zero)) else return false
+  successor = schema.constructors.get(Int(naturals.successor)) else return false
+  zero.owner == nat
+    and zero.fields.size == 0
+    and successor.owner == nat
+    and successor.fields == [nat]
+}
+
+pub spec fn expression_fits(
+  schema: Schema,
+  signatures: [Signature],
+  expression: Expression,
+  wanted: TypeId,
+  variables: [TypeId],
+) -> Bool {
+  match expression {
+    :variable(variable) => variables.get(variable.position) == wanted
+    :numeral(numeral) => are_naturals(schema, numeral.naturals, wanted)
+    :node(id, fields) => schema.constructors.get(Int(id)) is some(constructor)
+      and constructor.owner == wanted
+      and fields.size == constructor.fields.size
+      and every at in 0..fields.size {
+        expression_fits(schema, signatures, fields[at], constructor.fields[at], variables)
+      }
+    :call(call) => signatures.get(Int(call.callee)) is some(callee)
+      and callee.result == wanted
+      and call.arguments.size == callee.parameters.size
+      and every at in 0..call.arguments.size {
+        expression_fits(schema, signatures, call.arguments[at], callee.parameters[at], variables)
+      }
+  }
+}
+
+pub spec fn equation_fits(
+  schema: Schema,
+  signatures: [Signature],
+  equation: Equation,
+  own: Signature,
+) -> Bool {
+  are_numbered(equation.patterns, 0) and any variables: [TypeId] {
+    variables.size == total_variables(equation.patterns)
+      and patterns_fit(schema, equation.patterns, own.parameters, variables)
+      and expression_fits(schema, signatures, equation.body, own.result, variables)
+  }
+}
+
+pub spec fn is_well_typed(program: Program) -> Bool {
+  signatures = signatures_of(program.functions)
+  every at, function in program.functions {
+    (every earlier in 0..at { program.functions[earlier].name != function.name })
+      and every equation in function.equations {
+        equation_fits(program.schema, signatures, equation, signatures[at])
+      }
+  }
 }
