@@ -1,5 +1,6 @@
 // What patterns and expressions mean. Only claims use this module.
-import ./program { Expression, Function, Pattern }
+import ./numerals { Numeral }
+import ./program { Expression, Function, FunctionId, Pattern, Program }
 import ./schema { ConstructorId, Schema, TypeId }
 
 pub spec data Tree { constructor: ConstructorId, fields: List<Tree> }
@@ -58,5 +59,120 @@ pub spec fn evaluates_to(expression: Expression, tree: Tree, variables: [Tree]) 
       smaller = numeral.predecessor() else return tree.fields.size == 0
       tree.fields.size == 1 and evaluates_to(:numeral(smaller), tree.fields[0], variables)
     }
+  }
+}
+
+// The values that some patterns give to their variables, from left to right.
+pub spec fn bound_by(patterns: [Pattern], trees: [Tree]) -> [Tree] {
+  decreases patterns.sum(each => pattern_weight(each))
+
+  if patterns.size == 0 or trees.size == 0 { return [] }
+  before = bound_by(patterns[..patterns.size - 1], trees[..trees.size - 1])
+  tree = trees[trees.size - 1]
+  match patterns[patterns.size - 1] {
+    :wildcard => before
+    :variable(_) => before + [tree]
+    :node(_, fields) => before + bound_by(fields, tree.fields)
+  }
+}
+
+pub spec fn tree_of(numeral: Numeral) -> Tree {
+  decreases numeral.count
+
+  smaller = numeral.predecessor()
+    else return Tree { constructor: numeral.naturals.zero, fields: [] }
+  Tree { constructor: numeral.naturals.successor, fields: [tree_of(smaller)] }
+}
+
+// A function's value by its equations, as they're written. Calls may nest `limit` deep. There's no
+// value if they go deeper, if an argument has the wrong type, or if no equation matches.
+pub spec fn by_equations(program: Program, id: FunctionId, arguments: [Tree], limit: Int) -> Tree? {
+  decreases (limit, 0)
+
+  function = try program.functions.get(Int(id))
+  if limit <= 0 or not have_types(program.schema, arguments, function.parameters) { return none }
+  equation = function.equations[try first_equation(function, arguments)]
+  value_of(program, equation.body, bound_by(equation.patterns, arguments), limit - 1)
+}
+
+pub spec fn value_of(
+  program: Program,
+  expression: Expression,
+  variables: [Tree],
+  limit: Int,
+) -> Tree? {
+  decreases (limit, weight(expression))
+
+  match expression {
+    :variable(variable) => variables.get(variable.position)
+    :numeral(numeral) => tree_of(numeral)
+    :node(constructor, fields) => Tree {
+      constructor,
+      fields: try values_of(program, fields, variables, limit),
+    }
+    :call(call) => {
+      by_equations(
+        program,
+        call.callee,
+        try values_of(program, call.arguments, variables, limit),
+        limit,
+      )
+    }
+  }
+}
+
+pub spec fn values_of(
+  program: Program,
+  expressions: [Expression],
+  variables: [Tree],
+  limit: Int,
+) -> [Tree]? {
+  opaque
+
+  decreases (limit, 1 + expressions.sum(each => weight(each)))
+
+  if expressions.size == 0 { return [] }
+  before = try values_of(program, expressions[..expressions.size - 1], variables, limit)
+  before + [try value_of(program, expressions[expressions.size - 1], variables, limit)]
+}
+
+pub proof fn values_are_each_ones(
+  program: Program,
+  expressions: [Expression],
+  variables: [Tree],
+  limit: Int,
+  trees: [Tree],
+) {
+  decreases expressions.size
+  claim (values_of(program, expressions, variables, limit) == trees)
+    == (trees.size == expressions.size and every at in 0..trees.size {
+      value_of(program, expressions[at], variables, limit) == trees[at]
+    })
+
+  unfold values_of(program, expressions, variables, limit)
+  if expressions.size == 0 or trees.size == 0 { return }
+  values_are_each_ones(
+    program,
+    expressions[..expressions.size - 1],
+    variables,
+    limit,
+    trees[..trees.size - 1],
+  )
+}
+
+// The weights count parts. They're only here to show that the functions above end.
+pub spec fn pattern_weight(pattern: Pattern) -> Int {
+  claim result > 0
+
+  if pattern is :node(_, fields) { 1 + fields.sum(field => pattern_weight(field)) } else { 1 }
+}
+
+pub spec fn weight(expression: Expression) -> Int {
+  claim result > 0
+
+  match expression {
+    :variable(_) | :numeral(_) => 1
+    :node(_, fields) => 2 + fields.sum(field => weight(field))
+    :call(call) => 2 + call.arguments.sum(argument => weight(argument))
   }
 }

@@ -1,10 +1,19 @@
 // What it means for an expression to be a direct part of a pattern.
-import ./program { Expression, Pattern }
-import ./meaning { Tree, binds, evaluates_to }
+import ./meaning {
+  Tree, all_match, pattern_weight, values_are_each_ones, binds, bound_by, evaluates_to, tree_of,
+  value_of,
+}
+import ./numerals { Numeral }
+import ./program { Expression, Pattern, Program }
+import ./typing { are_numbered, total_variables }
 
 // A direct part repeats one of the fields of the pattern's top node.
 pub spec fn is_direct_part(whole: Pattern, part: Expression) -> Bool {
   whole is :node(_, fields) and any field in fields { repeats(part, field) }
+}
+
+pub spec fn is_field(whole: Pattern, part: Expression, at: Int) -> Bool {
+  whole is :node(_, fields) and 0 <= at < fields.size and repeats(part, fields[at])
 }
 
 spec fn repeats(expression: Expression, pattern: Pattern) -> Bool {
@@ -31,9 +40,7 @@ spec fn repeats(expression: Expression, pattern: Pattern) -> Bool {
 // Which field of the pattern's top node the expression is, if it's one of them.
 pub fn find_direct_part(whole: Pattern, part: Expression) -> Size? {
   claim (result is not none) == is_direct_part(whole, part)
-  claim if result is some(at) {
-    whole is :node(_, fields) and at < fields.size and repeats(part, fields[at])
-  }
+  claim if result is some(at) { is_field(whole, part, at) }
 
   :node(_, fields) = whole else return none
   fields.find_where(field => spells(part, field))
@@ -104,5 +111,80 @@ proof fn a_repeat_has_the_same_value(
     }
   } else if expression is :numeral(numeral) and numeral.predecessor() is some(smaller) {
     a_repeat_has_the_same_value(:numeral(smaller), fields[0], tree.fields[0], variables)
+  }
+}
+
+// When an equation applies, a direct part of one of its patterns is that field of the argument.
+pub proof fn a_field_has_its_value(
+  program: Program,
+  patterns: [Pattern],
+  arguments: [Tree],
+  slot: Size,
+  part: Expression,
+  at: Size,
+  limit: Int,
+) {
+  require are_numbered(patterns, 0), all_match(patterns, arguments)
+  require slot < patterns.size, is_field(patterns[slot], part, at)
+
+  spec variables = bound_by(patterns, arguments)
+  claim arguments[slot].fields.get(at) is some(field)
+    and value_of(program, part, variables, limit) == field
+
+  matching_binds(patterns, arguments, 0, variables)
+  :node(_, fields) = patterns[slot] else return
+  a_repeat_has_the_same_value(part, fields[at], arguments[slot].fields[at], variables)
+  a_value_needs_no_calls(program, part, arguments[slot].fields[at], variables, limit)
+}
+
+// Whether `whole` has these values, starting at a position.
+spec fn has_at(whole: [Tree], first: Int, values: [Tree]) -> Bool {
+  0 <= first <= whole.size - values.size
+    and every at in 0..values.size { whole[first + at] == values[at] }
+}
+
+proof fn matching_binds(patterns: [Pattern], trees: [Tree], first: Int, variables: [Tree]) {
+  require are_numbered(patterns, first), all_match(patterns, trees)
+  decreases patterns.sum(each => pattern_weight(each))
+  claim bound_by(patterns, trees).size == total_variables(patterns)
+  claim if has_at(variables, first, bound_by(patterns, trees)) {
+    every at in 0..patterns.size { binds(patterns[at], trees[at], variables) }
+  }
+
+  if patterns.size == 0 { return }
+  last = patterns.size - 1
+  matching_binds(patterns[..last], trees[..last], first, variables)
+  :node(_, fields) = patterns[last] else return
+  matching_binds(fields, trees[last].fields, first + total_variables(patterns[..last]), variables)
+}
+
+proof fn a_value_needs_no_calls(
+  program: Program,
+  expression: Expression,
+  tree: Tree,
+  variables: [Tree],
+  limit: Int,
+) {
+  require evaluates_to(expression, tree, variables)
+  claim value_of(program, expression, variables, limit) == tree
+
+  if expression is :numeral(numeral) { a_numeral_has_one_value(numeral, tree, variables) }
+  :node(_, fields) = expression else return
+  prove every at in 0..fields.size {
+    value_of(program, fields[at], variables, limit) == tree.fields[at]
+  } by {
+    a_value_needs_no_calls(program, fields[at], tree.fields[at], variables, limit)
+  }
+
+  values_are_each_ones(program, fields, variables, limit, tree.fields)
+}
+
+proof fn a_numeral_has_one_value(numeral: Numeral, tree: Tree, variables: [Tree]) {
+  require evaluates_to(:numeral(numeral), tree, variables)
+  decreases numeral.count
+  claim tree_of(numeral) == tree
+
+  if numeral.predecessor() is some(smaller) {
+    a_numeral_has_one_value(smaller, tree.fields[0], variables)
   }
 }
