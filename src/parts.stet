@@ -138,7 +138,7 @@ pub proof fn a_field_has_its_value(
 }
 
 // Whether `whole` has these values, starting at a position.
-spec fn has_at(whole: [Tree], first: Int, values: [Tree]) -> Bool {
+pub spec fn has_at(whole: [Tree], first: Int, values: [Tree]) -> Bool {
   0 <= first <= whole.size - values.size
     and every at in 0..values.size { whole[first + at] == values[at] }
 }

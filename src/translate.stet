@@ -4,13 +4,35 @@
 // a function of the other arguments, which are said to be carried, so a recursive call becomes the
 // result for a child, applied to whatever the call passes for those. If several members recur on
 // one type, its result is a record, with an entry for each.
+part translate_proof
+
 import ./acceptance { Member, Plan }
 import ./cases { Branch, Decision, Slot, Split }
 import ./core { Definition, Entry, EntryType, Fold, Handler, Level, Parameter, Term, Type, avoids }
+import ./core_meaning {
+  Core, Operand, Request, answer, answers, answers_are_each_ones, by_folds, child_results, folded,
+  operands_of,
+}
+import ./groups { calls }
 import ./kernel { Library }
-import ./parts { find_direct_part }
-import ./program { Call, Expression, FunctionId, Pattern, Program }
-import ./schema { ConstructorId, TypeId }
+import ./meaning {
+  Tree, all_match, bound_by, by_equations, first_equation, has_type, value_of, values_are_each_ones,
+  values_of,
+}
+import ./parts { a_field_has_its_value, find_direct_part, has_at, is_field }
+import ./program { Call, Expression, FunctionId, Pattern, Program, Variable }
+import ./schema { ConstructorId, TypeId, families_are_shared }
+import ./typing { are_numbered, is_well_typed }
+
+// Whether a function's definition in the core gives every value that its equations do.
+pub spec fn agrees(program: Program, library: Library, id: FunctionId, limit: Int) -> Bool {
+  function = program.functions.get(Int(id)) else return false
+  every arguments: [Tree] {
+    if by_equations(program, id, arguments, limit) is some(value) {
+      by_folds(Core { schema: program.schema, library }, function.name, arguments, limit) == value
+    }
+  }
+}
 
 // Translates every plan, and has the kernel check each definition.
 pub fn library(program: Program, plans: [Plan]) -> Library {
@@ -107,6 +129,12 @@ fn Translator.group_fold(self, over: TypeId, depth: Level) -> Fold {
 }
 
 fn Translator.members_on(self, subject: TypeId) -> List<Size> {
+  claim result.size == @group.count(member => member.split.subject == subject)
+  claim every at in result { at < @group.size and @group[at].split.subject == subject }
+  claim every at, member in @group {
+    if member.split.subject == subject { result.has(at) }
+  }
+
   var positions = List<Size>()
   for at, member in @group {
     if member.split.subject == subject { positions.push(at) }
@@ -175,11 +203,12 @@ fn Translator.member_result(
 }
 
 // Gets a member's value from the fold's result for its shrinking argument.
-fn Translator.use_result(self, take folded: Term, member: Member, take others: List<Term>) -> Term {
-  claim if @is_free(old folded) and @are_free(old others) { @is_free(result) }
+fn Translator.use_result(self, take whole: Term, member: Member, take others: List<Term>) -> Term {
+  claim if @is_free(old whole) and @are_free(old others) { @is_free(result) }
+  claim every run: Run { @asks(run, result, whole, member, others) }
 
   is_shared = @members_on(member.split.subject).size > 1
-  own = if is_shared { Term.select(Frozen.of(folded), member.name) } else { folded }
+  own = if is_shared { Term.select(Frozen.of(whole), member.name) } else { whole }
   if others.is_empty() { own } else { :apply(Frozen.of(own), Frozen.of(others)) }
 }
 
@@ -240,16 +269,27 @@ fn Translator.unused_handler(self, constructor: ConstructorId) -> Handler {
 fn Translator.expression(self, expression: Expression, bindings: Bindings) -> Term {
   claim if @are_free(bindings.variables) { @is_free(result) }
 
+  claim every run: Run { @translates(run, bindings, expression, result) }
+
   match expression {
-    :variable(variable) => bindings.variables[variable.position]
+    :variable(variable) => {
+      proof a_variable_is_translated(self, bindings, variable)
+      bindings.variables[variable.position]
+    }
     :numeral(numeral) => :numeral(numeral)
-    :node(constructor, fields) => :node(constructor, Frozen.of(@expressions(fields, bindings)))
+    :node(constructor, fields) => {
+      terms = @expressions(fields, bindings)
+      proof a_node_is_translated(self, bindings, constructor, fields, terms)
+      :node(constructor, Frozen.of(terms))
+    }
     :call(call) => @call(call, bindings)
   }
 }
 
 fn Translator.expressions(self, expressions: [Expression], bindings: Bindings) -> List<Term> {
   claim if @are_free(bindings.variables) { @are_free(result) }
+  claim result.size == expressions.size
+  claim every run: Run { @translates_all(run, bindings, expressions, result) }
 
   var terms = List<Term>()
   for expression in expressions { terms.push(@expression(expression, bindings)) }
@@ -258,19 +298,33 @@ fn Translator.expressions(self, expressions: [Expression], bindings: Bindings) -
 
 fn Translator.call(self, call: Call, bindings: Bindings) -> Term {
   claim if @are_free(bindings.variables) { @is_free(result) }
+  claim every run: Run { @translates(run, bindings, :call(call), result) }
 
   name = call.callee.name
   arguments = @expressions(call.arguments, bindings)
-  callee = @member_named(name) else return :call(name, Frozen.of(arguments))
-  @use_result(:variable(@child_result(call, callee, bindings)), callee, carried(callee, arguments))
+  callee = @member_named(name) else {
+    proof an_outside_call_is_translated(self, bindings, call, name, arguments)
+    return :call(name, Frozen.of(arguments))
+  }
+
+  level = @child_result(call, callee, bindings)
+  term = @use_result(:variable(level), callee, carried(callee, arguments))
+  proof a_recursive_call_is_translated(self, bindings, call, callee, arguments, level, term)
+  term
 }
 
 // The variable with the result for the child that a recursive call is on.
 fn Translator.child_result(self, call: Call, callee: Member, bindings: Bindings) -> Level {
+  claim every run: Run {
+    call.arguments.get(callee.split.slot) is some(part)
+      and @is_result_of(run, bindings, part, result)
+  }
+
   caller = @member_named(bindings.scope.function.name) else panic("only a member calls a member")
   whole = bindings.patterns[caller.split.slot]
   part = call.arguments[callee.split.slot]
   field = find_direct_part(whole, part) else panic("an accepted call is on a direct part")
+  proof a_part_has_its_result(self, bindings, caller, part, field)
   bindings.scope.child_results.get(field) else panic("a group recurs within one family")
 }
 
