@@ -83,6 +83,7 @@ pub spec fn picked(schema: Schema, decision: Decision, trees: [Tree]) -> Size? {
       tree = try trees.get(split.slot)
       if not has_type(schema, tree, split.subject) { return none }
       at = try split.branches.find_where(branch => branch.constructor == tree.constructor)
+      if split.branches[at].field_names.size != tree.fields.size { return none }
       picked(schema, split.branches[at].decision, trees + tree.fields)
     }
   }

@@ -16,11 +16,11 @@ import ./core_meaning {
 import ./groups { calls }
 import ./kernel { Library }
 import ./meaning {
-  Tree, all_match, bound_by, by_equations, first_equation, has_type, value_of, values_are_each_ones,
-  values_of,
+  Tree, all_match, pattern_weight, bound_by, by_equations, first_equation, has_type, value_of,
+  values_are_each_ones, values_of,
 }
 import ./parts { a_field_has_its_value, find_direct_part, has_at, is_field }
-import ./program { Call, Expression, FunctionId, Pattern, Program, Variable }
+import ./program { Call, Equation, Expression, FunctionId, Pattern, Program, Variable }
 import ./schema { ConstructorId, TypeId, families_are_shared }
 import ./typing { are_numbered, is_well_typed }
 
@@ -219,6 +219,7 @@ fn Translator.parameters(self, id: FunctionId) -> List<Parameter> {
 
 fn Translator.decision(self, decision: Decision, scope: Scope) -> Term {
   claim if @are_free(scope.slots) { @is_free(result) }
+  claim every run: Run { @follows(run, scope, decision, result) }
 
   match decision {
     :split(split) => @case_fold(split, scope)
@@ -226,7 +227,10 @@ fn Translator.decision(self, decision: Decision, scope: Scope) -> Term {
       equation = scope.function.equations[number]
       var bound = List<Term>()
       scope.bind(equation.patterns, 0, edit bound)
-      @expression(equation.body, Bindings { patterns: equation.patterns, variables: bound, scope })
+      bindings = Bindings { patterns: equation.patterns, variables: bound, scope }
+      term = @expression(equation.body, bindings)
+      proof an_equation_is_followed(self, bindings, number, equation, term)
+      term
     }
   }
 }
@@ -234,6 +238,7 @@ fn Translator.decision(self, decision: Decision, scope: Scope) -> Term {
 // The core has no `case`, so a split is a fold that ignores the results for the children.
 fn Translator.case_fold(self, split: Split, scope: Scope) -> Term {
   claim if @are_free(scope.slots) { @is_free(result) }
+  claim every run: Run { @follows(run, scope, :split(split), result) }
 
   family = @program.schema.family_of(split.subject)
   results = family.types.map(id => {
@@ -242,7 +247,10 @@ fn Translator.case_fold(self, split: Split, scope: Scope) -> Term {
 
   var handlers = List<Handler>()
   for constructor in family.constructors { handlers.push(@case_handler(split, constructor, scope)) }
-  Fold { over: split.subject, results, handlers }.applied_to(scope.slots[split.slot])
+  subject = scope.slots[split.slot]
+  fold = Fold { over: split.subject, results, handlers }
+  proof a_split_is_followed(self, scope, split, fold)
+  fold.applied_to(subject)
 }
 
 fn Translator.case_handler(
@@ -252,12 +260,21 @@ fn Translator.case_handler(
   scope: Scope,
 ) -> Handler {
   claim if @are_free(scope.slots) { @is_free(result.body) }
+  claim every run: Run {
+    every fold: Fold { @handles_case(run, fold, scope, split, constructor, result) }
+  }
 
   if constructor.owner != split.subject { return @unused_handler(constructor) }
   children = @program.schema.children(constructor).size
   branch = split.branch(constructor)
-  body = @decision(branch.decision, scope.inside(split.slot, constructor.fields.size, children))
-  Handler { names: branch.field_names + ignored(children), body }
+  inner = scope.inside(split.slot, constructor.fields.size, children)
+  handler = Handler {
+    names: branch.field_names + ignored(children),
+    body: @decision(branch.decision, inner),
+  }
+
+  proof a_case_is_handled(self, scope, inner, split, constructor, branch, handler)
+  handler
 }
 
 // A fold needs handlers even for the types of its family that nothing is asked of.
@@ -334,6 +351,8 @@ fn Translator.member_named(self, name: Str) -> read Member? {
 
 // The scope in a handler for the node that's in `slot`.
 fn Scope.inside(self, slot: Slot, fields: Size, children: Size) -> Scope {
+  claim result.is_inside(self, slot, fields, children)
+
   var inner = copy self
   inner.first_fields[slot] = @slots.size
   inner.slots.append(variables(@depth, fields))
@@ -344,8 +363,11 @@ fn Scope.inside(self, slot: Slot, fields: Size, children: Size) -> Scope {
 // Adds the term for each variable of some patterns, which match the slots from `first` on.
 fn Scope.bind(self, patterns: [Pattern], first: Slot, edit bound: List<Term>) {
   claim every term in bound { (old bound).has(term) or @slots.has(term) }
+  claim @terms_for(patterns, first) is some(terms) and bound == old bound + terms
 
   for offset, pattern in patterns {
+    invariant @terms_for(patterns[..offset], first) is some(terms) and bound == old bound + terms
+
     match pattern {
       :wildcard => {}
       :variable(_) => bound.push(@slots[first + offset])

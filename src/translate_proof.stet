@@ -388,3 +388,170 @@ proof fn a_recursive_call_is_translated(
     }
   }
 }
+
+// ## Decisions
+
+// Whether a term has the equation's value, in a run that a decision leads to that equation.
+spec fn Translator.follows(self, run: Run, scope: Scope, decision: Decision, term: Term) -> Bool {
+  not @describes(scope, run)
+    or cases.picked(@program.schema, decision, run.slots) != run.equation
+    or @gives(run, term, run.value)
+}
+
+// The terms for the variables of some patterns, which match the slots from `first` on.
+spec fn Scope.terms_for(self, patterns: [Pattern], first: Int) -> [Term]? {
+  decreases patterns.sum(each => pattern_weight(each))
+
+  if patterns.size == 0 { return [] }
+  last = patterns.size - 1
+  before = try @terms_for(patterns[..last], first)
+  match patterns[last] {
+    :wildcard => before
+    :variable(_) => before + [try @slots.get(first + last)]
+    :node(_, fields) => before + try @terms_for(fields, try @first_fields.get(first + last))
+  }
+}
+
+proof fn bound_terms_read(scope: Scope, run: Run, patterns: [Pattern], first: Int, trees: [Tree]) {
+  require scope.holds(run), all_match(patterns, trees), has_at(run.slots, first, trees)
+  decreases patterns.sum(each => pattern_weight(each))
+  claim if scope.terms_for(patterns, first) is some(terms) {
+    all_read(terms, run.operands, bound_by(patterns, trees))
+  }
+
+  if patterns.size == 0 { return }
+  last = patterns.size - 1
+  bound_terms_read(scope, run, patterns[..last], first, trees[..last])
+  :node(_, fields) = patterns[last] else return
+  first_field = scope.first_fields.get(first + last) else return
+  bound_terms_read(scope, run, fields, first_field, trees[last].fields)
+}
+
+proof fn an_equation_is_followed(
+  translator: Translator,
+  bindings: Bindings,
+  number: Size,
+  equation: Equation,
+  term: Term,
+) {
+  spec scope = bindings.scope
+
+  require translator.program.functions.get(Int(scope.function)) is some(function)
+    and function.equations.get(number) == equation
+  require bindings.patterns == equation.patterns,
+    scope.terms_for(equation.patterns, 0) == bindings.variables
+  require every run: Run { translator.translates(run, bindings, equation.body, term) }
+
+  claim every run: Run { translator.follows(run, scope, :equation(number), term) } by {
+    bound_terms_read(scope, run, equation.patterns, 0, run.arguments)
+    prove translator.binds(bindings, run)
+    prove every call: Call {
+      if equation.body.has_call(call) { calls(translator.program, scope.function, call.callee) }
+    }
+
+    prove calls_agree(translator.program, run, equation.body)
+  }
+}
+
+// What a handler adds to the variables in scope.
+spec fn Translator.handed(self, fold: Fold, outer: [Operand], node: Tree) -> [Operand] {
+  operands_of(node.fields) + child_results(@program.schema, fold, outer, node)
+}
+
+// Whether a handler gives the equation's value, in a run whose split finds this constructor.
+spec fn Translator.handles_case(
+  self,
+  run: Run,
+  fold: Fold,
+  scope: Scope,
+  split: Split,
+  constructor: ConstructorId,
+  handler: Handler,
+) -> Bool {
+  node = run.slots.get(split.slot) else return true
+  handed = @handed(fold, run.operands, node)
+  node.constructor != constructor
+    or not @describes(scope, run)
+    or cases.picked(@program.schema, :split(split), run.slots) != run.equation
+    or (handler.names.size == handed.size
+      and @gives(Run { ..run, operands: run.operands + handed }, handler.body, run.value))
+}
+
+spec fn Scope.is_inside(self, outer: Scope, slot: Slot, fields: Int, children: Int) -> Bool {
+  @function == outer.function
+    and @depth == outer.depth + fields + children
+    and @slots.size == outer.slots.size + fields
+    and outer.slots.is_prefix_of(@slots)
+    and (every at in 0..fields {
+      @slots[outer.slots.size + at] is :variable(level) and level == outer.depth + at
+    })
+    and every split, first in @first_fields {
+      if split == slot { first == outer.slots.size } else { outer.first_fields.get(split) == first }
+    }
+}
+
+proof fn a_case_is_handled(
+  translator: Translator,
+  scope: Scope,
+  inner: Scope,
+  split: Split,
+  constructor: ConstructorId,
+  branch: Branch,
+  handler: Handler,
+) {
+  spec schema = translator.program.schema
+  spec children = schema.child_positions(constructor).size
+
+  require split.branches.find_where(each => each.constructor == constructor) is some(at)
+    and split.branches[at] == branch
+  require schema.constructors.get(Int(constructor)) is some(each)
+    and inner.is_inside(scope, split.slot, each.fields.size, children)
+  require identical(inner.child_results, scope.child_results)
+  require handler.names.size == branch.field_names.size + children
+  require every run: Run {
+    translator.follows(run, inner, branch.decision, handler.body)
+  }
+
+  claim every run: Run {
+    every fold: Fold {
+      translator.handles_case(run, fold, scope, split, constructor, handler)
+    }
+  } by {
+    node = run.slots[split.slot]
+    next = Run {
+      ..run,
+      slots: run.slots + node.fields,
+      operands: run.operands + translator.handed(fold, run.operands, node),
+    }
+
+    prove inner.holds(next)
+    prove translator.has_results(inner, next)
+    prove translator.describes(inner, next)
+    prove translator.follows(next, inner, branch.decision, handler.body)
+  }
+}
+
+proof fn a_split_is_followed(translator: Translator, scope: Scope, split: Split, fold: Fold) {
+  require fold.over == split.subject, split.slot < scope.slots.size
+  require translator.program.schema.family(fold.over) is some(family)
+    and fold.handlers.size == family.constructors.size
+    and every at, handler in fold.handlers {
+      every run: Run {
+        every any_fold: Fold {
+          translator.handles_case(run, any_fold, scope, split, family.constructors[at], handler)
+        }
+      }
+    }
+
+  spec term = Term.fold(Frozen.of(fold), Frozen.of(scope.slots[split.slot]))
+  claim every run: Run { translator.follows(run, scope, :split(split), term) } by {
+    node = run.slots[split.slot]
+    reading_gives(translator, run, scope.slots[split.slot], node)
+    if translator.program.schema.family(fold.over) is some(family) {
+      prove family.constructors.has(node.constructor)
+      if family.constructors.find(node.constructor) is some(at) {
+        prove translator.handles_case(run, fold, scope, split, node.constructor, fold.handlers[at])
+      }
+    }
+  }
+}
