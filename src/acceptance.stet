@@ -33,6 +33,10 @@ pub spec fn Plan.has(self, id: FunctionId) -> Bool {
   }
 }
 
+pub spec fn is_planned(plans: [Plan], id: FunctionId) -> Bool {
+  any plan in plans { plan.has(id) }
+}
+
 // The rule for acceptance, on the equations themselves: each call of `callee` in those of `caller`
 // passes, as its argument `passed`, a direct part of the equation's pattern `matched`.
 pub spec fn shrinks(
@@ -64,6 +68,7 @@ pub spec fn Member.is_sound(self, program: Program) -> Bool {
   program.functions.get(Int(@id)) is some(function)
     and @name == function.name
     and function.parameters.get(@split.slot) == @split.subject
+    and @split.names_each_field(program.schema)
     and cases.decides(program.schema, :split(@split), function)
 }
 
@@ -141,7 +146,7 @@ pub spec fn objects_to_all(program: Program, group: Group, lists: [List<Objectio
 spec fn Verdicts.covers(self, judged: [Group]) -> Bool {
   every id: FunctionId {
     is_refused = any refusal in @refusals { refusal.group.members.has(id) }
-    @accepted.has(id) == (any plan in @plans { plan.has(id) })
+    @accepted.has(id) == is_planned(@plans, id)
       and (@accepted.has(id) or is_refused) == (any group in judged { group.members.has(id) })
       and not (@accepted.has(id) and is_refused)
   }
@@ -155,7 +160,7 @@ pub fn judge(program: Program) -> Verdicts {
 
   // Each function is either accepted, with a plan, or refused.
   claim every id: FunctionId {
-    result.accepted.has(id) == (any plan in result.plans { plan.has(id) })
+    result.accepted.has(id) == is_planned(result.plans, id)
       and (any refusal in result.refusals { refusal.group.members.has(id) })
         == (Int(id) < program.functions.size and not result.accepted.has(id))
   }

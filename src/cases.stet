@@ -99,6 +99,13 @@ pub spec fn decides(schema: Schema, decision: Decision, function: Function) -> B
   }
 }
 
+pub spec fn Split.names_each_field(self, schema: Schema) -> Bool {
+  every branch in @branches {
+    schema.constructors.get(Int(branch.constructor)) is some(constructor)
+      and branch.field_names.size == constructor.fields.size
+  }
+}
+
 // Whether these patterns are well typed, and nothing that matches them matches an equation.
 pub spec fn is_uncovered(schema: Schema, function: Function, patterns: [Pattern]) -> Bool {
   patterns_fit(schema, patterns, function.parameters, []) and every trees: [Tree] {
@@ -190,6 +197,7 @@ pub fn split_argument(schema: Schema, function: Function, argument: Size) -> Spl
 
   claim if succeeds {
     function.parameters.get(argument) == result.subject
+      and result.names_each_field(schema)
       and decides(schema, :split(result), function)
   }
 

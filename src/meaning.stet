@@ -84,6 +84,9 @@ pub spec fn tree_of(numeral: Numeral) -> Tree {
   Tree { constructor: numeral.naturals.successor, fields: [tree_of(smaller)] }
 }
 
+// Stands for a limit of any size, where `every limit: Int` would stop at 64 bits.
+pub spec data Limit { depth: Int }
+
 // A function's value by its equations, as they're written. Calls may nest `limit` deep. There's no
 // value if they go deeper, if an argument has the wrong type, or if no equation matches.
 pub spec fn by_equations(program: Program, id: FunctionId, arguments: [Tree], limit: Int) -> Tree? {

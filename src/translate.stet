@@ -6,7 +6,7 @@
 // one type, its result is a record, with an entry for each.
 part translate_proof
 
-import ./acceptance { Member, Plan }
+import ./acceptance { Member, Plan, are_sound, is_planned }
 import ./cases { Branch, Decision, Slot, Split }
 import ./core { Definition, Entry, EntryType, Fold, Handler, Level, Parameter, Term, Type, avoids }
 import ./core_meaning {
@@ -16,8 +16,8 @@ import ./core_meaning {
 import ./groups { calls }
 import ./kernel { Library }
 import ./meaning {
-  Tree, all_match, pattern_weight, bound_by, by_equations, first_equation, has_type, value_of,
-  values_are_each_ones, values_of,
+  Limit, Tree, all_match, pattern_weight, bound_by, by_equations, first_equation, has_type,
+  value_of, values_are_each_ones, values_of,
 }
 import ./parts { a_field_has_its_value, find_direct_part, has_at, is_field }
 import ./program { Call, Equation, Expression, FunctionId, Pattern, Program, Variable }
@@ -34,27 +34,72 @@ pub spec fn agrees(program: Program, library: Library, id: FunctionId, limit: In
   }
 }
 
+pub spec fn is_named(program: Program, id: FunctionId, name: Str) -> Bool {
+  program.functions.get(Int(id)) is some(function) and function.name == name
+}
+
 // Translates every plan, and has the kernel check each definition.
 pub fn library(program: Program, plans: [Plan]) -> Library {
-  var checked = Library()
-  for plan in plans {
-    for definition in definitions(program, plan) {
-      checked.admit(program.schema, definition) catch _ {
-        panic("the kernel rejected a translation")
-      }
+  proved require is_well_typed(program) and are_sound(program, plans)
+
+  // Whatever value an accepted function's equations give, its definition gives it too.
+  claim every id: FunctionId {
+    every limit: Limit {
+      if is_planned(plans, id) { agrees(program, result, id, limit.depth) }
     }
   }
 
+  // Nothing else is defined.
+  claim every name, _ in result.definitions {
+    any id: FunctionId { is_planned(plans, id) and is_named(program, id, name) }
+  }
+
+  var checked = Library()
+  for at, plan in plans {
+    invariant every done in 0..at { has_plan(checked, program, plans[done]) }
+    invariant every name, _ in checked.definitions {
+      any id: FunctionId { is_planned(plans, id) and is_named(program, id, name) }
+    }
+
+    admit_plan(edit checked, program, plan)
+  }
+
+  proof the_library_agrees(program, plans, checked)
   checked
 }
 
+fn admit_plan(edit checked: Library, program: Program, plan: Plan) {
+  proved require is_well_typed(program) and plan.is_sound(program)
+  claim has_plan(checked, program, plan) and keeps(checked, old checked)
+  claim every name, _ in checked.definitions {
+    (old checked).definitions.has(name)
+      or any id: FunctionId { plan.has(id) and is_named(program, id, name) }
+  }
+
+  made = definitions(program, plan)
+  for at, definition in made {
+    invariant keeps(checked, old checked)
+    invariant every done in 0..at { checked.definitions.get(made[done].name) == made[done] }
+    invariant every name, _ in checked.definitions {
+      (old checked).definitions.has(name) or any done in 0..at { made[done].name == name }
+    }
+
+    checked.admit(program.schema, definition) catch _ { panic("the kernel rejected a translation") }
+  }
+}
+
 fn definitions(program: Program, plan: Plan) -> List<Definition> {
+  proved require is_well_typed(program) and plan.is_sound(program)
+
   // No definition that's made from a recursive group calls itself, or another of them.
   claim if plan is :recursive(group) {
     result.size == group.size and every caller in result {
       every callee in result { avoids(caller.body, callee.name) }
     }
   }
+
+  claim result.size == ids_of(plan).size
+    and every at, id in ids_of(plan) { defines(result[at], program, plan, id) }
 
   match plan {
     :plain(id, decision) => [Translator { program, group: [] }.plain_definition(id, decision)]
@@ -100,27 +145,47 @@ spec fn Translator.are_free(self, terms: [Term]) -> Bool {
 }
 
 fn Translator.plain_definition(self, id: FunctionId, decision: Decision) -> Definition {
+  proved require @group.is_empty()
+    and is_well_typed(@program)
+    and Plan.plain(id, decision).is_sound(@program)
+  claim result.name == @program.functions[id].name
+  claim every use: Use {
+    if callees_agree(@program, use.library, id, use.limit) { is_right(result, @program, id, use) }
+  }
+
   arity = id.parameters.size
-  body = @decision(decision, Scope { function: id, depth: arity, slots: variables(0, arity) })
-  Definition { name: id.name, parameters: @parameters(id), result: id.result, body }
+  scope = Scope { function: id, depth: arity, slots: variables(0, arity) }
+  body = @decision(decision, scope)
+  definition = Definition { name: id.name, parameters: @parameters(id), result: id.result, body }
+  proof a_plain_definition_is_right(self, scope, decision, definition)
+  definition
 }
 
 fn Translator.recursive_definition(self, member: Member) -> Definition {
   claim result.name == member.name and @is_free(result.body)
+  claim every use: Use {
+    if @is_ready(use) and @group.has(member) { is_right(result, @program, member.id, use) }
+  }
 
   id = member.id
   arity = id.parameters.size
-  fold = @group_fold(member.split.subject, arity).applied_to(:variable(member.split.slot))
-  body = @use_result(fold, member, carried(member, variables(0, arity)))
+  fold = @group_fold(member.split.subject, arity)
+  spec group_fold = fold
+  arguments = variables(0, arity)
+  body =
+    @use_result(fold.applied_to(:variable(member.split.slot)), member, carried(member, arguments))
   parameters =
     List.filled_by(arity, at => Parameter { name: "arg{at + 1}", held: id.parameters[at] })
-  Definition { name: member.name, parameters, result: id.result, body }
+  definition = Definition { name: member.name, parameters, result: id.result, body }
+  proof a_recursive_definition_is_right(self, member, group_fold, arguments, definition)
+  definition
 }
 
 // Each call leads from a type to one of its fields, and the calls form cycles. So the types that a
 // group recurs on are all in one family, and one list of handlers serves for all of its members.
 fn Translator.group_fold(self, over: TypeId, depth: Level) -> Fold {
   claim every handler in result.handlers { @is_free(handler.body) }
+  claim result.over == over and @is_group_fold(result, depth)
 
   family = @program.schema.family_of(over)
   var handlers = List<Handler>()
@@ -129,11 +194,7 @@ fn Translator.group_fold(self, over: TypeId, depth: Level) -> Fold {
 }
 
 fn Translator.members_on(self, subject: TypeId) -> List<Size> {
-  claim result.size == @group.count(member => member.split.subject == subject)
-  claim every at in result { at < @group.size and @group[at].split.subject == subject }
-  claim every at, member in @group {
-    if member.split.subject == subject { result.has(at) }
-  }
+  claim @are_members_on(subject, result)
 
   var positions = List<Size>()
   for at, member in @group {
@@ -156,6 +217,7 @@ fn Translator.result_type(self, subject: TypeId) -> Type {
 
 fn Translator.group_handler(self, constructor: ConstructorId, depth: Level) -> Handler {
   claim @is_free(result.body)
+  claim @handles(result, constructor, depth)
 
   members = @members_on(constructor.owner)
   first = members.first() else return @unused_handler(constructor)
@@ -170,10 +232,14 @@ fn Translator.group_handler(self, constructor: ConstructorId, depth: Level) -> H
     })
   }
 
-  Handler {
+  spec listed = entries
+  handler = Handler {
     names: fields + results,
     body: if entries is [only] { only.term } else { :record(Frozen.of(entries)) },
   }
+
+  proof a_record_handles(self, constructor, depth, members, listed, handler)
+  handler
 }
 
 // One member's result for one kind of node. `depth` is that outside the handler.
@@ -184,6 +250,7 @@ fn Translator.member_result(
   depth: Level,
 ) -> Term {
   claim @is_free(result)
+  claim every visit: Visit { @delivers(visit, member, constructor, depth, result, none) }
 
   field_count = constructor.fields.size
   children = @program.schema.children(constructor)
@@ -195,10 +262,19 @@ fn Translator.member_result(
 
   outside = Scope { function: member.id, depth, slots: arguments }
   var scope = outside.inside(member.split.slot, field_count, children.size)
-  for offset, child in children { scope.child_results[child] = depth + field_count + offset }
+  for offset, child in children {
+    invariant every field, level in scope.child_results {
+      children.get(level - depth - field_count) == field
+    }
+
+    scope.child_results[child] = depth + field_count + offset
+  }
+
   scope.depth += others.size
 
-  body = @decision(member.split.branch(constructor).decision, scope)
+  branch = member.split.branch(constructor)
+  body = @decision(branch.decision, scope)
+  proof a_member_delivers(self, member, branch, depth, scope, others, body)
   if others.is_empty() { body } else { :lambda(others, Frozen.of(body)) }
 }
 

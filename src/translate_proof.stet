@@ -555,3 +555,503 @@ proof fn a_split_is_followed(translator: Translator, scope: Scope, split: Split,
     }
   }
 }
+
+// ## The fold for a recursive group
+
+// A fold's visit to a node, on behalf of one member's call.
+spec data Visit {
+  library: Library,
+  limit: Int,
+  fold: Fold,
+  outer: List<Operand>,
+  arguments: List<Tree>,
+  value: Tree,
+}
+
+// Whether the member's equations give the visit's value, and the node's children have their
+// results.
+spec fn Translator.is_due(
+  self,
+  visit: Visit,
+  member: Member,
+  constructor: ConstructorId,
+  depth: Int,
+) -> Bool {
+  node = visit.arguments.get(member.split.slot) else return false
+  @is_sound()
+    and @group.has(member)
+    and node.constructor == constructor
+    and visit.outer.size == depth
+    and callees_agree(@program, visit.library, member.id, visit.limit)
+    and by_equations(@program, member.id, visit.arguments, visit.limit + 1) == visit.value
+    and every at, child in node.fields {
+      if @program.schema.is_child(constructor, at) {
+        @serves(visit.library, visit.fold, visit.outer, child, visit.limit - 1)
+      }
+    }
+}
+
+// Whether a term in a handler has the member's value, when it's selected by this label.
+spec fn Translator.delivers(
+  self,
+  visit: Visit,
+  member: Member,
+  constructor: ConstructorId,
+  depth: Int,
+  term: Term,
+  label: Text?,
+) -> Bool {
+  if not @is_due(visit, member, constructor, depth) { return true }
+  operands = visit.outer + @handed(visit.fold, visit.outer, visit.arguments[member.split.slot])
+  request = Request { label, arguments: others_of(member, visit.arguments) }
+  answer(@core(visit.library), term, operands, request, visit.limit) == visit.value
+}
+
+spec fn are_variables(terms: [Term], first: Int) -> Bool {
+  every at, term in terms { term is :variable(level) and level == first + at }
+}
+
+// Whether this is the scope of a member's result for a node: the node's fields, the results for
+// its children, and then the carried arguments.
+spec fn Translator.is_scope_for(
+  self,
+  scope: Scope,
+  member: Member,
+  constructor: ConstructorId,
+  depth: Int,
+) -> Bool {
+  function = @program.functions.get(Int(member.id)) else return false
+  kind = @program.schema.constructors.get(Int(constructor)) else return false
+  children = @program.schema.child_positions(constructor)
+  (slot, arity) = (member.split.slot, function.parameters.size)
+  first_carried = depth + kind.fields.size + children.size
+  scope.function == member.id
+    and scope.depth == first_carried + arity - 1
+    and slot < arity
+    and scope.slots.size == arity + kind.fields.size
+    and are_variables(scope.slots[..slot], first_carried)
+    and are_variables(scope.slots[slot + 1..arity], first_carried + slot)
+    and are_variables(scope.slots[arity..], depth)
+    and (scope.slots[slot] is :node(built, fields)
+      and built == constructor
+      and fields.value.size == kind.fields.size
+      and are_variables(fields.value, depth))
+    and (every split, first in scope.first_fields { split == slot and first == arity })
+    and every field, level in scope.child_results {
+      children.get(level - depth - kind.fields.size) == field
+    }
+}
+
+proof fn a_visit_begins_a_run(
+  translator: Translator,
+  visit: Visit,
+  member: Member,
+  depth: Int,
+  scope: Scope,
+  run: Run,
+) {
+  require member.split.slot < visit.arguments.size
+
+  spec node = visit.arguments[member.split.slot]
+
+  require translator.is_due(visit, member, node.constructor, depth)
+  require translator.is_scope_for(scope, member, node.constructor, depth)
+  require identical(run.library, visit.library),
+    run.limit == visit.limit,
+    run.arguments == visit.arguments,
+    run.value == visit.value
+  require run.slots == visit.arguments + node.fields
+  require run.operands
+    == visit.outer
+      + translator.handed(visit.fold, visit.outer, node)
+      + operands_of(others_of(member, visit.arguments))
+  require first_equation(translator.program.functions[member.id], run.arguments) == run.equation
+
+  claim translator.describes(scope, run)
+
+  prove has_type(translator.program.schema, node, member.split.subject)
+  prove all_read(scope.slots, run.operands, run.slots)
+  prove translator.has_results(scope, run)
+}
+
+proof fn a_member_delivers(
+  translator: Translator,
+  member: Member,
+  branch: Branch,
+  depth: Level,
+  scope: Scope,
+  others: List<Parameter>,
+  body: Term,
+) {
+  spec constructor = branch.constructor
+
+  require member.split.branches.find_where(each => each.constructor == constructor) is some(at)
+    and member.split.branches[at] == branch
+  require translator.is_scope_for(scope, member, constructor, depth)
+  require others.size == translator.program.functions[member.id].parameters.size - 1
+  require every run: Run { translator.follows(run, scope, branch.decision, body) }
+
+  spec term = if others.size == 0 { body } else { Term.lambda(others, Frozen.of(body)) }
+  claim every visit: Visit {
+    translator.delivers(visit, member, constructor, depth, term, none)
+  } by {
+    function = translator.program.functions[member.id]
+    node = visit.arguments[member.split.slot]
+    unfold cases.decides(translator.program.schema, :split(member.split), function)
+    if first_equation(function, visit.arguments) is some(equation) {
+      prove cases.picked(translator.program.schema, :split(member.split), visit.arguments)
+        == equation
+      run = Run {
+        library: visit.library,
+        limit: visit.limit,
+        arguments: visit.arguments,
+        equation,
+        value: visit.value,
+        slots: visit.arguments + node.fields,
+        operands: visit.outer
+          + translator.handed(visit.fold, visit.outer, node)
+          + operands_of(others_of(member, visit.arguments)),
+      }
+
+      a_visit_begins_a_run(translator, visit, member, depth, scope, run)
+      prove translator.follows(run, scope, branch.decision, body)
+      prove translator.gives(run, body, run.value)
+    }
+  }
+}
+
+// Whether a handler gives each member's value for a kind of node.
+spec fn Translator.handles(self, handler: Handler, constructor: ConstructorId, depth: Int) -> Bool {
+  opaque
+  every member in @group {
+    every visit: Visit {
+      if @is_due(visit, member, constructor, depth) {
+        handler.names.size
+            == @handed(visit.fold, visit.outer, visit.arguments[member.split.slot]).size
+          and @delivers(visit, member, constructor, depth, handler.body, @label(member))
+      }
+    }
+  }
+}
+
+// A visit is only due on a node of the member's own type, and the member's cases name its fields.
+proof fn what_is_due(
+  translator: Translator,
+  visit: Visit,
+  member: Member,
+  constructor: ConstructorId,
+  depth: Int,
+) {
+  require translator.is_due(visit, member, constructor, depth)
+  claim has_type(
+    translator.program.schema,
+    visit.arguments[member.split.slot],
+    member.split.subject,
+  )
+}
+
+proof fn a_record_handles(
+  translator: Translator,
+  constructor: ConstructorId,
+  depth: Level,
+  members: [Size],
+  entries: List<Entry>,
+  handler: Handler,
+) {
+  spec schema = translator.program.schema
+
+  require Int(constructor) < schema.constructors.size
+
+  spec kind = schema.constructors[constructor]
+
+  require translator.are_members_on(kind.owner, members), entries.size == members.size
+  require every at, entry in entries {
+    member = translator.group[members[at]]
+    entry.label == member.name and every visit: Visit {
+      translator.delivers(visit, member, constructor, depth, entry.term, none)
+    }
+  }
+
+  require handler.body
+    == if entries.size == 1 { entries[0].term } else { Term.record(Frozen.of(entries)) }
+  require handler.names.size == kind.fields.size + schema.child_positions(constructor).size
+    or not translator.is_sound()
+
+  claim translator.handles(handler, constructor, depth)
+
+  prove every position, member in translator.group {
+    every visit: Visit {
+      if translator.is_due(visit, member, constructor, depth) {
+        handler.names.size
+            == translator.handed(visit.fold, visit.outer, visit.arguments[member.split.slot]).size
+          and translator.delivers(
+            visit,
+            member,
+            constructor,
+            depth,
+            handler.body,
+            translator.label(member),
+          )
+      }
+    }
+  } by {
+    what_is_due(translator, visit, member, constructor, depth)
+    prove members.has(position)
+    if entries.find_where(entry => entry.label == member.name) is some(at) {
+      prove translator.group[members[at]] == member
+      prove translator.delivers(visit, member, constructor, depth, entries[at].term, none)
+    }
+  }
+}
+
+spec fn Translator.are_members_on(self, subject: TypeId, positions: [Size]) -> Bool {
+  positions.size == @group.count(member => member.split.subject == subject)
+    and (every at in positions { at < @group.size and @group[at].split.subject == subject })
+    and every at, member in @group {
+      if member.split.subject == subject { positions.has(at) }
+    }
+}
+
+spec fn Translator.is_group_fold(self, fold: Fold, depth: Int) -> Bool {
+  family = @program.schema.family(fold.over) else return false
+  fold.handlers.size == family.constructors.size
+    and every at, handler in fold.handlers { @handles(handler, family.constructors[at], depth) }
+}
+
+// The induction: a node's handler is right, since the results for its children are.
+proof fn the_fold_serves(
+  translator: Translator,
+  library: Library,
+  fold: Fold,
+  outer: [Operand],
+  node: Tree,
+  limit: Int,
+) {
+  spec schema = translator.program.schema
+
+  require translator.is_sound(), translator.is_group_fold(fold, outer.size)
+  require every member in translator.group {
+    callees_agree(translator.program, library, member.id, limit)
+  }
+
+  require schema.family(fold.over) is some(family) and family.constructors.has(node.constructor)
+  decreases limit + 1
+
+  claim translator.serves(library, fold, outer, node, limit)
+
+  unfold translator.serves(library, fold, outer, node, limit)
+  if limit < 0 { return }
+  family = schema.family(fold.over) else return
+  position = family.constructors.find(node.constructor) else return
+  owner = schema.constructors[node.constructor].owner
+  if not has_type(schema, node, owner) { return }
+  families_are_shared(schema, fold.over, owner)
+  prove every at, child in node.fields {
+    if schema.is_child(node.constructor, at) {
+      translator.serves(library, fold, outer, child, limit - 1)
+    }
+  } by {
+    the_fold_serves(translator, library, fold, outer, child, limit - 1)
+  }
+
+  unfold translator.handles(fold.handlers[position], node.constructor, outer.size)
+  prove every member in translator.group {
+    every arguments: [Tree] {
+      if arguments.get(member.split.slot) == node
+          and by_equations(translator.program, member.id, arguments, limit + 1) is some(value) {
+        folded(
+          translator.core(library),
+          fold,
+          outer,
+          node,
+          translator.request(member, arguments),
+          limit,
+        ) == value
+      }
+    }
+  } by {
+    if by_equations(translator.program, member.id, arguments, limit + 1) is some(expected) {
+      visit = Visit { library, limit, fold, outer, arguments, value: expected }
+      prove translator.is_due(visit, member, node.constructor, outer.size)
+    }
+  }
+}
+
+// ## Definitions
+
+// A call of a definition, in a library that has it.
+spec data Use { library: Library, limit: Int, arguments: List<Tree> }
+
+spec fn is_right(definition: Definition, program: Program, id: FunctionId, use: Use) -> Bool {
+  value = by_equations(program, id, use.arguments, use.limit + 1) else return true
+  core = Core { schema: program.schema, library: use.library }
+  use.arguments.size == definition.parameters.size
+    and answer(core, definition.body, operands_of(use.arguments), Request {}, use.limit) == value
+}
+
+proof fn a_plain_definition_is_right(
+  translator: Translator,
+  scope: Scope,
+  decision: Decision,
+  definition: Definition,
+) {
+  spec program = translator.program
+  spec id = scope.function
+
+  require Int(id) < program.functions.size
+
+  spec function = program.functions[id]
+
+  require translator.group.size == 0, scope.first_fields.size == 0, are_variables(scope.slots, 0)
+  require scope.depth == scope.slots.size,
+    scope.depth == function.parameters.size,
+    definition.parameters.size == scope.depth
+  require every run: Run { translator.follows(run, scope, decision, definition.body) }
+
+  claim every use: Use {
+    if is_well_typed(program)
+        and cases.decides(program.schema, decision, function)
+        and callees_agree(program, use.library, id, use.limit) {
+      is_right(definition, program, id, use)
+    }
+  } by {
+    unfold cases.decides(program.schema, decision, function)
+    if by_equations(program, id, use.arguments, use.limit + 1) is some(value)
+        and first_equation(function, use.arguments) is some(equation) {
+      run = Run {
+        library: use.library,
+        limit: use.limit,
+        arguments: use.arguments,
+        equation,
+        value,
+        slots: use.arguments,
+        operands: operands_of(use.arguments),
+      }
+
+      prove translator.describes(scope, run)
+      prove translator.follows(run, scope, decision, definition.body)
+    }
+  }
+}
+
+spec fn Translator.is_ready(self, use: Use) -> Bool {
+  @is_sound()
+    and every member in @group { callees_agree(@program, use.library, member.id, use.limit) }
+}
+
+proof fn a_recursive_definition_is_right(
+  translator: Translator,
+  member: Member,
+  fold: Fold,
+  terms: [Term],
+  definition: Definition,
+) {
+  spec program = translator.program
+
+  require program.functions.get(Int(member.id)) is some(function)
+    and terms.size == function.parameters.size
+  require definition.parameters.size == terms.size, are_variables(terms, 0)
+  require fold.over == member.split.subject, translator.is_group_fold(fold, terms.size)
+
+  spec whole = Term.fold(Frozen.of(fold), Frozen.of(Term.variable(member.split.slot)))
+
+  require every run: Run {
+    translator.asks(run, definition.body, whole, member, others_of(member, terms))
+  }
+
+  claim every use: Use {
+    if translator.is_ready(use) and translator.group.has(member) {
+      is_right(definition, program, member.id, use)
+    }
+  } by {
+    node = use.arguments[member.split.slot]
+    operands = operands_of(use.arguments)
+    run = Run {
+      library: use.library,
+      limit: use.limit,
+      arguments: use.arguments,
+      equation: 0,
+      value: node,
+      slots: [],
+      operands,
+    }
+
+    others_have_their_values(translator, run, member, terms, use.arguments)
+    the_fold_serves(translator, use.library, fold, operands, node, use.limit)
+    unfold translator.serves(use.library, fold, operands, node, use.limit)
+    prove translator.asks(run, definition.body, whole, member, others_of(member, terms))
+    prove translator.gives(run, :variable(member.split.slot), node)
+  }
+}
+
+// ## The library
+
+spec fn ids_of(plan: Plan) -> [FunctionId] {
+  claim every id: FunctionId { result.has(id) == plan.has(id) }
+
+  match plan {
+    :plain(id, _) => [id]
+    :recursive(members) => members.map(member => member.id)
+  }
+}
+
+// Whether a definition is right in any library where all that its plan calls is right.
+spec fn defines(definition: Definition, program: Program, plan: Plan, id: FunctionId) -> Bool {
+  is_named(program, id, definition.name) and every use: Use {
+    if (every caller in ids_of(plan) { callees_agree(program, use.library, caller, use.limit) }) {
+      is_right(definition, program, id, use)
+    }
+  }
+}
+
+spec fn has_plan(library: Library, program: Program, plan: Plan) -> Bool {
+  every id in ids_of(plan) {
+    program.functions.get(Int(id)) is some(function)
+      and library.definitions.get(function.name) is some(definition)
+      and defines(definition, program, plan, id)
+  }
+}
+
+spec fn keeps(library: Library, before: Library) -> Bool {
+  every name, definition in before.definitions { library.definitions.get(name) == definition }
+}
+
+proof fn the_library_agrees(program: Program, plans: [Plan], library: Library) {
+  require are_sound(program, plans), every plan in plans { has_plan(library, program, plan) }
+  claim every id: FunctionId {
+    every limit: Limit {
+      if is_planned(plans, id) { agrees(program, library, id, limit.depth) }
+    }
+  } by {
+    a_definition_agrees(program, plans, library, id, limit.depth)
+  }
+}
+
+proof fn a_definition_agrees(
+  program: Program,
+  plans: [Plan],
+  library: Library,
+  id: FunctionId,
+  limit: Int,
+) {
+  require are_sound(program, plans), every plan in plans { has_plan(library, program, plan) }
+  require is_planned(plans, id)
+  decreases limit
+  claim agrees(program, library, id, limit)
+
+  plan = plans.first_where(each => each.has(id)) else return
+  if limit <= 0 { return }
+  prove every callee: FunctionId {
+    every lower in 0..limit {
+      if is_planned(plans, callee) { agrees(program, library, callee, lower) }
+    }
+  } by {
+    a_definition_agrees(program, plans, library, callee, lower)
+  }
+
+  prove every caller in ids_of(plan) { callees_agree(program, library, caller, limit - 1) }
+  definition = library.definitions.get(program.functions[id].name) else return
+  prove every arguments: [Tree] {
+    is_right(definition, program, id, Use { library, limit: limit - 1, arguments })
+  }
+}
