@@ -1,5 +1,4 @@
 // Works out all that the command has to say about an input.
-import ./acceptance
 import ./by_equations
 import ./by_folds
 import ./core_text
@@ -8,18 +7,15 @@ import ./principles
 import ./program { Example, Program }
 import ./quote
 import ./refusals
-import ./resolve
 import ./source { Problem, problem }
-import ./syntax
 import ./translate
+import ./translation { Translation }
 
 pub data Report { sections: List<Text> = [], problems: List<Problem> = [] }
 
 // Fails with the first mistake, if the input isn't a well-formed program.
 pub fn of(text: Str) -> Report {
-  program = resolve.file(syntax.parse(text))
-  verdicts = acceptance.judge(program)
-  library = translate.library(program, verdicts.plans)
+  Translation { program, verdicts, library } = Translation(text)
   var report = Report {
     problems: verdicts.refusals.flat_map(each => refusals.lines(program, each)),
   }

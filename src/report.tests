@@ -1,3 +1,4 @@
+import ./acceptance
 import ./generator
 import ./reference { Reference }
 import ./samples { program_of }

@@ -49,7 +49,13 @@ pub fn library(program: Program, plans: [Plan]) -> Library {
     }
   }
 
-  // Nothing else is defined.
+  // Just the accepted functions are defined.
+  claim every id: FunctionId {
+    if is_planned(plans, id) {
+      program.functions.get(Int(id)) is some(function) and result.definitions.has(function.name)
+    }
+  }
+
   claim every name, _ in result.definitions {
     any id: FunctionId { is_planned(plans, id) and is_named(program, id, name) }
   }

@@ -1,0 +1,86 @@
+// Takes a program through acceptance and translation. Its claim is the one that users rely on most.
+import ./acceptance { Verdicts, are_sound, is_planned }
+import ./core_meaning { Core, by_folds }
+import ./kernel { Library }
+import ./meaning { Limit, Tree, by_equations, have_types }
+import ./program { FunctionId, Program }
+import ./resolve
+import ./syntax
+import ./termination { Outcome, an_accepted_call_finishes, ends_with }
+import ./translate { agrees }
+import ./typing { is_well_typed }
+
+pub data Translation { program: Program, verdicts: Verdicts, library: Library }
+
+// Whether a function's equations and its definition both finish on some arguments, with one value.
+spec fn Translation.has_same_value(self, id: FunctionId, arguments: [Tree]) -> Bool {
+  function = @program.functions.get(Int(id)) else return false
+  core = Core { schema: @program.schema, library: @library }
+  any outcome: Outcome {
+    every limit: Limit {
+      if limit.depth >= outcome.depth {
+        by_equations(@program, id, arguments, limit.depth) == outcome.value
+          and by_folds(core, function.name, arguments, limit.depth) == outcome.value
+      }
+    }
+  }
+}
+
+spec fn Translation.is_faithful(self) -> Bool {
+  every id in @verdicts.accepted {
+    @program.functions.get(Int(id)) is some(function) and every arguments: [Tree] {
+      if have_types(@program.schema, arguments, function.parameters) {
+        @has_same_value(id, arguments)
+      }
+    }
+  }
+}
+
+// Fails with the first mistake, if the input isn't a well-formed program.
+pub fn Translation.new(text: Str) -> Translation {
+  // On all arguments of its types, an accepted function has the same value both ways.
+  claim if succeeds { result.is_faithful() }
+
+  // The verdicts are those on this program, and just the accepted functions are defined.
+  claim if succeeds { identical(result.verdicts, acceptance.judge(result.program)) }
+  claim if succeeds {
+    every id: FunctionId {
+      if result.program.functions.get(Int(id)) is some(function) {
+        result.library.definitions.has(function.name) == result.verdicts.accepted.has(id)
+      }
+    }
+  }
+
+  program = resolve.file(syntax.parse(text))
+  verdicts = acceptance.judge(program)
+  library = translate.library(program, verdicts.plans)
+  translation = Translation { program, verdicts, library }
+  proof both_ways_agree(translation)
+  translation
+}
+
+proof fn both_ways_agree(translation: Translation) {
+  spec program = translation.program
+  spec plans = translation.verdicts.plans
+
+  require is_well_typed(program), are_sound(program, plans)
+  require every id in translation.verdicts.accepted {
+    is_planned(plans, id)
+      and every limit: Limit { agrees(program, translation.library, id, limit.depth) }
+  }
+
+  claim translation.is_faithful()
+
+  prove every id in translation.verdicts.accepted {
+    every arguments: [Tree] {
+      if program.functions.get(Int(id)) is some(function)
+          and have_types(program.schema, arguments, function.parameters) {
+        translation.has_same_value(id, arguments)
+      }
+    }
+  } by {
+    if plans.find_where(plan => plan.has(id)) is some(at) {
+      an_accepted_call_finishes(program, plans, at, id, arguments)
+    }
+  }
+}
