@@ -26,6 +26,17 @@ fn main() -> u8 {
 }
 
 fn run(name: Str, text: Str) -> u8 {
+  // It exits with 0 only if there's no problem, and with 1 only once the problems are printed.
+  claim if result == 0 {
+    any report.of(_) returned found { found.problems.is_empty() }
+  }
+
+  claim if result == exit_refused {
+    any report.of(_) returned found {
+      not found.problems.is_empty() and print_problems(problems: found.problems) called
+    }
+  }
+
   found = report.of(text) catch mistake {
     print_problems(name, text, [mistake])
     return exit_bad_input

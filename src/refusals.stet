@@ -1,12 +1,50 @@
 // Words the refusals.
 import ./acceptance { Refusal }
-import ./descent { Objection }
+import ./descent { Objection, RecursiveCall }
 import ./groups { Group }
-import ./program { Program }
+import ./program { FunctionId, Program }
 import ./quote
 import ./source { Offset, Problem, problem }
 
+// Whether some line begins with an argument's number and function, and is at this call.
+spec fn has_line(lines: [Problem], name: Str, argument: Size, site: RecursiveCall) -> Bool {
+  any line in lines {
+    line.at == site.call.at and line.message.starts_with("  argument {argument + 1} of `{name}`: ")
+  }
+}
+
+spec fn names_calls_of(
+  program: Program,
+  group: Group,
+  id: FunctionId,
+  objections: [Objection],
+  lines: [Problem],
+) -> Bool {
+  every argument, objection in objections {
+    program.functions.get(Int(id)) is some(function)
+      and group.recursive_calls.get(objection.call) is some(site)
+      and has_line(lines, function.name, argument, site)
+  }
+}
+
+// Whether each argument of each member has a line, at the call that its objection is to.
+spec fn names_each_call(
+  program: Program,
+  group: Group,
+  objections: [List<Objection>],
+  lines: [Problem],
+) -> Bool {
+  every member, id in group.members {
+    member < objections.size and names_calls_of(program, group, id, objections[member], lines)
+  }
+}
+
 pub fn lines(program: Program, refusal: Refusal) -> List<Problem> {
+  claim result.size > 0
+  claim if refusal.fault is :no_descent(objections) {
+    names_each_call(program, refusal.group, objections, result)
+  }
+
   group = refusal.group
   match refusal.fault {
     :uncovered(id, patterns) => {
@@ -41,19 +79,47 @@ fn heading(program: Program, group: Group, at: Offset, reason: Str) -> Problem {
 
 // Writes a line for each argument of each member, at the call that rules it out.
 fn offending_calls(program: Program, group: Group, objections: [List<Objection>]) -> List<Problem> {
+  claim names_each_call(program, group, objections, result)
+
   var lines = List<Problem>()
   for member, id in group.members {
-    if id.parameters.is_empty() {
-      for site in group.recursive_calls.filter(each => each.callee == member) {
-        lines.push(problem(site.call.at, "  `{id.name}` has no argument that could shrink"))
-      }
+    invariant every done in 0..member {
+      done < objections.size
+        and names_calls_of(program, group, group.members[done], objections[done], lines)
     }
 
-    for argument, objection in objections[member] {
-      reason = explain(program, group, objection)
-      at = group.recursive_calls[objection.call].call.at
-      lines.push(problem(at, "  argument {argument + 1} of `{id.name}`: {reason}"))
+    if id.parameters.is_empty() {
+      lines.append(lines_without_arguments(program, group, member))
     }
+
+    lines.append(lines_for_arguments(program, group, id, objections[member]))
+  }
+
+  lines
+}
+
+fn lines_without_arguments(program: Program, group: Group, member: Size) -> List<Problem> {
+  name = group.members[member].name
+  group.recursive_calls
+    .filter(site => site.callee == member)
+    .map(site => problem(site.call.at, "  `{name}` has no argument that could shrink"))
+}
+
+fn lines_for_arguments(
+  program: Program,
+  group: Group,
+  id: FunctionId,
+  objections: [Objection],
+) -> List<Problem> {
+  claim names_calls_of(program, group, id, objections, result)
+
+  var lines = List<Problem>()
+  for argument, objection in objections {
+    invariant names_calls_of(program, group, id, objections[..argument], lines)
+
+    reason = explain(program, group, objection)
+    at = group.recursive_calls[objection.call].call.at
+    lines.push(problem(at, "  argument {argument + 1} of `{id.name}`: {reason}"))
   }
 
   lines

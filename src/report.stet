@@ -7,6 +7,7 @@ import ./principles
 import ./program { Example, Program }
 import ./quote
 import ./refusals
+import ./schema { Schema }
 import ./source { Problem, problem }
 import ./translate
 import ./translation { Translation }
@@ -15,26 +16,66 @@ pub data Report { sections: List<Text> = [], problems: List<Problem> = [] }
 
 // Fails with the first mistake, if the input isn't a well-formed program.
 pub fn of(text: Str) -> Report {
-  Translation { program, verdicts, library } = Translation(text)
+  claim if succeeds { identical(result, on(Translation(text))) }
+
+  on(Translation(text))
+}
+
+fn on(translation: Translation) -> Report {
+  spec schema = translation.program.schema
+
+  // Each refusal, each family of types and each definition is reported.
+  claim every refusal in translation.verdicts.refusals {
+    every line in refusals.lines(translation.program, refusal) { result.problems.has(line) }
+  }
+
+  claim every family in schema.families {
+    every section in principles.sections(schema, family) { result.sections.has(section) }
+  }
+
+  claim every _, definition in translation.library.definitions {
+    result.sections.has(core_text.of(schema, translation.library, definition))
+  }
+
+  Translation { program, verdicts, library } = translation
   var report = Report {
+    sections: family_sections(program.schema) + definition_sections(program.schema, library),
     problems: verdicts.refusals.flat_map(each => refusals.lines(program, each)),
   }
 
-  for family in program.schema.families {
-    report.sections.append(principles.sections(program.schema, family))
+  spec before = report
+  for example in program.examples {
+    invariant before.sections.is_prefix_of(report.sections)
+      and before.problems.is_prefix_of(report.problems)
+
+    report.add_example(program, library, example)
   }
 
-  for _, definition in library.definitions {
-    report.sections.push(core_text.of(program.schema, library, definition))
-  }
-
-  for example in program.examples { report.add_example(program, library, example) }
   report
+}
+
+fn family_sections(schema: Schema) -> List<Text> {
+  claim every family in schema.families {
+    every section in principles.sections(schema, family) { result.has(section) }
+  }
+
+  schema.families.flat_map(family => principles.sections(schema, family))
+}
+
+fn definition_sections(schema: Schema, library: Library) -> List<Text> {
+  claim result.size == library.definitions.size
+  claim every _, definition in library.definitions {
+    result.has(core_text.of(schema, library, definition))
+  }
+
+  library.definitions.map((_, definition) => core_text.of(schema, library, definition))
 }
 
 pub fn Report.output(self) -> Text { @sections.map(section => "{section}\n").join("\n") }
 
 fn Report.add_example(edit self, program: Program, library: Library, example: Example) {
+  claim (old @sections).is_prefix_of(@sections) and (old @problems).is_prefix_of(@problems)
+
   // A refused function has no fold, and its equations may never finish.
   if first_refused(program, library, example) is some(name) {
     return @problems.push(problem(example.at, "skipped this example: `{name}` was refused"))
