@@ -78,6 +78,12 @@ test "a recursive constant is refused, and so is all that leads to it" {
 
 expect coverage("f : Nat -> Nat; f (S n) = f n") == "no equation covers `f Z`"
 
+test "a type that has no finite values is taken to have some" {
+  endless = "data Stream = Next Stream; f : Stream -> Nat"
+  expect coverage(endless) == "no equation covers `f _`"
+  expect coverage("{endless}; f (Next rest) = f rest") == "covered"
+}
+
 // A pattern for a number, with those of 0, 1 and 2 that it matches. No larger number differs
 // from 2.
 const small_patterns: List<(Text, List<Int>)> = [
