@@ -273,22 +273,9 @@ fn shrinking_arguments(program: Program, group: Group) -> List<Size> {
       and objects_to_all(program, group, lists)
   }
 
-  prove every choice: [Size] {
-    if choice.size == group.members.size {
-      descent.works(group.recursive_calls, choice) == all_shrink(program, group.members, choice)
-    }
-  } by {
-    the_listed_calls_settle_it(program, group, choice)
-  }
-
   arities: List<Size> = group.members.map(id => id.parameters.size)
   match descent.choose(arities, group.recursive_calls) {
     :chosen(arguments) => arguments
     :refused(objections) => fail Fault.no_descent(objections)
   }
-}
-
-proof fn the_listed_calls_settle_it(program: Program, group: Group, choice: [Size]) {
-  require group.is_whole(program), choice.size == group.members.size
-  claim descent.works(group.recursive_calls, choice) == all_shrink(program, group.members, choice)
 }

@@ -2,7 +2,7 @@
 // looks at one node at a time, as a fold does. The first equation that matches wins.
 import ./meaning { Tree, all_match, first_equation, has_type, have_types }
 import ./program { Function, Pattern }
-import ./schema { ConstructorId, Schema, TypeId, a_type_lists_its_constructors }
+import ./schema { ConstructorId, Schema, TypeId }
 import ./typing { patterns_fit }
 
 // Numbers the values in hand: first the arguments, and then the fields of each node that has been
@@ -138,7 +138,6 @@ proof fn a_complete_decision_picks(
 
   :split(split) = decision else return
   tree = trees[split.slot]
-  a_type_lists_its_constructors(schema, split.subject, tree.constructor)
   at = split.branches.find_where(branch => branch.constructor == tree.constructor) else return
   fields = schema.constructors[tree.constructor].fields
   a_complete_decision_picks(
@@ -313,7 +312,6 @@ fn split_rows(schema: Schema, rows: [Row], types: [TypeId], slot: Slot) -> Split
   subject = types[slot]
   var branches = List<Branch>()
   for constructor in subject.constructors {
-    proof a_type_lists_its_constructors(schema, subject, constructor)
     branches.push(branch_for(schema, rows, types, slot, constructor))
   }
 
@@ -350,10 +348,9 @@ fn branch_for(
     var patterns = copy inner.patterns
     fields = patterns.split_off(types.size)
     patterns[slot] = :node(constructor, fields)
+
+    // That overwrote nothing, since a slot isn't split twice.
     prove inner.patterns[slot] is :wildcard
-    prove every trees: [Tree] {
-      if all_match(patterns, trees) { all_match(inner.patterns, trees + trees[slot].fields) }
-    }
 
     fail Uncovered { patterns }
   }

@@ -56,10 +56,6 @@ fn members_of(positions: [Size], count: Size) -> List<List<Size>> {
 
   var members = List.filled(count, List<Size>())
   for node, at in positions {
-    invariant every done in 0..node {
-      positions[done] < members.size and members[positions[done]].has(done)
-    }
-
     invariant every position, nodes in members {
       every done in nodes { done < node and positions[done] == position }
     }

@@ -104,7 +104,6 @@ pub proof fn answers_are_each_ones(
   decreases terms.size
   claim answers(core, terms, scope, limit) == trees
 
-  unfold answers(core, terms, scope, limit)
   if terms.size == 0 { return }
   answers_are_each_ones(core, terms[..terms.size - 1], scope, limit, trees[..trees.size - 1])
 }

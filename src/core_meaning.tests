@@ -4,7 +4,7 @@ import ./acceptance
 import ./by_equations as equations
 import ./by_folds as folds
 import ./meaning
-import ./program { Expression, Program }
+import ./program { Program }
 import ./samples { arithmetic, program_of }
 import ./translate
 import ./values { Value }

@@ -110,14 +110,6 @@ fn call_graph(program: Program) -> List<Edge> {
 
   var edges = List<Edge>()
   for from, function in program.functions {
-    invariant every caller: FunctionId {
-      every callee: FunctionId {
-        if Int(caller) < from and calls(program, caller, callee) {
-          edges.has(Edge { from: Size(caller), to: Size(callee) })
-        }
-      }
-    }
-
     edges.append(callees(function).map(callee => Edge { from, to: Size(callee) }))
   }
 
@@ -139,15 +131,7 @@ fn group_of(program: Program, members: [FunctionId]) -> Group {
   claim result.has_every_call(program) and result.has_real_calls(program)
 
   var group = Group { members }
-  for caller, id in members {
-    invariant group.members == members and group.has_real_calls(program)
-    invariant every done in 0..caller {
-      program.functions.get(Int(members[done])) is some(function)
-        and group.lists_all(done, function.equations)
-    }
-
-    group.add_member(program, caller, id)
-  }
+  for caller, id in members { group.add_member(program, caller, id) }
 
   group
 }
@@ -165,12 +149,8 @@ fn Group.add_member(edit self, program: Program, caller: Size, id: FunctionId) {
 
     found = equation.body.calls()
     for count, call in found {
-      invariant @extends(old self)
-        and @has_real_calls(program)
-        and @lists_all(caller, equations[..at])
       invariant every done in 0..count { @lists(caller, equation.patterns, found[done]) }
 
-      prove makes(program, id, equation.patterns, call) and calls(program, id, call.callee)
       if @members.find(call.callee) is some(callee) {
         @recursive_calls.push(RecursiveCall { caller, callee, patterns: equation.patterns, call })
       } else {

@@ -1,7 +1,7 @@
 // What a type's induction principle says, apart from how it's written. It has a property for each
 // type of the family, and concludes that the type's own holds of all its values.
 import ./meaning { Tree, has_type }
-import ./schema { ConstructorId, Schema, TypeId, families_are_shared }
+import ./schema { ConstructorId, Schema, TypeId }
 
 // Asks for the property of a node, given these hypotheses about its fields.
 pub data Case { constructor: ConstructorId, hypotheses: List<Hypothesis> }
@@ -93,7 +93,6 @@ proof fn cases_reach_every_value(
   require schema.family(subject) is some(family) and family.types.has(owner)
   claim holds(owner, value)
 
-  families_are_shared(schema, subject, owner)
   case = all.first_where(each => each.constructor == value.constructor) else return
   prove every each in case.hypotheses { holds(each.property, value.fields[each.field]) } by {
     cases_reach_every_value(schema, subject, all, holds, value.fields[each.field], each.property)

@@ -152,7 +152,6 @@ pub proof fn values_are_each_ones(
       value_of(program, expressions[at], variables, limit) == trees[at]
     })
 
-  unfold values_of(program, expressions, variables, limit)
   if expressions.size == 0 or trees.size == 0 { return }
   values_are_each_ones(
     program,

@@ -1,5 +1,5 @@
 // A number is short for a tree of the user's type `Nat`, as 2 is for `Succ (Succ Zero)`.
-import ./schema { ConstructorId, Schema, a_type_lists_its_constructors }
+import ./schema { ConstructorId, Schema }
 import ./typing { are_naturals }
 
 pub type Count = Int where it >= 0
@@ -19,8 +19,6 @@ pub fn naturals_of(schema: Schema) -> Naturals? {
   if nat.constructors.size != 2 { return none }
   zero = try nat.constructors.first_where(id => id.fields.is_empty())
   successor = try nat.constructors.first_where(id => id.fields == [nat])
-  proof a_type_lists_its_constructors(schema, nat, zero)
-  proof a_type_lists_its_constructors(schema, nat, successor)
   Naturals { zero, successor }
 }
 

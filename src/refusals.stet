@@ -83,11 +83,6 @@ fn offending_calls(program: Program, group: Group, objections: [List<Objection>]
 
   var lines = List<Problem>()
   for member, id in group.members {
-    invariant every done in 0..member {
-      done < objections.size
-        and names_calls_of(program, group, group.members[done], objections[done], lines)
-    }
-
     if id.parameters.is_empty() {
       lines.append(lines_without_arguments(program, group, member))
     }

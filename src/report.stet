@@ -43,13 +43,7 @@ fn on(translation: Translation) -> Report {
     problems: verdicts.refusals.flat_map(each => refusals.lines(program, each)),
   }
 
-  spec before = report
-  for example in program.examples {
-    invariant before.sections.is_prefix_of(report.sections)
-      and before.problems.is_prefix_of(report.problems)
-
-    report.add_example(program, library, example)
-  }
+  for example in program.examples { report.add_example(program, library, example) }
 
   report
 }

@@ -95,19 +95,7 @@ fn Resolver.patterns(self, phrases: [Phrase], types: [TypeId], edit scope: Scope
   }
 
   var patterns = List<Pattern>()
-  for at, phrase in phrases {
-    invariant is_in_order(scope) and patterns.size == at
-    invariant scope.size == old scope.size + total_variables(patterns)
-    invariant are_numbered(patterns, old scope.size)
-    invariant every variables: [TypeId] {
-      if has_types_of(variables, scope) {
-        has_types_of(variables, old scope)
-          and patterns_fit(@program.schema, patterns, types[..at], variables)
-      }
-    }
-
-    patterns.push(@pattern(phrase, types[at], edit scope))
-  }
+  for at, phrase in phrases { patterns.push(@pattern(phrase, types[at], edit scope)) }
 
   patterns
 }

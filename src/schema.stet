@@ -126,22 +126,13 @@ fn Schema.family_with(self, members: [Size]) -> Family {
   claim result.is_whole(@constructors)
 
   var family = Family {}
-  for at, member in members {
-    invariant family.types.size == at
-      and every done, id in family.types { Int(id) == members[done] }
-    invariant family.is_whole(@constructors)
-
+  for member in members {
     id = TypeId(member)
     family.types.push(id)
     family.constructors.extend(@types[id].constructors)
   }
 
   family
-}
-
-pub proof fn a_type_lists_its_constructors(schema: Schema, owner: TypeId, id: ConstructorId) {
-  claim (schema.types.get(Int(owner)) is some(listed) and listed.constructors.has(id))
-    == (schema.constructors.get(Int(id)) is some(constructor) and constructor.owner == owner)
 }
 
 pub fn Schema.has_name(self, name: Str) -> Bool {

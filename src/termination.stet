@@ -12,7 +12,7 @@ import ./meaning {
 }
 import ./numerals { Numeral }
 import ./parts { a_field_has_its_value, is_field }
-import ./program { Call, Equation, Expression, FunctionId, Pattern, Program }
+import ./program { Call, Expression, FunctionId, Pattern, Program }
 import ./schema { Schema, TypeId }
 import ./typing {
   are_naturals, are_numbered, expression_fits, is_well_typed, patterns_fit, signatures_of,
@@ -56,7 +56,6 @@ pub proof fn an_accepted_call_finishes(
   decreases (at, shrinking_size(plans[at], id, arguments))
   claim finishes(program, id, arguments)
 
-  an_equation_applies(program, plans[at], id, arguments)
   number = first_equation(program.functions[id], arguments) else return
   equation = program.functions[id].equations[number]
   variables = bound_by(equation.patterns, arguments)
@@ -67,7 +66,6 @@ pub proof fn an_accepted_call_finishes(
       }
     }
   } by {
-    prove calls(program, id, call.callee)
     if plans[at].has(call.callee) {
       a_recursive_call_shrinks(program, plans[at], id, arguments, number, call, given)
       an_accepted_call_finishes(program, plans, at, call.callee, given.values)
@@ -77,13 +75,6 @@ pub proof fn an_accepted_call_finishes(
   }
 
   an_equation_finishes(program, id, arguments, number)
-}
-
-proof fn an_equation_applies(program: Program, plan: Plan, id: FunctionId, arguments: [Tree]) {
-  require plan.is_sound(program), plan.has(id)
-  require program.functions.get(Int(id)) is some(function)
-    and have_types(program.schema, arguments, function.parameters)
-  claim first_equation(program.functions[id], arguments) is not none
 }
 
 spec fn size_of(tree: Tree) -> Int {
@@ -129,7 +120,6 @@ proof fn a_recursive_call_shrinks(
 
   claim shrinking_size(plan, call.callee, given.values) < shrinking_size(plan, id, arguments)
 
-  prove calls(program, id, call.callee)
   :recursive(members) = plan else return
   caller = members.first_where(each => each.id == id) else return
   callee = members.first_where(each => each.id == call.callee) else return
@@ -203,14 +193,6 @@ proof fn an_equation_finishes(program: Program, id: FunctionId, arguments: [Tree
         depth: max(outcome.depth, 0) + 1,
       })
     }
-  } by {
-    prove every limit: Limit {
-      if limit.depth > max(outcome.depth, 0) {
-        by_equations(program, id, arguments, limit.depth) == outcome.value
-      }
-    } by {
-      settled_at(program, equation.body, variables, outcome, Limit { depth: limit.depth - 1 })
-    }
   }
 }
 
@@ -258,17 +240,6 @@ spec fn settles(
   }
 }
 
-proof fn settled_at(
-  program: Program,
-  expression: Expression,
-  variables: [Tree],
-  outcome: Outcome,
-  limit: Limit,
-) {
-  require settles(program, expression, variables, outcome), limit.depth >= outcome.depth
-  claim value_of(program, expression, variables, limit.depth) == outcome.value
-}
-
 spec fn has_value(
   program: Program,
   expression: Expression,
@@ -308,14 +279,10 @@ proof fn operands_have_values(
     all_settle(program, expressions, variables, wanted, outcomes)
   }
 
-  if expressions.size == 0 {
-    prove all_settle(program, expressions, variables, wanted, Outcomes { values: [], depth: 0 })
-    return
-  }
+  if expressions.size == 0 { return }
 
   last = expressions.size - 1
   operands_have_values(program, expressions[..last], variables, wanted[..last])
-  prove has_value(program, expressions[last], variables, wanted[last])
   prove every before: Outcomes {
     every next: Outcome {
       both = Outcomes { values: before.values + [next.value], depth: max(before.depth, next.depth) }
@@ -397,9 +364,6 @@ proof fn a_call_has_a_value(program: Program, call: Call, variables: [Tree], giv
 
   claim has_value(program, :call(call), variables, callee.result)
 
-  enough = Limit { depth: given.depth }
-  prove values_of(program, call.arguments, variables, enough.depth) == given.values
-  prove Expression.call(call).has_call(call) and is_given(program, call, variables, given)
   prove every outcome: Outcome {
     if ends_with(program, call.callee, given.values, outcome) {
       settles(program, :call(call), variables, Outcome {

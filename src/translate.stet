@@ -16,8 +16,8 @@ import ./core_meaning {
 import ./groups { calls }
 import ./kernel { Library }
 import ./meaning {
-  Limit, Tree, all_match, pattern_weight, bound_by, by_equations, first_equation, has_type,
-  value_of, values_are_each_ones, values_of,
+  Limit, Tree, all_match, bound_by, by_equations, first_equation, has_type, pattern_weight,
+  value_of, values_of,
 }
 import ./parts { a_field_has_its_value, find_direct_part, has_at, is_field }
 import ./program { Call, Equation, Expression, FunctionId, Pattern, Program, Variable }
@@ -61,14 +61,7 @@ pub fn library(program: Program, plans: [Plan]) -> Library {
   }
 
   var checked = Library()
-  for at, plan in plans {
-    invariant every done in 0..at { has_plan(checked, program, plans[done]) }
-    invariant every name, _ in checked.definitions {
-      any id: FunctionId { is_planned(plans, id) and is_named(program, id, name) }
-    }
-
-    admit_plan(edit checked, program, plan)
-  }
+  for plan in plans { admit_plan(edit checked, program, plan) }
 
   proof the_library_agrees(program, plans, checked)
   checked
@@ -83,12 +76,8 @@ fn admit_plan(edit checked: Library, program: Program, plan: Plan) {
   }
 
   made = definitions(program, plan)
-  for at, definition in made {
+  for definition in made {
     invariant keeps(checked, old checked)
-    invariant every done in 0..at { checked.definitions.get(made[done].name) == made[done] }
-    invariant every name, _ in checked.definitions {
-      (old checked).definitions.has(name) or any done in 0..at { made[done].name == name }
-    }
 
     checked.admit(program.schema, definition) catch _ { panic("the kernel rejected a translation") }
   }
@@ -401,10 +390,7 @@ fn Translator.call(self, call: Call, bindings: Bindings) -> Term {
 
   name = call.callee.name
   arguments = @expressions(call.arguments, bindings)
-  callee = @member_named(name) else {
-    proof an_outside_call_is_translated(self, bindings, call, name, arguments)
-    return :call(name, Frozen.of(arguments))
-  }
+  callee = @member_named(name) else return :call(name, Frozen.of(arguments))
 
   level = @child_result(call, callee, bindings)
   term = @use_result(:variable(level), callee, carried(callee, arguments))

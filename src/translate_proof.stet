@@ -217,10 +217,6 @@ proof fn operands_have_their_values(
           and translator.gives(run, terms[at], trees[at])
       }
   }
-
-  trees = values_of(translator.program, expressions, variables, run.limit) else return
-  values_are_each_ones(translator.program, expressions, variables, run.limit, trees)
-  answers_are_each_ones(translator.core(run.library), terms, run.operands, run.limit, trees)
 }
 
 proof fn a_variable_is_translated(translator: Translator, bindings: Bindings, variable: Variable) {
@@ -254,26 +250,6 @@ proof fn a_node_is_translated(
   }
 }
 
-proof fn an_outside_call_is_translated(
-  translator: Translator,
-  bindings: Bindings,
-  call: Call,
-  name: Text,
-  terms: List<Term>,
-) {
-  require translator.program.functions.get(Int(call.callee)) is some(callee) and callee.name == name
-  require every run: Run {
-    translator.translates_all(run, bindings, call.arguments, terms)
-  }
-
-  claim every run: Run {
-    translator.translates(run, bindings, :call(call), :call(name, Frozen.of(terms)))
-  } by {
-    operands_have_their_values(translator, run, bindings, call.arguments, terms)
-    prove Expression.call(call).has_call(call)
-  }
-}
-
 // Whether a variable is the fold's result for the tree that's passed as this part.
 spec fn Translator.is_result_of(
   self,
@@ -303,7 +279,6 @@ proof fn a_part_has_its_result(
       translator.is_result_of(run, bindings, part, level)
     }
   } by {
-    prove caller.id == bindings.scope.function
     a_field_has_its_value(
       translator.program, bindings.patterns, run.arguments, caller.split.slot, part, field,
       run.limit,
@@ -377,6 +352,8 @@ proof fn a_recursive_call_is_translated(
         and run.operands.get(level) is some(:child_result(fold, outer, child)) {
       others_have_their_values(translator, run, callee, terms, trees)
       unfold translator.serves(run.library, fold, outer, child, run.limit - 1)
+
+      // The result for the child, given what's carried, is the callee's value one level down.
       prove folded(
         translator.core(run.library),
         fold,
@@ -444,12 +421,6 @@ proof fn an_equation_is_followed(
 
   claim every run: Run { translator.follows(run, scope, :equation(number), term) } by {
     bound_terms_read(scope, run, equation.patterns, 0, run.arguments)
-    prove translator.binds(bindings, run)
-    prove every call: Call {
-      if equation.body.has_call(call) { calls(translator.program, scope.function, call.callee) }
-    }
-
-    prove calls_agree(translator.program, run, equation.body)
   }
 }
 
@@ -525,8 +496,6 @@ proof fn a_case_is_handled(
     }
 
     prove inner.holds(next)
-    prove translator.has_results(inner, next)
-    prove translator.describes(inner, next)
     prove translator.follows(next, inner, branch.decision, handler.body)
   }
 }
@@ -547,12 +516,6 @@ proof fn a_split_is_followed(translator: Translator, scope: Scope, split: Split,
   claim every run: Run { translator.follows(run, scope, :split(split), term) } by {
     node = run.slots[split.slot]
     reading_gives(translator, run, scope.slots[split.slot], node)
-    if translator.program.schema.family(fold.over) is some(family) {
-      prove family.constructors.has(node.constructor)
-      if family.constructors.find(node.constructor) is some(at) {
-        prove translator.handles_case(run, fold, scope, split, node.constructor, fold.handlers[at])
-      }
-    }
   }
 }
 
@@ -670,8 +633,6 @@ proof fn a_visit_begins_a_run(
   claim translator.describes(scope, run)
 
   prove has_type(translator.program.schema, node, member.split.subject)
-  prove all_read(scope.slots, run.operands, run.slots)
-  prove translator.has_results(scope, run)
 }
 
 proof fn a_member_delivers(
@@ -699,8 +660,6 @@ proof fn a_member_delivers(
     node = visit.arguments[member.split.slot]
     unfold cases.decides(translator.program.schema, :split(member.split), function)
     if first_equation(function, visit.arguments) is some(equation) {
-      prove cases.picked(translator.program.schema, :split(member.split), visit.arguments)
-        == equation
       run = Run {
         library: visit.library,
         limit: visit.limit,
@@ -714,7 +673,6 @@ proof fn a_member_delivers(
       }
 
       a_visit_begins_a_run(translator, visit, member, depth, scope, run)
-      prove translator.follows(run, scope, branch.decision, body)
       prove translator.gives(run, body, run.value)
     }
   }
@@ -799,7 +757,6 @@ proof fn a_record_handles(
     prove members.has(position)
     if entries.find_where(entry => entry.label == member.name) is some(at) {
       prove translator.group[members[at]] == member
-      prove translator.delivers(visit, member, constructor, depth, entries[at].term, none)
     }
   }
 }
@@ -915,7 +872,6 @@ proof fn a_plain_definition_is_right(
       is_right(definition, program, id, use)
     }
   } by {
-    unfold cases.decides(program.schema, decision, function)
     if by_equations(program, id, use.arguments, use.limit + 1) is some(value)
         and first_equation(function, use.arguments) is some(equation) {
       run = Run {
@@ -929,7 +885,6 @@ proof fn a_plain_definition_is_right(
       }
 
       prove translator.describes(scope, run)
-      prove translator.follows(run, scope, decision, definition.body)
     }
   }
 }
@@ -978,9 +933,7 @@ proof fn a_recursive_definition_is_right(
 
     others_have_their_values(translator, run, member, terms, use.arguments)
     the_fold_serves(translator, use.library, fold, operands, node, use.limit)
-    unfold translator.serves(use.library, fold, operands, node, use.limit)
     prove translator.asks(run, definition.body, whole, member, others_of(member, terms))
-    prove translator.gives(run, :variable(member.split.slot), node)
   }
 }
 

@@ -6,7 +6,7 @@ import ./meaning { Limit, Tree, by_equations, have_types }
 import ./program { FunctionId, Program }
 import ./resolve
 import ./syntax
-import ./termination { Outcome, an_accepted_call_finishes, ends_with }
+import ./termination { Outcome, an_accepted_call_finishes }
 import ./translate { agrees }
 import ./typing { is_well_typed }
 
