@@ -8,6 +8,12 @@
   records for the results of mutual definitions. It has no `case`: looking inside a value is a fold.
 - **Are type parameters or functions as arguments wanted?** SPEC.md asks for neither, so every
   field, argument and result is of a plain data type.
+- **May a data type be named `Type` or `Prop`?** It may today, but the output uses those words for
+  the core's sorts, so `data Prop` gets the ambiguous `forall (P : Prop -> Prop)`. Reserving them
+  would refuse such programs, and how else to tell them apart depends on the core's notation.
+- **Should a type with no finite values be refused,** as in `data Stream = Next Stream`? Today it's
+  allowed, and the case analysis takes every constructor to have values. So it still asks for an
+  equation for `Next`, and doesn't refuse that one, although it can never apply.
 
 ## Rules that must always hold
 1. A translated definition contains no recursive call, so it always finishes.
@@ -24,8 +30,9 @@
   function whose signature comes first.
 - A call between mutual functions is a recursive call, so it has to shrink too, even if the cycle as
   a whole would. A candidate's offending call may be in another function of its group.
-- A definition is also refused if some value matches none of its equations, if one of them can never
-  apply, or if it calls a refused definition. A mutual group is refused as a whole.
+- A definition is also refused if some value matches none of its equations, if the earlier ones
+  cover all that one of them does, or if it calls a refused definition. A mutual group is refused as
+  a whole.
 - An example that calls a refused definition is reported, and isn't evaluated either way.
 - The first mistake of syntax, names or types ends the run, with nothing on standard output.
 - Types are printed first, then definitions, each after those that it uses, and then the examples.

@@ -56,25 +56,58 @@ can't be read or has a mistake of syntax or types, and 3 if the output can't be 
 
 ## What's proved
 
-- The translation of a recursive function calls neither itself nor those defined mutually with it.
-- An argument is chosen only if each recursive call that was found passes a direct part of it, and a
-  direct part's value is always a field of the node that was matched.
-- "No argument shrinks" is the verdict only if no choice of arguments works. For a lone function,
-  the verdict then names, for each argument, a call that doesn't shrink it. In a mutual group each
-  argument gets a true objection to some call, but that this rules the argument out is only tested.
-- Whenever the case analysis picks an equation, it's the first that matches.
+The proofs start from the program as it was parsed and resolved, and end at the definitions,
+principles and faults that are handed to the printers. They're about runs that finish: that the
+command never stops with a panic is only tested.
+
+**Values** (src/translation.stet)
+- On all arguments of its types, an accepted function's equations and its translation both finish,
+  and give the same value. src/meaning.stet and src/core_meaning.stet define what those values are.
+- No translation calls itself, or a function that's defined mutually with it.
+
+**Acceptance** (src/acceptance.stet)
+- Each function is either accepted or refused, and just the accepted ones are translated. The report
+  has every translation and every refusal, and the exit code isn't 0 after a refusal.
+- Every call in the equations is found. An accepted function calls only those accepted before it,
+  and those of its own group. Each call within the group passes a direct part of the chosen
+  argument, and a direct part's value is always a field of the node that was matched.
+- All arguments of an accepted function's types match some equation, and the case analysis picks the
+  first that matches.
+
+**Refusals** (src/acceptance.stet, src/descent.stet). A group is refused only for one of these:
+- No choice of its arguments shrinks in every call. Each argument then gets a line, at a call in the
+  equations that doesn't pass a direct part. For a lone function, the call fails to shrink that very
+  argument. In a mutual group, it may fail to shrink one that this argument leads to, by a chain of
+  calls that do pass direct parts. Where a constant is a part of several arguments there may be
+  several such chains. They all fail, and the line is about one of them.
+- A pattern is uncovered: it's well typed, and no value that matches it matches an equation.
+- An equation is unreachable: it's the first match of no arguments of the function's types.
+- It calls a function that was refused.
+
+**Induction** (src/induction.stet)
+- A principle has one case for each constructor of its family, and no other. A case has a hypothesis
+  for each child, which is a field whose type is in that family, and for nothing else.
+- A principle is true: any properties that meet its cases hold of every value of the type.
 
 ## What's checked on every run
 
 Before anything is printed, a small kernel (src/kernel.stet) checks that each translation is well
-typed, has every handler, and calls only earlier definitions. Each example's two values are compared.
+typed, has every handler, and calls only earlier definitions. The groups of functions and the
+families of types are checked to come after those that they use, so no cycle is split between two.
+Each example's two values are compared.
 
 ## What's only tested
 
-- That the folds give the same values as the equations. Over a thousand random programs are evaluated
-  both ways, and also by a separate evaluator that reads the input and the printed output.
-- The induction principles, and the refusal of missing and unreachable equations.
-- Parsing, type checking, finding the recursive calls, and the text of definitions and messages.
+- That the parsed and resolved program is the one that you wrote, and the mistakes that are reported
+  on the way. Its equations are proved to be well typed.
+- The printed text of definitions, folds and principles. Over a thousand random programs are
+  evaluated both ways, and also by a separate evaluator that reads the input and the printed output.
+- The two evaluators of examples. On a few samples they're also compared with the definitions of
+  value that the proofs use.
+- The words of a refusal, apart from the argument that a line names and the call that it points at.
+- That a group or a family isn't too large: its members all lead to each other. That's tested on
+  every graph of four nodes. The proof of "no argument shrinks" takes the group as given.
+- That every unreachable equation is refused, and that the leftmost argument that shrinks is chosen.
 
 ## Sizes
 
