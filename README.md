@@ -107,7 +107,8 @@ Each example's two values are compared.
 - The words of a refusal, apart from the argument that a line names and the call that it points at.
 - That a group or a family isn't too large: its members all lead to each other. That's tested on
   every graph of four nodes. The proof of "no argument shrinks" takes the group as given.
-- That every unreachable equation is refused, and that the leftmost argument that shrinks is chosen.
+- That the leftmost argument that shrinks is chosen, and that every unreachable equation is refused.
+  The case analysis takes every constructor to have values, even in a type with no finite ones.
 
 ## Sizes
 
