@@ -16,3 +16,11 @@ test "a node's children are the fields of its own family" {
   schema = Schema(syntax.parse("data A = A C A B C A\ndata B = B A\ndata C = C C").types)
   expect schema.children(ConstructorId(0)) == [1, 2, 4]
 }
+
+test "a type can't have the name of one of the core's sorts" {
+  name = each("Type", "Prop")
+  expect Schema(syntax.parse("data {name} = Top | Not {name}").types) fails source.Problem {
+    at: 5,
+    message: "a type can't be named `{name}`, since that's a sort in the output",
+  }
+}
