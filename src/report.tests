@@ -73,3 +73,21 @@ test "random programs reach the hard cases, and few of their examples are too la
   expect runs.count(run => run.0.contains(").f")) > 100
   expect runs.count(run => run.0.contains("R2")) > 100
 }
+
+fn capitalized_words(text: Str) -> Set<Text> {
+  words = text.split_in(ascii_set(" \n(),.")).map(word => "{word}")
+  Set.of(words.filter(word => word.get(0) is some('A'..='Z')))
+}
+
+test "no word that the output brings in can be mistaken for one of the user's types" {
+  input = sample.utf8_lossy()
+  brought_in = capitalized_words(of(input).output()).difference(capitalized_words(input))
+  expect not brought_in.is_empty()
+  for word in brought_in {
+    // The name is either refused, or appears only where its own type is written out.
+    report = of("{input}\ndata {word} = Unused") catch _ { continue }
+    for section in report.sections {
+      expect capitalized_words(section).has(word) == section.contains("Unused")
+    }
+  }
+}
