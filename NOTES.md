@@ -8,9 +8,10 @@
   records for the results of mutual definitions. It has no `case`: looking inside a value is a fold.
 - **Are type parameters or functions as arguments wanted?** SPEC.md asks for neither, so every
   field, argument and result is of a plain data type.
-- **May a data type be named `Type` or `Prop`?** It may today, but the output uses those words for
-  the core's sorts, so `data Prop` gets the ambiguous `forall (P : Prop -> Prop)`. Reserving them
-  would refuse such programs, and how else to tell them apart depends on the core's notation.
+- **Does the core keep types, constructors and sorts apart?** The output assumes that a constructor
+  may have a type's or a sort's name, as in `data Pair = Pair Nat Nat`. A *type* named `Type` or
+  `Prop` is refused, since `P : Prop -> Prop` would be ambiguous. To allow one, the core needs
+  another way to write its sorts.
 - **Should a type with no finite values be refused,** as in `data Stream = Next Stream`? Today it's
   allowed, and the case analysis takes every constructor to have values. So it still asks for an
   equation for `Next`, and doesn't refuse that one, although it can never apply.
@@ -36,7 +37,8 @@
 - An example that calls a refused definition is reported, and isn't evaluated either way.
 - The first mistake of syntax, names or types ends the run, with nothing on standard output.
 - Types are printed first, then definitions, each after those that it uses, and then the examples.
-- Names are ASCII letters, digits, `_` and `'`. `data`, `example`, `fun` and `forall` are reserved.
-  A variable may hide a function in the input. In the output, primes are added so that none does.
+- Names are ASCII letters, digits, `_` and `'`. `data`, `example`, `fun` and `forall` are reserved,
+  and no type may be named `Type` or `Prop`. A variable may hide a function in the input. In the
+  output, primes are added so that none does.
 - Numbers need a type named `Nat` with two constructors, under any names: one with no fields, and
   one with a `Nat`. Its values are printed as numbers. A written number has to be below 2^63.

@@ -75,6 +75,10 @@ pub fn Schema.new(declarations: [DataDeclaration]) -> Schema {
 }
 
 fn Schema.add_type(edit self, name: Name) {
+  if name.text is "Type" | "Prop" {
+    fail problem(name.at, "a type can't be named `{name.text}`, since that's a sort in the output")
+  }
+
   if @type_ids.has(name.text) {
     fail problem(name.at, "there's already a type `{name.text}`")
   }
