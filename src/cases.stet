@@ -347,7 +347,7 @@ fn branch_for(
   decision = decide_rows(schema, remaining, types + constructor.fields) catch Uncovered(inner) {
     var patterns = copy inner.patterns
     fields = patterns.split_off(types.size)
-    patterns[slot] = :node(constructor, fields)
+    patterns[slot] = :node(constructor, Frozen.of(fields))
 
     // That overwrote nothing, since a slot isn't split twice.
     prove inner.patterns[slot] is :wildcard

@@ -8,7 +8,8 @@ pub type FunctionId = index of Program.functions
 // `position` counts the variables of an equation's patterns, from the left.
 pub data Variable { name: Text, position: Size }
 
-pub type Pattern = wildcard | variable(Variable) | node(ConstructorId, List<Pattern>)
+// A pattern's fields and a call's arguments are shared, so that holding one doesn't copy its tree.
+pub type Pattern = wildcard | variable(Variable) | node(ConstructorId, Frozen<List<Pattern>>)
 
 pub type Expression =
   | variable(Variable)
@@ -16,7 +17,7 @@ pub type Expression =
   | node(ConstructorId, List<Expression>)
   | call(Call)
 
-pub data Call { callee: FunctionId, arguments: List<Expression>, at: Offset }
+pub data Call { callee: FunctionId, arguments: Frozen<List<Expression>>, at: Offset }
 pub data Equation { patterns: List<Pattern>, body: Expression, at: Offset }
 pub data Example { expression: Expression, at: Offset }
 

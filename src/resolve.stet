@@ -119,7 +119,7 @@ fn Resolver.pattern(self, phrase: Phrase, wanted: TypeId, edit scope: Scope) -> 
     :number(count) => @numeral_pattern(@numeral(count, phrase.at, wanted))
     :constructor(name) => {
       id = @constructor(name, phrase, wanted)
-      :node(id, @patterns(phrase.arguments, id.fields, edit scope))
+      :node(id, Frozen.of(@patterns(phrase.arguments, id.fields, edit scope)))
     }
     :name(name) => {
       check_arity(name, phrase.at, 0, phrase.arguments.size)
@@ -144,8 +144,8 @@ fn Resolver.numeral_pattern(self, numeral: Numeral) -> Pattern {
     }
   }
 
-  smaller = numeral.predecessor() else return :node(numeral.constructor(), [])
-  :node(numeral.constructor(), [@numeral_pattern(smaller)])
+  smaller = numeral.predecessor() else return :node(numeral.constructor(), Frozen.of([]))
+  :node(numeral.constructor(), Frozen.of([@numeral_pattern(smaller)]))
 }
 
 // `wanted` is none where any type will do.
@@ -202,7 +202,7 @@ fn Resolver.call(self, name: Str, phrase: Phrase, wanted: TypeId?, scope: Scope)
   @check_type(phrase.at, wanted, callee.result)
   Call {
     callee,
-    arguments: @expressions(phrase.arguments, callee.parameters, scope),
+    arguments: Frozen.of(@expressions(phrase.arguments, callee.parameters, scope)),
     at: phrase.at,
   }
 }
