@@ -1,6 +1,6 @@
 // Turns a function's equations, whose patterns may nest and overlap, into a decision tree that
 // looks at one node at a time, as a fold does. The first equation that matches wins.
-import ./meaning { Tree, all_match, first_equation, has_type, have_types }
+import ./meaning { Tree, all_match, first_equation, has_type, have_types, matches }
 import ./program { Function, Pattern }
 import ./schema { ConstructorId, Schema, TypeId }
 import ./typing { patterns_fit }
@@ -16,8 +16,33 @@ pub data Branch { constructor: ConstructorId, field_names: List<Text>, decision:
 // Values that no equation matches, as a pattern for each slot.
 pub data Uncovered { patterns: List<Pattern> }
 
-// What an equation still asks of each slot.
-data Row { equation: Size, patterns: List<Pattern> }
+// What an equation still asks. It lists only the slots that have to hold a certain node, so it
+// doesn't grow as other equations' nodes are split.
+data Row { equation: Size, demands: List<Demand> }
+data Demand { slot: Slot, constructor: ConstructorId, fields: Frozen<List<Pattern>> }
+
+spec fn meets(trees: [Tree], demands: [Demand]) -> Bool {
+  every demand in demands {
+    trees.get(demand.slot) is some(tree)
+      and tree.constructor == demand.constructor
+      and all_match(demand.fields, tree.fields)
+  }
+}
+
+spec fn Row.looks_at(self, slot: Int) -> Bool {
+  any demand in @demands { demand.slot == slot }
+}
+
+// Whether each demand is on one of the first `width` slots, and no slot has two.
+spec fn fit(demands: [Demand], width: Int) -> Bool {
+  every demand in demands {
+    demand.slot < width and every other in demands { other.slot != demand.slot or other == demand }
+  }
+}
+
+spec fn all_fit(rows: [Row], width: Int) -> Bool {
+  every row in rows { fit(row.demands, width) }
+}
 
 // Whether a decision picks this equation, when its slots hold these trees.
 spec fn picks(decision: Decision, trees: [Tree], equation: Size) -> Bool {
@@ -48,7 +73,7 @@ spec fn picks_first_match(decision: Decision, function: Function) -> Bool {
 }
 
 spec fn first_match(rows: [Row], trees: [Tree]) -> Size? {
-  at = try rows.find_where(row => all_match(row.patterns, trees))
+  at = try rows.find_where(row => meets(trees, row.demands))
   rows[at].equation
 }
 
@@ -170,9 +195,7 @@ spec fn escapes(patterns: [Pattern], rows: [Row]) -> Bool {
 // Whether the patterns leave open each slot that no row looks at, apart from the one that's split.
 spec fn asks_no_more(patterns: [Pattern], rows: [Row], split: Int) -> Bool {
   every slot, pattern in patterns {
-    pattern is :wildcard
-      or slot == split
-      or any row in rows { row.patterns.get(slot) is some(:node(_, _)) }
+    pattern is :wildcard or slot == split or any row in rows { row.looks_at(slot) }
   }
 }
 
@@ -206,7 +229,7 @@ pub fn split_argument(schema: Schema, function: Function, argument: Size) -> Spl
 }
 
 pub fn argument_names(function: Function) -> List<Text> {
-  slot_names(rows_of(function), 0, function.parameters.size)
+  slot_names(function.equations.map(each => each.patterns[..]), 0, function.parameters.size)
 }
 
 pub fn Split.branch(self, constructor: ConstructorId) -> read Branch {
@@ -270,14 +293,52 @@ proof fn what_is_picked_is_a_leaf(schema: Schema, decision: Decision, trees: [Tr
 }
 
 fn rows_of(function: Function) -> List<Row> {
+  claim all_fit(result, function.parameters.size)
+  claim every trees: [Tree] {
+    if trees.size == function.parameters.size {
+      first_match(result, trees) == first_equation(function, trees)
+    }
+  }
+
   List.filled_by(function.equations.size, equation => {
-    Row { equation, patterns: function.equations[equation].patterns }
+    patterns = function.equations[equation].patterns
+    Row { equation, demands: demands_of(patterns, 0, function.parameters.size) }
   })
+}
+
+// What some patterns ask of the `count` slots from `first` on.
+fn demands_of(patterns: [Pattern], first: Slot, count: Size) -> List<Demand> {
+  require patterns.size == count
+  claim fit(result, first + count) and every demand in result { demand.slot >= first }
+  claim every before: [Tree] {
+    every own: [Tree] {
+      if before.size == first and own.size == count {
+        meets(before + own, result) == all_match(patterns, own)
+      }
+    }
+  }
+
+  var demands = List<Demand>()
+  for offset, pattern in patterns {
+    invariant every before: [Tree] {
+      every own: [Tree] {
+        if before.size == first and own.size == count {
+          meets(before + own, demands) == every at in 0..offset { matches(patterns[at], own[at]) }
+        }
+      }
+    }
+
+    if pattern is :node(constructor, fields) {
+      demands.push(Demand { slot: first + offset, constructor, fields })
+    }
+  }
+
+  demands
 }
 
 // `types` has the type of each slot.
 fn decide_rows(schema: Schema, rows: [Row], types: [TypeId]) -> Decision {
-  require every row in rows { row.patterns.size == types.size }
+  proved require all_fit(rows, types.size)
   claim if succeeds {
     follows(result, rows, types.size) and is_complete(schema, result, types)
   }
@@ -289,15 +350,12 @@ fn decide_rows(schema: Schema, rows: [Row], types: [TypeId]) -> Decision {
   }
 
   first = rows.first() else fail Uncovered { patterns: wildcards(types.size) }
-  for slot, pattern in first.patterns {
-    if pattern is :node(_, _) { return :split(split_rows(schema, rows, types, slot)) }
-  }
-
-  :equation(first.equation)
+  demand = first.demands.first() else return :equation(first.equation)
+  :split(split_rows(schema, rows, types, demand.slot))
 }
 
 fn split_rows(schema: Schema, rows: [Row], types: [TypeId], slot: Slot) -> Split {
-  require every row in rows { row.patterns.size == types.size }
+  proved require all_fit(rows, types.size)
   claim if succeeds {
     result.slot == slot and follows(:split(result), rows, types.size)
   }
@@ -325,7 +383,7 @@ fn branch_for(
   slot: Slot,
   constructor: ConstructorId,
 ) -> Branch {
-  require every row in rows { row.patterns.size == types.size }
+  proved require all_fit(rows, types.size)
   proved require schema.constructors.get(Int(constructor)) is some(each)
     and types.get(slot) == each.owner
   spec field_types = schema.constructors[constructor].fields
@@ -343,7 +401,7 @@ fn branch_for(
   }
 
   arity = constructor.fields.size
-  remaining = narrowed_rows(rows, slot, constructor, arity)
+  remaining = narrowed_rows(rows, slot, constructor, types.size, arity)
   decision = decide_rows(schema, remaining, types + constructor.fields) catch Uncovered(inner) {
     var patterns = copy inner.patterns
     fields = patterns.split_off(types.size)
@@ -355,62 +413,86 @@ fn branch_for(
     fail Uncovered { patterns }
   }
 
-  Branch { constructor, field_names: slot_names(remaining, types.size, arity), decision }
+  written = rows.filter_map(row => row.fields_at(slot, constructor))
+  Branch { constructor, field_names: slot_names(written, types.size, arity), decision }
 }
 
-fn narrowed_rows(rows: [Row], slot: Slot, constructor: ConstructorId, arity: Size) -> List<Row> {
+// The node's `arity` fields become the slots from `width` on.
+fn narrowed_rows(
+  rows: [Row],
+  slot: Slot,
+  constructor: ConstructorId,
+  width: Size,
+  arity: Size,
+) -> List<Row> {
+  proved require all_fit(rows, width) and slot < width
+  claim all_fit(result, width + arity)
   claim every trees: [Tree] {
-    if slot < trees.size
-        and has_shape(trees[slot], constructor, arity)
-        and (every row in rows { row.patterns.size == trees.size }) {
+    if trees.size == width and has_shape(trees[slot], constructor, arity) {
       first_match(result, trees + trees[slot].fields) == first_match(rows, trees)
     }
   }
 
   claim every row in result {
-    any before in rows { asks_less(row, before, slot) }
+    any before in rows { asks_less(row, before, slot, width) }
   }
 
-  rows.filter_map(row => row.narrowed(slot, constructor, arity))
+  rows.filter_map(row => row.narrowed(slot, constructor, width, arity))
 }
 
 // Whether a narrowed row leaves open the slot that was split, and those that were open before.
-spec fn asks_less(row: Row, before: Row, split: Slot) -> Bool {
-  every slot, pattern in before.patterns {
-    if slot == split or pattern is not :node(_, _) {
-      row.patterns.get(slot) is not some(:node(_, _))
-    }
+spec fn asks_less(row: Row, before: Row, split: Slot, width: Size) -> Bool {
+  every demand in row.demands {
+    demand.slot != split and (demand.slot >= width or before.looks_at(demand.slot))
   }
 }
 
 // What's left to ask once a slot's constructor is known, or none if the row asks for another.
-fn Row.narrowed(self, slot: Slot, constructor: ConstructorId, arity: Size) -> Row? {
-  claim if result is some(row) { row.equation == @equation and asks_less(row, self, slot) }
+fn Row.narrowed(self, slot: Slot, constructor: ConstructorId, width: Size, arity: Size) -> Row? {
+  proved require fit(@demands, width) and slot < width
+  claim if result is some(row) {
+    row.equation == @equation
+      and asks_less(row, self, slot, width)
+      and fit(row.demands, width + arity)
+  }
+
   claim every trees: [Tree] {
-    if trees.size == @patterns.size and has_shape(trees[slot], constructor, arity) {
-      all_match(@patterns, trees)
-        == (result is some(row) and all_match(row.patterns, trees + trees[slot].fields))
+    if trees.size == width and has_shape(trees[slot], constructor, arity) {
+      meets(trees, @demands)
+        == (result is some(row) and meets(trees + trees[slot].fields, row.demands))
     }
   }
 
-  :node(wanted, fields) = @patterns[slot]
-    else return Row { equation: @equation, patterns: @patterns + wildcards(arity) }
+  demand = @demands.first_where(each => each.slot == slot) else return self
+  if demand.constructor != constructor { return none }
+  others = @demands.filter(each => each.slot != slot)
+  inner = demands_of(demand.fields, width, arity)
+  prove every trees: [Tree] {
+    if trees.size == width and has_shape(trees[slot], constructor, arity) {
+      all = trees + trees[slot].fields
+      meets(all, inner) == all_match(demand.fields, trees[slot].fields)
+        and meets(all, others) == meets(trees, others)
+    }
+  }
 
-  if wanted != constructor { return none }
-  var patterns = @patterns + fields
-  patterns[slot] = :wildcard
-  Row { equation: @equation, patterns }
+  Row { equation: @equation, demands: others + inner }
+}
+
+// The patterns that a row has for a node's fields, if it asks for that node.
+fn Row.fields_at(self, slot: Slot, constructor: ConstructorId) -> [Pattern]? {
+  demand = try @demands.first_where(each => each.slot == slot and each.constructor == constructor)
+  demand.fields.value[..]
 }
 
 fn wildcards(count: Size) -> List<Pattern> { List.filled(count, Pattern.wildcard) }
 
 // Names each slot as the user first did, so that the translation reads like the equations.
-fn slot_names(rows: [Row], first: Slot, count: Size) -> List<Text> {
+fn slot_names(written: [[Pattern]], first: Slot, count: Size) -> List<Text> {
   claim result.size == count
 
   List.filled_by(count, offset => {
-    for row in rows {
-      if row.patterns[first + offset] is :variable(variable) { return variable.name }
+    for patterns in written {
+      if patterns[offset] is :variable(variable) { return variable.name }
     }
 
     "x{first + offset + 1}"
