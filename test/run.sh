@@ -2,12 +2,13 @@
 # Tests the output and exit codes of the built program, $PROGRAM. It runs in an empty folder.
 set -eu
 
-# Runs a command, saves what it prints in the files out and err, and checks its exit code.
+# Runs a command, saves what it prints in the files out and err, and checks its exit code. None of
+# them takes more than a second or two, unless its time grows faster than its input and output.
 expect_exit() {
   expected_code=$1
   shift
   code=0
-  "$@" > out 2> err || code=$?
+  timeout 30 "$@" > out 2> err || code=$?
   if [ "$code" != "$expected_code" ]; then
     echo "$*: expected exit code $expected_code, but got $code: $(cat err)"
     exit 1
@@ -38,6 +39,17 @@ expect_exit 0 "$PROGRAM" in
 expect_text out 'by equations: 1000001'
 expect_text out 'by folds:     1000001'
 expect_text out ' 999998) 999999'
+
+# Each number is one more than the last, and none is counted from zero to be printed.
+cat arithmetic - > in <<'END'
+data List = Nil | Cons Nat List
+up : Nat -> Nat -> List
+up Zero _ = Nil
+up (Succ n) first = Cons first (up n (Succ first))
+example up 500000 Zero
+END
+expect_exit 0 "$PROGRAM" in
+expect_text out '(Cons 499998 (Cons 499999 Nil))'
 
 # A long chain of definitions, each written before the one that it calls.
 cp arithmetic in
