@@ -51,6 +51,29 @@ END
 expect_exit 0 "$PROGRAM" in
 expect_text out '(Cons 499998 (Cons 499999 Nil))'
 
+# Each kind of tree that's written out, 20,000 levels deep. The long name makes it 10 MB, which is
+# too much to copy at each level.
+node=$(awk 'BEGIN { while (i++ < 500) printf "N" }')
+deep() {
+  awk -v node="$node" -v innermost="$1" 'BEGIN {
+    for (i = 0; i < 20000; i++) printf "(%s ", node
+    printf "%s", innermost
+    for (i = 0; i < 20000; i++) printf ")"
+  }'
+}
+
+expect_deep() {
+  printf 'data T = Leaf | %s T\nf : T -> T\n%s\n' "$node" "$2" > in
+  expect_exit "$1" "$PROGRAM" in
+  expect_text "$3" "($node $4))))"
+}
+
+expect_deep 0 "f x = $(deep x)" out x
+expect_deep 0 "f x = x
+example f $(deep Leaf)" out Leaf
+expect_deep 1 "f x = f $(deep x)" err x
+expect_deep 1 "f $(deep x) = f x" err x
+
 # A long chain of definitions, each written before the one that it calls.
 cp arithmetic in
 awk 'BEGIN {
