@@ -1,5 +1,6 @@
 // Evaluates an expression by the equations as they were written, arguments first. It keeps a stack
 // of its own, since even a small example can recur more deeply than the call stack allows.
+import ./numerals { naturals_of }
 import ./program { Expression, FunctionId, Pattern, Program }
 import ./schema { ConstructorId }
 import ./values { Value }
@@ -12,11 +13,12 @@ type Step =
 
 // Every function that the expression calls has to have been accepted.
 pub fn evaluate(program: Program, expression: Expression) -> Value {
+  naturals = naturals_of(program.schema)
   var steps: List<Step> = [:evaluate(expression, Frozen.of([]))], stack = List<Value>()
   while steps.pop() is some(step) {
     match step {
       :evaluate(:variable(variable), variables) => stack.push(variables[variable.position])
-      :evaluate(:numeral(numeral), _) => stack.push(:numeral(numeral))
+      :evaluate(:numeral(numeral), _) => stack.push(values.number(numeral))
       :evaluate(:node(constructor, fields), variables) => {
         steps.push(:build(constructor))
         for field in reverse fields { steps.push(:evaluate(field, variables)) }
@@ -27,7 +29,7 @@ pub fn evaluate(program: Program, expression: Expression) -> Value {
       }
       :build(constructor) => {
         fields = stack.split_off(stack.size - program.schema.constructors[constructor].fields.size)
-        stack.push(:node(constructor, Frozen.of(fields)))
+        stack.push(values.build(naturals, constructor, fields))
       }
       :call(id) => steps.push(unfold(program, id, stack.split_off(stack.size - id.parameters.size)))
     }

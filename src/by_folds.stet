@@ -5,6 +5,7 @@
 // equations'. Otherwise a fold that only stands for a `case` would visit its whole tree.
 import ./core { Fold, Term }
 import ./kernel { Library }
+import ./numerals { Naturals, naturals_of }
 import ./schema { ConstructorId, Schema }
 import ./values { Value }
 
@@ -27,13 +28,15 @@ type Step =
 type Machine {
   schema: read Schema,
   library: read Library,
+  naturals: Naturals?,
   steps: List<Step>,
   stack: List<Operand> = [],
 }
 
 // The term has to be well typed, with no free variables, and its type has to be a data type.
 pub fn evaluate(schema: Schema, library: Library, term: Term) -> Value {
-  var machine = Machine { schema, library, steps: [:evaluate(term, Frozen.of([]))] }
+  naturals = naturals_of(schema)
+  var machine = Machine { schema, library, naturals, steps: [:evaluate(term, Frozen.of([]))] }
   while machine.steps.pop() is some(step) { machine.run(step) }
   machine.pop_trees(1)[0]
 }
@@ -43,7 +46,7 @@ fn Machine.run(edit self, step: Step) {
     :evaluate(term, scope) => @begin(term, scope)
     :build(constructor) => {
       fields = @pop_trees(@schema.constructors[constructor].fields.size)
-      @stack.push(:tree(:node(constructor, Frozen.of(fields))))
+      @stack.push(:tree(values.build(@naturals, constructor, fields)))
     }
     :call(name) => {
       callee = @library.definitions.get(name) else panic("only defined functions are called")
@@ -69,7 +72,7 @@ fn Machine.begin(edit self, term: Term, scope: Scope) {
       :child_result(fold, outer, child) => @handle(fold, outer, child)
       :tree(_) | :closure(_, _) => @stack.push(scope[level])
     }
-    :numeral(numeral) => @stack.push(:tree(:numeral(numeral)))
+    :numeral(numeral) => @stack.push(:tree(values.number(numeral)))
     :lambda(_, _) | :record(_) => @stack.push(:closure(term, scope))
     :node(constructor, fields) => @schedule(fields.value, scope, :build(constructor))
     :call(name, arguments) => @schedule(arguments.value, scope, :call(name))

@@ -4,6 +4,7 @@ import ./acceptance
 import ./by_equations as equations
 import ./by_folds as folds
 import ./meaning
+import ./numerals { Numeral }
 import ./program { Program }
 import ./samples { arithmetic, program_of }
 import ./translate
@@ -13,7 +14,8 @@ data Evaluated { program: Program, library: Library, term: Term, direct: Value, 
 
 spec fn is_tree(value: Value, tree: Tree) -> Bool {
   match value {
-    :numeral(numeral) => tree_of(numeral) == tree
+    :number(count, naturals) =>
+      0 <= count <= Int.max_value() and tree_of(Numeral { count: Int(count), naturals }) == tree
     :node(constructor, fields) => tree.constructor == constructor
       and tree.fields.size == fields.value.size
       and every at in 0..tree.fields.size { is_tree(fields.value[at], tree.fields[at]) }

@@ -1,23 +1,32 @@
 // The trees that examples evaluate to.
-import ./numerals { Naturals, Numeral, naturals_of }
+import ./numerals { Naturals, Numeral }
 import ./schema { ConstructorId, Schema }
 
-pub type Value = numeral(Numeral) | node(ConstructorId, Frozen<List<Value>>)
+// A `Nat` is always a `number`, so it's never counted from zero. It can outgrow any that's written.
+pub type Value = number(count: i128, Naturals) | node(ConstructorId, Frozen<List<Value>>)
+
+pub fn number(numeral: Numeral) -> Value { :number(numeral.count, numeral.naturals) }
+
+// `naturals` are those of the program, if it has them.
+pub fn build(naturals: Naturals?, constructor: ConstructorId, take fields: List<Value>) -> Value {
+  if naturals is some(nat) and constructor == nat.zero { return :number(0, nat) }
+  if fields is [:number(count, nat)] and constructor == nat.successor {
+    return :number(count + 1, nat)
+  }
+
+  :node(constructor, Frozen.of(fields))
+}
 
 pub fn Value.constructor(self) -> ConstructorId {
   match self {
-    :numeral(numeral) => numeral.constructor()
+    :number(count, nat) => if count == 0 { nat.zero } else { nat.successor }
     :node(constructor, _) => constructor
   }
 }
 
 pub fn Value.fields(self) -> List<Value> {
   match self {
-    :numeral(numeral) => if numeral.predecessor() is some(smaller) {
-      [:numeral(smaller)]
-    } else {
-      []
-    }
+    :number(count, nat) => if count == 0 { [] } else { [:number(count - 1, nat)] }
     :node(_, fields) => fields.value
   }
 }
@@ -27,7 +36,6 @@ type Piece = value(Value, is_field: Bool) | closing
 // Writes a value in the input's notation. It keeps a stack of its own, since a computed value can
 // be far deeper than the call stack.
 pub fn Value.written(self, schema: Schema) -> Text {
-  naturals = naturals_of(schema)
   var text = "", pieces: List<Piece> = [:value(self, false)]
   while pieces.pop() is some(piece) {
     :value(value, is_field) = piece else {
@@ -36,8 +44,8 @@ pub fn Value.written(self, schema: Schema) -> Text {
     }
 
     if is_field { text.push(' ') }
-    if naturals is some(nat) and value.constructor().owner == nat.zero.owner {
-      text.add("{value.count(nat)}")
+    if value is :number(count, _) {
+      text.add("{count}")
       continue
     }
 
@@ -52,14 +60,4 @@ pub fn Value.written(self, schema: Schema) -> Text {
   }
 
   text
-}
-
-fn Value.count(self, naturals: Naturals) -> i128 {
-  var total: i128 = 0, rest = self
-  loop {
-    if rest is :numeral(numeral) { return total + numeral.count }
-    if rest.constructor() == naturals.zero { return total }
-    total += 1
-    rest = rest.fields()[0]
-  }
 }
