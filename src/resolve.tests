@@ -44,3 +44,10 @@ test "numbers need a Nat of the right shape" {
   expect file(syntax.parse("example 1\n{declared}")) fails source.Problem { at: 8, .. }
   expect file(syntax.parse("example 1\ndata Nat = Next Nat | None")).examples.size == 1
 }
+
+test "a number in a pattern is at most 10,000, though one in an expression may be any" {
+  expect mistake("f : Nat -> Nat; f 10000 = 9223372036854775807") == "none"
+  pattern = each("10001", "65535", "(S 1000000)", "9223372036854775807")
+  expect mistake("f : Nat -> Nat; f {pattern} = 0")
+    == "a number in a pattern can be at most 10,000, since it becomes that many nested folds"
+}
