@@ -11,6 +11,9 @@ import ./typing {
   pattern_fits, patterns_fit, signatures_of, total_variables, variable_count,
 }
 
+// SPEC.md sets no limit. This one's translation is 800 MB, and that grows with its square.
+const max_pattern_number = 10_000
+
 pub fn file(parsed: syntax.File) -> Program {
   claim if succeeds { is_well_typed(result) }
 
@@ -135,6 +138,7 @@ fn Resolver.pattern(self, phrase: Phrase, wanted: TypeId, edit scope: Scope) -> 
 }
 
 fn Resolver.numeral_pattern(self, numeral: Numeral) -> Pattern {
+  proved require numeral.count <= max_pattern_number
   claim variable_count(result) == 0 and every first: Size { is_numbered(result, first) }
   claim every nat: TypeId {
     every variables: [TypeId] {
