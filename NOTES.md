@@ -41,4 +41,5 @@
   and no type may be named `Type` or `Prop`. A variable may hide a function in the input. In the
   output, primes are added so that none does.
 - Numbers need a type named `Nat` with two constructors, under any names: one with no fields, and
-  one with a `Nat`. Its values are printed as numbers. A written number has to be below 2^63.
+  one with a `Nat`. Its values are printed as numbers. A written number has to be below 2^63,
+  and at most 10,000 in a pattern.

@@ -119,7 +119,15 @@ fn Resolver.pattern(self, phrase: Phrase, wanted: TypeId, edit scope: Scope) -> 
 
   match phrase.head {
     :wildcard => :wildcard
-    :number(count) => @numeral_pattern(@numeral(count, phrase.at, wanted))
+    :number(count) => {
+      numeral = @numeral(count, phrase.at, wanted)
+      if numeral.count > max_pattern_number {
+        limit = "a number in a pattern can be at most {max_pattern_number.with_commas()}"
+        fail problem(phrase.at, "{limit}, since it becomes that many nested folds")
+      }
+
+      @numeral_pattern(numeral)
+    }
     :constructor(name) => {
       id = @constructor(name, phrase, wanted)
       :node(id, Frozen.of(@patterns(phrase.arguments, id.fields, edit scope)))
