@@ -15,6 +15,11 @@ data Options { file: cli.File? }
 Options is cli.Cli { file as "FILE" }
 
 fn main() -> u8 {
+  // No problem is ever hidden behind an exit code of 0.
+  claim if result == 0 {
+    every report.of(_) returned found { found.problems.is_empty() }
+  }
+
   options = cli.read<Options>("folds") catch e { return cli.report(e) }
   bytes = io.reader_or_stdin(options.file?.path()).read_all() catch e {
     return io.report(exit_bad_input, "folds: {e}")

@@ -23,9 +23,17 @@ pub fn naturals_of(schema: Schema) -> Naturals? {
 }
 
 pub fn Numeral.constructor(self) -> ConstructorId {
+  claim result == if @predecessor() is none { @naturals.zero } else { @naturals.successor }
+
   if @count == 0 { @naturals.zero } else { @naturals.successor }
 }
 
+// The claims about values use this too, so it needs claims of its own.
 pub fn Numeral.predecessor(self) -> Numeral? {
+  claim (result is none) == (@count == 0)
+  claim if result is some(smaller) {
+    smaller.count + 1 == @count and smaller.naturals == @naturals
+  }
+
   if @count == 0 { none } else { Numeral { count: @count - 1, naturals: @naturals } }
 }

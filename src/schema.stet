@@ -60,7 +60,20 @@ spec fn are_distinct(ids: [ConstructorId]) -> Bool {
   }
 }
 
+// Whether no type has a field from a later family. Types that contain each other then share one, so
+// a fold or a principle leaves out none of a node's children.
+spec fn Schema.has_families_in_order(self) -> Bool {
+  every constructor in @constructors {
+    every field in constructor.fields {
+      @family_positions.get(Int(field)) is some(inner)
+        and @family_positions.get(Int(constructor.owner)) is some(outer)
+        and inner <= outer
+    }
+  }
+}
+
 pub fn Schema.new(declarations: [DataDeclaration]) -> Schema {
+  claim if succeeds { result.has_families_in_order() }
   claim if succeeds {
     every id: TypeId {
       (result.family(id) is not none) == (Int(id) < result.types.size)
@@ -108,6 +121,7 @@ fn Schema.add_constructors(edit self, declaration: DataDeclaration) {
 
 fn Schema.find_families(edit self) {
   claim every id: TypeId { (@family(id) is not none) == (Int(id) < @types.size) }
+  claim @has_families_in_order()
 
   contains = @constructors.flat_map(each => {
     each.fields.map(field => Edge { from: Size(each.owner), to: Size(field) })
