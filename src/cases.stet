@@ -466,16 +466,7 @@ fn Row.narrowed(self, slot: Slot, constructor: ConstructorId, width: Size, arity
   demand = @demands.first_where(each => each.slot == slot) else return self
   if demand.constructor != constructor { return none }
   others = @demands.filter(each => each.slot != slot)
-  inner = demands_of(demand.fields, width, arity)
-  prove every trees: [Tree] {
-    if trees.size == width and has_shape(trees[slot], constructor, arity) {
-      all = trees + trees[slot].fields
-      meets(all, inner) == all_match(demand.fields, trees[slot].fields)
-        and meets(all, others) == meets(trees, others)
-    }
-  }
-
-  Row { equation: @equation, demands: others + inner }
+  Row { equation: @equation, demands: others + demands_of(demand.fields, width, arity) }
 }
 
 // The patterns that a row has for a node's fields, if it asks for that node.

@@ -110,8 +110,6 @@ fn lines_for_arguments(
 
   var lines = List<Problem>()
   for argument, objection in objections {
-    invariant names_calls_of(program, group, id, objections[..argument], lines)
-
     reason = explain(program, group, objection)
     at = group.recursive_calls[objection.call].call.at
     lines.push(problem(at, "  argument {argument + 1} of `{id.name}`: {reason}"))

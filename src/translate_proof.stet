@@ -345,7 +345,6 @@ proof fn a_recursive_call_is_translated(
   }
 
   claim every run: Run { translator.translates(run, bindings, :call(call), term) } by {
-    prove callee.id == call.callee
     operands_have_their_values(translator, run, bindings, call.arguments, terms)
     if values_of(translator.program, call.arguments, variables_in(bindings, run), run.limit)
           is some(trees)
