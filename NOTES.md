@@ -15,6 +15,11 @@
 - **Should a type with no finite values be refused,** as in `data Stream = Next Stream`? Today it's
   allowed, and the case analysis takes every constructor to have values. So it still asks for an
   equation for `Next`, and doesn't refuse that one, although it can never apply.
+- **How large may a translation be?** SPEC.md sets no limit. A number in a pattern is limited to
+  10,000, but a few short equations can still use up memory or time (README.md, Sizes). A budget
+  would turn that into a refusal. If the core has `let`, repeated cases could be shared instead.
+- **Should a lone CR end a line?** Today only LF and CR LF do. So a file with just CRs is one line,
+  and if it starts with a comment, nothing is translated and the exit code is 0.
 
 ## Rules that must always hold
 1. A translated definition contains no recursive call, so it always finishes.

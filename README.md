@@ -63,6 +63,8 @@ command never stops with a panic is only tested.
 **Values** (src/translation.stet)
 - On all arguments of its types, an accepted function's equations and its translation both finish,
   and give the same value. src/meaning.stet and src/core_meaning.stet define what those values are.
+  There, a fold works out a child's result only where it's used. That a core which works out all of
+  them would finish too rests on the kernel's check of types, below.
 - No translation calls itself, or a function that's defined mutually with it.
 
 **Acceptance** (src/acceptance.stet)
@@ -107,15 +109,23 @@ Each example's two values are compared.
 - The words of a refusal, apart from the argument that a line names and the call that it points at.
 - That a group or a family isn't too large: its members all lead to each other. That's tested on
   every graph of four nodes. The proof of "no argument shrinks" takes the group as given.
+- That memory is in proportion to the input and the output, on nine shapes of large program.
 - That the leftmost argument that shrinks is chosen, and that every unreachable equation is refused.
   The case analysis takes every constructor to have values, even in a type with no finite ones.
 
 ## Sizes
 
-An example may recur millions of levels deep. Input that nests too deeply for the stack (20,000
-levels fit) stops the command with code 101. Some translations are large by nature: the number n in
-a *pattern* becomes n nested folds, which takes time and memory in proportion to n² (100 MB at
-1,000), and each of k mutual functions repeats the handlers of all k.
+An example may recur millions of levels deep. Input that nests too deeply for the stack (an
+expression of 20,000 levels fits) stops the command with code 101.
 
-Two cases can take exponential time: many overlapping equations that each look at different
-arguments, and a long mutual cycle whose calls pass constants that are parts of several arguments.
+The output is built in memory, which can take 20 times its size. Some translations are large:
+- A *pattern* that's n levels deep, such as the number n, becomes n nested folds, whose indented
+  text grows as n². That's 8 MB at 1,000. At 10,000, the largest number that a pattern may have, it's
+  800 MB and needs 12 GB of memory.
+- Each of k mutual functions repeats the handlers of all k, which takes time in proportion to k³
+  (5 s at 800).
+- Overlapping equations that each look at different arguments multiply the cases. Ten that each look
+  at one of ten arguments, of a type with five constructors, make 118 MB.
+
+A long mutual cycle whose calls pass constants that are parts of several arguments can take
+exponential time to refuse (5 s for 24 functions).
