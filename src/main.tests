@@ -58,3 +58,21 @@ test "an example that might never finish is skipped, and the others are evaluate
     expect ran.stdout.ends_with("P x\n\nexample A\n  by equations: A\n  by folds:     A\n")
   })
 }
+
+test "a lone CR ends a comment, and a line in a message" with scenarios {
+  with_tool(() => {
+    looping =
+      run_command("", input: "-- numbers\rdata Nat = Z | S Nat\rf : Nat -> Nat\rf n = f n\r")
+    expect looping.exit_code == 1 and looping.stdout.contains("Nat.induction")
+    expect looping.stderr.starts_with("<stdin>:3:1: refused `f`: no argument shrinks")
+
+    equations = "f : Nat -> Nat\n-- the special case\rf Z = 5\nf n = n\n"
+    special = run_command("", input: "data Nat = Z | S Nat\n{equations}example f 0\n")
+    expect special.exit_code == 0
+    expect special.stdout.ends_with("example f 0\n  by equations: 5\n  by folds:     5\n")
+
+    message = "<stdin>:5:7: there's no variable or function `g`\n"
+    expect run_command("", input: "data Nat = Z\r  | S Nat\r\nf : Nat -> Nat\r\rf n = g n\n")
+      == CommandResult { exit_code: 2, stderr: message }
+  })
+}
