@@ -76,3 +76,42 @@ test "a lone CR ends a comment, and a line in a message" with scenarios {
       == CommandResult { exit_code: 2, stderr: message }
   })
 }
+
+table Ending | text: Str {
+  lf         | "\n"
+  cr_lf      | "\r\n"
+  cr         | "\r"
+}
+
+// What can be added to a file that has `Nat` and a signature for `f`.
+table Line     | text: Str {
+  blank        | ""
+  comment      | "-- é"
+  equation     | "f Z = 5 -- a special case"
+  last         | "f n = S"
+  continuation | "  n"
+  looping      | "f n = f n"
+  example      | "example f 0"
+}
+
+test "the way that lines end changes nothing" (added: List<(Ending, Line)>) with scenarios {
+  var plain = "data Nat = Z | S Nat\nf : Nat -> Nat", mixed = copy plain
+  for (ending, line) in added {
+    plain.add("\n{line.text}")
+
+    // A CR and the LF of a blank line after it would be one CR LF, so a space keeps them apart.
+    if mixed.ends_with("\r") and ending == :lf { mixed.add(" ") }
+    mixed.add("{ending.text}{line.text}")
+  }
+
+  with_tool(() => {
+    expect run_command("", input: mixed) == run_command("", input: plain)
+  })
+}
+
+test "the sample gives the same output with each kind of line ending" with scenarios {
+  with_tool(() => {
+    input = trees.utf8_lossy().replace("\n", each(Ending.all).text)
+    expect run_command("", input: input) == CommandResult { stdout: trees_output.utf8_lossy() }
+  })
+}
