@@ -18,8 +18,6 @@
 - **How large may a translation be?** SPEC.md sets no limit. A number in a pattern is limited to
   10,000, but a few short equations can still use up memory or time (README.md, Sizes). A budget
   would turn that into a refusal. If the core has `let`, repeated cases could be shared instead.
-- **Should a lone CR end a line?** Today only LF and CR LF do. So a file with just CRs is one line,
-  and if it starts with a comment, nothing is translated and the exit code is 0.
 
 ## Rules that must always hold
 1. A translated definition contains no recursive call, so it always finishes.
@@ -30,6 +28,7 @@
 5. When none does, the refusal names an offending call for each argument.
 6. An induction principle has a case for each kind of node, and assumes the property only of that
    node's children.
+7. The way my lines end changes nothing in the output, the messages or the exit code.
 
 ## Other rules
 - If several arguments shrink, the leftmost is chosen. In a mutual group, that's the leftmost of the

@@ -22,7 +22,7 @@ equations and by the folds.
 Declarations may come in any order, and mutual types and functions need no marking. An indented line
 continues the one above. Types and constructors are capitalized, and every function has a signature.
 Patterns may nest, overlap and use `_`, and the first equation that matches wins. A number is short
-for a value of your type `Nat`.
+for a value of your type `Nat`. LF, CR LF and a lone CR each end one line, in any mix.
 
 ## Output
 
@@ -102,6 +102,7 @@ Each example's two values are compared.
 
 - That the parsed and resolved program is the one that you wrote, and the mistakes that are reported
   on the way. Its equations are proved to be well typed.
+- That the way your lines end changes nothing in the output, the messages or the exit code.
 - The printed text of definitions, folds and principles. Over a thousand random programs are
   evaluated both ways, and also by a separate evaluator that reads the input and the printed output.
 - The two evaluators of examples. On a few samples they're also compared with the definitions of

@@ -27,10 +27,15 @@ fn main() -> u8 {
 
   text = bytes.utf8() else return io.report(exit_bad_input, "folds: the input isn't UTF-8")
   name = if options.file is some(file) { "{file.text()}" } else { "<stdin>" }
-  run(name, text.trim_prefix("\u{feff}"))
+  run(name, with_lf_endings(text.trim_prefix("\u{feff}")))
 }
 
+fn with_lf_endings(text: Str) -> Text { text.replace("\r\n", "\n").replace("\r", "\n") }
+
 fn run(name: Str, text: Str) -> u8 {
+  // Only an LF ends a comment, starts a declaration or counts as a line in a message.
+  proved require not text.bytes.has('\r')
+
   // It exits with 0 only if there's no problem, and with 1 only once the problems are printed.
   claim if result == 0 {
     any report.of(_) returned found { found.problems.is_empty() }
