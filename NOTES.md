@@ -1,23 +1,9 @@
 # Notes
 
 ## Open questions
-- **Does a handler get a node's children, or only the results for them?** Here it gets both, so
-  that a fold has the shape of its induction principle, as in Lean or Isabelle. A core whose folds
-  give only the results would need each translation to rebuild the children as well.
-- **What notation does the core read?** SPEC.md gives none. The output assumes functions, and
-  records for the results of mutual definitions. It has no `case`: looking inside a value is a fold.
-- **Are type parameters or functions as arguments wanted?** SPEC.md asks for neither, so every
-  field, argument and result is of a plain data type.
-- **Does the core keep types, constructors and sorts apart?** The output assumes that a constructor
-  may have a type's or a sort's name, as in `data Pair = Pair Nat Nat`. A *type* named `Type` or
-  `Prop` is refused, since `P : Prop -> Prop` would be ambiguous. To allow one, the core needs
-  another way to write its sorts.
-- **Should a type with no finite values be refused,** as in `data Stream = Next Stream`? Today it's
-  allowed, and the case analysis takes every constructor to have values. So it still asks for an
-  equation for `Next`, and doesn't refuse that one, although it can never apply.
 - **How large may a translation be?** SPEC.md sets no limit. A number in a pattern is limited to
   10,000, but a few short equations can still use up memory or time (README.md, Sizes). A budget
-  would turn that into a refusal. If the core has `let`, repeated cases could be shared instead.
+  would turn that into a refusal.
 
 ## Rules that must always hold
 1. A translated definition contains no recursive call, so it always finishes.
@@ -47,3 +33,13 @@
 - Numbers need a type named `Nat` with two constructors, under any names: one with no fields, and
   one with a `Nat`. Its values are printed as numbers. A written number has to be below 2^63,
   and at most 10,000 in a pattern.
+- A handler gets its node's fields as well as the results for its children.
+- The core reads the notation that README.md shows, with functions, and records for the results of
+  mutual definitions. It has no `let`, and no `case`: looking inside a value is a fold.
+- A constructor may have the name of a type or a sort, as in `data Pair = Pair Nat Nat`.
+- A type may have no finite values, as in `data Stream = Next Stream`, and every constructor counts
+  as having values. So `Next` needs an equation, which isn't refused as one that can never apply.
+- Every field, argument and result is of a plain data type. Functions as arguments aren't wanted,
+  and there are no type parameters.
+- Code 101 for extreme nesting, and the slow refusal of a long mutual cycle that passes constants,
+  are accepted limits (README.md, Sizes).
