@@ -1,7 +1,7 @@
 // Large inputs have to fit in memory that's in proportion to the input and the output.
 import tasks
 import ./report
-import ./samples { source_of }
+import ./samples { nested, numbered, source_of }
 
 // The size of the output, which has to be made within `memory` bytes and with no problems.
 fn output_size(declarations: Str, memory: Int) -> Size {
@@ -13,14 +13,6 @@ fn output_size(declarations: Str, memory: Int) -> Size {
 
   expect problems == 0
   size
-}
-
-fn numbered(count: Size, line: fn(Size) -> Text) -> Text {
-  List.filled_by(count, at => line(at)).join("; ")
-}
-
-fn nested(head: Str, depth: Size, innermost: Str) -> Text {
-  "{head} (".repeat(depth) + innermost + ")".repeat(depth)
 }
 
 test "a table of 500 numbers takes under 64 MB" {

@@ -32,3 +32,11 @@ pub fn source_of(declarations: Str) -> Text { "{declarations.replace("; ", "\n")
 pub fn program_of(declarations: Str) -> Program {
   resolve.file(syntax.parse(source_of(declarations)))
 }
+
+pub fn numbered(count: Size, line: fn(Size) -> Text) -> Text {
+  List.filled_by(count, at => line(at)).join("; ")
+}
+
+pub fn nested(head: Str, depth: Size, innermost: Str) -> Text {
+  "{head} (".repeat(depth) + innermost + ")".repeat(depth)
+}
