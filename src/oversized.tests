@@ -2,7 +2,7 @@
 import scan
 import tasks
 import ./report
-import ./samples { source_of }
+import ./samples { nested, numbered, source_of }
 
 // What the command says of some declarations. Each message starts with its line's number.
 data Said { output: Text, messages: List<Text> }
@@ -14,7 +14,7 @@ const others = """
 
 fn said_of(declarations: Str) -> Said {
   text = source_of("{declarations}; {others}")
-  tasks.isolated(limits: tasks.Limits { memory: 1_000_000_000 }, () => {
+  tasks.isolated(limits: tasks.Limits { memory: 1_000_000_000, cpu: :total(10s) }, () => {
     found = report.of(text)
     messages = found.problems.map(each => "{scan.position(text, each.at).line}: {each.message}")
     Said { output: found.output(), messages }
@@ -73,4 +73,88 @@ test "a mutual group is refused as a whole, at the signature of its large member
   ]
 
   expect refusal_of("{pong}; {ping}") == ["4: refused `pong`, `ping`: {too_large("ping")}"]
+}
+
+// The ways in which a translation can be far larger than its equations. At the first extent, `f`
+// prints in under 10 MB, and at the second it would take over 100 MB.
+table Growth      | fitting: Size | oversized: Size {
+  deep_pattern    | 1000          | 10_000
+  many_numbers    | 30            | 3000
+  long_table      | 1000          | 10_001
+  many_cases      | 8             | 300
+  long_right_side | 40            | 1000
+  long_name       | 300           | 100_000
+  primed_name     | 10            | 300
+  wide_node       | 10            | 3000
+  large_family    | 5             | 300
+  rebuilt_node    | 1000          | 5000
+  mutual_ring     | 5             | 200
+}
+
+// What `f` needs, which is printed whether or not `f` is.
+fn Growth.context(self, extent: Size) -> Text {
+  match self {
+    :primed_name => numbered(extent, at => "x{"'".repeat(at)} : Nat; x{"'".repeat(at)} = 0")
+    :wide_node | :rebuilt_node => "data W = L | W{" W".repeat(extent)}"
+    :large_family =>
+      "data W = L | W V; data V = V W{List.filled_by(extent, at => " | V{at}").join("")}"
+    else => ""
+  }
+}
+
+// Seven arguments multiply the cases, so the equations for the eighth are repeated 16,384 times.
+fn repeated(last: Str, result: Str, pattern: Str, right_side: Str, other: Str) -> Text {
+  equations = numbered(7, at => "f{one_of(7, at)} _ = {other}")
+  "f : {"K -> ".repeat(7)}{last} -> {result}; {equations}; f{" _".repeat(7)} {pattern} = {right_side}"
+}
+
+fn Growth.declarations(self, extent: Size) -> Text {
+  match self {
+    :deep_pattern => "f : Nat -> Bool; f {extent} = True; f _ = False"
+    :many_numbers => {
+      "f : {"Nat -> ".repeat(extent)}Nat; f{" {extent}".repeat(extent)} = 1; f{" _".repeat(extent)} = 0"
+    }
+    :long_table => "f : Nat -> Nat; {numbered(extent, n => "f {n} = {n}")}; f _ = 0"
+    :many_cases => any_is_a(extent, "Bool", "True", "False")
+    :long_right_side => repeated("Nat", "List", "n", nested("Cons n", extent, "Nil"), "Nil")
+    :long_name => repeated("Nat", "Nat", "n".repeat(extent), "n".repeat(extent), "0")
+    :primed_name => repeated("Nat", "List", "x", nested("Cons x", 20, "Nil"), "Nil")
+    :wide_node | :large_family => repeated("W", "Nat", "L", "1", "0") + "; f{" _".repeat(8)} = 2"
+    :rebuilt_node =>
+      "f : W -> W; f (W L{" _".repeat(extent - 1)}) = f L; f w = W{" w".repeat(extent)}"
+    :mutual_ring => numbered(extent, at => {
+      name = if at == 0 { "f" } else { "f{at}" }
+      next = if at + 1 == extent { "f" } else { "f{at + 1}" }
+      "{name} : Nat -> Nat; {name} 400 = 0; {name} (S n) = {next} n; {name} Z = 1"
+    })
+  }
+}
+
+test "however a translation grows, it's refused in 10 s and 1 GB, and the rest is printed" {
+  set_time_limit(120s)
+  growth = each(Growth.all)
+  context = growth.context(growth.oversized)
+  said = said_of("{growth.declarations(growth.oversized)}; {context}")
+  expect said.messages is [message] and message.contains("too large")
+  expect said.output == said_of(context).output
+}
+
+test "however a translation grows, it's printed while it takes 10 MB or less" {
+  set_time_limit(120s)
+  growth = each(Growth.all)
+  said = said_of("{growth.declarations(growth.fitting)}; {growth.context(growth.fitting)}")
+  expect said.messages == []
+  expect said.output.contains("\nf = fun ")
+}
+
+// The cases would multiply if the arguments were split in the order that the equations look at
+// them. The one that shrinks is split first, and that leaves one equation in each case.
+test "a small translation isn't refused, though its cases would be many in another order" {
+  count = 30
+  keys = "data Key = Next Key{List.filled_by(count, at => " | K{at}").join("")}"
+  equations = numbered(count, at => "f{one_of(count, at)} K{at} = True")
+  rest =
+    "f{" _".repeat(count)} (Next key) = f{" A".repeat(count)} key; f{" _".repeat(count)} _ = False"
+  said = said_of("{keys}; f : {"K -> ".repeat(count)}Key -> Bool; {equations}; {rest}")
+  expect said.messages == [] and said.output.contains("\nf = fun ")
 }
