@@ -240,12 +240,7 @@ fn recursive_members(program: Program, group: Group) -> List<Member> {
         and member.is_sound(program)
     }
 
-    _ = complete_cases(program, id)
-    split = cases.split_argument(program.schema, program.functions[id], arguments[at]) catch _ {
-      panic("equations cover the same values, whichever argument is split first")
-    }
-
-    members.push(Member { id, name: id.name, split })
+    members.push(Member { id, name: id.name, split: complete_split(program, id, arguments[at]) })
   }
 
   members
@@ -257,11 +252,28 @@ fn complete_cases(program: Program, id: FunctionId) -> Decision {
     fail Fault.uncovered(id, uncovered.patterns)
   }
 
+  check_reachable(program, id, decision)
+  decision
+}
+
+fn complete_split(program: Program, id: FunctionId, argument: Size) -> Split {
+  split = cases.split_argument(program.schema, program.functions[id], argument) catch _ {
+    // The missing case is found in the equations' own order, as it is without recursion.
+    _ = complete_cases(program, id)
+    panic("equations cover the same values, whichever argument is split first")
+  }
+
+  check_reachable(program, id, :split(split))
+  split
+}
+
+fn check_reachable(program: Program, id: FunctionId, decision: Decision) {
+  proved require program.functions.get(Int(id)) is some(function)
+    and cases.decides(program.schema, decision, function)
+
   if cases.first_unreachable(program.schema, program.functions[id], decision) is some(number) {
     fail Fault.unreachable(id, number)
   }
-
-  decision
 }
 
 fn shrinking_arguments(program: Program, group: Group) -> List<Size> {

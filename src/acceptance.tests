@@ -78,6 +78,13 @@ test "a recursive constant is refused, and so is all that leads to it" {
 
 expect coverage("f : Nat -> Nat; f (S n) = f n") == "no equation covers `f Z`"
 
+test "a recursive function's faults don't depend on which argument shrinks" {
+  expect coverage("f : Bool -> Nat -> Nat; f True (S n) = f True n")
+    == "no equation covers `f False _`"
+  expect coverage("f : Bool -> Nat -> Nat; f True (S n) = f True n; f _ _ = 0; f False 1 = 0")
+    == "earlier equations cover all that this one does"
+}
+
 test "a type that has no finite values is taken to have some" {
   endless = "data Stream = Next Stream; f : Stream -> Nat"
   expect coverage(endless) == "no equation covers `f _`"
