@@ -1,0 +1,260 @@
+// Counts the bytes that a definition would print as, without translating it, and stops at a limit.
+// So it follows the layout of translate.stet and core_text.stet, and its tests hold it to that.
+import ./acceptance { Member, Plan }
+import ./cases { Decision, Slot, Split }
+import ./notation { fold_name, fresh, handler_name }
+import ./parts { find_direct_part }
+import ./program { Call, Expression, FunctionId, Pattern, Program }
+import ./schema { ConstructorId, TypeId }
+
+pub const max_megabytes = 20
+pub const max_bytes = max_megabytes * 1_000_000
+
+// The function whose equations were being counted when a definition went over the limit.
+pub data TooLarge { function: FunctionId }
+
+pub type Ruler { program: read Program, function_names: Set<Text>, pub readonly limit: Size }
+
+// It isn't known yet which functions will be accepted, so a variable gives way to all of them.
+pub fn Ruler.new(program: read Program, limit: Size) -> Ruler {
+  Ruler { program, function_names: Set.of(program.functions.map(each => each.name)), limit }
+}
+
+// Fails if any of a plan's definitions is over the limit.
+pub fn Ruler.check(self, plan: Plan) {
+  match plan {
+    :plain(id, decision) => {
+      var counter = Counter { ruler: self, group: Group {}, function: id }
+      counter.plain_definition(decision)
+    }
+    :recursive(members) => {
+      group = Group(members)
+      for member in members {
+        var counter = Counter { ruler: self, group, function: member.id }
+        counter.recursive_definition(member)
+      }
+    }
+  }
+}
+
+// The members of a recursive group, by their ids and by the types that they recur on.
+type Group {
+  by_id: Map<FunctionId, read Member> = Map(),
+  by_type: Map<TypeId, List<read Member>> = Map(),
+}
+
+fn Group.new(members: [Member]) -> Group {
+  var group = Group {}
+  for member in members {
+    group.by_id[member.id] = member
+    group.by_type.get_or_insert(member.split.subject, []).push(member)
+  }
+
+  group
+}
+
+fn Group.members_on(self, subject: TypeId) -> [read Member] { @by_type.get(subject) else [] }
+
+fn Group.is_shared(self, member: Member) -> Bool { @members_on(member.split.subject).size > 1 }
+
+// A term that's printed on one line.
+data Phrase { size: Size, is_atom: Bool = true }
+
+type Counter {
+  ruler: read Ruler,
+  group: read Group,
+  function: FunctionId,
+  bytes: Size = 0,
+  scope: Set<Text> = Set(),  // the variables' printed names, from the outermost
+  slots: List<Phrase> = [],
+  first_fields: Map<Slot, Slot> = Map(),     // for each slot that has been split
+  child_results: Map<Size, Phrase> = Map(),  // by their fields' positions in the shrinking argument
+}
+
+fn Counter.add(edit self, bytes: Size) {
+  @bytes += bytes
+  if @bytes > @ruler.limit { fail TooLarge { function: @function } }
+}
+
+fn Counter.add_line(edit self, indent: Size, bytes: Size) { @add("\n".size + 2 * indent + bytes) }
+
+fn Counter.heading(edit self) {
+  id = @function
+  @add("{id.name} : {id.result.name}\n{id.name} =".size)
+  for parameter in id.parameters { @add(parameter.name.size + " -> ".size) }
+}
+
+// Counts a `fun`, and puts its variables in scope.
+fn Counter.lambda(edit self, names: [Text]) -> List<Phrase> {
+  if not names.is_empty() { @add(" fun =>".size) }
+  var variables = List<Phrase>()
+  for wanted in names {
+    name = fresh(wanted, each => @scope.has(each) or @ruler.function_names.has(each))
+    @add(" ".size + name.size)
+    variables.push(Phrase { size: name.size })
+    if name != "_" { @scope.add(name) }
+  }
+
+  variables
+}
+
+fn Counter.leave(edit self, outer: Size) {
+  while @scope.size > outer { @scope.swap_remove(@scope.key_at(@scope.size - 1)) }
+}
+
+fn Counter.plain_definition(edit self, decision: Decision) {
+  @heading()
+  @slots = @lambda(cases.argument_names(@ruler.program.functions[@function]))
+  @decision(decision, 0)
+}
+
+fn Counter.recursive_definition(edit self, member: Member) {
+  @heading()
+  arguments = @lambda(List.filled_by(member.id.parameters.size, at => "arg{at + 1}"))
+  subject = member.split.subject
+  @add_line(1, fold_name(subject.name).size)
+  @add_line(2, arguments.sum(each => each.size) + arguments.size - 1)
+  if @group.is_shared(member) { @add("().".size + member.name.size) }
+  for id in @ruler.program.schema.family_of(subject).types {
+    for at, constructor in id.constructors { @group_handler(constructor, at) }
+  }
+}
+
+// `position` is that of the constructor in its type.
+fn Counter.group_handler(edit self, constructor: ConstructorId, position: Size) {
+  members = @group.members_on(constructor.owner)
+  first = members.first() else return @unused_handler(constructor, 2)
+  names = first.split.branches[position].field_names
+  children = @ruler.program.schema.children(constructor)
+  outer = @scope.size
+  bound = @handler(constructor, names + children.map(child => "rec_{names[child]}"), 2)
+  @child_results = Map()
+  for offset, child in children { @child_results[child] = bound[names.size + offset] }
+
+  is_record = members.size > 1
+  if is_record { @add(" \{}".size) }
+  for member in members {
+    @function = member.id
+    if is_record { @add_line(3, member.name.size + " :=,".size) }
+    @member_result(member, position, bound[..names.size], if is_record { 3 } else { 2 })
+  }
+
+  @leave(outer)
+}
+
+fn Counter.member_result(
+  edit self,
+  member: Member,
+  position: Size,
+  fields: [Phrase],
+  indent: Size,
+) {
+  branch = member.split.branches[position]
+  outer = @scope.size
+  var names = cases.argument_names(@ruler.program.functions[member.id])
+  names.remove(member.split.slot)
+  @slots = @lambda(names)
+  @slots.insert(member.split.slot, applied(branch.constructor.name.size, fields))
+  @first_fields[member.split.slot] = @slots.size
+  @slots.extend(fields)
+  @decision(branch.decision, indent)
+  @leave(outer)
+}
+
+// `indent` is that of the line with the `=`, `:=` or `=>` that the decision follows.
+fn Counter.decision(edit self, decision: Decision, indent: Size) {
+  match decision {
+    :split(split) => @case_fold(split, indent + 1)
+    :equation(number) => {
+      equation = @function.equations[number]
+      var variables = List<Phrase>()
+      @bind(equation.patterns, 0, edit variables)
+      @add(" ".size + @expression(equation.body, equation.patterns, variables).size)
+    }
+  }
+}
+
+fn Counter.case_fold(edit self, split: Split, indent: Size) {
+  @add_line(indent, fold_name(split.subject.name).size)
+  @add_line(indent + 1, @slots[split.slot].size)
+  for constructor in @ruler.program.schema.family_of(split.subject).constructors {
+    if constructor.owner != split.subject { @unused_handler(constructor, indent + 1) }
+  }
+
+  outer = @scope.size
+  width = @slots.size
+  @first_fields[split.slot] = width
+  for branch in split.branches {
+    @slots.append(@handler(branch.constructor, branch.field_names, indent + 1))
+    @add(" _".size * @ruler.program.schema.children(branch.constructor).size)
+    @decision(branch.decision, indent + 1)
+    @slots.truncate(width)
+    @leave(outer)
+  }
+}
+
+// Counts all of a handler but its body.
+fn Counter.handler(
+  edit self,
+  constructor: ConstructorId,
+  names: [Text],
+  indent: Size,
+) -> List<Phrase> {
+  @add_line(indent, "( :=)".size + handler_name(constructor.name).size)
+  @lambda(names)
+}
+
+fn Counter.unused_handler(edit self, constructor: ConstructorId, indent: Size) {
+  count = constructor.fields.size + @ruler.program.schema.children(constructor).size
+  _ = @handler(constructor, List<Text>.filled(count, "_"), indent)
+  @add(" \{}".size)
+}
+
+// Adds each variable of some patterns, which match the slots from `first` on.
+fn Counter.bind(self, patterns: [Pattern], first: Slot, edit variables: List<Phrase>) {
+  for offset, pattern in patterns {
+    match pattern {
+      :wildcard => {}
+      :variable(_) => variables.push(@slots[first + offset])
+      :node(_, fields) => {
+        first_field = @first_fields.get(first + offset) else panic("a matched node has been split")
+        @bind(fields, first_field, edit variables)
+      }
+    }
+  }
+}
+
+fn Counter.expression(
+  self,
+  expression: Expression,
+  patterns: [Pattern],
+  variables: [Phrase],
+) -> Phrase {
+  match expression {
+    :variable(variable) => variables[variable.position]
+    :numeral(numeral) => Phrase { size: "{numeral.count}".size }
+    :node(constructor, fields) => {
+      applied(constructor.name.size, fields.map(field => @expression(field, patterns, variables)))
+    }
+    :call(call) => {
+      var arguments = call.arguments.map(each => @expression(each, patterns, variables))
+      callee = @group.by_id.get(call.callee) else return applied(call.callee.name.size, arguments)
+      arguments.remove(callee.split.slot)
+      label = if @group.is_shared(callee) { ".".size + callee.name.size } else { 0 }
+      applied(@child_result(call, callee, patterns).size + label, arguments)
+    }
+  }
+}
+
+fn Counter.child_result(self, call: Call, callee: Member, patterns: [Pattern]) -> Phrase {
+  caller = @group.by_id.get(@function) else panic("only a member calls a member")
+  field = find_direct_part(patterns[caller.split.slot], call.arguments[callee.split.slot])
+    else panic("an accepted call is on a direct part")
+
+  @child_results.get(field) else panic("a group recurs within one family")
+}
+
+fn applied(head: Size, arguments: [Phrase]) -> Phrase {
+  rest = arguments.sum(each => each.size + if each.is_atom { " ".size } else { " ()".size })
+  Phrase { size: head + rest, is_atom: arguments.is_empty() }
+}
