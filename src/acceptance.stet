@@ -4,6 +4,7 @@ import ./descent { Objection }
 import ./groups { Group, Use, calls }
 import ./parts { is_direct_part }
 import ./program { Call, FunctionId, Pattern, Program }
+import ./size { Ruler }
 
 // All that the translation needs to know about an accepted group.
 pub type Plan = plain(FunctionId, Decision) | recursive(List<Member>)
@@ -18,6 +19,7 @@ pub type Fault =
   | unreachable(FunctionId, equation: Size)
   | no_descent(List<List<Objection>>)
   | calls_refused(Use)
+  | too_large(FunctionId)
 
 // Each plan comes after those of the functions that it calls.
 pub data Verdicts {
@@ -116,6 +118,7 @@ spec fn is_real(program: Program, group: Group, fault: Fault, accepted: Set<Func
     :calls_refused(use) => not accepted.has(use.callee)
       and not group.members.has(use.callee)
       and any id in group.members { calls(program, id, use.callee) }
+    :too_large(_) => true  // Sizes are only tested.
   }
 }
 
@@ -166,6 +169,7 @@ pub fn judge(program: Program) -> Verdicts {
   }
 
   all = groups.in_order(program)
+  ruler = Ruler(program, size.max_bytes)
   var verdicts = Verdicts {}
   for at, group in all {
     invariant verdicts.covers(all[..at]) and are_sound(program, verdicts.plans)
@@ -176,7 +180,7 @@ pub fn judge(program: Program) -> Verdicts {
             and any earlier in 0..at { all[earlier].members.has(use.callee) }))
     }
 
-    plan = plan_for(program, group, verdicts.accepted) catch fault {
+    plan = plan_for(program, group, verdicts.accepted, ruler) catch fault {
       verdicts.refusals.push(Refusal { group, fault })
       continue
     }
@@ -189,7 +193,7 @@ pub fn judge(program: Program) -> Verdicts {
 }
 
 // A group's own faults are looked for first, so that one run reports as many as it can.
-fn plan_for(program: Program, group: Group, accepted: Set<FunctionId>) -> Plan {
+fn plan_for(program: Program, group: Group, accepted: Set<FunctionId>, ruler: Ruler) -> Plan {
   proved require group.is_whole(program)
   claim if succeeds { result.is_sound(program) }
   claim if succeeds {
@@ -214,6 +218,7 @@ fn plan_for(program: Program, group: Group, accepted: Set<FunctionId>) -> Plan {
     Plan.recursive(recursive_members(program, group))
   }
 
+  ruler.check(plan) catch large { fail Fault.too_large(large.function) }
   if group.outside_calls.first_where(call => not accepted.has(call.callee)) is some(call) {
     fail Fault.calls_refused(call)
   }

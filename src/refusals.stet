@@ -4,6 +4,7 @@ import ./descent { Objection, RecursiveCall }
 import ./groups { Group }
 import ./program { FunctionId, Program }
 import ./quote
+import ./size
 import ./source { Offset, Problem, problem }
 
 // Whether some line begins with an argument's number and function, and is at this call.
@@ -63,6 +64,10 @@ pub fn lines(program: Program, refusal: Refusal) -> List<Problem> {
     }
     :calls_refused(call) => {
       [heading(program, group, call.at, "this calls `{call.callee.name}`, which was refused")]
+    }
+    :too_large(id) => {
+      reason = "the translation of `{id.name}` would be too large, at over {size.max_megabytes} MB"
+      [heading(program, group, id.at, "{reason}: split it into smaller functions")]
     }
     :no_descent(objections) => {
       reason = "no argument shrinks in every recursive call"
