@@ -1,5 +1,5 @@
 // Decides which definitions can be translated, and finds the fault in each of the others.
-import ./cases { Decision, Split }
+import ./cases { Decision, OutOfRoom, Room, Split, Uncovered }
 import ./descent { Objection }
 import ./groups { Group, Use, calls }
 import ./parts { is_direct_part }
@@ -211,11 +211,13 @@ fn plan_for(program: Program, group: Group, accepted: Set<FunctionId>, ruler: Ru
   claim if fails fault { is_real(program, group, fault, accepted) }
   claim if fails :calls_refused(use) { group.outside_calls.has(use) }
 
+  // Each member's definition has the cases of all of them, so they share the room.
+  var room = Room { bytes: ruler.limit }
   plan = if group.recursive_calls.is_empty() {
     [id] = group.members else panic("functions share a group only if they call each other")
-    Plan.plain(id, complete_cases(program, id))
+    Plan.plain(id, complete_cases(program, id, edit room))
   } else {
-    Plan.recursive(recursive_members(program, group))
+    Plan.recursive(recursive_members(program, group, edit room))
   }
 
   ruler.check(plan) catch large { fail Fault.too_large(large.function) }
@@ -226,7 +228,7 @@ fn plan_for(program: Program, group: Group, accepted: Set<FunctionId>, ruler: Ru
   plan
 }
 
-fn recursive_members(program: Program, group: Group) -> List<Member> {
+fn recursive_members(program: Program, group: Group, edit room: Room) -> List<Member> {
   proved require group.is_whole(program)
   claim if succeeds {
     result.map(member => member.id) == group.members and Plan.recursive(result).is_sound(program)
@@ -245,31 +247,47 @@ fn recursive_members(program: Program, group: Group) -> List<Member> {
         and member.is_sound(program)
     }
 
-    members.push(Member { id, name: id.name, split: complete_split(program, id, arguments[at]) })
+    split = complete_split(program, id, arguments[at], edit room)
+    members.push(Member { id, name: id.name, split })
   }
 
   members
 }
 
 // Equations define a function only if every value matches one, and each is the first match of some.
-fn complete_cases(program: Program, id: FunctionId) -> Decision {
-  decision = cases.decide(program.schema, program.functions[id]) catch uncovered {
-    fail Fault.uncovered(id, uncovered.patterns)
+fn complete_cases(program: Program, id: FunctionId, edit room: Room) -> Decision {
+  decision = cases.decide(program.schema, program.functions[id], edit room) catch e {
+    match e {
+      Uncovered(missing) => fail Fault.uncovered(id, missing.patterns)
+      OutOfRoom(_) => fail Fault.too_large(id)
+    }
   }
 
   check_reachable(program, id, decision)
   decision
 }
 
-fn complete_split(program: Program, id: FunctionId, argument: Size) -> Split {
-  split = cases.split_argument(program.schema, program.functions[id], argument) catch _ {
-    // The missing case is found in the equations' own order, as it is without recursion.
-    _ = complete_cases(program, id)
-    panic("equations cover the same values, whichever argument is split first")
+fn complete_split(program: Program, id: FunctionId, argument: Size, edit room: Room) -> Split {
+  split = cases.split_argument(program.schema, program.functions[id], argument, edit room) catch e {
+    match e {
+      Uncovered(missing) =>
+        fail Fault.uncovered(id, first_missing(program, id) else missing.patterns)
+      OutOfRoom(_) => fail Fault.too_large(id)
+    }
   }
 
   check_reachable(program, id, :split(split))
   split
+}
+
+// The case that's missing first in the equations' own order, unless that order has too many.
+fn first_missing(program: Program, id: FunctionId) -> List<Pattern>? {
+  var room = Room { bytes: size.max_bytes }
+  _ = cases.decide(program.schema, program.functions[id], edit room) catch e {
+    return if e is Uncovered(missing) { missing.patterns } else { none }
+  }
+
+  panic("equations cover the same values, whichever argument is split first")
 }
 
 fn check_reachable(program: Program, id: FunctionId, decision: Decision) {

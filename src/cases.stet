@@ -16,6 +16,17 @@ pub data Branch { constructor: ConstructorId, field_names: List<Text>, decision:
 // Values that no equation matches, as a pattern for each slot.
 pub data Uncovered { patterns: List<Pattern> }
 
+// The bytes that are left to print a definition in. A few equations can have exponentially many
+// cases, so each pays as it's made. It pays no more than it will take, and size.stet counts the
+// rest.
+pub data Room { bytes: Size }
+pub data OutOfRoom {}
+
+fn Room.spend(edit self, bytes: Size) {
+  if bytes > @bytes { fail OutOfRoom {} }
+  @bytes -= bytes
+}
+
 // What an equation still asks. It lists only the slots that have to hold a certain node, so it
 // doesn't grow as other equations' nodes are split.
 data Row { equation: Size, demands: List<Demand> }
@@ -199,20 +210,25 @@ spec fn asks_no_more(patterns: [Pattern], rows: [Row], split: Int) -> Bool {
   }
 }
 
-pub fn decide(schema: Schema, function: Function) -> Decision {
+pub fn decide(schema: Schema, function: Function, edit room: Room) -> Decision {
   claim if succeeds {
     picks_first_match(result, function) and decides(schema, result, function)
   }
 
-  claim if fails missing { is_uncovered(schema, function, missing.patterns) }
+  claim if fails Uncovered(missing) { is_uncovered(schema, function, missing.patterns) }
 
-  decision = decide_rows(schema, rows_of(function), function.parameters)
+  decision = decide_rows(schema, rows_of(function), function.parameters, 0, edit room)
   proof a_complete_decision_decides(schema, decision, function)
   decision
 }
 
 // Like `decide`, but begins with the given argument, whether or not the patterns look at it.
-pub fn split_argument(schema: Schema, function: Function, argument: Size) -> Split {
+pub fn split_argument(
+  schema: Schema,
+  function: Function,
+  argument: Size,
+  edit room: Room,
+) -> Split {
   claim if succeeds {
     result.slot == argument and picks_first_match(:split(result), function)
   }
@@ -223,7 +239,7 @@ pub fn split_argument(schema: Schema, function: Function, argument: Size) -> Spl
       and decides(schema, :split(result), function)
   }
 
-  split = split_rows(schema, rows_of(function), function.parameters, argument)
+  split = split_rows(schema, rows_of(function), function.parameters, argument, 0, edit room)
   proof a_complete_decision_decides(schema, :split(split), function)
   split
 }
@@ -336,14 +352,21 @@ fn demands_of(patterns: [Pattern], first: Slot, count: Size) -> List<Demand> {
   demands
 }
 
-// `types` has the type of each slot.
-fn decide_rows(schema: Schema, rows: [Row], types: [TypeId]) -> Decision {
+// `types` has the type of each slot. `depth` counts the folds that the cases are nested in, apart
+// from that of a recursive group.
+fn decide_rows(
+  schema: Schema,
+  rows: [Row],
+  types: [TypeId],
+  depth: Size,
+  edit room: Room,
+) -> Decision {
   proved require all_fit(rows, types.size)
   claim if succeeds {
     follows(result, rows, types.size) and is_complete(schema, result, types)
   }
 
-  claim if fails missing {
+  claim if fails Uncovered(missing) {
     patterns_fit(schema, missing.patterns, types, [])
       and escapes(missing.patterns, rows)
       and asks_no_more(missing.patterns, rows, -1)
@@ -351,26 +374,36 @@ fn decide_rows(schema: Schema, rows: [Row], types: [TypeId]) -> Decision {
 
   first = rows.first() else fail Uncovered { patterns: wildcards(types.size) }
   demand = first.demands.first() else return :equation(first.equation)
-  :split(split_rows(schema, rows, types, demand.slot))
+  :split(split_rows(schema, rows, types, demand.slot, depth + 1, edit room))
 }
 
-fn split_rows(schema: Schema, rows: [Row], types: [TypeId], slot: Slot) -> Split {
+fn split_rows(
+  schema: Schema,
+  rows: [Row],
+  types: [TypeId],
+  slot: Slot,
+  depth: Size,
+  edit room: Room,
+) -> Split {
   proved require all_fit(rows, types.size)
   claim if succeeds {
     result.slot == slot and follows(:split(result), rows, types.size)
   }
 
   claim if succeeds { is_complete(schema, :split(result), types) }
-  claim if fails missing {
+  claim if fails Uncovered(missing) {
     patterns_fit(schema, missing.patterns, types, [])
       and escapes(missing.patterns, rows)
       and asks_no_more(missing.patterns, rows, slot)
   }
 
   subject = types[slot]
+
+  // A fold has a line for its name, its subject and each handler, and indents by four spaces.
+  room.spend((2 + subject.constructors.size) * 4 * depth)
   var branches = List<Branch>()
   for constructor in subject.constructors {
-    branches.push(branch_for(schema, rows, types, slot, constructor))
+    branches.push(branch_for(schema, rows, types, slot, constructor, depth, edit room))
   }
 
   Split { slot, subject, branches }
@@ -382,6 +415,8 @@ fn branch_for(
   types: [TypeId],
   slot: Slot,
   constructor: ConstructorId,
+  depth: Size,
+  edit room: Room,
 ) -> Branch {
   proved require all_fit(rows, types.size)
   proved require schema.constructors.get(Int(constructor)) is some(each)
@@ -394,15 +429,29 @@ fn branch_for(
       and is_complete(schema, result.decision, types + field_types)
   }
 
-  claim if fails missing {
+  claim if fails Uncovered(missing) {
     patterns_fit(schema, missing.patterns, types, [])
       and escapes(missing.patterns, rows)
       and asks_no_more(missing.patterns, rows, slot)
   }
 
   arity = constructor.fields.size
+  written = rows.filter_map(row => row.fields_at(slot, constructor))
+  field_names = slot_names(written, types.size, arity)
+
+  // The members of a recursive group share its handlers, so those are left out.
+  if depth > 0 {
+    room.spend("(on_ :=)".size + field_names.sum(name => name.size + 1))
+  }
+
   remaining = narrowed_rows(rows, slot, constructor, types.size, arity)
-  decision = decide_rows(schema, remaining, types + constructor.fields) catch Uncovered(inner) {
+  decision = decide_rows(
+    schema,
+    remaining,
+    types + constructor.fields,
+    depth,
+    edit room,
+  ) catch Uncovered(inner) {
     var patterns = copy inner.patterns
     fields = patterns.split_off(types.size)
     patterns[slot] = :node(constructor, Frozen.of(fields))
@@ -413,8 +462,7 @@ fn branch_for(
     fail Uncovered { patterns }
   }
 
-  written = rows.filter_map(row => row.fields_at(slot, constructor))
-  Branch { constructor, field_names: slot_names(written, types.size, arity), decision }
+  Branch { constructor, field_names, decision }
 }
 
 // The node's `arity` fields become the slots from `width` on.

@@ -1,4 +1,4 @@
-import ./acceptance
+import ./cases { Room }
 import ./core_text
 import ./generator
 import ./translation { Translation }
@@ -15,6 +15,18 @@ fn ids_of(plan: Plan) -> List<FunctionId> {
   }
 }
 
+// Fails if a plan's cases can't be worked out in this many bytes.
+fn decide_again(program: Program, plan: Plan, bytes: Size) {
+  var room = Room { bytes }
+  match plan {
+    :plain(id, _) => _ = cases.decide(program.schema, program.functions[id], edit room)
+    :recursive(members) => for member in members {
+      function = program.functions[member.id]
+      _ = cases.split_argument(program.schema, function, member.split.slot, edit room)
+    }
+  }
+}
+
 // Checks that each plan just fits the size of its longest printed definition.
 fn check_sizes(text: Str) {
   Translation { program, verdicts, library } = Translation(text)
@@ -28,6 +40,7 @@ fn check_sizes(text: Str) {
     longest = sizes.max() else panic("a plan has a function")
     expect Ruler(program, longest).allows(plan)
     expect not Ruler(program, longest - 1).allows(plan)
+    decide_again(program, plan, longest)
   }
 }
 
