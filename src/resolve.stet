@@ -1,5 +1,5 @@
 // Resolves the names in a parsed file, and checks its types.
-import ./numerals { Numeral, naturals_of }
+import ./numerals { Naturals, Numeral, naturals_of }
 import ./program {
   Call, Equation, Example, Expression, Function, FunctionId, Pattern, Program, Variable,
 }
@@ -7,11 +7,11 @@ import ./schema { ConstructorId, Schema, TypeId }
 import ./source { Offset, problem }
 import ./syntax { Phrase }
 import ./typing {
-  are_naturals, are_numbered, equation_fits, expression_fits, is_numbered, is_well_typed,
-  pattern_fits, patterns_fit, signatures_of, total_variables, variable_count,
+  are_numbered, equation_fits, expression_fits, is_numbered, is_well_typed, pattern_fits,
+  patterns_fit, signatures_of, total_variables, variable_count,
 }
 
-// SPEC.md sets no limit. This one's translation is 800 MB, and that grows with its square.
+// A number in a pattern is built as a tree, before anything knows whether it's too large.
 const max_pattern_number = 10_000
 
 pub fn file(parsed: syntax.File) -> Program {
@@ -24,9 +24,22 @@ pub fn file(parsed: syntax.File) -> Program {
   resolver.program
 }
 
-type Resolver { program: Program, function_ids: Map<Text, FunctionId> = Map() }
+type Resolver {
+  program: Program,
+  function_ids: Map<Text, FunctionId> = Map(),
+  numbers: List<Pattern> = [],  // the patterns for 0, 1, 2 and so on, each sharing the one before
+}
   claim every function in @program.functions { @function_ids.has(function.name) }
   claim is_well_typed(@program)
+  claim every pattern in @numbers { is_number(@program.schema, pattern) }
+
+spec fn is_number(schema: Schema, pattern: Pattern) -> Bool {
+  variable_count(pattern) == 0
+    and (every first: Size { is_numbered(pattern, first) })
+    and naturals_of(schema) is some(naturals)
+    and schema.constructors.get(Int(naturals.zero)) is some(zero)
+    and every variables: [TypeId] { pattern_fits(schema, pattern, zero.owner, variables) }
+}
 
 // The variables of one equation, with their types.
 type Scope = Map<Text, (Variable, TypeId)>
@@ -83,7 +96,12 @@ fn Resolver.add_example(edit self, phrase: Phrase) {
   @program.examples.push(Example { expression: @expression(phrase, none, Map()), at: phrase.at })
 }
 
-fn Resolver.patterns(self, phrases: [Phrase], types: [TypeId], edit scope: Scope) -> List<Pattern> {
+fn Resolver.patterns(
+  edit self,
+  phrases: [Phrase],
+  types: [TypeId],
+  edit scope: Scope,
+) -> List<Pattern> {
   proved require is_in_order(scope) and phrases.size == types.size
   claim if succeeds {
     is_in_order(scope)
@@ -103,7 +121,7 @@ fn Resolver.patterns(self, phrases: [Phrase], types: [TypeId], edit scope: Scope
   patterns
 }
 
-fn Resolver.pattern(self, phrase: Phrase, wanted: TypeId, edit scope: Scope) -> Pattern {
+fn Resolver.pattern(edit self, phrase: Phrase, wanted: TypeId, edit scope: Scope) -> Pattern {
   proved require is_in_order(scope)
   claim if succeeds {
     is_in_order(scope)
@@ -145,19 +163,20 @@ fn Resolver.pattern(self, phrase: Phrase, wanted: TypeId, edit scope: Scope) -> 
   }
 }
 
-fn Resolver.numeral_pattern(self, numeral: Numeral) -> Pattern {
+fn Resolver.numeral_pattern(edit self, numeral: Numeral) -> Pattern {
   proved require numeral.count <= max_pattern_number
-  claim variable_count(result) == 0 and every first: Size { is_numbered(result, first) }
-  claim every nat: TypeId {
-    every variables: [TypeId] {
-      if are_naturals(@program.schema, numeral.naturals, nat) {
-        pattern_fits(@program.schema, result, nat, variables)
-      }
-    }
+  proved require naturals_of(@program.schema) == numeral.naturals
+  claim is_number(@program.schema, result)
+
+  Naturals { zero, successor } = numeral.naturals
+  while @numbers.size <= numeral.count {
+    @numbers.push(match @numbers.last() {
+      some(smaller) => :node(successor, Frozen.of([smaller]))
+      none => :node(zero, Frozen.of([]))
+    })
   }
 
-  smaller = numeral.predecessor() else return :node(numeral.constructor(), Frozen.of([]))
-  :node(numeral.constructor(), Frozen.of([@numeral_pattern(smaller)]))
+  @numbers[numeral.count]
 }
 
 // `wanted` is none where any type will do.
