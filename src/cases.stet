@@ -29,7 +29,7 @@ fn Room.spend(edit self, bytes: Size) {
 
 // What an equation still asks. It lists only the slots that have to hold a certain node, so it
 // doesn't grow as other equations' nodes are split.
-data Row { equation: Size, demands: List<Demand> }
+data Row { equation: Size, demands: Frozen<List<Demand>> }
 data Demand { slot: Slot, constructor: ConstructorId, fields: Frozen<List<Pattern>> }
 
 spec fn meets(trees: [Tree], demands: [Demand]) -> Bool {
@@ -318,7 +318,7 @@ fn rows_of(function: Function) -> List<Row> {
 
   List.filled_by(function.equations.size, equation => {
     patterns = function.equations[equation].patterns
-    Row { equation, demands: demands_of(patterns, 0, function.parameters.size) }
+    Row { equation, demands: Frozen.of(demands_of(patterns, 0, function.parameters.size)) }
   })
 }
 
@@ -356,30 +356,31 @@ fn demands_of(patterns: [Pattern], first: Slot, count: Size) -> List<Demand> {
 // from that of a recursive group.
 fn decide_rows(
   schema: Schema,
-  rows: [Row],
+  take rows: List<Row>,
   types: [TypeId],
   depth: Size,
   edit room: Room,
 ) -> Decision {
   proved require all_fit(rows, types.size)
   claim if succeeds {
-    follows(result, rows, types.size) and is_complete(schema, result, types)
+    follows(result, old rows, types.size) and is_complete(schema, result, types)
   }
 
   claim if fails Uncovered(missing) {
     patterns_fit(schema, missing.patterns, types, [])
-      and escapes(missing.patterns, rows)
-      and asks_no_more(missing.patterns, rows, -1)
+      and escapes(missing.patterns, old rows)
+      and asks_no_more(missing.patterns, old rows, -1)
   }
 
   first = rows.first() else fail Uncovered { patterns: wildcards(types.size) }
   demand = first.demands.first() else return :equation(first.equation)
-  :split(split_rows(schema, rows, types, demand.slot, depth + 1, edit room))
+  slot = demand.slot
+  :split(split_rows(schema, rows, types, slot, depth + 1, edit room))
 }
 
 fn split_rows(
   schema: Schema,
-  rows: [Row],
+  take rows: List<Row>,
   types: [TypeId],
   slot: Slot,
   depth: Size,
@@ -387,14 +388,14 @@ fn split_rows(
 ) -> Split {
   proved require all_fit(rows, types.size)
   claim if succeeds {
-    result.slot == slot and follows(:split(result), rows, types.size)
+    result.slot == slot and follows(:split(result), old rows, types.size)
   }
 
   claim if succeeds { is_complete(schema, :split(result), types) }
   claim if fails Uncovered(missing) {
     patterns_fit(schema, missing.patterns, types, [])
-      and escapes(missing.patterns, rows)
-      and asks_no_more(missing.patterns, rows, slot)
+      and escapes(missing.patterns, old rows)
+      and asks_no_more(missing.patterns, old rows, slot)
   }
 
   subject = types[slot]
@@ -402,8 +403,16 @@ fn split_rows(
   // A fold has a line for its name, its subject and each handler, and indents by four spaces.
   room.spend((2 + subject.constructors.size) * 4 * depth)
   var branches = List<Branch>()
-  for constructor in subject.constructors {
-    branches.push(branch_for(schema, rows, types, slot, constructor, depth, edit room))
+  for at, constructor in subject.constructors {
+    invariant all_fit(rows, types.size) and every row in rows { (old rows).has(row) }
+    invariant every trees: [Tree] {
+      if trees.get(slot) is some(tree)
+          and not schema.types[subject].constructors[..at].has(tree.constructor) {
+        first_match(rows, trees) == first_match(old rows, trees)
+      }
+    }
+
+    branches.push(branch_for(schema, edit rows, types, slot, constructor, depth, edit room))
   }
 
   Split { slot, subject, branches }
@@ -411,7 +420,7 @@ fn split_rows(
 
 fn branch_for(
   schema: Schema,
-  rows: [Row],
+  edit rows: List<Row>,
   types: [TypeId],
   slot: Slot,
   constructor: ConstructorId,
@@ -422,7 +431,7 @@ fn branch_for(
   proved require schema.constructors.get(Int(constructor)) is some(each)
     and types.get(slot) == each.owner
   spec field_types = schema.constructors[constructor].fields
-  claim if succeeds { branch_follows(result, rows, types.size, slot) }
+  claim if succeeds { branch_follows(result, old rows, types.size, slot) }
   claim if succeeds {
     result.constructor == constructor
       and result.field_names.size == field_types.size
@@ -431,8 +440,15 @@ fn branch_for(
 
   claim if fails Uncovered(missing) {
     patterns_fit(schema, missing.patterns, types, [])
-      and escapes(missing.patterns, rows)
-      and asks_no_more(missing.patterns, rows, slot)
+      and escapes(missing.patterns, old rows)
+      and asks_no_more(missing.patterns, old rows, slot)
+  }
+
+  claim every row in rows { (old rows).has(row) }
+  claim every trees: [Tree] {
+    if trees.get(slot) is some(tree) and tree.constructor != constructor {
+      first_match(rows, trees) == first_match(old rows, trees)
+    }
   }
 
   arity = constructor.fields.size
@@ -445,6 +461,13 @@ fn branch_for(
   }
 
   remaining = narrowed_rows(rows, slot, constructor, types.size, arity)
+
+  // No other branch needs the rows that ask for this node, and keeping them at each level of a deep
+  // pattern would multiply the memory.
+  if not written.is_empty() {
+    rows = rows.filter(row => row.fields_at(slot, constructor) is none)
+  }
+
   decision = decide_rows(
     schema,
     remaining,
@@ -514,7 +537,7 @@ fn Row.narrowed(self, slot: Slot, constructor: ConstructorId, width: Size, arity
   demand = @demands.first_where(each => each.slot == slot) else return self
   if demand.constructor != constructor { return none }
   others = @demands.filter(each => each.slot != slot)
-  Row { equation: @equation, demands: others + demands_of(demand.fields, width, arity) }
+  Row { equation: @equation, demands: Frozen.of(others + demands_of(demand.fields, width, arity)) }
 }
 
 // The patterns that a row has for a node's fields, if it asks for that node.
