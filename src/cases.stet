@@ -17,8 +17,7 @@ pub data Branch { constructor: ConstructorId, field_names: List<Text>, decision:
 pub data Uncovered { patterns: List<Pattern> }
 
 // The bytes that are left to print a definition in. A few equations can have exponentially many
-// cases, so each pays as it's made. It pays no more than it will take, and size.stet counts the
-// rest.
+// cases, so each pays as it's made, for part of its text. size.stet counts all of it afterwards.
 pub data Room { bytes: Size }
 pub data OutOfRoom {}
 
@@ -455,10 +454,9 @@ fn branch_for(
   written = rows.filter_map(row => row.fields_at(slot, constructor))
   field_names = slot_names(written, types.size, arity)
 
-  // The members of a recursive group share its handlers, so those are left out.
-  if depth > 0 {
-    room.spend("(on_ :=)".size + field_names.sum(name => name.size + 1))
-  }
+  // A recursive group's fold has a line for each member's case, but only one member's names.
+  room.spend("(on_ :=)".size)
+  if depth > 0 { room.spend(field_names.sum(name => " ".size + name.size)) }
 
   remaining = narrowed_rows(rows, slot, constructor, types.size, arity)
 
@@ -508,7 +506,15 @@ fn narrowed_rows(
     any before in rows { asks_less(row, before, slot, width) }
   }
 
-  rows.filter_map(row => row.narrowed(slot, constructor, width, arity))
+  var remaining = List<Row>()
+  for row in rows {
+    remaining.push(row.narrowed(slot, constructor, width, arity) else continue)
+
+    // A first row that asks for nothing wins, however many come after it.
+    if remaining[0].demands.is_empty() { break }
+  }
+
+  remaining
 }
 
 // Whether a narrowed row leaves open the slot that was split, and those that were open before.

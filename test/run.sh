@@ -87,6 +87,35 @@ awk 'BEGIN {
 expect_exit 0 "$PROGRAM" in
 expect_text out 'by folds:     50000'
 
+# A definition that's too large is refused within 10 s and 1 GB, and the rest is still printed.
+expect_too_large() {
+  cat arithmetic - > in
+  expect_exit 1 env STET_MEMORY=1G timeout 10 "$PROGRAM" in
+  expect_text err 'would be too large'
+  expect_text out 'add = fun'
+}
+
+printf 'f : Nat -> Nat\nf 10000 = 1\nf _ = 0\n' | expect_too_large
+
+# Each case of the first equations goes through the 2,000 that are hidden behind them.
+awk 'BEGIN {
+  print "data K = A | B | C | D | E"
+  for (i = 0; i < 12; i++) { types = types "K -> "; blanks = blanks " _" }
+  print "f : " types "Nat -> Nat"
+  for (i = 0; i < 12; i++) print "f" substr(blanks, 1, 2 * i) " A" substr(blanks, 2 * i + 1) " = 1"
+  print "f" blanks " _ = 0"
+  for (i = 0; i < 2000; i++) print "f" blanks " " i " = 2"
+}' | expect_too_large
+
+# No member of the ring looks past its own node, but each has a case for 1,000 constructors.
+awk 'BEGIN {
+  printf "data Key = Next Key"
+  for (i = 0; i < 1000; i++) printf " | K%d", i
+  for (i = 0; i < 15000; i++) {
+    printf "\nf%d : Key -> Nat\nf%d (Next k) = f%d k\nf%d _ = 0", i, i, (i + 1) % 15000, i
+  }
+}' | expect_too_large
+
 printf 'spin : Nat -> Nat\nspin n = spin n\n' | cat - arithmetic > in
 expect_exit 1 "$PROGRAM" < in
 expect_text err '<stdin>:2:10:   argument 1 of `spin`: `spin n` passes `n`'
