@@ -1,9 +1,9 @@
 # Notes
 
 ## Open questions
-- **How large may a translation be?** SPEC.md sets no limit. A number in a pattern is limited to
-  10,000, but a few short equations can still use up memory or time (README.md, Sizes). A budget
-  would turn that into a refusal.
+- **Should a mutual group's total size be limited too?** Each member repeats the cases of all, and
+  a definition of 10 MB has to be translated. So hundreds of mutual functions of several megabytes
+  each are accepted, and together they can still use up memory.
 
 ## Rules that must always hold
 1. A translated definition contains no recursive call, so it always finishes.
@@ -15,6 +15,7 @@
 6. An induction principle has a case for each kind of node, and assumes the property only of that
    node's children.
 7. The way my lines end changes nothing in the output, the messages or the exit code.
+8. One oversized definition never costs me the rest of my file's output.
 
 ## Other rules
 - If several arguments shrink, the leftmost is chosen. In a mutual group, that's the leftmost of the
@@ -24,6 +25,13 @@
 - A definition is also refused if some value matches none of its equations, if the earlier ones
   cover all that one of them does, or if it calls a refused definition. A mutual group is refused as
   a whole.
+- A definition that's too large is refused at its signature, in under 10 s and 1 GB however large
+  its translation would be. One in which no argument shrinks is told that instead. With any other
+  fault, it may be refused for either.
+- A mutual function's size includes the cases of its whole group. The refusal is at the member whose
+  cases were being counted when the limit was passed.
+- A definition's size includes the primes that would keep its variables apart from every declared
+  function. In the output, a refused function causes none, whatever it was refused for.
 - An example that calls a refused definition is reported, and isn't evaluated either way.
 - The first mistake of syntax, names or types ends the run, with nothing on standard output.
 - Types are printed first, then definitions, each after those that it uses, and then the examples.

@@ -51,6 +51,9 @@ pattern, written as it is there. Those of `Cons x (Cons y ys)` are `x` and `Cons
     <stdin>:8:32:   argument 1 of `ack`: `ack (Succ m) n` passes `Succ m`, which isn't a direct part of `Succ m`
     <stdin>:7:21:   argument 2 of `ack`: `ack m 1` passes `1`, which isn't a direct part of `Zero`
 
+A definition is also refused if it's too large. Its size is the number of bytes that its translation
+would print as, from its signature to its last line, and the limit is 20 MB (20,000,000 bytes).
+
 The exit code is 1 after a refusal, or if an example's two values differ. It's 2 for input that
 can't be read or has a mistake of syntax or types, and 3 if the output can't be written.
 
@@ -85,6 +88,7 @@ command never stops with a panic is only tested.
 - A pattern is uncovered: it's well typed, and no value that matches it matches an equation.
 - An equation is unreachable: it's the first match of no arguments of the function's types.
 - It calls a function that was refused.
+- It's said to be too large. Nothing is proved about when that's said: it's only tested.
 
 **Induction** (src/induction.stet)
 - A principle has one case for each constructor of its family, and no other. A case has a hypothesis
@@ -102,6 +106,9 @@ Each example's two values are compared.
 
 - That the parsed and resolved program is the one that you wrote, and the mistakes that are reported
   on the way. Its equations are proved to be well typed.
+- That a definition is refused as too large just when it's over the limit. The count is compared
+  with the printed text of random programs, to the byte. Eleven shapes of oversized definition are
+  refused within 10 s and 1 GB, with the rest of the output intact.
 - That the way your lines end changes nothing in the output, the messages or the exit code.
 - The printed text of definitions, folds and principles. Over a thousand random programs are
   evaluated both ways, and also by a separate evaluator that reads the input and the printed output.
@@ -119,14 +126,22 @@ Each example's two values are compared.
 An example may recur millions of levels deep. Input that nests too deeply for the stack (an
 expression of 20,000 levels fits) stops the command with code 101.
 
-The output is built in memory, which can take 20 times its size. Some translations are large:
+These make a translation large:
 - A *pattern* that's n levels deep, such as the number n, becomes n nested folds, whose indented
-  text grows as n². That's 8 MB at 1,000. At 10,000, the largest number that a pattern may have, it's
-  800 MB and needs 12 GB of memory.
+  text grows as n². That's 8 MB at 1,000, and too large from about 1,580. A number above 10,000 in a
+  pattern is a mistake.
+- Overlapping equations that each look at different arguments multiply the cases, and each case
+  repeats its right side. Eight that each look at one of eight arguments, of a type with five
+  constructors, make 6 MB, and nine are too large.
 - Each of k mutual functions repeats the handlers of all k, which takes time in proportion to k³
   (5 s at 800).
-- Overlapping equations that each look at different arguments multiply the cases. Ten that each look
-  at one of ten arguments, of a type with five constructors, make 118 MB.
+
+The limit is on each definition, and not on their total. The output is built in memory, which can
+take 20 times its size.
+
+The cost of refusing a definition as too large doesn't grow with its translation, and is usually
+under a second and 100 MB. It does grow with the equations: 10,000 that are hidden behind others
+took 8 s, and 10,000 beside a deep pattern took 400 MB.
 
 A long mutual cycle whose calls pass constants that are parts of several arguments can take
 exponential time to refuse (5 s for 24 functions).

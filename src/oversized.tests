@@ -75,6 +75,12 @@ test "a mutual group is refused as a whole, at the signature of its large member
   expect refusal_of("{pong}; {ping}") == ["4: refused `pong`, `ping`: {too_large("ping")}"]
 }
 
+test "the limit is 20,000,000 bytes" {
+  name = "n".repeat(20_000_000 - "f : Nat -> Nat\nf = fun  => 0".size)
+  expect said_of("f : Nat -> Nat; f {name} = 0").messages.is_empty()
+  expect refusal_of("f : Nat -> Nat; f {name} = 10") == ["1: refused `f`: {too_large("f")}"]
+}
+
 // The ways in which a translation can be far larger than its equations. At the first extent, `f`
 // prints in under 10 MB, and at the second it would take over 100 MB.
 table Growth      | fitting: Size | oversized: Size {
