@@ -1,9 +1,10 @@
 # Notes
 
 ## Open questions
-- **Should a mutual group's total size be limited too?** Each member repeats the cases of all, and
-  a definition of 10 MB has to be translated. So hundreds of mutual functions of several megabytes
-  each are accepted, and together they can still use up memory.
+- **Are "the same parameters" the same names?** I took it so, in the same order, since a family's
+  folds bind them once. So `data Tree a` beside a mutual `data Forest b` is a mistake.
+- **Is a type held by one that never uses its parameter?** With `data Tag a = Tag`, I took `Tag T`
+  in `data T = C (Tag T)` to be an inner type, since it's written around `T`.
 
 ## Rules that must always hold
 1. A translated definition contains no recursive call, so it always finishes.
@@ -13,15 +14,26 @@
 4. I'm never told that no argument shrinks when one does.
 5. When none does, the refusal names an offending call for each argument.
 6. An induction principle has a case for each kind of node, and assumes the property only of that
-   node's children.
+   node's children. It assumes it of each child, even through a list.
 7. The way my lines end changes nothing in the output, the messages or the exit code.
 8. One oversized definition never costs me the rest of my file's output.
+9. A function with type variables has one translation, which is well typed and gives the same values
+   as my equations, whatever types I put in.
+10. A file that was translated before there were type parameters gives the same output.
 
 ## Other rules
 - If several arguments shrink, the leftmost is chosen. In a mutual group, that's the leftmost of the
   function whose signature comes first.
 - A call between mutual functions is a recursive call, so it has to shrink too, even if the cycle as
   a whole would. A candidate's offending call may be in another function of its group.
+- A direct part keeps its type. One whose type stays open, as that of `Nil` may, is given its
+  field's type, unless that alone would make the call change type.
+- Within a recursive group, each function is used only at its own signature's type, though members
+  may name their variables differently, and a type that stays open may be any of them. The refusal
+  is at the first call that can't agree with those before it. It comes before every other refusal
+  but "no argument shrinks".
+- Code that only walks or looks inside a list uses `List.fold`, whatever the list holds. A group
+  uses an inner type's fold only if it also recurs on the type that holds it.
 - A definition is also refused if some value matches none of its equations, if the earlier ones
   cover all that one of them does, or if it calls a refused definition. A mutual group is refused as
   a whole.
@@ -47,7 +59,12 @@
 - A constructor may have the name of a type or a sort, as in `data Pair = Pair Nat Nat`.
 - A type may have no finite values, as in `data Stream = Next Stream`, and every constructor counts
   as having values. So `Next` needs an equation, which isn't refused as one that can never apply.
-- Every field, argument and result is of a plain data type. Functions as arguments aren't wanted,
-  and there are no type parameters.
+- Every field, argument and result is of a data type or a type variable. Functions as arguments
+  aren't wanted. A `Nat` that has parameters isn't the type of numbers.
+- An inner type's length counts each type's name and each parameter, so `List (Pair a Expr)` is 4
+  names long. A family that's over a limit is reported at its first type.
+- An expression whose type would have to contain itself is a mistake. A message writes an open type
+  as `_`, and cuts a very long one short with `...`.
 - Code 101 for extreme nesting, and the slow refusal of a long mutual cycle that passes constants,
-  are accepted limits (README.md, Sizes).
+  are accepted limits (README.md, Sizes). So is this: the size limit is on each definition, with
+  none on a group's total, so hundreds of large mutual functions can together use up memory.
