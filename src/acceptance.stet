@@ -1,16 +1,21 @@
 // Decides which definitions can be translated, and finds the fault in each of the others.
 import ./cases { Decision, OutOfRoom, Room, Split, Uncovered }
 import ./descent { Objection }
+import ./families { Position }
 import ./groups { Group, Use, calls }
 import ./parts { is_direct_part }
 import ./program { Call, FunctionId, Pattern, Program }
+import ./schema { FamilyId }
 import ./size { Ruler }
 
 // All that the translation needs to know about an accepted group.
 pub type Plan = plain(FunctionId, Decision) | recursive(List<Member>)
 
-// A recursive function, whose cases begin with a split of the argument that shrinks.
-pub data Member { id: FunctionId, name: Text, split: Split }
+// A recursive function, whose cases begin with a split of the argument that shrinks. That
+// argument's type has this position in this family.
+pub data Member { id: FunctionId, name: Text, split: Split, family: FamilyId, position: Position }
+
+pub fn Member.is_on(self, subject: Position) -> Bool { @position == subject }
 
 pub data Refusal { group: Group, fault: Fault }
 
@@ -248,7 +253,8 @@ fn recursive_members(program: Program, group: Group, edit room: Room) -> List<Me
     }
 
     split = complete_split(program, id, arguments[at], edit room)
-    members.push(Member { id, name: id.name, split })
+    (family, position) = program.schema.home_of(split.subject)
+    members.push(Member { id, name: id.name, split, family, position })
   }
 
   members

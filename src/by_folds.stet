@@ -4,6 +4,7 @@
 // can't change a value, since every term finishes, and it keeps the work in proportion to the
 // equations'. Otherwise a fold that only stands for a `case` would visit its whole tree.
 import ./core { Fold, Term }
+import ./families { Position }
 import ./kernel { Library }
 import ./numerals { Naturals, naturals_of }
 import ./schema { ConstructorId, Schema }
@@ -14,7 +15,7 @@ type Scope = Frozen<List<Operand>>
 type Operand =
   | tree(Value)
   | closure(Term, Scope)  // a lambda or a record
-  | child_result(Frozen<Fold>, Scope, child: Value)
+  | child_result(Frozen<Fold>, Scope, Position, child: Value)
 
 // All but `evaluate` take their operands from the top of the stack.
 type Step =
@@ -62,14 +63,14 @@ fn Machine.run(edit self, step: Step) {
       entry = entries.first_where(each => each.label == label) else panic("the entry exists")
       @steps.push(:evaluate(entry.term, scope))
     }
-    :fold(fold, scope) => @handle(fold, scope, @pop_trees(1)[0])
+    :fold(fold, scope) => @handle(fold, scope, fold.over, @pop_trees(1)[0])
   }
 }
 
 fn Machine.begin(edit self, term: Term, scope: Scope) {
   match term {
     :variable(level) => match scope[level] {
-      :child_result(fold, outer, child) => @handle(fold, outer, child)
+      :child_result(fold, outer, position, child) => @handle(fold, outer, position, child)
       :tree(_) | :closure(_, _) => @stack.push(scope[level])
     }
     :numeral(numeral) => @stack.push(:tree(values.number(numeral)))
@@ -92,17 +93,19 @@ fn Machine.schedule(edit self, operands: [Term], scope: Scope, take step: Step) 
 }
 
 // The fold's one rule: give a node's fields, and the results for its children, to its handler.
-fn Machine.handle(edit self, fold: Frozen<Fold>, scope: Scope, node: Value) {
+fn Machine.handle(edit self, fold: Frozen<Fold>, scope: Scope, position: Position, node: Value) {
+  kinds = @schema.families[fold.family].kinds
+  at = kinds.find_where(kind => kind.owner == position and kind.constructor == node.constructor())
+    else panic("a fold stays in its family")
+
   fields = node.fields()
   var bound = copy scope.value
   for field in fields { bound.push(:tree(field)) }
-  for child in @schema.children(node.constructor()) {
-    bound.push(:child_result(fold, scope, fields[child]))
+  for child in kinds[at].children {
+    bound.push(:child_result(fold, scope, child.position, fields[child.field]))
   }
 
-  constructors = @schema.family_of(fold.over).constructors
-  position = constructors.find(node.constructor()) else panic("a fold stays in its family")
-  @steps.push(:evaluate(fold.handlers[position].body, Frozen.of(bound)))
+  @steps.push(:evaluate(fold.handlers[at].body, Frozen.of(bound)))
 }
 
 fn Machine.pop_trees(edit self, count: Size) -> List<Value> {

@@ -1,6 +1,7 @@
 // The language of the trusted core. It has no patterns and no recursion but that of its folds.
+import ./families { Position }
 import ./numerals { Numeral }
-import ./schema { ConstructorId, TypeId }
+import ./schema { ConstructorId, FamilyId, TypeId }
 
 pub type Type = tree(TypeId) | function(List<TypeId>, TypeId) | record(List<EntryType>)
 pub data EntryType { label: Text, held: Type }
@@ -24,8 +25,8 @@ pub type Term =
 pub data Parameter { name: Text, held: TypeId }
 pub data Entry { label: Text, term: Term }
 
-// Has a result type for each type in the family of `over`, and a handler for each constructor.
-pub data Fold { over: TypeId, results: List<Type>, handlers: List<Handler> }
+// Has a result type for each type in the family, and a handler for each kind of node.
+pub data Fold { family: FamilyId, over: Position, results: List<Type>, handlers: List<Handler> }
 
 // Binds a node's fields, and then the results for its children.
 pub data Handler { names: List<Text>, body: Term }

@@ -3,6 +3,7 @@
 // A function or a record isn't a value here. A term is given a request, which says what's to be
 // selected from it and what that's applied to, and its answer is always a tree.
 import ./core { Fold, Term }
+import ./families { Kind }
 import ./kernel { Library }
 import ./meaning { Tree, tree_of }
 import ./schema { Schema }
@@ -119,16 +120,23 @@ pub spec fn folded(
 ) -> Tree? {
   decreases (limit, fold_weight(fold))
 
-  family = try core.schema.family(fold.over)
-  handler = try fold.handlers.get(try family.constructors.find(node.constructor))
-  bound = operands_of(node.fields) + child_results(core.schema, fold, scope, node)
+  family = try core.schema.family(fold.family)
+  at = try family.kinds.find_where(kind => {
+    kind.owner == fold.over and kind.constructor == node.constructor
+  })
+
+  handler = try fold.handlers.get(at)
+  bound = operands_of(node.fields) + child_results(family.kinds[at], fold, scope, node)
   if handler.names.size != bound.size { return none }
   answer(core, handler.body, scope + bound, request, limit)
 }
 
-pub spec fn child_results(schema: Schema, fold: Fold, scope: [Operand], node: Tree) -> [Operand] {
-  schema.child_positions(node.constructor)
-    .map(at => Operand.child_result(fold, scope, node.fields.get(at) else node))
+// A child's result is that of the fold for its own type, with the same handlers.
+pub spec fn child_results(kind: Kind, fold: Fold, scope: [Operand], node: Tree) -> [Operand] {
+  kind.children.map(child => {
+    tree = node.fields.get(child.field) else node
+    Operand.child_result(Fold { ..fold, over: child.position }, scope, tree)
+  })
 }
 
 // The weights count parts. They're only here to show that the functions above end.

@@ -1,7 +1,7 @@
 // Writes out a core definition.
 import ./core { Definition, Entry, Fold, Parameter, Term }
 import ./kernel { Library }
-import ./notation { fold_name, fresh, handler_name }
+import ./notation { fold_name, fresh }
 import ./schema { Schema }
 
 pub fn of(schema: Schema, library: Library, definition: Definition) -> Text {
@@ -105,12 +105,12 @@ fn Printer.record(edit self, entries: [Entry]) {
 }
 
 fn Printer.fold(edit self, fold: Fold, subject: Term) {
-  @text.add(fold_name(@schema.types[fold.over].name))
+  family = @schema.families[fold.family]
+  @text.add(fold_name(@schema, family, fold.over))
   @indent += 1
   for at, handler in fold.handlers {
-    constructor = @schema.family_of(fold.over).constructors[at]
     @new_line()
-    @text.add("({handler_name(@schema.constructors[constructor].name)} :=")
+    @text.add("({family.kinds[at].handler_name} :=")
     @body(handler.names, handler.body)
     @text.add(")")
   }

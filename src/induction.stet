@@ -1,63 +1,72 @@
-// What a type's induction principle says, apart from how it's written. It has a property for each
-// type of the family, and concludes that the type's own holds of all its values.
+// What a family's induction principles say, apart from how they're written. Each has a property for
+// each type of the family, and concludes that one type's holds of all its values.
+import ./families { Family, Kind, Position }
 import ./meaning { Tree, has_type }
-import ./schema { ConstructorId, Schema, TypeId }
+import ./schema { ConstructorId, Schema }
 
-// Asks for the property of a node, given these hypotheses about its fields.
-pub data Case { constructor: ConstructorId, hypotheses: List<Hypothesis> }
+// Asks for the property of a kind of node, given these hypotheses about its fields.
+pub data Case { kind: Kind, hypotheses: List<Hypothesis> }
 
-// Assumes that the property for the type `property` holds of the field at this position.
-pub data Hypothesis { field: Size, property: TypeId }
+// Assumes that the property for one of the family's types holds of the field at this position.
+pub data Hypothesis { field: Size, property: Position }
 
 // Whether there's one case for each constructor of the family's types, and none for any other.
-spec fn has_each_case(schema: Schema, subject: TypeId, all: [Case]) -> Bool {
-  family = schema.family(subject) else return false
-  (every id: ConstructorId {
-    (any case in all { case.constructor == id })
-      == (schema.constructors.get(Int(id)) is some(constructor)
-        and family.types.has(constructor.owner))
+spec fn has_each_case(schema: Schema, family: Family, all: [Case]) -> Bool {
+  (every position: Position {
+    every id: ConstructorId {
+      (any case in all { case.kind.owner == position and case.kind.constructor == id })
+        == (schema.constructors.get(Int(id)) is some(constructor)
+          and family.types.get(position) == constructor.owner)
+    }
   })
-    and every j in 0..all.size {
-      every i in 0..j { all[i].constructor != all[j].constructor }
+    and every j, case in all {
+      every i in 0..j {
+        all[i].kind.owner != case.kind.owner or all[i].kind.constructor != case.kind.constructor
+      }
     }
 }
 
 // Whether a case assumes the property of each child, as that child's type has it, and nothing else.
-spec fn assumes_children(schema: Schema, case: Case) -> Bool {
-  constructor = schema.constructors.get(Int(case.constructor)) else return false
-  (every field in 0..constructor.fields.size {
-    (any each in case.hypotheses { each.field == field })
-      == schema.is_child(case.constructor, field)
-  }) and every each in case.hypotheses { constructor.fields.get(each.field) == each.property }
+spec fn assumes_children(schema: Schema, family: Family, case: Case) -> Bool {
+  constructor = schema.constructors.get(Int(case.kind.constructor)) else return false
+  fields = constructor.fields
+  case.kind.fields == fields
+    and (every at, field in fields {
+      (any each in case.hypotheses { each.field == at }) == family.types.has(field)
+    })
+    and every each in case.hypotheses {
+      fields.get(each.field) is some(field) and family.types.get(each.property) == field
+    }
 }
 
-pub fn cases(schema: Schema, subject: TypeId) -> List<Case> {
-  claim has_each_case(schema, subject, result)
-  claim every case in result { assumes_children(schema, case) }
+pub fn cases(_schema: Schema, family: Family) -> List<Case> {
+  proved require _schema.families.has(family)
+  claim has_each_case(_schema, family, result)
+  claim every case in result { assumes_children(_schema, family, case) }
 
-  schema.family_of(subject).constructors.map(constructor => case_for(schema, constructor))
-}
-
-fn case_for(schema: Schema, constructor: ConstructorId) -> Case {
-  claim result.constructor == constructor
-  claim if Int(constructor) < schema.constructors.size { assumes_children(schema, result) }
-
-  hypotheses = schema.children(constructor)
-    .map(field => { Hypothesis { field, property: constructor.fields[field] } })
-
-  Case { constructor, hypotheses }
+  family.kinds.map(kind => Case {
+    kind,
+    hypotheses: kind.children.map(child => {
+      Hypothesis { field: child.field, property: child.position }
+    }),
+  })
 }
 
 // Whether the property holds of each node that a case is about, if the case's hypotheses do.
-spec fn is_shown(schema: Schema, case: Case, holds: fn(TypeId, Tree) -> Bool) -> Bool {
-  constructor = schema.constructors.get(Int(case.constructor)) else return false
+spec fn is_shown(
+  schema: Schema,
+  family: Family,
+  case: Case,
+  holds: fn(Position, Tree) -> Bool,
+) -> Bool {
+  owner = family.types.get(case.kind.owner) else return false
   every node: Tree {
-    if node.constructor == case.constructor
-        and has_type(schema, node, constructor.owner)
+    if node.constructor == case.kind.constructor
+        and has_type(schema, node, owner)
         and (every each in case.hypotheses {
           node.fields.get(each.field) is some(child) and holds(each.property, child)
         }) {
-      holds(constructor.owner, node)
+      holds(case.kind.owner, node)
     }
   }
 }
@@ -66,35 +75,40 @@ spec fn is_shown(schema: Schema, case: Case, holds: fn(TypeId, Tree) -> Bool) ->
 // once each case is shown, they hold of every value.
 pub proof fn a_principle_is_true(
   schema: Schema,
-  subject: TypeId,
-  holds: fn(TypeId, Tree) -> Bool,
+  family: Family,
+  subject: Position,
+  holds: fn(Position, Tree) -> Bool,
   value: Tree,
 ) {
-  require has_type(schema, value, subject)
-  require every case in cases(schema, subject) { is_shown(schema, case, holds) }
+  require schema.families.has(family)
+  require family.types.get(subject) is some(owner) and has_type(schema, value, owner)
+  require every case in cases(schema, family) { is_shown(schema, family, case, holds) }
   claim holds(subject, value)
 
-  cases_reach_every_value(schema, subject, cases(schema, subject), holds, value, subject)
+  cases_reach_every_value(schema, family, cases(schema, family), holds, value, subject)
 }
 
 proof fn cases_reach_every_value(
   schema: Schema,
-  subject: TypeId,
+  family: Family,
   all: [Case],
-  holds: fn(TypeId, Tree) -> Bool,
+  holds: fn(Position, Tree) -> Bool,
   value: Tree,
-  owner: TypeId,
+  subject: Position,
 ) {
-  require has_each_case(schema, subject, all), has_type(schema, value, owner)
+  require has_each_case(schema, family, all)
+  require family.types.get(subject) is some(owner) and has_type(schema, value, owner)
   require every case in all {
-    assumes_children(schema, case) and is_shown(schema, case, holds)
+    assumes_children(schema, family, case) and is_shown(schema, family, case, holds)
   }
 
-  require schema.family(subject) is some(family) and family.types.has(owner)
-  claim holds(owner, value)
+  claim holds(subject, value)
 
-  case = all.first_where(each => each.constructor == value.constructor) else return
+  case = all.first_where(each => {
+    each.kind.owner == subject and each.kind.constructor == value.constructor
+  }) else return
+
   prove every each in case.hypotheses { holds(each.property, value.fields[each.field]) } by {
-    cases_reach_every_value(schema, subject, all, holds, value.fields[each.field], each.property)
+    cases_reach_every_value(schema, family, all, holds, value.fields[each.field], each.property)
   }
 }

@@ -62,8 +62,9 @@ fn Library.type_of(self, schema: Schema, term: Term, scope: [Type]) -> Type {
     }
     :fold(fold, subject) => {
       @check_handlers(schema, fold, scope)
-      if @type_of(schema, subject, scope) != :tree(fold.over) { fail Rejection.wrong_type }
-      fold.results[schema.position_in_family(fold.over)]
+      over = fold.family.types[fold.over]
+      if @type_of(schema, subject, scope) != :tree(over) { fail Rejection.wrong_type }
+      fold.results[fold.over]
     }
   }
 }
@@ -84,20 +85,18 @@ fn Library.check_handlers(self, schema: Schema, fold: Fold, scope: [Type]) {
     every handler in fold.handlers { @defines_all_in(handler.body) }
   }
 
-  family = schema.family_of(fold.over)
-  if fold.results.size != family.types.size or fold.handlers.size != family.constructors.size {
+  family = schema.families[fold.family]
+  if fold.results.size != family.types.size or fold.handlers.size != family.kinds.size {
     fail Rejection.wrong_handlers
   }
 
   for at, handler in fold.handlers {
-    constructor = family.constructors[at]
-    var bound = constructor.fields.map(field => Type.tree(field))
-    for child in schema.children(constructor) {
-      bound.push(fold.results[schema.position_in_family(constructor.fields[child])])
-    }
+    kind = family.kinds[at]
+    bound = kind.fields.map(field => Type.tree(field))
+      + kind.children.map(child => fold.results[child.position])
 
     if handler.names.size != bound.size { fail Rejection.wrong_handlers }
-    wanted = fold.results[schema.position_in_family(constructor.owner)]
+    wanted = fold.results[kind.owner]
     if @type_of(schema, handler.body, scope + bound) != wanted { fail Rejection.wrong_type }
   }
 }

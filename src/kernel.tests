@@ -1,5 +1,5 @@
 import ./core { Handler }
-import ./schema { ConstructorId }
+import ./schema { ConstructorId, FamilyId }
 import ./syntax
 
 const nat = TypeId(0)
@@ -28,7 +28,7 @@ fn offer(definitions: [(Str, Term)]) -> Size {
 }
 
 fn fold_with(handlers: [Handler], subject: Term = Term.variable(0)) -> Term {
-  Fold { over: nat, results: [:tree(nat)], handlers }.applied_to(subject)
+  Fold { family: FamilyId(0), over: 0, results: [:tree(nat)], handlers }.applied_to(subject)
 }
 
 fn on_zero(body: Term) -> Handler { Handler { names: [], body } }

@@ -1,6 +1,10 @@
 // Pieces of the output's notation that several printers share.
+import ./families { Family, Position }
+import ./schema { Schema }
 
-pub fn fold_name(type_name: Str) -> Text { "{type_name}.fold" }
+pub fn fold_name(schema: Schema, family: Family, position: Position) -> Text {
+  "{family.types[position].name}.fold"
+}
 
 pub fn handler_name(constructor_name: Str) -> Text { "on_{constructor_name}" }
 

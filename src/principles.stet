@@ -1,15 +1,24 @@
 // Writes out a family of data types, with the fold and the induction principle of each.
+import ./families { Family, Kind, Position }
 import ./induction { Case }
-import ./notation { applied, as_argument, fold_name, fresh, handler_name, indented }
-import ./schema { ConstructorId, Family, Schema, TypeId }
+import ./notation { applied, as_argument, fold_name, fresh, indented }
+import ./schema { Schema, TypeId }
 
 pub fn sections(schema: Schema, family: Family) -> List<Text> {
-  declarations: List<Text> = [family.types.map(id => declaration(schema, id)).join("\n")]
-  folds = family.types.map(id => fold(schema, id))
-  declarations + folds + family.types.map(id => principle(schema, id))
+  proved require schema.families.has(family)
+
+  writer = Writer { schema, family }
+  declarations: List<Text> = [family.types.map(id => writer.declaration(id)).join("\n")]
+  handlers = family.kinds.map(kind => writer.handler_type(kind))
+  cases = induction.cases(schema, family).map(case => writer.induction_case(case))
+  declarations
+    + List.filled_by(family.types.size, position => writer.fold(position, handlers))
+    + List.filled_by(family.types.size, position => writer.principle(position, cases))
 }
 
-fn declaration(schema: Schema, id: TypeId) -> Text {
+type Writer { schema: read Schema, family: read Family }
+
+fn Writer.declaration(self, id: TypeId) -> Text {
   alternatives = id.constructors.map(constructor => {
     applied(constructor.name, constructor.fields.map(field => field.name))
   })
@@ -18,63 +27,57 @@ fn declaration(schema: Schema, id: TypeId) -> Text {
 }
 
 // A fold's type, and then the rule by which the core computes it on each kind of node.
-fn fold(schema: Schema, id: TypeId) -> Text {
-  family = schema.family_of(id)
+fn Writer.fold(self, position: Position, handlers: [Text]) -> Text {
   signature = statement(
-    fold_name(id.name),
-    family.types.map(member => "({result_type(schema, member)} : Type)"),
-    family.constructors.map(constructor => handler_type(schema, constructor)),
-    "{id.name} -> {result_type(schema, id)}",
+    fold_name(@schema, @family, position),
+    List.filled_by(@family.types.size, each => "({@result_type(each)} : Type)"),
+    handlers,
+    "{@type_at(position)} -> {@result_type(position)}",
   )
 
-  "{signature}\n{id.constructors.map(constructor => fold_rule(schema, constructor)).join("\n")}"
-}
-
-fn handler_type(schema: Schema, constructor: ConstructorId) -> Text {
-  var parts = constructor.fields.map(field => "{field.name}")
-  for child in schema.children(constructor) {
-    parts.push(result_type(schema, constructor.fields[child]))
-  }
-
-  parts.push(result_type(schema, constructor.owner))
-  "({handler_name(constructor.name)} : {parts.join(" -> ")})"
-}
-
-fn fold_rule(schema: Schema, constructor: ConstructorId) -> Text {
-  fields = field_names(schema, constructor)
-  results = schema.children(constructor).map(child => {
-    as_argument(fold_call(schema, constructor.fields[child], fields[child]))
+  rules = @family.kinds.filter_map(kind => {
+    if kind.owner == position { @fold_rule(kind) } else { none }
   })
 
-  left = fold_call(schema, constructor.owner, applied(constructor.name, fields))
-  "{left} = {applied(handler_name(constructor.name), fields + results)}"
+  "{signature}\n{rules.join("\n")}"
 }
 
-fn fold_call(schema: Schema, id: TypeId, subject: Str) -> Text {
-  handlers = schema.family_of(id).constructors.map(constructor => handler_name(constructor.name))
-  "{applied(fold_name(id.name), handlers)} {as_argument(subject)}"
+fn Writer.handler_type(self, kind: Kind) -> Text {
+  var parts = kind.fields.map(field => "{field.name}")
+  for child in kind.children { parts.push(@result_type(child.position)) }
+  parts.push(@result_type(kind.owner))
+  "({kind.handler_name} : {parts.join(" -> ")})"
 }
 
-fn principle(schema: Schema, id: TypeId) -> Text {
-  family = schema.family_of(id)
+fn Writer.fold_rule(self, kind: Kind) -> Text {
+  fields = field_names(kind)
+  results = kind.children.map(child => as_argument(@fold_call(child.position, fields[child.field])))
+  left = @fold_call(kind.owner, applied(kind.constructor.name, fields))
+  "{left} = {applied(kind.handler_name, fields + results)}"
+}
+
+fn Writer.fold_call(self, position: Position, subject: Str) -> Text {
+  handlers = @family.kinds.map(kind => kind.handler_name)
+  "{applied(fold_name(@schema, @family, position), handlers)} {as_argument(subject)}"
+}
+
+fn Writer.principle(self, position: Position, cases: [Text]) -> Text {
   statement(
-    "{id.name}.induction",
-    family.types.map(member => "({property(schema, member)} : {member.name} -> Prop)"),
-    induction.cases(schema, id).map(case => induction_case(schema, case)),
-    "forall (x : {id.name}), {property(schema, id)} x",
+    "{@type_at(position)}.induction",
+    List.filled_by(@family.types.size, each => "({@property(each)} : {@type_at(each)} -> Prop)"),
+    cases,
+    "forall (x : {@type_at(position)}), {@property(position)} x",
   )
 }
 
-fn induction_case(schema: Schema, case: Case) -> Text {
-  constructor = case.constructor
-  fields = field_names(schema, constructor)
-  goal = "{property(schema, constructor.owner)} {as_argument(applied(constructor.name, fields))}"
+fn Writer.induction_case(self, case: Case) -> Text {
+  kind = case.kind
+  fields = field_names(kind)
+  goal = "{@property(kind.owner)} {as_argument(applied(kind.constructor.name, fields))}"
   if fields.is_empty() { return goal }
 
-  binders = List.filled_by(fields.size, at => "({fields[at]} : {constructor.fields[at].name})")
-  hypotheses =
-    case.hypotheses.map(each => "{property(schema, each.property)} {fields[each.field]} -> ")
-
+  binders = List.filled_by(fields.size, at => "({fields[at]} : {kind.fields[at].name})")
+  hypotheses = case.hypotheses.map(each => "{@property(each.property)} {fields[each.field]} -> ")
   "(forall {binders.join(" ")}, {hypotheses.join("")}{goal})"
 }
 
@@ -83,17 +86,16 @@ fn statement(name: Str, binders: [Text], premises: [Text], conclusion: Str) -> T
   "{name} :\n{indented(body)}"
 }
 
-fn field_names(schema: Schema, constructor: ConstructorId) -> List<Text> {
-  List.filled_by(constructor.fields.size, at => "x{at + 1}")
-}
+fn field_names(kind: Kind) -> List<Text> { List.filled_by(kind.fields.size, at => "x{at + 1}") }
 
-fn result_type(schema: Schema, id: TypeId) -> Text { variable_for(schema, "R", id) }
+fn Writer.type_at(self, position: Position) -> Text { @family.types[position].name }
 
-fn property(schema: Schema, id: TypeId) -> Text { variable_for(schema, "P", id) }
+fn Writer.result_type(self, position: Position) -> Text { @variable_for("R", position) }
+
+fn Writer.property(self, position: Position) -> Text { @variable_for("P", position) }
 
 // Names a variable that each type of a family has one of, without hiding any of the user's names.
-fn variable_for(schema: Schema, letter: Str, id: TypeId) -> Text {
-  is_alone = schema.family_of(id).types.size == 1
-  wanted = if is_alone { "{letter}" } else { "{letter}{schema.position_in_family(id) + 1}" }
-  fresh(wanted, name => schema.has_name(name))
+fn Writer.variable_for(self, letter: Str, position: Position) -> Text {
+  wanted = if @family.types.size == 1 { "{letter}" } else { "{letter}{position + 1}" }
+  fresh(wanted, name => @schema.has_name(name))
 }

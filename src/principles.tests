@@ -67,8 +67,10 @@ test "however three types contain each other, a field has a hypothesis just if i
     declared =
       [0, 1, 2].map(at => "data T{at} = L{at} | C{at}" + fields[at].map(to => " T{to}").join(""))
     schema = Schema(syntax.parse(declared.join("\n")).types)
+    all = schema.families.flat_map(family => sections(schema, family))
     for at in 0..3 {
-      lines = principle(schema, TypeId(at)).lines()
+      [principle] = all.filter(each => each.starts_with("T{at}.induction")) else panic("just one")
+      lines = principle.lines()
       expect lines.count(line => line.ends_with(" L{at} ->")) == 1
       [case] = lines.filter(line => line.contains("C{at}")) else panic("each node has one case")
       expect case.contains(" {property_of(lines[1], "T{at}")} (C{at} ") or fields[at].is_empty()

@@ -1,17 +1,15 @@
 // The data types of a program, grouped into families of mutually defined types.
 import ./components { Components, Edge }
+import ./families { Family, Position }
 import ./source { problem }
 import ./syntax { DataDeclaration, Name }
 
 pub type TypeId = index of Schema.types
 pub type ConstructorId = index of Schema.constructors
+pub type FamilyId = index of Schema.families
 
 pub data DataType { name: Text, constructors: List<ConstructorId> = [] }
 pub data Constructor { name: Text, owner: TypeId, fields: List<TypeId> }
-
-// Types that all contain each other. Their folds share one list of handlers, which has a handler
-// for each of `constructors`, in that order.
-pub data Family { types: List<TypeId> = [], constructors: List<ConstructorId> = [] }
 
 pub type Schema {
   pub readonly types: List<DataType> = [],
@@ -47,13 +45,6 @@ spec fn lists_families(families: [Family], positions: [Size], constructors: [Con
     }
 }
 
-// Whether a family lists each constructor of its types once, and no others.
-pub spec fn Family.is_whole(self, all: [Constructor]) -> Bool {
-  (every id: ConstructorId {
-    @constructors.has(id) == (Int(id) < all.size and @types.has(all[Int(id)].owner))
-  }) and are_distinct(@constructors)
-}
-
 spec fn are_distinct(ids: [ConstructorId]) -> Bool {
   every j in 0..ids.size {
     every i in 0..j { ids[i] != ids[j] }
@@ -74,11 +65,7 @@ spec fn Schema.has_families_in_order(self) -> Bool {
 
 pub fn Schema.new(declarations: [DataDeclaration]) -> Schema {
   claim if succeeds { result.has_families_in_order() }
-  claim if succeeds {
-    every id: TypeId {
-      (result.family(id) is not none) == (Int(id) < result.types.size)
-    }
-  }
+  claim if succeeds { result.family_positions.size == result.types.size }
 
   var schema = Schema {}
   for declaration in declarations { schema.add_type(declaration.name) }
@@ -120,7 +107,7 @@ fn Schema.add_constructors(edit self, declaration: DataDeclaration) {
 }
 
 fn Schema.find_families(edit self) {
-  claim every id: TypeId { (@family(id) is not none) == (Int(id) < @types.size) }
+  claim @family_positions.size == @types.size
   claim @has_families_in_order()
 
   contains = @constructors.flat_map(each => {
@@ -128,29 +115,11 @@ fn Schema.find_families(edit self) {
   })
 
   found = Components(@types.size, contains)
-  var families = List<Family>()
-  for members in found.members { families.push(@family_with(members)) }
-  @families = families
+  @families = found.members.map(members => {
+    Family(members.map(member => TypeId(member)), @types, @constructors)
+  })
+
   @family_positions = found.positions
-}
-
-fn Schema.family_with(self, members: [Size]) -> Family {
-  proved require every j in 0..members.size {
-    every i in 0..j { members[i] < members[j] }
-  }
-
-  claim result.types.size == members.size
-    and every at, id in result.types { Int(id) == members[at] }
-  claim result.is_whole(@constructors)
-
-  var family = Family {}
-  for member in members {
-    id = TypeId(member)
-    family.types.push(id)
-    family.constructors.extend(@types[id].constructors)
-  }
-
-  family
 }
 
 pub fn Schema.has_name(self, name: Str) -> Bool {
@@ -165,50 +134,16 @@ pub fn Schema.type_named(self, name: Name) -> TypeId {
   @find_type(name.text) else fail problem(name.at, "there's no type `{name.text}`")
 }
 
-pub fn Schema.family_of(self, id: TypeId) -> read Family {
-  claim @family(id) == result
+// Where a type's own fold is: in which family, and for which of that family's types.
+pub fn Schema.home_of(self, id: TypeId) -> (FamilyId, Position) {
+  claim @families.get(Int(result.0)) is some(family) and family.types.get(result.1) == id
 
-  @families[@family_positions[Int(id)]]
+  family = FamilyId(@family_positions[Int(id)])
+  (family, family.types.find(id) else panic("a type is in its own family"))
 }
 
-pub spec fn Schema.family(self, id: TypeId) -> Family? {
-  claim if result is some(family) { family.types.has(id) and family.is_whole(@constructors) }
+pub spec fn Schema.family(self, id: FamilyId) -> Family? {
+  claim if result is some(family) { family.is_whole(@constructors) }
 
-  @families.get(try @family_positions.get(Int(id)))
-}
-
-// A type has the same family as each of the others in it.
-pub proof fn families_are_shared(schema: Schema, id: TypeId, other: TypeId) {
-  claim if schema.family(id) is some(family) and family.types.has(other) {
-    schema.family(other) == family
-  }
-}
-
-pub fn Schema.position_in_family(self, id: TypeId) -> Size {
-  @family_of(id).types.find(id) else panic("a type is in its own family")
-}
-
-// The positions of the fields that hold a node's children, which are those of its own family.
-// A fold gives a result for each of these, and induction gives a hypothesis.
-pub fn Schema.children(self, constructor: ConstructorId) -> List<Size> {
-  claim result == @child_positions(constructor)
-
-  var positions = List<Size>()
-  for position, field in constructor.fields {
-    if @family_of(constructor.owner).types.has(field) { positions.push(position) }
-  }
-
-  positions
-}
-
-// Whether a constructor has a field at this position, whose type is in its own type's family.
-pub spec fn Schema.is_child(self, id: ConstructorId, position: Int) -> Bool {
-  constructor = @constructors.get(Int(id)) else return false
-  field = constructor.fields.get(position) else return false
-  @family(constructor.owner) is some(family) and family.types.has(field)
-}
-
-pub spec fn Schema.child_positions(self, id: ConstructorId) -> [Int] {
-  constructor = @constructors.get(Int(id)) else return []
-  range_list(0, constructor.fields.size).filter(position => @is_child(id, position))
+  @families.get(Int(id))
 }

@@ -14,7 +14,7 @@ test families {
 
 test "a node's children are the fields of its own family" {
   schema = Schema(syntax.parse("data A = A C A B C A\ndata B = B A\ndata C = C C").types)
-  expect schema.children(ConstructorId(0)) == [1, 2, 4]
+  expect schema.families[1].kinds[0].children.map(child => child.field) == [1, 2, 4]
 }
 
 test "a type can't have the name of one of the core's sorts" {

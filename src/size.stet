@@ -2,10 +2,10 @@
 // So it follows the layout of translate.stet and core_text.stet, and its tests hold it to that.
 import ./acceptance { Member, Plan }
 import ./cases { Decision, Slot, Split }
-import ./notation { fold_name, fresh, handler_name }
+import ./families { Kind, Position }
+import ./notation { fold_name, fresh }
 import ./parts { find_direct_part }
 import ./program { Call, Expression, FunctionId, Pattern, Program }
-import ./schema { ConstructorId, TypeId }
 
 pub const max_megabytes = 20
 pub const max_bytes = max_megabytes * 1_000_000
@@ -40,22 +40,22 @@ pub fn Ruler.check(self, plan: Plan) {
 // The members of a recursive group, by their ids and by the types that they recur on.
 type Group {
   by_id: Map<FunctionId, read Member> = Map(),
-  by_type: Map<TypeId, List<read Member>> = Map(),
+  by_type: Map<Position, List<read Member>> = Map(),
 }
 
 fn Group.new(members: [Member]) -> Group {
   var group = Group {}
   for member in members {
     group.by_id[member.id] = member
-    group.by_type.get_or_insert(member.split.subject, []).push(member)
+    group.by_type.get_or_insert(member.position, []).push(member)
   }
 
   group
 }
 
-fn Group.members_on(self, subject: TypeId) -> [read Member] { @by_type.get(subject) else [] }
+fn Group.members_on(self, subject: Position) -> [read Member] { @by_type.get(subject) else [] }
 
-fn Group.is_shared(self, member: Member) -> Bool { @members_on(member.split.subject).size > 1 }
+fn Group.is_shared(self, subject: Position) -> Bool { @members_on(subject).size > 1 }
 
 // A term that's printed on one line.
 data Phrase { size: Size, is_atom: Bool = true }
@@ -67,8 +67,9 @@ type Counter {
   bytes: Size = 0,
   scope: Set<Text> = Set(),  // the variables' printed names, from the outermost
   slots: List<Phrase> = [],
-  first_fields: Map<Slot, Slot> = Map(),     // for each slot that has been split
-  child_results: Map<Size, Phrase> = Map(),  // by their fields' positions in the shrinking argument
+  first_fields: Map<Slot, Slot> = Map(),  // for each slot that has been split
+  // by their fields in the shrinking argument
+  child_results: Map<Size, (Phrase, Position)> = Map(),
 }
 
 fn Counter.add(edit self, bytes: Size) {
@@ -111,45 +112,37 @@ fn Counter.plain_definition(edit self, decision: Decision) {
 fn Counter.recursive_definition(edit self, member: Member) {
   @heading()
   arguments = @lambda(List.filled_by(member.id.parameters.size, at => "arg{at + 1}"))
-  subject = member.split.subject
-  @add_line(1, fold_name(subject.name).size)
+  family = @ruler.program.schema.families[member.family]
+  @add_line(1, fold_name(@ruler.program.schema, family, member.position).size)
   @add_line(2, arguments.sum(each => each.size) + arguments.size - 1)
-  if @group.is_shared(member) { @add("().".size + member.name.size) }
-  for id in @ruler.program.schema.family_of(subject).types {
-    for at, constructor in id.constructors { @group_handler(constructor, at) }
-  }
+  if @group.is_shared(member.position) { @add("().".size + member.name.size) }
+  for kind in family.kinds { @group_handler(kind) }
 }
 
-// `position` is that of the constructor in its type.
-fn Counter.group_handler(edit self, constructor: ConstructorId, position: Size) {
-  members = @group.members_on(constructor.owner)
-  first = members.first() else return @unused_handler(constructor, 2)
-  names = first.split.branches[position].field_names
-  children = @ruler.program.schema.children(constructor)
+fn Counter.group_handler(edit self, kind: Kind) {
+  members = @group.members_on(kind.owner)
+  first = members.first() else return @unused_handler(kind, 2)
+  names = first.split.branches[kind.alternative].field_names
   outer = @scope.size
-  bound = @handler(constructor, names + children.map(child => "rec_{names[child]}"), 2)
+  bound = @handler(kind, names + kind.children.map(child => "rec_{names[child.field]}"), 2)
   @child_results = Map()
-  for offset, child in children { @child_results[child] = bound[names.size + offset] }
+  for offset, child in kind.children {
+    @child_results[child.field] = (bound[names.size + offset], child.position)
+  }
 
   is_record = members.size > 1
   if is_record { @add(" \{}".size) }
   for member in members {
     @function = member.id
     if is_record { @add_line(3, member.name.size + " :=,".size) }
-    @member_result(member, position, bound[..names.size], if is_record { 3 } else { 2 })
+    @member_result(member, kind, bound[..names.size], if is_record { 3 } else { 2 })
   }
 
   @leave(outer)
 }
 
-fn Counter.member_result(
-  edit self,
-  member: Member,
-  position: Size,
-  fields: [Phrase],
-  indent: Size,
-) {
-  branch = member.split.branches[position]
+fn Counter.member_result(edit self, member: Member, kind: Kind, fields: [Phrase], indent: Size) {
+  branch = member.split.branches[kind.alternative]
   outer = @scope.size
   var names = cases.argument_names(@ruler.program.functions[member.id])
   names.remove(member.split.slot)
@@ -175,18 +168,24 @@ fn Counter.decision(edit self, decision: Decision, indent: Size) {
 }
 
 fn Counter.case_fold(edit self, split: Split, indent: Size) {
-  @add_line(indent, fold_name(split.subject.name).size)
+  (family, over) = @ruler.program.schema.home_of(split.subject)
+  @add_line(
+    indent,
+    fold_name(@ruler.program.schema, @ruler.program.schema.families[family], over).size,
+  )
   @add_line(indent + 1, @slots[split.slot].size)
-  for constructor in @ruler.program.schema.family_of(split.subject).constructors {
-    if constructor.owner != split.subject { @unused_handler(constructor, indent + 1) }
+  for kind in family.kinds {
+    if kind.owner != over { @unused_handler(kind, indent + 1) }
   }
 
   outer = @scope.size
   width = @slots.size
   @first_fields[split.slot] = width
-  for branch in split.branches {
-    @slots.append(@handler(branch.constructor, branch.field_names, indent + 1))
-    @add(" _".size * @ruler.program.schema.children(branch.constructor).size)
+  for kind in family.kinds {
+    if kind.owner != over { continue }
+    branch = split.branches[kind.alternative]
+    @slots.append(@handler(kind, branch.field_names, indent + 1))
+    @add(" _".size * kind.children.size)
     @decision(branch.decision, indent + 1)
     @slots.truncate(width)
     @leave(outer)
@@ -194,19 +193,14 @@ fn Counter.case_fold(edit self, split: Split, indent: Size) {
 }
 
 // Counts all of a handler but its body.
-fn Counter.handler(
-  edit self,
-  constructor: ConstructorId,
-  names: [Text],
-  indent: Size,
-) -> List<Phrase> {
-  @add_line(indent, "( :=)".size + handler_name(constructor.name).size)
+fn Counter.handler(edit self, kind: Kind, names: [Text], indent: Size) -> List<Phrase> {
+  @add_line(indent, "( :=)".size + kind.handler_name.size)
   @lambda(names)
 }
 
-fn Counter.unused_handler(edit self, constructor: ConstructorId, indent: Size) {
-  count = constructor.fields.size + @ruler.program.schema.children(constructor).size
-  _ = @handler(constructor, List<Text>.filled(count, "_"), indent)
+fn Counter.unused_handler(edit self, kind: Kind, indent: Size) {
+  count = kind.fields.size + kind.children.size
+  _ = @handler(kind, List<Text>.filled(count, "_"), indent)
   @add(" \{}".size)
 }
 
@@ -240,13 +234,19 @@ fn Counter.expression(
       var arguments = call.arguments.map(each => @expression(each, patterns, variables))
       callee = @group.by_id.get(call.callee) else return applied(call.callee.name.size, arguments)
       arguments.remove(callee.split.slot)
-      label = if @group.is_shared(callee) { ".".size + callee.name.size } else { 0 }
-      applied(@child_result(call, callee, patterns).size + label, arguments)
+      (variable, position) = @child_result(call, callee, patterns)
+      label = if @group.is_shared(position) { ".".size + callee.name.size } else { 0 }
+      applied(variable.size + label, arguments)
     }
   }
 }
 
-fn Counter.child_result(self, call: Call, callee: Member, patterns: [Pattern]) -> Phrase {
+fn Counter.child_result(
+  self,
+  call: Call,
+  callee: Member,
+  patterns: [Pattern],
+) -> (Phrase, Position) {
   caller = @group.by_id.get(@function) else panic("only a member calls a member")
   field = find_direct_part(patterns[caller.split.slot], call.arguments[callee.split.slot])
     else panic("an accepted call is on a direct part")

@@ -13,6 +13,7 @@ import ./core_meaning {
   Core, Operand, Request, answer, answers, answers_are_each_ones, by_folds, child_results, folded,
   operands_of,
 }
+import ./families { Kind, Position }
 import ./groups { calls }
 import ./kernel { Library }
 import ./meaning {
@@ -21,7 +22,7 @@ import ./meaning {
 }
 import ./parts { a_field_has_its_value, find_direct_part, has_at, is_field }
 import ./program { Call, Equation, Expression, FunctionId, Pattern, Program, Variable }
-import ./schema { ConstructorId, TypeId, families_are_shared }
+import ./schema { ConstructorId, FamilyId }
 import ./typing { are_numbered, is_well_typed }
 
 // Whether a function's definition in the core gives every value that its equations do.
@@ -123,9 +124,12 @@ type Scope {
   function: FunctionId,
   depth: Level,  // the number of core variables
   slots: List<Term>,
-  first_fields: Map<Slot, Slot> = Map(),    // for each slot that has been split
-  child_results: Map<Size, Level> = Map(),  // by their fields' positions in the shrinking argument
+  first_fields: Map<Slot, Slot> = Map(),          // for each slot that has been split
+  child_results: Map<Size, ChildResult> = Map(),  // by their fields in the shrinking argument
 }
+
+// The variable with the fold's result for a child, whose type has this position in the family.
+data ChildResult { level: Level, position: Position }
 
 // What the right side of an equation can refer to.
 type Bindings { patterns: [Pattern], variables: List<Term>, scope: read Scope }
@@ -164,11 +168,11 @@ fn Translator.recursive_definition(self, member: Member) -> Definition {
 
   id = member.id
   arity = id.parameters.size
-  fold = @group_fold(member.split.subject, arity)
+  fold = @group_fold(member.family, member.position, arity)
   spec group_fold = fold
   arguments = variables(0, arity)
-  body =
-    @use_result(fold.applied_to(:variable(member.split.slot)), member, carried(member, arguments))
+  whole = fold.applied_to(:variable(member.split.slot))
+  body = @use_result(whole, member.position, member, carried(member, arguments))
   parameters =
     List.filled_by(arity, at => Parameter { name: "arg{at + 1}", held: id.parameters[at] })
   definition = Definition { name: member.name, parameters, result: id.result, body }
@@ -178,28 +182,28 @@ fn Translator.recursive_definition(self, member: Member) -> Definition {
 
 // Each call leads from a type to one of its fields, and the calls form cycles. So the types that a
 // group recurs on are all in one family, and one list of handlers serves for all of its members.
-fn Translator.group_fold(self, over: TypeId, depth: Level) -> Fold {
+fn Translator.group_fold(self, family: FamilyId, over: Position, depth: Level) -> Fold {
   claim every handler in result.handlers { @is_free(handler.body) }
-  claim result.over == over and @is_group_fold(result, depth)
+  claim result.family == family and result.over == over and @is_group_fold(result, depth)
 
-  family = @program.schema.family_of(over)
   var handlers = List<Handler>()
-  for constructor in family.constructors { handlers.push(@group_handler(constructor, depth)) }
-  Fold { over, results: family.types.map(id => @result_type(id)), handlers }
+  for kind in family.kinds { handlers.push(@group_handler(kind, depth)) }
+  results = List.filled_by(family.types.size, position => @result_type(position))
+  Fold { family, over, results, handlers }
 }
 
-fn Translator.members_on(self, subject: TypeId) -> List<Size> {
+fn Translator.members_on(self, subject: Position) -> List<Size> {
   claim @are_members_on(subject, result)
 
   var positions = List<Size>()
   for at, member in @group {
-    if member.split.subject == subject { positions.push(at) }
+    if member.is_on(subject) { positions.push(at) }
   }
 
   positions
 }
 
-fn Translator.result_type(self, subject: TypeId) -> Type {
+fn Translator.result_type(self, subject: Position) -> Type {
   entries = @members_on(subject).map(at => {
     id = @group[at].id
     others = carried(@group[at], id.parameters)
@@ -210,21 +214,18 @@ fn Translator.result_type(self, subject: TypeId) -> Type {
   if entries is [only] { only.held } else { :record(entries) }
 }
 
-fn Translator.group_handler(self, constructor: ConstructorId, depth: Level) -> Handler {
+fn Translator.group_handler(self, kind: Kind, depth: Level) -> Handler {
   claim @is_free(result.body)
-  claim @handles(result, constructor, depth)
+  claim @handles(result, kind, depth)
 
-  members = @members_on(constructor.owner)
-  first = members.first() else return @unused_handler(constructor)
-  fields = @group[first].split.branch(constructor).field_names
-  results = @program.schema.children(constructor).map(child => "rec_{fields[child]}")
+  members = @members_on(kind.owner)
+  first = members.first() else return unused_handler(kind)
+  fields = @group[first].split.branch(kind.constructor).field_names
+  results = kind.children.map(child => "rec_{fields[child.field]}")
 
   var entries = List<Entry>()
   for at in members {
-    entries.push(Entry {
-      label: @group[at].name,
-      term: @member_result(@group[at], constructor, depth),
-    })
+    entries.push(Entry { label: @group[at].name, term: @member_result(@group[at], kind, depth) })
   }
 
   spec listed = entries
@@ -233,52 +234,53 @@ fn Translator.group_handler(self, constructor: ConstructorId, depth: Level) -> H
     body: if entries is [only] { only.term } else { :record(Frozen.of(entries)) },
   }
 
-  proof a_record_handles(self, constructor, depth, members, listed, handler)
+  proof a_record_handles(self, kind, depth, members, listed, handler)
   handler
 }
 
 // One member's result for one kind of node. `depth` is that outside the handler.
-fn Translator.member_result(
-  self,
-  member: Member,
-  constructor: ConstructorId,
-  depth: Level,
-) -> Term {
+fn Translator.member_result(self, member: Member, kind: Kind, depth: Level) -> Term {
   claim @is_free(result)
-  claim every visit: Visit { @delivers(visit, member, constructor, depth, result, none) }
+  claim every visit: Visit { @delivers(visit, member, kind, depth, result, none) }
 
-  field_count = constructor.fields.size
-  children = @program.schema.children(constructor)
+  field_count = kind.fields.size
+  children = kind.children
   others = carried(member, @parameters(member.id))
 
   // The handler isn't given the node itself, so an equation that names it gets it rebuilt.
   var arguments = variables(depth + field_count + children.size, others.size)
-  arguments.insert(member.split.slot, :node(constructor, Frozen.of(variables(depth, field_count))))
+  node = Term.node(kind.constructor, Frozen.of(variables(depth, field_count)))
+  arguments.insert(member.split.slot, node)
 
   outside = Scope { function: member.id, depth, slots: arguments }
   var scope = outside.inside(member.split.slot, field_count, children.size)
   for offset, child in children {
-    invariant every field, level in scope.child_results {
-      children.get(level - depth - field_count) == field
-    }
+    invariant scope.has_results_from(depth + field_count, children)
 
-    scope.child_results[child] = depth + field_count + offset
+    level = depth + field_count + offset
+    scope.child_results[child.field] = ChildResult { level, position: child.position }
   }
 
   scope.depth += others.size
 
-  branch = member.split.branch(constructor)
+  branch = member.split.branch(kind.constructor)
   body = @decision(branch.decision, scope)
-  proof a_member_delivers(self, member, branch, depth, scope, others, body)
+  proof a_member_delivers(self, member, kind, branch, depth, scope, others, body)
   if others.is_empty() { body } else { :lambda(others, Frozen.of(body)) }
 }
 
-// Gets a member's value from the fold's result for its shrinking argument.
-fn Translator.use_result(self, take whole: Term, member: Member, take others: List<Term>) -> Term {
+// Gets a member's value from the fold's result for its shrinking argument, at `position`.
+fn Translator.use_result(
+  self,
+  take whole: Term,
+  position: Position,
+  member: Member,
+  take others: List<Term>,
+) -> Term {
   claim if @is_free(old whole) and @are_free(old others) { @is_free(result) }
-  claim every run: Run { @asks(run, result, whole, member, others) }
+  claim every run: Run { @asks(run, result, whole, position, member, others) }
 
-  is_shared = @members_on(member.split.subject).size > 1
+  is_shared = @members_on(position).size > 1
   own = if is_shared { Term.select(Frozen.of(whole), member.name) } else { whole }
   if others.is_empty() { own } else { :apply(Frozen.of(own), Frozen.of(others)) }
 }
@@ -311,46 +313,44 @@ fn Translator.case_fold(self, split: Split, scope: Scope) -> Term {
   claim if @are_free(scope.slots) { @is_free(result) }
   claim every run: Run { @follows(run, scope, :split(split), result) }
 
-  family = @program.schema.family_of(split.subject)
-  results = family.types.map(id => {
-    if id == split.subject { Type.tree(scope.function.result) } else { Type.record([]) }
+  (family, over) = @program.schema.home_of(split.subject)
+  results = List.filled_by(family.types.size, position => {
+    if position == over { Type.tree(scope.function.result) } else { Type.record([]) }
   })
 
   var handlers = List<Handler>()
-  for constructor in family.constructors { handlers.push(@case_handler(split, constructor, scope)) }
+  for kind in family.kinds {
+    is_used = kind.owner == over
+    handlers.push(if is_used { @case_handler(split, kind, scope) } else { unused_handler(kind) })
+  }
+
   subject = scope.slots[split.slot]
-  fold = Fold { over: split.subject, results, handlers }
+  fold = Fold { family, over, results, handlers }
   proof a_split_is_followed(self, scope, split, fold)
   fold.applied_to(subject)
 }
 
-fn Translator.case_handler(
-  self,
-  split: Split,
-  constructor: ConstructorId,
-  scope: Scope,
-) -> Handler {
+fn Translator.case_handler(self, split: Split, kind: Kind, scope: Scope) -> Handler {
   claim if @are_free(scope.slots) { @is_free(result.body) }
   claim every run: Run {
-    every fold: Fold { @handles_case(run, fold, scope, split, constructor, result) }
+    every fold: Fold { @handles_case(run, fold, scope, split, kind, result) }
   }
 
-  if constructor.owner != split.subject { return @unused_handler(constructor) }
-  children = @program.schema.children(constructor).size
-  branch = split.branch(constructor)
-  inner = scope.inside(split.slot, constructor.fields.size, children)
+  children = kind.children.size
+  branch = split.branch(kind.constructor)
+  inner = scope.inside(split.slot, kind.fields.size, children)
   handler = Handler {
     names: branch.field_names + ignored(children),
     body: @decision(branch.decision, inner),
   }
 
-  proof a_case_is_handled(self, scope, inner, split, constructor, branch, handler)
+  proof a_case_is_handled(self, scope, inner, split, kind, branch, handler)
   handler
 }
 
 // A fold needs handlers even for the types of its family that nothing is asked of.
-fn Translator.unused_handler(self, constructor: ConstructorId) -> Handler {
-  count = constructor.fields.size + @program.schema.children(constructor).size
+fn unused_handler(kind: Kind) -> Handler {
+  count = kind.fields.size + kind.children.size
   Handler { names: ignored(count), body: :record(Frozen.of([])) }
 }
 
@@ -392,14 +392,14 @@ fn Translator.call(self, call: Call, bindings: Bindings) -> Term {
   arguments = @expressions(call.arguments, bindings)
   callee = @member_named(name) else return :call(name, Frozen.of(arguments))
 
-  level = @child_result(call, callee, bindings)
-  term = @use_result(:variable(level), callee, carried(callee, arguments))
-  proof a_recursive_call_is_translated(self, bindings, call, callee, arguments, level, term)
+  found = @child_result(call, callee, bindings)
+  term = @use_result(:variable(found.level), found.position, callee, carried(callee, arguments))
+  proof a_recursive_call_is_translated(self, bindings, call, callee, arguments, found, term)
   term
 }
 
 // The variable with the result for the child that a recursive call is on.
-fn Translator.child_result(self, call: Call, callee: Member, bindings: Bindings) -> Level {
+fn Translator.child_result(self, call: Call, callee: Member, bindings: Bindings) -> ChildResult {
   claim every run: Run {
     call.arguments.get(callee.split.slot) is some(part)
       and @is_result_of(run, bindings, part, result)

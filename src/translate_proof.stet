@@ -80,12 +80,8 @@ spec fn Scope.holds(self, run: Run) -> Bool {
   }
 }
 
-spec fn Translator.is_shared(self, member: Member) -> Bool {
-  @group.count(each => each.split.subject == member.split.subject) > 1
-}
-
-spec fn Translator.label(self, member: Member) -> Text? {
-  if @is_shared(member) { member.name } else { none }
+spec fn Translator.label(self, subject: Position, member: Member) -> Text? {
+  if @group.count(each => each.is_on(subject)) > 1 { member.name } else { none }
 }
 
 spec fn others_of<T: Exact>(member: Member, items: [T]) -> [T] {
@@ -94,8 +90,8 @@ spec fn others_of<T: Exact>(member: Member, items: [T]) -> [T] {
 }
 
 // What to ask of a fold's result, to get a member's value.
-spec fn Translator.request(self, member: Member, arguments: [Tree]) -> Request {
-  Request { label: @label(member), arguments: others_of(member, arguments) }
+spec fn Translator.request(self, subject: Position, member: Member, arguments: [Tree]) -> Request {
+  Request { label: @label(subject, member), arguments: others_of(member, arguments) }
 }
 
 // Whether a fold's result for a node has each member's value on it, whatever is carried.
@@ -110,16 +106,19 @@ spec fn Translator.serves(
   opaque
   every member in @group {
     every arguments: [Tree] {
-      if arguments.get(member.split.slot) == node
+      if member.is_on(fold.over)
+          and arguments.get(member.split.slot) == node
           and by_equations(@program, member.id, arguments, limit + 1) is some(value) {
-        folded(@core(library), fold, outer, node, @request(member, arguments), limit) == value
+        folded(@core(library), fold, outer, node, @request(fold.over, member, arguments), limit)
+          == value
       }
     }
   }
 }
 
-spec fn Translator.is_result_for(self, run: Run, level: Int, child: Tree) -> Bool {
-  run.operands.get(level) is some(:child_result(fold, outer, node))
+spec fn Translator.is_result_for(self, run: Run, found: ChildResult, child: Tree) -> Bool {
+  run.operands.get(found.level) is some(:child_result(fold, outer, node))
+    and fold.over == found.position
     and node == child
     and @serves(run.library, fold, outer, child, run.limit - 1)
 }
@@ -135,11 +134,11 @@ spec fn Translator.applies(self, id: FunctionId, run: Run) -> Bool {
 
 spec fn Translator.has_results(self, scope: Scope, run: Run) -> Bool {
   every member in @group {
-    every field, level in scope.child_results {
+    every field, found in scope.child_results {
       if member.id == scope.function {
         run.arguments.get(member.split.slot) is some(node)
           and node.fields.get(field) is some(child)
-          and @is_result_for(run, level, child)
+          and @is_result_for(run, found, child)
       }
     }
   }
@@ -256,11 +255,11 @@ spec fn Translator.is_result_of(
   run: Run,
   bindings: Bindings,
   part: Expression,
-  level: Int,
+  found: ChildResult,
 ) -> Bool {
   not @binds(bindings, run)
     or (value_of(@program, part, variables_in(bindings, run), run.limit) is some(child)
-      and @is_result_for(run, level, child))
+      and @is_result_for(run, found, child))
 }
 
 proof fn a_part_has_its_result(
@@ -275,8 +274,8 @@ proof fn a_part_has_its_result(
     and function.name == caller.name
   require bindings.patterns.get(caller.split.slot) is some(whole) and is_field(whole, part, field)
   claim every run: Run {
-    if bindings.scope.child_results.get(field) is some(level) {
-      translator.is_result_of(run, bindings, part, level)
+    if bindings.scope.child_results.get(field) is some(found) {
+      translator.is_result_of(run, bindings, part, found)
     }
   } by {
     a_field_has_its_value(
@@ -292,13 +291,19 @@ spec fn Translator.asks(
   run: Run,
   term: Term,
   whole: Term,
+  subject: Position,
   member: Member,
   others: [Term],
 ) -> Bool {
   core = @core(run.library)
   arguments = answers(core, others, run.operands, run.limit) else return true
-  answer(core, term, run.operands, Request {}, run.limit)
-    == answer(core, whole, run.operands, Request { label: @label(member), arguments }, run.limit)
+  answer(core, term, run.operands, Request {}, run.limit) == answer(
+    core,
+    whole,
+    run.operands,
+    Request { label: @label(subject, member), arguments },
+    run.limit,
+  )
 }
 
 proof fn others_have_their_values(
@@ -330,7 +335,7 @@ proof fn a_recursive_call_is_translated(
   call: Call,
   callee: Member,
   terms: [Term],
-  level: Level,
+  found: ChildResult,
   term: Term,
 ) {
   require translator.group.has(callee),
@@ -340,15 +345,22 @@ proof fn a_recursive_call_is_translated(
     and function.name == callee.name
   require every run: Run {
     translator.translates_all(run, bindings, call.arguments, terms)
-      and translator.is_result_of(run, bindings, call.arguments[callee.split.slot], level)
-      and translator.asks(run, term, :variable(level), callee, others_of(callee, terms))
+      and translator.is_result_of(run, bindings, call.arguments[callee.split.slot], found)
+      and translator.asks(
+        run,
+        term,
+        :variable(found.level),
+        found.position,
+        callee,
+        others_of(callee, terms),
+      )
   }
 
   claim every run: Run { translator.translates(run, bindings, :call(call), term) } by {
     operands_have_their_values(translator, run, bindings, call.arguments, terms)
     if values_of(translator.program, call.arguments, variables_in(bindings, run), run.limit)
           is some(trees)
-        and run.operands.get(level) is some(:child_result(fold, outer, child)) {
+        and run.operands.get(found.level) is some(:child_result(fold, outer, child)) {
       others_have_their_values(translator, run, callee, terms, trees)
       unfold translator.serves(run.library, fold, outer, child, run.limit - 1)
 
@@ -358,7 +370,7 @@ proof fn a_recursive_call_is_translated(
         fold,
         outer,
         child,
-        translator.request(callee, trees),
+        translator.request(fold.over, callee, trees),
         run.limit - 1,
       ) == by_equations(translator.program, callee.id, trees, run.limit)
     }
@@ -424,8 +436,8 @@ proof fn an_equation_is_followed(
 }
 
 // What a handler adds to the variables in scope.
-spec fn Translator.handed(self, fold: Fold, outer: [Operand], node: Tree) -> [Operand] {
-  operands_of(node.fields) + child_results(@program.schema, fold, outer, node)
+spec fn handed(kind: Kind, fold: Fold, outer: [Operand], node: Tree) -> [Operand] {
+  operands_of(node.fields) + child_results(kind, fold, outer, node)
 }
 
 // Whether a handler gives the equation's value, in a run whose split finds this constructor.
@@ -435,16 +447,16 @@ spec fn Translator.handles_case(
   fold: Fold,
   scope: Scope,
   split: Split,
-  constructor: ConstructorId,
+  kind: Kind,
   handler: Handler,
 ) -> Bool {
   node = run.slots.get(split.slot) else return true
-  handed = @handed(fold, run.operands, node)
-  node.constructor != constructor
+  bound = handed(kind, fold, run.operands, node)
+  node.constructor != kind.constructor
     or not @describes(scope, run)
     or cases.picked(@program.schema, :split(split), run.slots) != run.equation
-    or (handler.names.size == handed.size
-      and @gives(Run { ..run, operands: run.operands + handed }, handler.body, run.value))
+    or (handler.names.size == bound.size
+      and @gives(Run { ..run, operands: run.operands + bound }, handler.body, run.value))
 }
 
 spec fn Scope.is_inside(self, outer: Scope, slot: Slot, fields: Int, children: Int) -> Bool {
@@ -465,17 +477,15 @@ proof fn a_case_is_handled(
   scope: Scope,
   inner: Scope,
   split: Split,
-  constructor: ConstructorId,
+  kind: Kind,
   branch: Branch,
   handler: Handler,
 ) {
-  spec schema = translator.program.schema
-  spec children = schema.child_positions(constructor).size
+  spec children = kind.children.size
 
-  require split.branches.find_where(each => each.constructor == constructor) is some(at)
+  require split.branches.find_where(each => each.constructor == kind.constructor) is some(at)
     and split.branches[at] == branch
-  require schema.constructors.get(Int(constructor)) is some(each)
-    and inner.is_inside(scope, split.slot, each.fields.size, children)
+  require inner.is_inside(scope, split.slot, kind.fields.size, children)
   require identical(inner.child_results, scope.child_results)
   require handler.names.size == branch.field_names.size + children
   require every run: Run {
@@ -484,14 +494,14 @@ proof fn a_case_is_handled(
 
   claim every run: Run {
     every fold: Fold {
-      translator.handles_case(run, fold, scope, split, constructor, handler)
+      translator.handles_case(run, fold, scope, split, kind, handler)
     }
   } by {
     node = run.slots[split.slot]
     next = Run {
       ..run,
       slots: run.slots + node.fields,
-      operands: run.operands + translator.handed(fold, run.operands, node),
+      operands: run.operands + handed(kind, fold, run.operands, node),
     }
 
     prove inner.holds(next)
@@ -500,13 +510,15 @@ proof fn a_case_is_handled(
 }
 
 proof fn a_split_is_followed(translator: Translator, scope: Scope, split: Split, fold: Fold) {
-  require fold.over == split.subject, split.slot < scope.slots.size
-  require translator.program.schema.family(fold.over) is some(family)
-    and fold.handlers.size == family.constructors.size
+  require split.slot < scope.slots.size
+  require translator.program.schema.family(fold.family) is some(family)
+    and family.types.get(fold.over) == split.subject
+    and fold.handlers.size == family.kinds.size
     and every at, handler in fold.handlers {
       every run: Run {
         every any_fold: Fold {
-          translator.handles_case(run, any_fold, scope, split, family.constructors[at], handler)
+          family.kinds[at].owner != fold.over
+            or translator.handles_case(run, any_fold, scope, split, family.kinds[at], handler)
         }
       }
     }
@@ -532,24 +544,20 @@ spec data Visit {
 
 // Whether the member's equations give the visit's value, and the node's children have their
 // results.
-spec fn Translator.is_due(
-  self,
-  visit: Visit,
-  member: Member,
-  constructor: ConstructorId,
-  depth: Int,
-) -> Bool {
+spec fn Translator.is_due(self, visit: Visit, member: Member, kind: Kind, depth: Int) -> Bool {
   node = visit.arguments.get(member.split.slot) else return false
   @is_sound()
     and @group.has(member)
-    and node.constructor == constructor
+    and member.is_on(kind.owner)
+    and node.constructor == kind.constructor
     and visit.outer.size == depth
     and callees_agree(@program, visit.library, member.id, visit.limit)
     and by_equations(@program, member.id, visit.arguments, visit.limit + 1) == visit.value
-    and every at, child in node.fields {
-      if @program.schema.is_child(constructor, at) {
-        @serves(visit.library, visit.fold, visit.outer, child, visit.limit - 1)
-      }
+    and node.fields.size == kind.fields.size
+    and every child in kind.children {
+      fold = Fold { ..visit.fold, over: child.position }
+      node.fields.get(child.field) is some(tree)
+        and @serves(visit.library, fold, visit.outer, tree, visit.limit - 1)
     }
 }
 
@@ -558,13 +566,13 @@ spec fn Translator.delivers(
   self,
   visit: Visit,
   member: Member,
-  constructor: ConstructorId,
+  kind: Kind,
   depth: Int,
   term: Term,
   label: Text?,
 ) -> Bool {
-  if not @is_due(visit, member, constructor, depth) { return true }
-  operands = visit.outer + @handed(visit.fold, visit.outer, visit.arguments[member.split.slot])
+  if not @is_due(visit, member, kind, depth) { return true }
+  operands = visit.outer + handed(kind, visit.fold, visit.outer, visit.arguments[member.split.slot])
   request = Request { label, arguments: others_of(member, visit.arguments) }
   answer(@core(visit.library), term, operands, request, visit.limit) == visit.value
 }
@@ -579,14 +587,12 @@ spec fn Translator.is_scope_for(
   self,
   scope: Scope,
   member: Member,
-  constructor: ConstructorId,
+  kind: Kind,
   depth: Int,
 ) -> Bool {
   function = @program.functions.get(Int(member.id)) else return false
-  kind = @program.schema.constructors.get(Int(constructor)) else return false
-  children = @program.schema.child_positions(constructor)
   (slot, arity) = (member.split.slot, function.parameters.size)
-  first_carried = depth + kind.fields.size + children.size
+  first_carried = depth + kind.fields.size + kind.children.size
   scope.function == member.id
     and scope.depth == first_carried + arity - 1
     and slot < arity
@@ -595,19 +601,26 @@ spec fn Translator.is_scope_for(
     and are_variables(scope.slots[slot + 1..arity], first_carried + slot)
     and are_variables(scope.slots[arity..], depth)
     and (scope.slots[slot] is :node(built, fields)
-      and built == constructor
+      and built == kind.constructor
       and fields.value.size == kind.fields.size
       and are_variables(fields.value, depth))
     and (every split, first in scope.first_fields { split == slot and first == arity })
-    and every field, level in scope.child_results {
-      children.get(level - depth - kind.fields.size) == field
-    }
+    and scope.has_results_from(depth + kind.fields.size, kind.children)
+}
+
+spec fn Scope.has_results_from(self, first: Int, children: [families.Child]) -> Bool {
+  every field, found in @child_results {
+    children.get(found.level - first) is some(child)
+      and child.field == field
+      and child.position == found.position
+  }
 }
 
 proof fn a_visit_begins_a_run(
   translator: Translator,
   visit: Visit,
   member: Member,
+  kind: Kind,
   depth: Int,
   scope: Scope,
   run: Run,
@@ -616,8 +629,8 @@ proof fn a_visit_begins_a_run(
 
   spec node = visit.arguments[member.split.slot]
 
-  require translator.is_due(visit, member, node.constructor, depth)
-  require translator.is_scope_for(scope, member, node.constructor, depth)
+  require translator.is_due(visit, member, kind, depth)
+  require translator.is_scope_for(scope, member, kind, depth)
   require identical(run.library, visit.library),
     run.limit == visit.limit,
     run.arguments == visit.arguments,
@@ -625,7 +638,7 @@ proof fn a_visit_begins_a_run(
   require run.slots == visit.arguments + node.fields
   require run.operands
     == visit.outer
-      + translator.handed(visit.fold, visit.outer, node)
+      + handed(kind, visit.fold, visit.outer, node)
       + operands_of(others_of(member, visit.arguments))
   require first_equation(translator.program.functions[member.id], run.arguments) == run.equation
 
@@ -637,24 +650,21 @@ proof fn a_visit_begins_a_run(
 proof fn a_member_delivers(
   translator: Translator,
   member: Member,
+  kind: Kind,
   branch: Branch,
   depth: Level,
   scope: Scope,
   others: List<Parameter>,
   body: Term,
 ) {
-  spec constructor = branch.constructor
-
-  require member.split.branches.find_where(each => each.constructor == constructor) is some(at)
+  require member.split.branches.find_where(each => each.constructor == kind.constructor) is some(at)
     and member.split.branches[at] == branch
-  require translator.is_scope_for(scope, member, constructor, depth)
+  require translator.is_scope_for(scope, member, kind, depth)
   require others.size == translator.program.functions[member.id].parameters.size - 1
   require every run: Run { translator.follows(run, scope, branch.decision, body) }
 
   spec term = if others.size == 0 { body } else { Term.lambda(others, Frozen.of(body)) }
-  claim every visit: Visit {
-    translator.delivers(visit, member, constructor, depth, term, none)
-  } by {
+  claim every visit: Visit { translator.delivers(visit, member, kind, depth, term, none) } by {
     function = translator.program.functions[member.id]
     node = visit.arguments[member.split.slot]
     unfold cases.decides(translator.program.schema, :split(member.split), function)
@@ -667,39 +677,33 @@ proof fn a_member_delivers(
         value: visit.value,
         slots: visit.arguments + node.fields,
         operands: visit.outer
-          + translator.handed(visit.fold, visit.outer, node)
+          + handed(kind, visit.fold, visit.outer, node)
           + operands_of(others_of(member, visit.arguments)),
       }
 
-      a_visit_begins_a_run(translator, visit, member, depth, scope, run)
+      a_visit_begins_a_run(translator, visit, member, kind, depth, scope, run)
       prove translator.gives(run, body, run.value)
     }
   }
 }
 
 // Whether a handler gives each member's value for a kind of node.
-spec fn Translator.handles(self, handler: Handler, constructor: ConstructorId, depth: Int) -> Bool {
+spec fn Translator.handles(self, handler: Handler, kind: Kind, depth: Int) -> Bool {
   opaque
   every member in @group {
     every visit: Visit {
-      if @is_due(visit, member, constructor, depth) {
+      if @is_due(visit, member, kind, depth) {
         handler.names.size
-            == @handed(visit.fold, visit.outer, visit.arguments[member.split.slot]).size
-          and @delivers(visit, member, constructor, depth, handler.body, @label(member))
+            == handed(kind, visit.fold, visit.outer, visit.arguments[member.split.slot]).size
+          and @delivers(visit, member, kind, depth, handler.body, @label(kind.owner, member))
       }
     }
   }
 }
 
 // A visit is only due on a node of the member's own type, and the member's cases name its fields.
-proof fn what_is_due(
-  translator: Translator,
-  visit: Visit,
-  member: Member,
-  constructor: ConstructorId,
-  depth: Int,
-) {
-  require translator.is_due(visit, member, constructor, depth)
+proof fn what_is_due(translator: Translator, visit: Visit, member: Member, kind: Kind, depth: Int) {
+  require translator.is_due(visit, member, kind, depth)
   claim has_type(
     translator.program.schema,
     visit.arguments[member.split.slot],
@@ -709,50 +713,43 @@ proof fn what_is_due(
 
 proof fn a_record_handles(
   translator: Translator,
-  constructor: ConstructorId,
+  kind: Kind,
   depth: Level,
   members: [Size],
   entries: List<Entry>,
   handler: Handler,
 ) {
-  spec schema = translator.program.schema
-
-  require Int(constructor) < schema.constructors.size
-
-  spec kind = schema.constructors[constructor]
-
   require translator.are_members_on(kind.owner, members), entries.size == members.size
   require every at, entry in entries {
     member = translator.group[members[at]]
     entry.label == member.name and every visit: Visit {
-      translator.delivers(visit, member, constructor, depth, entry.term, none)
+      translator.delivers(visit, member, kind, depth, entry.term, none)
     }
   }
 
   require handler.body
     == if entries.size == 1 { entries[0].term } else { Term.record(Frozen.of(entries)) }
-  require handler.names.size == kind.fields.size + schema.child_positions(constructor).size
-    or not translator.is_sound()
+  require handler.names.size == kind.fields.size + kind.children.size or not translator.is_sound()
 
-  claim translator.handles(handler, constructor, depth)
+  claim translator.handles(handler, kind, depth)
 
   prove every position, member in translator.group {
     every visit: Visit {
-      if translator.is_due(visit, member, constructor, depth) {
+      if translator.is_due(visit, member, kind, depth) {
         handler.names.size
-            == translator.handed(visit.fold, visit.outer, visit.arguments[member.split.slot]).size
+            == handed(kind, visit.fold, visit.outer, visit.arguments[member.split.slot]).size
           and translator.delivers(
             visit,
             member,
-            constructor,
+            kind,
             depth,
             handler.body,
-            translator.label(member),
+            translator.label(kind.owner, member),
           )
       }
     }
   } by {
-    what_is_due(translator, visit, member, constructor, depth)
+    what_is_due(translator, visit, member, kind, depth)
     prove members.has(position)
     if entries.find_where(entry => entry.label == member.name) is some(at) {
       prove translator.group[members[at]] == member
@@ -760,18 +757,18 @@ proof fn a_record_handles(
   }
 }
 
-spec fn Translator.are_members_on(self, subject: TypeId, positions: [Size]) -> Bool {
-  positions.size == @group.count(member => member.split.subject == subject)
-    and (every at in positions { at < @group.size and @group[at].split.subject == subject })
+spec fn Translator.are_members_on(self, subject: Position, positions: [Size]) -> Bool {
+  positions.size == @group.count(member => member.is_on(subject))
+    and (every at in positions { at < @group.size and @group[at].is_on(subject) })
     and every at, member in @group {
-      if member.split.subject == subject { positions.has(at) }
+      if member.is_on(subject) { positions.has(at) }
     }
 }
 
 spec fn Translator.is_group_fold(self, fold: Fold, depth: Int) -> Bool {
-  family = @program.schema.family(fold.over) else return false
-  fold.handlers.size == family.constructors.size
-    and every at, handler in fold.handlers { @handles(handler, family.constructors[at], depth) }
+  family = @program.schema.family(fold.family) else return false
+  fold.handlers.size == family.kinds.size
+    and every at, handler in fold.handlers { @handles(handler, family.kinds[at], depth) }
 }
 
 // The induction: a node's handler is right, since the results for its children are.
@@ -790,37 +787,39 @@ proof fn the_fold_serves(
     callees_agree(translator.program, library, member.id, limit)
   }
 
-  require schema.family(fold.over) is some(family) and family.constructors.has(node.constructor)
   decreases limit + 1
 
   claim translator.serves(library, fold, outer, node, limit)
 
   unfold translator.serves(library, fold, outer, node, limit)
   if limit < 0 { return }
-  family = schema.family(fold.over) else return
-  position = family.constructors.find(node.constructor) else return
-  owner = schema.constructors[node.constructor].owner
-  if not has_type(schema, node, owner) { return }
-  families_are_shared(schema, fold.over, owner)
-  prove every at, child in node.fields {
-    if schema.is_child(node.constructor, at) {
-      translator.serves(library, fold, outer, child, limit - 1)
+  family = schema.family(fold.family) else return
+  position = family.kinds.find_where(each => {
+    each.owner == fold.over and each.constructor == node.constructor
+  }) else return
+
+  kind = family.kinds[position]
+  prove every child in kind.children {
+    if node.fields.get(child.field) is some(tree) {
+      translator.serves(library, Fold { ..fold, over: child.position }, outer, tree, limit - 1)
     }
   } by {
-    the_fold_serves(translator, library, fold, outer, child, limit - 1)
+    inner = Fold { ..fold, over: child.position }
+    the_fold_serves(translator, library, inner, outer, node.fields[child.field], limit - 1)
   }
 
-  unfold translator.handles(fold.handlers[position], node.constructor, outer.size)
+  unfold translator.handles(fold.handlers[position], kind, outer.size)
   prove every member in translator.group {
     every arguments: [Tree] {
-      if arguments.get(member.split.slot) == node
+      if member.is_on(fold.over)
+          and arguments.get(member.split.slot) == node
           and by_equations(translator.program, member.id, arguments, limit + 1) is some(value) {
         folded(
           translator.core(library),
           fold,
           outer,
           node,
-          translator.request(member, arguments),
+          translator.request(fold.over, member, arguments),
           limit,
         ) == value
       }
@@ -828,7 +827,7 @@ proof fn the_fold_serves(
   } by {
     if by_equations(translator.program, member.id, arguments, limit + 1) is some(expected) {
       visit = Visit { library, limit, fold, outer, arguments, value: expected }
-      prove translator.is_due(visit, member, node.constructor, outer.size)
+      prove translator.is_due(visit, member, kind, outer.size)
     }
   }
 }
@@ -905,12 +904,12 @@ proof fn a_recursive_definition_is_right(
   require program.functions.get(Int(member.id)) is some(function)
     and terms.size == function.parameters.size
   require definition.parameters.size == terms.size, are_variables(terms, 0)
-  require fold.over == member.split.subject, translator.is_group_fold(fold, terms.size)
+  require member.is_on(fold.over), translator.is_group_fold(fold, terms.size)
 
   spec whole = Term.fold(Frozen.of(fold), Frozen.of(Term.variable(member.split.slot)))
 
   require every run: Run {
-    translator.asks(run, definition.body, whole, member, others_of(member, terms))
+    translator.asks(run, definition.body, whole, fold.over, member, others_of(member, terms))
   }
 
   claim every use: Use {
@@ -932,7 +931,7 @@ proof fn a_recursive_definition_is_right(
 
     others_have_their_values(translator, run, member, terms, use.arguments)
     the_fold_serves(translator, use.library, fold, operands, node, use.limit)
-    prove translator.asks(run, definition.body, whole, member, others_of(member, terms))
+    prove translator.asks(run, definition.body, whole, fold.over, member, others_of(member, terms))
   }
 }
 

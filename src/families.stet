@@ -1,0 +1,81 @@
+// What the folds and principles of some mutually defined types have in common.
+import ./notation { handler_name }
+import ./schema { Constructor, ConstructorId, DataType, TypeId }
+
+// Says which of a family's types is meant.
+pub type Position = Size
+
+// The folds of `types` share one list of handlers, which has one for each of `kinds`, in order.
+pub data Family { types: List<TypeId>, kinds: List<Kind> = [] }
+
+// A kind of node, which is a constructor of one of a family's types.
+pub data Kind {
+  owner: Position,
+  constructor: ConstructorId,
+  alternative: Size,  // the constructor's position in its declaration
+  fields: List<TypeId>,
+  children: List<Child>,
+  handler_name: Text,
+}
+
+// A field whose type is in the family. A fold gives a result for it, and induction a hypothesis.
+pub data Child { field: Size, position: Position }
+
+// Whether a family has one kind for each constructor of each of its types, and no other.
+pub spec fn Family.is_whole(self, all: [Constructor]) -> Bool {
+  (every position, owner in @types {
+    every id: ConstructorId {
+      if all.get(Int(id)) is some(constructor) and constructor.owner == owner {
+        any kind in @kinds { kind.owner == position and kind.constructor == id }
+      }
+    }
+  })
+    and every j, kind in @kinds {
+      kind.is_of(@types, all) and every i in 0..j {
+        @kinds[i].owner != kind.owner or @kinds[i].constructor != kind.constructor
+      }
+    }
+}
+
+// Whether a kind has its constructor's fields, and its children are those that have these types.
+pub spec fn Kind.is_of(self, types: [TypeId], all: [Constructor]) -> Bool {
+  constructor = all.get(Int(@constructor)) else return false
+  types.get(@owner) == constructor.owner
+    and @fields == constructor.fields
+    and (every at, field in @fields {
+      (any child in @children { child.field == at }) == types.has(field)
+    })
+    and every child in @children {
+      @fields.get(child.field) is some(field) and types.get(child.position) == field
+    }
+}
+
+pub fn Family.new(types: [TypeId], all: [DataType], constructors: [Constructor]) -> Family {
+  claim result.types == types and result.is_whole(constructors)
+
+  var family = Family { types }
+  for owner, id in types {
+    for alternative, constructor in all[Int(id)].constructors {
+      Constructor { name, fields, .. } = constructors[Int(constructor)]
+      family.kinds.push(Kind {
+        owner,
+        constructor,
+        alternative,
+        fields,
+        children: children_among(fields, types),
+        handler_name: handler_name(name),
+      })
+    }
+  }
+
+  family
+}
+
+fn children_among(fields: [TypeId], types: [TypeId]) -> List<Child> {
+  var children = List<Child>()
+  for field, held in fields {
+    if types.find(held) is some(position) { children.push(Child { field, position }) }
+  }
+
+  children
+}
