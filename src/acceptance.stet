@@ -74,7 +74,7 @@ spec fn all_shrink(program: Program, members: [FunctionId], choice: [Size]) -> B
 pub spec fn Member.is_sound(self, program: Program) -> Bool {
   program.functions.get(Int(@id)) is some(function)
     and @name == function.name
-    and function.parameters.get(@split.slot) == @split.subject
+    and @split.fits(function.parameters)
     and @split.names_each_field(program.schema)
     and cases.decides(program.schema, :split(@split), function)
 }

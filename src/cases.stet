@@ -1,8 +1,9 @@
 // Turns a function's equations, whose patterns may nest and overlap, into a decision tree that
 // looks at one node at a time, as a fold does. The first equation that matches wins.
-import ./meaning { Tree, all_match, first_equation, has_type, have_types, matches }
+import ./meaning { Tree, all_match, first_equation, have_types, matches }
 import ./program { Function, Pattern }
 import ./schema { ConstructorId, Schema, TypeId }
+import ./types { Type, all_substituted, instances }
 import ./typing { patterns_fit }
 
 // Numbers the values in hand: first the arguments, and then the fields of each node that has been
@@ -110,13 +111,19 @@ spec fn branch_follows(branch: Branch, rows: [Row], width: Int, slot: Slot) -> B
   }
 }
 
+pub spec fn is_node_of(schema: Schema, tree: Tree, subject: TypeId) -> Bool {
+  schema.constructors.get(Int(tree.constructor)) is some(constructor)
+    and constructor.owner == subject
+    and tree.fields.size == constructor.fields.size
+}
+
 // The equation that a decision arrives at, by taking the branch for each node that it looks at.
 pub spec fn picked(schema: Schema, decision: Decision, trees: [Tree]) -> Size? {
   match decision {
     :equation(number) => number
     :split(split) => {
       tree = try trees.get(split.slot)
-      if not has_type(schema, tree, split.subject) { return none }
+      if not is_node_of(schema, tree, split.subject) { return none }
       at = try split.branches.find_where(branch => branch.constructor == tree.constructor)
       if split.branches[at].field_names.size != tree.fields.size { return none }
       picked(schema, split.branches[at].decision, trees + tree.fields)
@@ -134,6 +141,11 @@ pub spec fn decides(schema: Schema, decision: Decision, function: Function) -> B
   }
 }
 
+// Whether a split is of the type that its slot has.
+pub spec fn Split.fits(self, types: [Type]) -> Bool {
+  types.get(@slot) is some(:applied(head, _)) and head == @subject
+}
+
 pub spec fn Split.names_each_field(self, schema: Schema) -> Bool {
   every branch in @branches {
     schema.constructors.get(Int(branch.constructor)) is some(constructor)
@@ -149,23 +161,28 @@ pub spec fn is_uncovered(schema: Schema, function: Function, patterns: [Pattern]
 }
 
 // Whether each split has a branch for every constructor of its slot's type.
-spec fn is_complete(schema: Schema, decision: Decision, types: [TypeId]) -> Bool {
+spec fn is_complete(schema: Schema, decision: Decision, types: [Type]) -> Bool {
   :split(split) = decision else return true
   subject = schema.types.get(Int(split.subject)) else return false
-  types.get(split.slot) == split.subject
+  some(:applied(head, arguments)) = types.get(split.slot) else return false
+  head == split.subject
     and split.branches.size == subject.constructors.size
     and every at, branch in split.branches {
       branch.constructor == subject.constructors[at]
         and schema.constructors.get(Int(branch.constructor)) is some(constructor)
         and branch.field_names.size == constructor.fields.size
-        and is_complete(schema, branch.decision, types + constructor.fields)
+        and is_complete(
+          schema,
+          branch.decision,
+          types + all_substituted(constructor.fields, arguments),
+        )
     }
 }
 
 proof fn a_complete_decision_picks(
   schema: Schema,
   decision: Decision,
-  types: [TypeId],
+  types: [Type],
   trees: [Tree],
 ) {
   require is_complete(schema, decision, types), have_types(schema, trees, types)
@@ -174,7 +191,8 @@ proof fn a_complete_decision_picks(
   :split(split) = decision else return
   tree = trees[split.slot]
   at = split.branches.find_where(branch => branch.constructor == tree.constructor) else return
-  fields = schema.constructors[tree.constructor].fields
+  :applied(_, arguments) = types[split.slot] else return
+  fields = all_substituted(schema.constructors[tree.constructor].fields, arguments)
   a_complete_decision_picks(
     schema,
     split.branches[at].decision,
@@ -233,7 +251,7 @@ pub fn split_argument(
   }
 
   claim if succeeds {
-    function.parameters.get(argument) == result.subject
+    result.fits(function.parameters)
       and result.names_each_field(schema)
       and decides(schema, :split(result), function)
   }
@@ -356,7 +374,7 @@ fn demands_of(patterns: [Pattern], first: Slot, count: Size) -> List<Demand> {
 fn decide_rows(
   schema: Schema,
   take rows: List<Row>,
-  types: [TypeId],
+  types: [Type],
   depth: Size,
   edit room: Room,
 ) -> Decision {
@@ -380,7 +398,7 @@ fn decide_rows(
 fn split_rows(
   schema: Schema,
   take rows: List<Row>,
-  types: [TypeId],
+  types: [Type],
   slot: Slot,
   depth: Size,
   edit room: Room,
@@ -397,7 +415,7 @@ fn split_rows(
       and asks_no_more(missing.patterns, old rows, slot)
   }
 
-  subject = types[slot]
+  :applied(subject, arguments) = types[slot] else panic("no pattern looks inside a type variable")
 
   // A fold has a line for its name, its subject and each handler, and indents by four spaces.
   room.spend((2 + subject.constructors.size) * 4 * depth)
@@ -411,7 +429,8 @@ fn split_rows(
       }
     }
 
-    branches.push(branch_for(schema, edit rows, types, slot, constructor, depth, edit room))
+    fields = instances(constructor.fields, arguments)
+    branches.push(branch_for(schema, edit rows, types, slot, constructor, fields, depth, edit room))
   }
 
   Split { slot, subject, branches }
@@ -420,16 +439,18 @@ fn split_rows(
 fn branch_for(
   schema: Schema,
   edit rows: List<Row>,
-  types: [TypeId],
+  types: [Type],
   slot: Slot,
   constructor: ConstructorId,
+  field_types: [Type],
   depth: Size,
   edit room: Room,
 ) -> Branch {
   proved require all_fit(rows, types.size)
   proved require schema.constructors.get(Int(constructor)) is some(each)
-    and types.get(slot) == each.owner
-  spec field_types = schema.constructors[constructor].fields
+    and types.get(slot) is some(:applied(head, arguments))
+    and head == each.owner
+    and field_types == all_substituted(each.fields, arguments)
   claim if succeeds { branch_follows(result, old rows, types.size, slot) }
   claim if succeeds {
     result.constructor == constructor
@@ -469,7 +490,7 @@ fn branch_for(
   decision = decide_rows(
     schema,
     remaining,
-    types + constructor.fields,
+    types + field_types,
     depth,
     edit room,
   ) catch Uncovered(inner) {

@@ -1,10 +1,11 @@
 // The language of the trusted core. It has no patterns and no recursion but that of its folds.
 import ./families { Position }
 import ./numerals { Numeral }
-import ./schema { ConstructorId, FamilyId, TypeId }
+import ./schema { ConstructorId, FamilyId }
+import ./types { Type }
 
-pub type Type = tree(TypeId) | function(List<TypeId>, TypeId) | record(List<EntryType>)
-pub data EntryType { label: Text, held: Type }
+pub type TermType = tree(Type) | function(List<Type>, Type) | record(List<EntryType>)
+pub data EntryType { label: Text, held: TermType }
 
 // Counts the variables in scope from the outermost, so a term means the same under more binders.
 // The names at binders are only for printing.
@@ -22,16 +23,16 @@ pub type Term =
   | select(Frozen<Term>, Text)
   | fold(Frozen<Fold>, subject: Frozen<Term>)
 
-pub data Parameter { name: Text, held: TypeId }
+pub data Parameter { name: Text, held: Type }
 pub data Entry { label: Text, term: Term }
 
 // Has a result type for each type in the family, and a handler for each kind of node.
-pub data Fold { family: FamilyId, over: Position, results: List<Type>, handlers: List<Handler> }
+pub data Fold { family: FamilyId, over: Position, results: List<TermType>, handlers: List<Handler> }
 
 // Binds a node's fields, and then the results for its children.
 pub data Handler { names: List<Text>, body: Term }
 
-pub data Definition { name: Text, parameters: List<Parameter>, result: TypeId, body: Term }
+pub data Definition { name: Text, parameters: List<Parameter>, result: Type, body: Term }
 
 pub fn Fold.applied_to(take self, take subject: Term) -> Term {
   :fold(Frozen.of(self), Frozen.of(subject))

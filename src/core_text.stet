@@ -6,7 +6,7 @@ import ./schema { Schema }
 
 pub fn of(schema: Schema, library: Library, definition: Definition) -> Text {
   types = definition.parameters.map(parameter => parameter.held) + [definition.result]
-  signature = "{definition.name} : {types.map(id => id.name).join(" -> ")}"
+  signature = "{definition.name} : {types.map(each => each.written(schema, [])).join(" -> ")}"
   var printer = Printer { schema, library, text: "{signature}\n{definition.name} =" }
   printer.body(names_of(definition.parameters), definition.body)
   printer.text

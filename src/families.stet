@@ -1,19 +1,20 @@
 // What the folds and principles of some mutually defined types have in common.
 import ./notation { handler_name }
 import ./schema { Constructor, ConstructorId, DataType, TypeId }
+import ./types { Type, all_substituted }
 
 // Says which of a family's types is meant.
 pub type Position = Size
 
 // The folds of `types` share one list of handlers, which has one for each of `kinds`, in order.
-pub data Family { types: List<TypeId>, kinds: List<Kind> = [] }
+pub data Family { declared: List<TypeId>, types: List<Type>, kinds: List<Kind> = [] }
 
 // A kind of node, which is a constructor of one of a family's types.
 pub data Kind {
   owner: Position,
   constructor: ConstructorId,
   alternative: Size,  // the constructor's position in its declaration
-  fields: List<TypeId>,
+  fields: List<Type>,
   children: List<Child>,
   handler_name: Text,
 }
@@ -21,11 +22,15 @@ pub data Kind {
 // A field whose type is in the family. A fold gives a result for it, and induction a hypothesis.
 pub data Child { field: Size, position: Position }
 
+pub spec fn Family.has_type_at(self, position: Position, id: TypeId) -> Bool {
+  @types.get(position) is some(:applied(head, _)) and head == id
+}
+
 // Whether a family has one kind for each constructor of each of its types, and no other.
 pub spec fn Family.is_whole(self, all: [Constructor]) -> Bool {
-  (every position, owner in @types {
+  (every position: Position {
     every id: ConstructorId {
-      if all.get(Int(id)) is some(constructor) and constructor.owner == owner {
+      if all.get(Int(id)) is some(constructor) and @has_type_at(position, constructor.owner) {
         any kind in @kinds { kind.owner == position and kind.constructor == id }
       }
     }
@@ -38,23 +43,24 @@ pub spec fn Family.is_whole(self, all: [Constructor]) -> Bool {
 }
 
 // Whether a kind has its constructor's fields, and its children are those that have these types.
-pub spec fn Kind.is_of(self, types: [TypeId], all: [Constructor]) -> Bool {
+pub spec fn Kind.is_of(self, members: [Type], all: [Constructor]) -> Bool {
   constructor = all.get(Int(@constructor)) else return false
-  types.get(@owner) == constructor.owner
-    and @fields == constructor.fields
+  some(:applied(head, arguments)) = members.get(@owner) else return false
+  head == constructor.owner
+    and @fields == all_substituted(constructor.fields, arguments)
     and (every at, field in @fields {
-      (any child in @children { child.field == at }) == types.has(field)
+      (any child in @children { child.field == at }) == members.has(field)
     })
     and every child in @children {
-      @fields.get(child.field) is some(field) and types.get(child.position) == field
+      @fields.get(child.field) is some(field) and members.get(child.position) == field
     }
 }
 
-pub fn Family.new(types: [TypeId], all: [DataType], constructors: [Constructor]) -> Family {
-  claim result.types == types and result.is_whole(constructors)
+pub fn Family.new(declared: [TypeId], all: [DataType], constructors: [Constructor]) -> Family {
+  claim result.declared == declared and result.is_whole(constructors)
 
-  var family = Family { types }
-  for owner, id in types {
+  var family = Family { declared, types: declared.map(id => types.plain(id)) }
+  for owner, id in declared {
     for alternative, constructor in all[Int(id)].constructors {
       Constructor { name, fields, .. } = constructors[Int(constructor)]
       family.kinds.push(Kind {
@@ -62,7 +68,7 @@ pub fn Family.new(types: [TypeId], all: [DataType], constructors: [Constructor])
         constructor,
         alternative,
         fields,
-        children: children_among(fields, types),
+        children: children_among(fields, family.types),
         handler_name: handler_name(name),
       })
     }
@@ -71,10 +77,10 @@ pub fn Family.new(types: [TypeId], all: [DataType], constructors: [Constructor])
   family
 }
 
-fn children_among(fields: [TypeId], types: [TypeId]) -> List<Child> {
+fn children_among(fields: [Type], members: [Type]) -> List<Child> {
   var children = List<Child>()
   for field, held in fields {
-    if types.find(held) is some(position) { children.push(Child { field, position }) }
+    if members.find(held) is some(position) { children.push(Child { field, position }) }
   }
 
   children

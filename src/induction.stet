@@ -3,6 +3,7 @@
 import ./families { Family, Kind, Position }
 import ./meaning { Tree, has_type }
 import ./schema { ConstructorId, Schema }
+import ./types { all_substituted }
 
 // Asks for the property of a kind of node, given these hypotheses about its fields.
 pub data Case { kind: Kind, hypotheses: List<Hypothesis> }
@@ -16,7 +17,7 @@ spec fn has_each_case(schema: Schema, family: Family, all: [Case]) -> Bool {
     every id: ConstructorId {
       (any case in all { case.kind.owner == position and case.kind.constructor == id })
         == (schema.constructors.get(Int(id)) is some(constructor)
-          and family.types.get(position) == constructor.owner)
+          and family.has_type_at(position, constructor.owner))
     }
   })
     and every j, case in all {
@@ -29,7 +30,8 @@ spec fn has_each_case(schema: Schema, family: Family, all: [Case]) -> Bool {
 // Whether a case assumes the property of each child, as that child's type has it, and nothing else.
 spec fn assumes_children(schema: Schema, family: Family, case: Case) -> Bool {
   constructor = schema.constructors.get(Int(case.kind.constructor)) else return false
-  fields = constructor.fields
+  some(:applied(_, arguments)) = family.types.get(case.kind.owner) else return false
+  fields = all_substituted(constructor.fields, arguments)
   case.kind.fields == fields
     and (every at, field in fields {
       (any each in case.hypotheses { each.field == at }) == family.types.has(field)

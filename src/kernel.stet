@@ -1,7 +1,8 @@
 // Stands in for the trusted core: it admits a definition only if that is well typed and calls only
 // earlier ones. Such a definition always finishes, however it was made.
-import ./core { Definition, EntryType, Fold, Parameter, Term, Type, avoids }
-import ./schema { Schema, TypeId }
+import ./core { Definition, EntryType, Fold, Parameter, Term, TermType, avoids }
+import ./schema { Schema }
+import ./types { Type }
 
 pub type Rejection = redefined | unknown_function | unknown_variable | wrong_type | wrong_handlers
 
@@ -26,15 +27,15 @@ pub fn Library.admit(edit self, schema: Schema, take definition: Definition) {
   @definitions.put(copy definition.name, definition)
 }
 
-fn Library.type_of(self, schema: Schema, term: Term, scope: [Type]) -> Type {
+fn Library.type_of(self, schema: Schema, term: Term, scope: [TermType]) -> TermType {
   claim if succeeds { @defines_all_in(term) }
 
   match term {
     :variable(level) => scope.get(level) else fail Rejection.unknown_variable
-    :numeral(numeral) => :tree(numeral.naturals.zero.owner)
+    :numeral(numeral) => :tree(types.plain(numeral.naturals.zero.owner))
     :node(constructor, fields) => {
       @check_arguments(schema, fields, constructor.fields, scope)
-      :tree(constructor.owner)
+      :tree(types.plain(constructor.owner))
     }
     :call(name, arguments) => {
       callee = @definitions.get(name) else fail Rejection.unknown_function
@@ -69,7 +70,7 @@ fn Library.type_of(self, schema: Schema, term: Term, scope: [Type]) -> Type {
   }
 }
 
-fn Library.check_arguments(self, schema: Schema, terms: [Term], wanted: [TypeId], scope: [Type]) {
+fn Library.check_arguments(self, schema: Schema, terms: [Term], wanted: [Type], scope: [TermType]) {
   claim if succeeds {
     every term in terms { @defines_all_in(term) }
   }
@@ -80,7 +81,7 @@ fn Library.check_arguments(self, schema: Schema, terms: [Term], wanted: [TypeId]
   }
 }
 
-fn Library.check_handlers(self, schema: Schema, fold: Fold, scope: [Type]) {
+fn Library.check_handlers(self, schema: Schema, fold: Fold, scope: [TermType]) {
   claim if succeeds {
     every handler in fold.handlers { @defines_all_in(handler.body) }
   }
@@ -92,7 +93,7 @@ fn Library.check_handlers(self, schema: Schema, fold: Fold, scope: [Type]) {
 
   for at, handler in fold.handlers {
     kind = family.kinds[at]
-    bound = kind.fields.map(field => Type.tree(field))
+    bound = kind.fields.map(field => TermType.tree(field))
       + kind.children.map(child => fold.results[child.position])
 
     if handler.names.size != bound.size { fail Rejection.wrong_handlers }
@@ -101,4 +102,6 @@ fn Library.check_handlers(self, schema: Schema, fold: Fold, scope: [Type]) {
   }
 }
 
-fn types_of(parameters: [Parameter]) -> List<Type> { parameters.map(each => Type.tree(each.held)) }
+fn types_of(parameters: [Parameter]) -> List<TermType> {
+  parameters.map(each => TermType.tree(each.held))
+}

@@ -1,8 +1,8 @@
 import ./core { Handler }
-import ./schema { ConstructorId, FamilyId }
+import ./schema { ConstructorId, FamilyId, TypeId }
 import ./syntax
 
-const nat = TypeId(0)
+fn nat() -> Type { types.plain(TypeId(0)) }
 
 fn node(id: Size, take fields: List<Term>) -> Term { :node(ConstructorId(id), Frozen.of(fields)) }
 fn zero() -> Term { node(0, []) }
@@ -20,15 +20,15 @@ fn offer(definitions: [(Str, Term)]) -> Size {
 
   var library = Library()
   for (name, body) in definitions {
-    parameters: List<Parameter> = [Parameter { name: "n", held: nat }]
-    library.admit(schema, Definition { name, parameters, result: nat, body })
+    parameters: List<Parameter> = [Parameter { name: "n", held: nat() }]
+    library.admit(schema, Definition { name, parameters, result: nat(), body })
   }
 
   library.definitions.size
 }
 
 fn fold_with(handlers: [Handler], subject: Term = Term.variable(0)) -> Term {
-  Fold { family: FamilyId(0), over: 0, results: [:tree(nat)], handlers }.applied_to(subject)
+  Fold { family: FamilyId(0), over: 0, results: [:tree(nat())], handlers }.applied_to(subject)
 }
 
 fn on_zero(body: Term) -> Handler { Handler { names: [], body } }
@@ -56,7 +56,7 @@ test "an ill-typed term is rejected" {
     node(1, []),
     node(1, [unit()]),
     apply(:variable(0), :variable(0)),
-    apply(:lambda([Parameter { name: "m", held: nat }], Frozen.of(zero())), unit()),
+    apply(:lambda([Parameter { name: "m", held: nat() }], Frozen.of(zero())), unit()),
     :select(Frozen.of(:record(Frozen.of([]))), "f"),
     :select(Frozen.of(zero()), "f"),
     fold_with([on_zero(zero()), on_successor(unit())]),

@@ -1,20 +1,23 @@
 // What patterns and expressions mean. Only claims use this module.
 import ./numerals { Numeral }
 import ./program { Expression, Function, FunctionId, Pattern, Program }
-import ./schema { ConstructorId, Schema, TypeId }
+import ./schema { ConstructorId, Schema }
+import ./types { Type, substituted }
 
 pub spec data Tree { constructor: ConstructorId, fields: List<Tree> }
 
-pub spec fn has_type(schema: Schema, tree: Tree, wanted: TypeId) -> Bool {
+// A type variable could be anything, so every tree has it as a type.
+pub spec fn has_type(schema: Schema, tree: Tree, wanted: Type) -> Bool {
+  :applied(id, arguments) = wanted else return true
   constructor = schema.constructors.get(Int(tree.constructor)) else return false
-  constructor.owner == wanted
+  constructor.owner == id
     and tree.fields.size == constructor.fields.size
     and every at in 0..tree.fields.size {
-      has_type(schema, tree.fields[at], constructor.fields[at])
+      has_type(schema, tree.fields[at], substituted(constructor.fields[at], arguments))
     }
 }
 
-pub spec fn have_types(schema: Schema, trees: [Tree], wanted: [TypeId]) -> Bool {
+pub spec fn have_types(schema: Schema, trees: [Tree], wanted: [Type]) -> Bool {
   trees.size == wanted.size
     and every at in 0..trees.size { has_type(schema, trees[at], wanted[at]) }
 }

@@ -3,7 +3,7 @@ import ./families { Family, Position }
 import ./schema { Schema }
 
 pub fn fold_name(schema: Schema, family: Family, position: Position) -> Text {
-  "{family.types[position].name}.fold"
+  "{family.declared[position].name}.fold"
 }
 
 pub fn handler_name(constructor_name: Str) -> Text { "on_{constructor_name}" }

@@ -1,5 +1,6 @@
 // A number is short for a tree of the user's type `Nat`, as 2 is for `Succ (Succ Zero)`.
 import ./schema { ConstructorId, Schema }
+import ./types
 import ./typing { are_naturals }
 
 pub type Count = Int where it >= 0
@@ -18,7 +19,7 @@ pub fn naturals_of(schema: Schema) -> Naturals? {
   nat = try schema.find_type("Nat")
   if nat.constructors.size != 2 { return none }
   zero = try nat.constructors.first_where(id => id.fields.is_empty())
-  successor = try nat.constructors.first_where(id => id.fields == [nat])
+  successor = try nat.constructors.first_where(id => id.fields == [types.plain(nat)])
   Naturals { zero, successor }
 }
 

@@ -3,12 +3,13 @@ import ./families { Family, Kind, Position }
 import ./induction { Case }
 import ./notation { applied, as_argument, fold_name, fresh, indented }
 import ./schema { Schema, TypeId }
+import ./types { Type }
 
 pub fn sections(schema: Schema, family: Family) -> List<Text> {
   proved require schema.families.has(family)
 
   writer = Writer { schema, family }
-  declarations: List<Text> = [family.types.map(id => writer.declaration(id)).join("\n")]
+  declarations: List<Text> = [family.declared.map(id => writer.declaration(id)).join("\n")]
   handlers = family.kinds.map(kind => writer.handler_type(kind))
   cases = induction.cases(schema, family).map(case => writer.induction_case(case))
   declarations
@@ -20,7 +21,7 @@ type Writer { schema: read Schema, family: read Family }
 
 fn Writer.declaration(self, id: TypeId) -> Text {
   alternatives = id.constructors.map(constructor => {
-    applied(constructor.name, constructor.fields.map(field => field.name))
+    applied(constructor.name, constructor.fields.map(field => as_argument(@written(field))))
   })
 
   "data {id.name} = {alternatives.join(" | ")}"
@@ -43,7 +44,7 @@ fn Writer.fold(self, position: Position, handlers: [Text]) -> Text {
 }
 
 fn Writer.handler_type(self, kind: Kind) -> Text {
-  var parts = kind.fields.map(field => "{field.name}")
+  var parts = kind.fields.map(field => @written(field))
   for child in kind.children { parts.push(@result_type(child.position)) }
   parts.push(@result_type(kind.owner))
   "({kind.handler_name} : {parts.join(" -> ")})"
@@ -63,7 +64,7 @@ fn Writer.fold_call(self, position: Position, subject: Str) -> Text {
 
 fn Writer.principle(self, position: Position, cases: [Text]) -> Text {
   statement(
-    "{@type_at(position)}.induction",
+    "{@family.declared[position].name}.induction",
     List.filled_by(@family.types.size, each => "({@property(each)} : {@type_at(each)} -> Prop)"),
     cases,
     "forall (x : {@type_at(position)}), {@property(position)} x",
@@ -76,7 +77,7 @@ fn Writer.induction_case(self, case: Case) -> Text {
   goal = "{@property(kind.owner)} {as_argument(applied(kind.constructor.name, fields))}"
   if fields.is_empty() { return goal }
 
-  binders = List.filled_by(fields.size, at => "({fields[at]} : {kind.fields[at].name})")
+  binders = List.filled_by(fields.size, at => "({fields[at]} : {@written(kind.fields[at])})")
   hypotheses = case.hypotheses.map(each => "{@property(each.property)} {fields[each.field]} -> ")
   "(forall {binders.join(" ")}, {hypotheses.join("")}{goal})"
 }
@@ -88,7 +89,9 @@ fn statement(name: Str, binders: [Text], premises: [Text], conclusion: Str) -> T
 
 fn field_names(kind: Kind) -> List<Text> { List.filled_by(kind.fields.size, at => "x{at + 1}") }
 
-fn Writer.type_at(self, position: Position) -> Text { @family.types[position].name }
+fn Writer.written(self, held: Type) -> Text { held.written(@schema, []) }
+
+fn Writer.type_at(self, position: Position) -> Text { @written(@family.types[position]) }
 
 fn Writer.result_type(self, position: Position) -> Text { @variable_for("R", position) }
 

@@ -1,7 +1,8 @@
 // A program whose names have been resolved and whose types have been checked.
 import ./numerals { Numeral }
-import ./schema { ConstructorId, Schema, TypeId }
+import ./schema { ConstructorId, Schema }
 import ./source { Offset }
+import ./types { Type }
 
 pub type FunctionId = index of Program.functions
 
@@ -23,8 +24,8 @@ pub data Example { expression: Expression, at: Offset }
 
 pub data Function {
   name: Text,
-  parameters: List<TypeId>,
-  result: TypeId,
+  parameters: List<Type>,
+  result: Type,
   equations: List<Equation> = [],
   at: Offset,
 }

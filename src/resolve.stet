@@ -3,9 +3,10 @@ import ./numerals { Naturals, Numeral, naturals_of }
 import ./program {
   Call, Equation, Example, Expression, Function, FunctionId, Pattern, Program, Variable,
 }
-import ./schema { ConstructorId, Schema, TypeId }
+import ./schema { ConstructorId, Schema }
 import ./source { Offset, problem }
 import ./syntax { Phrase }
+import ./types { Type }
 import ./typing {
   are_numbered, equation_fits, expression_fits, is_numbered, is_well_typed, pattern_fits,
   patterns_fit, signatures_of, total_variables, variable_count,
@@ -38,14 +39,16 @@ spec fn is_number(schema: Schema, pattern: Pattern) -> Bool {
     and (every first: Size { is_numbered(pattern, first) })
     and naturals_of(schema) is some(naturals)
     and schema.constructors.get(Int(naturals.zero)) is some(zero)
-    and every variables: [TypeId] { pattern_fits(schema, pattern, zero.owner, variables) }
+    and every variables: [Type] {
+      pattern_fits(schema, pattern, :applied(zero.owner, Frozen.of([])), variables)
+    }
 }
 
 // The variables of one equation, with their types.
-type Scope = Map<Text, (Variable, TypeId)>
+type Scope = Map<Text, (Variable, Type)>
 
 // Whether `variables` has the type of each variable in a scope, at its position.
-spec fn has_types_of(variables: [TypeId], scope: Scope) -> Bool {
+spec fn has_types_of(variables: [Type], scope: Scope) -> Bool {
   every _, entry in scope { variables.get(entry.0.position) == entry.1 }
 }
 
@@ -53,7 +56,7 @@ spec fn is_in_order(scope: Scope) -> Bool {
   every at, entry in scope.entry_list() { entry.value.0.position == at }
 }
 
-spec fn Resolver.fits(self, expression: Expression, wanted: TypeId, variables: [TypeId]) -> Bool {
+spec fn Resolver.fits(self, expression: Expression, wanted: Type, variables: [Type]) -> Bool {
   expression_fits(@program.schema, signatures_of(@program.functions), expression, wanted, variables)
 }
 
@@ -66,8 +69,9 @@ fn Resolver.add_function(edit self, signature: syntax.Signature) {
     fail problem(name.at, "`{name.text}` already has a signature")
   }
 
-  parameters = signature.parameters.map(parameter => @program.schema.type_named(parameter))
-  result_type = @program.schema.type_named(signature.result)
+  parameters =
+    signature.parameters.map(parameter => types.plain(@program.schema.type_named(parameter)))
+  result_type = types.plain(@program.schema.type_named(signature.result))
   @function_ids[name.text] = FunctionId(@program.functions.size)
   @program.functions.push(Function {
     name: name.text,
@@ -99,35 +103,35 @@ fn Resolver.add_example(edit self, phrase: Phrase) {
 fn Resolver.patterns(
   edit self,
   phrases: [Phrase],
-  types: [TypeId],
+  wanted: [Type],
   edit scope: Scope,
 ) -> List<Pattern> {
-  proved require is_in_order(scope) and phrases.size == types.size
+  proved require is_in_order(scope) and phrases.size == wanted.size
   claim if succeeds {
     is_in_order(scope)
       and scope.size == old scope.size + total_variables(result)
       and are_numbered(result, old scope.size)
-      and every variables: [TypeId] {
+      and every variables: [Type] {
         if has_types_of(variables, scope) {
           has_types_of(variables, old scope)
-            and patterns_fit(@program.schema, result, types, variables)
+            and patterns_fit(@program.schema, result, wanted, variables)
         }
       }
   }
 
   var patterns = List<Pattern>()
-  for at, phrase in phrases { patterns.push(@pattern(phrase, types[at], edit scope)) }
+  for at, phrase in phrases { patterns.push(@pattern(phrase, wanted[at], edit scope)) }
 
   patterns
 }
 
-fn Resolver.pattern(edit self, phrase: Phrase, wanted: TypeId, edit scope: Scope) -> Pattern {
+fn Resolver.pattern(edit self, phrase: Phrase, wanted: Type, edit scope: Scope) -> Pattern {
   proved require is_in_order(scope)
   claim if succeeds {
     is_in_order(scope)
       and scope.size == old scope.size + variable_count(result)
       and is_numbered(result, old scope.size)
-      and every variables: [TypeId] {
+      and every variables: [Type] {
         if has_types_of(variables, scope) {
           has_types_of(variables, old scope)
             and pattern_fits(@program.schema, result, wanted, variables)
@@ -180,8 +184,8 @@ fn Resolver.numeral_pattern(edit self, numeral: Numeral) -> Pattern {
 }
 
 // `wanted` is none where any type will do.
-fn Resolver.expression(self, phrase: Phrase, wanted: TypeId?, scope: Scope) -> Expression {
-  claim every variables: [TypeId] {
+fn Resolver.expression(self, phrase: Phrase, wanted: Type?, scope: Scope) -> Expression {
+  claim every variables: [Type] {
     if succeeds and wanted is some(expected) and has_types_of(variables, scope) {
       @fits(result, expected, variables)
     }
@@ -203,24 +207,19 @@ fn Resolver.expression(self, phrase: Phrase, wanted: TypeId?, scope: Scope) -> E
   }
 }
 
-fn Resolver.expressions(
-  self,
-  phrases: [Phrase],
-  types: [TypeId],
-  scope: Scope,
-) -> List<Expression> {
+fn Resolver.expressions(self, phrases: [Phrase], wanted: [Type], scope: Scope) -> List<Expression> {
   claim if succeeds { result.size == phrases.size }
-  claim every variables: [TypeId] {
+  claim every variables: [Type] {
     if succeeds and has_types_of(variables, scope) {
-      every at, each in result { at < types.size and @fits(each, types[at], variables) }
+      every at, each in result { at < wanted.size and @fits(each, wanted[at], variables) }
     }
   }
 
-  List.filled_by(phrases.size, at => @expression(phrases[at], types[at], scope))
+  List.filled_by(phrases.size, at => @expression(phrases[at], wanted[at], scope))
 }
 
-fn Resolver.call(self, name: Str, phrase: Phrase, wanted: TypeId?, scope: Scope) -> Call {
-  claim every variables: [TypeId] {
+fn Resolver.call(self, name: Str, phrase: Phrase, wanted: Type?, scope: Scope) -> Call {
+  claim every variables: [Type] {
     if succeeds and wanted is some(expected) and has_types_of(variables, scope) {
       @fits(:call(result), expected, variables)
     }
@@ -238,26 +237,29 @@ fn Resolver.call(self, name: Str, phrase: Phrase, wanted: TypeId?, scope: Scope)
   }
 }
 
-fn Resolver.constructor(self, name: Str, phrase: Phrase, wanted: TypeId?) -> ConstructorId {
+fn Resolver.constructor(self, name: Str, phrase: Phrase, wanted: Type?) -> ConstructorId {
   id = @program.schema.find_constructor(name)
     else fail problem(phrase.at, "there's no constructor `{name}`")
 
   check_arity(name, phrase.at, id.fields.size, phrase.arguments.size)
-  @check_type(phrase.at, wanted, id.owner)
+  @check_type(phrase.at, wanted, types.plain(id.owner))
   id
 }
 
-fn Resolver.numeral(self, count: Int, at: Offset, wanted: TypeId?) -> Numeral {
+fn Resolver.numeral(self, count: Int, at: Offset, wanted: Type?) -> Numeral {
   naturals = naturals_of(@program.schema)
     else fail problem(at, "a number needs a type like `data Nat = Zero | Succ Nat`")
 
-  @check_type(at, wanted, naturals.zero.owner)
+  @check_type(at, wanted, types.plain(naturals.zero.owner))
   Numeral { count, naturals }
 }
 
-fn Resolver.check_type(self, at: Offset, wanted: TypeId?, found: TypeId) {
+fn Resolver.check_type(self, at: Offset, wanted: Type?, found: Type) {
   if wanted is some(expected) and expected != found {
-    fail problem(at, "expected the type `{expected.name}`, but this has the type `{found.name}`")
+    fail problem(
+      at,
+      "expected the type `{expected.written(@program.schema, [])}`, but this has the type `{found.written(@program.schema, [])}`",
+    )
   }
 }
 

@@ -3,13 +3,14 @@ import ./components { Components, Edge }
 import ./families { Family, Position }
 import ./source { problem }
 import ./syntax { DataDeclaration, Name }
+import ./types { Type }
 
 pub type TypeId = index of Schema.types
 pub type ConstructorId = index of Schema.constructors
 pub type FamilyId = index of Schema.families
 
 pub data DataType { name: Text, constructors: List<ConstructorId> = [] }
-pub data Constructor { name: Text, owner: TypeId, fields: List<TypeId> }
+pub data Constructor { name: Text, owner: TypeId, fields: List<Type> }
 
 pub type Schema {
   pub readonly types: List<DataType> = [],
@@ -38,10 +39,11 @@ spec fn lists_constructors(types: [DataType], constructors: [Constructor]) -> Bo
 spec fn lists_families(families: [Family], positions: [Size], constructors: [Constructor]) -> Bool {
   opaque
   (every node, at in positions {
-    at < families.size and any id in families[at].types { Int(id) == node }
+    at < families.size and any id in families[at].declared { Int(id) == node }
   })
     and every at, family in families {
-      (every id in family.types { positions.get(Int(id)) == at }) and family.is_whole(constructors)
+      (every id in family.declared { positions.get(Int(id)) == at })
+        and family.is_whole(constructors)
     }
 }
 
@@ -56,9 +58,13 @@ spec fn are_distinct(ids: [ConstructorId]) -> Bool {
 spec fn Schema.has_families_in_order(self) -> Bool {
   every constructor in @constructors {
     every field in constructor.fields {
-      @family_positions.get(Int(field)) is some(inner)
-        and @family_positions.get(Int(constructor.owner)) is some(outer)
-        and inner <= outer
+      every id: TypeId {
+        if field.mentions(id) {
+          @family_positions.get(Int(id)) is some(inner)
+            and @family_positions.get(Int(constructor.owner)) is some(outer)
+            and inner <= outer
+        }
+      }
     }
   }
 }
@@ -99,7 +105,7 @@ fn Schema.add_constructors(edit self, declaration: DataDeclaration) {
     }
 
     id = ConstructorId(@constructors.size)
-    fields = alternative.fields.map(field => @type_named(field))
+    fields = alternative.fields.map(field => types.plain(@type_named(field)))
     @constructors.push(Constructor { name: name.text, owner, fields })
     @constructor_ids[name.text] = id
     @types[owner].constructors.push(id)
@@ -111,7 +117,8 @@ fn Schema.find_families(edit self) {
   claim @has_families_in_order()
 
   contains = @constructors.flat_map(each => {
-    each.fields.map(field => Edge { from: Size(each.owner), to: Size(field) })
+    mentioned = each.fields.flat_map(field => field.mentioned())
+    mentioned.map(id => Edge { from: Size(each.owner), to: Size(id) })
   })
 
   found = Components(@types.size, contains)
@@ -136,10 +143,10 @@ pub fn Schema.type_named(self, name: Name) -> TypeId {
 
 // Where a type's own fold is: in which family, and for which of that family's types.
 pub fn Schema.home_of(self, id: TypeId) -> (FamilyId, Position) {
-  claim @families.get(Int(result.0)) is some(family) and family.types.get(result.1) == id
+  claim @families.get(Int(result.0)) is some(family) and family.has_type_at(result.1, id)
 
   family = FamilyId(@family_positions[Int(id)])
-  (family, family.types.find(id) else panic("a type is in its own family"))
+  (family, family.declared.find(id) else panic("a type is in its own family"))
 }
 
 pub spec fn Schema.family(self, id: FamilyId) -> Family? {

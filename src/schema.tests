@@ -1,6 +1,8 @@
 fn families(text: Str) -> Text {
   schema = Schema(syntax.parse(text).types) catch e { return e.message }
-  schema.families.map(family => family.types.map(id => schema.types[id].name).join("+")).join(" ")
+  schema.families
+    .map(family => family.declared.map(id => schema.types[id].name).join("+"))
+    .join(" ")
 }
 
 test families {

@@ -81,8 +81,10 @@ fn Counter.add_line(edit self, indent: Size, bytes: Size) { @add("\n".size + 2 *
 
 fn Counter.heading(edit self) {
   id = @function
-  @add("{id.name} : {id.result.name}\n{id.name} =".size)
-  for parameter in id.parameters { @add(parameter.name.size + " -> ".size) }
+  @add("{id.name} : {id.result.written(@ruler.program.schema, [])}\n{id.name} =".size)
+  for parameter in id.parameters {
+    @add(parameter.written(@ruler.program.schema, []).size + " -> ".size)
+  }
 }
 
 // Counts a `fun`, and puts its variables in scope.

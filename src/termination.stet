@@ -13,7 +13,8 @@ import ./meaning {
 import ./numerals { Numeral }
 import ./parts { a_field_has_its_value, is_field }
 import ./program { Call, Expression, FunctionId, Pattern, Program }
-import ./schema { Schema, TypeId }
+import ./schema { Schema }
+import ./types { Type, all_substituted }
 import ./typing {
   are_naturals, are_numbered, expression_fits, is_well_typed, patterns_fit, signatures_of,
   total_variables,
@@ -161,7 +162,7 @@ proof fn an_equation_finishes(program: Program, id: FunctionId, arguments: [Tree
 
   claim finishes(program, id, arguments)
 
-  prove every types: [TypeId] {
+  prove every types: [Type] {
     if types.size == total_variables(equation.patterns)
         and patterns_fit(program.schema, equation.patterns, function.parameters, types)
         and expression_fits(
@@ -200,9 +201,9 @@ proof fn variables_have_types(
   schema: Schema,
   patterns: [Pattern],
   trees: [Tree],
-  wanted: [TypeId],
+  wanted: [Type],
   first: Int,
-  types: [TypeId],
+  types: [Type],
 ) {
   require are_numbered(patterns, first), patterns_fit(schema, patterns, wanted, types)
   require all_match(patterns, trees), have_types(schema, trees, wanted)
@@ -216,12 +217,13 @@ proof fn variables_have_types(
   last = patterns.size - 1
   variables_have_types(schema, patterns[..last], trees[..last], wanted[..last], first, types)
   :node(constructor, fields) = patterns[last] else return
+  :applied(_, arguments) = wanted[last] else return
   next = first + total_variables(patterns[..last])
   variables_have_types(
     schema,
     fields,
     trees[last].fields,
-    schema.constructors[constructor].fields,
+    all_substituted(schema.constructors[constructor].fields, arguments),
     next,
     types,
   )
@@ -244,7 +246,7 @@ spec fn has_value(
   program: Program,
   expression: Expression,
   variables: [Tree],
-  wanted: TypeId,
+  wanted: Type,
 ) -> Bool {
   any outcome: Outcome {
     settles(program, expression, variables, outcome)
@@ -256,7 +258,7 @@ spec fn all_settle(
   program: Program,
   expressions: [Expression],
   variables: [Tree],
-  wanted: [TypeId],
+  wanted: [Type],
   outcomes: Outcomes,
 ) -> Bool {
   have_types(program.schema, outcomes.values, wanted) and every limit: Limit {
@@ -270,7 +272,7 @@ proof fn operands_have_values(
   program: Program,
   expressions: [Expression],
   variables: [Tree],
-  wanted: [TypeId],
+  wanted: [Type],
 ) {
   require expressions.size == wanted.size
   require every at, each in expressions { has_value(program, each, variables, wanted[at]) }
@@ -299,8 +301,8 @@ proof fn an_expression_has_a_value(
   program: Program,
   expression: Expression,
   variables: [Tree],
-  wanted: TypeId,
-  types: [TypeId],
+  wanted: Type,
+  types: [Type],
 ) {
   require expression_fits(
     program.schema,
@@ -321,8 +323,8 @@ proof fn an_expression_has_a_value(
   } else if expression is :numeral(numeral) {
     a_numeral_has_its_type(program.schema, numeral, wanted)
     prove settles(program, expression, variables, Outcome { value: tree_of(numeral), depth: 0 })
-  } else if expression is :node(constructor, fields) {
-    field_types = program.schema.constructors[constructor].fields
+  } else if expression is :node(constructor, fields) and wanted is :applied(_, arguments) {
+    field_types = all_substituted(program.schema.constructors[constructor].fields, arguments)
     prove every at, field in fields { has_value(program, field, variables, field_types[at]) } by {
       an_expression_has_a_value(program, field, variables, field_types[at], types)
     }
@@ -374,8 +376,8 @@ proof fn a_call_has_a_value(program: Program, call: Call, variables: [Tree], giv
   }
 }
 
-proof fn a_numeral_has_its_type(schema: Schema, numeral: Numeral, nat: TypeId) {
-  require are_naturals(schema, numeral.naturals, nat)
+proof fn a_numeral_has_its_type(schema: Schema, numeral: Numeral, nat: Type) {
+  require nat is :applied(id, []) and are_naturals(schema, numeral.naturals, id)
   decreases numeral.count
   claim has_type(schema, tree_of(numeral), nat)
 

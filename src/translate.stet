@@ -8,7 +8,9 @@ part translate_proof
 
 import ./acceptance { Member, Plan, are_sound, is_planned }
 import ./cases { Branch, Decision, Slot, Split }
-import ./core { Definition, Entry, EntryType, Fold, Handler, Level, Parameter, Term, Type, avoids }
+import ./core {
+  Definition, Entry, EntryType, Fold, Handler, Level, Parameter, Term, TermType, avoids,
+}
 import ./core_meaning {
   Core, Operand, Request, answer, answers, answers_are_each_ones, by_folds, child_results, folded,
   operands_of,
@@ -17,8 +19,8 @@ import ./families { Kind, Position }
 import ./groups { calls }
 import ./kernel { Library }
 import ./meaning {
-  Limit, Tree, all_match, bound_by, by_equations, first_equation, has_type, pattern_weight,
-  value_of, values_of,
+  Limit, Tree, all_match, bound_by, by_equations, first_equation, pattern_weight, value_of,
+  values_of,
 }
 import ./parts { a_field_has_its_value, find_direct_part, has_at, is_field }
 import ./program { Call, Equation, Expression, FunctionId, Pattern, Program, Variable }
@@ -203,11 +205,16 @@ fn Translator.members_on(self, subject: Position) -> List<Size> {
   positions
 }
 
-fn Translator.result_type(self, subject: Position) -> Type {
+fn Translator.result_type(self, subject: Position) -> TermType {
   entries = @members_on(subject).map(at => {
     id = @group[at].id
     others = carried(@group[at], id.parameters)
-    held = if others.is_empty() { Type.tree(id.result) } else { Type.function(others, id.result) }
+    held = if others.is_empty() {
+      TermType.tree(id.result)
+    } else {
+      TermType.function(others, id.result)
+    }
+
     EntryType { label: id.name, held }
   })
 
@@ -315,7 +322,7 @@ fn Translator.case_fold(self, split: Split, scope: Scope) -> Term {
 
   (family, over) = @program.schema.home_of(split.subject)
   results = List.filled_by(family.types.size, position => {
-    if position == over { Type.tree(scope.function.result) } else { Type.record([]) }
+    if position == over { TermType.tree(scope.function.result) } else { TermType.record([]) }
   })
 
   var handlers = List<Handler>()

@@ -512,7 +512,7 @@ proof fn a_case_is_handled(
 proof fn a_split_is_followed(translator: Translator, scope: Scope, split: Split, fold: Fold) {
   require split.slot < scope.slots.size
   require translator.program.schema.family(fold.family) is some(family)
-    and family.types.get(fold.over) == split.subject
+    and family.has_type_at(fold.over, split.subject)
     and fold.handlers.size == family.kinds.size
     and every at, handler in fold.handlers {
       every run: Run {
@@ -644,7 +644,7 @@ proof fn a_visit_begins_a_run(
 
   claim translator.describes(scope, run)
 
-  prove has_type(translator.program.schema, node, member.split.subject)
+  prove cases.is_node_of(translator.program.schema, node, member.split.subject)
 }
 
 proof fn a_member_delivers(
@@ -704,7 +704,7 @@ spec fn Translator.handles(self, handler: Handler, kind: Kind, depth: Int) -> Bo
 // A visit is only due on a node of the member's own type, and the member's cases name its fields.
 proof fn what_is_due(translator: Translator, visit: Visit, member: Member, kind: Kind, depth: Int) {
   require translator.is_due(visit, member, kind, depth)
-  claim has_type(
+  claim cases.is_node_of(
     translator.program.schema,
     visit.arguments[member.split.slot],
     member.split.subject,

@@ -2,23 +2,30 @@
 import ./numerals { Naturals }
 import ./program { Equation, Expression, Function, Pattern, Program }
 import ./schema { Schema, TypeId }
+import ./types { Type, substituted }
 
 // `variables` has the type of the variable at each position.
 pub spec fn pattern_fits(
   schema: Schema,
   pattern: Pattern,
-  wanted: TypeId,
-  variables: [TypeId],
+  wanted: Type,
+  variables: [Type],
 ) -> Bool {
   match pattern {
     :wildcard => true
     :variable(variable) => variables.get(variable.position) == wanted
     :node(id, fields) => {
       constructor = schema.constructors.get(Int(id)) else return false
-      constructor.owner == wanted
+      :applied(owner, arguments) = wanted else return false
+      constructor.owner == owner
         and fields.size == constructor.fields.size
         and every at in 0..fields.size {
-          pattern_fits(schema, fields[at], constructor.fields[at], variables)
+          pattern_fits(
+            schema,
+            fields[at],
+            substituted(constructor.fields[at], arguments),
+            variables,
+          )
         }
     }
   }
@@ -27,8 +34,8 @@ pub spec fn pattern_fits(
 pub spec fn patterns_fit(
   schema: Schema,
   patterns: [Pattern],
-  wanted: [TypeId],
-  variables: [TypeId],
+  wanted: [Type],
+  variables: [Type],
 ) -> Bool {
   patterns.size == wanted.size
     and every at in 0..patterns.size { pattern_fits(schema, patterns[at], wanted[at], variables) }
@@ -65,7 +72,7 @@ pub spec fn are_numbered(patterns: [Pattern], first: Int) -> Bool {
   }
 }
 
-pub spec data Signature { parameters: List<TypeId>, result: TypeId }
+pub spec data Signature { parameters: List<Type>, result: Type }
 
 pub spec fn signatures_of(functions: [Function]) -> [Signature] {
   functions.map(each => Signature { parameters: each.parameters, result: each.result })
@@ -77,24 +84,32 @@ pub spec fn are_naturals(schema: Schema, naturals: Naturals, nat: TypeId) -> Boo
   zero.owner == nat
     and zero.fields.size == 0
     and successor.owner == nat
-    and successor.fields == [nat]
+    and successor.fields is [:applied(held, [])]
+    and held == nat
 }
 
 pub spec fn expression_fits(
   schema: Schema,
   signatures: [Signature],
   expression: Expression,
-  wanted: TypeId,
-  variables: [TypeId],
+  wanted: Type,
+  variables: [Type],
 ) -> Bool {
   match expression {
     :variable(variable) => variables.get(variable.position) == wanted
-    :numeral(numeral) => are_naturals(schema, numeral.naturals, wanted)
+    :numeral(numeral) => wanted is :applied(nat, []) and are_naturals(schema, numeral.naturals, nat)
     :node(id, fields) => schema.constructors.get(Int(id)) is some(constructor)
-      and constructor.owner == wanted
+      and wanted is :applied(owner, arguments)
+      and constructor.owner == owner
       and fields.size == constructor.fields.size
       and every at in 0..fields.size {
-        expression_fits(schema, signatures, fields[at], constructor.fields[at], variables)
+        expression_fits(
+          schema,
+          signatures,
+          fields[at],
+          substituted(constructor.fields[at], arguments),
+          variables,
+        )
       }
     :call(call) => signatures.get(Int(call.callee)) is some(callee)
       and callee.result == wanted
@@ -111,7 +126,7 @@ pub spec fn equation_fits(
   equation: Equation,
   own: Signature,
 ) -> Bool {
-  are_numbered(equation.patterns, 0) and any variables: [TypeId] {
+  are_numbered(equation.patterns, 0) and any variables: [Type] {
     variables.size == total_variables(equation.patterns)
       and patterns_fit(schema, equation.patterns, own.parameters, variables)
       and expression_fits(schema, signatures, equation.body, own.result, variables)
