@@ -1,0 +1,172 @@
+// Finds types for some unknowns, so that pairs of types that mention them become equal.
+//
+// An unknown is a type variable. A solution can be exponentially longer than the pairs, so it's
+// kept as a graph, and no part of it is compared twice.
+import ./schema { Schema, TypeId }
+import ./types { Type }
+
+// The arguments of a `known` type are all unknowns.
+type Cell = open | fixed | known(Type) | same_as(Size)
+
+pub type Unifier {
+  cells: List<Cell>,
+  undo: List<(Size, Cell)> = [],  // what the latest `unify` overwrote
+}
+
+// A node's arguments are earlier nodes. Unknowns that were made equal have the same node.
+pub data Solution { nodes: List<Node> = [], node_of: List<Size> = [] }
+pub type Node = variable(Size) | applied(TypeId, List<Size>)
+
+// The first `fixed` variables are a signature's, so each equals only itself.
+pub fn Unifier.new(fixed: Size) -> Unifier { Unifier { cells: List.filled(fixed, Cell.fixed) } }
+
+pub fn Unifier.fresh(edit self, count: Size) -> List<Type> {
+  claim result.size == count
+
+  @cells.grow_by(count, :open)
+  types.variables(@cells.size - count, count)
+}
+
+// Makes two types equal, or else changes nothing. It takes time in proportion to their lengths. It
+// lets a type contain itself, which `solution` finds, since looking each time would be quadratic.
+pub fn Unifier.unify(edit self, left: Type, right: Type) -> Bool {
+  if left == right { return true }
+  @undo.clear()
+  var pairs: List<(Type, Type)> = [(left, right)]
+  while pairs.pop() is some((one, other)) {
+    if @join(one, other, edit pairs) { continue }
+    while @undo.pop() is some((unknown, cell)) { @cells[unknown] = cell }
+    return false
+  }
+
+  true
+}
+
+// Makes the tops of two types equal, and adds what that asks of their arguments to `pairs`.
+fn Unifier.join(edit self, left: Type, right: Type, edit pairs: List<(Type, Type)>) -> Bool {
+  match (left, right) {
+    (:variable(one), :variable(other)) => @merge(@root(one), @root(other), edit pairs)
+    (:applied(_, _), :variable(_)) => @join(right, left, edit pairs)
+    (:variable(unknown), :applied(_, _)) => {
+      root = @root(unknown)
+      match @cells[root] {
+        :open => @set(root, @cell_for(right))
+        :known(held) => pairs.push((held, right))
+        :fixed | :same_as(_) => return false
+      }
+
+      true
+    }
+    (:applied(one, parts), :applied(other, others)) => {
+      if one != other { return false }
+      for at, part in parts { pairs.push((part, others[at])) }
+      true
+    }
+  }
+}
+
+fn Unifier.merge(edit self, one: Size, other: Size, edit pairs: List<(Type, Type)>) -> Bool {
+  if one == other { return true }
+  if @cells[other] is :open {
+    @set(other, :same_as(one))
+    return true
+  }
+
+  if @cells[one] is :known(left) and @cells[other] is :known(right) {
+    pairs.push((left, right))
+  } else if @cells[one] is not :open {
+    return false
+  }
+
+  @set(one, :same_as(other))
+  true
+}
+
+fn Unifier.cell_for(edit self, written: Type) -> Cell {
+  :applied(id, parts) = written else panic("a variable has its cell already")
+  var unknowns = copy parts.value
+  for edit part in unknowns {
+    if part is :variable(_) { continue }
+    cell = @cell_for(part)
+    part = :variable(@cells.size)
+    @cells.push(cell)
+  }
+
+  :known(:applied(id, Frozen.of(unknowns)))
+}
+
+// The unknown that stands for all that have been made equal to this one.
+fn Unifier.root(edit self, unknown: Size) -> Size {
+  var root = unknown, step = unknown
+  while @cells[root] is :same_as(next) { root = next }
+  while @cells[step] is :same_as(next) and next != root {
+    @set(step, :same_as(root))
+    step = next
+  }
+
+  root
+}
+
+fn Unifier.set(edit self, unknown: Size, take cell: Cell) {
+  @undo.push((unknown, replace(edit @cells[unknown], cell)))
+}
+
+// Returns none if a type would have to contain itself. An unknown that's still open stays a
+// variable.
+pub fn Unifier.solution(edit self) -> Solution? {
+  roots = List.filled_by(@cells.size, unknown => @root(unknown))
+  var nodes = List<Node>(), numbers = List<Size?>.filled(roots.size, none)
+  var is_begun = List.filled(roots.size, false)
+
+  // A root is visited before its arguments, and again after them.
+  var visits = roots.map(root => (root, false))
+  while visits.pop() is some((root, is_ready)) {
+    if numbers[root] is not none { continue }
+    if @cells[root] is :known(:applied(id, parts)) {
+      arguments = parts.map(part => roots[number_of(part)])
+      if not is_ready {
+        if replace(edit is_begun[root], true) { return none }
+        visits.push((root, true))
+        for argument in arguments { visits.push((argument, false)) }
+        continue
+      }
+
+      nodes.push(:applied(id, arguments.map(each => numbers[each] else panic("it's been visited"))))
+    } else {
+      nodes.push(:variable(root))
+    }
+
+    numbers[root] = nodes.size - 1
+  }
+
+  Solution { nodes, node_of: roots.map(root => numbers[root] else panic("it's been visited")) }
+}
+
+fn number_of(unknown: Type) -> Size {
+  :variable(number) = unknown else panic("a known type's arguments are unknowns")
+  number
+}
+
+const names_in_a_message = 50
+
+// Writes what's known of a type so far. `names` are those of the fixed variables.
+pub fn Unifier.written(edit self, shown: Type, schema: Schema, names: [Text]) -> Text {
+  var names_left = names_in_a_message
+  @outline(shown, names.size, edit names_left).written(schema, names + ["_", "..."])
+}
+
+// The variable after the fixed ones stands for all that's open, and the next for what's left out.
+fn Unifier.outline(edit self, shown: Type, fixed: Size, edit names_left: Int) -> Type {
+  if shown is :variable(unknown) and copy @cells[@root(unknown)] is :known(held) {
+    return @outline(held, fixed, edit names_left)
+  }
+
+  if names_left == 0 { return :variable(fixed + 1) }
+  names_left -= 1
+  match shown {
+    :variable(unknown) => :variable(min(@root(unknown), fixed))
+    :applied(id, parts) => {
+      :applied(id, Frozen.of(parts.map(part => @outline(part, fixed, edit names_left))))
+    }
+  }
+}
