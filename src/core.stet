@@ -32,7 +32,14 @@ pub data Fold { family: FamilyId, over: Position, results: List<TermType>, handl
 // Binds a node's fields, and then the results for its children.
 pub data Handler { names: List<Text>, body: Term }
 
-pub data Definition { name: Text, parameters: List<Parameter>, result: Type, body: Term }
+// `variables` names the type variables. No term is told their types, so it works for any.
+pub data Definition {
+  name: Text,
+  variables: List<Text> = [],
+  parameters: List<Parameter>,
+  result: Type,
+  body: Term,
+}
 
 pub fn Fold.applied_to(take self, take subject: Term) -> Term {
   :fold(Frozen.of(self), Frozen.of(subject))

@@ -7,7 +7,12 @@ import ./types { Type, all_substituted }
 pub type Position = Size
 
 // The folds of `types` share one list of handlers, which has one for each of `kinds`, in order.
-pub data Family { declared: List<TypeId>, types: List<Type>, kinds: List<Kind> = [] }
+pub data Family {
+  declared: List<TypeId>,
+  parameters: List<Text>,
+  types: List<Type>,
+  kinds: List<Kind> = [],
+}
 
 // A kind of node, which is a constructor of one of a family's types.
 pub data Kind {
@@ -59,7 +64,12 @@ pub spec fn Kind.is_of(self, members: [Type], all: [Constructor]) -> Bool {
 pub fn Family.new(declared: [TypeId], all: [DataType], constructors: [Constructor]) -> Family {
   claim result.declared == declared and result.is_whole(constructors)
 
-  var family = Family { declared, types: declared.map(id => types.plain(id)) }
+  var family = Family {
+    declared,
+    parameters: all[Int(declared[0])].parameters,
+    types: declared.map(id => types.plain(id)),
+  }
+
   for owner, id in declared {
     for alternative, constructor in all[Int(id)].constructors {
       Constructor { name, fields, .. } = constructors[Int(constructor)]

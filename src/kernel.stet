@@ -2,7 +2,8 @@
 // earlier ones. Such a definition always finishes, however it was made.
 import ./core { Definition, EntryType, Fold, Parameter, Term, TermType, avoids }
 import ./schema { Schema }
-import ./types { Type }
+import ./types { Type, instances }
+import ./unifier { Unifier }
 
 pub type Rejection = redefined | unknown_function | unknown_variable | wrong_type | wrong_handlers
 
@@ -22,66 +23,103 @@ spec fn Library.defines_all_in(self, term: Term) -> Bool {
 
 pub fn Library.admit(edit self, schema: Schema, take definition: Definition) {
   if @definitions.has(definition.name) { fail Rejection.redefined }
-  found = @type_of(schema, definition.body, types_of(definition.parameters))
-  if found != :tree(definition.result) { fail Rejection.wrong_type }
+  @check(schema, definition)
   @definitions.put(copy definition.name, definition)
 }
 
-fn Library.type_of(self, schema: Schema, term: Term, scope: [TermType]) -> TermType {
+// Types aren't passed as arguments, so those at each call, node and fold are inferred.
+fn Library.check(self, schema: Schema, definition: Definition) {
+  claim if succeeds { @defines_all_in(definition.body) }
+
+  var unifier = Unifier(definition.variables.size)
+  found = @type_of(schema, definition.body, types_of(definition.parameters), edit unifier)
+  check_same(found, :tree(definition.result), edit unifier)
+  if unifier.solution() is none { fail Rejection.wrong_type }
+}
+
+fn Library.type_of(
+  self,
+  schema: Schema,
+  term: Term,
+  scope: [TermType],
+  edit unifier: Unifier,
+) -> TermType {
   claim if succeeds { @defines_all_in(term) }
 
   match term {
     :variable(level) => scope.get(level) else fail Rejection.unknown_variable
     :numeral(numeral) => :tree(types.plain(numeral.naturals.zero.owner))
     :node(constructor, fields) => {
-      @check_arguments(schema, fields, constructor.fields, scope)
-      :tree(types.plain(constructor.owner))
+      instance = unifier.fresh(constructor.owner.parameters.size)
+      @check_arguments(schema, fields, instances(constructor.fields, instance), scope, edit unifier)
+      :tree(:applied(constructor.owner, Frozen.of(instance)))
     }
     :call(name, arguments) => {
       callee = @definitions.get(name) else fail Rejection.unknown_function
-      @check_arguments(schema, arguments, callee.parameters.map(each => each.held), scope)
-      :tree(callee.result)
+      instance = unifier.fresh(callee.variables.size)
+      wanted = callee.parameters.map(each => each.held.instance(instance))
+      @check_arguments(schema, arguments, wanted, scope, edit unifier)
+      :tree(callee.result.instance(instance))
     }
     :lambda(parameters, body) => {
-      :tree(returned) =
-        @type_of(schema, body, scope + types_of(parameters)) else fail Rejection.wrong_type
+      :tree(returned) = @type_of(schema, body, scope + types_of(parameters), edit unifier)
+        else fail Rejection.wrong_type
 
       :function(parameters.map(each => each.held), returned)
     }
     :apply(function, arguments) => {
-      :function(wanted, returned) = @type_of(schema, function, scope) else fail Rejection.wrong_type
-      @check_arguments(schema, arguments, wanted, scope)
+      :function(wanted, returned) =
+        @type_of(schema, function, scope, edit unifier) else fail Rejection.wrong_type
+
+      @check_arguments(schema, arguments, wanted, scope, edit unifier)
       :tree(returned)
     }
     :record(entries) => :record(entries.map(entry => {
-      EntryType { label: entry.label, held: @type_of(schema, entry.term, scope) }
+      EntryType { label: entry.label, held: @type_of(schema, entry.term, scope, edit unifier) }
     }))
     :select(record, label) => {
-      :record(entries) = @type_of(schema, record, scope) else fail Rejection.wrong_type
+      :record(entries) =
+        @type_of(schema, record, scope, edit unifier) else fail Rejection.wrong_type
       entry = entries.first_where(each => each.label == label) else fail Rejection.wrong_type
       entry.held
     }
     :fold(fold, subject) => {
-      @check_handlers(schema, fold, scope)
-      over = fold.family.types[fold.over]
-      if @type_of(schema, subject, scope) != :tree(over) { fail Rejection.wrong_type }
+      instance = unifier.fresh(fold.family.parameters.size)
+      over = fold.family.types[fold.over].instance(instance)
+      check_same(@type_of(schema, subject, scope, edit unifier), :tree(over), edit unifier)
+      @check_handlers(schema, fold, instance, scope, edit unifier)
       fold.results[fold.over]
     }
   }
 }
 
-fn Library.check_arguments(self, schema: Schema, terms: [Term], wanted: [Type], scope: [TermType]) {
+fn Library.check_arguments(
+  self,
+  schema: Schema,
+  terms: [Term],
+  wanted: [Type],
+  scope: [TermType],
+  edit unifier: Unifier,
+) {
   claim if succeeds {
     every term in terms { @defines_all_in(term) }
   }
 
   if terms.size != wanted.size { fail Rejection.wrong_type }
   for at, term in terms {
-    if @type_of(schema, term, scope) != :tree(wanted[at]) { fail Rejection.wrong_type }
+    check_same(@type_of(schema, term, scope, edit unifier), :tree(wanted[at]), edit unifier)
   }
 }
 
-fn Library.check_handlers(self, schema: Schema, fold: Fold, scope: [TermType]) {
+// `instance` has a type for each of the family's parameters.
+fn Library.check_handlers(
+  self,
+  schema: Schema,
+  fold: Fold,
+  instance: [Type],
+  scope: [TermType],
+  edit unifier: Unifier,
+) {
   claim if succeeds {
     every handler in fold.handlers { @defines_all_in(handler.body) }
   }
@@ -93,12 +131,34 @@ fn Library.check_handlers(self, schema: Schema, fold: Fold, scope: [TermType]) {
 
   for at, handler in fold.handlers {
     kind = family.kinds[at]
-    bound = kind.fields.map(field => TermType.tree(field))
-      + kind.children.map(child => fold.results[child.position])
+    if handler.names.size != kind.fields.size + kind.children.size { fail Rejection.wrong_handlers }
 
-    if handler.names.size != bound.size { fail Rejection.wrong_handlers }
-    wanted = fold.results[kind.owner]
-    if @type_of(schema, handler.body, scope + bound) != wanted { fail Rejection.wrong_type }
+    // A field's type can be long, and one that's named `_` can't be used, so it needs none.
+    var bound = List<TermType>()
+    for field, held in kind.fields {
+      bound.push(
+        if handler.names[field] == "_" { :record([]) } else { :tree(held.instance(instance)) }
+      )
+    }
+
+    for child in kind.children { bound.push(fold.results[child.position]) }
+    found = @type_of(schema, handler.body, scope + bound, edit unifier)
+    check_same(found, fold.results[kind.owner], edit unifier)
+  }
+}
+
+fn check_same(found: TermType, wanted: TermType, edit unifier: Unifier) {
+  if found == wanted { return }
+  match (found, wanted) {
+    (:tree(one), :tree(other)) => if not unifier.unify(one, other) { fail Rejection.wrong_type }
+    (:function(parameters, one), :function(others, other)) if parameters == others => {
+      check_same(:tree(one), :tree(other), edit unifier)
+    }
+    (:record(entries), :record(others)) if entries.size == others.size => for at, entry in entries {
+      if entry.label != others[at].label { fail Rejection.wrong_type }
+      check_same(entry.held, others[at].held, edit unifier)
+    }
+    else => fail Rejection.wrong_type
   }
 }
 

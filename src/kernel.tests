@@ -65,3 +65,34 @@ test "an ill-typed term is rejected" {
 
   for body in bodies { expect offer([("f", body)]) fails :wrong_type }
 }
+
+test "a type variable is any type at a call, and no other type in its own definition" {
+  schema = Schema(syntax.parse("data Nat = Z | S Nat\ndata Unit = Unit").types)
+  parameters: List<Parameter> = [Parameter { name: "x", held: :variable(0) }]
+  same = Definition {
+    name: "id",
+    variables: ["a"],
+    parameters,
+    result: :variable(0),
+    body: :variable(0),
+  }
+
+  var library = Library()
+  library.admit(schema, same)
+
+  call = Term.call("id", Frozen.of([zero()]))
+  library.admit(schema, Definition { ..same, name: "f", result: nat(), body: call })
+  wrong = each(
+    Definition { ..same, name: "g", body: call },
+    Definition { ..same, name: "g", result: nat() },
+    Definition { ..same, name: "g", variables: ["a", "b"], result: :variable(1) },
+    Definition { ..same, name: "g", result: nat(), body: :call("id", Frozen.of([unit()])) },
+    Definition {
+      ..same,
+      name: "g",
+      result: nat(),
+      body: fold_with([on_zero(zero()), on_successor(zero())]),
+    },
+  )
+  expect library.admit(schema, wrong) fails :wrong_type
+}

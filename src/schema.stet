@@ -9,7 +9,12 @@ pub type TypeId = index of Schema.types
 pub type ConstructorId = index of Schema.constructors
 pub type FamilyId = index of Schema.families
 
-pub data DataType { name: Text, constructors: List<ConstructorId> = [] }
+pub data DataType {
+  name: Text,
+  parameters: List<Text> = [],
+  constructors: List<ConstructorId> = [],
+}
+
 pub data Constructor { name: Text, owner: TypeId, fields: List<Type> }
 
 pub type Schema {
