@@ -2,7 +2,7 @@
 import ./numerals { Numeral }
 import ./program { Expression, Function, FunctionId, Pattern, Program }
 import ./schema { ConstructorId, Schema }
-import ./types { Type, substituted }
+import ./types { Type, all_substituted, substituted }
 
 pub spec data Tree { constructor: ConstructorId, fields: List<Tree> }
 
@@ -20,6 +20,81 @@ pub spec fn has_type(schema: Schema, tree: Tree, wanted: Type) -> Bool {
 pub spec fn have_types(schema: Schema, trees: [Tree], wanted: [Type]) -> Bool {
   trees.size == wanted.size
     and every at in 0..trees.size { has_type(schema, trees[at], wanted[at]) }
+}
+
+// Whether a function takes these arguments, once some types are put in for its type variables.
+pub spec fn takes(schema: Schema, function: Function, instance: [Type], arguments: [Tree]) -> Bool {
+  instance.size == function.variables.size
+    and have_types(schema, arguments, all_substituted(function.parameters, instance))
+}
+
+// So a function that works on every tree in its variables' places works at every type.
+pub proof fn an_instance_has_fewer_values(
+  schema: Schema,
+  function: Function,
+  instance: [Type],
+  arguments: [Tree],
+) {
+  require takes(schema, function, instance, arguments)
+  claim have_types(schema, arguments, function.parameters)
+
+  prove every at, parameter in function.parameters {
+    has_type(schema, arguments[at], parameter)
+  } by {
+    an_instance_refines(parameter, instance)
+    refining_keeps_values(schema, arguments[at], substituted(parameter, instance), parameter)
+  }
+}
+
+// Whether one type is another, with any types in the places of that one's variables.
+spec fn refines(special: Type, general: Type) -> Bool {
+  :applied(id, parts) = general else return true
+  special is :applied(head, others)
+    and head == id
+    and others.size == parts.size
+    and every at in 0..parts.size { refines(others[at], parts[at]) }
+}
+
+proof fn an_instance_refines(general: Type, instance: [Type]) {
+  claim refines(substituted(general, instance), general)
+
+  :applied(_, parts) = general else return
+  prove every part in parts { refines(substituted(part, instance), part) } by {
+    an_instance_refines(part, instance)
+  }
+}
+
+proof fn fields_are_refined(field: Type, special: [Type], general: [Type]) {
+  require special.size == general.size
+  require every at in 0..general.size { refines(special[at], general[at]) }
+  claim refines(substituted(field, special), substituted(field, general))
+
+  :applied(_, parts) = field else return
+  prove every part in parts {
+    refines(substituted(part, special), substituted(part, general))
+  } by {
+    fields_are_refined(part, special, general)
+  }
+}
+
+proof fn refining_keeps_values(schema: Schema, tree: Tree, special: Type, general: Type) {
+  require refines(special, general), has_type(schema, tree, special)
+  claim has_type(schema, tree, general)
+
+  :applied(_, parts) = general else return
+  :applied(_, others) = special else return
+  fields = schema.constructors[tree.constructor].fields
+  prove every at, field in fields {
+    has_type(schema, tree.fields[at], substituted(field, parts))
+  } by {
+    fields_are_refined(field, others, parts)
+    refining_keeps_values(
+      schema,
+      tree.fields[at],
+      substituted(field, others),
+      substituted(field, parts),
+    )
+  }
 }
 
 pub spec fn matches(pattern: Pattern, tree: Tree) -> Bool {

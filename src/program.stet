@@ -18,12 +18,21 @@ pub type Expression =
   | node(ConstructorId, List<Expression>)
   | call(Call)
 
-pub data Call { callee: FunctionId, arguments: Frozen<List<Expression>>, at: Offset }
-pub data Equation { patterns: List<Pattern>, body: Expression, at: Offset }
+// `instance` has one of its equation's unknowns for each of the callee's type variables.
+pub data Call {
+  callee: FunctionId,
+  instance: List<Type>,
+  arguments: Frozen<List<Expression>>,
+  at: Offset,
+}
+
+// `inferred` has the type of each unknown. A variable in it that isn't the function's is open.
+pub data Equation { patterns: List<Pattern>, body: Expression, inferred: List<Type>, at: Offset }
 pub data Example { expression: Expression, at: Offset }
 
 pub data Function {
   name: Text,
+  variables: List<Text> = [],  // the type variables, in order of first appearance
   parameters: List<Type>,
   result: Type,
   equations: List<Equation> = [],

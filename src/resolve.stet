@@ -1,4 +1,5 @@
 // Resolves the names in a parsed file, and checks its types.
+import ./inference { Inference }
 import ./numerals { Naturals, Numeral, naturals_of }
 import ./program {
   Call, Equation, Example, Expression, Function, FunctionId, Pattern, Program, Variable,
@@ -6,10 +7,10 @@ import ./program {
 import ./schema { ConstructorId, Schema }
 import ./source { Offset, problem }
 import ./syntax { Phrase }
-import ./types { Type }
+import ./types { Type, all_substituted, instances, substituted }
 import ./typing {
-  are_numbered, equation_fits, expression_fits, is_numbered, is_well_typed, pattern_fits,
-  patterns_fit, signatures_of, total_variables, variable_count,
+  Typing, are_numbered, equation_fits, expression_fits, fits_instance, is_numbered, is_well_typed,
+  pattern_fits, patterns_fit, signatures_of, total_variables, variable_count,
 }
 
 // A number in a pattern is built as a tree, before anything knows whether it's too large.
@@ -47,17 +48,21 @@ spec fn is_number(schema: Schema, pattern: Pattern) -> Bool {
 // The variables of one equation, with their types.
 type Scope = Map<Text, (Variable, Type)>
 
-// Whether `variables` has the type of each variable in a scope, at its position.
-spec fn has_types_of(variables: [Type], scope: Scope) -> Bool {
-  every _, entry in scope { variables.get(entry.0.position) == entry.1 }
+// Whether a typing does all that's been asked of the unknowns, and suits each variable in a scope.
+spec fn suits(typing: Typing, scope: Scope, inference: Inference) -> Bool {
+  inference.allows(typing.unknowns) and every _, entry in scope {
+    typing.variables.get(entry.0.position) == substituted(entry.1, typing.unknowns)
+  }
 }
 
 spec fn is_in_order(scope: Scope) -> Bool {
   every at, entry in scope.entry_list() { entry.value.0.position == at }
 }
 
-spec fn Resolver.fits(self, expression: Expression, wanted: Type, variables: [Type]) -> Bool {
-  expression_fits(@program.schema, signatures_of(@program.functions), expression, wanted, variables)
+spec fn Resolver.fits(self, expression: Expression, wanted: Type, typing: Typing) -> Bool {
+  signatures = signatures_of(@program.functions)
+  solved = substituted(wanted, typing.unknowns)
+  expression_fits(@program.schema, signatures, expression, solved, typing)
 }
 
 fn Resolver.add_function(edit self, signature: syntax.Signature) {
@@ -85,19 +90,23 @@ fn Resolver.add_equation(edit self, equation: syntax.Equation) {
   name = equation.name
   id = @function_ids.get(name.text) else fail problem(name.at, "`{name.text}` has no signature")
   check_arity(name.text, name.at, id.parameters.size, equation.patterns.size)
-  var scope: Scope = Map()
-  patterns = @patterns(equation.patterns, id.parameters, edit scope)
-  body = @expression(equation.body, id.result, scope)
-  resolved = Equation { patterns, body, at: name.at }
+  var scope: Scope = Map(), inference = Inference(id.variables)
+  own = types.variables(0, id.variables.size)
+  patterns = @patterns(equation.patterns, instances(id.parameters, own), edit scope, edit inference)
+  body = @expression(equation.body, id.result.instance(own), scope, edit inference)
+  resolved = Equation { patterns, body, inferred: inference.solve(equation.body.at), at: name.at }
   spec signatures = signatures_of(@program.functions)
-  prove has_types_of(scope.entry_list().map(entry => entry.value.1), scope)
   prove equation_fits(@program.schema, signatures, resolved, signatures[Int(id)])
   @program.functions[id].equations.push(resolved)
   prove signatures_of(@program.functions) == signatures
 }
 
 fn Resolver.add_example(edit self, phrase: Phrase) {
-  @program.examples.push(Example { expression: @expression(phrase, none, Map()), at: phrase.at })
+  var inference = Inference([])
+  any_type = inference.fresh(1)[0]
+  expression = @expression(phrase, any_type, Map(), edit inference)
+  _ = inference.solve(phrase.at)
+  @program.examples.push(Example { expression, at: phrase.at })
 }
 
 fn Resolver.patterns(
@@ -105,36 +114,49 @@ fn Resolver.patterns(
   phrases: [Phrase],
   wanted: [Type],
   edit scope: Scope,
+  edit inference: Inference,
 ) -> List<Pattern> {
   proved require is_in_order(scope) and phrases.size == wanted.size
+  claim inference.extends(old inference)
   claim if succeeds {
     is_in_order(scope)
       and scope.size == old scope.size + total_variables(result)
       and are_numbered(result, old scope.size)
-      and every variables: [Type] {
-        if has_types_of(variables, scope) {
-          has_types_of(variables, old scope)
-            and patterns_fit(@program.schema, result, wanted, variables)
+      and every typing: Typing {
+        solved = all_substituted(wanted, typing.unknowns)
+        if suits(typing, scope, inference) {
+          suits(typing, old scope, old inference)
+            and patterns_fit(@program.schema, result, solved, typing.variables)
         }
       }
   }
 
   var patterns = List<Pattern>()
-  for at, phrase in phrases { patterns.push(@pattern(phrase, wanted[at], edit scope)) }
+  for at, phrase in phrases {
+    patterns.push(@pattern(phrase, wanted[at], edit scope, edit inference))
+  }
 
   patterns
 }
 
-fn Resolver.pattern(edit self, phrase: Phrase, wanted: Type, edit scope: Scope) -> Pattern {
+fn Resolver.pattern(
+  edit self,
+  phrase: Phrase,
+  wanted: Type,
+  edit scope: Scope,
+  edit inference: Inference,
+) -> Pattern {
   proved require is_in_order(scope)
+  claim inference.extends(old inference)
   claim if succeeds {
     is_in_order(scope)
       and scope.size == old scope.size + variable_count(result)
       and is_numbered(result, old scope.size)
-      and every variables: [Type] {
-        if has_types_of(variables, scope) {
-          has_types_of(variables, old scope)
-            and pattern_fits(@program.schema, result, wanted, variables)
+      and every typing: Typing {
+        solved = substituted(wanted, typing.unknowns)
+        if suits(typing, scope, inference) {
+          suits(typing, old scope, old inference)
+            and pattern_fits(@program.schema, result, solved, typing.variables)
         }
       }
   }
@@ -142,7 +164,7 @@ fn Resolver.pattern(edit self, phrase: Phrase, wanted: Type, edit scope: Scope) 
   match phrase.head {
     :wildcard => :wildcard
     :number(count) => {
-      numeral = @numeral(count, phrase.at, wanted)
+      numeral = @numeral(count, phrase.at, wanted, edit inference)
       if numeral.count > max_pattern_number {
         limit = "a number in a pattern can be at most {max_pattern_number.with_commas()}"
         fail problem(phrase.at, "{limit}, since it becomes that many nested folds")
@@ -151,8 +173,8 @@ fn Resolver.pattern(edit self, phrase: Phrase, wanted: Type, edit scope: Scope) 
       @numeral_pattern(numeral)
     }
     :constructor(name) => {
-      id = @constructor(name, phrase, wanted)
-      :node(id, Frozen.of(@patterns(phrase.arguments, id.fields, edit scope)))
+      (id, fields) = @constructor(name, phrase, wanted, edit inference)
+      :node(id, Frozen.of(@patterns(phrase.arguments, fields, edit scope, edit inference)))
     }
     :name(name) => {
       check_arity(name, phrase.at, 0, phrase.arguments.size)
@@ -183,84 +205,114 @@ fn Resolver.numeral_pattern(edit self, numeral: Numeral) -> Pattern {
   @numbers[numeral.count]
 }
 
-// `wanted` is none where any type will do.
-fn Resolver.expression(self, phrase: Phrase, wanted: Type?, scope: Scope) -> Expression {
-  claim every variables: [Type] {
-    if succeeds and wanted is some(expected) and has_types_of(variables, scope) {
-      @fits(result, expected, variables)
-    }
+fn Resolver.expression(
+  self,
+  phrase: Phrase,
+  wanted: Type,
+  scope: Scope,
+  edit inference: Inference,
+) -> Expression {
+  claim inference.extends(old inference)
+  claim every typing: Typing {
+    if succeeds and suits(typing, scope, inference) { @fits(result, wanted, typing) }
   }
 
   match phrase.head {
     :wildcard => fail problem(phrase.at, "`_` can only be a pattern")
-    :number(count) => :numeral(@numeral(count, phrase.at, wanted))
+    :number(count) => :numeral(@numeral(count, phrase.at, wanted, edit inference))
     :constructor(name) => {
-      id = @constructor(name, phrase, wanted)
-      :node(id, @expressions(phrase.arguments, id.fields, scope))
+      (id, fields) = @constructor(name, phrase, wanted, edit inference)
+      :node(id, @expressions(phrase.arguments, fields, scope, edit inference))
     }
     :name(name) => {
-      (variable, found) = scope.get(name) else return :call(@call(name, phrase, wanted, scope))
+      (variable, found) =
+        scope.get(name) else return :call(@call(name, phrase, wanted, scope, edit inference))
+
       check_arity(name, phrase.at, 0, phrase.arguments.size)
-      @check_type(phrase.at, wanted, found)
+      inference.equate(@program.schema, phrase.at, wanted, found)
       :variable(variable)
     }
   }
 }
 
-fn Resolver.expressions(self, phrases: [Phrase], wanted: [Type], scope: Scope) -> List<Expression> {
+fn Resolver.expressions(
+  self,
+  phrases: [Phrase],
+  wanted: [Type],
+  scope: Scope,
+  edit inference: Inference,
+) -> List<Expression> {
+  claim inference.extends(old inference)
   claim if succeeds { result.size == phrases.size }
-  claim every variables: [Type] {
-    if succeeds and has_types_of(variables, scope) {
-      every at, each in result { at < wanted.size and @fits(each, wanted[at], variables) }
+  claim every typing: Typing {
+    if succeeds and suits(typing, scope, inference) {
+      every at, each in result { at < wanted.size and @fits(each, wanted[at], typing) }
     }
   }
 
-  List.filled_by(phrases.size, at => @expression(phrases[at], wanted[at], scope))
+  var expressions = List<Expression>()
+  expressions.reserve(phrases.size)
+  for at, phrase in phrases {
+    expressions.push(@expression(phrase, wanted[at], scope, edit inference))
+  }
+
+  expressions
 }
 
-fn Resolver.call(self, name: Str, phrase: Phrase, wanted: Type?, scope: Scope) -> Call {
-  claim every variables: [Type] {
-    if succeeds and wanted is some(expected) and has_types_of(variables, scope) {
-      @fits(:call(result), expected, variables)
-    }
+fn Resolver.call(
+  self,
+  name: Str,
+  phrase: Phrase,
+  wanted: Type,
+  scope: Scope,
+  edit inference: Inference,
+) -> Call {
+  claim inference.extends(old inference)
+  claim every typing: Typing {
+    if succeeds and suits(typing, scope, inference) { @fits(:call(result), wanted, typing) }
   }
 
   callee =
     @function_ids.get(name) else fail problem(phrase.at, "there's no variable or function `{name}`")
 
   check_arity(name, phrase.at, callee.parameters.size, phrase.arguments.size)
-  @check_type(phrase.at, wanted, callee.result)
-  Call {
-    callee,
-    arguments: Frozen.of(@expressions(phrase.arguments, callee.parameters, scope)),
-    at: phrase.at,
-  }
+  instance = inference.fresh(callee.variables.size)
+  inference.equate(@program.schema, phrase.at, wanted, callee.result.instance(instance))
+  parameters = instances(callee.parameters, instance)
+  arguments = @expressions(phrase.arguments, parameters, scope, edit inference)
+  Call { callee, instance, arguments: Frozen.of(arguments), at: phrase.at }
 }
 
-fn Resolver.constructor(self, name: Str, phrase: Phrase, wanted: Type?) -> ConstructorId {
+// Also returns the types that the constructor's fields have here.
+fn Resolver.constructor(
+  self,
+  name: Str,
+  phrase: Phrase,
+  wanted: Type,
+  edit inference: Inference,
+) -> (ConstructorId, List<Type>) {
   id = @program.schema.find_constructor(name)
     else fail problem(phrase.at, "there's no constructor `{name}`")
 
   check_arity(name, phrase.at, id.fields.size, phrase.arguments.size)
-  @check_type(phrase.at, wanted, types.plain(id.owner))
-  id
+  instance = inference.fresh(id.owner.parameters.size)
+  fields = instances(id.fields, instance)
+  inference.equate(@program.schema, phrase.at, wanted, :applied(id.owner, Frozen.of(instance)))
+  (id, fields)
 }
 
-fn Resolver.numeral(self, count: Int, at: Offset, wanted: Type?) -> Numeral {
+fn Resolver.numeral(
+  self,
+  count: Int,
+  at: Offset,
+  wanted: Type,
+  edit inference: Inference,
+) -> Numeral {
   naturals = naturals_of(@program.schema)
     else fail problem(at, "a number needs a type like `data Nat = Zero | Succ Nat`")
 
-  @check_type(at, wanted, types.plain(naturals.zero.owner))
+  inference.equate(@program.schema, at, wanted, types.plain(naturals.zero.owner))
   Numeral { count, naturals }
-}
-
-fn Resolver.check_type(self, at: Offset, wanted: Type?, found: Type) {
-  if wanted is some(expected) and expected != found {
-    fail problem(
-      at,
-      "expected the type `{expected.written(@program.schema, [])}`, but this has the type `{found.written(@program.schema, [])}`",
-    )
-  }
 }
 
 fn check_arity(name: Str, at: Offset, wanted: Size, given: Size) {

@@ -8,16 +8,16 @@ import ./cases
 import ./groups { calls }
 import ./meaning {
   Limit, Tree, all_match, bound_by, by_equations, first_equation, has_type, have_types,
-  pattern_weight, tree_of, value_of, values_of,
+  pattern_weight, takes, tree_of, value_of, values_of,
 }
 import ./numerals { Numeral }
 import ./parts { a_field_has_its_value, is_field }
 import ./program { Call, Expression, FunctionId, Pattern, Program }
 import ./schema { Schema }
-import ./types { Type, all_substituted }
+import ./types { Type, all_substituted, substituted }
 import ./typing {
-  are_naturals, are_numbered, expression_fits, is_well_typed, patterns_fit, signatures_of,
-  total_variables,
+  Typing, are_naturals, are_numbered, expression_fits, fits_instance, is_well_typed, patterns_fit,
+  signatures_of, total_variables,
 }
 
 // A value, and how deeply calls have to nest to reach it.
@@ -25,14 +25,18 @@ pub spec data Outcome { value: Tree, depth: Int }
 
 spec data Outcomes { values: List<Tree>, depth: Int }
 
+// The outcomes of a call's arguments, and the types for its callee's variables.
+spec data Given { instance: List<Type>, values: List<Tree>, depth: Int }
+
 pub spec fn ends_with(
   program: Program,
   id: FunctionId,
+  instance: [Type],
   arguments: [Tree],
   outcome: Outcome,
 ) -> Bool {
   program.functions.get(Int(id)) is some(function)
-    and has_type(program.schema, outcome.value, function.result)
+    and has_type(program.schema, outcome.value, substituted(function.result, instance))
     and every limit: Limit {
       if limit.depth >= outcome.depth {
         by_equations(program, id, arguments, limit.depth) == outcome.value
@@ -40,8 +44,13 @@ pub spec fn ends_with(
     }
 }
 
-pub spec fn finishes(program: Program, id: FunctionId, arguments: [Tree]) -> Bool {
-  any outcome: Outcome { ends_with(program, id, arguments, outcome) }
+pub spec fn finishes(
+  program: Program,
+  id: FunctionId,
+  instance: [Type],
+  arguments: [Tree],
+) -> Bool {
+  any outcome: Outcome { ends_with(program, id, instance, arguments, outcome) }
 }
 
 pub proof fn an_accepted_call_finishes(
@@ -49,33 +58,35 @@ pub proof fn an_accepted_call_finishes(
   plans: [Plan],
   at: Int,
   id: FunctionId,
+  instance: [Type],
   arguments: [Tree],
 ) {
   require is_well_typed(program), are_sound(program, plans), 0 <= at < plans.size, plans[at].has(id)
   require program.functions.get(Int(id)) is some(function)
-    and have_types(program.schema, arguments, function.parameters)
+    and takes(program.schema, function, instance, arguments)
   decreases (at, shrinking_size(plans[at], id, arguments))
-  claim finishes(program, id, arguments)
+  claim finishes(program, id, instance, arguments)
 
+  meaning.an_instance_has_fewer_values(program.schema, program.functions[id], instance, arguments)
   number = first_equation(program.functions[id], arguments) else return
   equation = program.functions[id].equations[number]
   variables = bound_by(equation.patterns, arguments)
   prove every call: Call {
-    every given: Outcomes {
+    every given: Given {
       if equation.body.has_call(call) and is_given(program, call, variables, given) {
-        finishes(program, call.callee, given.values)
+        finishes(program, call.callee, given.instance, given.values)
       }
     }
   } by {
     if plans[at].has(call.callee) {
       a_recursive_call_shrinks(program, plans[at], id, arguments, number, call, given)
-      an_accepted_call_finishes(program, plans, at, call.callee, given.values)
+      an_accepted_call_finishes(program, plans, at, call.callee, given.instance, given.values)
     } else if plans[..at].find_where(plan => plan.has(call.callee)) is some(earlier) {
-      an_accepted_call_finishes(program, plans, earlier, call.callee, given.values)
+      an_accepted_call_finishes(program, plans, earlier, call.callee, given.instance, given.values)
     }
   }
 
-  an_equation_finishes(program, id, arguments, number)
+  an_equation_finishes(program, id, instance, arguments, number)
 }
 
 spec fn size_of(tree: Tree) -> Int {
@@ -95,9 +106,9 @@ spec fn shrinking_size(plan: Plan, id: FunctionId, arguments: [Tree]) -> Int {
 }
 
 // Whether these are the values of a call's arguments, and they have the right types.
-spec fn is_given(program: Program, call: Call, variables: [Tree], given: Outcomes) -> Bool {
+spec fn is_given(program: Program, call: Call, variables: [Tree], given: Given) -> Bool {
   program.functions.get(Int(call.callee)) is some(callee)
-    and have_types(program.schema, given.values, callee.parameters)
+    and takes(program.schema, callee, given.instance, given.values)
     and values_of(program, call.arguments, variables, given.depth) == given.values
 }
 
@@ -108,7 +119,7 @@ proof fn a_recursive_call_shrinks(
   arguments: [Tree],
   number: Int,
   call: Call,
-  given: Outcomes,
+  given: Given,
 ) {
   require is_well_typed(program), plan.is_sound(program), plan.has(id), plan.has(call.callee)
   require program.functions.get(Int(id)) is some(function)
@@ -139,20 +150,26 @@ proof fn a_recursive_call_shrinks(
 
 spec fn calls_finish(program: Program, expression: Expression, variables: [Tree]) -> Bool {
   every call: Call {
-    every given: Outcomes {
+    every given: Given {
       if expression.has_call(call) and is_given(program, call, variables, given) {
-        finishes(program, call.callee, given.values)
+        finishes(program, call.callee, given.instance, given.values)
       }
     }
   }
 }
 
-proof fn an_equation_finishes(program: Program, id: FunctionId, arguments: [Tree], number: Int) {
+proof fn an_equation_finishes(
+  program: Program,
+  id: FunctionId,
+  instance: [Type],
+  arguments: [Tree],
+  number: Int,
+) {
   require is_well_typed(program), Int(id) < program.functions.size
 
   spec function = program.functions[id]
 
-  require have_types(program.schema, arguments, function.parameters),
+  require takes(program.schema, function, instance, arguments),
     first_equation(function, arguments) == number
 
   spec equation = function.equations[number]
@@ -160,36 +177,31 @@ proof fn an_equation_finishes(program: Program, id: FunctionId, arguments: [Tree
 
   require calls_finish(program, equation.body, variables)
 
-  claim finishes(program, id, arguments)
+  claim finishes(program, id, instance, arguments)
 
-  prove every types: [Type] {
-    if types.size == total_variables(equation.patterns)
-        and patterns_fit(program.schema, equation.patterns, function.parameters, types)
-        and expression_fits(
-          program.schema,
-          signatures_of(program.functions),
-          equation.body,
-          function.result,
-          types,
-        ) {
-      has_value(program, equation.body, variables, function.result)
+  signatures = signatures_of(program.functions)
+  parameters = all_substituted(function.parameters, instance)
+  wanted = substituted(function.result, instance)
+  prove every typing: Typing {
+    if fits_instance(program.schema, signatures, equation, signatures[Int(id)], instance, typing) {
+      has_value(program, equation.body, variables, wanted)
     }
   } by {
     variables_have_types(
       program.schema,
       equation.patterns,
       arguments,
-      function.parameters,
+      parameters,
       0,
-      types,
+      typing.variables,
     )
-    an_expression_has_a_value(program, equation.body, variables, function.result, types)
+    an_expression_has_a_value(program, equation.body, variables, wanted, typing)
   }
 
   prove every outcome: Outcome {
     if settles(program, equation.body, variables, outcome)
-        and has_type(program.schema, outcome.value, function.result) {
-      ends_with(program, id, arguments, Outcome {
+        and has_type(program.schema, outcome.value, wanted) {
+      ends_with(program, id, instance, arguments, Outcome {
         value: outcome.value,
         depth: max(outcome.depth, 0) + 1,
       })
@@ -302,16 +314,17 @@ proof fn an_expression_has_a_value(
   expression: Expression,
   variables: [Tree],
   wanted: Type,
-  types: [Type],
+  typing: Typing,
 ) {
   require expression_fits(
     program.schema,
     signatures_of(program.functions),
     expression,
     wanted,
-    types,
+    typing,
   )
-  require have_types(program.schema, variables, types), calls_finish(program, expression, variables)
+  require have_types(program.schema, variables, typing.variables),
+    calls_finish(program, expression, variables)
   decreases meaning.weight(expression)
   claim has_value(program, expression, variables, wanted)
 
@@ -326,7 +339,7 @@ proof fn an_expression_has_a_value(
   } else if expression is :node(constructor, fields) and wanted is :applied(_, arguments) {
     field_types = all_substituted(program.schema.constructors[constructor].fields, arguments)
     prove every at, field in fields { has_value(program, field, variables, field_types[at]) } by {
-      an_expression_has_a_value(program, field, variables, field_types[at], types)
+      an_expression_has_a_value(program, field, variables, field_types[at], typing)
     }
 
     operands_have_values(program, fields, variables, field_types)
@@ -338,11 +351,12 @@ proof fn an_expression_has_a_value(
       }
     }
   } else if expression is :call(call) {
-    parameters = program.functions[call.callee].parameters
+    instance = all_substituted(call.instance, typing.unknowns)
+    parameters = all_substituted(program.functions[call.callee].parameters, instance)
     prove every at, argument in call.arguments {
       has_value(program, argument, variables, parameters[at])
     } by {
-      an_expression_has_a_value(program, argument, variables, parameters[at], types)
+      an_expression_has_a_value(program, argument, variables, parameters[at], typing)
     }
 
     operands_have_values(program, call.arguments, variables, parameters)
@@ -351,23 +365,42 @@ proof fn an_expression_has_a_value(
         has_value(program, expression, variables, wanted)
       }
     } by {
-      a_call_has_a_value(program, call, variables, given)
+      a_call_has_a_value(program, call, instance, variables, given)
     }
   }
 }
 
-proof fn a_call_has_a_value(program: Program, call: Call, variables: [Tree], given: Outcomes) {
+proof fn a_call_has_a_value(
+  program: Program,
+  call: Call,
+  instance: [Type],
+  variables: [Tree],
+  given: Outcomes,
+) {
   require Int(call.callee) < program.functions.size
 
   spec callee = program.functions[call.callee]
 
-  require all_settle(program, call.arguments, variables, callee.parameters, given)
+  require instance.size == callee.variables.size
+  require all_settle(
+    program,
+    call.arguments,
+    variables,
+    all_substituted(callee.parameters, instance),
+    given,
+  )
   require calls_finish(program, :call(call), variables)
 
-  claim has_value(program, :call(call), variables, callee.result)
+  claim has_value(program, :call(call), variables, substituted(callee.result, instance))
+
+  prove is_given(program, call, variables, Given {
+    instance,
+    values: given.values,
+    depth: given.depth,
+  })
 
   prove every outcome: Outcome {
-    if ends_with(program, call.callee, given.values, outcome) {
+    if ends_with(program, call.callee, instance, given.values, outcome) {
       settles(program, :call(call), variables, Outcome {
         value: outcome.value,
         depth: max(outcome.depth, given.depth),

@@ -2,7 +2,7 @@
 import ./numerals { Naturals }
 import ./program { Equation, Expression, Function, Pattern, Program }
 import ./schema { Schema, TypeId }
-import ./types { Type, substituted }
+import ./types { Type, all_substituted, substituted }
 
 // `variables` has the type of the variable at each position.
 pub spec fn pattern_fits(
@@ -72,10 +72,14 @@ pub spec fn are_numbered(patterns: [Pattern], first: Int) -> Bool {
   }
 }
 
-pub spec data Signature { parameters: List<Type>, result: Type }
+pub spec data Signature { variable_count: Int, parameters: List<Type>, result: Type }
 
 pub spec fn signatures_of(functions: [Function]) -> [Signature] {
-  functions.map(each => Signature { parameters: each.parameters, result: each.result })
+  functions.map(each => Signature {
+    variable_count: each.variables.size,
+    parameters: each.parameters,
+    result: each.result,
+  })
 }
 
 pub spec fn are_naturals(schema: Schema, naturals: Naturals, nat: TypeId) -> Bool {
@@ -88,48 +92,77 @@ pub spec fn are_naturals(schema: Schema, naturals: Naturals, nat: TypeId) -> Boo
     and held == nat
 }
 
+// The types of an equation's variables, and of the unknowns in its calls.
+pub spec data Typing { variables: List<Type>, unknowns: List<Type> }
+
 pub spec fn expression_fits(
   schema: Schema,
   signatures: [Signature],
   expression: Expression,
   wanted: Type,
-  variables: [Type],
+  typing: Typing,
 ) -> Bool {
   match expression {
-    :variable(variable) => variables.get(variable.position) == wanted
+    :variable(variable) => typing.variables.get(variable.position) == wanted
     :numeral(numeral) => wanted is :applied(nat, []) and are_naturals(schema, numeral.naturals, nat)
-    :node(id, fields) => schema.constructors.get(Int(id)) is some(constructor)
-      and wanted is :applied(owner, arguments)
-      and constructor.owner == owner
-      and fields.size == constructor.fields.size
-      and every at in 0..fields.size {
-        expression_fits(
-          schema,
-          signatures,
-          fields[at],
-          substituted(constructor.fields[at], arguments),
-          variables,
-        )
-      }
-    :call(call) => signatures.get(Int(call.callee)) is some(callee)
-      and callee.result == wanted
-      and call.arguments.size == callee.parameters.size
-      and every at in 0..call.arguments.size {
-        expression_fits(schema, signatures, call.arguments[at], callee.parameters[at], variables)
-      }
+    :node(id, fields) => {
+      constructor = schema.constructors.get(Int(id)) else return false
+      :applied(owner, arguments) = wanted else return false
+      constructor.owner == owner
+        and fields.size == constructor.fields.size
+        and every at in 0..fields.size {
+          field_type = substituted(constructor.fields[at], arguments)
+          expression_fits(schema, signatures, fields[at], field_type, typing)
+        }
+    }
+    :call(call) => {
+      callee = signatures.get(Int(call.callee)) else return false
+      instance = all_substituted(call.instance, typing.unknowns)
+      instance.size == callee.variable_count
+        and substituted(callee.result, instance) == wanted
+        and call.arguments.size == callee.parameters.size
+        and every at in 0..call.arguments.size {
+          parameter = substituted(callee.parameters[at], instance)
+          expression_fits(schema, signatures, call.arguments[at], parameter, typing)
+        }
+    }
   }
 }
 
+// Whether an equation has its signature's type, with these types put in for the variables.
+pub spec fn fits_instance(
+  schema: Schema,
+  signatures: [Signature],
+  equation: Equation,
+  own: Signature,
+  instance: [Type],
+  typing: Typing,
+) -> Bool {
+  parameters = all_substituted(own.parameters, instance)
+  typing.variables.size == total_variables(equation.patterns)
+    and patterns_fit(schema, equation.patterns, parameters, typing.variables)
+    and expression_fits(
+      schema,
+      signatures,
+      equation.body,
+      substituted(own.result, instance),
+      typing,
+    )
+}
+
+// An equation has to work whatever types are put in.
 pub spec fn equation_fits(
   schema: Schema,
   signatures: [Signature],
   equation: Equation,
   own: Signature,
 ) -> Bool {
-  are_numbered(equation.patterns, 0) and any variables: [Type] {
-    variables.size == total_variables(equation.patterns)
-      and patterns_fit(schema, equation.patterns, own.parameters, variables)
-      and expression_fits(schema, signatures, equation.body, own.result, variables)
+  are_numbered(equation.patterns, 0) and every instance: [Type] {
+    if instance.size == own.variable_count {
+      any typing: Typing {
+        fits_instance(schema, signatures, equation, own, instance, typing)
+      }
+    }
   }
 }
 
