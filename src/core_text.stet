@@ -1,12 +1,12 @@
 // Writes out a core definition.
 import ./core { Definition, Entry, Fold, Parameter, Term }
 import ./kernel { Library }
-import ./notation { fold_name, fresh }
+import ./notation { fold_name, fresh, function_type }
 import ./schema { Schema }
 
 pub fn of(schema: Schema, library: Library, definition: Definition) -> Text {
   types = definition.parameters.map(parameter => parameter.held) + [definition.result]
-  signature = "{definition.name} : {types.map(each => each.written(schema, [])).join(" -> ")}"
+  signature = "{definition.name} : {function_type(schema, definition.variables, types)}"
   var printer = Printer { schema, library, text: "{signature}\n{definition.name} =" }
   printer.body(names_of(definition.parameters), definition.body)
   printer.text

@@ -1,12 +1,24 @@
 // Pieces of the output's notation that several printers share.
 import ./families { Family, Position }
 import ./schema { Schema }
+import ./types { Type }
 
 pub fn fold_name(schema: Schema, family: Family, position: Position) -> Text {
   "{family.declared[position].name}.fold"
 }
 
 pub fn handler_name(constructor_name: Str) -> Text { "on_{constructor_name}" }
+
+pub fn type_binder(name: Str) -> Text { "({name} : Type)" }
+
+// Writes a function's type, given those of its arguments and then of its result.
+pub fn function_type(schema: Schema, names: [Text], parts: [Type]) -> Text {
+  arrows = parts.map(part => part.written(schema, names)).join(" -> ")
+  var variables = Set<Size>()
+  for part in parts { part.add_variables(edit variables) }
+  if variables.is_empty() { return arrows }
+  "forall {variables.map(number => type_binder(names[number])).join(" ")}, {arrows}"
+}
 
 // Writes `head a b`. The arguments have their parentheses already.
 pub fn applied(head: Str, arguments: [Text]) -> Text {

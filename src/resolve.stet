@@ -5,7 +5,7 @@ import ./program {
   Call, Equation, Example, Expression, Function, FunctionId, Pattern, Program, Variable,
 }
 import ./schema { ConstructorId, Schema }
-import ./source { Offset, problem }
+import ./source { Offset, check_arity, problem }
 import ./syntax { Phrase }
 import ./types { Type, all_substituted, instances, substituted }
 import ./typing {
@@ -74,12 +74,15 @@ fn Resolver.add_function(edit self, signature: syntax.Signature) {
     fail problem(name.at, "`{name.text}` already has a signature")
   }
 
-  parameters =
-    signature.parameters.map(parameter => types.plain(@program.schema.type_named(parameter)))
-  result_type = types.plain(@program.schema.type_named(signature.result))
+  var variables = Map<Text, Size>()
+  for parameter in signature.parameters { parameter.add_variables(edit variables) }
+  signature.result.add_variables(edit variables)
+  parameters = signature.parameters.map(each => @program.schema.type_of(each, variables))
+  result_type = @program.schema.type_of(signature.result, variables)
   @function_ids[name.text] = FunctionId(@program.functions.size)
   @program.functions.push(Function {
     name: name.text,
+    variables: variables.keys(),
     parameters,
     result: result_type,
     at: name.at,
@@ -313,10 +316,4 @@ fn Resolver.numeral(
 
   inference.equate(@program.schema, at, wanted, types.plain(naturals.zero.owner))
   Numeral { count, naturals }
-}
-
-fn check_arity(name: Str, at: Offset, wanted: Size, given: Size) {
-  if wanted != given {
-    fail problem(at, "`{name}` takes {wanted.with_noun("argument", "arguments")}, but has {given}")
-  }
 }

@@ -51,3 +51,14 @@ test "a number in a pattern is at most 10,000, though one in an expression may b
   expect mistake("f : Nat -> Nat; f {pattern} = 0")
     == "a number in a pattern can be at most 10,000, since it becomes that many nested folds"
 }
+
+test "equations have to work whatever a type variable is" {
+  expect mistake("f : a -> b -> a; f x _ = x; g : Nat; g = f (f 1 True) Nil") == "none"
+  expect mistake("f : a -> Nat; f {each("Z", "0")} = 0")
+    == "expected the type `a`, but this has the type `Nat`"
+  expect mistake("f : a; f = 0") == "expected the type `a`, but this has the type `Nat`"
+  expect mistake("f : a -> b -> a; f _ y = y") == "expected the type `a`, but this has the type `b`"
+  expect mistake("f : a -> a -> a; example f 1 True")
+    == "expected the type `Nat`, but this has the type `Bool`"
+  expect mistake("f : Nat a") == "`Nat` takes 0 arguments, but has 1"
+}

@@ -1,8 +1,8 @@
 // The data types of a program, grouped into families of mutually defined types.
 import ./components { Components, Edge }
 import ./families { Family, Position }
-import ./source { problem }
-import ./syntax { DataDeclaration, Name }
+import ./source { check_arity, problem }
+import ./syntax { DataDeclaration, Name, TypePhrase }
 import ./types { Type }
 
 pub type TypeId = index of Schema.types
@@ -142,7 +142,22 @@ pub fn Schema.find_constructor(self, name: Str) -> ConstructorId? { @constructor
 
 pub fn Schema.find_type(self, name: Str) -> TypeId? { @type_ids.get(name) }
 
-pub fn Schema.type_named(self, name: Name) -> TypeId {
+// `variables` has the number of each variable that may be used.
+pub fn Schema.type_of(self, phrase: TypePhrase, variables: Map<Text, Size>) -> Type {
+  name = phrase.name
+  if phrase.is_variable {
+    number = variables.get(name.text)
+      else fail problem(name.at, "`{name.text}` isn't a parameter of this type")
+
+    return :variable(number)
+  }
+
+  id = @type_named(name)
+  check_arity(name.text, name.at, id.parameters.size, phrase.arguments.size)
+  :applied(id, Frozen.of(phrase.arguments.map(argument => @type_of(argument, variables))))
+}
+
+fn Schema.type_named(self, name: Name) -> TypeId {
   @find_type(name.text) else fail problem(name.at, "there's no type `{name.text}`")
 }
 

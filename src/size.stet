@@ -3,7 +3,7 @@
 import ./acceptance { Member, Plan }
 import ./cases { Decision, Slot, Split }
 import ./families { Kind, Position }
-import ./notation { fold_name, fresh }
+import ./notation { fold_name, fresh, function_type }
 import ./parts { find_direct_part }
 import ./program { Call, Expression, FunctionId, Pattern, Program }
 
@@ -81,10 +81,8 @@ fn Counter.add_line(edit self, indent: Size, bytes: Size) { @add("\n".size + 2 *
 
 fn Counter.heading(edit self) {
   id = @function
-  @add("{id.name} : {id.result.written(@ruler.program.schema, [])}\n{id.name} =".size)
-  for parameter in id.parameters {
-    @add(parameter.written(@ruler.program.schema, []).size + " -> ".size)
-  }
+  written = function_type(@ruler.program.schema, id.variables, id.parameters + [id.result])
+  @add("{id.name} : {written}\n{id.name} =".size)
 }
 
 // Counts a `fun`, and puts its variables in scope.

@@ -8,9 +8,12 @@ pub data Name { text: Text, at: Offset }
 pub data Phrase { head: Head, arguments: List<Phrase> = [], at: Offset }
 pub type Head = name(Text) | constructor(Text) | number(Int) | wildcard
 
+// A type's name with its arguments, or a type variable.
+pub data TypePhrase { name: Name, is_variable: Bool = false, arguments: List<TypePhrase> = [] }
+
 pub data DataDeclaration { name: Name, alternatives: List<Alternative> }
 pub data Alternative { name: Name, fields: List<Name> }
-pub data Signature { name: Name, parameters: List<Name>, result: Name }
+pub data Signature { name: Name, parameters: List<TypePhrase>, result: TypePhrase }
 pub data Equation { name: Name, patterns: List<Phrase>, body: Phrase }
 
 pub data File {
@@ -18,6 +21,12 @@ pub data File {
   signatures: List<Signature> = [],
   equations: List<Equation> = [],
   examples: List<Phrase> = [],
+}
+
+// Numbers the variables that aren't in `found` yet, in order of first appearance.
+pub fn TypePhrase.add_variables(self, edit found: Map<Text, Size>) {
+  if @is_variable and not found.has(@name.text) { found.put(@name.text, found.size) }
+  for argument in @arguments { argument.add_variables(edit found) }
 }
 
 pub fn parse(text: Str) -> File {
@@ -63,10 +72,10 @@ fn Parser.alternative(edit self) -> Alternative {
 }
 
 fn Parser.signature(edit self, name: Name) -> Signature {
-  var parameters = List<Name>(), last = @type_name()
+  var parameters = List<TypePhrase>(), last = @type_phrase()
   while @eat("->") {
     parameters.push(last)
-    last = @type_name()
+    last = @type_phrase()
   }
 
   Signature { name, parameters, result: last }
@@ -113,6 +122,35 @@ fn Parser.atom(edit self) -> Phrase {
 
   @position += 1
   Phrase { head, at }
+}
+
+fn Parser.type_phrase(edit self) -> TypePhrase {
+  if @next().kind != :upper_name { return @type_atom() }
+  name = @type_name()
+  TypePhrase { name, arguments: @type_arguments() }
+}
+
+fn Parser.type_arguments(edit self) -> List<TypePhrase> {
+  var arguments = List<TypePhrase>()
+  while @next().kind is :lower_name | :upper_name or @next().text == "(" {
+    arguments.push(@type_atom())
+  }
+
+  arguments
+}
+
+fn Parser.type_atom(edit self) -> TypePhrase {
+  if @eat("(") {
+    inner = @type_phrase()
+    @expect_symbol(")")
+    return inner
+  }
+
+  is_variable = @next().kind == :lower_name
+  TypePhrase {
+    name: @name(if is_variable { :lower_name } else { :upper_name }, "a type"),
+    is_variable,
+  }
 }
 
 fn Parser.type_name(edit self) -> Name { @name(:upper_name, "a type's capitalized name") }

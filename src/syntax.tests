@@ -13,8 +13,8 @@ fn outline(phrase: Phrase) -> Text {
 test "each kind of declaration is read" {
   file = parse("data T = A | B T U\nf : T -> U -> V\nf (B x _) 2 = g (h x') ((A))\nexample f A 0")
   expect file.types[0].alternatives.map(each => each.fields.size) == [0, 2]
-  expect file.signatures[0].parameters.map(name => name.text) == ["T", "U"]
-  expect file.signatures[0].result.text == "V"
+  expect file.signatures[0].parameters.map(each => each.name.text) == ["T", "U"]
+  expect file.signatures[0].result.name.text == "V"
   expect file.equations[0].patterns.map(outline) == ["B[x, _]", "2"]
   expect outline(file.equations[0].body) == "g[h[x'], A]"
   expect file.examples.map(outline) == ["f[A, 0]"]
@@ -37,7 +37,9 @@ test mistake {
   "f (x = y"                    => "5: expected `)`, but found `=`"
   "data List a = Nil"           => "10: expected `=`, but found `a`"
   "data T = a"                  => "9: expected a constructor's capitalized name, but found `a`"
-  "f : T -> t"                  => "9: expected a type's capitalized name, but found `t`"
+  "f : T -> 1"                  => "9: expected a type, but found `1`"
+  "f : (a -> b) -> b"           => "7: expected `)`, but found `->`"
+  "f : a T"                     => "6: expected the end of the declaration, but found `T`"
   "example (f x) y"             => "14: expected the end of the declaration, but found `y`"
   "fun = A"                     => "0: expected `data`, `example` or a function's name, but found `fun`"
   "example 1 + 2"               => "10: this character isn't allowed outside a comment"

@@ -157,7 +157,14 @@ fn Translator.plain_definition(self, id: FunctionId, decision: Decision) -> Defi
   arity = id.parameters.size
   scope = Scope { function: id, depth: arity, slots: variables(0, arity) }
   body = @decision(decision, scope)
-  definition = Definition { name: id.name, parameters: @parameters(id), result: id.result, body }
+  definition = Definition {
+    name: id.name,
+    variables: id.variables,
+    parameters: @parameters(id),
+    result: id.result,
+    body,
+  }
+
   proof a_plain_definition_is_right(self, scope, decision, definition)
   definition
 }
@@ -177,7 +184,14 @@ fn Translator.recursive_definition(self, member: Member) -> Definition {
   body = @use_result(whole, member.position, member, carried(member, arguments))
   parameters =
     List.filled_by(arity, at => Parameter { name: "arg{at + 1}", held: id.parameters[at] })
-  definition = Definition { name: member.name, parameters, result: id.result, body }
+  definition = Definition {
+    name: member.name,
+    variables: id.variables,
+    parameters,
+    result: id.result,
+    body,
+  }
+
   proof a_recursive_definition_is_right(self, member, group_fold, arguments, definition)
   definition
 }

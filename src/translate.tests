@@ -86,3 +86,11 @@ test "mutual functions on mutual types each fill in their own type's handlers" {
         arg2 arg1
     """
 }
+
+test "a signature binds its variables in order of first appearance, and no type is passed" {
+  first = "first : b -> a -> b; first x _ = x"
+  expect translated(first)
+    == "first : forall (b : Type) (a : Type), b -> a -> b\nfirst = fun x x2 => x"
+  expect translated("{first}; f : (t) -> t; f x = first (first x 1) True")
+    == "f : forall (t : Type), t -> t\nf = fun x => first (first x 1) True"
+}

@@ -70,6 +70,14 @@ fn Type.add_mentioned(self, edit found: List<TypeId>) {
   for part in parts { part.add_mentioned(edit found) }
 }
 
+// Adds the variables that are in a type, from the left.
+pub fn Type.add_variables(self, edit found: Set<Size>) {
+  match self {
+    :variable(number) => found.add(number)
+    :applied(_, parts) => for part in parts { part.add_variables(edit found) }
+  }
+}
+
 // Writes a type in the input's notation. `names` has the name of each variable.
 pub fn Type.written(self, schema: Schema, names: [Text]) -> Text {
   var text = ""
