@@ -3,19 +3,19 @@ import ./cases { Decision, OutOfRoom, Room, Split, Uncovered }
 import ./descent { Objection }
 import ./families { Position }
 import ./groups { Group, Use, calls }
+import ./own_types
 import ./parts { is_direct_part }
+import ./placement { Place }
 import ./program { Call, FunctionId, Pattern, Program }
-import ./schema { FamilyId }
 import ./size { Ruler }
 
 // All that the translation needs to know about an accepted group.
 pub type Plan = plain(FunctionId, Decision) | recursive(List<Member>)
 
-// A recursive function, whose cases begin with a split of the argument that shrinks. That
-// argument's type has this position in this family.
-pub data Member { id: FunctionId, name: Text, split: Split, family: FamilyId, position: Position }
+// A recursive function, whose cases begin with a split of the argument that shrinks.
+pub data Member { id: FunctionId, name: Text, split: Split, place: Place }
 
-pub fn Member.is_on(self, subject: Position) -> Bool { @position == subject }
+pub fn Member.is_on(self, subject: Position) -> Bool { @place.position == subject }
 
 pub data Refusal { group: Group, fault: Fault }
 
@@ -23,6 +23,7 @@ pub type Fault =
   | uncovered(FunctionId, List<Pattern>)
   | unreachable(FunctionId, equation: Size)
   | no_descent(List<List<Objection>>)
+  | changes_type(call: Size)
   | calls_refused(Use)
   | too_large(FunctionId)
 
@@ -120,6 +121,9 @@ spec fn is_real(program: Program, group: Group, fault: Fault, accepted: Set<Func
       and cases.is_unreachable(program.schema, function, number)
     :no_descent(lists) =>
       cannot_shrink(program, group.members) and objects_to_all(program, group, lists)
+    :changes_type(call) => group.has_real_calls(program)
+      and group.recursive_calls.get(call) is some(site)
+      and not site.call.instance.is_empty()  // That its types differ is only tested.
     :calls_refused(use) => not accepted.has(use.callee)
       and not group.members.has(use.callee)
       and any id in group.members { calls(program, id, use.callee) }
@@ -244,6 +248,8 @@ fn recursive_members(program: Program, group: Group, edit room: Room) -> List<Me
   }
 
   arguments = shrinking_arguments(program, group)
+  shared = own_types.share_variables(program, group) catch e { fail Fault.changes_type(e.call) }
+  places = placement.places(program, group.members, arguments, shared)
   var members = List<Member>()
   for at, id in group.members {
     invariant members.size == at and every done, member in members {
@@ -253,8 +259,7 @@ fn recursive_members(program: Program, group: Group, edit room: Room) -> List<Me
     }
 
     split = complete_split(program, id, arguments[at], edit room)
-    (family, position) = program.schema.home_of(split.subject)
-    members.push(Member { id, name: id.name, split, family, position })
+    members.push(Member { id, name: id.name, split, place: places[at] })
   }
 
   members

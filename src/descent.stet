@@ -2,9 +2,17 @@
 // part of its caller's chosen argument as its callee's.
 import ./parts { find_direct_part, is_direct_part }
 import ./program { Call, Pattern }
+import ./types { Type }
 
 // `caller` and `callee` are positions in the group. `patterns` are those of the call's equation.
-pub data RecursiveCall { caller: Size, callee: Size, patterns: List<Pattern>, call: Call }
+pub data RecursiveCall {
+  caller: Size,
+  callee: Size,
+  equation: Size,
+  patterns: List<Pattern>,
+  call: Call,
+  instance: List<Type>,  // what was inferred for each of the callee's type variables
+}
 
 // Says that a call's argument `passed` isn't a direct part of its caller's argument `matched`, or
 // of any of its caller's arguments if that's none. `trail` has the choices that led to that call.

@@ -3,6 +3,7 @@ import ./components { Components, Edge }
 import ./descent { RecursiveCall }
 import ./program { Call, Equation, Function, FunctionId, Pattern, Program }
 import ./source { Offset }
+import ./types
 
 // A member's call of a function outside its group.
 pub data Use { callee: FunctionId, at: Offset }
@@ -50,6 +51,7 @@ pub spec fn Group.has_every_call(self, program: Program) -> Bool {
 pub spec fn Group.has_real_calls(self, program: Program) -> Bool {
   (every site in @recursive_calls {
     @members.get(site.callee) == site.call.callee
+      and site.instance.size == site.call.instance.size
       and @members.get(site.caller) is some(id)
       and makes(program, id, site.patterns, site.call)
   })
@@ -152,7 +154,16 @@ fn Group.add_member(edit self, program: Program, caller: Size, id: FunctionId) {
       invariant every done in 0..count { @lists(caller, equation.patterns, found[done]) }
 
       if @members.find(call.callee) is some(callee) {
-        @recursive_calls.push(RecursiveCall { caller, callee, patterns: equation.patterns, call })
+        instance = types.instances(call.instance, equation.inferred)
+        patterns = equation.patterns
+        @recursive_calls.push(RecursiveCall {
+          caller,
+          callee,
+          equation: at,
+          patterns,
+          call,
+          instance,
+        })
       } else {
         @outside_calls.push(Use { callee: call.callee, at: call.at })
       }

@@ -62,6 +62,12 @@ pub fn lines(program: Program, refusal: Refusal) -> List<Problem> {
         ),
       ]
     }
+    :changes_type(number) => {
+      call = group.recursive_calls[number].call
+      reason = "`{quote.call(program, call)}` changes type"
+      rule = "a recursive call has to use `{call.callee.name}` at its own signature's type"
+      [heading(program, group, call.at, "{reason}: {rule}")]
+    }
     :calls_refused(call) => {
       [heading(program, group, call.at, "this calls `{call.callee.name}`, which was refused")]
     }

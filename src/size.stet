@@ -47,7 +47,7 @@ fn Group.new(members: [Member]) -> Group {
   var group = Group {}
   for member in members {
     group.by_id[member.id] = member
-    group.by_type.get_or_insert(member.position, []).push(member)
+    group.by_type.get_or_insert(member.place.position, []).push(member)
   }
 
   group
@@ -112,10 +112,10 @@ fn Counter.plain_definition(edit self, decision: Decision) {
 fn Counter.recursive_definition(edit self, member: Member) {
   @heading()
   arguments = @lambda(List.filled_by(member.id.parameters.size, at => "arg{at + 1}"))
-  family = @ruler.program.schema.families[member.family]
-  @add_line(1, fold_name(@ruler.program.schema, family, member.position).size)
+  family = @ruler.program.schema.families[member.place.family]
+  @add_line(1, fold_name(@ruler.program.schema, family, member.place.position).size)
   @add_line(2, arguments.sum(each => each.size) + arguments.size - 1)
-  if @group.is_shared(member.position) { @add("().".size + member.name.size) }
+  if @group.is_shared(member.place.position) { @add("().".size + member.name.size) }
   for kind in family.kinds { @group_handler(kind) }
 }
 

@@ -25,6 +25,7 @@ import ./meaning {
 import ./parts { a_field_has_its_value, find_direct_part, has_at, is_field }
 import ./program { Call, Equation, Expression, FunctionId, Pattern, Program, Variable }
 import ./schema { ConstructorId, FamilyId }
+import ./types { Type }
 import ./typing { are_numbered, is_well_typed }
 
 // Whether a function's definition in the core gives every value that its equations do.
@@ -124,6 +125,7 @@ type Translator { program: read Program, group: [Member] }
 // What's in hand at one point of a function's decision tree.
 type Scope {
   function: FunctionId,
+  result: Type,
   depth: Level,  // the number of core variables
   slots: List<Term>,
   first_fields: Map<Slot, Slot> = Map(),          // for each slot that has been split
@@ -155,12 +157,12 @@ fn Translator.plain_definition(self, id: FunctionId, decision: Decision) -> Defi
   }
 
   arity = id.parameters.size
-  scope = Scope { function: id, depth: arity, slots: variables(0, arity) }
+  scope = Scope { function: id, result: id.result, depth: arity, slots: variables(0, arity) }
   body = @decision(decision, scope)
   definition = Definition {
     name: id.name,
     variables: id.variables,
-    parameters: @parameters(id),
+    parameters: @parameters(id, id.parameters),
     result: id.result,
     body,
   }
@@ -177,18 +179,18 @@ fn Translator.recursive_definition(self, member: Member) -> Definition {
 
   id = member.id
   arity = id.parameters.size
-  fold = @group_fold(member.family, member.position, arity)
+  fold = @group_fold(member.place.family, member.place.position, arity)
   spec group_fold = fold
   arguments = variables(0, arity)
   whole = fold.applied_to(:variable(member.split.slot))
-  body = @use_result(whole, member.position, member, carried(member, arguments))
-  parameters =
-    List.filled_by(arity, at => Parameter { name: "arg{at + 1}", held: id.parameters[at] })
+  body = @use_result(whole, member.place.position, member, carried(member, arguments))
+  held = member.place.all_shared(id.parameters)
+  parameters = List.filled_by(arity, at => Parameter { name: "arg{at + 1}", held: held[at] })
   definition = Definition {
     name: member.name,
-    variables: id.variables,
+    variables: member.place.variable_names(id.variables),
     parameters,
-    result: id.result,
+    result: member.place.shared(id.result),
     body,
   }
 
@@ -221,12 +223,13 @@ fn Translator.members_on(self, subject: Position) -> List<Size> {
 
 fn Translator.result_type(self, subject: Position) -> TermType {
   entries = @members_on(subject).map(at => {
-    id = @group[at].id
-    others = carried(@group[at], id.parameters)
+    Member { id, place, .. } = @group[at]
+    others = carried(@group[at], place.all_shared(id.parameters))
+    returned = place.shared(id.result)
     held = if others.is_empty() {
-      TermType.tree(id.result)
+      TermType.tree(returned)
     } else {
-      TermType.function(others, id.result)
+      TermType.function(others, returned)
     }
 
     EntryType { label: id.name, held }
@@ -266,14 +269,20 @@ fn Translator.member_result(self, member: Member, kind: Kind, depth: Level) -> T
 
   field_count = kind.fields.size
   children = kind.children
-  others = carried(member, @parameters(member.id))
+  others = carried(member, @parameters(member.id, member.place.all_shared(member.id.parameters)))
 
   // The handler isn't given the node itself, so an equation that names it gets it rebuilt.
   var arguments = variables(depth + field_count + children.size, others.size)
   node = Term.node(kind.constructor, Frozen.of(variables(depth, field_count)))
   arguments.insert(member.split.slot, node)
 
-  outside = Scope { function: member.id, depth, slots: arguments }
+  outside = Scope {
+    function: member.id,
+    result: member.place.shared(member.id.result),
+    depth,
+    slots: arguments,
+  }
+
   var scope = outside.inside(member.split.slot, field_count, children.size)
   for offset, child in children {
     invariant scope.has_results_from(depth + field_count, children)
@@ -306,9 +315,9 @@ fn Translator.use_result(
   if others.is_empty() { own } else { :apply(Frozen.of(own), Frozen.of(others)) }
 }
 
-fn Translator.parameters(self, id: FunctionId) -> List<Parameter> {
+fn Translator.parameters(self, id: FunctionId, held: [Type]) -> List<Parameter> {
   names = cases.argument_names(@program.functions[id])
-  List.filled_by(names.size, at => Parameter { name: names[at], held: id.parameters[at] })
+  List.filled_by(names.size, at => Parameter { name: names[at], held: held[at] })
 }
 
 fn Translator.decision(self, decision: Decision, scope: Scope) -> Term {
@@ -336,7 +345,7 @@ fn Translator.case_fold(self, split: Split, scope: Scope) -> Term {
 
   (family, over) = @program.schema.home_of(split.subject)
   results = List.filled_by(family.types.size, position => {
-    if position == over { TermType.tree(scope.function.result) } else { TermType.record([]) }
+    if position == over { TermType.tree(scope.result) } else { TermType.record([]) }
   })
 
   var handlers = List<Handler>()
