@@ -1,5 +1,5 @@
 // What the folds and principles of some mutually defined types have in common.
-import ./notation { handler_name }
+import ./notation { fresh }
 import ./schema { Constructor, ConstructorId, DataType, TypeId }
 import ./types { Type, all_substituted }
 
@@ -64,23 +64,17 @@ pub spec fn Kind.is_of(self, members: [Type], all: [Constructor]) -> Bool {
 pub fn Family.new(declared: [TypeId], all: [DataType], constructors: [Constructor]) -> Family {
   claim result.declared == declared and result.is_whole(constructors)
 
-  var family = Family {
-    declared,
-    parameters: all[Int(declared[0])].parameters,
-    types: declared.map(id => types.plain(id)),
-  }
-
+  parameters = all[Int(declared[0])].parameters
+  own = Frozen.of(types.variables(0, parameters.size))
+  var family = Family { declared, parameters, types: declared.map(id => Type.applied(id, own)) }
+  var taken = Set.of(parameters)
   for owner, id in declared {
     for alternative, constructor in all[Int(id)].constructors {
       Constructor { name, fields, .. } = constructors[Int(constructor)]
-      family.kinds.push(Kind {
-        owner,
-        constructor,
-        alternative,
-        fields,
-        children: children_among(fields, family.types),
-        handler_name: handler_name(name),
-      })
+      handler_name = fresh("on_{name}", each => taken.has(each))
+      taken.add(handler_name)
+      children = children_among(fields, family.types)
+      family.kinds.push(Kind { owner, constructor, alternative, fields, children, handler_name })
     }
   }
 

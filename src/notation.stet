@@ -7,8 +7,6 @@ pub fn fold_name(schema: Schema, family: Family, position: Position) -> Text {
   "{family.declared[position].name}.fold"
 }
 
-pub fn handler_name(constructor_name: Str) -> Text { "on_{constructor_name}" }
-
 pub fn type_binder(name: Str) -> Text { "({name} : Type)" }
 
 // Writes a function's type, given those of its arguments and then of its result.

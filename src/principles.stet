@@ -1,7 +1,7 @@
 // Writes out a family of data types, with the fold and the induction principle of each.
 import ./families { Family, Kind, Position }
 import ./induction { Case }
-import ./notation { applied, as_argument, fold_name, fresh, indented }
+import ./notation { applied, as_argument, fold_name, fresh, indented, type_binder }
 import ./schema { Schema, TypeId }
 import ./types { Type }
 
@@ -24,14 +24,14 @@ fn Writer.declaration(self, id: TypeId) -> Text {
     applied(constructor.name, constructor.fields.map(field => as_argument(@written(field))))
   })
 
-  "data {id.name} = {alternatives.join(" | ")}"
+  "data {applied(id.name, id.parameters)} = {alternatives.join(" | ")}"
 }
 
 // A fold's type, and then the rule by which the core computes it on each kind of node.
 fn Writer.fold(self, position: Position, handlers: [Text]) -> Text {
-  signature = statement(
+  signature = @statement(
     fold_name(@schema, @family, position),
-    List.filled_by(@family.types.size, each => "({@result_type(each)} : Type)"),
+    List.filled_by(@family.types.size, each => type_binder(@result_type(each))),
     handlers,
     "{@type_at(position)} -> {@result_type(position)}",
   )
@@ -51,7 +51,7 @@ fn Writer.handler_type(self, kind: Kind) -> Text {
 }
 
 fn Writer.fold_rule(self, kind: Kind) -> Text {
-  fields = field_names(kind)
+  fields = @field_names(kind)
   results = kind.children.map(child => as_argument(@fold_call(child.position, fields[child.field])))
   left = @fold_call(kind.owner, applied(kind.constructor.name, fields))
   "{left} = {applied(kind.handler_name, fields + results)}"
@@ -63,17 +63,18 @@ fn Writer.fold_call(self, position: Position, subject: Str) -> Text {
 }
 
 fn Writer.principle(self, position: Position, cases: [Text]) -> Text {
-  statement(
+  value = @value_name("x")
+  @statement(
     "{@family.declared[position].name}.induction",
     List.filled_by(@family.types.size, each => "({@property(each)} : {@type_at(each)} -> Prop)"),
     cases,
-    "forall (x : {@type_at(position)}), {@property(position)} x",
+    "forall ({value} : {@type_at(position)}), {@property(position)} {value}",
   )
 }
 
 fn Writer.induction_case(self, case: Case) -> Text {
   kind = case.kind
-  fields = field_names(kind)
+  fields = @field_names(kind)
   goal = "{@property(kind.owner)} {as_argument(applied(kind.constructor.name, fields))}"
   if fields.is_empty() { return goal }
 
@@ -82,14 +83,21 @@ fn Writer.induction_case(self, case: Case) -> Text {
   "(forall {binders.join(" ")}, {hypotheses.join("")}{goal})"
 }
 
-fn statement(name: Str, binders: [Text], premises: [Text], conclusion: Str) -> Text {
-  body = "forall {binders.join(" ")},\n{premises.join(" ->\n")} ->\n{conclusion}"
+fn Writer.statement(self, name: Str, binders: [Text], premises: [Text], conclusion: Str) -> Text {
+  all = @family.parameters.map(parameter => type_binder(parameter)) + binders
+  body = "forall {all.join(" ")},\n{premises.join(" ->\n")} ->\n{conclusion}"
   "{name} :\n{indented(body)}"
 }
 
-fn field_names(kind: Kind) -> List<Text> { List.filled_by(kind.fields.size, at => "x{at + 1}") }
+fn Writer.field_names(self, kind: Kind) -> List<Text> {
+  List.filled_by(kind.fields.size, at => @value_name("x{at + 1}"))
+}
 
-fn Writer.written(self, held: Type) -> Text { held.written(@schema, []) }
+fn Writer.value_name(self, wanted: Str) -> Text {
+  fresh(wanted, name => @family.parameters.has(name))
+}
+
+fn Writer.written(self, held: Type) -> Text { held.written(@schema, @family.parameters) }
 
 fn Writer.type_at(self, position: Position) -> Text { @written(@family.types[position]) }
 

@@ -85,3 +85,21 @@ test "however three types contain each other, a field has a hypothesis just if i
     }
   }
 }
+
+test "a generated name gives way to a parameter, and to an earlier handler" {
+  expect written("data T x x1 on_A = A x1 (T x x1 on_A) | A'").join("\n") == """
+    data T x x1 on_A = A x1 (T x x1 on_A) | A'
+    T.fold :
+      forall (x : Type) (x1 : Type) (on_A : Type) (R : Type),
+      (on_A' : x1 -> T x x1 on_A -> R -> R) ->
+      (on_A'' : R) ->
+      T x x1 on_A -> R
+    T.fold on_A' on_A'' (A x1' x2) = on_A' x1' x2 (T.fold on_A' on_A'' x2)
+    T.fold on_A' on_A'' A' = on_A''
+    T.induction :
+      forall (x : Type) (x1 : Type) (on_A : Type) (P : T x x1 on_A -> Prop),
+      (forall (x1' : x1) (x2 : T x x1 on_A), P x2 -> P (A x1' x2)) ->
+      P A' ->
+      forall (x' : T x x1 on_A), P x'
+    """
+}

@@ -62,3 +62,9 @@ test "equations have to work whatever a type variable is" {
     == "expected the type `Nat`, but this has the type `Bool`"
   expect mistake("f : Nat a") == "`Nat` takes 0 arguments, but has 1"
 }
+
+test "an expression whose type would contain itself is a mistake" {
+  declarations = "data P a b = P a b; one : P a a -> Nat; other : P a (P a a)"
+  expect mistake("{declarations}; {each("example", "f : Nat; f =")} one other")
+    == "a type here would have to contain itself"
+}

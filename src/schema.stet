@@ -1,6 +1,7 @@
 // The data types of a program, grouped into families of mutually defined types.
 import ./components { Components, Edge }
 import ./families { Family, Position }
+import ./notation
 import ./source { check_arity, problem }
 import ./syntax { DataDeclaration, Name, TypePhrase }
 import ./types { Type }
@@ -79,13 +80,14 @@ pub fn Schema.new(declarations: [DataDeclaration]) -> Schema {
   claim if succeeds { result.family_positions.size == result.types.size }
 
   var schema = Schema {}
-  for declaration in declarations { schema.add_type(declaration.name) }
+  for declaration in declarations { schema.add_type(declaration) }
   for declaration in declarations { schema.add_constructors(declaration) }
-  schema.find_families()
+  schema.find_families(declarations)
   schema
 }
 
-fn Schema.add_type(edit self, name: Name) {
+fn Schema.add_type(edit self, declaration: DataDeclaration) {
+  name = declaration.name
   if name.text is "Type" | "Prop" {
     fail problem(name.at, "a type can't be named `{name.text}`, since that's a sort in the output")
   }
@@ -95,7 +97,20 @@ fn Schema.add_type(edit self, name: Name) {
   }
 
   @type_ids[name.text] = TypeId(@types.size)
-  @types.push(DataType { name: name.text })
+  @types.push(DataType { name: name.text, parameters: parameters_of(declaration).keys() })
+}
+
+fn parameters_of(declaration: DataDeclaration) -> Map<Text, Size> {
+  var numbers = Map<Text, Size>()
+  for number, name in declaration.parameters {
+    if numbers.has(name.text) {
+      fail problem(name.at, "there's already a parameter `{name.text}`")
+    }
+
+    numbers[name.text] = number
+  }
+
+  numbers
 }
 
 fn Schema.add_constructors(edit self, declaration: DataDeclaration) {
@@ -103,6 +118,7 @@ fn Schema.add_constructors(edit self, declaration: DataDeclaration) {
   claim @families.is_empty()
 
   owner = @type_named(declaration.name)
+  parameters = parameters_of(declaration)
   for alternative in declaration.alternatives {
     name = alternative.name
     if @constructor_ids.has(name.text) {
@@ -110,16 +126,16 @@ fn Schema.add_constructors(edit self, declaration: DataDeclaration) {
     }
 
     id = ConstructorId(@constructors.size)
-    fields = alternative.fields.map(field => types.plain(@type_named(field)))
+    fields = alternative.fields.map(field => @type_of(field, parameters))
     @constructors.push(Constructor { name: name.text, owner, fields })
     @constructor_ids[name.text] = id
     @types[owner].constructors.push(id)
   }
 }
 
-fn Schema.find_families(edit self) {
-  claim @family_positions.size == @types.size
-  claim @has_families_in_order()
+fn Schema.find_families(edit self, declarations: [DataDeclaration]) {
+  claim if succeeds { @family_positions.size == @types.size }
+  claim if succeeds { @has_families_in_order() }
 
   contains = @constructors.flat_map(each => {
     mentioned = each.fields.flat_map(field => field.mentioned())
@@ -128,10 +144,42 @@ fn Schema.find_families(edit self) {
 
   found = Components(@types.size, contains)
   @families = found.members.map(members => {
+    check_parameters(declarations, members)
     Family(members.map(member => TypeId(member)), @types, @constructors)
   })
 
   @family_positions = found.positions
+}
+
+// A family's fold is for one choice of its parameters, so its types can't hold it at any other.
+fn check_parameters(declarations: [DataDeclaration], members: [Size]) {
+  first = declarations[members[0]]
+  parameters = first.parameters.map(each => each.text)
+  for member in members {
+    declaration = declarations[member]
+    if declaration.parameters.map(each => each.text) != parameters {
+      both = "`{first.name.text}` and `{declaration.name.text}` are defined in terms of each other"
+      rule = "they must have the same parameters, and pass them on unchanged"
+      fail problem(declaration.name.at, "{both}, so {rule}")
+    }
+  }
+
+  names = Set.of(members.map(member => declarations[member].name.text))
+  for member in members {
+    for alternative in declarations[member].alternatives {
+      for field in alternative.fields { check_unchanged(field, names, parameters) }
+    }
+  }
+}
+
+fn check_unchanged(phrase: TypePhrase, family: Set<Text>, parameters: [Text]) {
+  name = phrase.name
+  if family.has(name.text) and phrase.arguments.map(each => each.name.text) != parameters {
+    rule = "a recursive type must pass its parameters on unchanged"
+    fail problem(name.at, "{rule}, as in `{notation.applied(name.text, parameters)}`")
+  }
+
+  for argument in phrase.arguments { check_unchanged(argument, family, parameters) }
 }
 
 pub fn Schema.has_name(self, name: Str) -> Bool {

@@ -11,8 +11,8 @@ pub type Head = name(Text) | constructor(Text) | number(Int) | wildcard
 // A type's name with its arguments, or a type variable.
 pub data TypePhrase { name: Name, is_variable: Bool = false, arguments: List<TypePhrase> = [] }
 
-pub data DataDeclaration { name: Name, alternatives: List<Alternative> }
-pub data Alternative { name: Name, fields: List<Name> }
+pub data DataDeclaration { name: Name, parameters: List<Name>, alternatives: List<Alternative> }
+pub data Alternative { name: Name, fields: List<TypePhrase> }
 pub data Signature { name: Name, parameters: List<TypePhrase>, result: TypePhrase }
 pub data Equation { name: Name, patterns: List<Phrase>, body: Phrase }
 
@@ -58,17 +58,17 @@ fn Parser.declaration(edit self, edit file: File) {
 
 fn Parser.data_declaration(edit self) -> DataDeclaration {
   name = @type_name()
+  var parameters = List<Name>()
+  while @next().kind == :lower_name { parameters.push(@name(:lower_name, "a parameter")) }
   @expect_symbol("=")
   var alternatives: List<Alternative> = [@alternative()]
   while @eat("|") { alternatives.push(@alternative()) }
-  DataDeclaration { name, alternatives }
+  DataDeclaration { name, parameters, alternatives }
 }
 
 fn Parser.alternative(edit self) -> Alternative {
   name = @name(:upper_name, "a constructor's capitalized name")
-  var fields = List<Name>()
-  while @next().kind == :upper_name { fields.push(@type_name()) }
-  Alternative { name, fields }
+  Alternative { name, fields: @type_arguments() }
 }
 
 fn Parser.signature(edit self, name: Name) -> Signature {

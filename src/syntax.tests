@@ -35,7 +35,7 @@ fn mistake(text: Str) -> Text {
 test mistake {
   "f x =\ng"                    => "5: expected a name, a number or `(`, but found the end of the declaration"
   "f (x = y"                    => "5: expected `)`, but found `=`"
-  "data List a = Nil"           => "10: expected `=`, but found `a`"
+  "data List A = Nil"           => "10: expected `=`, but found `A`"
   "data T = a"                  => "9: expected a constructor's capitalized name, but found `a`"
   "f : T -> 1"                  => "9: expected a type, but found `1`"
   "f : (a -> b) -> b"           => "7: expected `)`, but found `->`"

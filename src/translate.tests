@@ -94,3 +94,8 @@ test "a signature binds its variables in order of first appearance, and no type 
   expect translated("{first}; f : (t) -> t; f x = first (first x 1) True")
     == "f : forall (t : Type), t -> t\nf = fun x => first (first x 1) True"
 }
+
+test "a definition labels its handlers as the fold names them" {
+  expect translated("data Box on_Box = Box on_Box; open : Box a -> a; open (Box x) = x")
+    .ends_with("\n    (on_Box' := fun x => x)\n    x1")
+}
