@@ -1,6 +1,6 @@
 // What a family's induction principles say, apart from how they're written. Each has a property for
 // each type of the family, and concludes that one type's holds of all its values.
-import ./families { Family, Kind, Position }
+import ./families { Family, Kind, Position, holds_any }
 import ./meaning { Tree, has_type }
 import ./schema { ConstructorId, Schema }
 import ./types { all_substituted }
@@ -28,13 +28,16 @@ spec fn has_each_case(schema: Schema, family: Family, all: [Case]) -> Bool {
 }
 
 // Whether a case assumes the property of each child, as that child's type has it, and nothing else.
+// A child's type is in the family, and so is each field's that holds a declared type, however
+// deeply.
 spec fn assumes_children(schema: Schema, family: Family, case: Case) -> Bool {
   constructor = schema.constructors.get(Int(case.kind.constructor)) else return false
   some(:applied(_, arguments)) = family.types.get(case.kind.owner) else return false
   fields = all_substituted(constructor.fields, arguments)
   case.kind.fields == fields
     and (every at, field in fields {
-      (any each in case.hypotheses { each.field == at }) == family.types.has(field)
+      is_assumed = any each in case.hypotheses { each.field == at }
+      is_assumed == family.types.has(field) and is_assumed == holds_any(field, family.declared)
     })
     and every each in case.hypotheses {
       fields.get(each.field) is some(field) and family.types.get(each.property) == field

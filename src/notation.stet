@@ -4,7 +4,13 @@ import ./schema { Schema }
 import ./types { Type }
 
 pub fn fold_name(schema: Schema, family: Family, position: Position) -> Text {
-  "{family.declared[position].name}.fold"
+  name_in_family(schema, family, position, "fold")
+}
+
+// What belongs to an inner type is numbered, and named after its family's first type.
+pub fn name_in_family(schema: Schema, family: Family, position: Position, word: Str) -> Text {
+  if family.declared.get(position) is some(id) { return "{id.name}.{word}" }
+  "{family.declared[0].name}.{word}_{position - family.declared.size + 1}"
 }
 
 pub fn type_binder(name: Str) -> Text { "({name} : Type)" }

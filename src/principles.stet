@@ -1,7 +1,7 @@
 // Writes out a family of data types, with the fold and the induction principle of each.
 import ./families { Family, Kind, Position }
 import ./induction { Case }
-import ./notation { applied, as_argument, fold_name, fresh, indented, type_binder }
+import ./notation { applied, as_argument, fold_name, fresh, indented, name_in_family, type_binder }
 import ./schema { Schema, TypeId }
 import ./types { Type }
 
@@ -65,7 +65,7 @@ fn Writer.fold_call(self, position: Position, subject: Str) -> Text {
 fn Writer.principle(self, position: Position, cases: [Text]) -> Text {
   value = @value_name("x")
   @statement(
-    "{@family.declared[position].name}.induction",
+    name_in_family(@schema, @family, position, "induction"),
     List.filled_by(@family.types.size, each => "({@property(each)} : {@type_at(each)} -> Prop)"),
     cases,
     "forall ({value} : {@type_at(position)}), {@property(position)} {value}",

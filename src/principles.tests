@@ -103,3 +103,28 @@ test "a generated name gives way to a parameter, and to an earlier handler" {
       forall (x' : T x x1 on_A), P x'
     """
 }
+
+test "a list of children joins its tree's family, with a numbered fold and principle" {
+  [declared, _, list_fold, _, list_induction] = written(
+    "data List t = Nil | Cons t (List t)\ndata Rose a = Node a (List (Rose a))"
+  ) else panic("five")
+
+  expect declared == "data Rose a = Node a (List (Rose a))"
+  expect list_fold.starts_with("""
+    Rose.fold_1 :
+      forall (a : Type) (R1 : Type) (R2 : Type),
+      (on_Node : a -> List (Rose a) -> R2 -> R1) ->
+      (on_Nil : R2) ->
+      (on_Cons : Rose a -> List (Rose a) -> R1 -> R2 -> R2) ->
+      List (Rose a) -> R2
+    Rose.fold_1 on_Node on_Nil on_Cons Nil = on_Nil
+    """)
+  expect list_induction == """
+    Rose.induction_1 :
+      forall (a : Type) (P1 : Rose a -> Prop) (P2 : List (Rose a) -> Prop),
+      (forall (x1 : a) (x2 : List (Rose a)), P2 x2 -> P1 (Node x1 x2)) ->
+      P2 Nil ->
+      (forall (x1 : Rose a) (x2 : List (Rose a)), P1 x1 -> P2 x2 -> P2 (Cons x1 x2)) ->
+      forall (x : List (Rose a)), P2 x
+    """
+}

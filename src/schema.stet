@@ -145,7 +145,12 @@ fn Schema.find_families(edit self, declarations: [DataDeclaration]) {
   found = Components(@types.size, contains)
   @families = found.members.map(members => {
     check_parameters(declarations, members)
-    Family(members.map(member => TypeId(member)), @types, @constructors)
+    Family(
+      members.map(member => TypeId(member)),
+      @types,
+      @constructors,
+      declarations[members[0]].name.at,
+    )
   })
 
   @family_positions = found.positions
