@@ -15,7 +15,7 @@ pub type Plan = plain(FunctionId, Decision) | recursive(List<Member>)
 // A recursive function, whose cases begin with a split of the argument that shrinks.
 pub data Member { id: FunctionId, name: Text, split: Split, place: Place }
 
-pub fn Member.is_on(self, subject: Position) -> Bool { @place.position == subject }
+pub fn Member.is_on(self, subject: Position) -> Bool { @place.positions.has(subject) }
 
 pub data Refusal { group: Group, fault: Fault }
 
@@ -76,6 +76,10 @@ pub spec fn Member.is_sound(self, program: Program) -> Bool {
   program.functions.get(Int(@id)) is some(function)
     and @name == function.name
     and @split.fits(function.parameters)
+    and (every position in @place.positions {
+      program.schema.family(@place.family) is some(family)
+        and family.has_type_at(position, @split.subject)
+    })
     and @split.names_each_field(program.schema)
     and cases.decides(program.schema, :split(@split), function)
 }
@@ -89,6 +93,7 @@ pub spec fn Plan.is_sound(self, program: Program) -> Bool {
     :recursive(members) => every i, caller in members {
       caller.is_sound(program) and every j, callee in members {
         (i == j or caller.id != callee.id)
+          and caller.place.family == callee.place.family
           and shrinks(program, caller.id, caller.split.slot, callee.id, callee.split.slot)
       }
     }

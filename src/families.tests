@@ -1,20 +1,15 @@
+import ./samples { generic_source_of }
 import ./schema { Schema }
 import ./syntax
 
-const containers = """
-  data Nat = Z | S Nat
-  data List a = Nil | Cons a (List a)
-  data Pair a b = Pair a b
-  data Rose a = Node a (List (Rose a))
-  """
-
-// The types of the last family, or the mistake.
+// The types of the family that has `T` or `A`, or the mistake.
 fn members(declarations: Str) -> List<Text> {
-  schema = Schema(syntax.parse("{containers}\n{declarations.replace("; ", "\n")}").types) catch e {
+  schema = Schema(syntax.parse(generic_source_of(declarations)).types) catch e {
     return [e.message]
   }
 
-  family = schema.families[schema.families.size - 1]
+  id = schema.find_type("T") else schema.find_type("A") else panic("one is declared")
+  family = schema.families[schema.home_of(id).0]
   family.types.map(each => each.written(schema, family.parameters))
 }
 

@@ -5,9 +5,11 @@ import ./program { FunctionId, Program }
 import ./schema { FamilyId }
 import ./types { Type, instances }
 
+// `positions` are those of the shrinking argument's type. There are several if two inner types come
+// to the same, as `List (Pair a T)` and `List (Pair b T)` do when `a` and `b` are both `Nat`.
 pub data Place {
   family: FamilyId,
-  position: Position,    // that of the shrinking argument's type
+  positions: List<Position>,
   variable_count: Size,  // the group's
   instance: List<Type>,  // the group's type variable for each of the member's
 }
@@ -28,17 +30,39 @@ pub fn Place.variable_names(self, own: [Text]) -> List<Text> {
   names
 }
 
-// `arguments` has each member's shrinking argument.
+// `arguments` has each member's shrinking argument. Each call leads from one's type to that of one
+// of its fields, and the calls form cycles. Such a cycle stays within one family, and passes
+// through one of its declared types. That family is the latest, since its inner types are made of
+// earlier ones.
 pub fn places(
   program: Program,
   members: [FunctionId],
   arguments: [Size],
   shared: Shared,
 ) -> List<Place> {
-  List.filled_by(members.size, at => {
-    :applied(head, _) =
-      members[at].parameters[arguments[at]] else panic("a pattern looks inside it")
-    (family, position) = program.schema.home_of(head)
-    Place { family, position, variable_count: shared.count, instance: shared.of_members[at] }
+  subjects = List.filled_by(members.size, at => {
+    members[at].parameters[arguments[at]].instance(shared.of_members[at])
   })
+
+  homes = subjects.map(subject => {
+    :applied(head, parts) = subject else panic("a pattern looks inside a shrinking argument")
+    (program.schema.home_of(head).0, parts)
+  })
+
+  (family, parts) = homes.max_by(home => Int(home.0)) else panic("a group has a member")
+  held = instances(program.schema.families[family].types, parts)
+  List.filled_by(members.size, at => {
+    positions = positions_of(subjects[at], held)
+    if positions.is_empty() { panic("a group recurs within one family") }
+    Place { family, positions, variable_count: shared.count, instance: shared.of_members[at] }
+  })
+}
+
+fn positions_of(subject: Type, held: [Type]) -> List<Position> {
+  var positions = List<Position>()
+  for position, each in held {
+    if each == subject { positions.push(position) }
+  }
+
+  positions
 }

@@ -40,3 +40,15 @@ pub fn numbered(count: Size, line: fn(Size) -> Text) -> Text {
 pub fn nested(head: Str, depth: Size, innermost: Str) -> Text {
   "{head} (".repeat(depth) + innermost + ")".repeat(depth)
 }
+
+const containers = """
+  data Nat = Z | S Nat
+  data List a = Nil | Cons a (List a)
+  data Pair a b = Pair a b
+  data Rose a = Node a (List (Rose a))
+  """
+
+// Like `source_of`, but with types that have parameters.
+pub fn generic_source_of(declarations: Str) -> Text {
+  "{declarations.replace("; ", "\n")}\n{containers}"
+}

@@ -37,7 +37,8 @@ pub fn Ruler.check(self, plan: Plan) {
   }
 }
 
-// The members of a recursive group, by their ids and by the types that they recur on.
+// The members of a recursive group, by their ids and by the positions of the types that they recur
+// on.
 type Group {
   by_id: Map<FunctionId, read Member> = Map(),
   by_type: Map<Position, List<read Member>> = Map(),
@@ -47,7 +48,9 @@ fn Group.new(members: [Member]) -> Group {
   var group = Group {}
   for member in members {
     group.by_id[member.id] = member
-    group.by_type.get_or_insert(member.place.position, []).push(member)
+    for position in member.place.positions {
+      group.by_type.get_or_insert(position, []).push(member)
+    }
   }
 
   group
@@ -112,10 +115,11 @@ fn Counter.plain_definition(edit self, decision: Decision) {
 fn Counter.recursive_definition(edit self, member: Member) {
   @heading()
   arguments = @lambda(List.filled_by(member.id.parameters.size, at => "arg{at + 1}"))
+  over = member.place.positions[0]
   family = @ruler.program.schema.families[member.place.family]
-  @add_line(1, fold_name(@ruler.program.schema, family, member.place.position).size)
+  @add_line(1, fold_name(@ruler.program.schema, family, over).size)
   @add_line(2, arguments.sum(each => each.size) + arguments.size - 1)
-  if @group.is_shared(member.place.position) { @add("().".size + member.name.size) }
+  if @group.is_shared(over) { @add("().".size + member.name.size) }
   for kind in family.kinds { @group_handler(kind) }
 }
 

@@ -179,11 +179,12 @@ fn Translator.recursive_definition(self, member: Member) -> Definition {
 
   id = member.id
   arity = id.parameters.size
-  fold = @group_fold(member.place.family, member.place.position, arity)
+  over = member.place.positions[0]
+  fold = @group_fold(member.place.family, over, arity)
   spec group_fold = fold
   arguments = variables(0, arity)
   whole = fold.applied_to(:variable(member.split.slot))
-  body = @use_result(whole, member.place.position, member, carried(member, arguments))
+  body = @use_result(whole, over, member, carried(member, arguments))
   held = member.place.all_shared(id.parameters)
   parameters = List.filled_by(arity, at => Parameter { name: "arg{at + 1}", held: held[at] })
   definition = Definition {
@@ -198,8 +199,7 @@ fn Translator.recursive_definition(self, member: Member) -> Definition {
   definition
 }
 
-// Each call leads from a type to one of its fields, and the calls form cycles. So the types that a
-// group recurs on are all in one family, and one list of handlers serves for all of its members.
+// The types that a group recurs on are all in one family, so one list of handlers serves for all.
 fn Translator.group_fold(self, family: FamilyId, over: Position, depth: Level) -> Fold {
   claim every handler in result.handlers { @is_free(handler.body) }
   claim result.family == family and result.over == over and @is_group_fold(result, depth)
