@@ -124,8 +124,7 @@ spec fn is_real(program: Program, group: Group, fault: Fault, accepted: Set<Func
       and program.functions.get(Int(id)) is some(function)
       and number < function.equations.size
       and cases.is_unreachable(program.schema, function, number)
-    :no_descent(lists) =>
-      cannot_shrink(program, group.members) and objects_to_all(program, group, lists)
+    :no_descent(lists) => cannot_shrink(program, group) and objects_to_all(program, group, lists)
     :changes_type(call) => group.has_real_calls(program)
       and group.recursive_calls.get(call) is some(site)
       and not site.call.instance.is_empty()  // That its types differ is only tested.
@@ -136,9 +135,14 @@ spec fn is_real(program: Program, group: Group, fault: Fault, accepted: Set<Func
   }
 }
 
-spec fn cannot_shrink(program: Program, members: [FunctionId]) -> Bool {
+// Whether each choice fails at a call that doesn't repeat a field, or only does so at another type.
+spec fn cannot_shrink(program: Program, group: Group) -> Bool {
   every choice: [Size] {
-    if are_arguments(program, members, choice) { not all_shrink(program, members, choice) }
+    if are_arguments(program, group.members, choice) {
+      not descent.works(group.recursive_calls, choice)
+        and (not all_shrink(program, group.members, choice)
+          or any site in group.recursive_calls { site.retyped.size > 0 })
+    }
   }
 }
 
@@ -253,7 +257,10 @@ fn recursive_members(program: Program, group: Group, edit room: Room) -> List<Me
   }
 
   arguments = shrinking_arguments(program, group)
-  shared = own_types.share_variables(program, group) catch e { fail Fault.changes_type(e.call) }
+  shared = own_types.share_variables(program, group, arguments) catch e {
+    fail Fault.changes_type(e.call)
+  }
+
   places = placement.places(program, group.members, arguments, shared)
   var members = List<Member>()
   for at, id in group.members {
@@ -320,7 +327,7 @@ fn shrinking_arguments(program: Program, group: Group) -> List<Size> {
   claim if succeeds { all_shrink(program, group.members, result) }
   claim if fails fault {
     fault is :no_descent(lists)
-      and cannot_shrink(program, group.members)
+      and cannot_shrink(program, group)
       and objects_to_all(program, group, lists)
   }
 

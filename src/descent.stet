@@ -1,6 +1,6 @@
 // Chooses an argument of each function in a group, so that every recursive call passes a direct
 // part of its caller's chosen argument as its callee's.
-import ./parts { find_direct_part, is_direct_part }
+import ./parts { is_field, repeated_fields }
 import ./program { Call, Pattern }
 import ./types { Type }
 
@@ -11,8 +11,12 @@ pub data RecursiveCall {
   equation: Size,
   patterns: List<Pattern>,
   call: Call,
-  instance: List<Type>,  // what was inferred for each of the callee's type variables
+  instance: List<Type>,        // what was inferred for each of the callee's type variables
+  retyped: Set<Part> = Set(),  // where it repeats a field, but at another type
 }
+
+// A call's argument `passed`, as a repeat of one field of its caller's argument `matched`.
+pub data Part { matched: Size, field: Size, passed: Size }
 
 // Says that a call's argument `passed` isn't a direct part of its caller's argument `matched`, or
 // of any of its caller's arguments if that's none. `trail` has the choices that led to that call.
@@ -27,9 +31,10 @@ pub type Outcome =
 type Attempt = chosen(List<Size>) | blocked(Objection)
 
 spec fn passes_part(call: RecursiveCall, matched: Int, passed: Int) -> Bool {
-  0 <= matched < call.patterns.size
-    and 0 <= passed < call.call.arguments.size
-    and is_direct_part(call.patterns[matched], call.call.arguments[passed])
+  0 <= matched < call.patterns.size and 0 <= passed < call.call.arguments.size and any field: Size {
+    is_field(call.patterns[matched], call.call.arguments[passed], field)
+      and not call.retyped.has(Part { matched, field, passed })
+  }
 }
 
 // The rule for acceptance. `choice` has an argument for each function.
@@ -241,5 +246,16 @@ fn RecursiveCall.is_open(self, partial: [Size?]) -> Bool {
 fn RecursiveCall.shrinks(self, matched: Size, passed: Size) -> Bool {
   claim result == passes_part(self, matched, passed)
 
-  find_direct_part(@patterns[matched], @call.arguments[passed]) is not none
+  @direct_part(matched, passed) is not none
+}
+
+pub fn RecursiveCall.direct_part(self, matched: Size, passed: Size) -> Part? {
+  claim (result is not none) == passes_part(self, matched, passed)
+
+  for field in repeated_fields(@patterns[matched], @call.arguments[passed]) {
+    part = Part { matched, field, passed }
+    if not @retyped.has(part) { return part }
+  }
+
+  none
 }

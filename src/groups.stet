@@ -1,6 +1,7 @@
 // Groups the functions that call each other. A group is accepted and translated as one.
 import ./components { Components, Edge }
 import ./descent { RecursiveCall }
+import ./part_types
 import ./program { Call, Equation, Function, FunctionId, Pattern, Program }
 import ./source { Offset }
 import ./types
@@ -54,6 +55,10 @@ pub spec fn Group.has_real_calls(self, program: Program) -> Bool {
       and site.instance.size == site.call.instance.size
       and @members.get(site.caller) is some(id)
       and makes(program, id, site.patterns, site.call)
+      and every part in site.retyped {
+        site.call.arguments.get(part.passed) is some(argument)
+          and part_types.is_generic(program.schema, argument)
+      }
   })
     and every use in @outside_calls {
       not @members.has(use.callee) and any id in @members { calls(program, id, use.callee) }
@@ -156,13 +161,10 @@ fn Group.add_member(edit self, program: Program, caller: Size, id: FunctionId) {
       if @members.find(call.callee) is some(callee) {
         instance = types.instances(call.instance, equation.inferred)
         patterns = equation.patterns
+        site = RecursiveCall { caller, callee, equation: at, patterns, call, instance }
         @recursive_calls.push(RecursiveCall {
-          caller,
-          callee,
-          equation: at,
-          patterns,
-          call,
-          instance,
+          ..site,
+          retyped: part_types.retyped(program, id, site),
         })
       } else {
         @outside_calls.push(Use { callee: call.callee, at: call.at })

@@ -3,6 +3,7 @@
 // one.
 import ./descent { RecursiveCall }
 import ./groups { Group }
+import ./part_types
 import ./program { Program }
 import ./types { Type }
 
@@ -22,7 +23,8 @@ type Classes {
   signatures: Set<(Size, Size)> = Set(),  // each class, with each member that has a variable in it
 }
 
-pub fn share_variables(program: Program, group: Group) -> Shared {
+// `arguments` has each member's shrinking argument.
+pub fn share_variables(program: Program, group: Group, arguments: [Size]) -> Shared {
   claim if succeeds { result.of_members.size == group.members.size }
   claim if fails ChangesType(offence) {
     group.recursive_calls.get(offence.call) is some(site) and not site.instance.is_empty()
@@ -30,7 +32,15 @@ pub fn share_variables(program: Program, group: Group) -> Shared {
 
   var classes = Classes {}
   for call, site in group.recursive_calls {
-    if not classes.add_call(site, group.members[site.caller].variables.size) {
+    if site.instance.is_empty() { continue }
+
+    // What was open in the part that shrinks is settled by its field.
+    caller = group.members[site.caller]
+    part = site.direct_part(arguments[site.caller], arguments[site.callee]) else panic("it shrinks")
+    settled = part_types.instance_for(program, caller, site, part) else panic("it keeps its type")
+    own_count = caller.variables.size
+    if not (classes.add_call(site, site.instance, own_count)
+        and classes.add_call(site, settled, own_count)) {
       fail ChangesType { call }
     }
   }
@@ -47,8 +57,8 @@ pub fn share_variables(program: Program, group: Group) -> Shared {
 }
 
 // The caller's signature has `own_count` variables.
-fn Classes.add_call(edit self, site: RecursiveCall, own_count: Size) -> Bool {
-  for number, given in site.instance {
+fn Classes.add_call(edit self, site: RecursiveCall, instance: [Type], own_count: Size) -> Bool {
+  for number, given in instance {
     :variable(used) = given else return false
     equation: Size? = if used < own_count { none } else { site.equation }
     passed = @find(Variable { member: site.caller, equation, number: used })

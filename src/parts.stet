@@ -37,13 +37,17 @@ spec fn repeats(expression: Expression, pattern: Pattern) -> Bool {
   }
 }
 
-// Which field of the pattern's top node the expression is, if it's one of them.
-pub fn find_direct_part(whole: Pattern, part: Expression) -> Size? {
-  claim (result is not none) == is_direct_part(whole, part)
-  claim if result is some(at) { is_field(whole, part, at) }
+// The fields of the pattern's top node that the expression repeats. They may differ in type.
+pub fn repeated_fields(whole: Pattern, part: Expression) -> List<Size> {
+  claim every at: Size { result.has(at) == is_field(whole, part, at) }
 
-  :node(_, fields) = whole else return none
-  fields.find_where(field => spells(part, field))
+  :node(_, fields) = whole else return []
+  var found = List<Size>()
+  for at, field in fields {
+    if spells(part, field) { found.push(at) }
+  }
+
+  found
 }
 
 // Whether an expression repeats a pattern, and so has the value that the pattern matched.

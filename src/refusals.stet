@@ -137,5 +137,11 @@ fn explain(program: Program, group: Group, objection: Objection) -> Text {
     none => "any argument of `{group.members[site.caller].name}`"
   }
 
-  "`{quote.call(program, site.call)}` passes `{passed}`, which isn't a direct part of {whole}"
+  is_retyped = site.retyped.any(part => {
+    part.passed == objection.passed
+      and (objection.matched is none or objection.matched == part.matched)
+  })
+
+  hint = if is_retyped { ", where it has another type" } else { "" }
+  "`{quote.call(program, site.call)}` passes `{passed}`, which isn't a direct part of {whole}{hint}"
 }

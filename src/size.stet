@@ -4,7 +4,7 @@ import ./acceptance { Member, Plan }
 import ./cases { Decision, Slot, Split }
 import ./families { Kind, Position }
 import ./notation { fold_name, fresh, function_type }
-import ./parts { find_direct_part }
+import ./parts { repeated_fields }
 import ./program { Call, Expression, FunctionId, Pattern, Program }
 
 pub const max_megabytes = 20
@@ -252,10 +252,11 @@ fn Counter.child_result(
   patterns: [Pattern],
 ) -> (Phrase, Position) {
   caller = @group.by_id.get(@function) else panic("only a member calls a member")
-  field = find_direct_part(patterns[caller.split.slot], call.arguments[callee.split.slot])
-    else panic("an accepted call is on a direct part")
+  for field in repeated_fields(patterns[caller.split.slot], call.arguments[callee.split.slot]) {
+    if @child_results.get(field) is some(found) and callee.is_on(found.1) { return found }
+  }
 
-  @child_results.get(field) else panic("a group recurs within one family")
+  panic("an accepted call is on a child of its callee's type")
 }
 
 fn applied(head: Size, arguments: [Phrase]) -> Phrase {

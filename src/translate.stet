@@ -22,7 +22,7 @@ import ./meaning {
   Limit, Tree, all_match, bound_by, by_equations, first_equation, pattern_weight, value_of,
   values_of,
 }
-import ./parts { a_field_has_its_value, find_direct_part, has_at, is_field }
+import ./parts { a_field_has_its_value, has_at, is_field, repeated_fields }
 import ./program { Call, Equation, Expression, FunctionId, Pattern, Program, Variable }
 import ./schema { ConstructorId, FamilyId }
 import ./types { Type }
@@ -435,12 +435,19 @@ fn Translator.child_result(self, call: Call, callee: Member, bindings: Bindings)
       and @is_result_of(run, bindings, part, result)
   }
 
+  claim callee.is_on(result.position)
+
   caller = @member_named(bindings.scope.function.name) else panic("only a member calls a member")
   whole = bindings.patterns[caller.split.slot]
   part = call.arguments[callee.split.slot]
-  field = find_direct_part(whole, part) else panic("an accepted call is on a direct part")
-  proof a_part_has_its_result(self, bindings, caller, part, field)
-  bindings.scope.child_results.get(field) else panic("a group recurs within one family")
+  for field in repeated_fields(whole, part) {
+    if bindings.scope.child_results.get(field) is some(found) and callee.is_on(found.position) {
+      proof a_part_has_its_result(self, bindings, caller, part, field)
+      return found
+    }
+  }
+
+  panic("an accepted call is on a child of its callee's type")
 }
 
 fn Translator.member_named(self, name: Str) -> read Member? {

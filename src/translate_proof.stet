@@ -339,6 +339,7 @@ proof fn a_recursive_call_is_translated(
   term: Term,
 ) {
   require translator.group.has(callee),
+    callee.is_on(found.position),
     callee.split.slot < terms.size,
     terms.size == call.arguments.size
   require translator.program.functions.get(Int(call.callee)) is some(function)
