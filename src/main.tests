@@ -115,3 +115,80 @@ test "the sample gives the same output with each kind of line ending" with scena
     expect run_command("", input: input) == CommandResult { stdout: trees_output.utf8_lossy() }
   })
 }
+
+const samples: [(Str, Str)] = embed "../examples/"
+
+fn sample(name: Str) -> Text {
+  file = samples.first_where(each => each.0 == name) else panic("there's such a sample")
+  file.1
+}
+
+test "the samples with type parameters and inner types give their output" with scenarios {
+  with_tool(() => {
+    name = each("lists", "pairs", "rose", "expressions")
+    expect run_command("", input: sample("{name}.eq"))
+      == CommandResult { stdout: sample("{name}.out") }
+  })
+}
+
+const lists = "data Nat = Z | S Nat\ndata List a = Nil | Cons a (List a)\n"
+
+// What's printed for `lists`.
+fn lists_output() -> Text { sample("rose.out").cut_text("\ndata Rose").0 }
+
+test "a call that changes type is refused, and one that leaves a type open isn't" with scenarios {
+  with_tool(() => {
+    ran = run_command(
+      "",
+      input: lists + """
+        wrap : Nat -> a -> Nat
+        wrap Z x = 0
+        wrap (S n) x = wrap n (Cons x Nil)
+        count : Nat -> List a -> Nat
+        count Z xs = 0
+        count (S n) xs = S (count n Nil)
+        example wrap 1 1
+        example count 2 (Cons 7 Nil)
+        """,
+    )
+    expect ran.exit_code == 1
+    expect ran.stderr.starts_with(
+      "<stdin>:5:16: refused `wrap`: `wrap n (Cons x Nil)` changes type"
+    )
+    expect ran.stdout == """
+      {lists_output()}
+      count : forall (a : Type), Nat -> List a -> Nat
+      count = fun arg1 arg2 =>
+        Nat.fold
+          (on_Z := fun xs => 0)
+          (on_S := fun n rec_n => fun xs => S (rec_n Nil))
+          arg1 arg2
+
+      example count 2 (Cons 7 Nil)
+        by equations: 2
+        by folds:     2\n
+      """
+  })
+}
+
+test "nothing shrinks in a call on a part of another type" with scenarios {
+  with_tool(() => {
+    ran = run_command(
+      "",
+      input: "{lists}f : List (List a) -> Nat\nf (Cons Nil xs) = f Nil\nf _ = 0\n",
+    )
+    expect ran.exit_code == 1 and ran.stderr.contains("no argument shrinks")
+    expect ran.stdout == lists_output()
+  })
+}
+
+test "a changed parameter, or a type variable that's taken for a Nat, is a mistake" with scenarios {
+  with_tool(() => {
+    (added, words) = each(
+      ("data Nest a = Leaf a | Deep (Nest (List a))", "unchanged"),
+      ("first : List a -> Nat\nfirst Nil = 0\nfirst (Cons x xs) = x", "<stdin>:5:21:"),
+    )
+    ran = run_command("", input: "{lists}{added}\n")
+    expect ran.exit_code == 2 and ran.stdout == "" and ran.stderr.contains(words)
+  })
+}
