@@ -17,7 +17,7 @@ test "an example whose two values differ is reported" {
 }
 
 test "a damaged program gets a report or a mistake, and never a panic" (position: u16, piece: u8) {
-  original = "{sample.utf8_lossy()}"
+  original = if each(true, false) { sample.utf8_lossy() } else { generic_sample.utf8_lossy() }
   pieces = ["", " ", "\n", "(", ")", "_", " x ", "0", " Nil ", " Nat ", "|", "=", "--", "é"]
   at = Int(position) * 7919 % original.size
   damaged = "{original[..at]}{pieces[Int(piece) % pieces.size]}{original[at + 1..]}"
@@ -26,6 +26,7 @@ test "a damaged program gets a report or a mistake, and never a panic" (position
 }
 
 const sample: [u8] = embed "../examples/trees.eq"
+const generic_sample: [u8] = embed "../examples/rose.eq"
 
 test "the sample's printed folds give its values to an independent reader" {
   text = sample.utf8_lossy().replace("Succ", "S").replace("Zero", "Z")
@@ -40,8 +41,8 @@ test "the sample's printed folds give its values to an independent reader" {
 // Checks that a random program is accepted, and that four ways of evaluating each example agree:
 // the program's two, and the reference's on the equations and on the printed folds. Returns the
 // output, and the share of the examples that were small enough to try.
-fn check_random_program(seed: Int) -> (Text, F64) {
-  made = generator.program(seed)
+fn check_random_program(seed: Int, is_generic: Bool = false) -> (Text, F64) {
+  made = generator.program(seed, is_generic)
   var equations = Reference(made.definitions), expected = List<(Text, Text)>()
   for example in made.examples {
     // Nested recursion can make a value that's too large to write out.
@@ -62,7 +63,7 @@ fn check_random_program(seed: Int) -> (Text, F64) {
 }
 
 test "a random program's folds give the values of its equations" (seed: Int) {
-  _ = check_random_program(seed)
+  _ = check_random_program(seed, each(false, true))
 }
 
 test "random programs reach the hard cases, and few of their examples are too large" {
@@ -72,6 +73,15 @@ test "random programs reach the hard cases, and few of their examples are too la
   expect runs.count(run => run.0.contains("(rec_")) > 333
   expect runs.count(run => run.0.contains(").f")) > 100
   expect runs.count(run => run.0.contains("R2")) > 100
+}
+
+test "random programs with type parameters recur through inner types" {
+  set_time_limit(120s)
+  runs = List.filled_by(1000, seed => check_random_program(seed, is_generic: true))
+  expect runs.sum(run => run.1) > 980.0
+  expect runs.count(run => run.0.contains("fold_1\n")) > 75
+  expect runs.count(run => run.0.contains(").f")) > 100
+  expect runs.count(run => run.0.contains("(on_Cons' := ")) > 100
 }
 
 fn capitalized_words(text: Str) -> Set<Text> {

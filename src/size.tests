@@ -53,3 +53,10 @@ test "the primes that keep a variable apart from functions are counted" (seed: I
   constants = ["n", "n'", "x2", "arg1", "rec_x3"].map(name => "{name} : Nat\n{name} = 0\n")
   check_sizes(generator.program(seed).definitions + constants.join(""))
 }
+
+test "type variables, inner types' folds and handlers' primes are counted" {
+  set_time_limit(120s)
+  for seed in 0..1000 {
+    check_sizes(generator.program(seed, is_generic: true).definitions)
+  }
+}
