@@ -234,7 +234,8 @@ pub fn decide(schema: Schema, function: Function, edit room: Room) -> Decision {
 
   claim if fails Uncovered(missing) { is_uncovered(schema, function, missing.patterns) }
 
-  decision = decide_rows(schema, rows_of(function), function.parameters, 0, edit room)
+  var types = copy function.parameters
+  decision = decide_rows(schema, rows_of(function), edit types, 0, edit room)
   proof a_complete_decision_decides(schema, decision, function)
   decision
 }
@@ -256,7 +257,8 @@ pub fn split_argument(
       and decides(schema, :split(result), function)
   }
 
-  split = split_rows(schema, rows_of(function), function.parameters, argument, 0, edit room)
+  var types = copy function.parameters
+  split = split_rows(schema, rows_of(function), edit types, argument, 0, edit room)
   proof a_complete_decision_decides(schema, :split(split), function)
   split
 }
@@ -369,16 +371,18 @@ fn demands_of(patterns: [Pattern], first: Slot, count: Size) -> List<Demand> {
   demands
 }
 
-// `types` has the type of each slot. `depth` counts the folds that the cases are nested in, apart
+// `types` has the type of each slot, in one list for all the levels, since a copy at each would
+// multiply the memory. `depth` counts the folds that the cases are nested in, apart
 // from that of a recursive group.
 fn decide_rows(
   schema: Schema,
   take rows: List<Row>,
-  types: [Type],
+  edit types: List<Type>,
   depth: Size,
   edit room: Room,
 ) -> Decision {
   proved require all_fit(rows, types.size)
+  claim if succeeds or fails Uncovered(_) { types == old types }
   claim if succeeds {
     follows(result, old rows, types.size) and is_complete(schema, result, types)
   }
@@ -392,18 +396,19 @@ fn decide_rows(
   first = rows.first() else fail Uncovered { patterns: wildcards(types.size) }
   demand = first.demands.first() else return :equation(first.equation)
   slot = demand.slot
-  :split(split_rows(schema, rows, types, slot, depth + 1, edit room))
+  :split(split_rows(schema, rows, edit types, slot, depth + 1, edit room))
 }
 
 fn split_rows(
   schema: Schema,
   take rows: List<Row>,
-  types: [Type],
+  edit types: List<Type>,
   slot: Slot,
   depth: Size,
   edit room: Room,
 ) -> Split {
   proved require all_fit(rows, types.size)
+  claim if succeeds or fails Uncovered(_) { types == old types }
   claim if succeeds {
     result.slot == slot and follows(:split(result), old rows, types.size)
   }
@@ -415,12 +420,14 @@ fn split_rows(
       and asks_no_more(missing.patterns, old rows, slot)
   }
 
-  :applied(subject, arguments) = types[slot] else panic("no pattern looks inside a type variable")
+  :applied(subject, arguments) =
+    copy types[slot] else panic("no pattern looks inside a type variable")
 
   // A fold has a line for its name, its subject and each handler, and indents by four spaces.
   room.spend((2 + subject.constructors.size) * 4 * depth)
   var branches = List<Branch>()
   for at, constructor in subject.constructors {
+    invariant types == old types
     invariant all_fit(rows, types.size) and every row in rows { (old rows).has(row) }
     invariant every trees: [Tree] {
       if trees.get(slot) is some(tree)
@@ -430,7 +437,9 @@ fn split_rows(
     }
 
     fields = instances(constructor.fields, arguments)
-    branches.push(branch_for(schema, edit rows, types, slot, constructor, fields, depth, edit room))
+    branches.push(
+      branch_for(schema, edit rows, edit types, slot, constructor, fields, depth, edit room)
+    )
   }
 
   Split { slot, subject, branches }
@@ -439,7 +448,7 @@ fn split_rows(
 fn branch_for(
   schema: Schema,
   edit rows: List<Row>,
-  types: [Type],
+  edit types: List<Type>,
   slot: Slot,
   constructor: ConstructorId,
   field_types: [Type],
@@ -447,6 +456,7 @@ fn branch_for(
   edit room: Room,
 ) -> Branch {
   proved require all_fit(rows, types.size)
+  claim if succeeds or fails Uncovered(_) { types == old types }
   proved require schema.constructors.get(Int(constructor)) is some(each)
     and types.get(slot) is some(:applied(head, arguments))
     and head == each.owner
@@ -487,15 +497,12 @@ fn branch_for(
     rows = rows.filter(row => row.fields_at(slot, constructor) is none)
   }
 
-  decision = decide_rows(
-    schema,
-    remaining,
-    types + field_types,
-    depth,
-    edit room,
-  ) catch Uncovered(inner) {
+  width = types.size
+  types.extend(field_types)
+  decision = decide_rows(schema, remaining, edit types, depth, edit room) catch Uncovered(inner) {
+    types.truncate(width)
     var patterns = copy inner.patterns
-    fields = patterns.split_off(types.size)
+    fields = patterns.split_off(width)
     patterns[slot] = :node(constructor, Frozen.of(fields))
 
     // That overwrote nothing, since a slot isn't split twice.
@@ -504,6 +511,7 @@ fn branch_for(
     fail Uncovered { patterns }
   }
 
+  types.truncate(width)
   Branch { constructor, field_names, decision }
 }
 

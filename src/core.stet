@@ -4,7 +4,7 @@ import ./numerals { Numeral }
 import ./schema { ConstructorId, FamilyId }
 import ./types { Type }
 
-pub type TermType = tree(Type) | function(List<Type>, Type) | record(List<EntryType>)
+pub type TermType = tree(Type) | function(List<Type>, Type) | record(Frozen<List<EntryType>>)
 pub data EntryType { label: Text, held: TermType }
 
 // Counts the variables in scope from the outermost, so a term means the same under more binders.

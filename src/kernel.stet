@@ -74,9 +74,9 @@ fn Library.type_of(
       @check_arguments(schema, arguments, wanted, scope, edit unifier)
       :tree(returned)
     }
-    :record(entries) => :record(entries.map(entry => {
+    :record(entries) => :record(Frozen.of(entries.map(entry => {
       EntryType { label: entry.label, held: @type_of(schema, entry.term, scope, edit unifier) }
-    }))
+    })))
     :select(record, label) => {
       :record(entries) =
         @type_of(schema, record, scope, edit unifier) else fail Rejection.wrong_type
@@ -137,7 +137,11 @@ fn Library.check_handlers(
     var bound = List<TermType>()
     for field, held in kind.fields {
       bound.push(
-        if handler.names[field] == "_" { :record([]) } else { :tree(held.instance(instance)) }
+        if handler.names[field] == "_" {
+          :record(Frozen.of([]))
+        } else {
+          :tree(held.instance(instance))
+        }
       )
     }
 

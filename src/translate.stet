@@ -221,6 +221,13 @@ fn Translator.members_on(self, subject: Position) -> List<Size> {
   positions
 }
 
+fn Translator.is_shared(self, subject: Position) -> Bool {
+  claim result == (@group.count(member => member.is_on(subject)) > 1)
+
+  first = @group.find_where(member => member.is_on(subject)) else return false
+  @group[first + 1..].any(member => member.is_on(subject))
+}
+
 fn Translator.result_type(self, subject: Position) -> TermType {
   entries = @members_on(subject).map(at => {
     Member { id, place, .. } = @group[at]
@@ -235,7 +242,7 @@ fn Translator.result_type(self, subject: Position) -> TermType {
     EntryType { label: id.name, held }
   })
 
-  if entries is [only] { only.held } else { :record(entries) }
+  if entries is [only] { only.held } else { :record(Frozen.of(entries)) }
 }
 
 fn Translator.group_handler(self, kind: Kind, depth: Level) -> Handler {
@@ -310,8 +317,7 @@ fn Translator.use_result(
   claim if @is_free(old whole) and @are_free(old others) { @is_free(result) }
   claim every run: Run { @asks(run, result, whole, position, member, others) }
 
-  is_shared = @members_on(position).size > 1
-  own = if is_shared { Term.select(Frozen.of(whole), member.name) } else { whole }
+  own = if @is_shared(position) { Term.select(Frozen.of(whole), member.name) } else { whole }
   if others.is_empty() { own } else { :apply(Frozen.of(own), Frozen.of(others)) }
 }
 
@@ -345,7 +351,7 @@ fn Translator.case_fold(self, split: Split, scope: Scope) -> Term {
 
   (family, over) = @program.schema.home_of(split.subject)
   results = List.filled_by(family.types.size, position => {
-    if position == over { TermType.tree(scope.result) } else { TermType.record([]) }
+    if position == over { TermType.tree(scope.result) } else { TermType.record(Frozen.of([])) }
   })
 
   var handlers = List<Handler>()
