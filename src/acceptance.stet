@@ -76,10 +76,7 @@ pub spec fn Member.is_sound(self, program: Program) -> Bool {
   program.functions.get(Int(@id)) is some(function)
     and @name == function.name
     and @split.fits(function.parameters)
-    and (every position in @place.positions {
-      program.schema.family(@place.family) is some(family)
-        and family.has_type_at(position, @split.subject)
-    })
+    and @place.suits(program.schema, function.parameters[@split.slot])
     and @split.names_each_field(program.schema)
     and cases.decides(program.schema, :split(@split), function)
 }
@@ -267,6 +264,7 @@ fn recursive_members(program: Program, group: Group, edit room: Room) -> List<Me
     invariant members.size == at and every done, member in members {
       member.id == group.members[done]
         and member.split.slot == arguments[done]
+        and member.place == places[done]
         and member.is_sound(program)
     }
 

@@ -474,6 +474,10 @@ fn branch_for(
       and asks_no_more(missing.patterns, old rows, slot)
   }
 
+  claim if fails Uncovered(missing) {
+    missing.patterns.get(slot) is some(:node(asked, _)) and asked == constructor
+  }
+
   claim every row in rows { (old rows).has(row) }
   claim every trees: [Tree] {
     if trees.get(slot) is some(tree) and tree.constructor != constructor {

@@ -101,7 +101,7 @@ proof fn cases_reach_every_value(
   value: Tree,
   subject: Position,
 ) {
-  require has_each_case(schema, family, all)
+  require has_each_case(schema, family, all), every held in family.types { held is :applied(_, _) }
   require family.types.get(subject) is some(owner) and has_type(schema, value, owner)
   require every case in all {
     assumes_children(schema, family, case) and is_shown(schema, family, case, holds)

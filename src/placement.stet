@@ -2,7 +2,7 @@
 import ./families { Position }
 import ./own_types { Shared }
 import ./program { FunctionId, Program }
-import ./schema { FamilyId }
+import ./schema { FamilyId, Schema }
 import ./types { Type, instances }
 
 // `positions` are those of the shrinking argument's type. There are several if two inner types come
@@ -12,6 +12,14 @@ pub data Place {
   positions: List<Position>,
   variable_count: Size,  // the group's
   instance: List<Type>,  // the group's type variable for each of the member's
+}
+
+// Whether each position is that of a type with the same constructors as this one.
+pub spec fn Place.suits(self, schema: Schema, subject: Type) -> Bool {
+  :applied(head, _) = subject else return true
+  every position in @positions {
+    schema.family(@family) is some(family) and family.has_type_at(position, head)
+  }
 }
 
 // Writes one of the member's types with the group's variables.
@@ -40,6 +48,13 @@ pub fn places(
   arguments: [Size],
   shared: Shared,
 ) -> List<Place> {
+  claim result.size == members.size and every at, place in result {
+    place.family == result[0].family
+      and program.functions.get(Int(members[at])) is some(function)
+      and function.parameters.get(arguments[at]) is some(parameter)
+      and place.suits(program.schema, parameter)
+  }
+
   subjects = List.filled_by(members.size, at => {
     members[at].parameters[arguments[at]].instance(shared.of_members[at])
   })
@@ -51,6 +66,7 @@ pub fn places(
 
   (family, parts) = homes.max_by(home => Int(home.0)) else panic("a group has a member")
   held = instances(program.schema.families[family].types, parts)
+  prove every each in program.schema.families[family].types { each is :applied(_, _) }
   List.filled_by(members.size, at => {
     positions = positions_of(subjects[at], held)
     if positions.is_empty() { panic("a group recurs within one family") }
@@ -59,6 +75,8 @@ pub fn places(
 }
 
 fn positions_of(subject: Type, held: [Type]) -> List<Position> {
+  claim every position in result { held.get(position) == subject }
+
   var positions = List<Position>()
   for position, each in held {
     if each == subject { positions.push(position) }

@@ -55,6 +55,13 @@ spec fn suits(typing: Typing, scope: Scope, inference: Inference) -> Bool {
   }
 }
 
+spec fn typing_for(scope: Scope, unknowns: [Type]) -> Typing {
+  Typing {
+    variables: scope.entry_list().map(entry => substituted(entry.value.1, unknowns)),
+    unknowns,
+  }
+}
+
 spec fn is_in_order(scope: Scope) -> Bool {
   every at, entry in scope.entry_list() { entry.value.0.position == at }
 }
@@ -97,8 +104,20 @@ fn Resolver.add_equation(edit self, equation: syntax.Equation) {
   own = types.variables(0, id.variables.size)
   patterns = @patterns(equation.patterns, instances(id.parameters, own), edit scope, edit inference)
   body = @expression(equation.body, id.result.instance(own), scope, edit inference)
+  spec asked = inference
   resolved = Equation { patterns, body, inferred: inference.solve(equation.body.at), at: name.at }
   spec signatures = signatures_of(@program.functions)
+  prove every instance: [Type] {
+    if instance.size == own.size {
+      typing = typing_for(scope, all_substituted(resolved.inferred, instance))
+      fits_instance(@program.schema, signatures, resolved, signatures[Int(id)], instance, typing)
+    }
+  } by {
+    unknowns = all_substituted(resolved.inferred, instance)
+    prove all_substituted(own, unknowns) == instance
+    prove suits(typing_for(scope, unknowns), scope, asked)
+  }
+
   prove equation_fits(@program.schema, signatures, resolved, signatures[Int(id)])
   @program.functions[id].equations.push(resolved)
   prove signatures_of(@program.functions) == signatures
@@ -177,7 +196,21 @@ fn Resolver.pattern(
     }
     :constructor(name) => {
       (id, fields) = @constructor(name, phrase, wanted, edit inference)
-      :node(id, Frozen.of(@patterns(phrase.arguments, fields, edit scope, edit inference)))
+      spec asked = inference
+      patterns = @patterns(phrase.arguments, fields, edit scope, edit inference)
+      prove every typing: Typing {
+        if suits(typing, scope, inference) {
+          asked.allows(typing.unknowns)
+            and pattern_fits(
+              @program.schema,
+              :node(id, Frozen.of(patterns)),
+              substituted(wanted, typing.unknowns),
+              typing.variables,
+            )
+        }
+      }
+
+      :node(id, Frozen.of(patterns))
     }
     :name(name) => {
       check_arity(name, phrase.at, 0, phrase.arguments.size)
@@ -280,8 +313,23 @@ fn Resolver.call(
 
   check_arity(name, phrase.at, callee.parameters.size, phrase.arguments.size)
   instance = inference.fresh(callee.variables.size)
-  inference.equate(@program.schema, phrase.at, wanted, callee.result.instance(instance))
+  found = callee.result.instance(instance)
   parameters = instances(callee.parameters, instance)
+  spec function = @program.functions[callee]
+  prove every typing: Typing {
+    solved = all_substituted(instance, typing.unknowns)
+    substituted(found, typing.unknowns) == substituted(function.result, solved)
+      and all_substituted(parameters, typing.unknowns)
+        == all_substituted(function.parameters, solved)
+  }
+
+  inference.equate(@program.schema, phrase.at, wanted, found)
+  prove every typing: Typing {
+    if inference.allows(typing.unknowns) {
+      substituted(wanted, typing.unknowns) == substituted(found, typing.unknowns)
+    }
+  }
+
   arguments = @expressions(phrase.arguments, parameters, scope, edit inference)
   Call { callee, instance, arguments: Frozen.of(arguments), at: phrase.at }
 }
@@ -294,13 +342,43 @@ fn Resolver.constructor(
   wanted: Type,
   edit inference: Inference,
 ) -> (ConstructorId, List<Type>) {
+  claim inference.extends(old inference)
+  claim if succeeds {
+    @program.schema.constructors.get(Int(result.0)) is some(constructor)
+      and result.1.size == phrase.arguments.size
+      and every typing: Typing {
+        if inference.allows(typing.unknowns) {
+          substituted(wanted, typing.unknowns) is :applied(owner, arguments)
+            and owner == constructor.owner
+            and all_substituted(result.1, typing.unknowns)
+              == all_substituted(constructor.fields, arguments)
+        }
+      }
+  }
+
   id = @program.schema.find_constructor(name)
     else fail problem(phrase.at, "there's no constructor `{name}`")
 
   check_arity(name, phrase.at, id.fields.size, phrase.arguments.size)
-  instance = inference.fresh(id.owner.parameters.size)
+  instance = Frozen.of(inference.fresh(id.owner.parameters.size))
   fields = instances(id.fields, instance)
-  inference.equate(@program.schema, phrase.at, wanted, :applied(id.owner, Frozen.of(instance)))
+  found = Type.applied(id.owner, copy instance)
+  spec constructor = @program.schema.constructors[id]
+  prove every typing: Typing {
+    solved = all_substituted(instance, typing.unknowns)
+    all_substituted(fields, typing.unknowns) == all_substituted(constructor.fields, solved)
+      and substituted(found, typing.unknowns) is :applied(owner, arguments)
+      and owner == constructor.owner
+      and arguments == solved
+  }
+
+  inference.equate(@program.schema, phrase.at, wanted, found)
+  prove every typing: Typing {
+    if inference.allows(typing.unknowns) {
+      substituted(wanted, typing.unknowns) == substituted(found, typing.unknowns)
+    }
+  }
+
   (id, fields)
 }
 
@@ -311,6 +389,18 @@ fn Resolver.numeral(
   wanted: Type,
   edit inference: Inference,
 ) -> Numeral {
+  claim inference.extends(old inference)
+  claim if succeeds {
+    result.count == count
+      and naturals_of(@program.schema) == result.naturals
+      and @program.schema.constructors.get(Int(result.naturals.zero)) is some(zero)
+      and every typing: Typing {
+        if inference.allows(typing.unknowns) {
+          substituted(wanted, typing.unknowns) == Type.applied(zero.owner, Frozen.of([]))
+        }
+      }
+  }
+
   naturals = naturals_of(@program.schema)
     else fail problem(at, "a number needs a type like `data Nat = Zero | Succ Nat`")
 

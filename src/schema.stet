@@ -30,7 +30,7 @@ pub type Schema {
   claim lists_families(@families, @family_positions, @constructors)
 
 // Whether each type lists its own constructors, and no others.
-spec fn lists_constructors(types: [DataType], constructors: [Constructor]) -> Bool {
+pub spec fn lists_constructors(types: [DataType], constructors: [Constructor]) -> Bool {
   opaque
   (every at, each in constructors {
     Int(each.owner) < types.size and any id in types[Int(each.owner)].constructors { Int(id) == at }
@@ -137,23 +137,45 @@ fn Schema.find_families(edit self, declarations: [DataDeclaration]) {
   claim if succeeds { @family_positions.size == @types.size }
   claim if succeeds { @has_families_in_order() }
 
-  contains = @constructors.flat_map(each => {
-    mentioned = each.fields.flat_map(field => field.mentioned())
-    mentioned.map(id => Edge { from: Size(each.owner), to: Size(id) })
-  })
+  found = Components(@types.size, mentions_in(@constructors))
+  var families = List<Family>()
+  for at, members in found.members {
+    invariant families.size == at and every done, family in families {
+      family.declared.size == found.members[done].size
+        and family.is_whole(@constructors)
+        and every position, id in family.declared { Int(id) == found.members[done][position] }
+    }
 
-  found = Components(@types.size, contains)
-  @families = found.members.map(members => {
     check_parameters(declarations, members)
-    Family(
-      members.map(member => TypeId(member)),
-      @types,
-      @constructors,
-      declarations[members[0]].name.at,
-    )
-  })
+    declared = members.map(member => TypeId(member))
+    families.push(Family(declared, @types, @constructors, declarations[members[0]].name.at))
+  }
 
+  @families = families
   @family_positions = found.positions
+}
+
+fn mentions_in(constructors: [Constructor]) -> List<Edge> {
+  claim every constructor in constructors {
+    every field in constructor.fields {
+      every id: TypeId {
+        if field.mentions(id) {
+          result.has(Edge { from: Size(constructor.owner), to: Size(id) })
+        }
+      }
+    }
+  }
+
+  var edges = List<Edge>()
+  for constructor in constructors {
+    for field in constructor.fields {
+      for id in field.mentioned() {
+        edges.push(Edge { from: Size(constructor.owner), to: Size(id) })
+      }
+    }
+  }
+
+  edges
 }
 
 // A family's fold is for one choice of its parameters, so its types can't hold it at any other.

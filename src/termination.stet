@@ -179,6 +179,7 @@ proof fn an_equation_finishes(
 
   claim finishes(program, id, instance, arguments)
 
+  meaning.an_instance_has_fewer_values(program.schema, function, instance, arguments)
   signatures = signatures_of(program.functions)
   parameters = all_substituted(function.parameters, instance)
   wanted = substituted(function.result, instance)

@@ -246,6 +246,7 @@ fn Translator.result_type(self, subject: Position) -> TermType {
 }
 
 fn Translator.group_handler(self, kind: Kind, depth: Level) -> Handler {
+  proved require @knows(kind)
   claim @is_free(result.body)
   claim @handles(result, kind, depth)
 
@@ -367,6 +368,7 @@ fn Translator.case_fold(self, split: Split, scope: Scope) -> Term {
 }
 
 fn Translator.case_handler(self, split: Split, kind: Kind, scope: Scope) -> Handler {
+  proved require @knows(kind)
   claim if @are_free(scope.slots) { @is_free(result.body) }
   claim every run: Run {
     every fold: Fold { @handles_case(run, fold, scope, split, kind, result) }

@@ -26,7 +26,9 @@ spec fn Translator.gives(self, run: Run, term: Term, tree: Tree) -> Bool {
 
 spec fn Translator.is_sound(self) -> Bool {
   is_well_typed(@program) and every i, member in @group {
-    member.is_sound(@program) and every j in 0..i { @group[j].id != member.id }
+    member.is_sound(@program)
+      and member.place.family == @group[0].place.family
+      and every j in 0..i { @group[j].id != member.id }
   }
 }
 
@@ -37,6 +39,11 @@ spec fn callees_agree(program: Program, library: Library, id: FunctionId, limit:
       if calls(program, id, callee) { agrees(program, library, callee, lower) }
     }
   }
+}
+
+spec fn Translator.knows(self, kind: Kind) -> Bool {
+  @program.schema.constructors.get(Int(kind.constructor)) is some(constructor)
+    and constructor.fields.size == kind.fields.size
 }
 
 // ## What's in scope
@@ -486,6 +493,7 @@ proof fn a_case_is_handled(
 
   require split.branches.find_where(each => each.constructor == kind.constructor) is some(at)
     and split.branches[at] == branch
+  require translator.knows(kind)
   require inner.is_inside(scope, split.slot, kind.fields.size, children)
   require identical(inner.child_results, scope.child_results)
   require handler.names.size == branch.field_names.size + children
@@ -784,6 +792,7 @@ proof fn the_fold_serves(
   spec schema = translator.program.schema
 
   require translator.is_sound(), translator.is_group_fold(fold, outer.size)
+  require every member in translator.group { member.place.family == fold.family }
   require every member in translator.group {
     callees_agree(translator.program, library, member.id, limit)
   }
@@ -795,6 +804,17 @@ proof fn the_fold_serves(
   unfold translator.serves(library, fold, outer, node, limit)
   if limit < 0 { return }
   family = schema.family(fold.family) else return
+  prove every member in translator.group {
+    every arguments: [Tree] {
+      if member.is_on(fold.over)
+          and arguments.get(member.split.slot) == node
+          and by_equations(translator.program, member.id, arguments, limit + 1) is not none {
+        cases.is_node_of(schema, node, member.split.subject)
+          and family.has_type_at(fold.over, member.split.subject)
+      }
+    }
+  }
+
   position = family.kinds.find_where(each => {
     each.owner == fold.over and each.constructor == node.constructor
   }) else return
@@ -905,7 +925,9 @@ proof fn a_recursive_definition_is_right(
   require program.functions.get(Int(member.id)) is some(function)
     and terms.size == function.parameters.size
   require definition.parameters.size == terms.size, are_variables(terms, 0)
-  require member.is_on(fold.over), translator.is_group_fold(fold, terms.size)
+  require member.place.family == fold.family,
+    member.is_on(fold.over),
+    translator.is_group_fold(fold, terms.size)
 
   spec whole = Term.fold(Frozen.of(fold), Frozen.of(Term.variable(member.split.slot)))
 

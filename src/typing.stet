@@ -93,7 +93,7 @@ pub spec fn are_naturals(schema: Schema, naturals: Naturals, nat: TypeId) -> Boo
 }
 
 // The types of an equation's variables, and of the unknowns in its calls.
-pub spec data Typing { variables: List<Type>, unknowns: List<Type> }
+pub data Typing { variables: List<Type>, unknowns: List<Type> }
 
 pub spec fn expression_fits(
   schema: Schema,
