@@ -91,6 +91,10 @@ pub spec fn Kind.is_of(self, members: [Type], all: [Constructor]) -> Bool {
   some(:applied(head, arguments)) = members.get(@owner) else return false
   head == constructor.owner
     and @fields == all_substituted(constructor.fields, arguments)
+    and (every instance: [Type] {
+      all_substituted(@fields, instance)
+        == all_substituted(constructor.fields, all_substituted(arguments, instance))
+    })
     and every child in @children {
       @fields.get(child.field) is some(field) and members.get(child.position) == field
     }

@@ -3,7 +3,7 @@
 import ./families { Family, Kind, Position, holds_any }
 import ./meaning { Tree, has_type }
 import ./schema { ConstructorId, Schema }
-import ./types { all_substituted }
+import ./types { Type, all_substituted, substituted }
 
 // Asks for the property of a kind of node, given these hypotheses about its fields.
 pub data Case { kind: Kind, hypotheses: List<Hypothesis> }
@@ -61,13 +61,14 @@ pub fn cases(_schema: Schema, family: Family) -> List<Case> {
 spec fn is_shown(
   schema: Schema,
   family: Family,
+  instance: [Type],
   case: Case,
   holds: fn(Position, Tree) -> Bool,
 ) -> Bool {
   owner = family.types.get(case.kind.owner) else return false
   every node: Tree {
     if node.constructor == case.kind.constructor
-        and has_type(schema, node, owner)
+        and has_type(schema, node, substituted(owner, instance))
         and (every each in case.hypotheses {
           node.fields.get(each.field) is some(child) and holds(each.property, child)
         }) {
@@ -77,34 +78,41 @@ spec fn is_shown(
 }
 
 // The harm to rule out is a principle that proves something false. Whatever the properties are,
-// once each case is shown, they hold of every value.
+// and whatever types `instance` puts in for the parameters, once each case is shown, they hold of
+// every value.
 pub proof fn a_principle_is_true(
   schema: Schema,
   family: Family,
+  instance: [Type],
   subject: Position,
   holds: fn(Position, Tree) -> Bool,
   value: Tree,
 ) {
   require schema.families.has(family)
-  require family.types.get(subject) is some(owner) and has_type(schema, value, owner)
-  require every case in cases(schema, family) { is_shown(schema, family, case, holds) }
+  require family.types.get(subject) is some(owner)
+    and has_type(schema, value, substituted(owner, instance))
+  require every case in cases(schema, family) { is_shown(schema, family, instance, case, holds) }
   claim holds(subject, value)
 
-  cases_reach_every_value(schema, family, cases(schema, family), holds, value, subject)
+  cases_reach_every_value(schema, family, instance, cases(schema, family), holds, value, subject)
 }
 
 proof fn cases_reach_every_value(
   schema: Schema,
   family: Family,
+  instance: [Type],
   all: [Case],
   holds: fn(Position, Tree) -> Bool,
   value: Tree,
   subject: Position,
 ) {
   require has_each_case(schema, family, all), every held in family.types { held is :applied(_, _) }
-  require family.types.get(subject) is some(owner) and has_type(schema, value, owner)
+  require family.types.get(subject) is some(owner)
+    and has_type(schema, value, substituted(owner, instance))
   require every case in all {
-    assumes_children(schema, family, case) and is_shown(schema, family, case, holds)
+    case.kind.is_of(family.types, schema.constructors)
+      and assumes_children(schema, family, case)
+      and is_shown(schema, family, instance, case, holds)
   }
 
   claim holds(subject, value)
@@ -114,6 +122,14 @@ proof fn cases_reach_every_value(
   }) else return
 
   prove every each in case.hypotheses { holds(each.property, value.fields[each.field]) } by {
-    cases_reach_every_value(schema, family, all, holds, value.fields[each.field], each.property)
+    cases_reach_every_value(
+      schema,
+      family,
+      instance,
+      all,
+      holds,
+      value.fields[each.field],
+      each.property,
+    )
   }
 }
