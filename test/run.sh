@@ -116,6 +116,51 @@ awk 'BEGIN {
   }
 }' | expect_too_large
 
+cat arithmetic - > generic <<'END'
+data List a = Nil | Cons a (List a)
+data Pair a b = Pair a b
+twice : a -> Pair a a
+twice x = Pair x x
+same : a -> a -> Nat
+same _ _ = 0
+END
+
+# Writes `(HEAD (HEAD … INNERMOST TAIL) TAIL)`, given the depth, HEAD, INNERMOST and TAIL.
+nest() {
+  awk -v depth="$1" -v head="$2" -v innermost="$3" -v tail="${4:-}" 'BEGIN {
+    for (i = 0; i < depth; i++) printf "(%s ", head
+    printf "%s", innermost
+    for (i = 0; i < depth; i++) printf "%s)", tail
+  }'
+}
+
+expect_generic() {
+  printf '%s\n' "$2" | cat generic - > in
+  expect_exit "$1" env STET_MEMORY=1G timeout 10 "$PROGRAM" in
+  expect_text "$3" "$4"
+}
+
+# Inferred types that are 2^10,000 names long, or 20,000 levels deep, are never written out.
+doubled=$(nest 10000 twice x)
+expect_generic 0 "f : a -> Nat
+f x = same $doubled $doubled
+example f 1" out 'by folds:     0'
+expect_generic 2 "f : a -> Nat
+f x = same $doubled $(nest 10000 twice 0)" err 'expected the type `a`'
+expect_generic 1 "f : List b -> a -> Nat
+f (Cons _ Nil) x = f Nil $doubled" err 'changes type'
+expect_generic 0 "example same Nil $(nest 20000 Cons 1 ' Nil')" out 'by folds:     0'
+expect_generic 2 "data T = T $(nest 20000 List T)" err 'over 1,000 names'
+
+# Each case has a handler for each of 100 inner types.
+expect_generic 1 "data T a = Leaf | T $(nest 100 List '(T a)')
+g : Nat -> Nat -> T a -> Nat
+g 50 _ _ = 0
+g _ 50 _ = 0
+g _ _ Leaf = 1
+g _ _ _ = 2" err 'the translation of `g` would be too large'
+expect_text out 'T.induction_100'
+
 printf 'spin : Nat -> Nat\nspin n = spin n\n' | cat - arithmetic > in
 expect_exit 1 "$PROGRAM" < in
 expect_text err '<stdin>:2:10:   argument 1 of `spin`: `spin n` passes `n`'
