@@ -24,6 +24,16 @@ continues the one above. Types and constructors are capitalized, and every funct
 Patterns may nest, overlap and use `_`, and the first equation that matches wins. A number is short
 for a value of your type `Nat`. LF, CR LF and a lone CR each end one line, in any mix.
 
+Types may have parameters, and a lower-case name in a signature is a type variable:
+
+    data List a = Nil | Cons a (List a)
+    data Rose a = Node a (List (Rose a))
+    append : List a -> List a -> List a
+
+The equations have to work whatever type a variable is. The types at each call are inferred, and may
+stay open, as in `length Nil`. Types that are defined in terms of themselves or each other must have
+the same parameters, and pass them on unchanged.
+
 ## Output
 
 Along with `Nat.fold` and `Nat.induction`, that input gives:
@@ -43,9 +53,22 @@ A handler gets its node's fields (`m`), and then the results for its children (`
 a function of the arguments that are carried along (`n`). Mutual functions on the same type share a
 record of results, as in `rec_n.odd`.
 
+Each type and function is printed once. Folds, principles and signatures bind their type variables
+first, as `forall (a : Type)`, and types are never passed as arguments.
+
+Where a type holds itself inside others, as `Rose a` does inside `List (Rose a)`, each type on the
+way is an *inner type*. It joins the family, with its own result, handlers, property and cases.
+Inner types follow the declared ones, in the order first met, and are numbered: `Rose.fold_1`,
+`Rose.induction_1`. A generated name gets primes if a parameter or an earlier handler has it, as in
+`on_Nil'`. A family may have 100 inner types, each up to 1,000 names long. examples/rose.eq and
+examples/expressions.eq show them.
+
 A recursive call has to pass a *direct part* of the chosen argument: one of the fields of its
 pattern, written as it is there. Those of `Cons x (Cons y ys)` are `x` and `Cons y ys`, but not
-`ys`. A refusal goes to standard error, and the other definitions are still translated:
+`ys`. A part keeps its type, so in a list of lists, `Cons Nil xs` has no part `Nil` to recur on.
+Within a recursive group, each function is used only at its own signature's type, and a call that
+*changes type* is refused. A refusal goes to standard error, and the other definitions are still
+translated:
 
     <stdin>:5:1: refused `ack`: no argument shrinks in every recursive call
     <stdin>:8:32:   argument 1 of `ack`: `ack (Succ m) n` passes `Succ m`, which isn't a direct part of `Succ m`
@@ -64,10 +87,11 @@ principles and faults that are handed to the printers. They're about runs that f
 command never stops with a panic is only tested.
 
 **Values** (src/translation.stet)
-- On all arguments of its types, an accepted function's equations and its translation both finish,
-  and give the same value. src/meaning.stet and src/core_meaning.stet define what those values are.
-  There, a fold works out a child's result only where it's used. That a core which works out all of
-  them would finish too rests on the kernel's check of types, below.
+- Whatever types are put in for its variables, and on all arguments of those types, an accepted
+  function's equations and its one translation both finish. They give the same value, which has the
+  result's type. src/meaning.stet and src/core_meaning.stet define what those values are. There, a
+  fold works out a child's result only where it's used. That a core which works out all of them
+  would finish too rests on the kernel's check of types, below.
 - No translation calls itself, or a function that's defined mutually with it.
 
 **Acceptance** (src/acceptance.stet)
@@ -75,7 +99,8 @@ command never stops with a panic is only tested.
   has every translation and every refusal, and the exit code isn't 0 after a refusal.
 - Every call in the equations is found. An accepted function calls only those accepted before it,
   and those of its own group. Each call within the group passes a direct part of the chosen
-  argument, and a direct part's value is always a field of the node that was matched.
+  argument, and a direct part's value is always a field of the node that was matched. That the part
+  keeps its type, and that the call doesn't change type, is left to the kernel's check.
 - All arguments of an accepted function's types match some equation, and the case analysis picks the
   first that matches.
 
@@ -84,34 +109,47 @@ command never stops with a panic is only tested.
   equations that doesn't pass a direct part. For a lone function, the call fails to shrink that very
   argument. In a mutual group, it may fail to shrink one that this argument leads to, by a chain of
   calls that do pass direct parts. Where a constant is a part of several arguments there may be
-  several such chains. They all fail, and the line is about one of them.
+  several such chains. They all fail, and the line is about one of them. A part doesn't count if it
+  was found to differ in type from its field. Only a constructor of a type with parameters can be,
+  and finding them is only tested.
+- A recursive call of a function with type variables is said to change type. That it does is only
+  tested.
 - A pattern is uncovered: it's well typed, and no value that matches it matches an equation.
 - An equation is unreachable: it's the first match of no arguments of the function's types.
 - It calls a function that was refused.
 - It's said to be too large. Nothing is proved about when that's said: it's only tested.
 
 **Induction** (src/induction.stet)
-- A principle has one case for each constructor of its family, and no other. A case has a hypothesis
-  for each child, which is a field whose type is in that family, and for nothing else.
-- A principle is true: any properties that meet its cases hold of every value of the type.
+- A principle has one case for each constructor of each type of its family, inner types included,
+  and no other. A case has a hypothesis for each child, and for nothing else. A field is a child
+  just if its type names one of the family's declared types, however deep inside lists or others.
+- A principle is true: whatever types are put in for its parameters, any properties that meet its
+  cases hold of every value of the type.
 
 ## What's checked on every run
 
 Before anything is printed, a small kernel (src/kernel.stet) checks that each translation is well
-typed, has every handler, and calls only earlier definitions. The groups of functions and the
-families of types are checked to come after those that they use, so no cycle is split between two.
-Each example's two values are compared.
+typed whatever its type variables are, has every handler, and calls only earlier definitions. It
+infers the types at calls with the same unifier as the input's equations use.
+
+The types that are inferred for an equation are checked too (src/inference.stet), and it's proved
+that an equation which passes is well typed, whatever types are put in. The groups of functions and
+the families of types are checked to come after those that they use, so no cycle is split between
+two. Each example's two values are compared.
 
 ## What's only tested
 
 - That the parsed and resolved program is the one that you wrote, and the mistakes that are reported
-  on the way. Its equations are proved to be well typed.
+  on the way.
+- The unifier, on which the kernel's check relies, and that inference finds types whenever some fit.
+- The order, names and limits of inner types, and that one fold always serves a recursive group.
 - That a definition is refused as too large just when it's over the limit. The count is compared
   with the printed text of random programs, to the byte. Eleven shapes of oversized definition are
   refused within 10 s and 1 GB, with the rest of the output intact.
 - That the way your lines end changes nothing in the output, the messages or the exit code.
-- The printed text of definitions, folds and principles. Over a thousand random programs are
-  evaluated both ways, and also by a separate evaluator that reads the input and the printed output.
+- The printed text of definitions, folds and principles. Over two thousand random programs, half of
+  them with type parameters, are evaluated both ways, and also by a separate evaluator that reads
+  the input and the printed output.
 - The two evaluators of examples. On a few samples they're also compared with the definitions of
   value that the proofs use.
 - The words of a refusal, apart from the argument that a line names and the call that it points at.
@@ -134,10 +172,15 @@ These make a translation large:
   repeats its right side. Eight that each look at one of eight arguments, of a type with five
   constructors, make 6 MB, and nine are too large.
 - Each of k mutual functions repeats the handlers of all k, which takes time in proportion to k³
-  (5 s at 800).
+  (1.5 s at 800).
 
 The limit is on each definition, and not on their total. The output is built in memory, which can
 take 20 times its size.
+
+An inferred type is never written out, so it may be exponentially long. But the kernel spends memory
+on the callee's types at each call that has type variables. One with a type of 1,000 names, repeated
+in 16,000 cases, took 2 s and 2.2 GB. Each fold and principle repeats its family's types, so 100
+inner types of nearly 1,000 names print as 340 MB.
 
 The cost of refusing a definition as too large doesn't grow with its translation, and is usually
 under a second and 100 MB. It does grow with the equations: 10,000 that are hidden behind others
