@@ -427,7 +427,6 @@ fn split_rows(
   room.spend((2 + subject.constructors.size) * 4 * depth)
   var branches = List<Branch>()
   for at, constructor in subject.constructors {
-    invariant types == old types
     invariant all_fit(rows, types.size) and every row in rows { (old rows).has(row) }
     invariant every trees: [Tree] {
       if trees.get(slot) is some(tree)

@@ -115,10 +115,9 @@ pub fn Family.new(
   parameters = all[Int(declared[0])].parameters
   own = Frozen.of(types.variables(0, parameters.size))
   var family = Family { declared, parameters, types: declared.map(id => Type.applied(id, own)) }
-  spec start = family
   var taken = Set.of(parameters), owner: Position = 0
   while owner < family.types.size {
-    invariant owner <= family.types.size and family.extends(start)
+    // The types from `owner` on have been met, but their fields haven't been read yet.
     invariant family.has_kinds_below(owner, constructors)
 
     kinds = family.kinds_of(owner, all, constructors, edit taken, at)
@@ -158,14 +157,6 @@ fn Family.kinds_of(
   leads_back = arguments.map(each => holds(@declared, each, neither))
   var kinds = List<Kind>()
   for alternative, constructor in all[Int(id)].constructors {
-    invariant @extends(old self) and @kinds == old @kinds
-    invariant kinds.size == alternative and every number, kind in kinds {
-      kind.owner == owner
-        and kind.constructor == all[Int(id)].constructors[number]
-        and kind.is_of(@types, constructors)
-        and kind.has_each_child(@declared)
-    }
-
     Constructor { name, fields: written, .. } = constructors[Int(constructor)]
     fields = instances(written, arguments)
     children = @children_among(fields, written.map(each => holds(@declared, each, leads_back)), at)

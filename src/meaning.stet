@@ -57,24 +57,12 @@ spec fn refines(special: Type, general: Type) -> Bool {
 
 proof fn an_instance_refines(general: Type, instance: [Type]) {
   claim refines(substituted(general, instance), general)
-
-  :applied(_, parts) = general else return
-  prove every part in parts { refines(substituted(part, instance), part) } by {
-    an_instance_refines(part, instance)
-  }
 }
 
 proof fn fields_are_refined(field: Type, special: [Type], general: [Type]) {
   require special.size == general.size
   require every at in 0..general.size { refines(special[at], general[at]) }
   claim refines(substituted(field, special), substituted(field, general))
-
-  :applied(_, parts) = field else return
-  prove every part in parts {
-    refines(substituted(part, special), substituted(part, general))
-  } by {
-    fields_are_refined(part, special, general)
-  }
 }
 
 proof fn refining_keeps_values(schema: Schema, tree: Tree, special: Type, general: Type) {

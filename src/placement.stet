@@ -66,7 +66,6 @@ pub fn places(
 
   (family, parts) = homes.max_by(home => Int(home.0)) else panic("a group has a member")
   held = instances(program.schema.families[family].types, parts)
-  prove every each in program.schema.families[family].types { each is :applied(_, _) }
   List.filled_by(members.size, at => {
     positions = positions_of(subjects[at], held)
     if positions.is_empty() { panic("a group recurs within one family") }

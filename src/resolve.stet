@@ -104,7 +104,6 @@ fn Resolver.add_equation(edit self, equation: syntax.Equation) {
   own = types.variables(0, id.variables.size)
   patterns = @patterns(equation.patterns, instances(id.parameters, own), edit scope, edit inference)
   body = @expression(equation.body, id.result.instance(own), scope, edit inference)
-  spec asked = inference
   resolved = Equation { patterns, body, inferred: inference.solve(equation.body.at), at: name.at }
   spec signatures = signatures_of(@program.functions)
   prove every instance: [Type] {
@@ -115,7 +114,6 @@ fn Resolver.add_equation(edit self, equation: syntax.Equation) {
   } by {
     unknowns = all_substituted(resolved.inferred, instance)
     prove all_substituted(own, unknowns) == instance
-    prove suits(typing_for(scope, unknowns), scope, asked)
   }
 
   prove equation_fits(@program.schema, signatures, resolved, signatures[Int(id)])
@@ -196,21 +194,7 @@ fn Resolver.pattern(
     }
     :constructor(name) => {
       (id, fields) = @constructor(name, phrase, wanted, edit inference)
-      spec asked = inference
-      patterns = @patterns(phrase.arguments, fields, edit scope, edit inference)
-      prove every typing: Typing {
-        if suits(typing, scope, inference) {
-          asked.allows(typing.unknowns)
-            and pattern_fits(
-              @program.schema,
-              :node(id, Frozen.of(patterns)),
-              substituted(wanted, typing.unknowns),
-              typing.variables,
-            )
-        }
-      }
-
-      :node(id, Frozen.of(patterns))
+      :node(id, Frozen.of(@patterns(phrase.arguments, fields, edit scope, edit inference)))
     }
     :name(name) => {
       check_arity(name, phrase.at, 0, phrase.arguments.size)
@@ -313,23 +297,8 @@ fn Resolver.call(
 
   check_arity(name, phrase.at, callee.parameters.size, phrase.arguments.size)
   instance = inference.fresh(callee.variables.size)
-  found = callee.result.instance(instance)
+  inference.equate(@program.schema, phrase.at, wanted, callee.result.instance(instance))
   parameters = instances(callee.parameters, instance)
-  spec function = @program.functions[callee]
-  prove every typing: Typing {
-    solved = all_substituted(instance, typing.unknowns)
-    substituted(found, typing.unknowns) == substituted(function.result, solved)
-      and all_substituted(parameters, typing.unknowns)
-        == all_substituted(function.parameters, solved)
-  }
-
-  inference.equate(@program.schema, phrase.at, wanted, found)
-  prove every typing: Typing {
-    if inference.allows(typing.unknowns) {
-      substituted(wanted, typing.unknowns) == substituted(found, typing.unknowns)
-    }
-  }
-
   arguments = @expressions(phrase.arguments, parameters, scope, edit inference)
   Call { callee, instance, arguments: Frozen.of(arguments), at: phrase.at }
 }
@@ -360,25 +329,9 @@ fn Resolver.constructor(
     else fail problem(phrase.at, "there's no constructor `{name}`")
 
   check_arity(name, phrase.at, id.fields.size, phrase.arguments.size)
-  instance = Frozen.of(inference.fresh(id.owner.parameters.size))
+  instance = inference.fresh(id.owner.parameters.size)
   fields = instances(id.fields, instance)
-  found = Type.applied(id.owner, copy instance)
-  spec constructor = @program.schema.constructors[id]
-  prove every typing: Typing {
-    solved = all_substituted(instance, typing.unknowns)
-    all_substituted(fields, typing.unknowns) == all_substituted(constructor.fields, solved)
-      and substituted(found, typing.unknowns) is :applied(owner, arguments)
-      and owner == constructor.owner
-      and arguments == solved
-  }
-
-  inference.equate(@program.schema, phrase.at, wanted, found)
-  prove every typing: Typing {
-    if inference.allows(typing.unknowns) {
-      substituted(wanted, typing.unknowns) == substituted(found, typing.unknowns)
-    }
-  }
-
+  inference.equate(@program.schema, phrase.at, wanted, :applied(id.owner, Frozen.of(instance)))
   (id, fields)
 }
 

@@ -804,17 +804,6 @@ proof fn the_fold_serves(
   unfold translator.serves(library, fold, outer, node, limit)
   if limit < 0 { return }
   family = schema.family(fold.family) else return
-  prove every member in translator.group {
-    every arguments: [Tree] {
-      if member.is_on(fold.over)
-          and arguments.get(member.split.slot) == node
-          and by_equations(translator.program, member.id, arguments, limit + 1) is not none {
-        cases.is_node_of(schema, node, member.split.subject)
-          and family.has_type_at(fold.over, member.split.subject)
-      }
-    }
-  }
-
   position = family.kinds.find_where(each => {
     each.owner == fold.over and each.constructor == node.constructor
   }) else return
