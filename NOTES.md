@@ -31,7 +31,7 @@
 - Within a recursive group, each function is used only at its own signature's type, though members
   may name their variables differently, and a type that stays open may be any of them. The refusal
   is at the first call that can't agree with those before it. It comes before every other refusal
-  but "no argument shrinks".
+  but "no argument shrinks", and is judged on the leftmost arguments that shrink.
 - Code that only walks or looks inside a list uses `List.fold`, whatever the list holds. A group
   uses an inner type's fold only if it also recurs on the type that holds it.
 - A definition is also refused if some value matches none of its equations, if the earlier ones
