@@ -1,10 +1,13 @@
 # Notes
 
 ## Open questions
-- **Are "the same parameters" the same names?** I took it so, in the same order, since a family's
-  folds bind them once. So `data Tree a` beside a mutual `data Forest b` is a mistake.
-- **Is a type held by one that never uses its parameter?** With `data Tag a = Tag`, I took `Tag T`
-  in `data T = C (Tag T)` to be an inner type, since it's written around `T`.
+- **Does a name's one type hold in a recursive call too?** I took it so. In
+  `let e = Nil in add (f n e) (sum e)`, `sum` makes `e` a `List Nat`, so the call of `f` may change
+  type, or `e` may not be a direct part, where a `Nil` of its own would have done. Only then can a
+  definition be refused, or recur on another argument, unlike the one written out by hand.
+- **Which `in` ends a value, if a variable or function is named `in`?** Neither `let` nor `in` can
+  be reserved, by rule 12. I took the first `in` that could be an argument, so such an argument needs
+  parentheses there: `let x = S (in) in x`.
 
 ## Rules that must always hold
 1. A translated definition contains no recursive call, so it always finishes.
@@ -20,12 +23,24 @@
 9. A function with type variables has one translation, which is well typed and gives the same values
    as my equations, whatever types I put in.
 10. A file that was translated before there were type parameters gives the same output.
+11. A definition with `let` has the same translation and values as the one that I'd write out by
+    hand.
+12. A file that was translated before there was `let` gives the same output.
 
 ## Other rules
 - If several arguments shrink, the leftmost is chosen. In a mutual group, that's the leftmost of the
   function whose signature comes first.
 - A call between mutual functions is a recursive call, so it has to shrink too, even if the cycle as
   a whole would. A candidate's offending call may be in another function of its group.
+- "The same parameters" are the same names in the same order. `Tag T` is an inner type of
+  `data T = C (Tag T)`, even if `Tag` never uses its parameter.
+- `let name = value in body` may stand for any expression on a right side, and nowhere else. Its
+  name has one type, takes no arguments, is known only in the body, and has to be used. In a
+  recursive call it counts as its value, and a refusal points at the call where it's written.
+- A use in another name's value counts as a use. An unused name is reported once the rest of its
+  equation has no mistake of names, and of several, it's the first that's written.
+- A value that has the wrong type for a use is reported at that use.
+- A refusal quotes a call with its names written out. Past 1,000 bytes, it has `...` for each.
 - A direct part keeps its type. One whose type stays open, as that of `Nil` may, is given its
   field's type, unless that alone would make the call change type.
 - Within a recursive group, each function is used only at its own signature's type, though members
