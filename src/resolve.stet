@@ -5,7 +5,7 @@ import ./program {
   Call, Equation, Example, Expression, Function, FunctionId, Pattern, Program, Variable,
 }
 import ./schema { ConstructorId, Schema }
-import ./source { Offset, check_arity, problem }
+import ./source { Offset, Problem, check_arity, problem }
 import ./syntax { Phrase }
 import ./types { Type, all_substituted, instances, substituted }
 import ./typing {
@@ -183,6 +183,7 @@ fn Resolver.pattern(
 
   match phrase.head {
     :wildcard => :wildcard
+    :let(_) => fail misplaced_let(phrase.at)
     :number(count) => {
       numeral = @numeral(count, phrase.at, wanted, edit inference)
       if numeral.count > max_pattern_number {
@@ -207,6 +208,10 @@ fn Resolver.pattern(
       :variable(variable)
     }
   }
+}
+
+fn misplaced_let(at: Offset) -> Problem {
+  problem(at, "a `let` can only be on the right side of an equation")
 }
 
 fn Resolver.numeral_pattern(edit self, numeral: Numeral) -> Pattern {
@@ -239,6 +244,7 @@ fn Resolver.expression(
 
   match phrase.head {
     :wildcard => fail problem(phrase.at, "`_` can only be a pattern")
+    :let(_) => fail problem(phrase.at, "a `let` can't be translated yet")
     :number(count) => :numeral(@numeral(count, phrase.at, wanted, edit inference))
     :constructor(name) => {
       (id, fields) = @constructor(name, phrase, wanted, edit inference)

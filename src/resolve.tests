@@ -19,6 +19,7 @@ test mistake {
   "f : Nat -> Nat -> Nat; f x (S x) = x"          => "`x` is in these patterns twice"
   "f : Nat -> Nat; f x = y"                       => "there's no variable or function `y`"
   "f : Nat -> Nat; f _ = _"                       => "`_` can only be a pattern"
+  "f : Nat -> Nat; f (let x = Z in x) = 0"        => "a `let` can only be on the right side of an equation"
   "example Maybe"                                 => "there's no constructor `Maybe`"
 }
 

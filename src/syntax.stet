@@ -4,9 +4,11 @@ import ./tokens { Kind, Token }
 
 pub data Name { text: Text, at: Offset }
 
-// A pattern or an expression. Both are written as a head, followed by its arguments.
+// A pattern or an expression. Both are written as a head, followed by its arguments. A `let` has
+// none.
 pub data Phrase { head: Head, arguments: List<Phrase> = [], at: Offset }
-pub type Head = name(Text) | constructor(Text) | number(Int) | wildcard
+pub type Head = name(Text) | constructor(Text) | number(Int) | wildcard | let(Box<Let>)
+pub data Let { name: Name, stands_for: Phrase, body: Phrase }
 
 // A type's name with its arguments, or a type variable.
 pub data TypePhrase { name: Name, is_variable: Bool = false, arguments: List<TypePhrase> = [] }
@@ -82,22 +84,47 @@ fn Parser.signature(edit self, name: Name) -> Signature {
 }
 
 fn Parser.equation(edit self, name: Name) -> Equation {
-  patterns = @arguments()
+  var patterns = List<Phrase>()
+  while starts_atom(@next()) { patterns.push(@atom()) }
   @expect_symbol("=")
   Equation { name, patterns, body: @phrase() }
 }
 
-fn Parser.phrase(edit self) -> Phrase {
+// `let` and `in` are ordinary names too. So `in` only ends a phrase that ends a `let`'s value.
+fn Parser.phrase(edit self, ends_value: Bool = false) -> Phrase {
+  if @is_at_let() { return @let_phrase(ends_value) }
   if @next().kind is not :lower_name | :upper_name { return @atom() }
   var phrase = @atom()
-  phrase.arguments = @arguments()
+  while starts_atom(@next()) and not (ends_value and @next().text == "in") {
+    if @is_at_let() {
+      fail problem(@next().at, "a `let` needs parentheses to be an argument")
+    }
+
+    phrase.arguments.push(@atom())
+  }
+
+  if phrase.head is :name("let") and @next().text == "=" {
+    fail problem(phrase.at, "a `let` needs one name, written like a variable, with no arguments")
+  }
+
   phrase
 }
 
-fn Parser.arguments(edit self) -> List<Phrase> {
-  var arguments = List<Phrase>()
-  while starts_atom(@next()) { arguments.push(@atom()) }
-  arguments
+// No other phrase has an `=` in it.
+fn Parser.is_at_let(self) -> Bool {
+  @next().text == "let"
+    and @tokens[@position + 1].kind == :lower_name
+    and @tokens[@position + 2].text == "="
+}
+
+fn Parser.let_phrase(edit self, ends_value: Bool) -> Phrase {
+  at = @next().at
+  @expect_symbol("let")
+  name = @name(:lower_name, "a name")
+  @expect_symbol("=")
+  stands_for = @phrase(ends_value: true)
+  @expect_symbol("in")
+  Phrase { head: :let(Box.of(Let { name, stands_for, body: @phrase(ends_value) })), at }
 }
 
 fn starts_atom(token: Token) -> Bool {
