@@ -18,6 +18,7 @@ pub fn evaluate(program: Program, expression: Expression) -> Value {
   while steps.pop() is some(step) {
     match step {
       :evaluate(:variable(variable), variables) => stack.push(variables[variable.position])
+      :evaluate(:named(_, value), variables) => steps.push(:evaluate(value.value, variables))
       :evaluate(:numeral(numeral), _) => stack.push(values.number(numeral))
       :evaluate(:node(constructor, fields), variables) => {
         steps.push(:build(constructor))

@@ -116,6 +116,7 @@ pub spec fn binds(pattern: Pattern, tree: Tree, variables: [Tree]) -> Bool {
 pub spec fn evaluates_to(expression: Expression, tree: Tree, variables: [Tree]) -> Bool {
   match expression {
     :call(_) => false
+    :named(_, value) => evaluates_to(value, tree, variables)
     :variable(variable) => variables.get(variable.position) == tree
     :node(constructor, fields) => tree.constructor == constructor
       and tree.fields.size == fields.size
@@ -174,6 +175,7 @@ pub spec fn value_of(
 
   match expression {
     :variable(variable) => variables.get(variable.position)
+    :named(_, value) => value_of(program, value, variables, limit)
     :numeral(numeral) => tree_of(numeral)
     :node(constructor, fields) => Tree {
       constructor,
@@ -242,5 +244,6 @@ pub spec fn weight(expression: Expression) -> Int {
     :variable(_) | :numeral(_) => 1
     :node(_, fields) => 2 + fields.sum(field => weight(field))
     :call(call) => 2 + call.arguments.sum(argument => weight(argument))
+    :named(_, value) => 1 + weight(value)
   }
 }

@@ -7,7 +7,7 @@ import ./schema { Schema }
 import ./types { Type }
 
 fn may_differ_in_type(schema: Schema, part: Expression) -> Bool {
-  part is :node(constructor, _) and not constructor.owner.parameters.is_empty()
+  part.unnamed() is :node(constructor, _) and not constructor.owner.parameters.is_empty()
 }
 
 // Finds where a call repeats a field, but at another type.
@@ -31,6 +31,7 @@ pub fn retyped(program: Program, caller: FunctionId, site: RecursiveCall) -> Set
 }
 
 pub spec fn is_generic(schema: Schema, part: Expression) -> Bool {
+  if part is :named(_, value) { return is_generic(schema, value) }
   part is :node(id, _)
     and schema.constructors.get(Int(id)) is some(constructor)
     and schema.types.get(Int(constructor.owner)) is some(owner)

@@ -19,6 +19,7 @@ pub spec fn is_field(whole: Pattern, part: Expression, at: Int) -> Bool {
 spec fn repeats(expression: Expression, pattern: Pattern) -> Bool {
   match expression {
     :call(_) => false
+    :named(_, value) => repeats(value, pattern)
     :variable(used) => pattern is :variable(bound) and used == bound
     :node(built, parts) => {
       :node(constructor, fields) = pattern else return false
@@ -54,6 +55,7 @@ pub fn repeated_fields(whole: Pattern, part: Expression) -> List<Size> {
 fn spells(expression: Expression, pattern: Pattern) -> Bool {
   claim result == repeats(expression, pattern)
 
+  if expression is :named(_, value) { return spells(value, pattern) }
   match pattern {
     :wildcard => false
     :variable(bound) => expression is :variable(used) and used == bound
@@ -64,7 +66,7 @@ fn spells(expression: Expression, pattern: Pattern) -> Bool {
         smaller = numeral.predecessor() else return fields.is_empty()
         fields is [field] and spells(:numeral(smaller), field)
       }
-      :variable(_) | :call(_) => false
+      :variable(_) | :call(_) | :named(_, _) => false
     }
   }
 }

@@ -12,11 +12,14 @@ pub data Variable { name: Text, position: Size }
 // A pattern's fields and a call's arguments are shared, so that holding one doesn't copy its tree.
 pub type Pattern = wildcard | variable(Variable) | node(ConstructorId, Frozen<List<Pattern>>)
 
+// The uses of a `let`'s name share its value, so an expression can be exponentially longer than the
+// memory it takes. The number tells one equation's values apart.
 pub type Expression =
   | variable(Variable)
   | numeral(Numeral)
   | node(ConstructorId, List<Expression>)
   | call(Call)
+  | named(number: Size, Frozen<Expression>)
 
 // `instance` has one of its equation's unknowns for each of the callee's type variables.
 pub data Call {
@@ -41,12 +44,18 @@ pub data Function {
 
 pub data Program { schema: Schema, functions: List<Function> = [], examples: List<Example> = [] }
 
+// The expression itself, or the value that it's a name for.
+pub fn Expression.unnamed(self) -> read Expression {
+  if self is :named(_, value) { value.unnamed() } else { self }
+}
+
 // Whether a call is written anywhere in an expression, even among the arguments of another.
 pub spec fn Expression.has_call(self, wanted: Call) -> Bool {
   match self {
     :variable(_) | :numeral(_) => false
     :node(_, fields) => any field in fields { field.has_call(wanted) }
     :call(call) => call == wanted or any argument in call.arguments { argument.has_call(wanted) }
+    :named(_, value) => value.has_call(wanted)
   }
 }
 
@@ -73,5 +82,6 @@ fn Expression.add_calls(self, edit found: List<read Call>) {
       found.push(call)
       for argument in call.arguments { argument.add_calls(edit found) }
     }
+    :named(_, value) => value.add_calls(edit found)
   }
 }

@@ -47,6 +47,7 @@ fn add_expression(edit text: Text, program: Program, quoted: Expression) {
     :numeral(numeral) => text.add_int(numeral.count)
     :node(id, _) => text.add(program.schema.constructors[id].name)
     :call(inner) => text.add(inner.callee.name)
+    :named(_, value) => return add_expression(edit text, program, value)
   }
 
   for each in arguments_of(quoted) {
@@ -62,5 +63,6 @@ fn arguments_of(quoted: Expression) -> [Expression] {
     :variable(_) | :numeral(_) => []
     :node(_, fields) => fields
     :call(inner) => inner.arguments.value
+    :named(_, value) => arguments_of(value)
   }
 }

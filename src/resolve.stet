@@ -1,12 +1,13 @@
 // Resolves the names in a parsed file, and checks its types.
 import ./inference { Inference }
+import ./names { Names }
 import ./numerals { Naturals, Numeral, naturals_of }
 import ./program {
   Call, Equation, Example, Expression, Function, FunctionId, Pattern, Program, Variable,
 }
 import ./schema { ConstructorId, Schema }
 import ./source { Offset, Problem, check_arity, problem }
-import ./syntax { Phrase }
+import ./syntax { Let, Phrase }
 import ./types { Type, all_substituted, instances, substituted }
 import ./typing {
   Typing, are_numbered, equation_fits, expression_fits, fits_instance, is_numbered, is_well_typed,
@@ -103,7 +104,9 @@ fn Resolver.add_equation(edit self, equation: syntax.Equation) {
   var scope: Scope = Map(), inference = Inference(id.variables)
   own = types.variables(0, id.variables.size)
   patterns = @patterns(equation.patterns, instances(id.parameters, own), edit scope, edit inference)
-  body = @expression(equation.body, id.result.instance(own), scope, edit inference)
+  var names = Names()
+  body = @expression(equation.body, id.result.instance(own), scope, edit names, edit inference)
+  names.check_used()
   resolved = Equation { patterns, body, inferred: inference.solve(equation.body.at), at: name.at }
   spec signatures = signatures_of(@program.functions)
   prove every instance: [Type] {
@@ -122,9 +125,10 @@ fn Resolver.add_equation(edit self, equation: syntax.Equation) {
 }
 
 fn Resolver.add_example(edit self, phrase: Phrase) {
-  var inference = Inference([])
+  if phrase.first_let() is some(at) { fail misplaced_let(at) }
+  var inference = Inference([]), names = Names()
   any_type = inference.fresh(1)[0]
-  expression = @expression(phrase, any_type, Map(), edit inference)
+  expression = @expression(phrase, any_type, Map(), edit names, edit inference)
   _ = inference.solve(phrase.at)
   @program.examples.push(Example { expression, at: phrase.at })
 }
@@ -235,6 +239,7 @@ fn Resolver.expression(
   phrase: Phrase,
   wanted: Type,
   scope: Scope,
+  edit names: Names,
   edit inference: Inference,
 ) -> Expression {
   claim inference.extends(old inference)
@@ -244,21 +249,56 @@ fn Resolver.expression(
 
   match phrase.head {
     :wildcard => fail problem(phrase.at, "`_` can only be a pattern")
-    :let(_) => fail problem(phrase.at, "a `let` can't be translated yet")
+    :let(written) => @let_body(written, wanted, scope, edit names, edit inference)
     :number(count) => :numeral(@numeral(count, phrase.at, wanted, edit inference))
     :constructor(name) => {
       (id, fields) = @constructor(name, phrase, wanted, edit inference)
-      :node(id, @expressions(phrase.arguments, fields, scope, edit inference))
+      :node(id, @expressions(phrase.arguments, fields, scope, edit names, edit inference))
     }
     :name(name) => {
-      (variable, found) =
-        scope.get(name) else return :call(@call(name, phrase, wanted, scope, edit inference))
-
-      check_arity(name, phrase.at, 0, phrase.arguments.size)
-      inference.equate(@program.schema, phrase.at, wanted, found)
-      :variable(variable)
+      @local(name, phrase, wanted, scope, edit names, edit inference)
+        else :call(@call(name, phrase, wanted, scope, edit names, edit inference))
     }
   }
+}
+
+// The value is resolved once, where it's written, so nothing in the body can change its meaning.
+fn Resolver.let_body(
+  self,
+  written: Let,
+  wanted: Type,
+  scope: Scope,
+  edit names: Names,
+  edit inference: Inference,
+) -> Expression {
+  held = inference.fresh(1)[0]
+  value = @expression(written.stands_for, held, scope, edit names, edit inference)
+  hidden = names.enter(written.name, value, held)
+  body = @expression(written.body, wanted, scope, edit names, edit inference)
+  names.leave(written.name.text, hidden)
+  body
+}
+
+// Resolves a `let`'s name, or else a pattern's variable, if there's either.
+fn Resolver.local(
+  self,
+  name: Str,
+  phrase: Phrase,
+  wanted: Type,
+  scope: Scope,
+  edit names: Names,
+  edit inference: Inference,
+) -> Expression? {
+  (expression, found) = if names.use(name) is some(binding) {
+    (binding.expression, binding.held)
+  } else {
+    (variable, held) = try scope.get(name)
+    (Expression.variable(variable), held)
+  }
+
+  check_arity(name, phrase.at, 0, phrase.arguments.size)
+  inference.equate(@program.schema, phrase.at, wanted, found)
+  expression
 }
 
 fn Resolver.expressions(
@@ -266,6 +306,7 @@ fn Resolver.expressions(
   phrases: [Phrase],
   wanted: [Type],
   scope: Scope,
+  edit names: Names,
   edit inference: Inference,
 ) -> List<Expression> {
   claim inference.extends(old inference)
@@ -279,7 +320,7 @@ fn Resolver.expressions(
   var expressions = List<Expression>()
   expressions.reserve(phrases.size)
   for at, phrase in phrases {
-    expressions.push(@expression(phrase, wanted[at], scope, edit inference))
+    expressions.push(@expression(phrase, wanted[at], scope, edit names, edit inference))
   }
 
   expressions
@@ -291,6 +332,7 @@ fn Resolver.call(
   phrase: Phrase,
   wanted: Type,
   scope: Scope,
+  edit names: Names,
   edit inference: Inference,
 ) -> Call {
   claim inference.extends(old inference)
@@ -305,7 +347,7 @@ fn Resolver.call(
   instance = inference.fresh(callee.variables.size)
   inference.equate(@program.schema, phrase.at, wanted, callee.result.instance(instance))
   parameters = instances(callee.parameters, instance)
-  arguments = @expressions(phrase.arguments, parameters, scope, edit inference)
+  arguments = @expressions(phrase.arguments, parameters, scope, edit names, edit inference)
   Call { callee, instance, arguments: Frozen.of(arguments), at: phrase.at }
 }
 

@@ -230,6 +230,7 @@ fn Counter.expression(
 ) -> Phrase {
   match expression {
     :variable(variable) => variables[variable.position]
+    :named(_, value) => @expression(value, patterns, variables)
     :numeral(numeral) => Phrase { size: "{numeral.count}".size }
     :node(constructor, fields) => {
       applied(constructor.name.size, fields.map(field => @expression(field, patterns, variables)))

@@ -31,6 +31,15 @@ pub fn TypePhrase.add_variables(self, edit found: Map<Text, Size>) {
   for argument in @arguments { argument.add_variables(edit found) }
 }
 
+pub fn Phrase.first_let(self) -> Offset? {
+  if @head is :let(_) { return @at }
+  for argument in @arguments {
+    if argument.first_let() is some(at) { return at }
+  }
+
+  none
+}
+
 pub fn parse(text: Str) -> File {
   var parser = Parser { tokens: tokens.split(text) }, file = File {}
   while parser.position < parser.tokens.size { parser.declaration(edit file) }

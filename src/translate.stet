@@ -110,7 +110,7 @@ fn definitions(program: Program, plan: Plan) -> List<Definition> {
 // An example has no variables, and its calls are never recursive.
 pub fn example(program: Program, expression: Expression) -> Term {
   match expression {
-    :variable(_) => panic("an example has no variables")
+    :variable(_) | :named(_, _) => panic("an example has no variables, and no `let`")
     :numeral(numeral) => :numeral(numeral)
     :node(id, fields) => :node(id, Frozen.of(fields.map(field => example(program, field))))
     :call(call) => {
@@ -409,6 +409,7 @@ fn Translator.expression(self, expression: Expression, bindings: Bindings) -> Te
       :node(constructor, Frozen.of(terms))
     }
     :call(call) => @call(call, bindings)
+    :named(_, value) => @expression(value, bindings)
   }
 }
 

@@ -104,6 +104,7 @@ pub spec fn expression_fits(
 ) -> Bool {
   match expression {
     :variable(variable) => typing.variables.get(variable.position) == wanted
+    :named(_, value) => expression_fits(schema, signatures, value, wanted, typing)
     :numeral(numeral) => wanted is :applied(nat, []) and are_naturals(schema, numeral.naturals, nat)
     :node(id, fields) => {
       constructor = schema.constructors.get(Int(id)) else return false

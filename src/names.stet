@@ -1,0 +1,45 @@
+// The names that `let`s give to values, in one equation.
+import ./program { Expression }
+import ./source { Offset, problem }
+import ./syntax { Name }
+import ./types { Type }
+
+// All the uses of a name share its value and its type.
+pub data Binding { expression: Expression, held: Type, at: Offset }
+
+pub type Names {
+  pub readonly in_scope: Map<Text, Binding> = Map(),
+  unused: Map<Offset, Text> = Map(),
+  count: Size = 0,
+}
+
+pub fn Names.new() -> Names { Names {} }
+
+// Puts a name in scope, and returns the binding that it hides.
+pub fn Names.enter(edit self, name: Name, take value: Expression, held: Type) -> Binding? {
+  // A name for a name is the same one, so that no chain of them is followed at each use.
+  expression: Expression = if value is :named(_, _) {
+    value
+  } else {
+    :named(@count, Frozen.of(value))
+  }
+
+  @count += 1
+  @unused[name.at] = name.text
+  @in_scope.put(name.text, Binding { expression, held, at: name.at })
+}
+
+pub fn Names.leave(edit self, name: Str, take hidden: Binding?) {
+  if hidden is some(binding) { @in_scope[name] = binding } else { @in_scope.swap_remove(name) }
+}
+
+pub fn Names.use(edit self, name: Str) -> Binding? {
+  binding = try @in_scope.get(name)
+  @unused.swap_remove(binding.at)
+  binding
+}
+
+pub fn Names.check_used(self) {
+  at = @unused.keys().min() else return
+  fail problem(at, "the name `{@unused[at]}` is unused")
+}
