@@ -192,3 +192,84 @@ test "a changed parameter, or a type variable that's taken for a Nat, is a mista
     expect ran.exit_code == 2 and ran.stdout == "" and ran.stderr.contains(words)
   })
 }
+
+test "the samples with `let` give their output" with scenarios {
+  with_tool(() => {
+    name = each("powers", "hiding", "unzip")
+    expect run_command("", input: sample("{name}.eq"))
+      == CommandResult { stdout: sample("{name}.out") }
+  })
+}
+
+const naturals = "data Nat = Z | S Nat\n"
+
+// What's printed for `naturals`.
+fn naturals_output() -> Text { sample("powers.out").cut_text("\nadd :").0 }
+
+test "a name counts as its value in a recursive call" with scenarios {
+  with_tool(() => {
+    input = naturals + """
+      f : Nat -> Nat
+      f Z = 0
+      f (S n) = let n = S n in let r = f n in S r
+      g : Nat -> Nat
+      g Z = 0
+      g (S n) = let m = n in S (S (g m))
+      example g 2
+      """
+    ran = run_command("", input: input)
+    expect ran.exit_code == 1 and ran.stderr.contains("<stdin>:4:34:")
+    expect ran.stdout == """
+      {naturals_output()}
+      g : Nat -> Nat
+      g = fun arg1 =>
+        Nat.fold
+          (on_Z := 0)
+          (on_S := fun n rec_n => S (S rec_n))
+          arg1
+
+      example g 2
+        by equations: 4
+        by folds:     4\n
+      """
+  })
+}
+
+test "a name that's unused, used in its own value or used at two types is a mistake"
+    with scenarios {
+  with_tool(() => {
+    pair = "data Pair a b = Pair a b\nf : Nat -> Pair (List Nat) (List (List Nat))\n"
+    (input, words) = each(
+      ("{naturals}f : Nat -> Nat\nf n = let next = S n in n\n", "unused"),
+      ("{naturals}f : Nat -> Nat\nf n = let y = S y in y\n", "<stdin>:3:17:"),
+      ("{lists}{pair}f n = let none = Nil in Pair none none\n", "<stdin>:5:"),
+    )
+    ran = run_command("", input: input)
+    expect ran.exit_code == 2 and ran.stdout == "" and ran.stderr.contains(words)
+  })
+}
+
+test "a function or a variable may still be named `let` or `in`" with scenarios {
+  with_tool(() => {
+    input = naturals + """
+      let : Nat -> Nat
+      let in = S in
+      f : Nat -> Nat
+      f in = let in
+      example let (f 1)
+      """
+    stdout = """
+      {naturals_output()}
+      let : Nat -> Nat
+      let = fun in => S in
+
+      f : Nat -> Nat
+      f = fun in => let in
+
+      example let (f 1)
+        by equations: 3
+        by folds:     3\n
+      """
+    expect run_command("", input: input) == CommandResult { stdout }
+  })
+}
