@@ -1,6 +1,6 @@
 import scan
 import ./report
-import ./samples { generic_source_of }
+import ./samples { generic_source_of, nested }
 
 const helpers = """
   add : Nat -> Nat -> Nat; add Z n = n; add (S m) n = S (add m n)
@@ -89,4 +89,10 @@ test "a name's one type holds in a recursive call" {
   expect outcome("{start} add (f n e) (f n e)").contains("add (rec_n Nil) (rec_n Nil)")
   expect outcome("{start} add (f n e) (sum e)")
     .starts_with("3:33: refused `f`: `f n Nil` changes type")
+}
+
+test "a refusal writes out the names in a call, until it's long" {
+  start = "f : Nat -> Nat; f n = let y = S n in f (add"
+  expect outcome("{start} 9 y)").contains("9 (S n))` passes")
+  expect outcome("{start} ({nested("S", 400, "n")}) y)").contains(") (...))` passes")
 }

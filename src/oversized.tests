@@ -2,7 +2,7 @@
 import scan
 import tasks
 import ./report
-import ./samples { nested, numbered, source_of }
+import ./samples { doublings, nested, numbered, source_of }
 
 // What the command says of some declarations. Each message starts with its line's number.
 data Said { output: Text, messages: List<Text> }
@@ -75,6 +75,27 @@ test "a mutual group is refused as a whole, at the signature of its large member
   expect refusal_of("{pong}; {ping}") == ["4: refused `pong`, `ping`: {too_large("ping")}"]
 }
 
+test "a definition whose names double is refused for any fault, in a message of modest size" {
+  start = "f : Nat -> a -> Nat; f Z _ = 0; f (S n) y = {doublings("g", 100, "n")}"
+  (end, words) = each(
+    ("f x y", "1: refused `f`: no argument shrinks"),
+    ("f n x", "3: refused `f`: `f n (g (g (g"),
+    ("x; f _ _ = 0", "4: refused `f`: earlier equations cover"),
+    ("h x; h : Nat -> Nat; h n = f n n", "1: refused `f`, `h`: no argument shrinks"),
+  )
+
+  messages = said_of("{start}{end}; g : Nat -> Nat -> Nat; g m _ = m").messages
+  expect messages[0].starts_with(words)
+  expect messages.all(message => message.size < 5000)
+}
+
+test "a call that's behind names that double still puts its callee in the group" {
+  f = "f : Nat -> Nat; f Z = 0; f (S n) = {doublings("g", 100, "h n")}x"
+  h = "h : Nat -> Nat; h Z = 0; h (S n) = f n"
+  expect said_of("{f}; {h}; g : Nat -> Nat -> Nat; g m _ = m").messages
+    == ["1: refused `f`, `h`: {too_large("f")}"]
+}
+
 test "the limit is 20,000,000 bytes" {
   name = "n".repeat(20_000_000 - "f : Nat -> Nat\nf = fun  => 0".size)
   expect said_of("f : Nat -> Nat; f {name} = 0").messages.is_empty()
@@ -83,18 +104,21 @@ test "the limit is 20,000,000 bytes" {
 
 // The ways in which a translation can be far larger than its equations. At the first extent, `f`
 // prints in under 10 MB, and at the second it would take over 100 MB.
-table Growth      | fitting: Size | oversized: Size {
-  deep_pattern    | 1000          | 10_000
-  many_numbers    | 30            | 3000
-  long_table      | 1000          | 10_001
-  many_cases      | 8             | 300
-  long_right_side | 40            | 1000
-  long_name       | 300           | 100_000
-  primed_name     | 10            | 300
-  wide_node       | 10            | 3000
-  large_family    | 5             | 300
-  rebuilt_node    | 1000          | 5000
-  mutual_ring     | 5             | 200
+table Growth       | fitting: Size | oversized: Size {
+  deep_pattern     | 1000          | 10_000
+  many_numbers     | 30            | 3000
+  long_table       | 1000          | 10_001
+  many_cases       | 8             | 300
+  long_right_side  | 40            | 1000
+  long_name        | 300           | 100_000
+  primed_name      | 10            | 300
+  wide_node        | 10            | 3000
+  large_family     | 5             | 300
+  rebuilt_node     | 1000          | 5000
+  mutual_ring      | 5             | 200
+  doubled_nodes    | 16            | 1000
+  doubled_calls    | 16            | 1000
+  doubled_in_cases | 3             | 20
 }
 
 // What `f` needs, which is printed whether or not `f` is.
@@ -102,6 +126,7 @@ fn Growth.context(self, extent: Size) -> Text {
   match self {
     :primed_name => numbered(extent, at => "x{"'".repeat(at)} : Nat; x{"'".repeat(at)} = 0")
     :wide_node | :rebuilt_node => "data W = L | W{" W".repeat(extent)}"
+    :doubled_nodes | :doubled_in_cases => "data W = L | W W W"
     :large_family =>
       "data W = L | W V; data V = V W{List.filled_by(extent, at => " | V{at}").join("")}"
     else => ""
@@ -128,6 +153,10 @@ fn Growth.declarations(self, extent: Size) -> Text {
     :wide_node | :large_family => repeated("W", "Nat", "L", "1", "0") + "; f{" _".repeat(8)} = 2"
     :rebuilt_node =>
       "f : W -> W; f (W L{" _".repeat(extent - 1)}) = f L; f w = W{" w".repeat(extent)}"
+    :doubled_nodes => "f : W -> W; f w = {doublings("W", extent, "w")}x"
+    :doubled_calls =>
+      "f : Nat -> Nat -> Nat -> Nat; f Z _ _ = 0; f (S n) _ _ = {doublings("f n", extent, "n")}x"
+    :doubled_in_cases => repeated("W", "W", "w", "{doublings("W", extent, "w")}x", "L")
     :mutual_ring => numbered(extent, at => {
       name = if at == 0 { "f" } else { "f{at}" }
       next = if at + 1 == extent { "f" } else { "f{at + 1}" }

@@ -59,16 +59,17 @@ pub spec fn Expression.has_call(self, wanted: Call) -> Bool {
   }
 }
 
-// Lists the calls in the order that they're written.
+// Lists the calls from the left. Those in a name's value are listed once, at its first use.
 pub fn Expression.calls(self) -> List<read Call> {
   claim every call: Call { result.has(call) == @has_call(call) }
 
-  var found = List<read Call>()
-  @add_calls(edit found)
+  var found = List<read Call>(), listed = Set<Size>()
+  @add_calls(edit found, edit listed)
   found
 }
 
-fn Expression.add_calls(self, edit found: List<read Call>) {
+// `listed` has the numbers of the values whose calls are all in `found`.
+fn Expression.add_calls(self, edit found: List<read Call>, edit listed: Set<Size>) {
   from self
 
   claim every call: Call {
@@ -77,11 +78,14 @@ fn Expression.add_calls(self, edit found: List<read Call>) {
 
   match self {
     :variable(_) | :numeral(_) => {}
-    :node(_, fields) => for field in fields { field.add_calls(edit found) }
+    :node(_, fields) => for field in fields { field.add_calls(edit found, edit listed) }
     :call(call) => {
       found.push(call)
-      for argument in call.arguments { argument.add_calls(edit found) }
+      for argument in call.arguments { argument.add_calls(edit found, edit listed) }
     }
-    :named(_, value) => value.add_calls(edit found)
+    :named(number, value) => if not listed.has(number) {
+      value.add_calls(edit found, edit listed)
+      listed.add(number)
+    }
   }
 }

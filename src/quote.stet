@@ -3,6 +3,9 @@
 import ./program { Call, Expression, Pattern, Program }
 import ./schema { Schema }
 
+// Names can make an expression exponentially long, so past this point they aren't written out.
+const max_bytes_before_name = 1000
+
 pub fn pattern(schema: Schema, quoted: Pattern) -> Text {
   var text = ""
   add_pattern(edit text, schema, quoted)
@@ -47,6 +50,7 @@ fn add_expression(edit text: Text, program: Program, quoted: Expression) {
     :numeral(numeral) => text.add_int(numeral.count)
     :node(id, _) => text.add(program.schema.constructors[id].name)
     :call(inner) => text.add(inner.callee.name)
+    :named(_, _) if text.size > max_bytes_before_name => return text.add("...")
     :named(_, value) => return add_expression(edit text, program, value)
   }
 

@@ -41,6 +41,11 @@ pub fn nested(head: Str, depth: Size, innermost: Str) -> Text {
   "{head} (".repeat(depth) + innermost + ")".repeat(depth)
 }
 
+// Each `let` names `head` with the name before it twice, so `x` is written out 2^count times.
+pub fn doublings(head: Str, count: Size, first: Str) -> Text {
+  "let x = {first} in " + "let x = {head} x x in ".repeat(count)
+}
+
 const containers = """
   data Nat = Z | S Nat
   data List a = Nil | Cons a (List a)

@@ -166,7 +166,8 @@ fn Counter.decision(edit self, decision: Decision, indent: Size) {
       equation = @function.equations[number]
       var variables = List<Phrase>()
       @bind(equation.patterns, 0, edit variables)
-      @add(" ".size + @expression(equation.body, equation.patterns, variables).size)
+      var named = Map<Size, Phrase>()
+      @add(" ".size + @expression(equation.body, equation.patterns, variables, edit named).size)
     }
   }
 }
@@ -222,21 +223,32 @@ fn Counter.bind(self, patterns: [Pattern], first: Slot, edit variables: List<Phr
   }
 }
 
+// `named` has the `let` values that have been counted so far, by their numbers.
 fn Counter.expression(
   self,
   expression: Expression,
   patterns: [Pattern],
   variables: [Phrase],
+  edit named: Map<Size, Phrase>,
 ) -> Phrase {
   match expression {
     :variable(variable) => variables[variable.position]
-    :named(_, value) => @expression(value, patterns, variables)
+    :named(number, value) => {
+      if named.get(number) is some(counted) { return counted }
+      phrase = @expression(value, patterns, variables, edit named)
+
+      // Each name can double the size, so this can't wait for the whole right side.
+      if phrase.size > @ruler.limit { fail TooLarge { function: @function } }
+      named[number] = phrase
+      phrase
+    }
     :numeral(numeral) => Phrase { size: "{numeral.count}".size }
     :node(constructor, fields) => {
-      applied(constructor.name.size, fields.map(field => @expression(field, patterns, variables)))
+      parts = fields.map(field => @expression(field, patterns, variables, edit named))
+      applied(constructor.name.size, parts)
     }
     :call(call) => {
-      var arguments = call.arguments.map(each => @expression(each, patterns, variables))
+      var arguments = call.arguments.map(each => @expression(each, patterns, variables, edit named))
       callee = @group.by_id.get(call.callee) else return applied(call.callee.name.size, arguments)
       arguments.remove(callee.split.slot)
       (variable, position) = @child_result(call, callee, patterns)
