@@ -1,4 +1,6 @@
 import scan
+import ./generator
+import ./naming
 import ./report
 import ./samples { generic_source_of, nested }
 
@@ -95,4 +97,18 @@ test "a refusal writes out the names in a call, until it's long" {
   start = "f : Nat -> Nat; f n = let y = S n in f (add"
   expect outcome("{start} 9 y)").contains("9 (S n))` passes")
   expect outcome("{start} ({nested("S", 400, "n")}) y)").contains(") (...))` passes")
+}
+
+test "a random program with `let` gives the output of the one that's written out by hand" {
+  set_time_limit(120s)
+  is_generic = each(false, true)
+  var lets = 0
+  for seed in 0..300 {
+    by_hand = generator.program(seed, is_generic).definitions
+    named = naming.with_lets(by_hand, seed)
+    lets += named.count(" in ")
+    expect report.of(named) == report.of(by_hand)
+  }
+
+  expect lets > 3000
 }

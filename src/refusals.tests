@@ -2,6 +2,7 @@
 // choice of arguments.
 import random { Rng }
 import scan
+import ./naming
 import ./report
 
 // A pattern, its one direct part, and the expressions that its variable allows.
@@ -101,4 +102,12 @@ test "mutual functions are refused just if no choice works, with true words abou
   set_time_limit(120s)
   accepted = List.filled_by(2000, seed => check_ring(seed)).count(is_accepted => is_accepted)
   expect 200 < accepted < 1800
+}
+
+test "with `let`, a refusal has the same words as for the calls written out by hand" (seed: Int) {
+  text = random_ring(seed).text
+  by_hand = report.of(text)
+  named = report.of(naming.with_lets(text, seed))
+  expect named.sections == by_hand.sections
+  expect named.problems.map(each => each.message) == by_hand.problems.map(each => each.message)
 }

@@ -1,5 +1,6 @@
 import ./acceptance
 import ./generator
+import ./naming
 import ./reference { Reference }
 import ./samples { program_of }
 
@@ -41,7 +42,11 @@ test "the sample's printed folds give its values to an independent reader" {
 // Checks that a random program is accepted, and that four ways of evaluating each example agree:
 // the program's two, and the reference's on the equations and on the printed folds. Returns the
 // output, and the share of the examples that were small enough to try.
-fn check_random_program(seed: Int, is_generic: Bool = false) -> (Text, F64) {
+fn check_random_program(
+  seed: Int,
+  is_generic: Bool = false,
+  has_lets: Bool = false,
+) -> (Text, F64) {
   made = generator.program(seed, is_generic)
   var equations = Reference(made.definitions), expected = List<(Text, Text)>()
   for example in made.examples {
@@ -50,7 +55,8 @@ fn check_random_program(seed: Int, is_generic: Bool = false) -> (Text, F64) {
     expected.push((example, value))
   }
 
-  report = of(made.definitions + expected.map(((example, _)) => "example {example}\n").join(""))
+  definitions = if has_lets { naming.with_lets(made.definitions, seed) } else { made.definitions }
+  report = of(definitions + expected.map(((example, _)) => "example {example}\n").join(""))
   expect report.problems == []
   var printed = Reference(report.output())
   for at, section in report.sections.last_items(expected.size) {
@@ -64,6 +70,12 @@ fn check_random_program(seed: Int, is_generic: Bool = false) -> (Text, F64) {
 
 test "a random program's folds give the values of its equations" (seed: Int) {
   _ = check_random_program(seed, each(false, true))
+}
+
+test "a random program with `let` has the values of the one that's written out by hand" (
+  seed: Int,
+) {
+  _ = check_random_program(seed, each(false, true), has_lets: true)
 }
 
 test "random programs reach the hard cases, and few of their examples are too large" {

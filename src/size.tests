@@ -1,6 +1,7 @@
 import ./cases { Room }
 import ./core_text
 import ./generator
+import ./naming
 import ./translation { Translation }
 
 fn Ruler.allows(self, plan: Plan) -> Bool {
@@ -59,4 +60,8 @@ test "type variables, inner types' folds and handlers' primes are counted" {
   for seed in 0..1000 {
     check_sizes(generator.program(seed, is_generic: true).definitions)
   }
+}
+
+test "each use of a name is counted as its value" (seed: Int) {
+  check_sizes(naming.with_lets(generator.program(seed, each(false, true)).definitions, seed))
 }
