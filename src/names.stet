@@ -10,10 +10,22 @@ pub data Binding { expression: Expression, held: Type, at: Offset }
 pub type Names {
   pub readonly in_scope: Map<Text, Binding> = Map(),
   unused: Map<Offset, Text> = Map(),
-  count: Size = 0,
+  pub readonly values: List<Expression> = [],  // by their numbers
 }
 
 pub fn Names.new() -> Names { Names {} }
+
+// Whether the same names are in scope as before, and no number has been given again.
+pub spec fn Names.extends(self, before: Names) -> Bool {
+  before.values.is_prefix_of(@values)
+    and every name: Text { @in_scope.get(name) == before.in_scope.get(name) }
+}
+
+pub spec fn Names.draw_on(self, values: [Expression]) -> Bool {
+  every name: Text {
+    if @in_scope.get(name) is some(binding) { binding.expression.draws_on(values) }
+  }
+}
 
 // Puts a name in scope, and returns the binding that it hides.
 pub fn Names.enter(edit self, name: Name, take value: Expression, held: Type) -> Binding? {
@@ -21,10 +33,10 @@ pub fn Names.enter(edit self, name: Name, take value: Expression, held: Type) ->
   expression: Expression = if value is :named(_, _) {
     value
   } else {
-    :named(@count, Frozen.of(value))
+    :named(@values.size, Frozen.of(value))
   }
 
-  @count += 1
+  @values.push(expression)
   @unused[name.at] = name.text
   @in_scope.put(name.text, Binding { expression, held, at: name.at })
 }

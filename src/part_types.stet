@@ -7,7 +7,10 @@ import ./schema { Schema }
 import ./types { Type }
 
 fn may_differ_in_type(schema: Schema, part: Expression) -> Bool {
-  part.unnamed() is :node(constructor, _) and not constructor.owner.parameters.is_empty()
+  claim result == is_generic(schema, part)
+
+  if part is :named(_, value) { return may_differ_in_type(schema, value) }
+  part is :node(constructor, _) and not constructor.owner.parameters.is_empty()
 }
 
 // Finds where a call repeats a field, but at another type.

@@ -110,6 +110,7 @@ proof fn a_repeat_has_the_same_value(
   }
 
   if not (repeats(expression, pattern) and binds(pattern, tree, variables)) { return }
+  if expression is :named(_, value) { a_repeat_has_the_same_value(value, pattern, tree, variables) }
   :node(_, fields) = pattern else return
   if expression is :node(_, parts) {
     prove every at in 0..fields.size { evaluates_to(parts[at], tree.fields[at], variables) } by {

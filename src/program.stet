@@ -30,7 +30,25 @@ pub data Call {
 }
 
 // `inferred` has the type of each unknown. A variable in it that isn't the function's is open.
-pub data Equation { patterns: List<Pattern>, body: Expression, inferred: List<Type>, at: Offset }
+pub type Equation {
+  pub readonly patterns: List<Pattern>,
+  pub readonly body: Expression,
+  pub readonly inferred: List<Type>,
+  pub readonly at: Offset,
+}
+  claim @body.has_distinct_numbers()
+
+pub fn Equation.new(
+  take patterns: List<Pattern>,
+  take body: Expression,
+  take inferred: List<Type>,
+  at: Offset,
+) -> Equation {
+  proved require body.has_distinct_numbers()
+
+  Equation { patterns, body, inferred, at }
+}
+
 pub data Example { expression: Expression, at: Offset }
 
 pub data Function {
@@ -44,9 +62,19 @@ pub data Function {
 
 pub data Program { schema: Schema, functions: List<Function> = [], examples: List<Example> = [] }
 
-// The expression itself, or the value that it's a name for.
-pub fn Expression.unnamed(self) -> read Expression {
-  if self is :named(_, value) { value.unnamed() } else { self }
+// Whether each name in an expression is the one of these values that has its number.
+pub spec fn Expression.draws_on(self, values: [Expression]) -> Bool {
+  match self {
+    :variable(_) | :numeral(_) => true
+    :node(_, fields) => every field in fields { field.draws_on(values) }
+    :call(call) => every argument in call.arguments { argument.draws_on(values) }
+    :named(number, value) => values.get(number) == self and value.draws_on(values)
+  }
+}
+
+// Whether no two values in an expression have the same number.
+pub spec fn Expression.has_distinct_numbers(self) -> Bool {
+  any values: [Expression] { @draws_on(values) }
 }
 
 // Whether a call is written anywhere in an expression, even among the arguments of another.
@@ -61,31 +89,61 @@ pub spec fn Expression.has_call(self, wanted: Call) -> Bool {
 
 // Lists the calls from the left. Those in a name's value are listed once, at its first use.
 pub fn Expression.calls(self) -> List<read Call> {
-  claim every call: Call { result.has(call) == @has_call(call) }
+  claim if @has_distinct_numbers() {
+    every call: Call { result.has(call) == @has_call(call) }
+  }
 
   var found = List<read Call>(), listed = Set<Size>()
   @add_calls(edit found, edit listed)
   found
 }
 
-// `listed` has the numbers of the values whose calls are all in `found`.
+// Whether all the calls have been found in each value whose number is listed.
+spec fn are_listed(values: [Expression], listed: Set<Size>, found: [read Call]) -> Bool {
+  every number in listed {
+    every call: Call {
+      if values.get(number) is some(value) and value.has_call(call) { found.has(call) }
+    }
+  }
+}
+
 fn Expression.add_calls(self, edit found: List<read Call>, edit listed: Set<Size>) {
   from self
 
-  claim every call: Call {
-    found.has(call) == ((old found).has(call) or @has_call(call))
+  claim every values: [Expression] {
+    if @draws_on(values) and are_listed(values, old listed, old found) {
+      are_listed(values, listed, found) and every call: Call {
+        found.has(call) == ((old found).has(call) or @has_call(call))
+      }
+    }
   }
 
   match self {
     :variable(_) | :numeral(_) => {}
-    :node(_, fields) => for field in fields { field.add_calls(edit found, edit listed) }
+    :node(_, fields) => add_all_calls(fields, edit found, edit listed)
     :call(call) => {
       found.push(call)
-      for argument in call.arguments { argument.add_calls(edit found, edit listed) }
+      add_all_calls(call.arguments, edit found, edit listed)
     }
     :named(number, value) => if not listed.has(number) {
       value.add_calls(edit found, edit listed)
       listed.add(number)
     }
   }
+}
+
+fn add_all_calls(expressions: [Expression], edit found: List<read Call>, edit listed: Set<Size>) {
+  from expressions
+
+  claim every values: [Expression] {
+    if (every each in expressions { each.draws_on(values) })
+        and are_listed(values, old listed, old found) {
+      are_listed(values, listed, found) and every call: Call {
+        found.has(call)
+          == ((old found).has(call) or any each in expressions { each.has_call(call) })
+      }
+    }
+  }
+
+  for expression in expressions { expression.add_calls(edit found, edit listed) }
 }

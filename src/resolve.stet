@@ -73,6 +73,13 @@ spec fn Resolver.fits(self, expression: Expression, wanted: Type, typing: Typing
   expression_fits(@program.schema, signatures, expression, solved, typing)
 }
 
+// Whether each name in scope has its one type.
+spec fn Resolver.all_fit(self, names: Names, typing: Typing) -> Bool {
+  every name: Text {
+    if names.in_scope.get(name) is some(binding) { @fits(binding.expression, binding.held, typing) }
+  }
+}
+
 fn Resolver.add_function(edit self, signature: syntax.Signature) {
   proved require every function in @program.functions { function.equations.is_empty() }
   claim every function in @program.functions { function.equations.is_empty() }
@@ -107,7 +114,8 @@ fn Resolver.add_equation(edit self, equation: syntax.Equation) {
   var names = Names()
   body = @expression(equation.body, id.result.instance(own), scope, edit names, edit inference)
   names.check_used()
-  resolved = Equation { patterns, body, inferred: inference.solve(equation.body.at), at: name.at }
+  prove body.draws_on(names.values)
+  resolved = Equation(patterns, body, inference.solve(equation.body.at), name.at)
   spec signatures = signatures_of(@program.functions)
   prove every instance: [Type] {
     if instance.size == own.size {
@@ -243,8 +251,17 @@ fn Resolver.expression(
   edit inference: Inference,
 ) -> Expression {
   claim inference.extends(old inference)
+  claim if succeeds { names.extends(old names) }
+  claim every values: [Expression] {
+    if succeeds and names.values.is_prefix_of(values) and (old names).draw_on(values) {
+      result.draws_on(values)
+    }
+  }
+
   claim every typing: Typing {
-    if succeeds and suits(typing, scope, inference) { @fits(result, wanted, typing) }
+    if succeeds and suits(typing, scope, inference) and @all_fit(old names, typing) {
+      @fits(result, wanted, typing)
+    }
   }
 
   match phrase.head {
@@ -271,6 +288,20 @@ fn Resolver.let_body(
   edit names: Names,
   edit inference: Inference,
 ) -> Expression {
+  claim inference.extends(old inference)
+  claim if succeeds { names.extends(old names) }
+  claim every values: [Expression] {
+    if succeeds and names.values.is_prefix_of(values) and (old names).draw_on(values) {
+      result.draws_on(values)
+    }
+  }
+
+  claim every typing: Typing {
+    if succeeds and suits(typing, scope, inference) and @all_fit(old names, typing) {
+      @fits(result, wanted, typing)
+    }
+  }
+
   held = inference.fresh(1)[0]
   value = @expression(written.stands_for, held, scope, edit names, edit inference)
   hidden = names.enter(written.name, value, held)
@@ -310,9 +341,16 @@ fn Resolver.expressions(
   edit inference: Inference,
 ) -> List<Expression> {
   claim inference.extends(old inference)
+  claim if succeeds { names.extends(old names) }
+  claim every values: [Expression] {
+    if succeeds and names.values.is_prefix_of(values) and (old names).draw_on(values) {
+      every each in result { each.draws_on(values) }
+    }
+  }
+
   claim if succeeds { result.size == phrases.size }
   claim every typing: Typing {
-    if succeeds and suits(typing, scope, inference) {
+    if succeeds and suits(typing, scope, inference) and @all_fit(old names, typing) {
       every at, each in result { at < wanted.size and @fits(each, wanted[at], typing) }
     }
   }
@@ -336,8 +374,17 @@ fn Resolver.call(
   edit inference: Inference,
 ) -> Call {
   claim inference.extends(old inference)
+  claim if succeeds { names.extends(old names) }
+  claim every values: [Expression] {
+    if succeeds and names.values.is_prefix_of(values) and (old names).draw_on(values) {
+      Expression.call(result).draws_on(values)
+    }
+  }
+
   claim every typing: Typing {
-    if succeeds and suits(typing, scope, inference) { @fits(:call(result), wanted, typing) }
+    if succeeds and suits(typing, scope, inference) and @all_fit(old names, typing) {
+      @fits(:call(result), wanted, typing)
+    }
   }
 
   callee =
