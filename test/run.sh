@@ -152,6 +152,26 @@ f (Cons _ Nil) x = f Nil $doubled" err 'changes type'
 expect_generic 0 "example same Nil $(nest 20000 Cons 1 ' Nil')" out 'by folds:     0'
 expect_generic 2 "data T = T $(nest 20000 List T)" err 'over 1,000 names'
 
+# Writes a chain of `let`s, given its length and the value that each names, which may use `x`.
+lets() {
+  awk -v count="$1" -v value="$2" 'BEGIN { while (i++ < count) printf "let x = %s in ", value }'
+}
+
+# Names that double reach the size limit after 21 steps. Past it, they're never written out.
+expect_generic 0 "f : Nat -> Nat
+f x = $(lets 21 'add x x')x" out '(add x x))))'
+expect_generic 1 "f : Nat -> Nat
+f x = $(lets 22 'add x x')x" err 'the translation of `f` would be too large'
+expect_generic 1 "f : a -> Nat
+f x = $(lets 20000 'Pair x x')same x x" err 'the translation of `f` would be too large'
+expect_text out 'add = fun'
+expect_generic 1 "f : Nat -> Nat
+f x = $(lets 20000 'add x x')f x" err 'no argument shrinks'
+
+# A million uses of a name don't each follow the 20,000 names that it stands for.
+expect_generic 0 "f : Nat -> Nat
+f x = $(lets 20000 x)$(lets 20 'add x x')x" out '(add x x))))'
+
 # Each case has a handler for each of 100 inner types.
 expect_generic 1 "data T a = Leaf | T $(nest 100 List '(T a)')
 g : Nat -> Nat -> T a -> Nat
