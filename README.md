@@ -34,6 +34,16 @@ The equations have to work whatever type a variable is. The types at each call a
 stay open, as in `length Nil`. Types that are defined in terms of themselves or each other must have
 the same parameters, and pass them on unchanged.
 
+On a right side, `let name = value in body` names an expression:
+
+    pow2 (S n) = let half = pow2 n in add half half
+
+Each use is written out in place, so that prints just as `add (pow2 n) (pow2 n)` does, and takes as
+long to evaluate. The body reaches as far right as it can, and a `let` needs parentheses to be an
+argument. The name is known only in the body, where it hides any other that's spelled the same. It
+has one type, takes no arguments and has to be used. In a recursive call, it counts as its value.
+`let` and `in` aren't reserved, but in a value, an argument that's named `in` needs parentheses.
+
 ## Output
 
 Along with `Nat.fold` and `Nat.induction`, that input gives:
@@ -84,7 +94,8 @@ can't be read or has a mistake of syntax or types, and 3 if the output can't be 
 
 The proofs start from the program as it was parsed and resolved, and end at the definitions,
 principles and faults that are handed to the printers. They're about runs that finish: that the
-command never stops with a panic is only tested.
+command never stops with a panic is only tested. They cover definitions with `let`, where a name
+means the value that it was resolved to.
 
 **Values** (src/translation.stet)
 - Whatever types are put in for its variables, and on all arguments of those types, an accepted
@@ -140,11 +151,13 @@ two. Each example's two values are compared.
 ## What's only tested
 
 - That the parsed and resolved program is the one that you wrote, and the mistakes that are reported
-  on the way.
+  on the way. That includes which value a `let`'s name stands for, and that it has one type.
+- That a definition with `let` prints just as the one written out by hand does. Random programs are
+  compared with and without it.
 - The unifier, on which the kernel's check relies, and that inference finds types whenever some fit.
 - The order, names and limits of inner types, and that one fold always serves a recursive group.
 - That a definition is refused as too large just when it's over the limit. The count is compared
-  with the printed text of random programs, to the byte. Eleven shapes of oversized definition are
+  with the printed text of random programs, to the byte. Fourteen shapes of oversized definition are
   refused within 10 s and 1 GB, with the rest of the output intact.
 - That the way your lines end changes nothing in the output, the messages or the exit code.
 - The printed text of definitions, folds and principles. Over two thousand random programs, half of
@@ -171,11 +184,17 @@ These make a translation large:
 - Overlapping equations that each look at different arguments multiply the cases, and each case
   repeats its right side. Eight that each look at one of eight arguments, of a type with five
   constructors, make 6 MB, and nine are too large.
+- Each use of a `let`'s name repeats its value.
 - Each of k mutual functions repeats the handlers of all k, which takes time in proportion to k³
   (1.5 s at 800).
 
 The limit is on each definition, and not on their total. The output is built in memory, which can
 take 20 times its size.
+
+A name's value is checked and counted once, however often it's used, so names that double are
+refused at once. A chain of `let`s counts as nesting, and so does a value where it's used. A
+definition that's accepted costs what the written-out one would: 21 names that each double the last
+print as 17 MB, and with type variables take 2 s and 900 MB.
 
 An inferred type is never written out, so it may be exponentially long. But the kernel spends memory
 on the callee's types at each call that has type variables. One with a type of 1,000 names, repeated
