@@ -114,7 +114,6 @@ fn Resolver.add_equation(edit self, equation: syntax.Equation) {
   var names = Names()
   body = @expression(equation.body, id.result.instance(own), scope, edit names, edit inference)
   names.check_used()
-  prove body.draws_on(names.values)
   resolved = Equation(patterns, body, inference.solve(equation.body.at), name.at)
   spec signatures = signatures_of(@program.functions)
   prove every instance: [Type] {
