@@ -94,16 +94,17 @@ can't be read or has a mistake of syntax or types, and 3 if the output can't be 
 
 The proofs start from the program as it was parsed and resolved, and end at the definitions,
 principles and faults that are handed to the printers. They're about runs that finish: that the
-command never stops with a panic is only tested. They cover definitions with `let`, where a name
-means the value that it was resolved to.
+command never stops with a panic is only tested. The rules below hold for definitions with `let`
+too, but it isn't proved that one prints as its written-out form does (see "What's only tested").
 
 **Values** (src/translation.stet)
 - Whatever types are put in for its variables, and on all arguments of those types, an accepted
   function's equations and its one translation both finish. They give the same value, which has the
-  result's type. src/meaning.stet and src/core_meaning.stet define what those values are. There, a
-  fold works out a child's result only where it's used. That a core which works out all of them
-  would finish too rests on the kernel's check of types, below.
-- No translation calls itself, or a function that's defined mutually with it.
+  result's type. src/meaning.stet and src/core_meaning.stet define what those values are. They take
+  a fold to work out a child's result only where it's used. If your core works out every child's
+  result, its finishing rests on the kernel's check of types, below.
+- A recursive function's translation calls neither itself nor any function that's defined mutually
+  with it. That every translation calls only earlier ones is checked on every run.
 
 **Acceptance** (src/acceptance.stet)
 - Each function is either accepted or refused, and just the accepted ones are translated. The report
@@ -111,20 +112,20 @@ means the value that it was resolved to.
 - Every call in the equations is found. An accepted function calls only those accepted before it,
   and those of its own group. Each call within the group passes a direct part of the chosen
   argument, and a direct part's value is always a field of the node that was matched. That the part
-  keeps its type, and that the call doesn't change type, is left to the kernel's check.
+  keeps its type, and that the call doesn't change type, is only tested.
 - All arguments of an accepted function's types match some equation, and the case analysis picks the
   first that matches.
 
 **Refusals** (src/acceptance.stet, src/descent.stet). A group is refused only for one of these:
-- No choice of its arguments shrinks in every call. Each argument then gets a line, at a call in the
-  equations that doesn't pass a direct part. For a lone function, the call fails to shrink that very
-  argument. In a mutual group, it may fail to shrink one that this argument leads to, by a chain of
-  calls that do pass direct parts. Where a constant is a part of several arguments there may be
-  several such chains. They all fail, and the line is about one of them. A part doesn't count if it
-  was found to differ in type from its field. Only a constructor of a type with parameters can be,
-  and finding them is only tested.
-- A recursive call of a function with type variables is said to change type. That it does is only
-  tested.
+- No choice of its arguments shrinks in every call. A constructor such as `Nil` doesn't count as a
+  part where it's found to have another type than its field, and that finding is only tested. Each
+  argument gets a line, which points at a call in your equations:
+  - For a lone function, that call fails to shrink that very argument.
+  - In a mutual group, choosing the argument leads to choices in the other functions, and the call
+    fails to shrink one of those choices. If it can lead to several sets of them, they all fail, and
+    the line is about one.
+- A recursive call of a function with type variables is said to change type. That it really does is
+  only tested.
 - A pattern is uncovered: it's well typed, and no value that matches it matches an equation.
 - An equation is unreachable: it's the first match of no arguments of the function's types.
 - It calls a function that was refused.
@@ -153,12 +154,15 @@ two. Each example's two values are compared.
 - That the parsed and resolved program is the one that you wrote, and the mistakes that are reported
   on the way. That includes which value a `let`'s name stands for, and that it has one type.
 - That a definition with `let` prints just as the one written out by hand does. Random programs are
-  compared with and without it.
+  compared with and without it. There's a known exception, since a name has one type where two
+  `Nil`s may have two. If a name for a value such as `Nil` is used both in a recursive call and
+  somewhere else, the definition can be refused, or recur on another argument without warning.
 - The unifier, on which the kernel's check relies, and that inference finds types whenever some fit.
 - The order, names and limits of inner types, and that one fold always serves a recursive group.
 - That a definition is refused as too large just when it's over the limit. The count is compared
   with the printed text of random programs, to the byte. Fourteen shapes of oversized definition are
-  refused within 10 s and 1 GB, with the rest of the output intact.
+  refused within 10 s and 1 GB, with the rest of the output intact. A mutual ring of over 10,000
+  functions can take more: 2 GB at 15,000 (REVIEWS.md).
 - That the way your lines end changes nothing in the output, the messages or the exit code.
 - The printed text of definitions, folds and principles. Over two thousand random programs, half of
   them with type parameters, are evaluated both ways, and also by a separate evaluator that reads
