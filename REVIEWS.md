@@ -92,3 +92,83 @@ README.md or NOTES.md names each of these, so I don't count them as bugs.
   of 2,000 functions (9 s), a 200 MB comment, and the largest number.
 - An empty file, a folder, a link, the same content twice, the output piped back in, and a full or
   closed output.
+
+## 2027-01-09, at b2742df (a second look: refusals, printed text and wide input)
+
+The code hasn't changed since the review above, so its findings stand. I found no wrong value, wrong
+refusal, wrong principle or panic. I found two more ways to break NOTES.md's promise that an
+oversized definition is refused "in under 10 s and 1 GB". Both need a generated file, so they're minor.
+
+### Bug 3: one call that doesn't shrink makes a large ring take minutes to refuse
+
+This makes a file of 450 KB, in which only the last function's call is wrong:
+
+    awk -v n=8000 'BEGIN {
+      printf "data Nat = Z | S Nat\ndata Key = Next Key"
+      for (i = 0; i < 300; i++) printf " | K%d", i
+      for (i = 0; i < n; i++)
+        printf "\nf%d : Key -> Nat\nf%d (Next k) = f%d %s\nf%d _ = 0",
+          i, i, (i + 1) % n, i == n - 1 ? "(Next k)" : "k", i
+    }'
+
+**The right answer** is "no argument shrinks", in seconds. With that call mended to `f0 k`, the ring
+is refused as too large in 0.7 s, and NOTES.md says that one in which no argument shrinks "is told
+that instead". The accepted limit on slow cycles is for those that pass constants, and this passes none.
+
+**What it did:** it gave the right refusal after 3 min 19 s. The time grows as the cube of the ring:
+2 s for 2,000 functions, 8 s for 3,000 and 45 s for 5,000. A state machine of 300 functions, each
+with a call for each of 96 constructors, took 19 s to refuse for one such call.
+
+### Bug 4: refusing one function with many equations takes over 1 GB, or over 10 s
+
+This makes a file of 300 KB. Unlike bug 2, it has no recursion, and no equation is hidden by others:
+
+    awk 'BEGIN {
+      print "data Nat = Z | S Nat\nmax : Nat -> Nat -> Nat"
+      for (i = 0; i < 10000; i++) print "max " i " y = y\nmax x " i " = x"
+      print "max x _ = x"
+    }'
+
+**The right answer** is a refusal as too large, in under 10 s and 1 GB. README.md says that the cost
+grows with the equations, but its figures are inside those bounds, and that growth isn't among
+NOTES.md's accepted limits.
+
+**What it did:** it gave the right refusal, at a peak of 1,589 MB resident. It reaches 1 GB at 7,000
+numbers. The same `max` on a type of 8,000 constructors took 23 s, where the type alone takes 2 s.
+
+### For the owner to decide
+
+4. **A valid file of 1.8 KB can take minutes to be accepted.** README.md and NOTES.md accept that a
+   cycle which passes constants is slow to *refuse*. It can be as slow to translate:
+
+       awk -v n=33 'BEGIN {
+         print "data Nat = Z | S Nat"
+         for (i = 0; i < n; i++)
+           printf "f%d : Nat -> Nat -> Nat\nf%d %s 1 = f%d 0 0\nf%d _ _ = %d\n",
+             i, i, i ? 1 : "_", (i + 1) % n, i, i
+       }'
+
+   That exits with 0 after 3 min 41 s, and each further function doubles the time. With `f0 1 _` in
+   place of `f0 _ 1`, it takes 0.01 s. I built it on purpose. Does the accepted limit cover it?
+5. **A type's printed fold grows as the square of its constructors, with no limit.** A file with only
+   `data K = K0 | K1 | …` prints 78 MB for 3,000 constructors. For 10,000, which is 79 KB of input, it
+   prints 890 MB and takes 2.5 GB, and for 16,000 it takes 6.8 GB. The limit of 20 MB is only on
+   definitions, and README.md's Sizes doesn't name this. Should a type have a limit too?
+
+### What I tried
+
+- 169,000 random programs from a generator of my own, without `let`. They had mutual groups, inner
+  types, constants as parts, and names like the generated ones (`P1`, `x1`, `on_Nil`, `rec_n`, `arg1`).
+  - Each verdict was compared with a separate check that tries every choice of arguments. That
+    covered some 70,000 refusals, of every kind but "too large", with the calls that they point at
+    and the patterns that they call uncovered. It also checked that the leftmost argument is chosen.
+  - Each printed principle was read back, and its cases, hypotheses and bound names were checked.
+  - Each printed definition was type-checked against the printed folds. They were run on 1.7 million
+    sets of arguments by the printed fold rules, working out every child's result as a strict core
+    would, and agreed with the equations.
+- The size limit, on a mutual group with an inner type: 20,000,000 bytes is accepted, and one more isn't.
+- Wide input: tables of 65,536 equations, overlapping tables of 10,000 rules, 50,000 types, a ring of
+  1,000 types, 5,000 fields, 2,000 arguments, 200,000 examples, 100,000 refusals, and types that
+  double at each of 60 levels.
+- Tabs, a form feed, a NUL, byte order marks, bad UTF-8, odd file names, a pipe as the file, a closed
+  standard input, and a full or closed standard error.
