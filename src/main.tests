@@ -201,6 +201,14 @@ test "the samples with `let` give their output" with scenarios {
   })
 }
 
+test "the samples that name a recursive call are evaluated at once" with scenarios {
+  with_tool(() => {
+    name = each("fibs", "unzip_long", "split", "left_right")
+    expect run_command("", input: sample("{name}.eq"))
+      == CommandResult { stdout: sample("{name}.out") }
+  })
+}
+
 const naturals = "data Nat = Z | S Nat\n"
 
 // What's printed for `naturals`.
