@@ -6,11 +6,13 @@
 import ./core { Fold, Term }
 import ./families { Position }
 import ./kernel { Library }
+import ./memo { Base, Memo }
 import ./numerals { Naturals, naturals_of }
 import ./schema { ConstructorId, Schema }
 import ./values { Value }
 
-type Scope = Frozen<List<Operand>>
+// What the variables stand for, and where the evaluation of the body that they're for began.
+data Scope { operands: Frozen<List<Operand>>, base: Base }
 
 type Operand =
   | tree(Value)
@@ -20,6 +22,7 @@ type Operand =
 // All but `evaluate` take their operands from the top of the stack.
 type Step =
   | evaluate(Term, Scope)
+  | remember(Base, number: Size)
   | build(ConstructorId)
   | call(Text)
   | apply(argument_count: Size)
@@ -30,14 +33,16 @@ type Machine {
   schema: read Schema,
   library: read Library,
   naturals: Naturals?,
-  steps: List<Step>,
+  steps: List<Step> = [],
   stack: List<Operand> = [],
+  named: Memo = Memo(),
 }
 
 // The term has to be well typed, with no free variables, and its type has to be a data type.
 pub fn evaluate(schema: Schema, library: Library, term: Term) -> Value {
   naturals = naturals_of(schema)
-  var machine = Machine { schema, library, naturals, steps: [:evaluate(term, Frozen.of([]))] }
+  var machine = Machine { schema, library, naturals }
+  machine.enter(term, Frozen.of([]))
   while machine.steps.pop() is some(step) { machine.run(step) }
   machine.pop_trees(1)[0]
 }
@@ -45,33 +50,45 @@ pub fn evaluate(schema: Schema, library: Library, term: Term) -> Value {
 fn Machine.run(edit self, step: Step) {
   match step {
     :evaluate(term, scope) => @begin(term, scope)
+    :remember(base, number) => {
+      value = @pop_trees(1)[0]
+      @named.put(base, number, value)
+      @stack.push(:tree(value))
+    }
     :build(constructor) => {
       fields = @pop_trees(@schema.constructors[constructor].fields.size)
       @stack.push(:tree(values.build(@naturals, constructor, fields)))
     }
     :call(name) => {
       callee = @library.definitions.get(name) else panic("only defined functions are called")
-      @steps.push(:evaluate(callee.body, Frozen.of(pop(edit @stack, callee.parameters.size))))
+      @enter(callee.body, Frozen.of(pop(edit @stack, callee.parameters.size)))
     }
     :apply(argument_count) => {
       arguments = pop(edit @stack, argument_count)
       some(:closure(:lambda(_, body), scope)) = @stack.pop() else panic("only a lambda is applied")
-      @steps.push(:evaluate(body.value, Frozen.of(scope.value + arguments)))
+      @enter(body.value, Frozen.of(scope.operands.value + arguments))
     }
     :select(label) => {
       some(:closure(:record(entries), scope)) = @stack.pop() else panic("only a record has entries")
       entry = entries.first_where(each => each.label == label) else panic("the entry exists")
-      @steps.push(:evaluate(entry.term, scope))
+      @enter(entry.term, scope.operands)
     }
     :fold(fold, scope) => @handle(fold, scope, fold.over, @pop_trees(1)[0])
   }
 }
 
+// Arranges to evaluate the body of a definition, a lambda, an entry or a handler.
+fn Machine.enter(edit self, body: Term, take operands: Frozen<List<Operand>>) {
+  base = @steps.size
+  @named.begin(base)
+  @steps.push(:evaluate(body, Scope { operands, base }))
+}
+
 fn Machine.begin(edit self, term: Term, scope: Scope) {
   match term {
-    :variable(level) => match scope[level] {
+    :variable(level) => match scope.operands[level] {
       :child_result(fold, outer, position, child) => @handle(fold, outer, position, child)
-      :tree(_) | :closure(_, _) => @stack.push(scope[level])
+      :tree(_) | :closure(_, _) => @stack.push(scope.operands[level])
     }
     :numeral(numeral) => @stack.push(:tree(values.number(numeral)))
     :lambda(_, _) | :record(_) => @stack.push(:closure(term, scope))
@@ -83,6 +100,10 @@ fn Machine.begin(edit self, term: Term, scope: Scope) {
     }
     :select(record, label) => @schedule([record.value], scope, :select(label))
     :fold(fold, subject) => @schedule([subject.value], scope, :fold(fold, scope))
+    :named(number, value) => match @named.get(scope.base, number) {
+      some(known) => @stack.push(:tree(known))
+      none => @schedule([value.value], scope, :remember(scope.base, number))
+    }
   }
 }
 
@@ -99,13 +120,13 @@ fn Machine.handle(edit self, fold: Frozen<Fold>, scope: Scope, position: Positio
     else panic("a fold stays in its family")
 
   fields = node.fields()
-  var bound = copy scope.value
+  var bound = copy scope.operands.value
   for field in fields { bound.push(:tree(field)) }
   for child in kinds[at].children {
     bound.push(:child_result(fold, scope, child.position, fields[child.field]))
   }
 
-  @steps.push(:evaluate(fold.handlers[at].body, Frozen.of(bound)))
+  @enter(fold.handlers[at].body, Frozen.of(bound))
 }
 
 fn Machine.pop_trees(edit self, count: Size) -> List<Value> {

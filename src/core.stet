@@ -12,6 +12,9 @@ pub data EntryType { label: Text, held: TermType }
 pub type Level = Size
 
 // A term's parts are shared, so that an evaluator can hold on to one without copying it.
+//
+// `named` isn't in the core's notation: it's printed and checked as the term inside it, and means
+// the same. It tells an evaluator which copies in one right side came from the same `let`.
 pub type Term =
   | variable(Level)
   | numeral(Numeral)
@@ -22,6 +25,7 @@ pub type Term =
   | record(Frozen<List<Entry>>)
   | select(Frozen<Term>, Text)
   | fold(Frozen<Fold>, subject: Frozen<Term>)
+  | named(number: Size, Frozen<Term>)
 
 pub data Parameter { name: Text, held: Type }
 pub data Entry { label: Text, term: Term }
@@ -52,7 +56,7 @@ pub spec fn avoids(term: Term, name: Str) -> Bool {
     :node(_, fields) => every field in fields.value { avoids(field, name) }
     :call(callee, arguments) => callee != name
       and every each in arguments.value { avoids(each, name) }
-    :lambda(_, inner) | :select(inner, _) => avoids(inner, name)
+    :lambda(_, inner) | :select(inner, _) | :named(_, inner) => avoids(inner, name)
     :apply(function, arguments) => avoids(function, name)
       and every each in arguments.value { avoids(each, name) }
     :record(entries) => every entry in entries.value { avoids(entry.term, name) }

@@ -77,6 +77,7 @@ pub spec fn answer(
       node = try answer(core, subject.value, scope, Request {}, limit)
       folded(core, fold.value, scope, node, request, limit)
     }
+    :named(_, inner) => answer(core, inner.value, scope, request, limit)
   }
 }
 
@@ -146,7 +147,7 @@ spec fn weight(term: Term) -> Int {
   match term {
     :variable(_) | :numeral(_) => 1
     :node(_, terms) | :call(_, terms) => 2 + terms.value.sum(each => weight(each))
-    :lambda(_, inner) | :select(inner, _) => 1 + weight(inner.value)
+    :lambda(_, inner) | :select(inner, _) | :named(_, inner) => 1 + weight(inner.value)
     :apply(function, terms) => 2 + weight(function.value) + terms.value.sum(each => weight(each))
     :record(entries) => 1 + entries.value.sum(entry => weight(entry.term))
     :fold(fold, subject) => 1 + weight(subject.value) + fold_weight(fold.value)

@@ -73,6 +73,7 @@ fn Printer.term(edit self, term: Term) {
       @text.add(".{label}")
     }
     :fold(fold, subject) => @fold(fold, subject)
+    :named(_, inner) => @term(inner)
   }
 }
 
@@ -127,6 +128,7 @@ fn is_atom(term: Term) -> Bool {
     :variable(_) | :numeral(_) | :record(_) | :select(_, _) => true
     :node(_, arguments) | :call(_, arguments) => arguments.is_empty()
     :lambda(_, _) | :apply(_, _) | :fold(_, _) => false
+    :named(_, inner) => is_atom(inner)
   }
 }
 

@@ -90,6 +90,7 @@ fn Library.type_of(
       @check_handlers(schema, fold, instance, scope, edit unifier)
       fold.results[fold.over]
     }
+    :named(_, inner) => @type_of(schema, inner, scope, edit unifier)
   }
 }
 
@@ -107,7 +108,9 @@ fn Library.check_arguments(
 
   if terms.size != wanted.size { fail Rejection.wrong_type }
   for at, term in terms {
-    check_same(@type_of(schema, term, scope, edit unifier), :tree(wanted[at]), edit unifier)
+    // Skipping a name here keeps a chain of them from taking twice the stack.
+    argument = if term is :named(_, inner) { inner.value } else { term }
+    check_same(@type_of(schema, argument, scope, edit unifier), :tree(wanted[at]), edit unifier)
   }
 }
 

@@ -409,7 +409,7 @@ fn Translator.expression(self, expression: Expression, bindings: Bindings) -> Te
       :node(constructor, Frozen.of(terms))
     }
     :call(call) => @call(call, bindings)
-    :named(_, value) => @expression(value, bindings)
+    :named(number, value) => :named(number, Frozen.of(@expression(value, bindings)))
   }
 }
 
