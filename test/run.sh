@@ -3,7 +3,7 @@
 set -eu
 
 # Runs a command, saves what it prints in the files out and err, and checks its exit code. None of
-# them takes more than a second or two, unless its time grows faster than its input and output.
+# them takes more than a few seconds, unless its time grows faster than its input and output.
 expect_exit() {
   expected_code=$1
   shift
@@ -50,6 +50,20 @@ example up 500000 Zero
 END
 expect_exit 0 "$PROGRAM" in
 expect_text out '(Cons 499998 (Cons 499999 Nil))'
+
+# Each of 20,000 calls goes through as many as 1,000 nested folds.
+cat arithmetic - > in <<'END'
+hit : Nat -> Nat
+hit 1000 = 1
+hit _ = 0
+count : Nat -> Nat
+count Zero = 0
+count (Succ n) = add (hit n) (count n)
+example count 20000
+END
+expect_exit 0 "$PROGRAM" in
+expect_text out 'by equations: 1'
+expect_text out 'by folds:     1'
 
 # Each kind of tree that's written out, 20,000 levels deep. The long name makes it 10 MB, which is
 # too much to copy at each level.
