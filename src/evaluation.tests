@@ -1,7 +1,7 @@
 // An example costs the work that its equations ask for, whichever way it's evaluated.
 import tasks
 import ./report
-import ./samples { generic_source_of, numbered }
+import ./samples { generic_source_of, nested, numbered }
 
 // The value that both ways have to give to the last example, within a second.
 fn value_of(declarations: Str) -> Text {
@@ -86,4 +86,57 @@ test "each call has its own values for its names" {
   )
 
   expect value_of("{helpers}; {f} {body}; example f 3 0") == value
+}
+
+// The places in which a pattern can be deep.
+type Deep =
+  | number
+  | list
+  | list_of_variables
+  | two_arguments
+  | shrinking_argument
+  | carried_argument
+  | mutual_function
+  | inner_types
+
+// Defines `hit n`, which is 1 by way of a pattern of about this depth.
+fn Deep.declarations(self, depth: Size) -> Text {
+  ones = "ones : Nat -> List Nat; ones Z = Nil; ones (S n) = Cons 1 (ones n)"
+  on_list = "{ones}; hit n = f (ones {depth}); f : List Nat -> Nat"
+  match self {
+    :number => "hit n = f {depth}; f : Nat -> Nat; f {depth} = 1; f _ = 0"
+    :list => "{on_list}; f ({nested("Cons _", depth, "Nil")}) = 1; f _ = 0"
+    :list_of_variables => {
+      items = List.filled_by(depth, at => "Cons x{at} (").join("") + "Nil" + ")".repeat(depth)
+      "{on_list}; f ({items}) = first x0 ({items}); f _ = 0"
+    }
+    :two_arguments => {
+      half = depth / 2
+      "hit n = f {half} {half}; f : Nat -> Nat -> Nat; f {half} {half} = 1; f _ _ = 0"
+    }
+    :shrinking_argument => {
+      "hit n = f {depth}; f : Nat -> Nat; f {depth} = S (f {depth - 1}); f _ = 0"
+    }
+    :carried_argument => {
+      "hit n = f 1 {depth}; f : Nat -> Nat -> Nat; f (S n) {depth} = S (f n 0); f _ _ = 0"
+    }
+    :mutual_function => {
+      g = "g : Nat -> Nat; g (S n) = f n; g Z = 0"
+      "hit n = g {depth + 1}; {g}; f : Nat -> Nat; f {depth} = 1; f (S n) = g n; f Z = 0"
+    }
+    :inner_types => {
+      path = "Node _ (Cons (".repeat(depth / 2) + "_" + ") _)".repeat(depth / 2)
+      pole = "pole : Nat -> Rose Nat; pole Z = Node 0 Nil; pole (S n) = Node 0 (Cons (pole n) Nil)"
+      "{pole}; hit n = f (pole {depth / 2}); f : Rose a -> Nat; f ({path}) = 1; f _ = 0"
+    }
+  }
+}
+
+// Each of these makes 200,000 visits to a node, in many shallow calls or fewer deep ones.
+test "a node of a pattern takes no longer to pass, however deep it is" {
+  set_time_limit(120s)
+  depth = each(20, 500)
+  hit = "hit : Nat -> Nat; {each(Deep.all).declarations(depth)}"
+  count = "count : Nat -> Nat; count Z = 0; count (S n) = first (hit n) (count n)"
+  expect value_of("{helpers}; {hit}; {count}; example count {200_000 / depth}") == "1"
 }
