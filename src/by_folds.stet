@@ -3,7 +3,7 @@
 // The result for a child, and an entry of a record, are worked out only where they're used. That
 // can't change a value, since every term finishes, and it keeps the work in proportion to the
 // equations'. Otherwise a fold that only stands for a `case` would visit its whole tree.
-import ./core { Fold, Term }
+import ./core { Fold, Level, Term }
 import ./families { Position }
 import ./kernel { Library }
 import ./memo { Base, Memo }
@@ -14,10 +14,12 @@ import ./values { Value }
 // What the variables stand for, and where the evaluation of the body that they're for began.
 data Scope { operands: Frozen<List<Operand>>, base: Base }
 
+// The result for a child is only ever in a scope that begins with its fold's own, so it needs just
+// the size of that one.
 type Operand =
   | tree(Value)
   | closure(Term, Scope)  // a lambda or a record
-  | child_result(Frozen<Fold>, Scope, Position, child: Value)
+  | child_result(Frozen<Fold>, outer: Level, Position, child: Value)
 
 // All but `evaluate` take their operands from the top of the stack.
 type Step =
@@ -73,7 +75,7 @@ fn Machine.run(edit self, step: Step) {
       entry = entries.first_where(each => each.label == label) else panic("the entry exists")
       @enter(entry.term, scope.operands)
     }
-    :fold(fold, scope) => @handle(fold, scope, fold.over, @pop_trees(1)[0])
+    :fold(fold, scope) => @fold(fold, scope.operands.value, fold.over, @pop_trees(1)[0])
   }
 }
 
@@ -87,7 +89,9 @@ fn Machine.enter(edit self, body: Term, take operands: Frozen<List<Operand>>) {
 fn Machine.begin(edit self, term: Term, scope: Scope) {
   match term {
     :variable(level) => match scope.operands[level] {
-      :child_result(fold, outer, position, child) => @handle(fold, outer, position, child)
+      :child_result(fold, outer, position, child) => {
+        @fold(fold, scope.operands[..outer], position, child)
+      }
       :tree(_) | :closure(_, _) => @stack.push(scope.operands[level])
     }
     :numeral(numeral) => @stack.push(:tree(values.number(numeral)))
@@ -113,20 +117,39 @@ fn Machine.schedule(edit self, operands: [Term], scope: Scope, take step: Step) 
   for operand in reverse operands { @steps.push(:evaluate(operand, scope)) }
 }
 
+// A deep pattern is a fold directly in a handler, again and again. Those are followed here, with
+// one list of operands, since a scope for each would take the square of the depth.
+fn Machine.fold(edit self, fold: Frozen<Fold>, outer: [Operand], position: Position, node: Value) {
+  var bound = copy outer
+  var body = @handle(fold, position, node, edit bound)
+  while body is :fold(inner, :variable(level)) and copy bound[level] is :tree(subject) {
+    body = @handle(inner, inner.over, subject, edit bound)
+  }
+
+  @enter(body, Frozen.of(bound))
+}
+
 // The fold's one rule: give a node's fields, and the results for its children, to its handler.
-fn Machine.handle(edit self, fold: Frozen<Fold>, scope: Scope, position: Position, node: Value) {
+// Returns that handler's body.
+fn Machine.handle(
+  self,
+  fold: Frozen<Fold>,
+  position: Position,
+  node: Value,
+  edit bound: List<Operand>,
+) -> Term {
   kinds = @schema.families[fold.family].kinds
   at = kinds.find_where(kind => kind.owner == position and kind.constructor == node.constructor())
     else panic("a fold stays in its family")
 
   fields = node.fields()
-  var bound = copy scope.operands.value
+  outer = bound.size
   for field in fields { bound.push(:tree(field)) }
   for child in kinds[at].children {
-    bound.push(:child_result(fold, scope, child.position, fields[child.field]))
+    bound.push(:child_result(fold, outer, child.position, fields[child.field]))
   }
 
-  @enter(fold.handlers[at].body, Frozen.of(bound))
+  fold.handlers[at].body
 }
 
 fn Machine.pop_trees(edit self, count: Size) -> List<Value> {
