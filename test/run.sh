@@ -101,10 +101,21 @@ awk 'BEGIN {
 expect_exit 0 "$PROGRAM" in
 expect_text out 'by folds:     50000'
 
+# Expects an exit code for the file `in`, within 10 s and 1 GB. The peak is measured, by GNU time,
+# since STET_MEMORY doesn't stop this command.
+expect_within_limits() {
+  expect_exit "$1" time -f %M -o usage timeout 10 "$PROGRAM" in
+  peak=$(($(tail -n 1 usage) * 1024))
+  if [ "$peak" -le 0 ] || [ "$peak" -ge 1000000000 ]; then
+    echo "expected a peak of under 1 GB, but got $peak bytes"
+    exit 1
+  fi
+}
+
 # A definition that's too large is refused within 10 s and 1 GB, and the rest is still printed.
 expect_too_large() {
   cat arithmetic - > in
-  expect_exit 1 env STET_MEMORY=1G timeout 10 "$PROGRAM" in
+  expect_within_limits 1
   expect_text err 'would be too large'
   expect_text out 'add = fun'
 }
@@ -121,14 +132,21 @@ awk 'BEGIN {
   for (i = 0; i < 2000; i++) print "f" blanks " " i " = 2"
 }' | expect_too_large
 
+# Writes a ring, given its numbers of functions and of other constructors, and what the last passes.
+ring() {
+  awk -v count="$1" -v others="$2" -v last="$3" 'BEGIN {
+    printf "data Key = Next Key"
+    for (i = 0; i < others; i++) printf " | K%d", i
+    for (i = 0; i < count; i++) {
+      call = i + 1 < count ? "f" (i + 1) " k" : "f0 " last
+      printf "\nf%d : Key -> Nat\nf%d (Next k) = %s\nf%d _ = 0", i, i, call, i
+    }
+  }'
+}
+
 # No member of the ring looks past its own node, but each has a case for 1,000 constructors.
-awk 'BEGIN {
-  printf "data Key = Next Key"
-  for (i = 0; i < 1000; i++) printf " | K%d", i
-  for (i = 0; i < 15000; i++) {
-    printf "\nf%d : Key -> Nat\nf%d (Next k) = f%d k\nf%d _ = 0", i, i, (i + 1) % 15000, i
-  }
-}' | expect_too_large
+ring 15000 1000 k | expect_too_large
+ring 30000 1000 k | expect_too_large
 
 cat arithmetic - > generic <<'END'
 data List a = Nil | Cons a (List a)
@@ -150,7 +168,7 @@ nest() {
 
 expect_generic() {
   printf '%s\n' "$2" | cat generic - > in
-  expect_exit "$1" env STET_MEMORY=1G timeout 10 "$PROGRAM" in
+  expect_within_limits "$1"
   expect_text "$3" "$4"
 }
 
