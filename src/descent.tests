@@ -1,5 +1,6 @@
+import tasks
 import ./groups
-import ./samples { program_of }
+import ./samples { numbered, program_of }
 
 // The chosen arguments of the last group, counted from 1, or "refused".
 fn choice(declarations: Str) -> Text {
@@ -55,4 +56,49 @@ test "a long ring is decided without trying each of its 3^60 combinations" {
   })
 
   expect choice(ring.join("; ")) == expected
+}
+
+// The ways in which a large group's functions can call each other.
+type Shape = ring | backward_ring | scattered_ring | two_calls | self_calls | constants | star
+
+// Every call shrinks every argument, but for the last function's first if `is_wrong`.
+fn Shape.declarations(self, count: Size, is_wrong: Bool) -> Text {
+  equations = numbered(count, at => {
+    next = match self {
+      :backward_ring => (at + count - 1) % count
+      :scattered_ring => (at + count / 2 + 1) % count
+      :star => if at == 0 { 1 } else { 0 }
+      :ring | :two_calls | :self_calls | :constants => (at + 1) % count
+    }
+
+    (left, parts) = if self == :constants { ("1 1", "0 0") } else { ("(S m) (S n)", "m n") }
+    call = "f{next} {if is_wrong and at == count - 1 { "7 7" } else { parts }}"
+    body = match self {
+      :two_calls => "Cons (head ({call})) (f{(at + 2) % count} m n)"
+      :self_calls => "Cons (head ({call})) (f{at} m n)"
+      :star if at == 0 => {
+        List.filled_by(count - 1, other => "Cons (head (f{other + 1} m n)) (").join("")
+          + "Nil{")".repeat(count - 1)}"
+      }
+      else => call
+    }
+
+    "f{at} : Nat -> Nat -> List; f{at} {left} = {body}"
+  })
+
+  "head : List -> Nat; {equations}"
+}
+
+// Whether the last group's arguments are chosen, which has to be decided within these limits.
+fn is_chosen_within(declarations: Str, limits: tasks.Limits) -> Bool {
+  all = groups.in_order(program_of(declarations))
+  group = all[all.size - 1]
+  arities = List<Size>.filled(group.members.size, 2)
+  tasks.isolated(limits: limits, () => choose(arities, group.recursive_calls) is :chosen(_))
+}
+
+test "however a group's functions call each other, choosing takes memory in proportion to them" {
+  count = 2000
+  limits = tasks.Limits { memory: 1000 * count }
+  expect is_chosen_within(each(Shape.all).declarations(count, is_wrong: false), limits)
 }
