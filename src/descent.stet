@@ -28,7 +28,13 @@ pub type Outcome =
   | chosen(List<Size>)              // an argument of each function
   | refused(List<List<Objection>>)  // an objection to each argument of each function
 
-type Attempt = chosen(List<Size>) | blocked(Objection)
+// The arguments that have been chosen so far. There's one of these for the whole search, since a
+// copy for each choice would take the square of the group's size.
+type Search {
+  calls: [RecursiveCall],
+  partial: List<Size?>,        // by function
+  trail: List<Argument> = [],  // in the order that they were chosen
+}
 
 spec fn passes_part(call: RecursiveCall, matched: Int, passed: Int) -> Bool {
   0 <= matched < call.patterns.size and 0 <= passed < call.call.arguments.size and any field: Size {
@@ -143,6 +149,7 @@ pub fn choose(arities: [Size], calls: [RecursiveCall]) -> Outcome {
     }
   }
 
+  var search = Search { calls, partial: List.filled(arities.size, none) }
   var refusal = List<List<Objection>>()
   for function, arity in arities {
     invariant every choice: [Size] {
@@ -157,11 +164,9 @@ pub fn choose(arities: [Size], calls: [RecursiveCall]) -> Outcome {
         if choice.size == arities.size and choice[function] < argument { not works(calls, choice) }
       }
 
-      partial = List<Size?>.filled(arities.size, none)
-      match attempt(calls, partial, function, argument, proof_only([])) {
-        :chosen(arguments) => return :chosen(arguments)
-        :blocked(objection) => objections.push(objection)
-      }
+      search.add(Argument { function, position: argument })
+      objections.push(search.complete() else return :chosen(search.choice()))
+      search.retreat(0)
     }
 
     refusal.push(objections)
@@ -170,70 +175,58 @@ pub fn choose(arities: [Size], calls: [RecursiveCall]) -> Outcome {
   :refused(refusal)
 }
 
-// Adds one function's argument to a partial choice, and tries to complete it.
+// Chooses the other functions' arguments, or else returns an objection to those it began with.
 //
 // It works back from callees to their callers. A variable is a part of only one argument, so a
 // callee's choice settles its caller's, and the combinations needn't all be tried. Only a constant,
 // such as `Zero`, can be a part of several.
-fn attempt(
-  calls: [RecursiveCall],
-  take partial: List<Size?>,
-  function: Size,
-  argument: Size,
-  earlier: ProofOnly<List<Argument>>,
-) -> Attempt {
-  spec trail = earlier + [Argument { function, position: argument }]
-  proved require function < partial.size and partial[function] is none
-  proved require holds(partial, earlier) and is_trail(calls, trail)
-  proved require every call in calls { call.caller < partial.size and call.callee < partial.size }
-  claim if result is :chosen(choice) { choice.size == (old partial).size and works(calls, choice) }
-  claim if result is :blocked(objection) {
-    is_true(calls, objection) and ((old partial).size > 1 or is_about(objection, argument))
-  }
-
-  claim if result is :blocked(objection) { bears_on(calls, objection, trail[0]) }
-
-  claim if result is :blocked(_) {
-    every choice: [Size] {
-      if completes(choice, old partial) and choice[function] == argument {
-        not works(calls, choice)
-      }
-    }
-  }
-
-  partial[function] = argument
-  open = calls.find_where(call => call.is_open(partial)) else return :chosen(
-    partial.map(each => each else panic("a group's functions all call each other"))
-  )
-
-  call = calls[open]
-  passed = partial[call.callee] else panic("an open call's callee has an argument")
-  var objection = Objection {
-    call: open,
-    passed,
-    matched: partial[call.caller],
-    trail: proof_only(trail),
-  }
-
-  if objection.matched is not none { return :blocked(objection) }
-
-  for matched in 0..call.patterns.size {
-    invariant is_true(calls, objection)
-      or (objection == Objection { call: open, passed, matched: none, trail: proof_only(trail) }
-        and every at in 0..matched { not passes_part(call, at, passed) })
-    invariant bears_on(calls, objection, trail[0])
-    invariant every choice: [Size] {
-      if completes(choice, partial) and choice[call.caller] < matched { not works(calls, choice) }
+fn Search.complete(edit self) -> Objection? {
+  while @calls.find_where(call => call.is_open(@partial)) is some(open) {
+    call = @calls[open]
+    passed = @partial[call.callee] else panic("an open call's callee has an argument")
+    matched = @partial[call.caller]
+    wholes = call.wholes(passed)
+    if matched is not none or wholes.is_empty() {
+      return Objection { call: open, passed, matched, trail: proof_only(@trail) }
     }
 
-    if not call.shrinks(matched, passed) { continue }
-    match attempt(calls, copy partial, call.caller, matched, proof_only(trail)) {
-      :chosen(arguments) => return :chosen(arguments)
-      :blocked(later) => objection = later
+    // The last that's tried needs no way back, so a long ring takes no stack.
+    for position in wholes[..wholes.size - 1] {
+      depth = @trail.size
+      @add(Argument { function: call.caller, position })
+      if @complete() is none { return none }
+      @retreat(depth)
     }
+
+    @add(Argument { function: call.caller, position: wholes[wholes.size - 1] })
   }
 
-  :blocked(objection)
+  none
+}
+
+fn Search.add(edit self, argument: Argument) {
+  @partial[argument.function] = argument.position
+  @trail.push(argument)
+}
+
+// Takes back all but the first `depth` choices.
+fn Search.retreat(edit self, depth: Size) {
+  for argument in @trail[depth..] { @partial[argument.function] = none }
+  @trail.truncate(depth)
+}
+
+fn Search.choice(self) -> List<Size> {
+  @partial.map(each => each else panic("a group's functions all call each other"))
+}
+
+// The caller's arguments of which a call's argument is a direct part, from the left.
+fn RecursiveCall.wholes(self, passed: Size) -> List<Size> {
+  var found = List<Size>()
+  for matched in 0..@patterns.size {
+    if @shrinks(matched, passed) { found.push(matched) }
+  }
+
+  found
 }
 
 // Whether the callee's argument is chosen, and the call isn't yet known to shrink it.
