@@ -281,3 +281,18 @@ test "a function or a variable may still be named `let` or `in`" with scenarios 
     expect run_command("", input: input) == CommandResult { stdout }
   })
 }
+
+test "one wrong call in a ring is the objection to each function's argument" with scenarios {
+  with_tool(() => {
+    call = "`f0 (Next k)` passes `Next k`, which isn't a direct part of"
+    stderr = """
+      <stdin>:3:1: refused `f0`, `f1`, `f2`, `f3`: no argument shrinks in every recursive call
+      <stdin>:13:15:   argument 1 of `f0`: {call} any argument of `f3`
+      <stdin>:13:15:   argument 1 of `f1`: {call} any argument of `f3`
+      <stdin>:13:15:   argument 1 of `f2`: {call} any argument of `f3`
+      <stdin>:13:15:   argument 1 of `f3`: {call} `Next k`\n
+      """
+    expect run_command("", input: sample("wrong_ring.eq"))
+      == CommandResult { exit_code: 1, stdout: sample("wrong_ring.out"), stderr }
+  })
+}

@@ -148,6 +148,13 @@ ring() {
 ring 15000 1000 k | expect_too_large
 ring 30000 1000 k | expect_too_large
 
+# Each function gets a line about the one call that doesn't shrink.
+ring 8000 300 '(Next k)' | cat arithmetic - > in
+expect_within_limits 1
+expect_text err 'no argument shrinks'
+expect_text err 'argument 1 of `f0`: `f0 (Next k)` passes `Next k`, which isn'\''t a direct part of any'
+expect_text err 'argument 1 of `f7999`: `f0 (Next k)` passes `Next k`'
+
 cat arithmetic - > generic <<'END'
 data List a = Nil | Cons a (List a)
 data Pair a b = Pair a b
