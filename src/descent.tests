@@ -1,3 +1,4 @@
+import random
 import tasks
 import ./groups
 import ./samples { numbered, program_of }
@@ -101,4 +102,84 @@ test "however a group's functions call each other, choosing takes memory in prop
   count = 2000
   limits = tasks.Limits { memory: 1000 * count }
   expect is_chosen_within(each(Shape.all).declarations(count, is_wrong: false), limits)
+}
+
+// Each of 800 arguments gets a search, which may pass every call. A cycle that passes constants can
+// take exponential time, which is an accepted limit.
+test "however a group's functions call each other, a search passes each call just once" {
+  set_time_limit(120s)
+  shape = each(Shape.all.filter(each => each != :constants))
+  limits = tasks.Limits { cpu: :total(1s) }
+  expect not is_chosen_within(shape.declarations(400, is_wrong: true), limits)
+}
+
+// What a search comes to: a choice, or else a call, its argument and its caller's.
+type Found = chosen(List<Size>) | blocked(call: Size, passed: Size, matched: Size?)
+
+// The rule for which call a refusal names. It's the first that doesn't shrink what's been chosen,
+// unless its caller has no argument yet. Then each that could do is tried, and the last is
+// reported.
+fn plain_search(calls: [RecursiveCall], partial: [Size?], function: Size, position: Size) -> Found {
+  var chosen = copy partial
+  chosen[function] = position
+  for at, call in calls {
+    passed = chosen[call.callee] else continue
+    if chosen[call.caller] is some(matched) {
+      if call.direct_part(matched, passed) is none { return :blocked(at, passed, matched) }
+      continue
+    }
+
+    var found = Found.blocked(at, passed, none)
+    for matched in 0..call.patterns.size {
+      if found is :blocked(_, _, _) and call.direct_part(matched, passed) is not none {
+        found = plain_search(calls, chosen, call.caller, matched)
+      }
+    }
+
+    return found
+  }
+
+  :chosen(chosen.filter_map(each => each))
+}
+
+// Each function calls the next and one other, in either order, with parts that are often constants.
+fn random_group(seed: Int) -> Text {
+  var rng = random.new(seed)
+  count = 1 + rng.below(7)
+  numbered(count, at => {
+    parts = ["m", "n"].map(name => if rng.chance(0.6) { "0" } else { name })
+    var calls = [(at + 1) % count, rng.below(count)].map(callee => {
+      passed = List.filled_by(2, _ => if rng.chance(0.1) { "7" } else { parts[rng.below(2)] })
+      "(f{callee} {passed.join(" ")})"
+    })
+
+    rng.shuffle(edit calls)
+    left = "f{at} (S {parts[0]}) (S {parts[1]})"
+    "f{at} : Nat -> Nat -> Tree; {left} = Node 0 (More {calls[0]} (More {calls[1]} Empty))"
+  })
+}
+
+test "the choice and the objections are those of a plain search" {
+  set_time_limit(120s)
+  var refused = 0
+  for seed in 0..2000 {
+    group = groups.in_order(program_of(random_group(seed)))[0]
+    count = group.members.size
+    plain = List.filled_by(2 * count, at => {
+      plain_search(group.recursive_calls, List<Size?>.filled(count, none), at / 2, at % 2)
+    })
+
+    match choose(List<Size>.filled(count, 2), group.recursive_calls) {
+      :chosen(choice) => {
+        expect plain.first_where(each => each is :chosen(_)) == Found.chosen(choice)
+      }
+      :refused(lists) => {
+        refused += 1
+        expect plain
+          == lists.join([]).map(each => Found.blocked(each.call, each.passed, each.matched))
+      }
+    }
+  }
+
+  expect 400 < refused < 1600
 }
