@@ -32,9 +32,21 @@ pub type Outcome =
 // copy for each choice would take the square of the group's size.
 type Search {
   calls: [RecursiveCall],
+  links: List<Link>,           // by call
+  calls_of: List<List<Size>>,  // by callee
   partial: List<Size?>,        // by function
   trail: List<Argument> = [],  // in the order that they were chosen
+  // Each call of a function whose argument is chosen is in one of these.
+  waiting: Heap<Size> = Heap(),
+  visited: List<Size> = [],
 }
+
+// All that a search needs of a call, kept small since a refused group is searched from each of its
+// arguments. `wholes` has what has been found so far for each argument that the call passes.
+data Link { caller: Size, callee: Size, wholes: List<Frozen<List<Size>>?> }
+
+// A point of a search to go back to, as the sizes that `trail` and `visited` had.
+data Mark { chosen: Size = 0, visited: Size = 0 }
 
 spec fn passes_part(call: RecursiveCall, matched: Int, passed: Int) -> Bool {
   0 <= matched < call.patterns.size and 0 <= passed < call.call.arguments.size and any field: Size {
@@ -149,7 +161,7 @@ pub fn choose(arities: [Size], calls: [RecursiveCall]) -> Outcome {
     }
   }
 
-  var search = Search { calls, partial: List.filled(arities.size, none) }
+  var search = Search(arities.size, calls)
   var refusal = List<List<Objection>>()
   for function, arity in arities {
     invariant every choice: [Size] {
@@ -166,7 +178,7 @@ pub fn choose(arities: [Size], calls: [RecursiveCall]) -> Outcome {
 
       search.add(Argument { function, position: argument })
       objections.push(search.complete() else return :chosen(search.choice()))
-      search.retreat(0)
+      search.retreat(Mark {})
     }
 
     refusal.push(objections)
@@ -175,30 +187,44 @@ pub fn choose(arities: [Size], calls: [RecursiveCall]) -> Outcome {
   :refused(refusal)
 }
 
+fn Search.new(count: Size, calls: [RecursiveCall]) -> Search {
+  var calls_of = List.filled(count, List<Size>())
+  for at, call in calls { calls_of[call.callee].push(at) }
+  links = calls.map(call => Link {
+    caller: call.caller,
+    callee: call.callee,
+    wholes: List.filled(call.call.arguments.size, none),
+  })
+
+  Search { calls, links, calls_of, partial: List.filled(count, none) }
+}
+
 // Chooses the other functions' arguments, or else returns an objection to those it began with.
 //
 // It works back from callees to their callers. A variable is a part of only one argument, so a
 // callee's choice settles its caller's, and the combinations needn't all be tried. Only a constant,
 // such as `Zero`, can be a part of several.
 fn Search.complete(edit self) -> Objection? {
-  while @calls.find_where(call => call.is_open(@partial)) is some(open) {
-    call = @calls[open]
-    passed = @partial[call.callee] else panic("an open call's callee has an argument")
-    matched = @partial[call.caller]
-    wholes = call.wholes(passed)
+  while @waiting.pop(is_earlier) is some(open) {
+    @visited.push(open)
+    Link { caller, callee, .. } = @links[open]
+    passed = @partial[callee] else panic("a waiting call's callee has an argument")
+    matched = @partial[caller]
+    wholes = @wholes(open, passed)
+    if matched is some(position) and wholes.has(position) { continue }
     if matched is not none or wholes.is_empty() {
       return Objection { call: open, passed, matched, trail: proof_only(@trail) }
     }
 
     // The last that's tried needs no way back, so a long ring takes no stack.
     for position in wholes[..wholes.size - 1] {
-      depth = @trail.size
-      @add(Argument { function: call.caller, position })
+      mark = Mark { chosen: @trail.size, visited: @visited.size }
+      @add(Argument { function: caller, position })
       if @complete() is none { return none }
-      @retreat(depth)
+      @retreat(mark)
     }
 
-    @add(Argument { function: call.caller, position: wholes[wholes.size - 1] })
+    @add(Argument { function: caller, position: wholes[wholes.size - 1] })
   }
 
   none
@@ -207,16 +233,32 @@ fn Search.complete(edit self) -> Objection? {
 fn Search.add(edit self, argument: Argument) {
   @partial[argument.function] = argument.position
   @trail.push(argument)
+  for call in @calls_of[argument.function] { @waiting.push(call, is_earlier) }
 }
 
-// Takes back all but the first `depth` choices.
-fn Search.retreat(edit self, depth: Size) {
-  for argument in @trail[depth..] { @partial[argument.function] = none }
-  @trail.truncate(depth)
+fn Search.retreat(edit self, mark: Mark) {
+  for argument in @trail[mark.chosen..] { @partial[argument.function] = none }
+  @trail.truncate(mark.chosen)
+  @waiting.retain(call => @partial[@links[call].callee] is not none, is_earlier)
+  for call in @visited[mark.visited..] {
+    if @partial[@links[call].callee] is not none { @waiting.push(call, is_earlier) }
+  }
+
+  @visited.truncate(mark.visited)
 }
+
+// Calls are visited in the order that they're written, which decides the one that a refusal names.
+fn is_earlier(call: Size, other: Size) -> Bool { call < other }
 
 fn Search.choice(self) -> List<Size> {
   @partial.map(each => each else panic("a group's functions all call each other"))
+}
+
+fn Search.wholes(edit self, call: Size, passed: Size) -> Frozen<List<Size>> {
+  if @links[call].wholes[passed] is some(known) { return known }
+  found = Frozen.of(@calls[call].wholes(passed))
+  @links[call].wholes[passed] = found
+  found
 }
 
 // The caller's arguments of which a call's argument is a direct part, from the left.
@@ -227,13 +269,6 @@ fn RecursiveCall.wholes(self, passed: Size) -> List<Size> {
   }
 
   found
-}
-
-// Whether the callee's argument is chosen, and the call isn't yet known to shrink it.
-fn RecursiveCall.is_open(self, partial: [Size?]) -> Bool {
-  passed = partial[@callee] else return false
-  matched = partial[@caller] else return true
-  not @shrinks(matched, passed)
 }
 
 fn RecursiveCall.shrinks(self, matched: Size, passed: Size) -> Bool {
