@@ -209,6 +209,14 @@ test "the samples that name a recursive call are evaluated at once" with scenari
   })
 }
 
+test "the samples that name a `Nil` are translated as if it were written out" with scenarios {
+  with_tool(() => {
+    name = each("shared_fold", "shared_part", "shared_argument")
+    expect run_command("", input: sample("{name}.eq"))
+      == CommandResult { stdout: sample("{name}.out") }
+  })
+}
+
 const naturals = "data Nat = Z | S Nat\n"
 
 // What's printed for `naturals`.
