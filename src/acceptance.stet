@@ -3,6 +3,7 @@ import ./cases { Decision, OutOfRoom, Room, Split, Uncovered }
 import ./descent { Objection }
 import ./families { Position }
 import ./groups { Group, Use, calls }
+import ./let_types
 import ./own_types
 import ./parts { is_direct_part }
 import ./placement { Place }
@@ -186,7 +187,7 @@ pub fn judge(program: Program) -> Verdicts {
   all = groups.in_order(program)
   ruler = Ruler(program, size.max_bytes)
   var verdicts = Verdicts {}
-  for at, group in all {
+  for at, written in all {
     invariant verdicts.covers(all[..at]) and are_sound(program, verdicts.plans)
     invariant every refusal in verdicts.refusals {
       is_real(program, refusal.group, refusal.fault, verdicts.accepted)
@@ -195,6 +196,7 @@ pub fn judge(program: Program) -> Verdicts {
             and any earlier in 0..at { all[earlier].members.has(use.callee) }))
     }
 
+    group = as_written_out(program, written, ruler)
     plan = plan_for(program, group, verdicts.accepted, ruler) catch fault {
       verdicts.refusals.push(Refusal { group, fault })
       continue
@@ -205,6 +207,21 @@ pub fn judge(program: Program) -> Verdicts {
   }
 
   verdicts
+}
+
+// A group is judged as if its `let`s were written out, unless it's too large anyway.
+fn as_written_out(program: Program, group: Group, ruler: Ruler) -> Group {
+  reuses = let_types.reuses_in(program, group)
+  if reuses.is_empty() or is_too_large_anyway(program, group, ruler) { return group }
+  let_types.written_out(program, group, reuses)
+}
+
+// If the names' shared types rule out no part and change no call's type, then nor would the freer
+// types of the written-out group. So that would have the same translation.
+fn is_too_large_anyway(program: Program, group: Group, ruler: Ruler) -> Bool {
+  if group.recursive_calls.any(site => not site.retyped.is_empty()) { return false }
+  _ = plan_for(program, group, Set(), ruler) catch fault { return fault is :too_large(_) }
+  false
 }
 
 // A group's own faults are looked for first, so that one run reports as many as it can.

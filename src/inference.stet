@@ -78,6 +78,12 @@ pub fn Inference.solve(edit self, at: Offset) -> List<Type> {
   inferred
 }
 
+// The type of each unknown in a solution.
+pub fn types_in(solution: Solution) -> List<Type> {
+  values = values_of(solution.nodes)
+  solution.node_of.map(node => values[node])
+}
+
 spec fn are_values(nodes: [Node], values: [Type]) -> Bool {
   every at, value in values {
     nodes.get(at) is some(node) and match node {

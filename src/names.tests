@@ -86,11 +86,23 @@ test "a named part keeps its type" {
     .ends_with("isn't a direct part of `Cons Nil xs`, where it has another type")
 }
 
-test "a name's one type holds in a recursive call" {
+test "a name's one type doesn't hold in a recursive call" {
   start = "f : Nat -> List a -> Nat; f Z _ = 0; f (S n) _ = let e = Nil in"
   expect outcome("{start} add (f n e) (f n e)").contains("add (rec_n Nil) (rec_n Nil)")
-  expect outcome("{start} add (f n e) (sum e)")
-    .starts_with("3:33: refused `f`: `f n Nil` changes type")
+  expect outcome("{start} add (f n e) (sum e)").contains("add (rec_n Nil) (sum Nil)")
+}
+
+test "a named call is refused if any use changes its type, at the call that's written" {
+  start = "f : Nat -> List a; f Z = Nil; f (S n) = let r = f n in"
+  pick = "pick : a -> b -> a; pick x _ = x"
+  expect outcome("{start} pick (pick Nil r) r; {pick}").contains("pick (pick Nil rec_n) rec_n")
+  expect outcome("{start} pick (pick Nil r) (sum r); {pick}")
+    .starts_with("3:19: refused `f`: `f n` changes type")
+}
+
+test "a named call of a function without arguments gets one line, however often it's used" {
+  found = report.of(generic_source_of("f : List a; f = let r = f in g r r; g : a -> b -> List c"))
+  expect found.problems.count(each => each.message.contains("has no argument")) == 1
 }
 
 test "a refusal writes out the names in a call, until it's long" {

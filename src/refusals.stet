@@ -106,9 +106,10 @@ fn offending_calls(program: Program, group: Group, objections: [List<Objection>]
 
 fn lines_without_arguments(program: Program, group: Group, member: Size) -> List<Problem> {
   name = group.members[member].name
-  group.recursive_calls
-    .filter(site => site.callee == member)
-    .map(site => problem(site.call.at, "  `{name}` has no argument that could shrink"))
+
+  // The copies of a call that a `let` names are all written in one place.
+  places = group.recursive_calls.filter(site => site.callee == member).map(site => site.call.at)
+  Set.of(places).map(at => problem(at, "  `{name}` has no argument that could shrink"))
 }
 
 fn lines_for_arguments(

@@ -111,19 +111,75 @@ fn Unifier.set(edit self, unknown: Size, take cell: Cell) {
   @undo.push((unknown, replace(edit @cells[unknown], cell)))
 }
 
+// The same for any two unknowns that have been made equal to each other.
+pub fn Unifier.representative(edit self, unknown: Type) -> Type {
+  :variable(@root(number_of(unknown)))
+}
+
+// What each root that has been met becomes, in a copy of some types.
+pub type Renaming { copies: Map<Size, Size> = Map() }
+
+// Begins a copy with a fresh unknown for each that's open in this one's type.
+pub fn Unifier.renew(edit self, unknown: Type) -> Renaming {
+  var renaming = Renaming {}
+  _ = @copy_of(number_of(unknown), edit renaming.copies, renews: true)
+  renaming
+}
+
+pub fn Unifier.renamed(edit self, unknown: Type, edit renaming: Renaming) -> Type {
+  :variable(@copy_of(number_of(unknown), edit renaming.copies, renews: false))
+}
+
+// A part in which nothing changes is its own copy. The type mustn't contain itself.
+fn Unifier.copy_of(edit self, unknown: Size, edit copies: Map<Size, Size>, renews: Bool) -> Size {
+  var visits: List<(Size, Bool)> = [(@root(unknown), false)]
+  while visits.pop() is some((root, is_ready)) {
+    if copies.has(root) { continue }
+    var changed: Cell? = none
+    if copy @cells[root] is :known(:applied(id, parts)) {
+      arguments = parts.map(part => @root(number_of(part)))
+      if not is_ready {
+        visits.push((root, true))
+        for argument in arguments { visits.push((argument, false)) }
+        continue
+      }
+
+      if arguments.any(each => copies[each] != each) {
+        changed =
+          :known(:applied(id, Frozen.of(arguments.map(each => Type.variable(copies[each])))))
+      }
+    } else if renews and @cells[root] is :open {
+      changed = :open
+    }
+
+    copies[root] = if changed is none { root } else { @cells.size }
+    if changed is some(cell) { @cells.push(cell) }
+  }
+
+  copies[@root(unknown)]
+}
+
 // Returns none if a type would have to contain itself. An unknown that's still open stays a
 // variable.
 pub fn Unifier.solution(edit self) -> Solution? {
-  roots = List.filled_by(@cells.size, unknown => @root(unknown))
-  var nodes = List<Node>(), numbers = List<Size?>.filled(roots.size, none)
-  var is_begun = List.filled(roots.size, false)
+  @solved(List.filled_by(@cells.size, unknown => @root(unknown)))
+}
+
+// Solves for just these unknowns, so `node_of` has one node for each of them.
+pub fn Unifier.solution_for(edit self, unknowns: [Type]) -> Solution? {
+  @solved(unknowns.map(unknown => @root(number_of(unknown))))
+}
+
+fn Unifier.solved(edit self, roots: [Size]) -> Solution? {
+  var nodes = List<Node>(), numbers = List<Size?>.filled(@cells.size, none)
+  var is_begun = List.filled(@cells.size, false)
 
   // A root is visited before its arguments, and again after them.
   var visits = roots.map(root => (root, false))
   while visits.pop() is some((root, is_ready)) {
     if numbers[root] is not none { continue }
-    if @cells[root] is :known(:applied(id, parts)) {
-      arguments = parts.map(part => roots[number_of(part)])
+    if copy @cells[root] is :known(:applied(id, parts)) {
+      arguments = parts.map(part => @root(number_of(part)))
       if not is_ready {
         if replace(edit is_begun[root], true) { return none }
         visits.push((root, true))

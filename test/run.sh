@@ -207,6 +207,22 @@ expect_text out 'add = fun'
 expect_generic 1 "f : Nat -> Nat
 f x = $(lets 20000 'add x x')f x" err 'no argument shrinks'
 
+# Each use of a name has its own type, right up to the size limit. Past it, those aren't worked out.
+open_names() {
+  printf '%s\n' 'sum : List Nat -> Nat' 'sum _ = 0' 'first : a -> b -> a' 'first x _ = x'
+  printf '%s\n' 'f : Nat -> Nat -> List a -> Nat' 'f Zero _ _ = 0' 'f _ 9 _ = 0'
+  echo "f (Succ n) _ _ = let x = Nil in $1"
+}
+
+expect_generic 0 "$(open_names "let x = add (f n 0 x) (sum x) in $(lets 15 'add x x')x")" \
+  out '(add (rec_n 0 Nil) (sum Nil))'
+for count in 20 21 20000; do
+  expect_generic 1 "$(open_names "$(lets $count 'Pair x x')first (f n 0 Nil) x")" err 'too large'
+  expect_generic 1 "$(open_names "let x = f n 0 x in $(lets $count 'add x x')x")" err 'too large'
+done
+expect_generic 1 "$(open_names "first (add (f n 0 x) (sum x)) ($(lets 20 'Pair x x')x)")" \
+  err 'too large'
+
 # A million uses of a name don't each follow the 20,000 names that it stands for.
 expect_generic 0 "f : Nat -> Nat
 f x = $(lets 20000 x)$(lets 20 'add x x')x" out '(add x x))))'
