@@ -211,6 +211,10 @@ pub fn judge(program: Program) -> Verdicts {
 
 // A group is judged as if its `let`s were written out, unless it's too large anyway.
 fn as_written_out(program: Program, group: Group, ruler: Ruler) -> Group {
+  proved require group.is_whole(program)
+  claim result.is_whole(program)
+  claim result.members == group.members and result.outside_calls == group.outside_calls
+
   reuses = let_types.reuses_in(program, group)
   if reuses.is_empty() or is_too_large_anyway(program, group, ruler) { return group }
   let_types.written_out(program, group, reuses)
@@ -219,6 +223,8 @@ fn as_written_out(program: Program, group: Group, ruler: Ruler) -> Group {
 // If the names' shared types rule out no part and change no call's type, then nor would the freer
 // types of the written-out group. So that would have the same translation.
 fn is_too_large_anyway(program: Program, group: Group, ruler: Ruler) -> Bool {
+  proved require group.is_whole(program)
+
   if group.recursive_calls.any(site => not site.retyped.is_empty()) { return false }
   _ = plan_for(program, group, Set(), ruler) catch fault { return fault is :too_large(_) }
   false

@@ -36,10 +36,15 @@ type Search {
   calls_of: List<List<Size>>,  // by callee
   partial: List<Size?>,        // by function
   trail: List<Argument> = [],  // in the order that they were chosen
-  // Each call of a function whose argument is chosen is in one of these.
   waiting: Heap<Size> = Heap(),
   visited: List<Size> = [],
 }
+  claim are_links(@calls, @links) and are_calls_of(@calls, @calls_of)
+  claim @calls_of.size == @partial.size and holds(@partial, @trail)
+  // Each call of a function whose argument is chosen is waiting, or else has been visited.
+  claim every at, call in @calls {
+    if @partial.get(call.callee) is some(some(_)) { @waiting.items().has(at) or @visited.has(at) }
+  }
 
 // All that a search needs of a call, kept small since a refused group is searched from each of its
 // arguments. `wholes` has what has been found so far for each argument that the call passes.
@@ -124,19 +129,67 @@ pub spec fn rules_out(
   }
 }
 
-// Whether a partial choice has just the arguments of a trail.
+// Whether a partial choice has just the arguments of a trail, which has no function twice.
 spec fn holds(partial: [Size?], trail: [Argument]) -> Bool {
-  (every each in trail {
-    each.function < partial.size and partial[each.function] == each.position
+  (every at, each in trail {
+    each.function < partial.size
+      and partial[each.function] == each.position
+      and every earlier in 0..at { trail[earlier].function != each.function }
   })
     and every function, chosen in partial {
       if chosen is some(position) { trail.has(Argument { function, position }) }
     }
 }
 
-spec fn completes(choice: [Size], partial: [Size?]) -> Bool {
-  choice.size == partial.size and every at in 0..partial.size {
-    if partial[at] is some(argument) { choice[at] == argument }
+spec fn completes(choice: [Size], trail: [Argument]) -> Bool {
+  every each in trail { choice.get(each.function) == each.position }
+}
+
+// Whether a call shrinks the arguments that a trail has for its caller and its callee.
+spec fn is_settled(calls: [RecursiveCall], at: Size, trail: [Argument]) -> Bool {
+  calls.get(at) is some(call) and any whole in trail {
+    any part in trail {
+      call.caller == whole.function
+        and call.callee == part.function
+        and passes_part(call, whole.position, part.position)
+    }
+  }
+}
+
+spec fn are_wholes(call: RecursiveCall, passed: Size, wholes: [Size]) -> Bool {
+  every matched: Size { wholes.has(matched) == passes_part(call, matched, passed) }
+}
+
+spec fn are_links(calls: [RecursiveCall], links: [Link]) -> Bool {
+  links.size == calls.size and every at, link in links {
+    link.caller == calls[at].caller
+      and link.callee == calls[at].callee
+      and every passed, known in link.wholes {
+        if known is some(wholes) { are_wholes(calls[at], passed, wholes.value) }
+      }
+  }
+}
+
+spec fn are_calls_of(calls: [RecursiveCall], calls_of: [List<Size>]) -> Bool {
+  every at, call in calls { calls_of.get(call.callee) is some(listed) and listed.has(at) }
+}
+
+// Whether two searches are of the same group, and one has only gone further than the other.
+spec fn Search.extends(self, before: Search) -> Bool {
+  identical(@calls, before.calls)
+    and @partial.size == before.partial.size
+    and before.trail.is_prefix_of(@trail)
+    and before.visited.is_prefix_of(@visited)
+}
+
+spec fn Search.has_settled_all_visited(self) -> Bool {
+  every at in @visited { is_settled(@calls, at, @trail) }
+}
+
+// Whether no choice works that has all of a trail's arguments.
+spec fn is_dead_end(calls: [RecursiveCall], trail: [Argument]) -> Bool {
+  every choice: [Size] {
+    if completes(choice, trail) { not works(calls, choice) }
   }
 }
 
@@ -164,6 +217,7 @@ pub fn choose(arities: [Size], calls: [RecursiveCall]) -> Outcome {
   var search = Search(arities.size, calls)
   var refusal = List<List<Objection>>()
   for function, arity in arities {
+    invariant search.is_empty(arities.size, calls)
     invariant every choice: [Size] {
       if function > 0 and choice.size == arities.size and choice[0] < arities[0] {
         not works(calls, choice)
@@ -172,6 +226,7 @@ pub fn choose(arities: [Size], calls: [RecursiveCall]) -> Outcome {
 
     var objections = List<Objection>()
     for argument in 0..arity {
+      invariant search.is_empty(arities.size, calls)
       invariant every choice: [Size] {
         if choice.size == arities.size and choice[function] < argument { not works(calls, choice) }
       }
@@ -187,7 +242,13 @@ pub fn choose(arities: [Size], calls: [RecursiveCall]) -> Outcome {
   :refused(refusal)
 }
 
+spec fn Search.is_empty(self, count: Size, calls: [RecursiveCall]) -> Bool {
+  identical(@calls, calls) and @partial.size == count and @trail.size == 0 and @visited.size == 0
+}
+
 fn Search.new(count: Size, calls: [RecursiveCall]) -> Search {
+  claim result.is_empty(count, calls)
+
   var calls_of = List.filled(count, List<Size>())
   for at, call in calls { calls_of[call.callee].push(at) }
   links = calls.map(call => Link {
@@ -205,7 +266,24 @@ fn Search.new(count: Size, calls: [RecursiveCall]) -> Search {
 // callee's choice settles its caller's, and the combinations needn't all be tried. Only a constant,
 // such as `Zero`, can be a part of several.
 fn Search.complete(edit self) -> Objection? {
+  proved require is_trail(@calls, @trail) and @has_settled_all_visited()
+  claim @extends(old self)
+  claim if result is none { @has_settled_all_visited() and @waiting.is_empty() }
+  claim if result is some(objection) {
+    start = (old @trail)[0]
+    is_true(@calls, objection)
+      and bears_on(@calls, objection, start)
+      and (@partial.size > 1 or is_about(objection, start.position))
+  }
+
+  claim if result is not none { is_dead_end(@calls, old @trail) }
+
   while @waiting.pop(is_earlier) is some(open) {
+    invariant @extends(old self) and is_trail(@calls, @trail) and @has_settled_all_visited()
+    invariant every choice: [Size] {
+      if completes(choice, old @trail) and works(@calls, choice) { completes(choice, @trail) }
+    }
+
     @visited.push(open)
     Link { caller, callee, .. } = @links[open]
     passed = @partial[callee] else panic("a waiting call's callee has an argument")
@@ -217,7 +295,15 @@ fn Search.complete(edit self) -> Objection? {
     }
 
     // The last that's tried needs no way back, so a long ring takes no stack.
-    for position in wholes[..wholes.size - 1] {
+    spec before = self
+    for tried, position in wholes[..wholes.size - 1] {
+      invariant @extends(before) and @trail == before.trail and @visited == before.visited
+      invariant every choice: [Size] {
+        if completes(choice, @trail) and works(@calls, choice) {
+          every at in 0..tried { choice[caller] != wholes[at] }
+        }
+      }
+
       mark = Mark { chosen: @trail.size, visited: @visited.size }
       @add(Argument { function: caller, position })
       if @complete() is none { return none }
@@ -231,16 +317,36 @@ fn Search.complete(edit self) -> Objection? {
 }
 
 fn Search.add(edit self, argument: Argument) {
+  proved require every each in @trail { each.function != argument.function }
+  claim @extends(old self) and @trail == old @trail + [argument] and @visited == old @visited
+
   @partial[argument.function] = argument.position
   @trail.push(argument)
-  for call in @calls_of[argument.function] { @waiting.push(call, is_earlier) }
+  for done, call in @calls_of[argument.function] {
+    invariant every each in (old @waiting).items() { @waiting.items().has(each) }
+    invariant every at in 0..done { @waiting.items().has(@calls_of[argument.function][at]) }
+
+    @waiting.push(call, is_earlier)
+  }
 }
 
 fn Search.retreat(edit self, mark: Mark) {
+  proved require mark.chosen <= @trail.size and mark.visited <= @visited.size
+  claim (old self).extends(self) and @trail.size == mark.chosen and @visited.size == mark.visited
+
   for argument in @trail[mark.chosen..] { @partial[argument.function] = none }
   @trail.truncate(mark.chosen)
   @waiting.retain(call => @partial[@links[call].callee] is not none, is_earlier)
-  for call in @visited[mark.visited..] {
+  spec kept = @waiting.items()
+  for done in mark.visited..@visited.size {
+    invariant every each in kept { @waiting.items().has(each) }
+    invariant every at in mark.visited..done {
+      if @links.get(@visited[at]) is some(link) and @partial.get(link.callee) is some(some(_)) {
+        @waiting.items().has(@visited[at])
+      }
+    }
+
+    call = @visited[done]
     if @partial[@links[call].callee] is not none { @waiting.push(call, is_earlier) }
   }
 
@@ -251,10 +357,16 @@ fn Search.retreat(edit self, mark: Mark) {
 fn is_earlier(call: Size, other: Size) -> Bool { call < other }
 
 fn Search.choice(self) -> List<Size> {
+  proved require @has_settled_all_visited() and @waiting.is_empty()
+  claim result.size == @partial.size and works(@calls, result)
+
   @partial.map(each => each else panic("a group's functions all call each other"))
 }
 
 fn Search.wholes(edit self, call: Size, passed: Size) -> Frozen<List<Size>> {
+  claim @calls.get(call) is some(site) and are_wholes(site, passed, result.value)
+  claim identical(self, Search { ..old self, links: @links })
+
   if @links[call].wholes[passed] is some(known) { return known }
   found = Frozen.of(@calls[call].wholes(passed))
   @links[call].wholes[passed] = found
@@ -263,6 +375,8 @@ fn Search.wholes(edit self, call: Size, passed: Size) -> Frozen<List<Size>> {
 
 // The caller's arguments of which a call's argument is a direct part, from the left.
 fn RecursiveCall.wholes(self, passed: Size) -> List<Size> {
+  claim are_wholes(self, passed, result)
+
   var found = List<Size>()
   for matched in 0..@patterns.size {
     if @shrinks(matched, passed) { found.push(matched) }

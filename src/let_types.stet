@@ -46,7 +46,65 @@ data Copied { rank: Size, instance: List<Type> }
 // The group with a recursive call for each copy whose types may differ, in the order of the
 // written-out equations.
 pub fn written_out(program: Program, group: Group, reuses: [Reuse]) -> Group {
-  recursive = places_of_calls(group)
+  proved require group.is_whole(program)
+  claim result.is_whole(program)
+  claim result.members == group.members and result.outside_calls == group.outside_calls
+
+  copies = copies_in(program, reuses, places_of_calls(group))
+  ranked = group.recursive_calls.flat_map(site => {
+    typed_copies(program, group.members[site.caller], site, copies.get(site.call.at) else [])
+  })
+
+  in_order = ranked.sorted_by(((rank, site)) => (site.caller, site.equation, rank))
+  sites = in_order.map(each => each.1)
+  prove every site in group.recursive_calls {
+    any typed in sites { is_copy(program, typed, site) }
+  }
+
+  prove every typed in sites {
+    any site in group.recursive_calls { is_copy(program, typed, site) }
+  }
+
+  Group { ..group, recursive_calls: sites }
+}
+
+// Whether two calls differ only in their types, and the first has no new part but a generic one.
+spec fn is_copy(program: Program, typed: RecursiveCall, site: RecursiveCall) -> Bool {
+  typed.caller == site.caller
+    and typed.callee == site.callee
+    and typed.patterns == site.patterns
+    and typed.call == site.call
+    and typed.instance.size == site.instance.size
+    and every part in typed.retyped {
+      site.retyped.has(part)
+        or (site.call.arguments.get(part.passed) is some(argument)
+          and part_types.is_generic(program.schema, argument))
+    }
+}
+
+// A call for each copy, with its rank. One in an equation that reuses no name stays as it is.
+fn typed_copies(
+  program: Program,
+  caller: FunctionId,
+  site: RecursiveCall,
+  copies: [Copied],
+) -> List<(Size, RecursiveCall)> {
+  require every each in copies { each.instance.size == site.instance.size }
+  claim result.size > 0 and every each in result { is_copy(program, each.1, site) }
+
+  if copies.is_empty() { return [(0, site)] }
+  copies.map(each => {
+    var typed = RecursiveCall { ..site, instance: each.instance, retyped: Set() }
+    typed.retyped = part_types.retyped(program, caller, typed)
+    (each.rank, typed)
+  })
+}
+
+fn copies_in(
+  program: Program,
+  reuses: [Reuse],
+  recursive: Set<Offset>,
+) -> Map<Offset, List<Copied>> {
   var copies = Map<Offset, List<Copied>>()
   for reuse in reuses {
     unifier = Unifier(reuse.function.variables.size)
@@ -54,22 +112,7 @@ pub fn written_out(program: Program, group: Group, reuses: [Reuse]) -> Group {
     typer.add_copies(reuse.function, reuse.equation, edit copies)
   }
 
-  var ranked = List<(Size, RecursiveCall)>()
-  for site in group.recursive_calls {
-    found = copies.get(site.call.at) else {
-      ranked.push((0, site))
-      continue
-    }
-
-    for each in found {
-      var typed = RecursiveCall { ..site, instance: each.instance, retyped: Set() }
-      typed.retyped = part_types.retyped(program, group.members[site.caller], typed)
-      ranked.push((each.rank, typed))
-    }
-  }
-
-  ranked.sort_by(((rank, site)) => (site.caller, site.equation, rank))
-  Group { ..group, recursive_calls: ranked.map(each => each.1) }
+  copies
 }
 
 fn places_of_calls(group: Group) -> Set<Offset> {
