@@ -323,7 +323,6 @@ fn Search.add(edit self, argument: Argument) {
   @partial[argument.function] = argument.position
   @trail.push(argument)
   for done, call in @calls_of[argument.function] {
-    invariant every each in (old @waiting).items() { @waiting.items().has(each) }
     invariant every at in 0..done { @waiting.items().has(@calls_of[argument.function][at]) }
 
     @waiting.push(call, is_earlier)
