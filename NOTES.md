@@ -1,13 +1,14 @@
 # Notes
 
 ## Open questions
-- **Does a name's one type hold in a recursive call too?** I took it so. In
-  `let e = Nil in add (f n e) (sum e)`, `sum` makes `e` a `List Nat`, so the call of `f` may change
-  type, or `e` may not be a direct part, where a `Nil` of its own would have done. Only then can a
-  definition be refused, or recur on another argument, unlike the one written out by hand.
-- **Which `in` ends a value, if a variable or function is named `in`?** Neither `let` nor `in` can
-  be reserved, by rule 12. I took the first `in` that could be an argument, so such an argument needs
-  parentheses there: `let x = S (in) in x`.
+- **Are these two more accepted limits?** I took them so, and README.md gives them under Sizes.
+  - Telling a mutual group that no argument shrinks takes time as its arguments times its calls,
+    since each argument's line comes from a search of its own. A ring passes 10 s at a little over
+    30,000 functions.
+  - If names double a value of open type, such as `Nil`, finding the written-out refusal can cost
+    what a 20 MB definition does. That's only where the right sides alone are under the limit, and
+    the shared type makes a call change type or rules out a part. The worst that I built took 3 s
+    and 930 MB, and longer types would take more.
 
 ## Rules that must always hold
 1. A translated definition contains no recursive call, so it always finishes.
@@ -23,9 +24,10 @@
 9. A function with type variables has one translation, which is well typed and gives the same values
    as my equations, whatever types I put in.
 10. A file that was translated before there were type parameters gives the same output.
-11. A definition with `let` has the same translation and values as the one that I'd write out by
-    hand.
+11. A definition with `let` that has no mistake is accepted just when the written-out one is, with
+    the same translation and values.
 12. A file that was translated before there was `let` gives the same output.
+13. Using a name again never repeats the work of its value in an example.
 
 ## Other rules
 - If several arguments shrink, the leftmost is chosen. In a mutual group, that's the leftmost of the
@@ -37,6 +39,9 @@
 - `let name = value in body` may stand for any expression on a right side, and nowhere else. Its
   name has one type, takes no arguments, is known only in the body, and has to be used. In a
   recursive call it counts as its value, and a refusal points at the call where it's written.
+- A name's one type is only a check for mistakes. It can affect which refusal I get only when the
+  definition is too large anyway. A named call of a function without arguments gets one line in a
+  refusal, however often it's used.
 - A use in another name's value counts as a use. An unused name is reported once the rest of its
   equation has no mistake of names, and of several, it's the first that's written.
 - A value that has the wrong type for a use is reported at that use.
@@ -52,14 +57,15 @@
 - A definition is also refused if some value matches none of its equations, if the earlier ones
   cover all that one of them does, or if it calls a refused definition. A mutual group is refused as
   a whole.
-- A definition that's too large is refused at its signature, in under 10 s and 1 GB however large
-  its translation would be. One in which no argument shrinks is told that instead. With any other
-  fault, it may be refused for either.
+- A definition that's too large is refused at its signature. Apart from the accepted limits below,
+  that takes under 10 s and 1 GB however large its translation would be. One in which no argument
+  shrinks is told that instead. With any other fault, it may be refused for either.
 - A mutual function's size includes the cases of its whole group. The refusal is at the member whose
   cases were being counted when the limit was passed.
 - A definition's size includes the primes that would keep its variables apart from every declared
   function. In the output, a refused function causes none, whatever it was refused for.
 - An example that calls a refused definition is reported, and isn't evaluated either way.
+- An example's time in a pattern grows no faster than the pattern's depth.
 - The first mistake of syntax, names or types ends the run, with nothing on standard output.
 - Types are printed first, then definitions, each after those that it uses, and then the examples.
 - Names are ASCII letters, digits, `_` and `'`. `data`, `example`, `fun` and `forall` are reserved,
@@ -80,6 +86,12 @@
   names long. A family that's over a limit is reported at its first type.
 - An expression whose type would have to contain itself is a mistake. A message writes an open type
   as `_`, and cuts a very long one short with `...`.
-- Code 101 for extreme nesting, and the slow refusal of a long mutual cycle that passes constants,
-  are accepted limits (README.md, Sizes). So is this: the size limit is on each definition, with
-  none on a group's total, so hundreds of large mutual functions can together use up memory.
+- These are accepted limits (README.md, Sizes):
+  - Extreme nesting stops the command with code 101.
+  - The size limit is on each definition, with none on a group's total, so hundreds of large mutual
+    functions can together use up memory.
+  - Refusing a function of many thousands of equations can take over 10 seconds or 1 GB.
+  - A long mutual cycle that passes constants can be as slow to accept as to refuse.
+  - A type's printed fold grows as the square of its constructors, with no limit.
+  - A definition under the size limit can use up memory, through very many calls at long types, or
+    a deep pattern of very wide nodes.

@@ -38,11 +38,15 @@ On a right side, `let name = value in body` names an expression:
 
     pow2 (S n) = let half = pow2 n in add half half
 
-Each use is written out in place, so that prints just as `add (pow2 n) (pow2 n)` does, and takes as
-long to evaluate. The body reaches as far right as it can, and a `let` needs parentheses to be an
-argument. The name is known only in the body, where it hides any other that's spelled the same. It
-has one type, takes no arguments and has to be used. In a recursive call, it counts as its value.
-`let` and `in` aren't reserved, but in a value, an argument that's named `in` needs parentheses.
+Each use is written out in place, so that prints just as `add (pow2 n) (pow2 n)` does. In an example,
+both ways work out the value once, however often it's used. The body reaches as far right as it can,
+and a `let` needs parentheses to be an argument. The name is known only in the body, where it hides
+any other that's spelled the same. It has one type, takes no arguments and has to be used. `let` and
+`in` aren't reserved, but in a value, an argument that's named `in` needs parentheses.
+
+A name's one type is only a check for mistakes. A definition that passes it is accepted, refused and
+translated just as the written-out one is. Only if it's too large anyway can the shared type affect
+which refusal it gets.
 
 ## Output
 
@@ -153,26 +157,28 @@ two. Each example's two values are compared.
 
 - That the parsed and resolved program is the one that you wrote, and the mistakes that are reported
   on the way. That includes which value a `let`'s name stands for, and that it has one type.
-- That a definition with `let` prints just as the one written out by hand does. Random programs are
-  compared with and without it. There's a known exception, since a name has one type where two
-  `Nil`s may have two. If a name for a value such as `Nil` is used both in a recursive call and
-  somewhere else, the definition can be refused, or recur on another argument without warning.
+- That a definition with `let` is accepted, refused and printed just as the written-out one is.
+  Random programs are compared with and without it, including thousands that name values such as
+  `Nil`, whose copies may differ in type.
 - The unifier, on which the kernel's check relies, and that inference finds types whenever some fit.
 - The order, names and limits of inner types, and that one fold always serves a recursive group.
 - That a definition is refused as too large just when it's over the limit. The count is compared
   with the printed text of random programs, to the byte. Fourteen shapes of oversized definition are
-  refused within 10 s and 1 GB, with the rest of the output intact. A mutual ring of over 10,000
-  functions can take more: 2 GB at 15,000 (REVIEWS.md).
+  refused with the rest of the output intact. Others, such as a ring of 30,000 functions, go through
+  the built command, whose time and peak memory are measured against 10 s and 1 GB.
 - That the way your lines end changes nothing in the output, the messages or the exit code.
 - The printed text of definitions, folds and principles. Over two thousand random programs, half of
   them with type parameters, are evaluated both ways, and also by a separate evaluator that reads
   the input and the printed output.
 - The two evaluators of examples. On a few samples they're also compared with the definitions of
-  value that the proofs use.
+  value that the proofs use. Their work is tested too: no name's value is worked out twice, and a
+  node of a pattern takes no longer for being deep.
 - The words of a refusal, apart from the argument that a line names and the call that it points at.
+  Which of several offending calls that is, is compared with a plain search.
 - That a group or a family isn't too large: its members all lead to each other. That's tested on
   every graph of four nodes. The proof of "no argument shrinks" takes the group as given.
-- That memory is in proportion to the input and the output, on nine shapes of large program.
+- That memory is in proportion to the input and the output, on nine shapes of large program. It
+  isn't on all (see "Sizes").
 - That the leftmost argument that shrinks is chosen, and that every unreachable equation is refused.
   The case analysis takes every constructor to have values, even in a type with no finite ones.
 
@@ -192,22 +198,27 @@ These make a translation large:
 - Each of k mutual functions repeats the handlers of all k, which takes time in proportion to k³
   (1.5 s at 800).
 
-The limit is on each definition, and not on their total. The output is built in memory, which can
-take 20 times its size.
+The limit is on each definition, and not on their total. A type has no limit, and its printed fold
+grows as the square of its constructors: 10,000 print as 890 MB. The output is built in memory,
+which can take 20 times its size.
 
 A name's value is checked and counted once, however often it's used, so names that double are
 refused at once. A chain of `let`s counts as nesting, and so does a value where it's used. A
 definition that's accepted costs what the written-out one would: 21 names that each double the last
-print as 17 MB, and with type variables take 2 s and 900 MB.
+print as 17 MB, and with type variables can take seconds and over 2 GB. A refusal can cost as much if
+its right sides alone are under the limit, and its names double a value whose type is open, beside a
+recursive call whose types could be at fault.
 
-An inferred type is never written out, so it may be exponentially long. But the kernel spends memory
-on the callee's types at each call that has type variables. One with a type of 1,000 names, repeated
-in 16,000 cases, took 2 s and 2.2 GB. Each fold and principle repeats its family's types, so 100
-inner types of nearly 1,000 names print as 340 MB.
+An inferred type is never written out, so it may be exponentially long. But a definition under the
+size limit can use up memory, through very many calls at long types, or a deep pattern of very wide
+nodes. A call with a type of 1,000 names, repeated in 16,000 cases, took 2 s and 2.2 GB. Each fold
+and principle repeats its family's types, so 100 inner types of nearly 1,000 names print as 340 MB.
 
 The cost of refusing a definition as too large doesn't grow with its translation, and is usually
-under a second and 100 MB. It does grow with the equations: 10,000 that are hidden behind others
-took 8 s, and 10,000 beside a deep pattern took 400 MB.
+under a second: a ring of 30,000 functions takes half a second and 250 MB. It does grow with the
+equations, and refusing a function of many thousands of them can take over 10 s or 1 GB.
 
-A long mutual cycle whose calls pass constants that are parts of several arguments can take
-exponential time to refuse (5 s for 24 functions).
+When no argument of a mutual group shrinks, the time to say why grows as its arguments times its
+calls. A ring with one wrong call takes half a second at 8,000 functions, and 8 s at 30,000. A long
+mutual cycle whose calls pass constants that are parts of several arguments can take exponential
+time, and be as slow to accept as to refuse: minutes for 33 functions.

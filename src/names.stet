@@ -4,7 +4,7 @@ import ./source { Offset, problem }
 import ./syntax { Name }
 import ./types { Type }
 
-// All the uses of a name share its value and its type.
+// All the uses of a name share its value, and its type while mistakes are looked for.
 pub data Binding { expression: Expression, held: Type, at: Offset }
 
 pub type Names {
