@@ -159,7 +159,8 @@ two. Each example's two values are compared.
   on the way. That includes which value a `let`'s name stands for, and that it has one type.
 - That a definition with `let` is accepted, refused and printed just as the written-out one is.
   Random programs are compared with and without it, including thousands that name values such as
-  `Nil`, whose copies may differ in type.
+  `Nil`, whose copies may differ in type. The types that are found for those copies aren't checked
+  as an equation's are, though the kernel checks the translation.
 - The unifier, on which the kernel's check relies, and that inference finds types whenever some fit.
 - The order, names and limits of inner types, and that one fold always serves a recursive group.
 - That a definition is refused as too large just when it's over the limit. The count is compared
@@ -205,9 +206,9 @@ which can take 20 times its size.
 A name's value is checked and counted once, however often it's used, so names that double are
 refused at once. A chain of `let`s counts as nesting, and so does a value where it's used. A
 definition that's accepted costs what the written-out one would: 21 names that each double the last
-print as 17 MB, and with type variables can take seconds and over 2 GB. A refusal can cost as much if
-its right sides alone are under the limit, and its names double a value whose type is open, beside a
-recursive call whose types could be at fault.
+print as 17 MB, and with type variables can take seconds and over 2 GB. A refusal can cost as much
+if its right sides alone are under the limit, and its names double a value whose type is open,
+beside a recursive call whose types could be at fault.
 
 An inferred type is never written out, so it may be exponentially long. But a definition under the
 size limit can use up memory, through very many calls at long types, or a deep pattern of very wide
