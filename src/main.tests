@@ -40,16 +40,6 @@ test "a refusal exits with 1, and the rest is still printed" with scenarios {
   })
 }
 
-const trees: [u8] = embed "../examples/trees.eq"
-const trees_output: [u8] = embed "../examples/trees.out"
-
-test "the sample is translated, and its examples are evaluated both ways" with scenarios {
-  with_tool(() => {
-    write_file("trees.eq", trees)
-    expect run_command("trees.eq") == CommandResult { stdout: trees_output.utf8_lossy() }
-  })
-}
-
 test "an example that might never finish is skipped, and the others are evaluated" with scenarios {
   with_tool(() => {
     ran = run_command("", input: "data T = A\nf : T -> T\nf x = f x\nexample f A\nexample A")
@@ -109,38 +99,78 @@ test "the way that lines end changes nothing" (added: List<(Ending, Line)>) with
   })
 }
 
-test "the sample gives the same output with each kind of line ending" with scenarios {
+const trees: Str = embed "../examples/trees.eq"
+const trees_output: Str = embed "../examples/trees.out"
+
+test "a file gives the same output with each kind of line ending" with scenarios {
   with_tool(() => {
-    input = trees.utf8_lossy().replace("\n", each(Ending.all).text)
-    expect run_command("", input: input) == CommandResult { stdout: trees_output.utf8_lossy() }
+    input = trees.replace("\n", each(Ending.all).text)
+    write_file("trees.eq", input)
+    expect run_command("trees.eq") == CommandResult { stdout: trees_output }
+    expect run_command("", input: input) == CommandResult { stdout: trees_output }
   })
 }
 
-const samples: [(Str, Str)] = embed "../examples/"
+const examples: [(Str, Str)] = embed "../examples/"
+const regressions: [(Str, Str)] = embed "../test/regressions/"
 
-fn sample(name: Str) -> Text {
-  file = samples.first_where(each => each.0 == name) else panic("there's such a sample")
-  file.1
-}
-
-test "the samples with type parameters and inner types give their output" with scenarios {
+// NAME.eq has to print NAME.out. If it has a refusal, then NAME.err has the messages.
+test "each example and each regression case gives the output that's beside it" with scenarios {
+  files = Map.of(examples + regressions, ((name, text)) => ("{name}", "{text}"))
+  expect files.size == examples.size + regressions.size
+  name = each(files.keys().filter(file => file.ends_with(".eq"))).trim_suffix(".eq")
+  stderr = files.get("{name}.err") else ""
+  exit_code = if stderr.is_empty() { 0 } else { 1 }
   with_tool(() => {
-    name = each("lists", "pairs", "rose", "expressions")
-    expect run_command("", input: sample("{name}.eq"))
-      == CommandResult { stdout: sample("{name}.out") }
+    expect run_command("", input: files["{name}.eq"])
+      == CommandResult { exit_code, stdout: files["{name}.out"], stderr }
   })
 }
 
-const lists = "data Nat = Z | S Nat\ndata List a = Nil | Cons a (List a)\n"
+const nat_type = "data Nat = Z | S Nat\n"
+const list_type = "data List a = Nil | Cons a (List a)\n"
 
-// What's printed for `lists`.
-fn lists_output() -> Text { sample("rose.out").cut_text("\ndata Rose").0 }
+const nat_output = """
+  data Nat = Z | S Nat
+
+  Nat.fold :
+    forall (R : Type),
+    (on_Z : R) ->
+    (on_S : Nat -> R -> R) ->
+    Nat -> R
+  Nat.fold on_Z on_S Z = on_Z
+  Nat.fold on_Z on_S (S x1) = on_S x1 (Nat.fold on_Z on_S x1)
+
+  Nat.induction :
+    forall (P : Nat -> Prop),
+    P Z ->
+    (forall (x1 : Nat), P x1 -> P (S x1)) ->
+    forall (x : Nat), P x\n
+  """
+
+const list_output = """
+  data List a = Nil | Cons a (List a)
+
+  List.fold :
+    forall (a : Type) (R : Type),
+    (on_Nil : R) ->
+    (on_Cons : a -> List a -> R -> R) ->
+    List a -> R
+  List.fold on_Nil on_Cons Nil = on_Nil
+  List.fold on_Nil on_Cons (Cons x1 x2) = on_Cons x1 x2 (List.fold on_Nil on_Cons x2)
+
+  List.induction :
+    forall (a : Type) (P : List a -> Prop),
+    P Nil ->
+    (forall (x1 : a) (x2 : List a), P x2 -> P (Cons x1 x2)) ->
+    forall (x : List a), P x\n
+  """
 
 test "a call that changes type is refused, and one that leaves a type open isn't" with scenarios {
   with_tool(() => {
     ran = run_command(
       "",
-      input: lists + """
+      input: nat_type + list_type + """
         wrap : Nat -> a -> Nat
         wrap Z x = 0
         wrap (S n) x = wrap n (Cons x Nil)
@@ -156,7 +186,8 @@ test "a call that changes type is refused, and one that leaves a type open isn't
       "<stdin>:5:16: refused `wrap`: `wrap n (Cons x Nil)` changes type"
     )
     expect ran.stdout == """
-      {lists_output()}
+      {nat_output}
+      {list_output}
       count : forall (a : Type), Nat -> List a -> Nat
       count = fun arg1 arg2 =>
         Nat.fold
@@ -175,10 +206,10 @@ test "nothing shrinks in a call on a part of another type" with scenarios {
   with_tool(() => {
     ran = run_command(
       "",
-      input: "{lists}f : List (List a) -> Nat\nf (Cons Nil xs) = f Nil\nf _ = 0\n",
+      input: "{nat_type}{list_type}f : List (List a) -> Nat\nf (Cons Nil xs) = f Nil\nf _ = 0\n",
     )
     expect ran.exit_code == 1 and ran.stderr.contains("no argument shrinks")
-    expect ran.stdout == lists_output()
+    expect ran.stdout == "{nat_output}\n{list_output}"
   })
 }
 
@@ -188,43 +219,14 @@ test "a changed parameter, or a type variable that's taken for a Nat, is a mista
       ("data Nest a = Leaf a | Deep (Nest (List a))", "unchanged"),
       ("first : List a -> Nat\nfirst Nil = 0\nfirst (Cons x xs) = x", "<stdin>:5:21:"),
     )
-    ran = run_command("", input: "{lists}{added}\n")
+    ran = run_command("", input: "{nat_type}{list_type}{added}\n")
     expect ran.exit_code == 2 and ran.stdout == "" and ran.stderr.contains(words)
   })
 }
 
-test "the samples with `let` give their output" with scenarios {
-  with_tool(() => {
-    name = each("powers", "hiding", "unzip")
-    expect run_command("", input: sample("{name}.eq"))
-      == CommandResult { stdout: sample("{name}.out") }
-  })
-}
-
-test "the samples that name a recursive call are evaluated at once" with scenarios {
-  with_tool(() => {
-    name = each("fibs", "unzip_long", "split", "left_right")
-    expect run_command("", input: sample("{name}.eq"))
-      == CommandResult { stdout: sample("{name}.out") }
-  })
-}
-
-test "the samples that name a `Nil` are translated as if it were written out" with scenarios {
-  with_tool(() => {
-    name = each("shared_fold", "shared_part", "shared_argument")
-    expect run_command("", input: sample("{name}.eq"))
-      == CommandResult { stdout: sample("{name}.out") }
-  })
-}
-
-const naturals = "data Nat = Z | S Nat\n"
-
-// What's printed for `naturals`.
-fn naturals_output() -> Text { sample("powers.out").cut_text("\nadd :").0 }
-
 test "a name counts as its value in a recursive call" with scenarios {
   with_tool(() => {
-    input = naturals + """
+    input = nat_type + """
       f : Nat -> Nat
       f Z = 0
       f (S n) = let n = S n in let r = f n in S r
@@ -236,7 +238,7 @@ test "a name counts as its value in a recursive call" with scenarios {
     ran = run_command("", input: input)
     expect ran.exit_code == 1 and ran.stderr.contains("<stdin>:4:34:")
     expect ran.stdout == """
-      {naturals_output()}
+      {nat_output}
       g : Nat -> Nat
       g = fun arg1 =>
         Nat.fold
@@ -256,9 +258,9 @@ test "a name that's unused, used in its own value or used at two types is a mist
   with_tool(() => {
     pair = "data Pair a b = Pair a b\nf : Nat -> Pair (List Nat) (List (List Nat))\n"
     (input, words) = each(
-      ("{naturals}f : Nat -> Nat\nf n = let next = S n in n\n", "unused"),
-      ("{naturals}f : Nat -> Nat\nf n = let y = S y in y\n", "<stdin>:3:17:"),
-      ("{lists}{pair}f n = let none = Nil in Pair none none\n", "<stdin>:5:"),
+      ("{nat_type}f : Nat -> Nat\nf n = let next = S n in n\n", "unused"),
+      ("{nat_type}f : Nat -> Nat\nf n = let y = S y in y\n", "<stdin>:3:17:"),
+      ("{nat_type}{list_type}{pair}f n = let none = Nil in Pair none none\n", "<stdin>:5:"),
     )
     ran = run_command("", input: input)
     expect ran.exit_code == 2 and ran.stdout == "" and ran.stderr.contains(words)
@@ -267,7 +269,7 @@ test "a name that's unused, used in its own value or used at two types is a mist
 
 test "a function or a variable may still be named `let` or `in`" with scenarios {
   with_tool(() => {
-    input = naturals + """
+    input = nat_type + """
       let : Nat -> Nat
       let in = S in
       f : Nat -> Nat
@@ -275,7 +277,7 @@ test "a function or a variable may still be named `let` or `in`" with scenarios 
       example let (f 1)
       """
     stdout = """
-      {naturals_output()}
+      {nat_output}
       let : Nat -> Nat
       let = fun in => S in
 
@@ -287,20 +289,5 @@ test "a function or a variable may still be named `let` or `in`" with scenarios 
         by folds:     3\n
       """
     expect run_command("", input: input) == CommandResult { stdout }
-  })
-}
-
-test "one wrong call in a ring is the objection to each function's argument" with scenarios {
-  with_tool(() => {
-    call = "`f0 (Next k)` passes `Next k`, which isn't a direct part of"
-    stderr = """
-      <stdin>:3:1: refused `f0`, `f1`, `f2`, `f3`: no argument shrinks in every recursive call
-      <stdin>:13:15:   argument 1 of `f0`: {call} any argument of `f3`
-      <stdin>:13:15:   argument 1 of `f1`: {call} any argument of `f3`
-      <stdin>:13:15:   argument 1 of `f2`: {call} any argument of `f3`
-      <stdin>:13:15:   argument 1 of `f3`: {call} `Next k`\n
-      """
-    expect run_command("", input: sample("wrong_ring.eq"))
-      == CommandResult { exit_code: 1, stdout: sample("wrong_ring.out"), stderr }
   })
 }

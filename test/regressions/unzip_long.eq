@@ -1,3 +1,5 @@
+-- This would take 2^40 steps if each use of `r` repeated the call.
+
 data Nat = Z | S Nat
 data List a = Nil | Cons a (List a)
 data Pair a b = Pair a b

@@ -1,3 +1,5 @@
+-- The two uses of `e` may differ in type, so the fold is on the list, as with `Nil` written out.
+
 data Nat = Z | S Nat
 data List a = Nil | Cons a (List a)
 same : a -> a -> Nat -> Nat

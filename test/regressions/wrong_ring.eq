@@ -1,3 +1,5 @@
+-- One wrong call in a ring is the objection to each function's argument.
+
 data Nat = Z | S Nat
 data Key = Next Key | K0 | K1
 f0 : Key -> Nat

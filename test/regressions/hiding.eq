@@ -1,3 +1,5 @@
+-- A `let`'s name hides a variable or a function, but only in its body.
+
 data Nat = Z | S Nat
 data Pair a b = Pair a b
 add : Nat -> Nat -> Nat

@@ -1,3 +1,5 @@
+-- `f n e` doesn't change type, though `sum e` needs a `List Nat`.
+
 data Nat = Z | S Nat
 data List a = Nil | Cons a (List a)
 add : Nat -> Nat -> Nat
@@ -6,7 +8,7 @@ add (S m) n = S (add m n)
 sum : List Nat -> Nat
 sum Nil = 0
 sum (Cons x xs) = add x (sum xs)
-f : List a -> Nat
-f (Cons x Nil) = let e = Nil in add (f e) (sum e)
-f _ = 1
-example f (Cons 7 Nil)
+f : Nat -> List a -> Nat
+f Z _ = 1
+f (S n) _ = let e = Nil in add (f n e) (sum e)
+example f 3 (Cons 7 Nil)

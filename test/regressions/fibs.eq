@@ -1,3 +1,5 @@
+-- A named recursive call that's used three times is still worked out once.
+
 data Nat = Z | S Nat
 data Pair a b = Pair a b
 fst : Pair a b -> a

@@ -1,3 +1,5 @@
+-- A named call between mutual functions is worked out once.
+
 data Nat = Z | S Nat
 data Pair a b = Pair a b
 fst : Pair a b -> a

@@ -1,3 +1,5 @@
+-- A named recursive call that carries an argument is worked out once.
+
 data Nat = Z | S Nat
 data List a = Nil | Cons a (List a)
 data Pair a b = Pair a b
