@@ -1,7 +1,103 @@
 // These tests run the real main on a simulated machine.
 import server/scenarios { CommandResult, run_command, write_file }
+import ./samples { doublings }
 
 fn with_tool(scene: fn()) { scenarios.run(main, autostart: false, scene) }
+
+// The types that the tests below declare, and what's printed for each.
+const bool_type = "data Bool = False | True\n"
+const nat_type = "data Nat = Z | S Nat\n"
+const list_type = "data List a = Nil | Cons a (List a)\n"
+const pair_type = "data Pair a b = Pair a b\n"
+
+const bool_output = """
+  data Bool = False | True
+
+  Bool.fold :
+    forall (R : Type),
+    (on_False : R) ->
+    (on_True : R) ->
+    Bool -> R
+  Bool.fold on_False on_True False = on_False
+  Bool.fold on_False on_True True = on_True
+
+  Bool.induction :
+    forall (P : Bool -> Prop),
+    P False ->
+    P True ->
+    forall (x : Bool), P x\n
+  """
+
+const nat_output = """
+  data Nat = Z | S Nat
+
+  Nat.fold :
+    forall (R : Type),
+    (on_Z : R) ->
+    (on_S : Nat -> R -> R) ->
+    Nat -> R
+  Nat.fold on_Z on_S Z = on_Z
+  Nat.fold on_Z on_S (S x1) = on_S x1 (Nat.fold on_Z on_S x1)
+
+  Nat.induction :
+    forall (P : Nat -> Prop),
+    P Z ->
+    (forall (x1 : Nat), P x1 -> P (S x1)) ->
+    forall (x : Nat), P x\n
+  """
+
+const list_output = """
+  data List a = Nil | Cons a (List a)
+
+  List.fold :
+    forall (a : Type) (R : Type),
+    (on_Nil : R) ->
+    (on_Cons : a -> List a -> R -> R) ->
+    List a -> R
+  List.fold on_Nil on_Cons Nil = on_Nil
+  List.fold on_Nil on_Cons (Cons x1 x2) = on_Cons x1 x2 (List.fold on_Nil on_Cons x2)
+
+  List.induction :
+    forall (a : Type) (P : List a -> Prop),
+    P Nil ->
+    (forall (x1 : a) (x2 : List a), P x2 -> P (Cons x1 x2)) ->
+    forall (x : List a), P x\n
+  """
+
+const pair_output = """
+  data Pair a b = Pair a b
+
+  Pair.fold :
+    forall (a : Type) (b : Type) (R : Type),
+    (on_Pair : a -> b -> R) ->
+    Pair a b -> R
+  Pair.fold on_Pair (Pair x1 x2) = on_Pair x1 x2
+
+  Pair.induction :
+    forall (a : Type) (b : Type) (P : Pair a b -> Prop),
+    (forall (x1 : a) (x2 : b), P (Pair x1 x2)) ->
+    forall (x : Pair a b), P x\n
+  """
+
+// ## Samples
+
+const examples: [(Str, Str)] = embed "../examples/"
+const regressions: [(Str, Str)] = embed "../test/regressions/"
+
+// NAME.eq has to print NAME.out. If it has a refusal, then NAME.err has the messages.
+test "each example and each regression case gives the output that's beside it" with scenarios {
+  files = Map.of(examples + regressions, ((name, text)) => ("{name}", "{text}"))
+  expect files.size == examples.size + regressions.size
+  name = each(files.keys().filter(file => file.ends_with(".eq"))).trim_suffix(".eq")
+  stderr = files.get("{name}.err") else ""
+  exit_code = if stderr.is_empty() { 0 } else { 1 }
+  with_tool(() => {
+    expect run_command("", input: files["{name}.eq"])
+      == CommandResult { exit_code, stdout: files["{name}.out"], stderr }
+  })
+}
+
+// ## Reading the input
 
 test "a mistake is reported with its file, line and column" with scenarios {
   with_tool(() => {
@@ -16,8 +112,8 @@ test "a mistake is reported with its file, line and column" with scenarios {
 
 test "input that can't be read is reported" with scenarios {
   with_tool(() => {
-    expect run_command("x")
-      == CommandResult { exit_code: 2, stderr: "folds: \"x\": no such file or folder\n" }
+    expect run_command("missing.eq")
+      == CommandResult { exit_code: 2, stderr: "folds: \"missing.eq\": no such file or folder\n" }
     write_file("binary", [u8(255)])
     expect run_command("binary")
       == CommandResult { exit_code: 2, stderr: "folds: the input isn't UTF-8\n" }
@@ -31,23 +127,7 @@ test "an empty input has nothing to translate, with or without a byte-order mark
   })
 }
 
-test "a refusal exits with 1, and the rest is still printed" with scenarios {
-  with_tool(() => {
-    ran = run_command("", input: "data T = A | B\nf : T -> T\nf A = A\n")
-    expect ran.exit_code == 1
-    expect ran.stderr == "<stdin>:2:1: refused `f`: no equation covers `f B`\n"
-    expect ran.stdout.contains("T.induction")
-  })
-}
-
-test "an example that might never finish is skipped, and the others are evaluated" with scenarios {
-  with_tool(() => {
-    ran = run_command("", input: "data T = A\nf : T -> T\nf x = f x\nexample f A\nexample A")
-    expect ran.exit_code == 1
-    expect ran.stderr.lines().last() == "<stdin>:4:9: skipped this example: `f` was refused"
-    expect ran.stdout.ends_with("P x\n\nexample A\n  by equations: A\n  by folds:     A\n")
-  })
-}
+// ## Line endings
 
 test "a lone CR ends a comment, and a line in a message" with scenarios {
   with_tool(() => {
@@ -111,60 +191,142 @@ test "a file gives the same output with each kind of line ending" with scenarios
   })
 }
 
-const examples: [(Str, Str)] = embed "../examples/"
-const regressions: [(Str, Str)] = embed "../test/regressions/"
+// ## Refusals
 
-// NAME.eq has to print NAME.out. If it has a refusal, then NAME.err has the messages.
-test "each example and each regression case gives the output that's beside it" with scenarios {
-  files = Map.of(examples + regressions, ((name, text)) => ("{name}", "{text}"))
-  expect files.size == examples.size + regressions.size
-  name = each(files.keys().filter(file => file.ends_with(".eq"))).trim_suffix(".eq")
-  stderr = files.get("{name}.err") else ""
-  exit_code = if stderr.is_empty() { 0 } else { 1 }
+test "a refusal exits with 1, and the rest is still printed" with scenarios {
   with_tool(() => {
-    expect run_command("", input: files["{name}.eq"])
-      == CommandResult { exit_code, stdout: files["{name}.out"], stderr }
+    ran = run_command("", input: "data T = A | B\nf : T -> T\nf A = A\n")
+    expect ran.exit_code == 1
+    expect ran.stderr == "<stdin>:2:1: refused `f`: no equation covers `f B`\n"
+    expect ran.stdout.contains("T.induction")
   })
 }
 
-const nat_type = "data Nat = Z | S Nat\n"
-const list_type = "data List a = Nil | Cons a (List a)\n"
+test "an example that might never finish is skipped, and the others are evaluated" with scenarios {
+  with_tool(() => {
+    ran = run_command("", input: "data T = A\nf : T -> T\nf x = f x\nexample f A\nexample A")
+    expect ran.exit_code == 1
+    expect ran.stderr.lines().last() == "<stdin>:4:9: skipped this example: `f` was refused"
+    expect ran.stdout.ends_with("P x\n\nexample A\n  by equations: A\n  by folds:     A\n")
+  })
+}
 
-const nat_output = """
-  data Nat = Z | S Nat
+test "a missing case is refused at the signature, in the file that was named" with scenarios {
+  with_tool(() => {
+    write_file("logic.eq", "{bool_type}and : Bool -> Bool -> Bool\nand True y = y\n")
+    stderr = "logic.eq:2:1: refused `and`: no equation covers `and False _`\n"
+    expect run_command("logic.eq") == CommandResult { exit_code: 1, stdout: bool_output, stderr }
+  })
+}
 
-  Nat.fold :
-    forall (R : Type),
-    (on_Z : R) ->
-    (on_S : Nat -> R -> R) ->
-    Nat -> R
-  Nat.fold on_Z on_S Z = on_Z
-  Nat.fold on_Z on_S (S x1) = on_S x1 (Nat.fold on_Z on_S x1)
+test "an equation that can never apply is refused, with all that calls it" with scenarios {
+  with_tool(() => {
+    input = bool_type + """
+      not : Bool -> Bool
+      not True = False
+      not False = True
+      not _ = True
+      same : Bool -> Bool
+      same x = not (not x)
+      example same True
+      example False\n
+      """
+    stdout = "{bool_output}\nexample False\n  by equations: False\n  by folds:     False\n"
+    stderr = """
+      <stdin>:5:1: refused `not`: earlier equations cover all that this one does
+      <stdin>:7:10: refused `same`: this calls `not`, which was refused
+      <stdin>:8:9: skipped this example: `same` was refused\n
+      """
+    expect run_command("", input: input) == CommandResult { exit_code: 1, stdout, stderr }
+  })
+}
 
-  Nat.induction :
-    forall (P : Nat -> Prop),
-    P Z ->
-    (forall (x1 : Nat), P x1 -> P (S x1)) ->
-    forall (x : Nat), P x\n
-  """
+test "a constant that's defined by itself is refused" with scenarios {
+  with_tool(() => {
+    stderr = """
+      <stdin>:2:1: refused `omega`: no argument shrinks in every recursive call
+      <stdin>:3:11:   `omega` has no argument that could shrink\n
+      """
+    expect run_command("", input: "{nat_type}omega : Nat\nomega = S omega\n")
+      == CommandResult { exit_code: 1, stdout: nat_output, stderr }
+  })
+}
 
-const list_output = """
-  data List a = Nil | Cons a (List a)
+// ## Numbers and names
 
-  List.fold :
-    forall (a : Type) (R : Type),
-    (on_Nil : R) ->
-    (on_Cons : a -> List a -> R -> R) ->
-    List a -> R
-  List.fold on_Nil on_Cons Nil = on_Nil
-  List.fold on_Nil on_Cons (Cons x1 x2) = on_Cons x1 x2 (List.fold on_Nil on_Cons x2)
+test "`Nat` may have any constructors' names, and a variable that hides a function gets a prime"
+    with scenarios {
+  with_tool(() => {
+    input = """
+      data Nat = Next Nat | None
+      n : Nat
+      n = 2
+      double : Nat -> Nat
+      double None = 0
+      double (Next n) = Next (Next (double n))
+      example double n\n
+      """
+    stdout = """
+      data Nat = Next Nat | None
 
-  List.induction :
-    forall (a : Type) (P : List a -> Prop),
-    P Nil ->
-    (forall (x1 : a) (x2 : List a), P x2 -> P (Cons x1 x2)) ->
-    forall (x : List a), P x\n
-  """
+      Nat.fold :
+        forall (R : Type),
+        (on_Next : Nat -> R -> R) ->
+        (on_None : R) ->
+        Nat -> R
+      Nat.fold on_Next on_None (Next x1) = on_Next x1 (Nat.fold on_Next on_None x1)
+      Nat.fold on_Next on_None None = on_None
+
+      Nat.induction :
+        forall (P : Nat -> Prop),
+        (forall (x1 : Nat), P x1 -> P (Next x1)) ->
+        P None ->
+        forall (x : Nat), P x
+
+      n : Nat
+      n = 2
+
+      double : Nat -> Nat
+      double = fun arg1 =>
+        Nat.fold
+          (on_Next := fun n' rec_n => Next (Next rec_n))
+          (on_None := 0)
+          arg1
+
+      example double n
+        by equations: 4
+        by folds:     4\n
+      """
+    expect run_command("", input: input) == CommandResult { stdout }
+  })
+}
+
+test "a function or a variable may still be named `let` or `in`" with scenarios {
+  with_tool(() => {
+    input = nat_type + """
+      let : Nat -> Nat
+      let in = S in
+      f : Nat -> Nat
+      f in = let in
+      example let (f 1)
+      """
+    stdout = """
+      {nat_output}
+      let : Nat -> Nat
+      let = fun in => S in
+
+      f : Nat -> Nat
+      f = fun in => let in
+
+      example let (f 1)
+        by equations: 3
+        by folds:     3\n
+      """
+    expect run_command("", input: input) == CommandResult { stdout }
+  })
+}
+
+// ## Type parameters
 
 test "a call that changes type is refused, and one that leaves a type open isn't" with scenarios {
   with_tool(() => {
@@ -224,6 +386,8 @@ test "a changed parameter, or a type variable that's taken for a Nat, is a mista
   })
 }
 
+// ## `let`
+
 test "a name counts as its value in a recursive call" with scenarios {
   with_tool(() => {
     input = nat_type + """
@@ -256,7 +420,7 @@ test "a name counts as its value in a recursive call" with scenarios {
 test "a name that's unused, used in its own value or used at two types is a mistake"
     with scenarios {
   with_tool(() => {
-    pair = "data Pair a b = Pair a b\nf : Nat -> Pair (List Nat) (List (List Nat))\n"
+    pair = "{pair_type}f : Nat -> Pair (List Nat) (List (List Nat))\n"
     (input, words) = each(
       ("{nat_type}f : Nat -> Nat\nf n = let next = S n in n\n", "unused"),
       ("{nat_type}f : Nat -> Nat\nf n = let y = S y in y\n", "<stdin>:3:17:"),
@@ -267,27 +431,62 @@ test "a name that's unused, used in its own value or used at two types is a mist
   })
 }
 
-test "a function or a variable may still be named `let` or `in`" with scenarios {
+test "a `let` in an example is a mistake" with scenarios {
   with_tool(() => {
-    input = nat_type + """
-      let : Nat -> Nat
-      let in = S in
-      f : Nat -> Nat
-      f in = let in
-      example let (f 1)
+    stderr = "<stdin>:2:12: a `let` can only be on the right side of an equation\n"
+    expect run_command("", input: "{nat_type}example S (let x = 1 in x)\n")
+      == CommandResult { exit_code: 2, stderr }
+  })
+}
+
+test "a named call is refused if one of its uses changes its type" with scenarios {
+  with_tool(() => {
+    input = nat_type + list_type + """
+      pick : a -> b -> a
+      pick x _ = x
+      size : List Nat -> Nat
+      size _ = 0
+      f : Nat -> List a
+      f Z = Nil
+      f (S n) = let r = f n in pick (pick Nil r) (size r)\n
       """
     stdout = """
       {nat_output}
-      let : Nat -> Nat
-      let = fun in => S in
+      {list_output}
+      pick : forall (a : Type) (b : Type), a -> b -> a
+      pick = fun x x2 => x
 
-      f : Nat -> Nat
-      f = fun in => let in
-
-      example let (f 1)
-        by equations: 3
-        by folds:     3\n
+      size : List Nat -> Nat
+      size = fun x1 => 0\n
       """
-    expect run_command("", input: input) == CommandResult { stdout }
+    stderr = "<stdin>:9:19: refused `f`: `f n` changes type: "
+      + "a recursive call has to use `f` at its own signature's type\n"
+    expect run_command("", input: input) == CommandResult { exit_code: 1, stdout, stderr }
+  })
+}
+
+test "names that double a recursive call are refused as too large" with scenarios {
+  with_tool(() => {
+    input = nat_type + pair_type + """
+      size : a -> Nat
+      size _ = 0
+      f : Nat -> a -> Nat
+      f Z _ = 0
+      f (S n) y = {doublings("Pair", 40, "f n y")}size x
+      example size 3\n
+      """
+    stdout = """
+      {nat_output}
+      {pair_output}
+      size : forall (a : Type), a -> Nat
+      size = fun x1 => 0
+
+      example size 3
+        by equations: 0
+        by folds:     0\n
+      """
+    stderr = "<stdin>:5:1: refused `f`: the translation of `f` would be too large, at over 20 MB: "
+      + "split it into smaller functions\n"
+    expect run_command("", input: input) == CommandResult { exit_code: 1, stdout, stderr }
   })
 }
