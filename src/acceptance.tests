@@ -1,16 +1,9 @@
-import scan
-import ./refusals as wording
-import ./samples { program_of, source_of }
-import ./source { Problem }
-
-fn problems(declarations: Str) -> List<Problem> {
-  program = program_of(declarations)
-  judge(program).refusals.flat_map(refusal => wording.lines(program, refusal))
-}
+import ./answers { answer_to }
+import ./samples { source_of }
 
 fn coverage(declarations: Str) -> Text {
-  found = problems(declarations).first() else return "covered"
-  found.message.trim_prefix("refused `f`: ")
+  first = answer_to(source_of(declarations)).messages.first() else return "covered"
+  first.cut_text(": refused `f`: ").1 else first
 }
 
 test coverage {
@@ -27,15 +20,6 @@ test "an equation that can never apply is refused, since it may be false" {
     == "earlier equations cover all that this one does"
 }
 
-fn refusals(declarations: Str) -> Text {
-  lines = problems(declarations).map(refusal => {
-    position = scan.position(source_of(declarations), refusal.at)
-    "{position.line}:{position.column}: {refusal.message}"
-  })
-
-  lines.join("\n")
-}
-
 test "each candidate argument has its own offending call" {
   ackermann = """
     ack : Nat -> Nat -> Nat
@@ -43,7 +27,7 @@ test "each candidate argument has its own offending call" {
     ack (S m) Z = ack m 1
     ack (S m) (S n) = ack m (ack (S m) n)
     """
-  expect refusals(ackermann) == """
+  expect answer_to(source_of(ackermann)).messages.join("\n") == """
     1:1: refused `ack`: no argument shrinks in every recursive call
     4:26:   argument 1 of `ack`: `ack (S m) n` passes `S m`, which isn't a direct part of `S m`
     3:15:   argument 2 of `ack`: `ack m 1` passes `1`, which isn't a direct part of `Z`
@@ -58,7 +42,7 @@ test "in a mutual group, every argument of every function has an offending call"
     sizes Empty n = n
     sizes (More t f) n = size n (Node 0 f)
     """
-  expect refusals(sizes) == """
+  expect answer_to(source_of(sizes)).messages.join("\n") == """
     1:1: refused `size`, `sizes`: no argument shrinks in every recursive call
     5:22:   argument 1 of `size`: `size n (Node 0 f)` passes `n`, which isn't a direct part of any argument of `sizes`
     5:22:   argument 2 of `size`: `size n (Node 0 f)` passes `Node 0 f`, which isn't a direct part of any argument of `sizes`
@@ -68,7 +52,8 @@ test "in a mutual group, every argument of every function has an offending call"
 }
 
 test "a recursive constant is refused, and so is all that leads to it" {
-  expect refusals("a : Nat; a = S a; b : Nat; b = a; c : Nat; c = b; d : Nat; d = 0") == """
+  constants = "a : Nat; a = S a; b : Nat; b = a; c : Nat; c = b; d : Nat; d = 0"
+  expect answer_to(source_of(constants)).messages.join("\n") == """
     1:1: refused `a`: no argument shrinks in every recursive call
     2:7:   `a` has no argument that could shrink
     4:5: refused `b`: this calls `a`, which was refused

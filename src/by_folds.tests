@@ -1,5 +1,5 @@
 import ./acceptance
-import ./samples { arithmetic, program_of }
+import ./samples { arithmetic, parity, program_of }
 import ./translate
 
 const definitions = """
@@ -7,16 +7,10 @@ const definitions = """
   equal Z Z = True
   equal (S m) (S n) = equal m n
   equal _ _ = False
-  even : Nat -> Bool
-  even Z = True
-  even (S n) = odd n
-  odd : Nat -> Bool
-  odd Z = False
-  odd (S n) = even n
   """
 
 fn value_of(expression: Str) -> Text {
-  program = program_of("{arithmetic}; {definitions}; example {expression}")
+  program = program_of("{arithmetic}; {parity}; {definitions}; example {expression}")
   library = translate.library(program, acceptance.judge(program).plans)
   term = translate.example(program, program.examples[0].expression)
   evaluate(program.schema, library, term).written(program.schema)

@@ -6,7 +6,7 @@ import ./by_folds as folds
 import ./meaning
 import ./numerals { Numeral }
 import ./program { Program }
-import ./samples { arithmetic, program_of }
+import ./samples { arithmetic, parity, program_of }
 import ./translate
 import ./values { Value }
 
@@ -23,12 +23,6 @@ spec fn is_tree(value: Value, tree: Tree) -> Bool {
 }
 
 const definitions = """
-  even : Nat -> Bool
-  even Z = True
-  even (S n) = odd n
-  odd : Nat -> Bool
-  odd Z = False
-  odd (S n) = even n
   size : Tree -> Nat -> Nat
   size (Node _ f) n = sizes (S n) f
   sizes : Nat -> Forest -> Nat
@@ -64,7 +58,7 @@ fn evaluated(sample: Sample) -> Evaluated {
     20,
   ) is some(tree) and is_tree(result.folded, tree)
 
-  program = program_of("{arithmetic}; {definitions}; example {sample.text}") catch _ {
+  program = program_of("{arithmetic}; {parity}; {definitions}; example {sample.text}") catch _ {
     panic("it's well formed")
   }
 

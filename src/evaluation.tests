@@ -1,14 +1,13 @@
 // An example costs the work that its equations ask for, whichever way it's evaluated.
 import tasks
-import ./report
+import ./answers { accepted }
 import ./samples { generic_source_of, nested, numbered }
 
 // The value that both ways have to give to the last example, within a second.
 fn value_of(declarations: Str) -> Text {
   text = generic_source_of(declarations)
-  found = tasks.isolated(limits: tasks.Limits { cpu: :total(1s) }, () => report.of(text))
-  expect found.problems == []
-  found.output().cut_last(':').1?.trim() else panic("there's an example")
+  answer = tasks.isolated(limits: tasks.Limits { cpu: :total(1s) }, () => accepted(text))
+  answer.last_section.cut_last(':').1?.trim() else panic("there's an example")
 }
 
 // `first` gives its first argument, and `echo` its only one, by way of names of its own.

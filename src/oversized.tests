@@ -1,31 +1,25 @@
 // A definition whose translation would be too large is refused, and costs nothing else.
-import scan
 import tasks
-import ./report
+import ./answers { Answer, answer_to }
 import ./samples { doublings, nested, numbered, source_of }
-
-// What the command says of some declarations. Each message starts with its line's number.
-data Said { output: Text, messages: List<Text> }
 
 const others = """
   data K = A | B | C | D | E
   pred : Nat -> Nat; pred Z = Z; pred (S n) = n; example pred 3
   """
 
-fn said_of(declarations: Str) -> Said {
+// The answer to some declarations and the others, which has to come within 10 s and 1 GB.
+fn within_limits(declarations: Str) -> Answer {
   text = source_of("{declarations}; {others}")
-  tasks.isolated(limits: tasks.Limits { memory: 1_000_000_000, cpu: :total(10s) }, () => {
-    found = report.of(text)
-    messages = found.problems.map(each => "{scan.position(text, each.at).line}: {each.message}")
-    Said { output: found.output(), messages }
-  })
+  limits = tasks.Limits { memory: 1_000_000_000, cpu: :total(10s) }
+  tasks.isolated(limits: limits, () => answer_to(text))
 }
 
 // The messages, for declarations that add nothing to the output and take nothing from it.
 fn refusal_of(declarations: Str) -> List<Text> {
-  said = said_of(declarations)
-  expect said.output == said_of("").output
-  said.messages
+  answer = within_limits(declarations)
+  expect answer.output == within_limits("").output
+  answer.messages
 }
 
 fn too_large(name: Str) -> Text {
@@ -46,21 +40,21 @@ fn any_is_a(count: Size, result: Str, found: Str, otherwise: Str) -> Text {
 test "a deep pattern is refused, with its callers and their examples" {
   callers = "g : Nat -> Bool; g n = f (S n); example g 1"
   expect refusal_of("f : Nat -> Bool; f 10000 = True; f _ = False; {callers}") == [
-    "1: refused `f`: {too_large("f")}",
-    "5: refused `g`: this calls `f`, which was refused",
-    "6: skipped this example: `g` was refused",
+    "1:1: refused `f`: {too_large("f")}",
+    "5:7: refused `g`: this calls `f`, which was refused",
+    "6:9: skipped this example: `g` was refused",
   ]
 }
 
 test "equations that multiply the cases are refused" {
   expect refusal_of(any_is_a(each(10, 12, 30), "Bool", "True", "False"))
-    == ["1: refused `f`: {too_large("f")}"]
+    == ["1:1: refused `f`: {too_large("f")}"]
 }
 
 test "a definition in which no argument shrinks is told so, whatever its size" {
   messages = refusal_of(any_is_a(12, "Bool", "True", "f{" A".repeat(12)}"))
-  expect messages[0] == "1: refused `f`: no argument shrinks in every recursive call"
-  expect messages.size == 13 and messages[12].starts_with("14:   argument 12 of `f`: `f A A")
+  expect messages[0] == "1:1: refused `f`: no argument shrinks in every recursive call"
+  expect messages.size == 13 and messages[12].starts_with("14:29:   argument 12 of `f`: `f A A")
 }
 
 test "a mutual group is refused as a whole, at the signature of its large member" {
@@ -68,23 +62,23 @@ test "a mutual group is refused as a whole, at the signature of its large member
     + "ping Z{" _".repeat(10)} = False; ping (S n){" _".repeat(10)} = pong n"
   pong = "pong : Nat -> Bool; pong Z = True; pong (S n) = ping{" n".repeat(11)}"
   expect refusal_of("{ping}; {pong}; example pong 0") == [
-    "1: refused `ping`, `pong`: {too_large("ping")}",
-    "8: skipped this example: `pong` was refused",
+    "1:1: refused `ping`, `pong`: {too_large("ping")}",
+    "8:9: skipped this example: `pong` was refused",
   ]
 
-  expect refusal_of("{pong}; {ping}") == ["4: refused `pong`, `ping`: {too_large("ping")}"]
+  expect refusal_of("{pong}; {ping}") == ["4:1: refused `pong`, `ping`: {too_large("ping")}"]
 }
 
 test "a definition whose names double is refused for any fault, in a message of modest size" {
   start = "f : Nat -> a -> Nat; f Z _ = 0; f (S n) y = {doublings("g", 100, "n")}"
   (end, words) = each(
-    ("f x y", "1: refused `f`: no argument shrinks"),
-    ("f n x", "3: refused `f`: `f n (g (g (g"),
-    ("x; f _ _ = 0", "4: refused `f`: earlier equations cover"),
-    ("h x; h : Nat -> Nat; h n = f n n", "1: refused `f`, `h`: no argument shrinks"),
+    ("f x y", "1:1: refused `f`: no argument shrinks"),
+    ("f n x", "3:1726: refused `f`: `f n (g (g (g"),
+    ("x; f _ _ = 0", "4:1: refused `f`: earlier equations cover"),
+    ("h x; h : Nat -> Nat; h n = f n n", "1:1: refused `f`, `h`: no argument shrinks"),
   )
 
-  messages = said_of("{start}{end}; g : Nat -> Nat -> Nat; g m _ = m").messages
+  messages = within_limits("{start}{end}; g : Nat -> Nat -> Nat; g m _ = m").messages
   expect messages[0].starts_with(words)
   expect messages.all(message => message.size < 5000)
 }
@@ -92,14 +86,14 @@ test "a definition whose names double is refused for any fault, in a message of 
 test "a call that's behind names that double still puts its callee in the group" {
   f = "f : Nat -> Nat; f Z = 0; f (S n) = {doublings("g", 100, "h n")}x"
   h = "h : Nat -> Nat; h Z = 0; h (S n) = f n"
-  expect said_of("{f}; {h}; g : Nat -> Nat -> Nat; g m _ = m").messages
-    == ["1: refused `f`, `h`: {too_large("f")}"]
+  expect within_limits("{f}; {h}; g : Nat -> Nat -> Nat; g m _ = m").messages
+    == ["1:1: refused `f`, `h`: {too_large("f")}"]
 }
 
 test "the limit is 20,000,000 bytes" {
   name = "n".repeat(20_000_000 - "f : Nat -> Nat\nf = fun  => 0".size)
-  expect said_of("f : Nat -> Nat; f {name} = 0").messages.is_empty()
-  expect refusal_of("f : Nat -> Nat; f {name} = 10") == ["1: refused `f`: {too_large("f")}"]
+  expect within_limits("f : Nat -> Nat; f {name} = 0").messages.is_empty()
+  expect refusal_of("f : Nat -> Nat; f {name} = 10") == ["1:1: refused `f`: {too_large("f")}"]
 }
 
 // The ways in which a translation can be far larger than its equations. At the first extent, `f`
@@ -169,17 +163,17 @@ test "however a translation grows, it's refused in 10 s and 1 GB, and the rest i
   set_time_limit(120s)
   growth = each(Growth.all)
   context = growth.context(growth.oversized)
-  said = said_of("{growth.declarations(growth.oversized)}; {context}")
-  expect said.messages is [message] and message.contains("too large")
-  expect said.output == said_of(context).output
+  answer = within_limits("{growth.declarations(growth.oversized)}; {context}")
+  expect answer.messages is [message] and message.contains("too large")
+  expect answer.output == within_limits(context).output
 }
 
 test "however a translation grows, it's printed while it takes 10 MB or less" {
   set_time_limit(120s)
   growth = each(Growth.all)
-  said = said_of("{growth.declarations(growth.fitting)}; {growth.context(growth.fitting)}")
-  expect said.messages == []
-  expect said.output.contains("\nf = fun ")
+  answer = within_limits("{growth.declarations(growth.fitting)}; {growth.context(growth.fitting)}")
+  expect answer.messages == []
+  expect answer.output.contains("\nf = fun ")
 }
 
 // The cases would multiply if the arguments were split in the order that the equations look at
@@ -190,6 +184,6 @@ test "a small translation isn't refused, though its cases would be many in anoth
   equations = numbered(count, at => "f{one_of(count, at)} K{at} = True")
   rest =
     "f{" _".repeat(count)} (Next key) = f{" A".repeat(count)} key; f{" _".repeat(count)} _ = False"
-  said = said_of("{keys}; f : {"K -> ".repeat(count)}Key -> Bool; {equations}; {rest}")
-  expect said.messages == [] and said.output.contains("\nf = fun ")
+  answer = within_limits("{keys}; f : {"K -> ".repeat(count)}Key -> Bool; {equations}; {rest}")
+  expect answer.messages == [] and answer.output.contains("\nf = fun ")
 }

@@ -1,19 +1,12 @@
-import ./report
+import ./answers { accepted, answer_to }
 import ./samples { generic_source_of }
-
-// What's printed for some declarations, which have to be accepted and have equal values both ways.
-fn output(declarations: Str) -> Text {
-  found = report.of(generic_source_of(declarations))
-  expect found.problems == []
-  found.output()
-}
 
 test "mutual functions on a tree and its list share the tree's fold, whatever the tree holds" {
   (one, other) = each(("a", "a"), ("a", "b"), ("Nat", "Nat"), ("(Rose a)", "(Rose b)"))
   sizes = "sizes : List (Rose {other}) -> Nat -> Nat; sizes Nil n = n; "
     + "sizes (Cons t ts) n = size t (sizes ts n)"
   size = "size : Rose {one} -> Nat -> Nat; size (Node _ ts) n = S (sizes ts n)"
-  expect output("{sizes}; {size}").contains("""
+  expect accepted(generic_source_of("{sizes}; {size}")).output.contains("""
     sizes = fun arg1 arg2 =>
       Rose.fold_1
         (on_Node := fun x3 ts rec_ts => fun n => S (rec_ts n))
@@ -25,25 +18,25 @@ test "mutual functions on a tree and its list share the tree's fold, whatever th
 
 test "code that only walks or looks inside a list of children uses the list's own fold" {
   count = "count : List (Rose a) -> Nat; count Nil = 0; count (Cons _ ts) = S (count ts)"
-  expect output(count).contains("count = fun arg1 =>\n  List.fold\n")
-  expect output("f : Rose a -> a; f (Node _ (Cons (Node y _) _)) = y; f (Node x _) = x")
-    .ends_with("""
-      f = fun x1 =>
-        Rose.fold
-          (on_Node := fun x x3 _ =>
-            List.fold
-              (on_Nil := x)
-              (on_Cons := fun x4 x5 _ =>
-                Rose.fold
-                  (on_Node := fun y x7 _ => y)
-                  (on_Nil := \{})
-                  (on_Cons := fun _ _ _ _ => \{})
-                  x4)
-              x3)
-          (on_Nil := \{})
-          (on_Cons := fun _ _ _ _ => \{})
-          x1\n
-      """)
+  expect accepted(generic_source_of(count)).output.contains("count = fun arg1 =>\n  List.fold\n")
+  looks_inside = "f : Rose a -> a; f (Node _ (Cons (Node y _) _)) = y; f (Node x _) = x"
+  expect accepted(generic_source_of(looks_inside)).output.ends_with("""
+    f = fun x1 =>
+      Rose.fold
+        (on_Node := fun x x3 _ =>
+          List.fold
+            (on_Nil := x)
+            (on_Cons := fun x4 x5 _ =>
+              Rose.fold
+                (on_Node := fun y x7 _ => y)
+                (on_Nil := \{})
+                (on_Cons := fun _ _ _ _ => \{})
+                x4)
+            x3)
+        (on_Nil := \{})
+        (on_Cons := fun _ _ _ _ => \{})
+        x1\n
+    """)
 }
 
 test "a function fills in the handlers of each inner type that comes to its own type" {
@@ -56,18 +49,20 @@ test "a function fills in the handlers of each inner type that comes to its own 
     side (Pair _ t) n = size t n
     example side (Pair 0 (Fork (Pair 1 Leaf) (Pair 2 (Fork (Pair 3 Leaf) (Pair 4 Leaf))))) 0
     """
-  expect output(declarations).ends_with("by equations: 3\n  by folds:     3\n")
+  expect accepted(generic_source_of(declarations)).output
+    .ends_with("by equations: 3\n  by folds:     3\n")
 }
 
 test "a group that leaves a type variable open may have more variables than one of its members" {
   f = "f : Nat -> List a -> Nat; f Z _ = 0; f (S n) _ = S (g n)"
   g = "g : Nat -> Nat; g Z = 0; g (S n) = f n Nil"
-  expect output("{f}; {g}; example g 4").contains("\ng : Nat -> Nat\ng = fun")
+  expect accepted(generic_source_of("{f}; {g}; example g 4")).output
+    .contains("\ng : Nat -> Nat\ng = fun")
 }
 
 test "a cycle through an inner type changes type if it fills in one of its variables" {
   f = "f : Pair (Q a) b -> Nat; f (Pair q _) = g q"
   g = "g : Q a -> Nat; g End = 0; g (Q p) = f p"
-  found = report.of(generic_source_of("data Q a = End | Q (Pair (Q a) Nat); {f}; {g}"))
-  expect found.problems is [problem] and problem.message.contains("`f p` changes type")
+  answer = answer_to(generic_source_of("data Q a = End | Q (Pair (Q a) Nat); {f}; {g}"))
+  expect answer.messages is [only] and only.contains("`f p` changes type")
 }

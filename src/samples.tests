@@ -1,4 +1,4 @@
-// What the tests of several modules share.
+// The programs that the tests of several modules share. answers.tests runs them.
 import ./program { Program }
 import ./resolve
 import ./syntax
@@ -24,6 +24,15 @@ pub const arithmetic = """
   down : Nat -> List
   down Z = Nil
   down (S n) = Cons n (down n)
+  """
+
+pub const parity = """
+  even : Nat -> Bool
+  even Z = True
+  even (S n) = odd n
+  odd : Nat -> Bool
+  odd Z = False
+  odd (S n) = even n
   """
 
 // The text of a program that can use the common types. `;` separates its declarations.

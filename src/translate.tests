@@ -1,16 +1,10 @@
-import ./report
-import ./samples { source_of }
+import ./answers { accepted }
+import ./samples { parity, source_of }
 
-// The printed form of the last definition.
-fn translated(declarations: Str) -> Text {
-  sections = report.of(source_of(declarations)).sections
-  sections[sections.size - 1]
-}
-
-expect translated("two : Nat; two = S 1") == "two : Nat\ntwo = S 1"
+expect accepted(source_of("two : Nat; two = S 1")).last_section == "two : Nat\ntwo = S 1"
 
 test "each nested pattern becomes a fold, and a variable may stand for a node that was split" {
-  expect translated("f : Nat -> Nat; f (S (S m)) = m; f n = n") == """
+  expect accepted(source_of("f : Nat -> Nat; f (S (S m)) = m; f n = n")).last_section == """
     f : Nat -> Nat
     f = fun n =>
       Nat.fold
@@ -25,7 +19,7 @@ test "each nested pattern becomes a fold, and a variable may stand for a node th
 }
 
 test "a type of the family that isn't looked at has an empty result" {
-  expect translated("label : Tree -> Nat; label (Node n _) = n") == """
+  expect accepted(source_of("label : Tree -> Nat; label (Node n _) = n")).last_section == """
     label : Tree -> Nat
     label = fun x1 =>
       Tree.fold
@@ -37,13 +31,14 @@ test "a type of the family that isn't looked at has an empty result" {
 }
 
 test "a printed variable hides neither another variable nor a function" {
-  expect translated("x1 : List; x1 = Nil; f : Nat -> Nat -> Nat -> List; f _ x3 _ = Cons x3 x1")
+  f = "f : Nat -> Nat -> Nat -> List; f _ x3 _ = Cons x3 x1"
+  expect accepted(source_of("x1 : List; x1 = Nil; {f}")).last_section
     == "f : Nat -> Nat -> Nat -> List\nf = fun x1' x3 x3' => Cons x3 x1"
 }
 
 test "the arguments on both sides of the one that shrinks are carried" {
   equations = "f a Nil _ = a; f a (Cons x xs) b = f x xs (S b)"
-  expect translated("f : Nat -> List -> Nat -> Nat; {equations}") == """
+  expect accepted(source_of("f : Nat -> List -> Nat -> Nat; {equations}")).last_section == """
     f : Nat -> List -> Nat -> Nat
     f = fun arg1 arg2 arg3 =>
       List.fold
@@ -54,12 +49,12 @@ test "the arguments on both sides of the one that shrinks are carried" {
 }
 
 test "a variable for the shrinking argument means the current node, and not the outermost" {
-  expect translated("f : Nat -> Nat; f (S m) = f m; f n = S n").contains("(on_Z := S Z)")
+  f = "f : Nat -> Nat; f (S m) = f m; f n = S n"
+  expect accepted(source_of(f)).last_section.contains("(on_Z := S Z)")
 }
 
 test "mutual functions on one type share a record" {
-  even = "even : Nat -> Bool; even Z = True; even (S n) = odd n"
-  expect translated("{even}; odd : Nat -> Bool; odd Z = False; odd (S n) = even n") == """
+  expect accepted(source_of(parity)).last_section == """
     odd : Nat -> Bool
     odd = fun arg1 =>
       (Nat.fold
@@ -76,7 +71,7 @@ test "mutual functions on one type share a record" {
 test "mutual functions on mutual types each fill in their own type's handlers" {
   size = "size : Tree -> Nat -> Nat; size (Node _ f) n = sizes (S n) f"
   sizes = "sizes : Nat -> Forest -> Nat; sizes n Empty = n; sizes n (More t f) = size t (sizes n f)"
-  expect translated("{size}; {sizes}") == """
+  expect accepted(source_of("{size}; {sizes}")).last_section == """
     sizes : Nat -> Forest -> Nat
     sizes = fun arg1 arg2 =>
       Forest.fold
@@ -89,13 +84,13 @@ test "mutual functions on mutual types each fill in their own type's handlers" {
 
 test "a signature binds its variables in order of first appearance, and no type is passed" {
   first = "first : b -> a -> b; first x _ = x"
-  expect translated(first)
+  expect accepted(source_of(first)).last_section
     == "first : forall (b : Type) (a : Type), b -> a -> b\nfirst = fun x x2 => x"
-  expect translated("{first}; f : (t) -> t; f x = first (first x 1) True")
+  expect accepted(source_of("{first}; f : (t) -> t; f x = first (first x 1) True")).last_section
     == "f : forall (t : Type), t -> t\nf = fun x => first (first x 1) True"
 }
 
 test "a definition labels its handlers as the fold names them" {
-  expect translated("data Box on_Box = Box on_Box; open : Box a -> a; open (Box x) = x")
-    .ends_with("\n    (on_Box' := fun x => x)\n    x1")
+  open = "data Box on_Box = Box on_Box; open : Box a -> a; open (Box x) = x"
+  expect accepted(source_of(open)).last_section.ends_with("\n    (on_Box' := fun x => x)\n    x1")
 }

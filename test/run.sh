@@ -19,6 +19,15 @@ expect_text() {
   grep -qF -- "$2" "$1" || { echo "expected '$2' in $1, but got: $(cat "$1")"; exit 1; }
 }
 
+# Writes `(HEAD (HEAD … INNERMOST TAIL) TAIL)`, given the depth, HEAD, INNERMOST and TAIL.
+nest() {
+  awk -v depth="$1" -v head="$2" -v innermost="$3" -v tail="${4:-}" 'BEGIN {
+    for (i = 0; i < depth; i++) printf "(%s ", head
+    printf "%s", innermost
+    for (i = 0; i < depth; i++) printf "%s)", tail
+  }'
+}
+
 cat > arithmetic <<'END'
 data Nat = Zero | Succ Nat
 add : Nat -> Nat -> Nat
@@ -68,13 +77,6 @@ expect_text out 'by folds:     1'
 # Each kind of tree that's written out, 20,000 levels deep. The long name makes it 10 MB, which is
 # too much to copy at each level.
 node=$(awk 'BEGIN { while (i++ < 500) printf "N" }')
-deep() {
-  awk -v node="$node" -v innermost="$1" 'BEGIN {
-    for (i = 0; i < 20000; i++) printf "(%s ", node
-    printf "%s", innermost
-    for (i = 0; i < 20000; i++) printf ")"
-  }'
-}
 
 expect_deep() {
   printf 'data T = Leaf | %s T\nf : T -> T\n%s\n' "$node" "$2" > in
@@ -82,11 +84,11 @@ expect_deep() {
   expect_text "$3" "($node $4))))"
 }
 
-expect_deep 0 "f x = $(deep x)" out x
+expect_deep 0 "f x = $(nest 20000 "$node" x)" out x
 expect_deep 0 "f x = x
-example f $(deep Leaf)" out Leaf
-expect_deep 1 "f x = f $(deep x)" err x
-expect_deep 1 "f $(deep x) = f x" err x
+example f $(nest 20000 "$node" Leaf)" out Leaf
+expect_deep 1 "f x = f $(nest 20000 "$node" x)" err x
+expect_deep 1 "f $(nest 20000 "$node" x) = f x" err x
 
 # A long chain of definitions, each written before the one that it calls.
 cp arithmetic in
@@ -163,15 +165,6 @@ twice x = Pair x x
 same : a -> a -> Nat
 same _ _ = 0
 END
-
-# Writes `(HEAD (HEAD … INNERMOST TAIL) TAIL)`, given the depth, HEAD, INNERMOST and TAIL.
-nest() {
-  awk -v depth="$1" -v head="$2" -v innermost="$3" -v tail="${4:-}" 'BEGIN {
-    for (i = 0; i < depth; i++) printf "(%s ", head
-    printf "%s", innermost
-    for (i = 0; i < depth; i++) printf "%s)", tail
-  }'
-}
 
 expect_generic() {
   printf '%s\n' "$2" | cat generic - > in
