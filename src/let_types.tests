@@ -1,6 +1,6 @@
 import ./core_text
 import ./generator
-import ./naming
+import ./let_generator
 import ./samples { doublings, generic_source_of, nested }
 import ./translation { Translation }
 
@@ -21,7 +21,9 @@ fn check_least_bytes(text: Str) {
 }
 
 test "a random group's right sides print as no fewer bytes than they're taken to" (seed: Int) {
-  check_least_bytes(naming.with_lets(generator.program(seed, each(false, true)).definitions, seed))
+  check_least_bytes(
+    let_generator.with_lets(generator.program(seed, each(false, true)).definitions, seed)
+  )
 }
 
 test "nor do those that are nearly all of a definition, even with a long part that isn't printed" {

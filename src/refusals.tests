@@ -2,7 +2,7 @@
 // choice of arguments.
 import random { Rng }
 import scan
-import ./naming
+import ./let_generator
 import ./report
 
 // A pattern, its one direct part, and the expressions that its variable allows.
@@ -107,7 +107,7 @@ test "mutual functions are refused just if no choice works, with true words abou
 test "with `let`, a refusal has the same words as for the calls written out by hand" (seed: Int) {
   text = random_ring(seed).text
   by_hand = report.of(text)
-  named = report.of(naming.with_lets(text, seed))
+  named = report.of(let_generator.with_lets(text, seed))
   expect named.sections == by_hand.sections
   expect named.problems.map(each => each.message) == by_hand.problems.map(each => each.message)
 }

@@ -1,6 +1,6 @@
 import ./acceptance
 import ./generator
-import ./naming
+import ./let_generator
 import ./reference { Reference }
 import ./samples { program_of }
 
@@ -55,7 +55,12 @@ fn check_random_program(
     expected.push((example, value))
   }
 
-  definitions = if has_lets { naming.with_lets(made.definitions, seed) } else { made.definitions }
+  definitions = if has_lets {
+    let_generator.with_lets(made.definitions, seed)
+  } else {
+    made.definitions
+  }
+
   report = of(definitions + expected.map(((example, _)) => "example {example}\n").join(""))
   expect report.problems == []
   var printed = Reference(report.output())

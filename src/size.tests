@@ -1,7 +1,7 @@
 import ./cases { Room }
 import ./core_text
 import ./generator
-import ./naming
+import ./let_generator
 import ./translation { Translation }
 
 fn Ruler.allows(self, plan: Plan) -> Bool {
@@ -63,5 +63,5 @@ test "type variables, inner types' folds and handlers' primes are counted" {
 }
 
 test "each use of a name is counted as its value" (seed: Int) {
-  check_sizes(naming.with_lets(generator.program(seed, each(false, true)).definitions, seed))
+  check_sizes(let_generator.with_lets(generator.program(seed, each(false, true)).definitions, seed))
 }

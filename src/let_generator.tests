@@ -1,5 +1,5 @@
 // Rewrites a program so that its right sides name some of their parts with `let`. Writing the names
-// out by hand gives the program back.
+// out by hand gives the program back. This file has no tests: it makes programs for others.
 import random { Rng }
 import ./syntax { Phrase }
 

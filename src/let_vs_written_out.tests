@@ -1,8 +1,26 @@
-// Compares random groups that name values of open types with the same groups written out by hand.
+// Compares random programs that use `let` with the same programs written out by hand.
 import random { Rng }
+import ./generator
+import ./let_generator
 import ./report
 import ./samples { generic_source_of }
 
+test "a random program with `let` gives the output of the one that's written out by hand" {
+  set_time_limit(120s)
+  is_generic = each(false, true)
+  var lets = 0
+  for seed in 0..300 {
+    by_hand = generator.program(seed, is_generic).definitions
+    named = let_generator.with_lets(by_hand, seed)
+    lets += named.count(" in ")
+    expect report.of(named) == report.of(by_hand)
+  }
+
+  expect lets > 3000
+}
+
+// Those programs never use a name for `Nil` twice. The groups below do, so its copies may differ in
+// type.
 data Both { named: Text, by_hand: Text }
 
 // `names` has each `let` that's in scope, and `used` those that have been used.

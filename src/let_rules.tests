@@ -1,7 +1,6 @@
+// The rules of `let`, a case at a time: what a name stands for, its mistakes, and how it counts in
+// a recursive call. let_vs_written_out.tests has the random programs.
 import ./answers { accepted, answer_to, mistake_in }
-import ./generator
-import ./naming
-import ./report
 import ./samples { generic_source_of, nested }
 
 const helpers = """
@@ -112,18 +111,4 @@ test "a refusal writes out the names in a call, until it's long" {
     and last.contains("9 (S n))` passes")
   expect answer_to(with_helpers("{start} ({nested("S", 400, "n")}) y)")).messages is [_, last]
     and last.contains(") (...))` passes")
-}
-
-test "a random program with `let` gives the output of the one that's written out by hand" {
-  set_time_limit(120s)
-  is_generic = each(false, true)
-  var lets = 0
-  for seed in 0..300 {
-    by_hand = generator.program(seed, is_generic).definitions
-    named = naming.with_lets(by_hand, seed)
-    lets += named.count(" in ")
-    expect report.of(named) == report.of(by_hand)
-  }
-
-  expect lets > 3000
 }
