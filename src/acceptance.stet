@@ -2,7 +2,7 @@
 import ./cases { Decision, OutOfRoom, Room, Split, Uncovered }
 import ./descent { Objection }
 import ./families { Position }
-import ./groups { Group, Use, calls }
+import ./groups { Group, OutsideCall, calls }
 import ./let_types
 import ./own_types
 import ./parts { is_direct_part }
@@ -25,7 +25,7 @@ pub type Fault =
   | unreachable(FunctionId, equation: Size)
   | no_descent(List<List<Objection>>)
   | changes_type(call: Size)
-  | calls_refused(Use)
+  | calls_refused(OutsideCall)
   | too_large(FunctionId)
 
 // Each plan comes after those of the functions that it calls.
@@ -126,9 +126,9 @@ spec fn is_real(program: Program, group: Group, fault: Fault, accepted: Set<Func
     :changes_type(call) => group.has_real_calls(program)
       and group.recursive_calls.get(call) is some(site)
       and not site.call.instance.is_empty()  // That its types differ is only tested.
-    :calls_refused(use) => not accepted.has(use.callee)
-      and not group.members.has(use.callee)
-      and any id in group.members { calls(program, id, use.callee) }
+    :calls_refused(outside) => not accepted.has(outside.callee)
+      and not group.members.has(outside.callee)
+      and any id in group.members { calls(program, id, outside.callee) }
     :too_large(_) => true  // Sizes are only tested.
   }
 }
@@ -192,8 +192,8 @@ pub fn judge(program: Program) -> Verdicts {
     invariant every refusal in verdicts.refusals {
       is_real(program, refusal.group, refusal.fault, verdicts.accepted)
         and (refusal.fault is not :calls_refused(_)
-          or (refusal.fault is :calls_refused(use)
-            and any earlier in 0..at { all[earlier].members.has(use.callee) }))
+          or (refusal.fault is :calls_refused(outside)
+            and any earlier in 0..at { all[earlier].members.has(outside.callee) }))
     }
 
     group = as_written_out(program, written, ruler)
@@ -247,7 +247,7 @@ fn plan_for(program: Program, group: Group, accepted: Set<FunctionId>, ruler: Ru
   }
 
   claim if fails fault { is_real(program, group, fault, accepted) }
-  claim if fails :calls_refused(use) { group.outside_calls.has(use) }
+  claim if fails :calls_refused(outside) { group.outside_calls.has(outside) }
 
   // Each member's definition has the cases of all of them, so they share the room.
   var room = Room { bytes: ruler.limit }

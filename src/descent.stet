@@ -24,7 +24,7 @@ pub data Objection { call: Size, passed: Size, matched: Size?, trail: ProofOnly<
 
 pub data Argument { function: Size, position: Size }
 
-pub type Outcome =
+pub type SearchResult =
   | chosen(List<Size>)              // an argument of each function
   | refused(List<List<Objection>>)  // an objection to each argument of each function
 
@@ -47,8 +47,8 @@ type Search {
   }
 
 // All that a search needs of a call, kept small since a refused group is searched from each of its
-// arguments. `wholes` has what has been found so far for each argument that the call passes.
-data Link { caller: Size, callee: Size, wholes: List<Frozen<List<Size>>?> }
+// arguments. `wholes_cache` has `RecursiveCall.wholes` for each argument that's been asked about.
+data Link { caller: Size, callee: Size, wholes_cache: List<Frozen<List<Size>>?> }
 
 // A point of a search to go back to, as the sizes that `trail` and `visited` had.
 data Mark { chosen: Size = 0, visited: Size = 0 }
@@ -164,7 +164,7 @@ spec fn are_links(calls: [RecursiveCall], links: [Link]) -> Bool {
   links.size == calls.size and every at, link in links {
     link.caller == calls[at].caller
       and link.callee == calls[at].callee
-      and every passed, known in link.wholes {
+      and every passed, known in link.wholes_cache {
         if known is some(wholes) { are_wholes(calls[at], passed, wholes.value) }
       }
   }
@@ -195,7 +195,7 @@ spec fn is_dead_end(calls: [RecursiveCall], trail: [Argument]) -> Bool {
 
 // `arities` has each function's number of arguments. The calls have to lead from every function to
 // every other.
-pub fn choose(arities: [Size], calls: [RecursiveCall]) -> Outcome {
+pub fn choose(arities: [Size], calls: [RecursiveCall]) -> SearchResult {
   require arities.size > 0
   require every call in calls { call.caller < arities.size and call.callee < arities.size }
 
@@ -254,7 +254,7 @@ fn Search.new(count: Size, calls: [RecursiveCall]) -> Search {
   links = calls.map(call => Link {
     caller: call.caller,
     callee: call.callee,
-    wholes: List.filled(call.call.arguments.size, none),
+    wholes_cache: List.filled(call.call.arguments.size, none),
   })
 
   Search { calls, links, calls_of, partial: List.filled(count, none) }
@@ -288,7 +288,7 @@ fn Search.complete(edit self) -> Objection? {
     Link { caller, callee, .. } = @links[open]
     passed = @partial[callee] else panic("a waiting call's callee has an argument")
     matched = @partial[caller]
-    wholes = @wholes(open, passed)
+    wholes = @cached_wholes(open, passed)
     if matched is some(position) and wholes.has(position) { continue }
     if matched is not none or wholes.is_empty() {
       return Objection { call: open, passed, matched, trail: proof_only(@trail) }
@@ -362,13 +362,13 @@ fn Search.choice(self) -> List<Size> {
   @partial.map(each => each else panic("a group's functions all call each other"))
 }
 
-fn Search.wholes(edit self, call: Size, passed: Size) -> Frozen<List<Size>> {
+fn Search.cached_wholes(edit self, call: Size, passed: Size) -> Frozen<List<Size>> {
   claim @calls.get(call) is some(site) and are_wholes(site, passed, result.value)
   claim identical(self, Search { ..old self, links: @links })
 
-  if @links[call].wholes[passed] is some(known) { return known }
+  if @links[call].wholes_cache[passed] is some(known) { return known }
   found = Frozen.of(@calls[call].wholes(passed))
-  @links[call].wholes[passed] = found
+  @links[call].wholes_cache[passed] = found
   found
 }
 

@@ -7,12 +7,12 @@ import ./source { Offset }
 import ./types
 
 // A member's call of a function outside its group.
-pub data Use { callee: FunctionId, at: Offset }
+pub data OutsideCall { callee: FunctionId, at: Offset }
 
 pub data Group {
   members: List<FunctionId>,
   recursive_calls: List<RecursiveCall> = [],
-  outside_calls: List<Use> = [],
+  outside_calls: List<OutsideCall> = [],
 }
 
 // Whether one of a function's equations has these patterns, and makes this call.
@@ -29,7 +29,7 @@ pub spec fn Group.lists(self, caller: Size, patterns: [Pattern], call: Call) -> 
       site.caller == caller and site.patterns == patterns and site.call == call
     }
   } else {
-    any use in @outside_calls { use.callee == call.callee }
+    any outside in @outside_calls { outside.callee == call.callee }
   }
 }
 
@@ -60,8 +60,8 @@ pub spec fn Group.has_real_calls(self, program: Program) -> Bool {
           and part_types.is_generic(program.schema, argument)
       }
   })
-    and every use in @outside_calls {
-      not @members.has(use.callee) and any id in @members { calls(program, id, use.callee) }
+    and every outside in @outside_calls {
+      not @members.has(outside.callee) and any id in @members { calls(program, id, outside.callee) }
     }
 }
 
@@ -97,8 +97,8 @@ pub fn in_order(program: Program) -> List<Group> {
 
   // Each group comes after those that it calls.
   claim every at, group in result {
-    every use in group.outside_calls {
-      any earlier in 0..at { result[earlier].members.has(use.callee) }
+    every outside in group.outside_calls {
+      any earlier in 0..at { result[earlier].members.has(outside.callee) }
     }
   }
 
@@ -167,7 +167,7 @@ fn Group.add_member(edit self, program: Program, caller: Size, id: FunctionId) {
           retyped: part_types.retyped(program, id, site),
         })
       } else {
-        @outside_calls.push(Use { callee: call.callee, at: call.at })
+        @outside_calls.push(OutsideCall { callee: call.callee, at: call.at })
       }
     }
   }
@@ -176,5 +176,5 @@ fn Group.add_member(edit self, program: Program, caller: Size, id: FunctionId) {
 spec fn Group.extends(self, before: Group) -> Bool {
   @members == before.members
     and (every site in before.recursive_calls { @recursive_calls.has(site) })
-    and every use in before.outside_calls { @outside_calls.has(use) }
+    and every outside in before.outside_calls { @outside_calls.has(outside) }
 }

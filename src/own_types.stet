@@ -14,12 +14,12 @@ pub data ChangesType { call: Size }
 pub data Shared { count: Size, of_members: List<List<Type>> }
 
 // A variable of a member's signature, or an open one of one of its equations.
-data Variable { member: Size, equation: Size? = none, number: Size }
+data TypeVariable { member: Size, equation: Size? = none, number: Size }
 
 // Sets of variables that have to be the same type.
 type Classes {
-  class_of: Map<Variable, Size> = Map(),
-  variables: List<List<Variable>> = [],
+  class_of: Map<TypeVariable, Size> = Map(),
+  variables: List<List<TypeVariable>> = [],
   signatures: Set<(Size, Size)> = Set(),  // each class, with each member that has a variable in it
 }
 
@@ -48,7 +48,7 @@ pub fn share_variables(program: Program, group: Group, arguments: [Size]) -> Sha
   var numbers = Map<Size, Size>(), of_members = List<List<Type>>()
   for member, id in group.members {
     of_members.push(List.filled_by(id.variables.size, number => {
-      class = classes.find(Variable { member, number })
+      class = classes.find(TypeVariable { member, number })
       Type.variable(numbers.get_or_insert(class, numbers.size))
     }))
   }
@@ -61,14 +61,14 @@ fn Classes.add_call(edit self, site: RecursiveCall, instance: [Type], own_count:
   for number, given in instance {
     :variable(used) = given else return false
     equation: Size? = if used < own_count { none } else { site.equation }
-    passed = @find(Variable { member: site.caller, equation, number: used })
-    if not @join(passed, @find(Variable { member: site.callee, number })) { return false }
+    passed = @find(TypeVariable { member: site.caller, equation, number: used })
+    if not @join(passed, @find(TypeVariable { member: site.callee, number })) { return false }
   }
 
   true
 }
 
-fn Classes.find(edit self, variable: Variable) -> Size {
+fn Classes.find(edit self, variable: TypeVariable) -> Size {
   if @class_of.get(variable) is some(class) { return class }
   class = @variables.size
   @variables.push([])
@@ -87,7 +87,7 @@ fn Classes.join(edit self, one: Size, other: Size) -> Bool {
   true
 }
 
-fn Classes.add(edit self, variable: Variable, class: Size) -> Bool {
+fn Classes.add(edit self, variable: TypeVariable, class: Size) -> Bool {
   if variable.equation is none {
     if @signatures.has((class, variable.member)) { return false }
     @signatures.add((class, variable.member))

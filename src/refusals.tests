@@ -8,8 +8,8 @@ import ./report
 // A pattern, its one direct part, and the expressions that its variable allows.
 data Shape { pattern: Text, part: Text, uses: List<Text> }
 
-data Site { caller: Int, callee: Int, passed: List<Text> }
-data Ring { text: Text = "", shapes: List<List<Shape>> = [], sites: List<Site> = [] }
+data RingCall { caller: Int, callee: Int, passed: List<Text> }
+data Ring { text: Text = "", shapes: List<List<Shape>> = [], calls: List<RingCall> = [] }
 
 fn random_shape(edit rng: Rng, name: Str) -> Shape {
   uses: List<Text> = [name, "S {name}"]
@@ -29,7 +29,7 @@ fn applied(head: Str, arguments: [Text]) -> Text {
   head + arguments.map(each => if each.has(' ') { " ({each})" } else { " {each}" }).join("")
 }
 
-fn Site.text(self) -> Text { applied("f{@callee}", @passed) }
+fn RingCall.text(self) -> Text { applied("f{@callee}", @passed) }
 
 // Each function calls the next, and then any one, from among another function's arguments.
 fn random_ring(seed: Int) -> Ring {
@@ -37,17 +37,17 @@ fn random_ring(seed: Int) -> Ring {
   count = 1 + rng.below(3)
   for caller in 0..count {
     shapes: List<Shape> = [random_shape(edit rng, "a"), random_shape(edit rng, "b")]
-    sites = [(caller + 1) % count, rng.below(count)].map(callee => {
-      Site { caller, callee, passed: List.filled_by(2, _ => random_argument(edit rng, shapes)) }
+    calls = [(caller + 1) % count, rng.below(count)].map(callee => {
+      RingCall { caller, callee, passed: List.filled_by(2, _ => random_argument(edit rng, shapes)) }
     })
 
     left = applied("f{caller}", shapes.map(shape => shape.pattern))
     ring.text.add("f{caller} : Nat -> Nat -> Nat\n")
     ring.text.add(
-      "{left} = S (first ({sites[0].text()}) (S ({sites[1].text()})))\nf{caller} _ _ = Z\n"
+      "{left} = S (first ({calls[0].text()}) (S ({calls[1].text()})))\nf{caller} _ _ = Z\n"
     )
     ring.shapes.push(shapes)
-    ring.sites.append(sites)
+    ring.calls.append(calls)
   }
 
   ring.text.add("data Nat = Z | S Nat\nfirst : Nat -> Nat -> Nat\nfirst a _ = a\n")
@@ -56,24 +56,24 @@ fn random_ring(seed: Int) -> Ring {
 
 // Each bit of `choice` is a function's argument.
 fn Ring.shrinks(self, choice: Int) -> Bool {
-  @sites.all(site => {
-    site.passed[(choice >> site.callee) & 1]
-      == @shapes[site.caller][(choice >> site.caller) & 1].part
+  @calls.all(call => {
+    call.passed[(choice >> call.callee) & 1]
+      == @shapes[call.caller][(choice >> call.caller) & 1].part
   })
 }
 
 // All the true things that could be said against the calls on a line of the ring's text.
 fn Ring.objections(self, line: Int, rest: Str) -> List<Text> {
   var all = List<Text>()
-  for site in @sites.filter(
+  for call in @calls.filter(
     each => line == 3 * each.caller + 2 and rest.starts_with("{each.text()})")
   ) {
-    shapes = @shapes[site.caller]
-    for passed in site.passed {
-      start = "`{site.text()}` passes `{passed}`, which isn't a direct part of"
+    shapes = @shapes[call.caller]
+    for passed in call.passed {
+      start = "`{call.text()}` passes `{passed}`, which isn't a direct part of"
       others = shapes.filter(shape => shape.part != passed)
       all.append(others.map(shape => "{start} `{shape.pattern}`"))
-      if others.size == 2 { all.push("{start} any argument of `f{site.caller}`") }
+      if others.size == 2 { all.push("{start} any argument of `f{call.caller}`") }
     }
   }
 

@@ -24,13 +24,13 @@ pub fn Ruler.new(program: read Program, limit: Size) -> Ruler {
 pub fn Ruler.check(self, plan: Plan) {
   match plan {
     :plain(id, decision) => {
-      var counter = Counter { ruler: self, group: Group {}, function: id }
+      var counter = Counter { ruler: self, members: MemberIndex {}, function: id }
       counter.plain_definition(decision)
     }
     :recursive(members) => {
-      group = Group(members)
+      index = MemberIndex(members)
       for member in members {
-        var counter = Counter { ruler: self, group, function: member.id }
+        var counter = Counter { ruler: self, members: index, function: member.id }
         counter.recursive_definition(member)
       }
     }
@@ -39,40 +39,40 @@ pub fn Ruler.check(self, plan: Plan) {
 
 // The members of a recursive group, by their ids and by the positions of the types that they recur
 // on.
-type Group {
+type MemberIndex {
   by_id: Map<FunctionId, read Member> = Map(),
   by_type: Map<Position, List<read Member>> = Map(),
 }
 
-fn Group.new(members: [Member]) -> Group {
-  var group = Group {}
+fn MemberIndex.new(members: [Member]) -> MemberIndex {
+  var index = MemberIndex {}
   for member in members {
-    group.by_id[member.id] = member
+    index.by_id[member.id] = member
     for position in member.place.positions {
-      group.by_type.get_or_insert(position, []).push(member)
+      index.by_type.get_or_insert(position, []).push(member)
     }
   }
 
-  group
+  index
 }
 
-fn Group.members_on(self, subject: Position) -> [read Member] { @by_type.get(subject) else [] }
+fn MemberIndex.on(self, subject: Position) -> [read Member] { @by_type.get(subject) else [] }
 
-fn Group.is_shared(self, subject: Position) -> Bool { @members_on(subject).size > 1 }
+fn MemberIndex.is_shared(self, subject: Position) -> Bool { @on(subject).size > 1 }
 
-// A term that's printed on one line.
-data Phrase { size: Size, is_atom: Bool = true }
+// The size of a term that's printed on one line. One that isn't an atom may need parentheses.
+data TermSize { size: Size, is_atom: Bool = true }
 
 type Counter {
   ruler: read Ruler,
-  group: read Group,
+  members: read MemberIndex,
   function: FunctionId,
   bytes: Size = 0,
   scope: Set<Text> = Set(),  // the variables' printed names, from the outermost
-  slots: List<Phrase> = [],
+  slots: List<TermSize> = [],
   first_fields: Map<Slot, Slot> = Map(),  // for each slot that has been split
   // by their fields in the shrinking argument
-  child_results: Map<Size, (Phrase, Position)> = Map(),
+  child_results: Map<Size, (TermSize, Position)> = Map(),
 }
 
 fn Counter.add(edit self, bytes: Size) {
@@ -89,13 +89,13 @@ fn Counter.heading(edit self) {
 }
 
 // Counts a `fun`, and puts its variables in scope.
-fn Counter.lambda(edit self, names: [Text]) -> List<Phrase> {
+fn Counter.lambda(edit self, names: [Text]) -> List<TermSize> {
   if not names.is_empty() { @add(" fun =>".size) }
-  var variables = List<Phrase>()
+  var variables = List<TermSize>()
   for wanted in names {
     name = fresh(wanted, each => @scope.has(each) or @ruler.function_names.has(each))
     @add(" ".size + name.size)
-    variables.push(Phrase { size: name.size })
+    variables.push(TermSize { size: name.size })
     if name != "_" { @scope.add(name) }
   }
 
@@ -119,12 +119,12 @@ fn Counter.recursive_definition(edit self, member: Member) {
   family = @ruler.program.schema.families[member.place.family]
   @add_line(1, fold_name(@ruler.program.schema, family, over).size)
   @add_line(2, arguments.sum(each => each.size) + arguments.size - 1)
-  if @group.is_shared(over) { @add("().".size + member.name.size) }
+  if @members.is_shared(over) { @add("().".size + member.name.size) }
   for kind in family.kinds { @group_handler(kind) }
 }
 
 fn Counter.group_handler(edit self, kind: Kind) {
-  members = @group.members_on(kind.owner)
+  members = @members.on(kind.owner)
   first = members.first() else return @unused_handler(kind, 2)
   names = first.split.branches[kind.alternative].field_names
   outer = @scope.size
@@ -145,7 +145,7 @@ fn Counter.group_handler(edit self, kind: Kind) {
   @leave(outer)
 }
 
-fn Counter.member_result(edit self, member: Member, kind: Kind, fields: [Phrase], indent: Size) {
+fn Counter.member_result(edit self, member: Member, kind: Kind, fields: [TermSize], indent: Size) {
   branch = member.split.branches[kind.alternative]
   outer = @scope.size
   var names = cases.argument_names(@ruler.program.functions[member.id])
@@ -164,9 +164,9 @@ fn Counter.decision(edit self, decision: Decision, indent: Size) {
     :split(split) => @case_fold(split, indent + 1)
     :equation(number) => {
       equation = @function.equations[number]
-      var variables = List<Phrase>()
+      var variables = List<TermSize>()
       @bind(equation.patterns, 0, edit variables)
-      var named = Map<Size, Phrase>()
+      var named = Map<Size, TermSize>()
       @add(" ".size + @expression(equation.body, equation.patterns, variables, edit named).size)
     }
   }
@@ -198,7 +198,7 @@ fn Counter.case_fold(edit self, split: Split, indent: Size) {
 }
 
 // Counts all of a handler but its body.
-fn Counter.handler(edit self, kind: Kind, names: [Text], indent: Size) -> List<Phrase> {
+fn Counter.handler(edit self, kind: Kind, names: [Text], indent: Size) -> List<TermSize> {
   @add_line(indent, "( :=)".size + kind.handler_name.size)
   @lambda(names)
 }
@@ -210,7 +210,7 @@ fn Counter.unused_handler(edit self, kind: Kind, indent: Size) {
 }
 
 // Adds each variable of some patterns, which match the slots from `first` on.
-fn Counter.bind(self, patterns: [Pattern], first: Slot, edit variables: List<Phrase>) {
+fn Counter.bind(self, patterns: [Pattern], first: Slot, edit variables: List<TermSize>) {
   for offset, pattern in patterns {
     match pattern {
       :wildcard => {}
@@ -228,31 +228,31 @@ fn Counter.expression(
   self,
   expression: Expression,
   patterns: [Pattern],
-  variables: [Phrase],
-  edit named: Map<Size, Phrase>,
-) -> Phrase {
+  variables: [TermSize],
+  edit named: Map<Size, TermSize>,
+) -> TermSize {
   match expression {
     :variable(variable) => variables[variable.position]
     :named(number, value) => {
-      if named.get(number) is some(counted) { return counted }
-      phrase = @expression(value, patterns, variables, edit named)
+      if named.get(number) is some(known) { return known }
+      counted = @expression(value, patterns, variables, edit named)
 
       // Each name can double the size, so this can't wait for the whole right side.
-      if phrase.size > @ruler.limit { fail TooLarge { function: @function } }
-      named[number] = phrase
-      phrase
+      if counted.size > @ruler.limit { fail TooLarge { function: @function } }
+      named[number] = counted
+      counted
     }
-    :numeral(numeral) => Phrase { size: "{numeral.count}".size }
+    :numeral(numeral) => TermSize { size: "{numeral.count}".size }
     :node(constructor, fields) => {
       parts = fields.map(field => @expression(field, patterns, variables, edit named))
       applied(constructor.name.size, parts)
     }
     :call(call) => {
       var arguments = call.arguments.map(each => @expression(each, patterns, variables, edit named))
-      callee = @group.by_id.get(call.callee) else return applied(call.callee.name.size, arguments)
+      callee = @members.by_id.get(call.callee) else return applied(call.callee.name.size, arguments)
       arguments.remove(callee.split.slot)
       (variable, position) = @child_result(call, callee, patterns)
-      label = if @group.is_shared(position) { ".".size + callee.name.size } else { 0 }
+      label = if @members.is_shared(position) { ".".size + callee.name.size } else { 0 }
       applied(variable.size + label, arguments)
     }
   }
@@ -263,8 +263,8 @@ fn Counter.child_result(
   call: Call,
   callee: Member,
   patterns: [Pattern],
-) -> (Phrase, Position) {
-  caller = @group.by_id.get(@function) else panic("only a member calls a member")
+) -> (TermSize, Position) {
+  caller = @members.by_id.get(@function) else panic("only a member calls a member")
   for field in repeated_fields(patterns[caller.split.slot], call.arguments[callee.split.slot]) {
     if @child_results.get(field) is some(found) and callee.is_on(found.1) { return found }
   }
@@ -272,7 +272,7 @@ fn Counter.child_result(
   panic("an accepted call is on a child of its callee's type")
 }
 
-fn applied(head: Size, arguments: [Phrase]) -> Phrase {
+fn applied(head: Size, arguments: [TermSize]) -> TermSize {
   rest = arguments.sum(each => each.size + if each.is_atom { " ".size } else { " ()".size })
-  Phrase { size: head + rest, is_atom: arguments.is_empty() }
+  TermSize { size: head + rest, is_atom: arguments.is_empty() }
 }
