@@ -65,14 +65,13 @@ pub fn Inference.solve(edit self, at: Offset) -> List<Type> {
   }
 
   solution = @unifier.solution() else fail problem(at, "a type here would have to contain itself")
-  values = values_of(solution.nodes)
-  inferred = solution.node_of.map(node => values[node])
+  inferred = types_in(solution)
   for number in 0..@names.size {
     if inferred[number] != :variable(number) { panic("a signature's variable stays as it is") }
   }
 
   for (wanted, found) in @pairs {
-    if not agree(solution, wanted, found, proof_only(values)) { panic("a solution is right") }
+    if not agree(solution, wanted, found) { panic("a solution is right") }
   }
 
   inferred
@@ -111,36 +110,43 @@ fn values_of(nodes: [Node]) -> List<Type> {
   values
 }
 
+// Whether these are the values of all of a solution's nodes.
+spec fn describes(solution: Solution, values: [Type]) -> Bool {
+  values.size == solution.nodes.size
+    and are_values(solution.nodes, values)
+    and every node in solution.node_of { node < values.size }
+}
+
 // What a type comes to, given the values of a solution's nodes and of the signature's variables.
 spec fn solved(solution: Solution, values: [Type], written: Type, instance: [Type]) -> Type {
   inferred = solution.node_of.map(node => values.get(node) else :variable(0))
   substituted(written, all_substituted(inferred, instance))
 }
 
-fn agree(solution: Solution, left: Type, right: Type, values: ProofOnly<List<Type>>) -> Bool {
-  proved require values.size == solution.nodes.size and are_values(solution.nodes, values)
-  proved require every node in solution.node_of { node < solution.nodes.size }
-  claim every instance: [Type] {
-    if result {
-      solved(solution, values, left, instance) == solved(solution, values, right, instance)
+fn agree(solution: Solution, left: Type, right: Type) -> Bool {
+  claim every values: [Type] {
+    every instance: [Type] {
+      if result and describes(solution, values) {
+        solved(solution, values, left, instance) == solved(solution, values, right, instance)
+      }
     }
   }
 
   match (left, right) {
-    (:variable(unknown), _) => is_node(solution, right, solution.node_of[unknown], values)
-    (_, :variable(unknown)) => is_node(solution, left, solution.node_of[unknown], values)
+    (:variable(unknown), _) => is_node(solution, right, solution.node_of[unknown])
+    (_, :variable(unknown)) => is_node(solution, left, solution.node_of[unknown])
     (:applied(one, parts), :applied(other, others)) => one == other
       and parts.size == others.size
-      and every at in 0..parts.size { agree(solution, parts[at], others[at], values) }
+      and every at in 0..parts.size { agree(solution, parts[at], others[at]) }
   }
 }
 
-fn is_node(solution: Solution, written: Type, node: Size, values: ProofOnly<List<Type>>) -> Bool {
-  proved require values.size == solution.nodes.size and are_values(solution.nodes, values)
-  proved require node < solution.nodes.size
-  claim every instance: [Type] {
-    if result {
-      solved(solution, values, written, instance) == substituted(values[node], instance)
+fn is_node(solution: Solution, written: Type, node: Size) -> Bool {
+  claim every values: [Type] {
+    every instance: [Type] {
+      if result and describes(solution, values) and values.get(node) is some(value) {
+        solved(solution, values, written, instance) == substituted(value, instance)
+      }
     }
   }
 
@@ -149,6 +155,6 @@ fn is_node(solution: Solution, written: Type, node: Size, values: ProofOnly<List
     :applied(id, parts) => solution.nodes[node] is :applied(head, nodes)
       and head == id
       and nodes.size == parts.size
-      and every at in 0..parts.size { is_node(solution, parts[at], nodes[at], values) }
+      and every at in 0..parts.size { is_node(solution, parts[at], nodes[at]) }
   }
 }

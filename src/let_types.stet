@@ -249,13 +249,13 @@ fn Typer.use(edit self, number: Size, value: Expression, wanted: Type, edit site
     @values[number] = General { held, sites: @sites_in(value, held) }
   }
 
-  var renaming = @unifier.renew(@values[number].held)
+  var (found, renaming) = @unifier.fresh_copy(@values[number].held)
   for site in @values[number].sites {
-    instance = site.instance.map(each => @unifier.renamed(each, edit renaming))
+    instance = site.instance.map(each => @unifier.apply_renaming(each, edit renaming))
     sites.add(Site { at: site.at, instance })
   }
 
-  @equate(wanted, @unifier.renamed(@values[number].held, edit renaming))
+  @equate(wanted, found)
 }
 
 fn Typer.field_types(edit self, constructor: ConstructorId, wanted: Type) -> List<Type> {

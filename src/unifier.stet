@@ -88,8 +88,7 @@ fn Unifier.cell_for(edit self, written: Type) -> Cell {
   for edit part in unknowns {
     if part is :variable(_) { continue }
     cell = @cell_for(part)
-    part = :variable(@cells.size)
-    @cells.push(cell)
+    part = :variable(@add_cell(cell))
   }
 
   :known(:applied(id, Frozen.of(unknowns)))
@@ -107,56 +106,65 @@ fn Unifier.root(edit self, unknown: Size) -> Size {
   root
 }
 
+fn Unifier.root_of(edit self, unknown: Type) -> Size {
+  :variable(number) = unknown else panic("only an unknown has a root")
+  @root(number)
+}
+
+fn Unifier.add_cell(edit self, take cell: Cell) -> Size {
+  @cells.push(cell)
+  @cells.size - 1
+}
+
 fn Unifier.set(edit self, unknown: Size, take cell: Cell) {
   @undo.push((unknown, replace(edit @cells[unknown], cell)))
 }
 
 // The same for any two unknowns that have been made equal to each other.
-pub fn Unifier.representative(edit self, unknown: Type) -> Type {
-  :variable(@root(number_of(unknown)))
-}
+pub fn Unifier.representative(edit self, unknown: Type) -> Type { :variable(@root_of(unknown)) }
 
-// What each root that has been met becomes, in a copy of some types.
+// Says what each root that has been met becomes, in one copy of some types.
 pub type Renaming { copies: Map<Size, Size> = Map() }
 
-// Begins a copy with a fresh unknown for each that's open in this one's type.
-pub fn Unifier.renew(edit self, unknown: Type) -> Renaming {
+// Copies an unknown's type, with a fresh unknown for each that's open in it. `apply_renaming` makes
+// the same change to other types. The type mustn't contain itself.
+pub fn Unifier.fresh_copy(edit self, unknown: Type) -> (Type, Renaming) {
   var renaming = Renaming {}
-  _ = @copy_of(number_of(unknown), edit renaming.copies, renews: true)
-  renaming
-}
-
-pub fn Unifier.renamed(edit self, unknown: Type, edit renaming: Renaming) -> Type {
-  :variable(@copy_of(number_of(unknown), edit renaming.copies, renews: false))
-}
-
-// A part in which nothing changes is its own copy. The type mustn't contain itself.
-fn Unifier.copy_of(edit self, unknown: Size, edit copies: Map<Size, Size>, renews: Bool) -> Size {
-  var visits: List<(Size, Bool)> = [(@root(unknown), false)]
-  while visits.pop() is some((root, is_ready)) {
-    if copies.has(root) { continue }
-    var changed: Cell? = none
-    if copy @cells[root] is :known(:applied(id, parts)) {
-      arguments = parts.map(part => @root(number_of(part)))
-      if not is_ready {
-        visits.push((root, true))
-        for argument in arguments { visits.push((argument, false)) }
-        continue
-      }
-
-      if arguments.any(each => copies[each] != each) {
-        changed =
-          :known(:applied(id, Frozen.of(arguments.map(each => Type.variable(copies[each])))))
-      }
-    } else if renews and @cells[root] is :open {
-      changed = :open
+  top = @root_of(unknown)
+  for root in @arguments_first([top], each => renaming.meet(each)) {
+    renaming.copies[root] = if @cells[root] is :open {
+      @add_cell(:open)
+    } else {
+      @rebuilt(root, renaming)
     }
-
-    copies[root] = if changed is none { root } else { @cells.size }
-    if changed is some(cell) { @cells.push(cell) }
   }
 
-  copies[@root(unknown)]
+  (:variable(renaming.copies[top]), renaming)
+}
+
+// Replaces what `fresh_copy` did. Any other open unknown stays shared with the original.
+pub fn Unifier.apply_renaming(edit self, unknown: Type, edit renaming: Renaming) -> Type {
+  top = @root_of(unknown)
+  for root in @arguments_first([top], each => renaming.meet(each)) {
+    renaming.copies[root] = @rebuilt(root, renaming)
+  }
+
+  :variable(renaming.copies[top])
+}
+
+// Returns whether a root is new. It stands for itself until it's copied.
+fn Renaming.meet(edit self, root: Size) -> Bool {
+  if @copies.has(root) { return false }
+  @copies[root] = root
+  true
+}
+
+// A root's type on the copies of its arguments. If none of those changed, it's its own copy.
+fn Unifier.rebuilt(edit self, root: Size, renaming: Renaming) -> Size {
+  (id, arguments) = @application(root) else return root
+  if arguments.all(each => renaming.copies[each] == each) { return root }
+  copied = arguments.map(each => Type.variable(renaming.copies[each]))
+  @add_cell(:known(:applied(id, Frozen.of(copied))))
 }
 
 // Returns none if a type would have to contain itself. An unknown that's still open stays a
@@ -167,27 +175,20 @@ pub fn Unifier.solution(edit self) -> Solution? {
 
 // Solves for just these unknowns, so `node_of` has one node for each of them.
 pub fn Unifier.solution_for(edit self, unknowns: [Type]) -> Solution? {
-  @solved(unknowns.map(unknown => @root(number_of(unknown))))
+  @solved(unknowns.map(unknown => @root_of(unknown)))
 }
 
 fn Unifier.solved(edit self, roots: [Size]) -> Solution? {
+  var is_met = List.filled(@cells.size, false)
+  order = @arguments_first(roots, root => not replace(edit is_met[root], true))
   var nodes = List<Node>(), numbers = List<Size?>.filled(@cells.size, none)
-  var is_begun = List.filled(@cells.size, false)
-
-  // A root is visited before its arguments, and again after them.
-  var visits = roots.map(root => (root, false))
-  while visits.pop() is some((root, is_ready)) {
-    if numbers[root] is not none { continue }
-    if copy @cells[root] is :known(:applied(id, parts)) {
-      arguments = parts.map(part => @root(number_of(part)))
-      if not is_ready {
-        if replace(edit is_begun[root], true) { return none }
-        visits.push((root, true))
-        for argument in arguments { visits.push((argument, false)) }
-        continue
-      }
-
-      nodes.push(:applied(id, arguments.map(each => numbers[each] else panic("it's been visited"))))
+  nodes.reserve(order.size)
+  for root in order {
+    if @application(root) is some((id, arguments)) {
+      // An argument only comes later if the type contains itself.
+      earlier = arguments.filter_map(each => numbers[each])
+      if earlier.size < arguments.size { return none }
+      nodes.push(:applied(id, earlier))
     } else {
       nodes.push(:variable(root))
     }
@@ -198,9 +199,31 @@ fn Unifier.solved(edit self, roots: [Size]) -> Solution? {
   Solution { nodes, node_of: roots.map(root => numbers[root] else panic("it's been visited")) }
 }
 
-fn number_of(unknown: Type) -> Size {
-  :variable(number) = unknown else panic("a known type's arguments are unknowns")
-  number
+// A walk enters a root before its arguments, and leaves it after them.
+type Move = enter(Size) | leave(Size)
+
+// Lists the roots that these lead to, each after its arguments. It skips a root and all below it
+// unless `is_new`, which has to be true just once for each. Types can be too deep to recur on.
+fn Unifier.arguments_first(edit self, roots: [Size], is_new: fn(Size) -> Bool) -> List<Size> {
+  var order = List<Size>(), moves = roots.map(root => Move.enter(root))
+  while moves.pop() is some(move) {
+    match move {
+      :leave(root) => order.push(root)
+      :enter(root) => if is_new(root) {
+        moves.push(:leave(root))
+        :known(:applied(_, parts)) = copy @cells[root] else continue
+        for part in parts { moves.push(:enter(@root_of(part))) }
+      }
+    }
+  }
+
+  order
+}
+
+// If a root's type is known, this is its data type and the roots of its arguments.
+fn Unifier.application(edit self, root: Size) -> (TypeId, List<Size>)? {
+  :known(:applied(id, parts)) = copy @cells[root] else return none
+  (id, parts.map(part => @root_of(part)))
 }
 
 const names_in_a_message = 50

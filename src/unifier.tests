@@ -47,14 +47,15 @@ test "two types of 2^1000 names are compared a level at a time" {
   expect unifier.solution() is some(solution) and solution.nodes.size == 2 + 1001
 }
 
-test "a copy has new unknowns just for what's open in the type that's renewed" {
+test "a copy has new unknowns just for what's open in the type that's copied first" {
   var unifier = Unifier(2)
   [general, other, open, local] = unifier.fresh(4) else panic("four")
   expect unifier.unify(general, pair(open, :variable(0)))
     and unifier.unify(other, pair(open, local))
-  var renaming = unifier.renew(general)
-  expect unifier.renamed(local, edit renaming) == local
-  expect unifier.unify(unifier.renamed(other, edit renaming), pair(nat(), list(nat())))
-  expect unifier.text(unifier.renamed(general, edit renaming)) == "Pair Nat a"
+  var (copied, renaming) = unifier.fresh_copy(general)
+  expect unifier.apply_renaming(general, edit renaming) == copied
+  expect unifier.apply_renaming(local, edit renaming) == local
+  expect unifier.unify(unifier.apply_renaming(other, edit renaming), pair(nat(), list(nat())))
+  expect unifier.text(unifier.apply_renaming(general, edit renaming)) == "Pair Nat a"
   expect unifier.text(general) == "Pair _ a" and unifier.text(other) == "Pair _ (List Nat)"
 }
