@@ -11,8 +11,8 @@ pub data RecursiveCall {
   equation: Size,
   patterns: List<Pattern>,
   call: Call,
-  instance: List<Type>,        // what was inferred for each of the callee's type variables
-  retyped: Set<Part> = Set(),  // where it repeats a field, but at another type
+  instance: List<Type>,  // what was inferred for each of the callee's type variables
+  retyped: Set<Part>,    // where it repeats a field, but at another type
 }
 
 // A call's argument `passed`, as a repeat of one field of its caller's argument `matched`.

@@ -1,7 +1,7 @@
 // Groups the functions that call each other. A group is accepted and translated as one.
 import ./components { Components, Edge }
 import ./descent { RecursiveCall }
-import ./part_types
+import ./part_types { TypedCall }
 import ./program { Call, Equation, Function, FunctionId, Pattern, Program }
 import ./source { Offset }
 import ./types
@@ -161,11 +161,9 @@ fn Group.add_member(edit self, program: Program, caller: Size, id: FunctionId) {
       if @members.find(call.callee) is some(callee) {
         instance = types.instances(call.instance, equation.inferred)
         patterns = equation.patterns
-        site = RecursiveCall { caller, callee, equation: at, patterns, call, instance }
-        @recursive_calls.push(RecursiveCall {
-          ..site,
-          retyped: part_types.retyped(program, id, site),
-        })
+        retyped = TypedCall { program, caller: id, patterns, call, instance }.retyped()
+        site = RecursiveCall { caller, callee, equation: at, patterns, call, instance, retyped }
+        @recursive_calls.push(site)
       } else {
         @outside_calls.push(OutsideCall { callee: call.callee, at: call.at })
       }

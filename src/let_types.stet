@@ -6,7 +6,7 @@
 import ./descent { RecursiveCall }
 import ./groups { Group }
 import ./inference
-import ./part_types
+import ./part_types { TypedCall }
 import ./parts { repeated_fields }
 import ./program { Expression, FunctionId, Pattern, Program }
 import ./schema { ConstructorId }
@@ -94,9 +94,9 @@ fn typed_copies(
 
   if copies.is_empty() { return [(0, site)] }
   copies.map(each => {
-    var typed = RecursiveCall { ..site, instance: each.instance, retyped: Set() }
-    typed.retyped = part_types.retyped(program, caller, typed)
-    (each.rank, typed)
+    instance = each.instance
+    typed = TypedCall { program, caller, patterns: site.patterns, call: site.call, instance }
+    (each.rank, RecursiveCall { ..site, instance, retyped: typed.retyped() })
   })
 }
 

@@ -3,7 +3,7 @@
 // one.
 import ./descent { RecursiveCall }
 import ./groups { Group }
-import ./part_types
+import ./part_types { TypedCall }
 import ./program { Program }
 import ./types { Type }
 
@@ -37,7 +37,15 @@ pub fn share_variables(program: Program, group: Group, arguments: [Size]) -> Sha
     // What was open in the part that shrinks is settled by its field.
     caller = group.members[site.caller]
     part = site.direct_part(arguments[site.caller], arguments[site.callee]) else panic("it shrinks")
-    settled = part_types.instance_for(program, caller, site, part) else panic("it keeps its type")
+    typed = TypedCall {
+      program,
+      caller,
+      patterns: site.patterns,
+      call: site.call,
+      instance: site.instance,
+    }
+
+    settled = typed.instance_for(part) else panic("it keeps its type")
     own_count = caller.variables.size
     if not (classes.add_call(site, site.instance, own_count)
         and classes.add_call(site, settled, own_count)) {

@@ -1,10 +1,19 @@
 // A direct part keeps its type. Only a constructor of a type with parameters can be written alike
 // at two types, as `Nil` is in `f (Cons Nil xs) = f Nil`.
-import ./descent { Part, RecursiveCall }
+import ./descent { Part }
 import ./parts { repeated_fields }
-import ./program { Expression, FunctionId, Program }
+import ./program { Call, Expression, FunctionId, Pattern, Program }
 import ./schema { Schema }
 import ./types { Type }
+
+// A recursive call in an equation with these patterns, and the types for its callee's variables.
+pub data TypedCall {
+  program: read Program,
+  caller: FunctionId,
+  patterns: [Pattern],
+  call: read Call,
+  instance: [Type],
+}
 
 fn may_differ_in_type(schema: Schema, part: Expression) -> Bool {
   claim result == is_generic(schema, part)
@@ -14,18 +23,18 @@ fn may_differ_in_type(schema: Schema, part: Expression) -> Bool {
 }
 
 // Finds where a call repeats a field, but at another type.
-pub fn retyped(program: Program, caller: FunctionId, site: RecursiveCall) -> Set<Part> {
+pub fn TypedCall.retyped(self) -> Set<Part> {
   claim every part in result {
-    site.call.arguments.get(part.passed) is some(argument) and is_generic(program.schema, argument)
+    @call.arguments.get(part.passed) is some(argument) and is_generic(@program.schema, argument)
   }
 
   var found = Set<Part>()
-  for passed, argument in site.call.arguments {
-    if not may_differ_in_type(program.schema, argument) { continue }
-    for matched, whole in site.patterns {
+  for passed, argument in @call.arguments {
+    if not may_differ_in_type(@program.schema, argument) { continue }
+    for matched, whole in @patterns {
       for field in repeated_fields(whole, argument) {
         part = Part { matched, field, passed }
-        if not keeps_type(program, caller, site, part) { found.add(part) }
+        if not @keeps_type(part) { found.add(part) }
       }
     }
   }
@@ -42,23 +51,17 @@ pub spec fn is_generic(schema: Schema, part: Expression) -> Bool {
 }
 
 // What's open in a call is there to be its callee's own type, so a part can't use it for another.
-fn keeps_type(program: Program, caller: FunctionId, site: RecursiveCall, part: Part) -> Bool {
-  instance = instance_for(program, caller, site, part) else return false
-  could_be_own(program, caller, site, instance)
-    or not could_be_own(program, caller, site, site.instance)
+fn TypedCall.keeps_type(self, part: Part) -> Bool {
+  instance = @instance_for(part) else return false
+  @could_be_own(instance) or not @could_be_own(@instance)
 }
 
 // Whether a call, taken alone, could be at its callee's own type.
-fn could_be_own(
-  program: Program,
-  caller: FunctionId,
-  site: RecursiveCall,
-  instance: [Type],
-) -> Bool {
+fn TypedCall.could_be_own(self, instance: [Type]) -> Bool {
   var used = Set<Size>()
   for number, given in instance {
     :variable(variable) = given else return false
-    if site.caller == site.callee and variable != number and variable < caller.variables.size {
+    if @caller == @call.callee and variable != number and variable < @caller.variables.size {
       return false
     }
 
@@ -69,19 +72,14 @@ fn could_be_own(
 }
 
 // The types for a callee's variables once a part has its field's type, or none if it can't have it.
-pub fn instance_for(
-  program: Program,
-  caller: FunctionId,
-  site: RecursiveCall,
-  part: Part,
-) -> List<Type>? {
-  :node(constructor, _) = site.patterns[part.matched] else panic("a part is of a node")
-  :applied(_, arguments) = caller.parameters[part.matched] else panic("a node has a data type")
-  field = program.schema.constructors[constructor].fields[part.field].instance(arguments)
-  passed = site.call.callee.parameters[part.passed].instance(site.instance)
+pub fn TypedCall.instance_for(self, part: Part) -> List<Type>? {
+  :node(constructor, _) = @patterns[part.matched] else panic("a part is of a node")
+  :applied(_, arguments) = @caller.parameters[part.matched] else panic("a node has a data type")
+  field = @program.schema.constructors[constructor].fields[part.field].instance(arguments)
+  passed = @call.callee.parameters[part.passed].instance(@instance)
   var settled = Map<Size, Type>()
-  if not settle(passed, field, caller.variables.size, edit settled) { return none }
-  site.instance.map(given => {
+  if not settle(passed, field, @caller.variables.size, edit settled) { return none }
+  @instance.map(given => {
     if given is :variable(open) and settled.get(open) is some(found) { found } else { given }
   })
 }
