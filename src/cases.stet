@@ -18,7 +18,8 @@ pub data Branch { constructor: ConstructorId, field_names: List<Text>, decision:
 pub data Uncovered { patterns: List<Pattern> }
 
 // The bytes that are left to print a definition in. A few equations can have exponentially many
-// cases, so each pays as it's made, for part of its text. size.stet counts all of it afterwards.
+// cases, so each pays as it's made, for part of its text. size.stet says how this count
+// differs from the others.
 pub data Room { bytes: Size }
 pub data OutOfRoom {}
 

@@ -15,6 +15,11 @@ pub data Group {
   outside_calls: List<OutsideCall> = [],
 }
 
+// Where the recursive calls are written.
+pub fn Group.recursive_offsets(self) -> Set<Offset> {
+  Set.of(@recursive_calls.map(site => site.call.at))
+}
+
 // Whether one of a function's equations has these patterns, and makes this call.
 pub spec fn makes(program: Program, id: FunctionId, patterns: [Pattern], call: Call) -> Bool {
   function = program.functions.get(Int(id)) else return false

@@ -6,8 +6,8 @@
 import ./descent { RecursiveCall }
 import ./groups { Group }
 import ./inference
+import ./least_size
 import ./part_types { TypedCall }
-import ./parts { repeated_fields }
 import ./program { Expression, FunctionId, Pattern, Program }
 import ./schema { ConstructorId }
 import ./size
@@ -25,14 +25,14 @@ pub fn reuses_in(program: Program, group: Group) -> List<Reuse> {
     if site.instance.is_empty() { none } else { (group.members[site.caller], site.equation) }
   })
 
-  recursive = places_of_calls(group)
+  recursive = group.recursive_offsets()
   var found = List<Reuse>(), bytes = 0
   for (function, number) in Set.of(generic) {
     equation = function.equations[number]
-    var seen = Set<Size>(), reused = Set<Size>(), sizes = Map<Size, Size>()
+    var seen = Set<Size>(), reused = Set<Size>()
     find_reused(equation.body, edit seen, edit reused)
     if reused.is_empty() { continue }
-    bytes += least_bytes(program, equation.body, equation.patterns, recursive, edit sizes)
+    bytes += least_size.of_right_side(program, equation, recursive)
     if bytes > size.max_bytes { return [] }
     found.push(Reuse { function, equation: number, reused })
   }
@@ -50,7 +50,7 @@ pub fn written_out(program: Program, group: Group, reuses: [Reuse]) -> Group {
   claim result.is_whole(program)
   claim result.members == group.members and result.outside_calls == group.outside_calls
 
-  copies = copies_in(program, reuses, places_of_calls(group))
+  copies = copies_in(program, reuses, group.recursive_offsets())
   ranked = group.recursive_calls.flat_map(site => {
     typed_copies(program, group.members[site.caller], site, copies.get(site.call.at) else [])
   })
@@ -115,10 +115,6 @@ fn copies_in(
   copies
 }
 
-fn places_of_calls(group: Group) -> Set<Offset> {
-  Set.of(group.recursive_calls.map(site => site.call.at))
-}
-
 // Finds the numbers of the values that are used more than once.
 fn find_reused(expression: Expression, edit seen: Set<Size>, edit reused: Set<Size>) {
   match expression {
@@ -131,38 +127,6 @@ fn find_reused(expression: Expression, edit seen: Set<Size>, edit reused: Set<Si
       find_reused(value, edit seen, edit reused)
     }
   }
-}
-
-// The fewest bytes that an expression prints as, with the space before it, whichever argument
-// shrinks. Past the limit, it's only known to be over. `sizes` has the values counted so far.
-fn least_bytes(
-  program: Program,
-  expression: Expression,
-  patterns: [Pattern],
-  recursive: Set<Offset>,
-  edit sizes: Map<Size, Size>,
-) -> Size {
-  (head, arguments) = match expression {
-    :variable(_) | :numeral(_) => return " x".size
-    :named(number, value) => {
-      if sizes.get(number) is some(counted) { return counted }
-      counted = least_bytes(program, value, patterns, recursive, edit sizes)
-      sizes[number] = min(counted, size.max_bytes + 1)
-      return sizes[number]
-    }
-    :node(constructor, fields) => (program.schema.constructors[constructor].name.size, fields[..])
-    :call(call) if not recursive.has(call.at) => (call.callee.name.size, call.arguments.value[..])
-    :call(call) => {
-      // The argument that shrinks isn't printed, and it could be any direct part.
-      return " rec_x".size + call.arguments.sum(each => {
-        is_part = patterns.any(whole => not repeated_fields(whole, each).is_empty())
-        if is_part { 0 } else { least_bytes(program, each, patterns, recursive, edit sizes) }
-      })
-    }
-  }
-
-  rest = arguments.sum(each => least_bytes(program, each, patterns, recursive, edit sizes))
-  head + rest + if arguments.is_empty() { " ".size } else { " ()".size }
 }
 
 // A copy of a recursive call, with an unknown for each of its callee's type variables.

@@ -1,5 +1,15 @@
 // Counts the bytes that a definition would print as, without translating it, and stops at a limit.
 // So it follows the layout of translate.stet and core_text.stet, and its tests hold it to that.
+//
+// This is the only exact count, but it needs a plan, and two steps on the way to one can take
+// exponential time. So each of those has a rough count of its own, from what's known by then:
+//
+// 1. least_size.stet counts right sides alone, before the copies of a `let`'s calls get types.
+// 2. `Room`, in cases.stet, counts only the lines of folds, as a function's cases are made.
+// 3. `Ruler`, here, counts a finished plan to the byte, and has the last word.
+//
+// The first two promise never to count more than the third would. So what they find too large is
+// too large, and what they let through may still be. least_size.tests and size.tests check that.
 import ./acceptance { Member, Plan }
 import ./cases { Decision, Slot, Split }
 import ./families { Kind, Position }

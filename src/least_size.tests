@@ -1,5 +1,6 @@
 import ./core_text
 import ./generator
+import ./groups
 import ./let_generator
 import ./samples { doublings, generic_source_of, nested }
 import ./translation { Translation }
@@ -9,8 +10,7 @@ fn check_least_bytes(text: Str) {
   Translation { program, library, .. } = Translation(text)
   for group in groups.in_order(program) {
     least = group.members.sum(id => program.functions[id].equations.sum(equation => {
-      var sizes = Map<Size, Size>()
-      least_bytes(program, equation.body, equation.patterns, places_of_calls(group), edit sizes)
+      of_right_side(program, equation, group.recursive_offsets())
     }))
 
     for id in group.members {
