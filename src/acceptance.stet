@@ -3,12 +3,12 @@ import ./cases { Decision, OutOfRoom, Room, Split, Uncovered }
 import ./descent { Objection }
 import ./families { Position }
 import ./groups { Group, OutsideCall, calls }
-import ./let_types
 import ./own_types
 import ./parts { is_direct_part }
 import ./placement { Place }
 import ./program { Call, FunctionId, Pattern, Program }
 import ./size { Ruler }
+import ./written_out
 
 // All that the translation needs to know about an accepted group.
 pub type Plan = plain(FunctionId, Decision) | recursive(List<Member>)
@@ -196,7 +196,7 @@ pub fn judge(program: Program) -> Verdicts {
             and any earlier in 0..at { all[earlier].members.has(outside.callee) }))
     }
 
-    group = as_written_out(program, written, ruler)
+    group = written_out.group_to_judge(program, written)
     plan = plan_for(program, group, verdicts.accepted, ruler) catch fault {
       verdicts.refusals.push(Refusal { group, fault })
       continue
@@ -207,27 +207,6 @@ pub fn judge(program: Program) -> Verdicts {
   }
 
   verdicts
-}
-
-// A group is judged as if its `let`s were written out, unless it's too large anyway.
-fn as_written_out(program: Program, group: Group, ruler: Ruler) -> Group {
-  proved require group.is_whole(program)
-  claim result.is_whole(program)
-  claim result.members == group.members and result.outside_calls == group.outside_calls
-
-  reuses = let_types.reuses_in(program, group)
-  if reuses.is_empty() or is_too_large_anyway(program, group, ruler) { return group }
-  let_types.written_out(program, group, reuses)
-}
-
-// If the names' shared types rule out no part and change no call's type, then nor would the freer
-// types of the written-out group. So that would have the same translation.
-fn is_too_large_anyway(program: Program, group: Group, ruler: Ruler) -> Bool {
-  proved require group.is_whole(program)
-
-  if group.recursive_calls.any(site => not site.retyped.is_empty()) { return false }
-  _ = plan_for(program, group, Set(), ruler) catch fault { return fault is :too_large(_) }
-  false
 }
 
 // A group's own faults are looked for first, so that one run reports as many as it can.
@@ -352,8 +331,7 @@ fn shrinking_arguments(program: Program, group: Group) -> List<Size> {
       and objects_to_all(program, group, lists)
   }
 
-  arities: List<Size> = group.members.map(id => id.parameters.size)
-  match descent.choose(arities, group.recursive_calls) {
+  match descent.choose(group.arities(program), group.recursive_calls) {
     :chosen(arguments) => arguments
     :refused(objections) => fail Fault.no_descent(objections)
   }

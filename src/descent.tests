@@ -8,8 +8,7 @@ fn choice(declarations: Str) -> Text {
   program = program_of(declarations)
   all = groups.in_order(program)
   group = all[all.size - 1]
-  arities: List<Size> = group.members.map(id => program.functions[id].parameters.size)
-  :chosen(arguments) = choose(arities, group.recursive_calls) else return "refused"
+  :chosen(arguments) = choose(group.arities(program), group.recursive_calls) else return "refused"
   arguments.map(argument => "{argument + 1}").join(" ")
 }
 

@@ -15,6 +15,10 @@ pub data Group {
   outside_calls: List<OutsideCall> = [],
 }
 
+pub fn Group.arities(self, program: Program) -> List<Size> {
+  @members.map(id => program.functions[id].parameters.size)
+}
+
 // Where the recursive calls are written.
 pub fn Group.recursive_offsets(self) -> Set<Offset> {
   Set.of(@recursive_calls.map(site => site.call.at))
