@@ -111,14 +111,14 @@ fn Resolver.add_equation(edit self, equation: syntax.Equation) {
   var scope: Scope = Map(), inference = Inference(id.variables)
   own = types.variables(0, id.variables.size)
   patterns = @patterns(equation.patterns, instances(id.parameters, own), edit scope, edit inference)
-  var names = Names()
-  body = @expression(equation.body, id.result.instance(own), scope, edit names, edit inference)
-  names.check_used()
-  resolved = Equation(patterns, body, inference.solve(equation.body.at), name.at)
+  var context = Context { scope, inference }
+  body = @expression(equation.body, id.result.instance(own), edit context)
+  context.names.check_used()
+  resolved = Equation(patterns, body, context.inference.solve(equation.body.at), name.at)
   spec signatures = signatures_of(@program.functions)
   prove every instance: [Type] {
     if instance.size == own.size {
-      typing = typing_for(scope, all_substituted(resolved.inferred, instance))
+      typing = typing_for(context.scope, all_substituted(resolved.inferred, instance))
       fits_instance(@program.schema, signatures, resolved, signatures[Int(id)], instance, typing)
     }
   } by {
@@ -133,10 +133,10 @@ fn Resolver.add_equation(edit self, equation: syntax.Equation) {
 
 fn Resolver.add_example(edit self, phrase: Phrase) {
   if phrase.first_let() is some(at) { fail misplaced_let(at) }
-  var inference = Inference([]), names = Names()
-  any_type = inference.fresh(1)[0]
-  expression = @expression(phrase, any_type, Map(), edit names, edit inference)
-  _ = inference.solve(phrase.at)
+  var context = Context { scope: Map(), inference: Inference([]) }
+  any_type = context.inference.fresh(1)[0]
+  expression = @expression(phrase, any_type, edit context)
+  _ = context.inference.solve(phrase.at)
   @program.examples.push(Example { expression, at: phrase.at })
 }
 
@@ -241,71 +241,63 @@ fn Resolver.numeral_pattern(edit self, numeral: Numeral) -> Pattern {
   @numbers[numeral.count]
 }
 
-fn Resolver.expression(
-  self,
-  phrase: Phrase,
-  wanted: Type,
-  scope: Scope,
-  edit names: Names,
-  edit inference: Inference,
-) -> Expression {
-  claim inference.extends(old inference)
-  claim if succeeds { names.extends(old names) }
-  claim every values: [Expression] {
-    if succeeds and names.values.is_prefix_of(values) and (old names).draw_on(values) {
-      result.draws_on(values)
-    }
-  }
+// What's known while one right side or example is resolved.
+type Context { scope: Scope, names: Names = Names(), inference: Inference }
 
-  claim every typing: Typing {
-    if succeeds and suits(typing, scope, inference) and @all_fit(old names, typing) {
-      @fits(result, wanted, typing)
+// What it means to resolve some expressions, as the context goes from `before` to `after`:
+// - The same variables and names are in scope afterwards.
+// - The expressions use only values that have been named, each under its own number.
+// - Any typing that does what's been asked of the unknowns gives each the type that's wanted.
+spec fn Resolver.resolves(
+  self,
+  expressions: [Expression],
+  wanted: [Type],
+  before: Context,
+  after: Context,
+) -> Bool {
+  identical(after.scope, before.scope)
+    and after.names.extends(before.names)
+    and (every values: [Expression] {
+      if after.names.values.is_prefix_of(values) and before.names.draw_on(values) {
+        every each in expressions { each.draws_on(values) }
+      }
+    })
+    and every typing: Typing {
+      if suits(typing, after.scope, after.inference) and @all_fit(before.names, typing) {
+        every at, each in expressions { at < wanted.size and @fits(each, wanted[at], typing) }
+      }
     }
-  }
+}
+
+fn Resolver.expression(self, phrase: Phrase, wanted: Type, edit context: Context) -> Expression {
+  claim context.inference.extends(old context.inference)
+  claim if succeeds { @resolves([result], [wanted], old context, context) }
 
   match phrase.head {
     :wildcard => fail problem(phrase.at, "`_` can only be a pattern")
-    :let(written) => @let_body(written, wanted, scope, edit names, edit inference)
-    :number(count) => :numeral(@numeral(count, phrase.at, wanted, edit inference))
+    :let(written) => @let_body(written, wanted, edit context)
+    :number(count) => :numeral(@numeral(count, phrase.at, wanted, edit context.inference))
     :constructor(name) => {
-      (id, fields) = @constructor(name, phrase, wanted, edit inference)
-      :node(id, @expressions(phrase.arguments, fields, scope, edit names, edit inference))
+      (id, fields) = @constructor(name, phrase, wanted, edit context.inference)
+      :node(id, @expressions(phrase.arguments, fields, edit context))
     }
     :name(name) => {
-      @local(name, phrase, wanted, scope, edit names, edit inference)
-        else :call(@call(name, phrase, wanted, scope, edit names, edit inference))
+      @local(name, phrase, wanted, edit context)
+        else :call(@call(name, phrase, wanted, edit context))
     }
   }
 }
 
 // The value is resolved once, where it's written, so nothing in the body can change its meaning.
-fn Resolver.let_body(
-  self,
-  written: Let,
-  wanted: Type,
-  scope: Scope,
-  edit names: Names,
-  edit inference: Inference,
-) -> Expression {
-  claim inference.extends(old inference)
-  claim if succeeds { names.extends(old names) }
-  claim every values: [Expression] {
-    if succeeds and names.values.is_prefix_of(values) and (old names).draw_on(values) {
-      result.draws_on(values)
-    }
-  }
+fn Resolver.let_body(self, written: Let, wanted: Type, edit context: Context) -> Expression {
+  claim context.inference.extends(old context.inference)
+  claim if succeeds { @resolves([result], [wanted], old context, context) }
 
-  claim every typing: Typing {
-    if succeeds and suits(typing, scope, inference) and @all_fit(old names, typing) {
-      @fits(result, wanted, typing)
-    }
-  }
-
-  held = inference.fresh(1)[0]
-  value = @expression(written.stands_for, held, scope, edit names, edit inference)
-  hidden = names.enter(written.name, value, held)
-  body = @expression(written.body, wanted, scope, edit names, edit inference)
-  names.leave(written.name.text, hidden)
+  held = context.inference.fresh(1)[0]
+  value = @expression(written.stands_for, held, edit context)
+  hidden = context.names.enter(written.name, value, held)
+  body = @expression(written.body, wanted, edit context)
+  context.names.leave(written.name.text, hidden)
   body
 }
 
@@ -315,19 +307,17 @@ fn Resolver.local(
   name: Str,
   phrase: Phrase,
   wanted: Type,
-  scope: Scope,
-  edit names: Names,
-  edit inference: Inference,
+  edit context: Context,
 ) -> Expression? {
-  (expression, found) = if names.use(name) is some(binding) {
+  (expression, found) = if context.names.use(name) is some(binding) {
     (binding.expression, binding.held)
   } else {
-    (variable, held) = try scope.get(name)
+    (variable, held) = try context.scope.get(name)
     (Expression.variable(variable), held)
   }
 
   check_arity(name, phrase.at, 0, phrase.arguments.size)
-  inference.equate(@program.schema, phrase.at, wanted, found)
+  context.inference.equate(@program.schema, phrase.at, wanted, found)
   expression
 }
 
@@ -335,65 +325,33 @@ fn Resolver.expressions(
   self,
   phrases: [Phrase],
   wanted: [Type],
-  scope: Scope,
-  edit names: Names,
-  edit inference: Inference,
+  edit context: Context,
 ) -> List<Expression> {
-  claim inference.extends(old inference)
-  claim if succeeds { names.extends(old names) }
-  claim every values: [Expression] {
-    if succeeds and names.values.is_prefix_of(values) and (old names).draw_on(values) {
-      every each in result { each.draws_on(values) }
-    }
-  }
-
-  claim if succeeds { result.size == phrases.size }
-  claim every typing: Typing {
-    if succeeds and suits(typing, scope, inference) and @all_fit(old names, typing) {
-      every at, each in result { at < wanted.size and @fits(each, wanted[at], typing) }
-    }
+  claim context.inference.extends(old context.inference)
+  claim if succeeds {
+    result.size == phrases.size and @resolves(result, wanted, old context, context)
   }
 
   var expressions = List<Expression>()
   expressions.reserve(phrases.size)
   for at, phrase in phrases {
-    expressions.push(@expression(phrase, wanted[at], scope, edit names, edit inference))
+    expressions.push(@expression(phrase, wanted[at], edit context))
   }
 
   expressions
 }
 
-fn Resolver.call(
-  self,
-  name: Str,
-  phrase: Phrase,
-  wanted: Type,
-  scope: Scope,
-  edit names: Names,
-  edit inference: Inference,
-) -> Call {
-  claim inference.extends(old inference)
-  claim if succeeds { names.extends(old names) }
-  claim every values: [Expression] {
-    if succeeds and names.values.is_prefix_of(values) and (old names).draw_on(values) {
-      Expression.call(result).draws_on(values)
-    }
-  }
-
-  claim every typing: Typing {
-    if succeeds and suits(typing, scope, inference) and @all_fit(old names, typing) {
-      @fits(:call(result), wanted, typing)
-    }
-  }
+fn Resolver.call(self, name: Str, phrase: Phrase, wanted: Type, edit context: Context) -> Call {
+  claim context.inference.extends(old context.inference)
+  claim if succeeds { @resolves([:call(result)], [wanted], old context, context) }
 
   callee =
     @function_ids.get(name) else fail problem(phrase.at, "there's no variable or function `{name}`")
 
   check_arity(name, phrase.at, callee.parameters.size, phrase.arguments.size)
-  instance = inference.fresh(callee.variables.size)
-  inference.equate(@program.schema, phrase.at, wanted, callee.result.instance(instance))
-  parameters = instances(callee.parameters, instance)
-  arguments = @expressions(phrase.arguments, parameters, scope, edit names, edit inference)
+  instance = context.inference.fresh(callee.variables.size)
+  context.inference.equate(@program.schema, phrase.at, wanted, callee.result.instance(instance))
+  arguments = @expressions(phrase.arguments, instances(callee.parameters, instance), edit context)
   Call { callee, instance, arguments: Frozen.of(arguments), at: phrase.at }
 }
 
