@@ -131,7 +131,8 @@ pub type Renaming { copies: Map<Size, Size> = Map() }
 pub fn Unifier.fresh_copy(edit self, unknown: Type) -> (Type, Renaming) {
   var renaming = Renaming {}
   top = @root_of(unknown)
-  for root in @arguments_first([top], each => renaming.meet(each)) {
+  var walk = Walk([top])
+  while @advance(edit walk, each => not renaming.copies.has(each)) is some(root) {
     renaming.copies[root] = if @cells[root] is :open {
       @add_cell(:open)
     } else {
@@ -145,18 +146,12 @@ pub fn Unifier.fresh_copy(edit self, unknown: Type) -> (Type, Renaming) {
 // Replaces what `fresh_copy` did. Any other open unknown stays shared with the original.
 pub fn Unifier.apply_renaming(edit self, unknown: Type, edit renaming: Renaming) -> Type {
   top = @root_of(unknown)
-  for root in @arguments_first([top], each => renaming.meet(each)) {
+  var walk = Walk([top])
+  while @advance(edit walk, each => not renaming.copies.has(each)) is some(root) {
     renaming.copies[root] = @rebuilt(root, renaming)
   }
 
   :variable(renaming.copies[top])
-}
-
-// Returns whether a root is new. It stands for itself until it's copied.
-fn Renaming.meet(edit self, root: Size) -> Bool {
-  if @copies.has(root) { return false }
-  @copies[root] = root
-  true
 }
 
 // A root's type on the copies of its arguments. If none of those changed, it's its own copy.
@@ -179,16 +174,13 @@ pub fn Unifier.solution_for(edit self, unknowns: [Type]) -> Solution? {
 }
 
 fn Unifier.solved(edit self, roots: [Size]) -> Solution? {
-  var is_met = List.filled(@cells.size, false)
-  order = @arguments_first(roots, root => not replace(edit is_met[root], true))
   var nodes = List<Node>(), numbers = List<Size?>.filled(@cells.size, none)
-  nodes.reserve(order.size)
-  for root in order {
+  var walk = Walk(roots), is_met = List.filled(@cells.size, false)
+  while @advance(edit walk, each => not replace(edit is_met[each], true)) is some(root) {
     if @application(root) is some((id, arguments)) {
       // An argument only comes later if the type contains itself.
-      earlier = arguments.filter_map(each => numbers[each])
-      if earlier.size < arguments.size { return none }
-      nodes.push(:applied(id, earlier))
+      if arguments.any(each => numbers[each] is none) { return none }
+      nodes.push(:applied(id, arguments.map(each => numbers[each] else panic("it's been visited"))))
     } else {
       nodes.push(:variable(root))
     }
@@ -199,25 +191,27 @@ fn Unifier.solved(edit self, roots: [Size]) -> Solution? {
   Solution { nodes, node_of: roots.map(root => numbers[root] else panic("it's been visited")) }
 }
 
-// A walk enters a root before its arguments, and leaves it after them.
+// A walk through the types of some roots, which can be too deep to recur on. It enters a root
+// before its arguments, and leaves it after them.
+type Walk { moves: List<Move> }
 type Move = enter(Size) | leave(Size)
 
-// Lists the roots that these lead to, each after its arguments. It skips a root and all below it
-// unless `is_new`, which has to be true just once for each. Types can be too deep to recur on.
-fn Unifier.arguments_first(edit self, roots: [Size], is_new: fn(Size) -> Bool) -> List<Size> {
-  var order = List<Size>(), moves = roots.map(root => Move.enter(root))
-  while moves.pop() is some(move) {
+fn Walk.new(roots: [Size]) -> Walk { Walk { moves: roots.map(root => Move.enter(root)) } }
+
+// Returns the next root that a walk leaves. It only enters one that `is_new`.
+fn Unifier.advance(edit self, edit walk: Walk, is_new: fn(Size) -> Bool) -> Size? {
+  while walk.moves.pop() is some(move) {
     match move {
-      :leave(root) => order.push(root)
+      :leave(root) => return root
       :enter(root) => if is_new(root) {
-        moves.push(:leave(root))
-        :known(:applied(_, parts)) = copy @cells[root] else continue
-        for part in parts { moves.push(:enter(@root_of(part))) }
+        :known(:applied(_, parts)) = copy @cells[root] else return root
+        walk.moves.push(:leave(root))
+        for part in parts { walk.moves.push(:enter(@root_of(part))) }
       }
     }
   }
 
-  order
+  none
 }
 
 // If a root's type is known, this is its data type and the roots of its arguments.
