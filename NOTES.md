@@ -40,7 +40,11 @@
   as `_`, and cuts a very long one short with `...`.
 
 ### `let`
-- A `let` may stand for any expression on a right side, and nowhere else.
+- A `let` may stand for any expression on a right side, and nowhere else. Its body reaches as far
+  right as it can.
+- `let` and `in` aren't reserved, but in a value, an argument that's named `in` needs parentheses.
+- A name's one type is only a check for mistakes. It can affect which refusal I get only when the
+  definition is too large anyway.
 - In a recursive call a name counts as its value, and a refusal points at the call where it's
   written. It quotes the call with its names written out, and past 1,000 bytes has `...` for each.
 - A named call of a function without arguments gets one line in a refusal, however often it's used.
@@ -53,7 +57,8 @@
   function whose signature comes first.
 - A call between mutual functions is a recursive call, so it has to shrink too, even if the cycle as
   a whole would. A candidate's offending call may be in another function of its group.
-- A direct part whose type stays open, as that of `Nil` may, is given its field's type, unless that
+- In a list of lists, `Cons Nil xs` has no direct part `Nil` to recur on, since that has another
+  type. A part whose type stays open, as that of `Nil` may, is given its field's type, unless that
   alone would make the call change type.
 - A group's members may name their type variables differently, and a type that stays open may be any
   of them. A change of type is refused at the first call that can't agree with those before it. That
@@ -62,6 +67,7 @@
 - A mutual group is refused as a whole.
 
 ### Size
+- A definition's size runs from its signature to its last line.
 - A definition that's too large is refused at its signature. Apart from the accepted limits in
   README.md, that takes under 10 s and 1 GB however large its translation would be. One in which no
   argument shrinks is told that instead. With any other fault, it may be refused for either.
@@ -73,6 +79,13 @@
 ### Output
 - The first mistake of syntax, names or types ends the run, with nothing on standard output.
 - Types are printed first, then definitions, each after those that it uses, and then the examples.
+  Each type and function is printed once.
+- Folds, principles and signatures bind their type variables first, as `forall (a : Type)`, and
+  types are never passed as arguments.
+- Mutual functions on the same type share a record of results, as in `rec_n.odd`.
+- Inner types follow the declared ones, in the order first met, as `Rose.fold_1` and
+  `Rose.induction_1`. Each has its own result, handlers, property and cases.
+- A generated name gets primes if a parameter or an earlier handler has it, as in `on_Nil'`.
 - The core reads the notation that README.md shows. It has no `let`, and no `case`: looking inside a
   value is a fold.
 - Code that only walks or looks inside a list uses `List.fold`, whatever the list holds. A group

@@ -97,6 +97,15 @@ test "each example and each regression case gives the output that's beside it" w
   })
 }
 
+const readme: Str = embed "../README.md"
+
+test "README.md shows its example and the output just as they are" {
+  name = each("add.eq", "add.out")
+  (_, text) = examples.first_where(file => file.0 == name) else panic("it's one of the examples")
+  indented = text.lines().map(line => if line.is_empty() { "" } else { "    {line}" })
+  expect readme.contains(":\n\n{indented.join("\n")}\n\n")
+}
+
 // ## Reading the input
 
 test "a mistake is reported with its file, line and column" with scenarios {
